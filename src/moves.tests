@@ -1,0 +1,32 @@
+const header = "animal,time,from,to\n"
+
+test "columns are found by name, and a birth or a death has one blank end" {
+  file =
+    parse("to,note,from,time,animal\r\nfarm,,,1970-01-01T00:09,a\r\n,x,farm,1970-01-01T00:05,a\r\n")
+  expect file.moves[AnimalId(0)] == [
+    Move { time: 9, from: none, to: PremisesId(0) },
+    Move { time: 5, from: PremisesId(0), to: none },
+  ]
+  expect file.end == 9
+}
+
+test "a bad line is refused by its number" {
+  (row, fault) = each(
+    (",2026-03-02T09:30,x,y", Fault.bad_name),
+    ("a,2026-03-02T09:30,x,hill farm", Fault.bad_name),
+    ("a,2026-03-02,x,y", Fault.bad_time),
+    ("a,2026-03-02T09:30,x,x", Fault.goes_nowhere),
+    ("a,2026-03-02T09:30,,", Fault.goes_nowhere),
+  )
+  _ = parse("{header}a,2026-01-01T00:00,,x\n\n{row}\n") catch BadLine(bad) {
+    expect bad == BadLine { line: 4, fault }
+    return
+  }
+
+  panic("the file was accepted")
+}
+
+expect parse("animal,time,from\na,2026-03-02T09:30,x\n") fails BadLine {
+  fault: :missing_column,
+  ..,
+}
