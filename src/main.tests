@@ -23,6 +23,32 @@ test "the server says what its records cover" with scenarios {
   })
 }
 
+test "an animal's history has its stays and its gaps" with scenarios {
+  with_server(sample, () => {
+    expect ask("a", "history ivy") == [
+      "history ivy 3 stays 1 gaps",
+      "history-stay ivy brook-farm 2026-01-10T06:00/2026-01-10T06:00",
+      "history-stay ivy moor-farm 2026-04-10T07:59/2026-04-10T07:59",
+      "history-stay ivy vale-farm 2026-04-10T08:00/2026-04-30T12:00",
+      "history-gap ivy after brook-farm 2026-01-10T06:00 before moor-farm 2026-04-10T08:00",
+    ]
+    expect ask("a", "history nobody\nhistory")
+      == ["refused unknown-animal", "refused bad-arguments"]
+  })
+}
+
+test "a gap says when it has no start, or lies between a death and a birth" with scenarios {
+  with_server(
+    "animal,time,from,to\ncow,2026-01-01T09:00,farm,\ncow,2026-02-01T09:00,,farm\n",
+    () => {
+      expect ask("a", "history cow").last_items(2) == [
+        "history-gap cow after ? ? before farm 2026-01-01T09:00",
+        "history-gap cow after (death) 2026-01-01T09:00 before (birth) 2026-02-01T09:00",
+      ]
+    },
+  )
+}
+
 test "a line that isn't a command closes the connection" with scenarios {
   with_server(sample, () => {
     reply = write_bytes("a", "moo\nrecords\n", 1s)

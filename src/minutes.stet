@@ -6,6 +6,9 @@ const minutes_per_day = 24 * 60
 // Counted from the start of 1970.
 pub type Minute = Int
 
+// A run of minutes, which includes both of its ends.
+pub data Span { first: Minute, last: Minute } where first <= last
+
 // Reads a time such as 2026-03-02T09:30.
 pub fn parse(text: Str) -> Minute? {
   (day, clock) = text.cut('T')

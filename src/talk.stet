@@ -2,8 +2,9 @@
 import net
 import tasks
 import server/listener
-import ./minutes
 import ./records { Records }
+import ./replies
+import ./requests
 
 const max_line_size = 512
 
@@ -17,10 +18,18 @@ pub fn handle_connection(edit connection: listener.Connection, records: Records)
     connection.mark_idle()  // A shutdown doesn't wait for a connection that is between requests.
     line = connection.read_line(max_line_size)
 
-    // A bad line closes the connection, since the client may be speaking some other protocol.
-    if line != "records" { return connection.send("bye not-a-command\n") }
-    counts = "{records.animals.count()} animals {records.premises.count()} premises"
-    connection.send("records {counts} until {minutes.text(records.end)}\n")
+    // Any other line closes the connection, since the client may be speaking some other protocol.
+    reply = answer(line, records) else return connection.send("bye not-a-command\n")
+    connection.send(reply)
+  }
+}
+
+// Returns none if the line isn't a command.
+fn answer(line: [u8], records: Records) -> Text? {
+  request = try (requests.parse(line, records) catch refusal { return "refused {refusal.word}\n" })
+  match request {
+    :records => replies.summary(records)
+    :history(animal) => replies.history(animal, records)
   }
 }
 

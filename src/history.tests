@@ -1,0 +1,49 @@
+const cow = AnimalId(0)
+const farm = PremisesId(0)
+const market = PremisesId(1)
+const abattoir = PremisesId(2)
+
+fn stay(premises: PremisesId, first: Minute, last: Minute) -> Stay {
+  Stay { animal: cow, premises, span: Span { first, last } }
+}
+
+test "moves that join up give whole stays, and the last lasts until the records end" {
+  history = rebuild(
+    cow,
+    [Move { time: 10, from: none, to: farm }, Move { time: 20, from: farm, to: market }],
+    99,
+  )
+  expect history == History { stays: [stay(farm, 10, 19), stay(market, 20, 99)] }
+}
+
+test "a death ends the last stay, and isn't a gap" {
+  history = rebuild(
+    cow,
+    [Move { time: 10, from: none, to: farm }, Move { time: 11, from: farm, to: none }],
+    99,
+  )
+  expect history == History { stays: [stay(farm, 10, 10)] }
+}
+
+test "a missing move is a gap, and neither stay is stretched across it" {
+  birth = Move { time: 10, from: none, to: farm }
+  sale = Move { time: 50, from: market, to: abattoir }
+  history = rebuild(cow, [birth, sale], 50)
+  expect history.stays == [stay(farm, 10, 10), stay(market, 49, 49), stay(abattoir, 50, 50)]
+  expect history.gaps == [Gap { animal: cow, earlier: birth, later: sale }]
+}
+
+test "with no birth, all the time before the first move is a gap" {
+  sale = Move { time: 50, from: farm, to: market }
+  history = rebuild(cow, [sale], 60)
+  expect history.stays == [stay(farm, 49, 49), stay(market, 50, 60)]
+  expect history.gaps == [Gap { animal: cow, earlier: none, later: sale }]
+}
+
+test "a move after a death, or a second birth, is a gap" {
+  birth = Move { time: 10, from: none, to: farm }
+  death = Move { time: 20, from: farm, to: none }
+  later = Move { time: 30, from: each(none, farm), to: market }
+  expect rebuild(cow, [birth, death, later], 40).gaps
+    == [Gap { animal: cow, earlier: death, later }]
+}
