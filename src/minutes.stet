@@ -9,6 +9,35 @@ pub type Minute = Int
 // A run of minutes, which includes both of its ends.
 pub data Span { first: Minute, last: Minute } where first <= last
 
+pub fn Span.overlap(self, other: Span) -> Span? {
+  first = max(@first, other.first)
+  last = min(@last, other.last)
+  if first <= last { Span { first, last } } else { none }
+}
+
+// Which way a trace runs through time. "Sooner", "start" and "end" are all meant in that direction,
+// so going backward, a span starts at its last minute.
+pub type Direction = forward | backward
+
+pub fn Direction.is_sooner(self, a: Minute, b: Minute) -> Bool {
+  if self is :forward { a < b } else { a > b }
+}
+
+pub fn Direction.start(self, span: Span) -> Minute {
+  if self is :forward { span.first } else { span.last }
+}
+
+pub fn Direction.end(self, span: Span) -> Minute {
+  if self is :forward { span.last } else { span.first }
+}
+
+// The part of `span` that's left once `minute` has been reached.
+pub fn Direction.rest(self, span: Span, minute: Minute) -> Span? {
+  first = if self is :forward { max(span.first, minute) } else { span.first }
+  last = if self is :forward { span.last } else { min(span.last, minute) }
+  if first <= last { Span { first, last } } else { none }
+}
+
 // Reads a time such as 2026-03-02T09:30.
 pub fn parse(text: Str) -> Minute? {
   (day, clock) = text.cut('T')
