@@ -1,5 +1,5 @@
 // The records that all traces read. They're loaded at startup, and never change.
-import ./history { History }
+import ./history { History, Stay }
 import ./minutes { Minute }
 import ./moves { AnimalId, Move, PremisesId }
 import ./names { Names }
@@ -9,6 +9,7 @@ pub type Records {
   pub readonly premises: Names,
   pub readonly end: Minute,  // Nothing is known after this, the time of the latest move.
   histories: Map<AnimalId, History> = Map(),
+  stays_by_premises: Map<PremisesId, List<Stay>> = Map(),
 }
 
 pub type Unusable = no_moves | two_places(animal: Text, time: Minute)
@@ -41,10 +42,21 @@ fn Records.add_animal(edit self, animal: AnimalId, listed: [Move]) {
     }
   }
 
-  @histories[animal] = history.rebuild(animal, in_order, @end)
+  rebuilt = history.rebuild(animal, in_order, @end)
+  for stay in rebuilt.stays {
+    @stays_by_premises.get_or_insert(stay.premises, []).push(stay)
+  }
+
+  @histories[animal] = rebuilt
 }
 
 pub fn Records.history(self, animal: AnimalId) -> read History { @histories[animal] }
+
+pub fn Records.stays_at(self, premises: PremisesId) -> [Stay] { @stays_by_premises[premises] }
+
+pub fn Records.find_premises(self, name: Str) -> PremisesId? {
+  PremisesId(try @premises.find(name))
+}
 
 pub fn Records.find_animal(self, name: Str) -> AnimalId? { AnimalId(try @animals.find(name)) }
 

@@ -1,0 +1,116 @@
+// A slow, plain tracer, and small random worlds to try it in. It works from the raw moves, a minute
+// at a time, and calls none of the server's code.
+import random
+
+pub const animal_count = 10
+pub const premises_count = 7
+pub const last_minute = 59
+
+pub data Row { animal: Int, minute: Int, from: Int?, to: Int? }
+
+// The animals are called a0, a1 and so on, and the premises p0, p1 and so on.
+pub data World { rows: List<Row> }
+
+pub data Question { is_forward: Bool, is_herd: Bool, subject: Int, first: Int, last: Int }
+
+// Stays are short and often begin or end together. Some moves are missing, and some animals die.
+pub fn random_world(edit rng: random.Rng) -> World {
+  var rows = List<Row>()
+  for animal in 0..animal_count {
+    var minute = rng.below(20), place: Int? = none
+    while minute <= last_minute {
+      from: Int? = if rng.below(8) == 0 { rng.below(premises_count) } else { place }
+      to: Int? = if from is some(here) {
+        if rng.below(12) == 0 {
+          none
+        } else {
+          (here + 1 + rng.below(premises_count - 1)) % premises_count
+        }
+      } else {
+        rng.below(premises_count)
+      }
+
+      rows.push(Row { animal, minute, from, to })
+      if to is none and rng.below(4) > 0 { break }
+      place = to
+      minute += 2 + rng.below(16)
+    }
+  }
+
+  rng.shuffle(edit rows)
+  World { rows }
+}
+
+pub fn World.random_question(self, edit rng: random.Rng) -> Question {
+  row = @rows[rng.below(@rows.size)]
+  is_herd = rng.below(2) == 0
+  subject = if is_herd { row.to else row.from else panic("a move has an end") } else { row.animal }
+  first = rng.below(row.minute + 1)
+  last = row.minute + rng.below(last_minute + 1 - row.minute)
+  Question { is_forward: rng.below(2) == 0, is_herd, subject, first, last }
+}
+
+pub fn time_text(minute: Int) -> Text { "1970-01-01T00:{minute.zero_pad(2)}" }
+
+pub fn World.csv(self) -> Text {
+  lines =
+    @rows.map(row => "a{row.animal},{time_text(row.minute)},{cell(row.from)},{cell(row.to)}\n")
+  "animal,time,from,to\n{lines.join("")}"
+}
+
+fn cell(place: Int?) -> Text {
+  if place is some(number) { "p{number}" } else { "" }
+}
+
+// Where the records show the animal to have been.
+pub fn World.place(self, animal: Int, minute: Int) -> Int? {
+  if @rows.all(row => row.minute < minute) { return none }
+  own = @rows.filter(row => row.animal == animal).sorted_by(row => row.minute)
+  latest = own.last_where(row => row.minute <= minute)
+  next = own.first_where(row => row.minute > minute)
+  if next is some(leaving) and leaving.minute == minute + 1 and leaving.from is not none {
+    return leaving.from
+  }
+
+  arrival = try latest
+  if arrival.minute == minute or next is none or next?.from == arrival.to {
+    arrival.to
+  } else {
+    none
+  }
+}
+
+// For each circle up to `widest`, the soonest minute at which it or a narrower one reaches each
+// animal.
+pub fn World.trace(self, question: Question, widest: Int) -> List<Map<Int, Int>> {
+  var times = List.filled_by(question.last - question.first + 1, i => question.first + i)
+  if not question.is_forward { times.reverse() }
+  places = times.map(minute => List.filled_by(animal_count, animal => @place(animal, minute)))
+
+  var circles = List<Map<Int, Int>>()
+  for circle in 0..=widest {
+    var reached = Map<Int, Int>(), followed = Set<Int>()
+    for at, minute in times {
+      if circle > 0 {
+        for animal, since in circles[circle - 1] {
+          if since == minute { followed.add(animal) }
+        }
+      }
+
+      for animal, place in places[at] {
+        is_subject = if question.is_herd {
+          place == question.subject
+        } else {
+          animal == question.subject
+        }
+
+        has_met = place is not none and followed.any(other => places[at][other] == place)
+        if (is_subject or has_met) and not reached.has(animal) { reached[animal] = minute }
+      }
+    }
+
+    circles.push(reached)
+  }
+
+  circles
+}

@@ -1,0 +1,132 @@
+// Finds a trace's circles, one at a time. Circle 0 is the herd or the animal under investigation,
+// and each later one has the animals that met one in the circle before.
+//
+// An animal is in a later circle again if that reaches it sooner, since it may have met others in
+// the time that's gained.
+import tasks
+import ./history { Stay }
+import ./minutes { Direction, Minute, Span }
+import ./moves { AnimalId, PremisesId }
+import ./presence { Presence, Visit }
+import ./records { Records }
+
+pub type Subject = herd(PremisesId) | animal(AnimalId)
+
+pub data Query { direction: Direction, subject: Subject, window: Span }
+
+// `source` is the stay of the animal that's one link closer to the subject.
+pub type Evidence = named | in_herd(Stay) | met(own: Stay, source: Stay)
+
+// How an animal came into a trace. It's followed from `time` on.
+pub data Link { animal: AnimalId, time: Minute, evidence: Evidence }
+
+pub data Circle { links: Map<AnimalId, Link> = Map() }
+
+pub type Search {
+  pub readonly query: Query,
+  pub readonly circles: List<Circle> = [],
+  soonest: Map<AnimalId, Minute> = Map(),  // each animal's soonest time in any circle
+}
+
+pub data Canceled {}
+
+pub fn Search.new(query: Query) -> Search { Search { query } }
+
+pub fn Search.has_reached(self, animal: AnimalId) -> Bool { @soonest.has(animal) }
+
+// Whether wider circles would all be empty.
+pub fn Search.is_exhausted(self) -> Bool { @circles.last() is some(last) and last.links.is_empty() }
+
+// Adds the next circle. Other tasks get to run meanwhile.
+pub fn Search.widen(edit self, records: Records) fails Canceled {
+  circle = if @circles.last() is some(last) {
+    @circle_after(last, records)
+  } else {
+    first_circle(@query, records)
+  }
+
+  for animal, link in circle.links { @soonest[animal] = link.time }
+
+  @circles.push(circle)
+}
+
+fn first_circle(query: Query, records: Records) -> Circle {
+  var circle = Circle {}
+  match query.subject {
+    :animal(animal) => {
+      circle.offer(query.direction, Link {
+        animal,
+        time: query.direction.start(query.window),
+        evidence: :named,
+      })
+    }
+    :herd(premises) => {
+      for stay in records.stays_at(premises) {
+        time = query.direction.start(stay.span.overlap(query.window) else continue)
+        circle.offer(query.direction, Link { animal: stay.animal, time, evidence: :in_herd(stay) })
+      }
+    }
+  }
+
+  circle
+}
+
+// Each premises is gone through once for a whole circle, so a large herd isn't compared pair by
+// pair.
+fn Search.circle_after(self, previous: Circle, records: Records) -> Circle fails Canceled {
+  var circle = Circle {}
+  for premises, visits in @visits_by_premises(previous, records) {
+    let_others_run()
+    presence = Presence(@query.direction, visits)
+    for stay in records.stays_at(premises) {
+      meeting = presence.first_meeting(stay.span) else continue
+      if @soonest.get(stay.animal) is some(known)
+          and not @query.direction.is_sooner(meeting.time, known) {
+        continue
+      }
+
+      evidence: Evidence = :met(stay, meeting.visit.stay)
+      circle.offer(@query.direction, Link { animal: stay.animal, time: meeting.time, evidence })
+    }
+  }
+
+  circle
+}
+
+fn Search.visits_by_premises(self, circle: Circle, records: Records) -> Map<PremisesId, List<Visit>>
+    fails Canceled {
+  var visits = Map<PremisesId, List<Visit>>()
+  for animal, link in circle.links {
+    let_others_run()
+    period = @query.direction.rest(@query.window, link.time) else continue
+    for stay in records.history(animal).stays {
+      followed = stay.span.overlap(period) else continue
+      visits.get_or_insert(stay.premises, []).push(Visit { stay, followed })
+    }
+  }
+
+  visits
+}
+
+// Keeps the link, unless the circle reaches its animal as soon already.
+fn Circle.offer(edit self, direction: Direction, link: Link) {
+  if @links.get(link.animal) is some(held) and not direction.is_sooner(link.time, held.time) {
+    return
+  }
+
+  @links[link.animal] = link
+}
+
+fn let_others_run() fails Canceled {
+  if not tasks.yield_now() { fail Canceled {} }
+}
+
+// The links that lead from the subject to an animal in the given circle, one from each circle.
+pub fn Search.chain(self, circle: Size, animal: AnimalId) -> List<Link> {
+  require circle < @circles.size and @circles[circle].links.has(animal)
+
+  link = @circles[circle].links[animal]
+  var links = if link.evidence is :met(_, source) { @chain(circle - 1, source.animal) } else { [] }
+  links.push(link)
+  links
+}
