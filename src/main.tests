@@ -49,6 +49,80 @@ test "a gap says when it has no start, or lies between a death and a birth" with
   )
 }
 
+// Each contact's name and circle, without its chain.
+fn brief(lines: [Text]) -> List<Text> { lines.map(line => copy line.cut_text(" | ").0) }
+
+test "a forward trace streams widening circles, each contact with its chain" with scenarios {
+  with_server(sample, () => {
+    bella = "bella 2026-03-02T09:00"
+    clover = "clover 2026-03-02T10:00 at town-market 2026-03-02T10:00/2026-03-02T15:59"
+      + " with bella 2026-03-02T09:00/2026-03-02T14:59"
+    fern = "fern 2026-03-02T16:00 at moor-farm 2026-01-08T06:00/2026-04-30T12:00"
+      + " with clover 2026-03-02T16:00/2026-04-30T12:00"
+    lines = ask("a", "trace t forward animal bella 2026-03-02T09:00 2026-03-10 5")
+    expect brief(lines) == [
+      "started t 2026-03-02T09:00/2026-03-10T23:59",
+      "contact t bella circle 0",
+      "contact t clover circle 1",
+      "contact t hazel circle 1",
+      "contact t fern circle 2",
+      "done t 4 animals exhausted",
+    ]
+    expect lines[4] == "contact t fern circle 2 | {bella} | {clover} | {fern}"
+  })
+}
+
+test "a backward trace finds where a herd's animals had been" with scenarios {
+  with_server(sample, () => {
+    lines = ask("a", "trace t backward herd vale-farm 2026-03-01 2026-03-10 1")
+    expect brief(lines) == [
+      "started t 2026-03-01T00:00/2026-03-10T23:59",
+      "contact t bella circle 0",
+      "contact t hazel circle 0",
+      "contact t daisy circle 1",
+      "contact t clover circle 1",
+      "done t 4 animals at-limit",
+    ]
+    bella = "bella 2026-03-10T23:59 at vale-farm 2026-03-02T15:00/2026-04-30T12:00"
+    daisy = "daisy 2026-03-02T08:59 at hill-farm 2026-01-06T06:00/2026-03-20T10:59"
+      + " with bella 2026-01-05T06:00/2026-03-02T08:59"
+    expect lines[3] == "contact t daisy circle 1 | {bella} | {daisy}"
+  })
+}
+
+test "a command that's refused says why, and leaves the connection open" with scenarios {
+  with_server(sample, () => {
+    for (request, why) in [
+      ("trace t sideways herd hill-farm 2026-03-01 2026-03-10 1", "bad-arguments"),
+      ("trace t forward flock hill-farm 2026-03-01 2026-03-10 1", "bad-arguments"),
+      ("trace t forward herd hill-farm", "bad-arguments"),
+      ("trace t|u forward herd hill-farm 2026-03-01 2026-03-10 1", "bad-name"),
+      ("trace t forward herd bella 2026-03-01 2026-03-10 1", "unknown-premises"),
+      ("trace t forward animal hill-farm 2026-03-01 2026-03-10 1", "unknown-animal"),
+      ("trace t backward herd hill-farm 2026-03-10 2026-03-01 1", "bad-dates"),
+      ("trace t forward herd hill-farm 2026-02-30 2026-03-10 1", "bad-dates"),
+      ("trace t forward herd hill-farm 2026-05-01 2026-05-10 1", "after-records"),
+      ("trace t forward herd hill-farm 2026-03-01 2026-03-10 1001", "bad-circles"),
+      ("trace t forward herd hill-farm 2026-03-01 2026-03-10 -1", "bad-circles"),
+      ("close t", "unknown-trace"),
+    ] {
+      expect ask("a", request) == ["refused {why}"]
+    }
+  })
+}
+
+test "a connection has up to 256 traces, each with its own name until it's closed" with scenarios {
+  with_server(sample, () => {
+    query = "forward animal fern 0001-01-01 9999-12-31 0"
+    lines = ask("a", List.filled_by(257, i => "trace t{i} {query}").join("\n"))
+    expect lines[0] == "started t0 0001-01-01T00:00/2026-04-30T12:00"
+    expect lines.count(line => line.starts_with("done ")) == 256
+    expect lines.has("refused too-many-traces")
+    expect ask("a", "trace t7 {query}\nclose t7") == ["refused name-in-use", "closed t7"]
+    expect ask("a", "trace t7 {query}").last() == "done t7 1 animals at-limit"
+  })
+}
+
 test "a line that isn't a command closes the connection" with scenarios {
   with_server(sample, () => {
     reply = write_bytes("a", "moo\nrecords\n", 1s)

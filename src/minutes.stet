@@ -48,6 +48,13 @@ pub fn parse(text: Str) -> Minute? {
   midnight + time_of_day.hour * 60 + time_of_day.minute
 }
 
+// Reads a time, or a date such as 2026-03-02, which stands for the whole day.
+pub fn parse_day_or_minute(text: Str) -> Span? {
+  if parse(text) is some(minute) { return Span { first: minute, last: minute } }
+  first = try start_of_day(text)
+  Span { first, last: first + minutes_per_day - 1 }
+}
+
 fn start_of_day(text: Str) -> Minute? {
   date = try time.Date.parse(text)
 
@@ -63,6 +70,7 @@ pub fn text(minute: Minute) -> Text {
 }
 
 expect parse("1970-01-02T01:01") == 1501
+expect parse_day_or_minute("1970-01-02") == Span { first: 1440, last: 2879 }
 
 test "a time is printed as it was written" {
   written = each("0001-01-01T00:00", "1969-12-31T23:59", "2028-02-29T09:05", "9999-12-31T23:59")

@@ -3,6 +3,8 @@ import ./history { Gap, Stay }
 import ./minutes { Span }
 import ./moves { AnimalId, PremisesId }
 import ./records { Records }
+import ./search { Link, Query }
+import ./trace { Event }
 
 pub fn summary(records: Records) -> Text {
   counts = "{records.animals.count()} animals {records.premises.count()} premises"
@@ -20,6 +22,39 @@ pub fn history(animal: AnimalId, records: Records) -> Text {
   for gap in rebuilt.gaps { lines.add("history-gap {gap_text(gap, records)}\n") }
 
   lines
+}
+
+pub fn started(name: Str, query: Query) -> Text { "started {name} {span_text(query.window)}\n" }
+
+pub fn events(name: Str, batch: [Event], records: Records) -> Text {
+  batch.map(event => event_line(name, event, records)).join("")
+}
+
+fn event_line(name: Str, event: Event, records: Records) -> Text {
+  match event {
+    :contact(chain) => "contact {name} {chain_text(chain, records)}\n"
+    :done(animals, is_exhausted) => {
+      "done {name} {animals} animals {if is_exhausted { "exhausted" } else { "at-limit" }}\n"
+    }
+  }
+}
+
+fn chain_text(chain: [Link], records: Records) -> Text {
+  circle = chain.size - 1
+  links = chain.map(link => link_text(link, records)).join(" | ")
+  "{records.animal_name(chain[circle].animal)} circle {circle} | {links}"
+}
+
+fn link_text(link: Link, records: Records) -> Text {
+  who_and_when = "{records.animal_name(link.animal)} {minutes.text(link.time)}"
+  match link.evidence {
+    :named => who_and_when
+    :in_herd(stay) => "{who_and_when} at {stay_text(stay, records)}"
+    :met(own, source) => {
+      other = "{records.animal_name(source.animal)} {span_text(source.span)}"
+      "{who_and_when} at {stay_text(own, records)} with {other}"
+    }
+  }
 }
 
 fn span_text(span: Span) -> Text { "{minutes.text(span.first)}/{minutes.text(span.last)}" }

@@ -1,13 +1,29 @@
 // Parses the lines that officers send.
+import ./minutes { Direction, Span }
 import ./moves { AnimalId }
+import ./names
 import ./records { Records }
+import ./search { Query, Subject }
+import ./trace { CircleNumber }
 
-pub type Request = records | history(AnimalId)
+pub type Request =
+  | records
+  | history(AnimalId)
+  | trace(name: Text, query: Query, widest: CircleNumber)
+  | close(name: Text)
 
 // Why a command wasn't carried out. The connection stays open.
-pub table Refusal | word: Str {
-  bad_arguments   | "bad-arguments"
-  unknown_animal  | "unknown-animal"
+pub table Refusal  | word: Str {
+  bad_arguments    | "bad-arguments"
+  bad_name         | "bad-name"
+  bad_dates        | "bad-dates"
+  bad_circles      | "bad-circles"
+  after_records    | "after-records"
+  unknown_animal   | "unknown-animal"
+  unknown_premises | "unknown-premises"
+  unknown_trace    | "unknown-trace"
+  name_in_use      | "name-in-use"
+  too_many_traces  | "too-many-traces"
 }
 
 // Returns none if the line doesn't begin with a command.
@@ -15,11 +31,44 @@ pub fn parse(line: [u8], records: Records) -> Request? fails Refusal {
   match (try line.utf8()).words().list() {
     ["records"] => :records
     ["history", animal] => :history(find_animal(animal, records))
-    ["records" | "history", ..] => fail Refusal.bad_arguments
+    ["trace", name, direction, kind, subject, first, last, circles] => {
+      if not names.is_valid(name) { fail Refusal.bad_name }
+      query = Query {
+        direction: Direction.from_name(direction) else fail Refusal.bad_arguments,
+        subject: find_subject(kind, subject, records),
+        window: parse_window(first, last, records),
+      }
+
+      :trace(name, query, parse_circles(circles))
+    }
+    ["close", name] => :close(name)
+    ["records" | "history" | "trace" | "close", ..] => fail Refusal.bad_arguments
     else => none
   }
 }
 
 fn find_animal(name: Str, records: Records) -> AnimalId {
   records.find_animal(name) else fail Refusal.unknown_animal
+}
+
+fn find_subject(kind: Str, name: Str, records: Records) -> Subject {
+  match kind {
+    "herd" => :herd(records.find_premises(name) else fail Refusal.unknown_premises)
+    "animal" => :animal(find_animal(name, records))
+    else => fail Refusal.bad_arguments
+  }
+}
+
+// The window is cut off where the records end, since finding nobody after that would mean nothing.
+fn parse_window(first_text: Str, last_text: Str, records: Records) -> Span {
+  first = minutes.parse_day_or_minute(first_text)?.first else fail Refusal.bad_dates
+  last = minutes.parse_day_or_minute(last_text)?.last else fail Refusal.bad_dates
+  if first > last { fail Refusal.bad_dates }
+  if first > records.end { fail Refusal.after_records }
+  Span { first, last: min(last, records.end) }
+}
+
+fn parse_circles(text: Str) -> CircleNumber {
+  count = text.parse_digits(10) else fail Refusal.bad_circles
+  CircleNumber.of(count) else fail Refusal.bad_circles
 }

@@ -1,12 +1,15 @@
-// Handles one connection: it reads each line, parses it, and sends the reply.
+// Handles one connection. It carries out each command as it arrives, and in between it streams
+// the traces that are running.
 import net
 import tasks
 import server/listener
 import ./records { Records }
-import ./replies
-import ./requests
+import ./search { Canceled }
+import ./session { Session }
 
 const max_line_size = 512
+const idle_timeout_with_traces = 1h  // An officer may study one circle before asking for more.
+const never_woken = tasks.Notify.new()
 
 pub const options: listener.Options = listener.Options {
   shutdown_timeout: 4s,
@@ -14,23 +17,38 @@ pub const options: listener.Options = listener.Options {
 }
 
 pub fn handle_connection(edit connection: listener.Connection, records: Records) {
+  var session = Session()
   loop {
-    connection.mark_idle()  // A shutdown doesn't wait for a connection that is between requests.
+    connection.mark_idle()  // Only whole lines have been sent, so a shutdown may end it here.
+    if session.has_work() and not has_line_arrived(edit connection) {
+      if listener.is_draining() { fail listener.EndReason.draining }
+      connection.flush()
+      connection.send(session.take_turn(records) catch Canceled(_) {
+        fail listener.EndReason.draining
+      })
+
+      continue
+    }
+
+    connection.idle_timeout = if session.has_traces() {
+      idle_timeout_with_traces
+    } else {
+      options.idle_timeout
+    }
+
     line = connection.read_line(max_line_size)
 
     // Any other line closes the connection, since the client may be speaking some other protocol.
-    reply = answer(line, records) else return connection.send("bye not-a-command\n")
+    reply = session.answer(line, records) else return connection.send("bye not-a-command\n")
     connection.send(reply)
   }
 }
 
-// Returns none if the line isn't a command.
-fn answer(line: [u8], records: Records) -> Text? {
-  request = try (requests.parse(line, records) catch refusal { return "refused {refusal.word}\n" })
-  match request {
-    :records => replies.summary(records)
-    :history(animal) => replies.history(animal, records)
-  }
+// Doesn't wait. A client that has closed its sending side still gets the rest of its traces.
+fn has_line_arrived(edit connection: listener.Connection) -> Bool {
+  _ = tasks.yield_now()
+  _ = connection.wait_for(never_woken, 0s, () => false)
+  connection.buffered().has('\n') or connection.buffered_size() > max_line_size
 }
 
 // The listener calls this whenever a connection ends, unless handle_connection returned normally.

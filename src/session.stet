@@ -1,0 +1,52 @@
+// The traces that are open on one connection. They take turns, and share nothing but the records.
+import ./records { Records }
+import ./replies
+import ./requests { Refusal, Request }
+import ./trace { Trace }
+
+const max_open_traces = 256
+
+pub type Session { traces: Map<Text, Trace> = Map(), next_turn: Size = 0 }
+
+pub fn Session.new() -> Session { Session {} }
+
+pub fn Session.has_traces(self) -> Bool { not @traces.is_empty() }
+
+pub fn Session.has_work(self) -> Bool { @traces.any((_, open) => not open.is_done()) }
+
+// Returns the reply, or none if the line isn't a command.
+pub fn Session.answer(edit self, line: [u8], records: Records) -> Text? {
+  @carry_out(try requests.parse(line, records), records) catch refusal {
+    "refused {refusal.word}\n"
+  }
+}
+
+fn Session.carry_out(edit self, request: Request, records: Records) -> Text fails Refusal {
+  match request {
+    :records => replies.summary(records)
+    :history(animal) => replies.history(animal, records)
+    :trace(name, query, widest) => {
+      if @traces.has(name) { fail Refusal.name_in_use }
+      if @traces.size >= max_open_traces { fail Refusal.too_many_traces }
+      @traces[name] = Trace(query, widest)
+      replies.started(name, query)
+    }
+    :close(name) => {
+      _ = @traces.swap_remove(name) else fail Refusal.unknown_trace
+      "closed {name}\n"
+    }
+  }
+}
+
+// Gives a turn to the next trace that isn't done, and returns its lines.
+pub fn Session.take_turn(edit self, records: Records) -> Text {
+  for offset in 0..@traces.size {
+    at = (@next_turn + offset) % @traces.size
+    if @traces.value_at(at).is_done() { continue }
+    @next_turn = at + 1
+    events = @traces.value_at(at).take_turn(records)
+    return replies.events(@traces.key_at(at), events, records)
+  }
+
+  ""
+}
