@@ -90,6 +90,15 @@ test "a backward trace finds where a herd's animals had been" with scenarios {
   })
 }
 
+test "a trace that's done can be widened, but not narrowed" with scenarios {
+  with_server(sample, () => {
+    _ = ask("a", "trace t forward animal bella 2026-03-02T09:00 2026-03-10 1")
+    expect ask("a", "widen t 0\nwiden u 2") == ["refused bad-circles", "refused unknown-trace"]
+    expect brief(ask("a", "widen t 2"))
+      == ["widened t 2", "contact t fern circle 2", "done t 4 animals at-limit"]
+  })
+}
+
 test "a command that's refused says why, and leaves the connection open" with scenarios {
   with_server(sample, () => {
     for (request, why) in [

@@ -10,6 +10,7 @@ pub type Request =
   | records
   | history(AnimalId)
   | trace(name: Text, query: Query, widest: CircleNumber)
+  | widen(name: Text, widest: CircleNumber)
   | close(name: Text)
 
 // Why a command wasn't carried out. The connection stays open.
@@ -41,8 +42,9 @@ pub fn parse(line: [u8], records: Records) -> Request? fails Refusal {
 
       :trace(name, query, parse_circles(circles))
     }
+    ["widen", name, circles] => :widen(name, parse_circles(circles))
     ["close", name] => :close(name)
-    ["records" | "history" | "trace" | "close", ..] => fail Refusal.bad_arguments
+    ["records" | "history" | "trace" | "widen" | "close", ..] => fail Refusal.bad_arguments
     else => none
   }
 }

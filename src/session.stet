@@ -31,6 +31,11 @@ fn Session.carry_out(edit self, request: Request, records: Records) -> Text fail
       @traces[name] = Trace(query, widest)
       replies.started(name, query)
     }
+    :widen(name, widest) => {
+      edit open = @traces.get(name) else fail Refusal.unknown_trace
+      if not open.widen_to(widest) { fail Refusal.bad_circles }
+      "widened {name} {widest}\n"
+    }
     :close(name) => {
       _ = @traces.swap_remove(name) else fail Refusal.unknown_trace
       "closed {name}\n"

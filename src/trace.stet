@@ -24,6 +24,15 @@ pub fn Trace.new(query: Query, widest: CircleNumber) -> Trace {
   Trace { search: Search(query), widest }
 }
 
+// Returns false if that would be narrower than it is. Otherwise the trace runs until it's done
+// again.
+pub fn Trace.widen_to(edit self, widest: CircleNumber) -> Bool {
+  if widest < @widest { return false }
+  @widest = widest
+  if @stage is :done { @stage = :links(@search.circles.size, 0) }
+  true
+}
+
 pub fn Trace.is_done(self) -> Bool { @stage is :done }
 
 // Finds one circle or reports part of one, so that commands and other traces get their turns too.

@@ -1,0 +1,134 @@
+// Plays an officer who runs two traces at once in a random world, and checks every line that comes
+// back against the model.
+import random
+import ./model { Question, World }
+import ./records
+
+// What the officer has asked of one trace, and has learned from its lines.
+type Desk {
+  question: Question,
+  widest: Int,
+  chains: Map<Int, List<Int>> = Map(),  // the animals of each contact's chain
+  is_done: Bool = false,
+}
+
+fn number(name: Str) -> Int {
+  name[1..].to_int() else panic("the model's names are numbered")
+}
+
+fn minute(text: Str) -> Int {
+  text.strip_prefix("1970-01-01T00:")?.to_int() else panic("the model's times are in one hour")
+}
+
+// The span has to hold `time`, and the records have to show the animal there for all of it.
+fn check_stay(world: World, animal: Int, premises: Str, span: Str, time: Int) {
+  [first, last] = span.split('/').map(end => minute(end)) else panic("a span has two ends")
+  expect first <= time <= last
+  for during in first..=last { expect world.place(animal, during) == number(premises) }
+}
+
+// Returns the chain's animals.
+fn Desk.check_chain(self, world: World, links: [Str]) -> List<Int> {
+  var animals = List<Int>()
+  var since = if @question.is_forward { @question.first } else { @question.last }
+  for link in links {
+    words = link.words().list()
+    animal = number(words[0])
+    time = minute(words[1])
+    expect if @question.is_forward {
+      since <= time <= @question.last
+    } else {
+      @question.first <= time <= since
+    }
+
+    match words[2..] {
+      [] => {
+        expect animals.is_empty() and not @question.is_herd and animal == @question.subject
+      }
+      ["at", premises, span] => {
+        expect animals.is_empty() and @question.is_herd and number(premises) == @question.subject
+        check_stay(world, animal, premises, span, time)
+      }
+      ["at", premises, span, "with", source, source_span] => {
+        expect animals.last() == number(source)
+        check_stay(world, animal, premises, span, time)
+        check_stay(world, number(source), premises, source_span, time)
+      }
+      else => panic("not a link")
+    }
+
+    expect not animals.has(animal)
+    animals.push(animal)
+    since = time
+  }
+
+  animals
+}
+
+// The officer has just the animals that the model finds, each by a shortest chain.
+fn Desk.check_complete(self, world: World, count: Str, ending: Str) {
+  circles = world.trace(@question, @widest + 1)
+  expect @chains.keys().sorted() == circles[@widest].keys().sorted() and count == "{@chains.size}"
+  for animal, chain in @chains {
+    expect circles.find_where(reached => reached.has(animal)) == chain.size - 1
+  }
+
+  if ending == "exhausted" { expect circles[@widest + 1] == circles[@widest] }
+}
+
+fn Desk.read(edit self, world: World, line: Str) {
+  expect not @is_done
+  parts = line.split_text(" | ").list()
+  match parts[0].words().list() {
+    ["contact", _, animal, "circle", circle] => {
+      chain = @check_chain(world, parts[1..])
+      expect chain.last() == number(animal) and circle == "{chain.size - 1}"
+      expect @chains.put(number(animal), chain) is none
+    }
+    ["done", _, count, "animals", ending] => {
+      @check_complete(world, count, ending)
+      @is_done = true
+    }
+    else => panic("not a line of a trace")
+  }
+}
+
+fn Desk.request(self, name: Str) -> Text {
+  direction = if @question.is_forward { "forward" } else { "backward" }
+  subject = if @question.is_herd {
+    "herd p{@question.subject}"
+  } else {
+    "animal a{@question.subject}"
+  }
+
+  window = "{model.time_text(@question.first)} {model.time_text(@question.last)}"
+  "trace {name} {direction} {subject} {window} {@widest}"
+}
+
+fn Session.read_turn(edit self, world: World, loaded: Records, edit desks: List<Desk>) {
+  for line in @take_turn(loaded).lines() { desks[number(line.words().list()[1])].read(world, line) }
+}
+
+test "traces agree with the model, whenever the officer steps in" (seed: u64) {
+  var rng = random.new(seed), session = Session(), desks = List<Desk>()
+  world = model.random_world(edit rng)
+  loaded = records.load(world.csv())
+  for at in 0..2 {
+    desks.push(Desk { question: world.random_question(edit rng), widest: rng.below(4) })
+    expect session.answer(desks[at].request("t{at}"), loaded)?.starts_with("started t{at} ") == true
+  }
+
+  for _ in 0..rng.below(8) {
+    for _ in 0..rng.below(20) { session.read_turn(world, loaded, edit desks) }
+
+    at = rng.below(2)
+    edit desk = desks[at]
+    desk.is_done = false
+    desk.widest += rng.below(3)
+    expect session.answer("widen t{at} {desk.widest}", loaded) == "widened t{at} {desk.widest}\n"
+  }
+
+  while session.has_work() { session.read_turn(world, loaded, edit desks) }
+
+  expect desks.all(desk => desk.is_done)
+}
