@@ -1,4 +1,5 @@
 // These tests run the real main on a simulated network and clock.
+import tasks
 import server/scenarios { checkpoint, send_sigterm, write_bytes }
 
 const sample: [u8] = embed "../examples/moves.csv"
@@ -96,6 +97,42 @@ test "a trace that's done can be widened, but not narrowed" with scenarios {
     expect ask("a", "widen t 0\nwiden u 2") == ["refused bad-circles", "refused unknown-trace"]
     expect brief(ask("a", "widen t 2"))
       == ["widened t 2", "contact t fern circle 2", "done t 4 animals at-limit"]
+  })
+}
+
+const hill_farm = "forward herd hill-farm 2026-03-01 2026-03-31"
+
+test "a stop reroutes the animals that have another chain, and drops the others" with scenarios {
+  with_server(sample, () => {
+    expect brief(ask("a", "trace t forward animal bella 2026-03-01 2026-03-31 5")).last_items(2)
+      == ["contact t fern circle 2", "done t 5 animals exhausted"]
+
+    lines = ask("a", "stop t clover")
+    expect brief(lines)
+      == ["stopped t clover", "rerouted t fern circle 2", "done t 5 animals exhausted"]
+    expect lines[1].contains("| fern 2026-03-20T11:00 at moor-farm")
+      and lines[1].contains("with daisy")
+
+    expect ask("a", "stop t daisy")
+      == ["stopped t daisy", "dropped t fern", "done t 4 animals exhausted"]
+    expect ask("a", "stop t daisy") == ["stopped t daisy", "done t 4 animals exhausted"]
+    expect ask("a", "stop u daisy\nstop t nobody")
+      == ["refused unknown-trace", "refused unknown-animal"]
+  })
+}
+
+test "officers who trace at once, under one name, each see only their own stop" with scenarios {
+  with_server(sample, () => {
+    stops = ["bella", "daisy", "ivy"]
+    counts = simulate(only: [], () => {
+      tasks.map(
+        stops,
+        animal => ask(animal, "trace t {hill_farm} 3\nstop t {animal}").last() else "",
+      )
+    })
+
+    expect counts
+      == ["done t 4 animals exhausted", "done t 5 animals exhausted", "done t 5 animals exhausted"]
   })
 }
 

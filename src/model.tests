@@ -11,7 +11,14 @@ pub data Row { animal: Int, minute: Int, from: Int?, to: Int? }
 // The animals are called a0, a1 and so on, and the premises p0, p1 and so on.
 pub data World { rows: List<Row> }
 
-pub data Question { is_forward: Bool, is_herd: Bool, subject: Int, first: Int, last: Int }
+pub data Question {
+  is_forward: Bool,
+  is_herd: Bool,
+  subject: Int,
+  first: Int,
+  last: Int,
+  stopped: Set<Int> = Set(),
+}
 
 // Stays are short and often begin or end together. Some moves are missing, and some animals die.
 pub fn random_world(edit rng: random.Rng) -> World {
@@ -93,7 +100,7 @@ pub fn World.trace(self, question: Question, widest: Int) -> List<Map<Int, Int>>
     for at, minute in times {
       if circle > 0 {
         for animal, since in circles[circle - 1] {
-          if since == minute { followed.add(animal) }
+          if since == minute and not question.stopped.has(animal) { followed.add(animal) }
         }
       }
 

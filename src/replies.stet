@@ -33,6 +33,8 @@ pub fn events(name: Str, batch: [Event], records: Records) -> Text {
 fn event_line(name: Str, event: Event, records: Records) -> Text {
   match event {
     :contact(chain) => "contact {name} {chain_text(chain, records)}\n"
+    :rerouted(chain) => "rerouted {name} {chain_text(chain, records)}\n"
+    :dropped(animal) => "dropped {name} {records.animal_name(animal)}\n"
     :done(animals, is_exhausted) => {
       "done {name} {animals} animals {if is_exhausted { "exhausted" } else { "at-limit" }}\n"
     }

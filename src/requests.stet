@@ -11,6 +11,7 @@ pub type Request =
   | history(AnimalId)
   | trace(name: Text, query: Query, widest: CircleNumber)
   | widen(name: Text, widest: CircleNumber)
+  | stop(name: Text, animal: AnimalId)
   | close(name: Text)
 
 // Why a command wasn't carried out. The connection stays open.
@@ -43,8 +44,9 @@ pub fn parse(line: [u8], records: Records) -> Request? fails Refusal {
       :trace(name, query, parse_circles(circles))
     }
     ["widen", name, circles] => :widen(name, parse_circles(circles))
+    ["stop", name, animal] => :stop(name, find_animal(animal, records))
     ["close", name] => :close(name)
-    ["records" | "history" | "trace" | "widen" | "close", ..] => fail Refusal.bad_arguments
+    ["records" | "history" | "trace" | "widen" | "stop" | "close", ..] => fail Refusal.bad_arguments
     else => none
   }
 }

@@ -25,7 +25,8 @@ pub data Circle { links: Map<AnimalId, Link> = Map() }
 pub type Search {
   pub readonly query: Query,
   pub readonly circles: List<Circle> = [],
-  soonest: Map<AnimalId, Minute> = Map(),  // each animal's soonest time in any circle
+  pub readonly stopped: Set<AnimalId> = Set(),  // No chain goes on from these.
+  soonest: Map<AnimalId, Minute> = Map(),       // each animal's soonest time in any circle
 }
 
 pub data Canceled {}
@@ -45,9 +46,24 @@ pub fn Search.widen(edit self, records: Records) fails Canceled {
     first_circle(@query, records)
   }
 
-  for animal, link in circle.links { @soonest[animal] = link.time }
-
+  note_times(edit @soonest, circle)
   @circles.push(circle)
+}
+
+// The circles after the animal's first are thrown away, and not just what lay behind it. Those that
+// it reached may have other chains that were passed over, and widening again finds them.
+pub fn Search.stop_at(edit self, animal: AnimalId) {
+  if not @stopped.add(animal) { return }
+  first = @circles.find_where(circle => circle.links.has(animal)) else return
+  if first + 1 == @circles.size { return }
+
+  @circles.truncate(first + 1)
+  @soonest.clear()
+  for circle in @circles { note_times(edit @soonest, circle) }
+}
+
+fn note_times(edit soonest: Map<AnimalId, Minute>, circle: Circle) {
+  for animal, link in circle.links { soonest[animal] = link.time }
 }
 
 fn first_circle(query: Query, records: Records) -> Circle {
@@ -98,6 +114,7 @@ fn Search.visits_by_premises(self, circle: Circle, records: Records) -> Map<Prem
   var visits = Map<PremisesId, List<Visit>>()
   for animal, link in circle.links {
     let_others_run()
+    if @stopped.has(animal) { continue }
     period = @query.direction.rest(@query.window, link.time) else continue
     for stay in records.history(animal).stays {
       followed = stay.span.overlap(period) else continue

@@ -36,6 +36,11 @@ fn Session.carry_out(edit self, request: Request, records: Records) -> Text fail
       if not open.widen_to(widest) { fail Refusal.bad_circles }
       "widened {name} {widest}\n"
     }
+    :stop(name, animal) => {
+      edit open = @traces.get(name) else fail Refusal.unknown_trace
+      open.stop_at(animal)
+      "stopped {name} {records.animal_name(animal)}\n"
+    }
     :close(name) => {
       _ = @traces.swap_remove(name) else fail Refusal.unknown_trace
       "closed {name}\n"

@@ -50,7 +50,7 @@ fn Desk.check_chain(self, world: World, links: [Str]) -> List<Int> {
         check_stay(world, animal, premises, span, time)
       }
       ["at", premises, span, "with", source, source_span] => {
-        expect animals.last() == number(source)
+        expect animals.last() == number(source) and not @question.stopped.has(number(source))
         check_stay(world, animal, premises, span, time)
         check_stay(world, number(source), premises, source_span, time)
       }
@@ -65,11 +65,16 @@ fn Desk.check_chain(self, world: World, links: [Str]) -> List<Int> {
   animals
 }
 
+fn Desk.is_cut(self, chain: [Int]) -> Bool {
+  chain[..chain.size - 1].any(animal => @question.stopped.has(animal))
+}
+
 // The officer has just the animals that the model finds, each by a shortest chain.
 fn Desk.check_complete(self, world: World, count: Str, ending: Str) {
   circles = world.trace(@question, @widest + 1)
   expect @chains.keys().sorted() == circles[@widest].keys().sorted() and count == "{@chains.size}"
   for animal, chain in @chains {
+    expect not @is_cut(chain)
     expect circles.find_where(reached => reached.has(animal)) == chain.size - 1
   }
 
@@ -80,10 +85,18 @@ fn Desk.read(edit self, world: World, line: Str) {
   expect not @is_done
   parts = line.split_text(" | ").list()
   match parts[0].words().list() {
-    ["contact", _, animal, "circle", circle] => {
+    [kind, _, animal, "circle", circle] => {
       chain = @check_chain(world, parts[1..])
       expect chain.last() == number(animal) and circle == "{chain.size - 1}"
-      expect @chains.put(number(animal), chain) is none
+      if @chains.put(number(animal), chain) is some(replaced) {
+        expect kind == "rerouted" and @is_cut(replaced)
+      } else {
+        expect kind == "contact"
+      }
+    }
+    ["dropped", _, animal] => {
+      expect @chains.swap_remove(number(animal)) is some(chain) and @is_cut(chain)
+      expect not world.trace(@question, @widest)[@widest].has(number(animal))
     }
     ["done", _, count, "animals", ending] => {
       @check_complete(world, count, ending)
@@ -124,8 +137,14 @@ test "traces agree with the model, whenever the officer steps in" (seed: u64) {
     at = rng.below(2)
     edit desk = desks[at]
     desk.is_done = false
-    desk.widest += rng.below(3)
-    expect session.answer("widen t{at} {desk.widest}", loaded) == "widened t{at} {desk.widest}\n"
+    if rng.below(3) == 0 {
+      desk.widest += rng.below(3)
+      expect session.answer("widen t{at} {desk.widest}", loaded) == "widened t{at} {desk.widest}\n"
+    } else {
+      animal = rng.below(model.animal_count)
+      desk.question.stopped.add(animal)
+      expect session.answer("stop t{at} a{animal}", loaded) == "stopped t{at} a{animal}\n"
+    }
   }
 
   while session.has_work() { session.read_turn(world, loaded, edit desks) }

@@ -8,16 +8,22 @@ const items_per_turn = 200
 
 pub type CircleNumber = Int where 0 <= it <= max_circles
 
-pub type Event = contact(chain: List<Link>) | done(animals: Size, is_exhausted: Bool)
+pub type Event =
+  | contact(chain: List<Link>)
+  | rerouted(chain: List<Link>)  // A stop cut the animal's chain, and this one replaces it.
+  | dropped(AnimalId)            // A stop cut the animal's chain, and it has no other.
+  | done(animals: Size, is_exhausted: Bool)
 
-// What the next turn reports.
-type Stage = links(circle: Size, at: Size) | done
+// What the next turn reports. Drops come last, since the widest circle may still find a way round.
+type Stage = links(circle: Size, at: Size) | drops(unchecked: Size) | done
 
 pub type Trace {
   search: Search,
   widest: CircleNumber,
   stage: Stage = :links(0, 0),
-  reported: Set<AnimalId> = Set(),
+
+  // For each animal that was reported, the animals that its chain went through.
+  reported: Map<AnimalId, List<AnimalId>> = Map(),
 }
 
 pub fn Trace.new(query: Query, widest: CircleNumber) -> Trace {
@@ -29,8 +35,20 @@ pub fn Trace.new(query: Query, widest: CircleNumber) -> Trace {
 pub fn Trace.widen_to(edit self, widest: CircleNumber) -> Bool {
   if widest < @widest { return false }
   @widest = widest
-  if @stage is :done { @stage = :links(@search.circles.size, 0) }
+  @resume()
   true
+}
+
+// Stops the branch that goes through the animal. The trace then runs until it's done again.
+pub fn Trace.stop_at(edit self, animal: AnimalId) {
+  @search.stop_at(animal)
+  @resume()
+}
+
+// Carries on from the first circle that's missing, unless it's still reporting an earlier one.
+fn Trace.resume(edit self) {
+  if @stage is :links(circle, _) and circle < @search.circles.size { return }
+  @stage = :links(@search.circles.size, 0)
 }
 
 pub fn Trace.is_done(self) -> Bool { @stage is :done }
@@ -41,7 +59,9 @@ pub fn Trace.take_turn(edit self, records: Records) -> List<Event> {
   match @stage {
     :links(circle, at) if circle < @search.circles.size => @report_links(circle, at, edit events)
     :links(circle, _) if circle <= @widest and not @search.is_exhausted() => @search.widen(records)
-    :links(_, _) => {
+    :links(_, _) => @stage = :drops(@reported.size)
+    :drops(unchecked) if unchecked > 0 => @report_drops(unchecked, edit events)
+    :drops(_) => {
       events.push(:done(@reported.size, @search.is_exhausted()))
       @stage = :done
     }
@@ -56,8 +76,27 @@ fn Trace.report_links(edit self, circle: Size, from: Size, edit events: List<Eve
   to = min(from + items_per_turn, count)
   for at in from..to {
     animal = @search.circles[circle].links.key_at(at)
-    if @reported.add(animal) { events.push(:contact(@search.chain(circle, animal))) }
+    if @reported.get(animal) is some(route) and not route.any(each => @search.stopped.has(each)) {
+      continue
+    }
+
+    chain = @search.chain(circle, animal)
+    is_new = @reported.put(animal, chain[..circle].map(link => link.animal)) is none
+    events.push(if is_new { :contact(chain) } else { :rerouted(chain) })
   }
 
   @stage = if to < count { :links(circle, to) } else { :links(circle + 1, 0) }
+}
+
+// Goes from the end, because a removal moves the last entry into the gap.
+fn Trace.report_drops(edit self, unchecked: Size, edit events: List<Event>) {
+  left = max(unchecked - items_per_turn, 0)
+  for at in reverse left..unchecked {
+    animal = @reported.key_at(at)
+    if @search.has_reached(animal) { continue }
+    @reported.swap_remove(animal)
+    events.push(:dropped(animal))
+  }
+
+  @stage = :drops(left)
 }
