@@ -7,6 +7,10 @@ pub data Stay { animal: AnimalId, premises: PremisesId, span: Span }
 // The time between two moves that don't join up, or before a first move that isn't a birth.
 pub data Gap { animal: AnimalId, earlier: Move?, later: Move }
 
+pub fn Gap.span(self) -> Span {
+  Span { first: @earlier?.time else Int.min_value(), last: @later.time - 1 }
+}
+
 pub data History { stays: List<Stay> = [], gaps: List<Gap> = [] }
 
 // Whether `later` leaves the premises where `earlier` arrived.

@@ -3,6 +3,7 @@ import tasks
 import server/scenarios { checkpoint, send_sigterm, write_bytes }
 
 const sample: [u8] = embed "../examples/moves.csv"
+const ivy_gap = "gap t ivy after brook-farm 2026-01-10T06:00 before moor-farm 2026-04-10T08:00"
 
 fn with_server(moves: [u8], scenario: fn()) {
   scenarios.run(
@@ -67,7 +68,8 @@ test "a forward trace streams widening circles, each contact with its chain" wit
       "contact t clover circle 1",
       "contact t hazel circle 1",
       "contact t fern circle 2",
-      "done t 4 animals exhausted",
+      ivy_gap,
+      "done t 4 animals 1 gaps exhausted",
     ]
     expect lines[4] == "contact t fern circle 2 | {bella} | {clover} | {fern}"
   })
@@ -82,7 +84,7 @@ test "a backward trace finds where a herd's animals had been" with scenarios {
       "contact t hazel circle 0",
       "contact t daisy circle 1",
       "contact t clover circle 1",
-      "done t 4 animals at-limit",
+      "done t 4 animals 0 gaps at-limit",
     ]
     bella = "bella 2026-03-10T23:59 at vale-farm 2026-03-02T15:00/2026-04-30T12:00"
     daisy = "daisy 2026-03-02T08:59 at hill-farm 2026-01-06T06:00/2026-03-20T10:59"
@@ -96,7 +98,7 @@ test "a trace that's done can be widened, but not narrowed" with scenarios {
     _ = ask("a", "trace t forward animal bella 2026-03-02T09:00 2026-03-10 1")
     expect ask("a", "widen t 0\nwiden u 2") == ["refused bad-circles", "refused unknown-trace"]
     expect brief(ask("a", "widen t 2"))
-      == ["widened t 2", "contact t fern circle 2", "done t 4 animals at-limit"]
+      == ["widened t 2", "contact t fern circle 2", ivy_gap, "done t 4 animals 1 gaps at-limit"]
   })
 }
 
@@ -104,18 +106,18 @@ const hill_farm = "forward herd hill-farm 2026-03-01 2026-03-31"
 
 test "a stop reroutes the animals that have another chain, and drops the others" with scenarios {
   with_server(sample, () => {
-    expect brief(ask("a", "trace t forward animal bella 2026-03-01 2026-03-31 5")).last_items(2)
-      == ["contact t fern circle 2", "done t 5 animals exhausted"]
+    expect brief(ask("a", "trace t forward animal bella 2026-03-01 2026-03-31 5")).last_items(3)
+      == ["contact t fern circle 2", ivy_gap, "done t 5 animals 1 gaps exhausted"]
 
     lines = ask("a", "stop t clover")
     expect brief(lines)
-      == ["stopped t clover", "rerouted t fern circle 2", "done t 5 animals exhausted"]
+      == ["stopped t clover", "rerouted t fern circle 2", "done t 5 animals 1 gaps exhausted"]
     expect lines[1].contains("| fern 2026-03-20T11:00 at moor-farm")
       and lines[1].contains("with daisy")
 
     expect ask("a", "stop t daisy")
-      == ["stopped t daisy", "dropped t fern", "done t 4 animals exhausted"]
-    expect ask("a", "stop t daisy") == ["stopped t daisy", "done t 4 animals exhausted"]
+      == ["stopped t daisy", "dropped t fern", "done t 4 animals 1 gaps exhausted"]
+    expect ask("a", "stop t daisy") == ["stopped t daisy", "done t 4 animals 1 gaps exhausted"]
     expect ask("a", "stop u daisy\nstop t nobody")
       == ["refused unknown-trace", "refused unknown-animal"]
   })
@@ -131,8 +133,33 @@ test "officers who trace at once, under one name, each see only their own stop" 
       )
     })
 
-    expect counts
-      == ["done t 4 animals exhausted", "done t 5 animals exhausted", "done t 5 animals exhausted"]
+    expect counts == [
+      "done t 4 animals 1 gaps exhausted",
+      "done t 5 animals 1 gaps exhausted",
+      "done t 5 animals 1 gaps exhausted",
+    ]
+  })
+}
+
+test "an animal that may have been in a herd is reported as a gap, and not as a contact"
+    with scenarios {
+  with_server(sample, () => {
+    expect brief(ask("a", "trace t forward herd brook-farm 2026-02-01 2026-02-28 3")) == [
+      "started t 2026-02-01T00:00/2026-02-28T23:59",
+      "contact t clover circle 0",
+      ivy_gap,
+      "done t 1 animals 1 gaps exhausted",
+    ]
+  })
+}
+
+test "a trace meets nobody during a gap, and carries on after it" with scenarios {
+  with_server(sample, () => {
+    lines = brief(ask("a", "trace t forward animal ivy 2026-02-01 2026-04-10T07:58 1"))
+    expect lines[1..] == ["contact t ivy circle 0", ivy_gap, "done t 1 animals 1 gaps exhausted"]
+
+    later = ask("b", "trace t forward animal ivy 2026-02-01 2026-04-10T07:59 1")
+    expect later.count(line => line.contains(" 2026-04-10T07:59 at moor-farm ")) == 3
   })
 }
 
@@ -165,7 +192,7 @@ test "a connection has up to 256 traces, each with its own name until it's close
     expect lines.count(line => line.starts_with("done ")) == 256
     expect lines.has("refused too-many-traces")
     expect ask("a", "trace t7 {query}\nclose t7") == ["refused name-in-use", "closed t7"]
-    expect ask("a", "trace t7 {query}").last() == "done t7 1 animals at-limit"
+    expect ask("a", "trace t7 {query}").last() == "done t7 1 animals 0 gaps at-limit"
   })
 }
 

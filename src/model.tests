@@ -121,3 +121,36 @@ pub fn World.trace(self, question: Question, widest: Int) -> List<Map<Int, Int>>
 
   circles
 }
+
+// The gaps that a trace has to report, each as its animal and the minute of the move that ends it.
+pub fn World.gaps(self, question: Question, widest: Int) -> Set<(Int, Int)> {
+  circles = @trace(question, widest)
+  var gaps = Set<(Int, Int)>()
+  for row in @rows {
+    before = @rows
+      .filter(other => other.animal == row.animal and other.minute < row.minute)
+      .max_by(other => other.minute)
+    is_first_birth = before is none and row.from is none
+    if is_first_birth or (row.from is not none and row.from == before?.to) { continue }
+
+    sides = [before?.to, row.from].filter_map(side => side)
+    for minute in max(question.first, before?.minute else 0)..min(question.last + 1, row.minute) {
+      is_traced = question.is_reached_by(minute, circles[widest].get(row.animal))
+      is_near_herd = question.is_herd and sides.has(question.subject)
+      is_near_traced = widest > 0 and circles[widest - 1].any((other, since) => {
+        question.is_reached_by(minute, since)
+          and not question.stopped.has(other)
+          and @place(other, minute) is some(place)
+          and sides.has(place)
+      })
+
+      if is_traced or is_near_herd or is_near_traced { gaps.add((row.animal, row.minute)) }
+    }
+  }
+
+  gaps
+}
+
+fn Question.is_reached_by(self, minute: Int, since: Int?) -> Bool {
+  since is some(time) and if @is_forward { time <= minute } else { time >= minute }
+}

@@ -1,5 +1,5 @@
 // The records that all traces read. They're loaded at startup, and never change.
-import ./history { History, Stay }
+import ./history { Gap, History, Stay }
 import ./minutes { Minute }
 import ./moves { AnimalId, Move, PremisesId }
 import ./names { Names }
@@ -10,6 +10,7 @@ pub type Records {
   pub readonly end: Minute,  // Nothing is known after this, the time of the latest move.
   histories: Map<AnimalId, History> = Map(),
   stays_by_premises: Map<PremisesId, List<Stay>> = Map(),
+  gaps_by_premises: Map<PremisesId, List<Gap>> = Map(),
 }
 
 pub type Unusable = no_moves | two_places(animal: Text, time: Minute)
@@ -47,12 +48,23 @@ fn Records.add_animal(edit self, animal: AnimalId, listed: [Move]) {
     @stays_by_premises.get_or_insert(stay.premises, []).push(stay)
   }
 
+  for gap in rebuilt.gaps {
+    for side in [gap.earlier?.to, gap.later.from] {
+      if side is some(premises) { @gaps_by_premises.get_or_insert(premises, []).push(gap) }
+    }
+  }
+
   @histories[animal] = rebuilt
 }
 
 pub fn Records.history(self, animal: AnimalId) -> read History { @histories[animal] }
 
 pub fn Records.stays_at(self, premises: PremisesId) -> [Stay] { @stays_by_premises[premises] }
+
+// The gaps that began or ended there, so that the animal may have been there for some of the time.
+pub fn Records.gaps_at(self, premises: PremisesId) -> [Gap] {
+  @gaps_by_premises.get(premises) else []
+}
 
 pub fn Records.find_premises(self, name: Str) -> PremisesId? {
   PremisesId(try @premises.find(name))

@@ -35,8 +35,10 @@ fn event_line(name: Str, event: Event, records: Records) -> Text {
     :contact(chain) => "contact {name} {chain_text(chain, records)}\n"
     :rerouted(chain) => "rerouted {name} {chain_text(chain, records)}\n"
     :dropped(animal) => "dropped {name} {records.animal_name(animal)}\n"
-    :done(animals, is_exhausted) => {
-      "done {name} {animals} animals {if is_exhausted { "exhausted" } else { "at-limit" }}\n"
+    :gap(gap) => "gap {name} {gap_text(gap, records)}\n"
+    :done(animals, gaps, is_exhausted) => {
+      ending = if is_exhausted { "exhausted" } else { "at-limit" }
+      "done {name} {animals} animals {gaps} gaps {ending}\n"
     }
   }
 }

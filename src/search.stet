@@ -4,7 +4,7 @@
 // An animal is in a later circle again if that reaches it sooner, since it may have met others in
 // the time that's gained.
 import tasks
-import ./history { Stay }
+import ./history { Gap, Stay }
 import ./minutes { Direction, Minute, Span }
 import ./moves { AnimalId, PremisesId }
 import ./presence { Presence, Visit }
@@ -20,7 +20,12 @@ pub type Evidence = named | in_herd(Stay) | met(own: Stay, source: Stay)
 // How an animal came into a trace. It's followed from `time` on.
 pub data Link { animal: AnimalId, time: Minute, evidence: Evidence }
 
-pub data Circle { links: Map<AnimalId, Link> = Map() }
+pub data Circle {
+  links: Map<AnimalId, Link> = Map(),
+
+  // Gaps that may hide a member of this circle, or hide whom a member met. Some may be repeats.
+  gaps: List<Gap> = [],
+}
 
 pub type Search {
   pub readonly query: Query,
@@ -40,12 +45,13 @@ pub fn Search.is_exhausted(self) -> Bool { @circles.last() is some(last) and las
 
 // Adds the next circle. Other tasks get to run meanwhile.
 pub fn Search.widen(edit self, records: Records) fails Canceled {
-  circle = if @circles.last() is some(last) {
+  var circle = if @circles.last() is some(last) {
     @circle_after(last, records)
   } else {
     first_circle(@query, records)
   }
 
+  circle.gaps.append(gaps_of_members(circle, @query, records))
   note_times(edit @soonest, circle)
   @circles.push(circle)
 }
@@ -81,6 +87,9 @@ fn first_circle(query: Query, records: Records) -> Circle {
         time = query.direction.start(stay.span.overlap(query.window) else continue)
         circle.offer(query.direction, Link { animal: stay.animal, time, evidence: :in_herd(stay) })
       }
+
+      circle.gaps =
+        records.gaps_at(premises).filter(gap => gap.span().overlap(query.window) is not none)
     }
   }
 
@@ -104,6 +113,10 @@ fn Search.circle_after(self, previous: Circle, records: Records) -> Circle fails
       evidence: Evidence = :met(stay, meeting.visit.stay)
       circle.offer(@query.direction, Link { animal: stay.animal, time: meeting.time, evidence })
     }
+
+    for gap in records.gaps_at(premises) {
+      if presence.first_meeting(gap.span()) is not none { circle.gaps.push(gap) }
+    }
   }
 
   circle
@@ -123,6 +136,19 @@ fn Search.visits_by_premises(self, circle: Circle, records: Records) -> Map<Prem
   }
 
   visits
+}
+
+fn gaps_of_members(circle: Circle, query: Query, records: Records) -> List<Gap> fails Canceled {
+  var gaps = List<Gap>()
+  for animal, link in circle.links {
+    let_others_run()
+    period = query.direction.rest(query.window, link.time) else continue
+    for gap in records.history(animal).gaps {
+      if gap.span().overlap(period) is not none { gaps.push(gap) }
+    }
+  }
+
+  gaps
 }
 
 // Keeps the link, unless the circle reaches its animal as soon already.

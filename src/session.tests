@@ -9,6 +9,7 @@ type Desk {
   question: Question,
   widest: Int,
   chains: Map<Int, List<Int>> = Map(),  // the animals of each contact's chain
+  gaps: Set<(Int, Int)> = Set(),
   is_done: Bool = false,
 }
 
@@ -98,7 +99,12 @@ fn Desk.read(edit self, world: World, line: Str) {
       expect @chains.swap_remove(number(animal)) is some(chain) and @is_cut(chain)
       expect not world.trace(@question, @widest)[@widest].has(number(animal))
     }
-    ["done", _, count, "animals", ending] => {
+    ["gap", _, animal, "after", _, _, "before", _, time] => {
+      expect @gaps.add((number(animal), minute(time)))
+      expect world.gaps(@question, @widest).has((number(animal), minute(time)))
+    }
+    ["done", _, count, "animals", gap_count, "gaps", ending] => {
+      expect @gaps.has_all(world.gaps(@question, @widest)) and gap_count == "{@gaps.size}"
       @check_complete(world, count, ending)
       @is_done = true
     }

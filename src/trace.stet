@@ -1,4 +1,6 @@
 // One officer's trace: it runs a search a turn at a time, and remembers what it has reported.
+import ./history { Gap }
+import ./minutes { Minute }
 import ./moves { AnimalId }
 import ./records { Records }
 import ./search { Link, Query, Search }
@@ -12,10 +14,15 @@ pub type Event =
   | contact(chain: List<Link>)
   | rerouted(chain: List<Link>)  // A stop cut the animal's chain, and this one replaces it.
   | dropped(AnimalId)            // A stop cut the animal's chain, and it has no other.
-  | done(animals: Size, is_exhausted: Bool)
+  | gap(Gap)
+  | done(animals: Size, gaps: Size, is_exhausted: Bool)
 
 // What the next turn reports. Drops come last, since the widest circle may still find a way round.
-type Stage = links(circle: Size, at: Size) | drops(unchecked: Size) | done
+type Stage =
+  | links(circle: Size, at: Size)
+  | gaps(circle: Size, at: Size)
+  | drops(unchecked: Size)
+  | done
 
 pub type Trace {
   search: Search,
@@ -24,6 +31,7 @@ pub type Trace {
 
   // For each animal that was reported, the animals that its chain went through.
   reported: Map<AnimalId, List<AnimalId>> = Map(),
+  reported_gaps: Set<(AnimalId, Minute)> = Set(),  // by the time of the move that ends each
 }
 
 pub fn Trace.new(query: Query, widest: CircleNumber) -> Trace {
@@ -47,7 +55,7 @@ pub fn Trace.stop_at(edit self, animal: AnimalId) {
 
 // Carries on from the first circle that's missing, unless it's still reporting an earlier one.
 fn Trace.resume(edit self) {
-  if @stage is :links(circle, _) and circle < @search.circles.size { return }
+  if @stage is :links(circle, _) | :gaps(circle, _) and circle < @search.circles.size { return }
   @stage = :links(@search.circles.size, 0)
 }
 
@@ -60,9 +68,10 @@ pub fn Trace.take_turn(edit self, records: Records) -> List<Event> {
     :links(circle, at) if circle < @search.circles.size => @report_links(circle, at, edit events)
     :links(circle, _) if circle <= @widest and not @search.is_exhausted() => @search.widen(records)
     :links(_, _) => @stage = :drops(@reported.size)
+    :gaps(circle, at) => @report_gaps(circle, at, edit events)
     :drops(unchecked) if unchecked > 0 => @report_drops(unchecked, edit events)
     :drops(_) => {
-      events.push(:done(@reported.size, @search.is_exhausted()))
+      events.push(:done(@reported.size, @reported_gaps.size, @search.is_exhausted()))
       @stage = :done
     }
     :done => {}
@@ -85,7 +94,17 @@ fn Trace.report_links(edit self, circle: Size, from: Size, edit events: List<Eve
     events.push(if is_new { :contact(chain) } else { :rerouted(chain) })
   }
 
-  @stage = if to < count { :links(circle, to) } else { :links(circle + 1, 0) }
+  @stage = if to < count { :links(circle, to) } else { :gaps(circle, 0) }
+}
+
+fn Trace.report_gaps(edit self, circle: Size, from: Size, edit events: List<Event>) {
+  count = @search.circles[circle].gaps.size
+  to = min(from + items_per_turn, count)
+  for gap in @search.circles[circle].gaps[from..to] {
+    if @reported_gaps.add((gap.animal, gap.later.time)) { events.push(:gap(gap)) }
+  }
+
+  @stage = if to < count { :gaps(circle, to) } else { :links(circle + 1, 0) }
 }
 
 // Goes from the end, because a removal moves the last entry into the gap.
