@@ -3,6 +3,7 @@
 // Traces which cattle shared premises. README.md describes the records and the protocol.
 
 import cli
+import cores
 import io
 import net
 import tasks
@@ -19,13 +20,15 @@ data Options is cli.Cli {
 fn main() {
   Options { listen: address, records: file } = cli.read<Options>("cattle-trace")
   loaded = records.load(io.read_text(file.path()))
-  has_listened = listener.serve(
-    address.host,
-    address.port,
-    talk.options,
-    port => Console.line("listening on {address.line_with_port(port)}"),
-    connection => talk.handle_connection(edit connection, loaded),
-    talk.send_goodbye,
-  )
-  if not has_listened { tasks.quit(1) }
+  cores.each(cores.count(), _ => {
+    has_listened = listener.serve(
+      address.host,
+      address.port,
+      talk.options,
+      port => Console.line("listening on {address.line_with_port(port)}"),
+      connection => talk.handle_connection(edit connection, loaded),
+      talk.send_goodbye,
+    )
+    if not has_listened { tasks.quit(1) }
+  })
 }

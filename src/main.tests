@@ -1,6 +1,6 @@
 // These tests run the real main on a simulated network and clock.
 import tasks
-import server/scenarios { checkpoint, send_sigterm, write_bytes }
+import server/scenarios { checkpoint, send_sigterm, wait, write_bytes }
 
 const sample: [u8] = embed "../examples/moves.csv"
 const ivy_gap = "gap t ivy after brook-farm 2026-01-10T06:00 before moor-farm 2026-04-10T08:00"
@@ -213,6 +213,18 @@ test "the server doesn't start on bad records" with scenarios {
     since = checkpoint()
     _ = scenarios.run_command("--listen 127.0.0.1:8090 --records moves.csv")
     expect since.exit_codes() == [1] and since.was_logged(message)
+  })
+}
+
+test "an officer may pause for up to an hour, but only with a trace open" with scenarios {
+  with_server(sample, () => {
+    _ = ask("tracing", "trace t {hill_farm} 0")
+    _ = ask("browsing", "records")
+    wait(59m)
+    expect write_bytes("browsing", "", 1s).bytes() == "bye idle\n"
+    expect ask("tracing", "widen t 1").first() == "widened t 1"
+    wait(61m)
+    expect write_bytes("tracing", "", 1s).bytes() == "bye idle\n"
   })
 }
 

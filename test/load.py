@@ -1,0 +1,153 @@
+#!/usr/bin/env python3
+"""Runs the built server on a made-up region, for what a simulation can't show: real sockets,
+a stop that arrives in the middle of a stream, slow readers, and speed.
+
+PROGRAM is the server and PORT a free port. ANIMALS sets the size of the region.
+"""
+import datetime
+import os
+import random
+import socket
+import subprocess
+import threading
+import time
+
+ANIMALS = int(os.environ.get("ANIMALS", 50_000))
+PORT = int(os.environ["PORT"])
+YEAR = "2026-01-01 2026-12-31"
+
+
+def write_moves(path):
+    """Herds of 200, sales through markets, a large feedlot, and one move in a hundred missing."""
+    rng = random.Random(1)
+    days = [datetime.date(2026, 1, 1) + datetime.timedelta(n) for n in range(365)]
+    with open(path, "w") as out:
+        out.write("animal,time,from,to\n")
+        for animal in range(ANIMALS):
+            here = f"farm{rng.randrange(ANIMALS // 200)}"
+            out.write(f"cow{animal},2025-06-01T06:00,,{here}\n")
+            for day in sorted(rng.sample(days, rng.randrange(4))):
+                market = f"market{rng.randrange(ANIMALS // 20_000 + 1)}"
+                buyer = "feedlot" if rng.random() < 0.05 else f"farm{rng.randrange(ANIMALS // 200)}"
+                for hour, to in [(rng.randrange(6, 12), market), (rng.randrange(13, 19), buyer)]:
+                    if rng.random() > 0.01:
+                        out.write(f"cow{animal},{day}T{hour:02}:{rng.randrange(60):02},{here},{to}\n")
+                    here = to
+
+
+class Officer:
+    def __init__(self):
+        self.socket = socket.create_connection(("127.0.0.1", PORT), timeout=300)
+        self.lines = self.socket.makefile("r")
+
+    def send(self, *requests):
+        self.socket.sendall("".join(f"{request}\n" for request in requests).encode())
+
+    def read_until(self, start):
+        for line in self.lines:
+            yield line
+            if line.startswith(start):
+                return
+        raise AssertionError(f"the connection ended before {start!r}")
+
+
+def follow(lines, circles, stopped):
+    """Keeps each animal's circle, and checks that no chain goes on from a confirmed stop."""
+    for line in lines:
+        kind, _, word, *_ = line.split(maxsplit=3)
+        if kind in ("contact", "rerouted"):
+            assert not any(f" with {animal} " in line for animal in stopped), line
+            circles[word] = line.count("|") - 1
+        elif kind == "dropped":
+            del circles[word]
+        elif kind == "stopped":
+            stopped.append(word)
+    return circles
+
+
+def a_stop_in_midstream_ends_as_if_it_had_come_first():
+    officer = Officer()
+    officer.send(f"trace t forward herd farm0 {YEAR} 1000")
+    circles = {}
+    for line in officer.read_until("done t"):
+        follow([line], circles, [])
+        if " circle 2 |" in line:
+            break
+    branch = line.split(" | ")[2].split()[0]
+    officer.send(f"stop t {branch}")
+    before = list(officer.read_until("stopped t"))
+    assert not any(line.startswith("done") for line in before), "the stop waited for the trace"
+    follow(before, circles, [])
+    follow(officer.read_until("done t"), circles, [branch])
+
+    fresh = Officer()
+    fresh.send(f"trace t forward herd farm0 {YEAR} 0", f"stop t {branch}", "widen t 1000")
+    fresh.socket.shutdown(socket.SHUT_WR)  # The trace has to finish even so.
+    assert follow(fresh.lines, {}, []) == circles
+    assert len(circles) > ANIMALS * 0.9
+
+
+def a_small_trace_is_not_held_up_by_a_large_one():
+    officer = Officer()
+    officer.send(f"trace large backward herd feedlot {YEAR} 1000", f"trace small forward animal cow0 {YEAR} 1")
+    assert not any(line.startswith("done large") for line in officer.read_until("done small"))
+    officer.send("close large", "records")
+    list(officer.read_until("closed large"))
+    assert officer.lines.readline().startswith("records ")
+
+
+def many_officers_are_served_while_one_does_not_read():
+    stalled = Officer()
+    stalled.send(f"trace t forward herd feedlot {YEAR} 1000")
+    answers = []
+
+    def trace():
+        officer = Officer()
+        officer.send(*(f"trace t{n} forward animal cow{n} {YEAR} 1" for n in range(8)))
+        officer.socket.shutdown(socket.SHUT_WR)
+        answers.append(sorted(officer.lines))
+
+    threads = [threading.Thread(target=trace) for _ in range(25)]
+    for thread in threads:
+        thread.start()
+    for thread in threads:
+        thread.join()
+    assert len(answers) == 25 and all(answer == answers[0] for answer in answers)
+    assert sum(line.startswith("done") for line in answers[0]) == 8
+    stalled.socket.close()
+
+
+def a_shutdown_ends_a_running_trace():
+    officer = Officer()
+    officer.send(f"trace t forward herd farm0 {YEAR} 1000")
+    list(officer.read_until("contact t"))
+    server.terminate()
+    rest = list(officer.lines)
+    assert rest[-1] == "bye shutting-down\n" and not any(line.startswith("done") for line in rest)
+    officer.socket.shutdown(socket.SHUT_WR)
+    assert server.wait(10) == 0
+
+
+def the_server_starts():
+    assert server.stdout.readline().startswith(b"listening on")
+
+
+write_moves("moves.csv")
+server = subprocess.Popen(
+    [os.environ["PROGRAM"], "--listen", f"127.0.0.1:{PORT}", "--records", "moves.csv"],
+    stdout=subprocess.PIPE,
+)
+try:
+    for check in [
+        the_server_starts,
+        a_stop_in_midstream_ends_as_if_it_had_come_first,
+        a_small_trace_is_not_held_up_by_a_large_one,
+        many_officers_are_served_while_one_does_not_read,
+        a_shutdown_ends_a_running_trace,
+    ]:
+        start = time.monotonic()
+        check()
+        print(f"{check.__name__}: {time.monotonic() - start:.1f} s", flush=True)
+finally:
+    server.kill()
+    server.wait()
