@@ -21,14 +21,86 @@ pub fn can_follow(earlier: Move, later: Move) -> Bool {
   earlier.time < later.time and (joins(earlier, later) or earlier.time + 1 < later.time)
 }
 
+// Whether the move at `i` shows that the animal was on the premises in that minute: it was just
+// leaving or arriving, or it had arrived and has either left from there next or not moved since.
+spec fn shows(moves: [Move], i: Int, end: Minute, premises: PremisesId, minute: Minute) -> Bool {
+  move = moves.get(i) else return false
+  if minute < move.time { return move.from == premises and minute == move.time - 1 }
+  if move.to != premises { return false }
+  next = moves.get(i + 1) else return minute <= end
+  minute == move.time or (next.from == premises and minute < next.time)
+}
+
+spec fn are_shown(stays: [Stay], moves: [Move], end: Minute) -> Bool {
+  every stay in stays {
+    any i in 0..moves.size {
+      every minute in stay.span.first..=stay.span.last {
+        shows(moves, i, end, stay.premises, minute)
+      }
+    }
+  }
+}
+
+// Whether every minute that the first `count` moves show is in a stay.
+spec fn cover_what_is_shown(stays: [Stay], moves: [Move], count: Int, end: Minute) -> Bool {
+  every i: Int, premises: PremisesId, minute: Minute {
+    if i < count and shows(moves, i, end, premises, minute) {
+      any stay in stays { stay.premises == premises and stay.span.has(minute) }
+    }
+  }
+}
+
+// Whether the records don't say how the animal came to be where the move at `i` starts.
+spec fn is_unexplained(moves: [Move], i: Int) -> Bool {
+  move = moves.get(i) else return false
+  earlier = moves.get(i - 1) else return move.from is not none
+  move.from is none or move.from != earlier.to
+}
+
 // On each side of a gap, the animal is only placed for the one minute that its move vouches for.
 // `end` is when the records end.
 pub fn rebuild(animal: AnimalId, moves: [Move], end: Minute) -> History {
   require every i in 1..moves.size { can_follow(moves[i - 1], moves[i]) }
   require every move in moves { move.time <= end }
 
+  // **No guessing.** The stays cover exactly the minutes that the moves show.
+  claim are_shown(result.stays, moves, end)
+  claim cover_what_is_shown(result.stays, moves, moves.size, end)
+
+  // The animal is never in two places at once.
+  claim every stay in result.stays { stay.animal == animal }
+  claim every j in 0..result.stays.size {
+    every i in 0..j { result.stays[i].span.last < result.stays[j].span.first }
+  }
+
+  // Every break in the moves is a gap.
+  claim every i in 0..moves.size {
+    if is_unexplained(moves, i) {
+      result.gaps.has(Gap { animal, earlier: moves.get(i - 1), later: moves[i] })
+    }
+  }
+
   var history = History {}
   for i, move in moves {
+    invariant are_shown(history.stays, moves, end)
+    invariant cover_what_is_shown(history.stays, moves, i, end)
+    invariant if 0 < i < moves.size and joins(moves[i - 1], moves[i]) {
+      any stay in history.stays {
+        stay.premises == moves[i].from and stay.span.has(moves[i].time - 1)
+      }
+    }
+
+    invariant if i == 0 { history.stays.is_empty() }
+    invariant if 0 < i < moves.size {
+      every stay in history.stays {
+        stay.span.last < moves[i].time - if joins(moves[i - 1], moves[i]) { 0 } else { 1 }
+      }
+    }
+
+    invariant every b in 0..history.stays.size {
+      every a in 0..b { history.stays[a].span.last < history.stays[b].span.first }
+    }
+
     earlier = moves.get(i - 1)
     is_explained = if earlier is some(before) { joins(before, move) } else { move.from is none }
     if not is_explained {
