@@ -12,6 +12,30 @@ pub type Records {
   stays_by_premises: Map<PremisesId, List<Stay>> = Map(),
   gaps_by_premises: Map<PremisesId, List<Gap>> = Map(),
 }
+  // A stay is found under its own animal and its own premises, or under neither.
+  claim every stay: Stay {
+    is_listed(@stays_by_premises, stay) == is_in_history(@histories, stay)
+  }
+  claim every animal, rebuilt in @histories {
+    every stay in rebuilt.stays { stay.animal == animal }
+  }
+  claim is_filed_right(@stays_by_premises)
+
+spec fn is_filed_right(by_premises: Map<PremisesId, List<Stay>>) -> Bool {
+  every premises, stays in by_premises {
+    every stay in stays { stay.premises == premises }
+  }
+}
+
+spec fn is_listed(by_premises: Map<PremisesId, List<Stay>>, stay: Stay) -> Bool {
+  by_premises.get(stay.premises) is some(stays) and stays.has(stay)
+}
+
+spec fn is_in_history(histories: Map<AnimalId, History>, stay: Stay) -> Bool {
+  histories.get(stay.animal) is some(rebuilt) and rebuilt.stays.has(stay)
+}
+
+pub spec fn Records.has(self, stay: Stay) -> Bool { is_in_history(@histories, stay) }
 
 pub type Unusable = no_moves | two_places(animal: Text, time: Minute)
 
@@ -35,6 +59,8 @@ pub fn load(text: Str) -> Records {
 }
 
 fn Records.add_animal(edit self, animal: AnimalId, listed: [Move]) {
+  require not @histories.has(animal)
+
   var in_order = listed.sorted_by(move => move.time)
   in_order.dedup()  // The keepers at both ends may each report a move.
   for i in 1..in_order.size {
@@ -44,10 +70,7 @@ fn Records.add_animal(edit self, animal: AnimalId, listed: [Move]) {
   }
 
   rebuilt = history.rebuild(animal, in_order, @end)
-  for stay in rebuilt.stays {
-    @stays_by_premises.get_or_insert(stay.premises, []).push(stay)
-  }
-
+  list_stays(edit @stays_by_premises, rebuilt.stays)
   for gap in rebuilt.gaps {
     for side in [gap.earlier?.to, gap.later.from] {
       if side is some(premises) { @gaps_by_premises.get_or_insert(premises, []).push(gap) }
@@ -57,9 +80,38 @@ fn Records.add_animal(edit self, animal: AnimalId, listed: [Move]) {
   @histories[animal] = rebuilt
 }
 
-pub fn Records.history(self, animal: AnimalId) -> read History { @histories[animal] }
+fn list_stays(edit by_premises: Map<PremisesId, List<Stay>>, stays: [Stay]) {
+  proved require is_filed_right(by_premises)
+  claim is_filed_right(by_premises)
+  claim every stay: Stay {
+    is_listed(by_premises, stay) == (stays.has(stay) or is_listed(old by_premises, stay))
+  }
 
-pub fn Records.stays_at(self, premises: PremisesId) -> [Stay] { @stays_by_premises[premises] }
+  for at, stay in stays {
+    invariant is_filed_right(by_premises)
+    invariant every other: Stay {
+      is_listed(by_premises, other) == (stays[..at].has(other) or is_listed(old by_premises, other))
+    }
+
+    by_premises.get_or_insert(stay.premises, []).push(stay)
+  }
+}
+
+pub fn Records.history(self, animal: AnimalId) -> read History {
+  claim every stay: Stay {
+    result.stays.has(stay) == (@has(stay) and stay.animal == animal)
+  }
+
+  @histories[animal]
+}
+
+pub fn Records.stays_at(self, premises: PremisesId) -> [Stay] {
+  claim every stay: Stay {
+    result.has(stay) == (@has(stay) and stay.premises == premises)
+  }
+
+  @stays_by_premises[premises]
+}
 
 // The gaps that began or ended there, so that the animal may have been there for some of the time.
 pub fn Records.gaps_at(self, premises: PremisesId) -> [Gap] {
