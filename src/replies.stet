@@ -1,9 +1,9 @@
 // Words the lines that the server sends.
+import ./chains { Link, Query }
 import ./history { Gap, Stay }
 import ./minutes { Span }
 import ./moves { AnimalId, PremisesId }
 import ./records { Records }
-import ./search { Link, Query }
 import ./trace { Event }
 
 pub fn summary(records: Records) -> Text {

@@ -1,9 +1,9 @@
 // Parses the lines that officers send.
+import ./chains { Query, Subject }
 import ./minutes { Direction, Span }
 import ./moves { AnimalId }
 import ./names
 import ./records { Records }
-import ./search { Query, Subject }
 import ./trace { CircleNumber }
 
 pub type Request =

@@ -4,21 +4,12 @@
 // An animal is in a later circle again if that reaches it sooner, since it may have met others in
 // the time that's gained.
 import tasks
-import ./history { Gap, Stay }
-import ./minutes { Direction, Minute, Span }
+import ./chains { Evidence, Link, Query }
+import ./history { Gap }
+import ./minutes { Direction, Minute }
 import ./moves { AnimalId, PremisesId }
 import ./presence { Presence, Visit }
 import ./records { Records }
-
-pub type Subject = herd(PremisesId) | animal(AnimalId)
-
-pub data Query { direction: Direction, subject: Subject, window: Span }
-
-// `source` is the stay of the animal that's one link closer to the subject.
-pub type Evidence = named | in_herd(Stay) | met(own: Stay, source: Stay)
-
-// How an animal came into a trace. It's followed from `time` on.
-pub data Link { animal: AnimalId, time: Minute, evidence: Evidence }
 
 pub data Circle {
   links: Map<AnimalId, Link> = Map(),
@@ -28,6 +19,7 @@ pub data Circle {
 }
 
 pub type Search {
+  pub readonly records: read Records,
   pub readonly query: Query,
   pub readonly circles: List<Circle> = [],
   pub readonly stopped: Set<AnimalId> = Set(),  // No chain goes on from these.
@@ -36,7 +28,7 @@ pub type Search {
 
 pub data Canceled {}
 
-pub fn Search.new(query: Query) -> Search { Search { query } }
+pub fn Search.new(records: Records, query: Query) -> Search { Search { records, query } }
 
 pub fn Search.has_reached(self, animal: AnimalId) -> Bool { @soonest.has(animal) }
 
@@ -44,14 +36,10 @@ pub fn Search.has_reached(self, animal: AnimalId) -> Bool { @soonest.has(animal)
 pub fn Search.is_exhausted(self) -> Bool { @circles.last() is some(last) and last.links.is_empty() }
 
 // Adds the next circle. Other tasks get to run meanwhile.
-pub fn Search.widen(edit self, records: Records) fails Canceled {
-  var circle = if @circles.last() is some(last) {
-    @circle_after(last, records)
-  } else {
-    first_circle(@query, records)
-  }
+pub fn Search.widen(edit self) fails Canceled {
+  var circle = if @circles.last() is some(last) { @circle_after(last) } else { @first_circle() }
 
-  circle.gaps.append(gaps_of_members(circle, @query, records))
+  circle.gaps.append(@gaps_of_members(circle))
   note_times(edit @soonest, circle)
   @circles.push(circle)
 }
@@ -72,24 +60,24 @@ fn note_times(edit soonest: Map<AnimalId, Minute>, circle: Circle) {
   for animal, link in circle.links { soonest[animal] = link.time }
 }
 
-fn first_circle(query: Query, records: Records) -> Circle {
+fn Search.first_circle(self) -> Circle {
   var circle = Circle {}
-  match query.subject {
+  match @query.subject {
     :animal(animal) => {
-      circle.offer(query.direction, Link {
+      circle.offer(@query.direction, Link {
         animal,
-        time: query.direction.start(query.window),
+        time: @query.direction.start(@query.window),
         evidence: :named,
       })
     }
     :herd(premises) => {
-      for stay in records.stays_at(premises) {
-        time = query.direction.start(stay.span.overlap(query.window) else continue)
-        circle.offer(query.direction, Link { animal: stay.animal, time, evidence: :in_herd(stay) })
+      for stay in @records.stays_at(premises) {
+        time = @query.direction.start(stay.span.overlap(@query.window) else continue)
+        circle.offer(@query.direction, Link { animal: stay.animal, time, evidence: :in_herd(stay) })
       }
 
       circle.gaps =
-        records.gaps_at(premises).filter(gap => gap.span().overlap(query.window) is not none)
+        @records.gaps_at(premises).filter(gap => gap.span().overlap(@query.window) is not none)
     }
   }
 
@@ -98,12 +86,12 @@ fn first_circle(query: Query, records: Records) -> Circle {
 
 // Each premises is gone through once for a whole circle, so a large herd isn't compared pair by
 // pair.
-fn Search.circle_after(self, previous: Circle, records: Records) -> Circle fails Canceled {
+fn Search.circle_after(self, previous: Circle) -> Circle fails Canceled {
   var circle = Circle {}
-  for premises, visits in @visits_by_premises(previous, records) {
+  for premises, visits in @visits_by_premises(previous) {
     let_others_run()
     presence = Presence(@query.direction, visits)
-    for stay in records.stays_at(premises) {
+    for stay in @records.stays_at(premises) {
       meeting = presence.first_meeting(stay.span) else continue
       if @soonest.get(stay.animal) is some(known)
           and not @query.direction.is_sooner(meeting.time, known) {
@@ -114,7 +102,7 @@ fn Search.circle_after(self, previous: Circle, records: Records) -> Circle fails
       circle.offer(@query.direction, Link { animal: stay.animal, time: meeting.time, evidence })
     }
 
-    for gap in records.gaps_at(premises) {
+    for gap in @records.gaps_at(premises) {
       if presence.first_meeting(gap.span()) is not none { circle.gaps.push(gap) }
     }
   }
@@ -122,14 +110,13 @@ fn Search.circle_after(self, previous: Circle, records: Records) -> Circle fails
   circle
 }
 
-fn Search.visits_by_premises(self, circle: Circle, records: Records) -> Map<PremisesId, List<Visit>>
-    fails Canceled {
+fn Search.visits_by_premises(self, circle: Circle) -> Map<PremisesId, List<Visit>> fails Canceled {
   var visits = Map<PremisesId, List<Visit>>()
   for animal, link in circle.links {
     let_others_run()
     if @stopped.has(animal) { continue }
     period = @query.direction.rest(@query.window, link.time) else continue
-    for stay in records.history(animal).stays {
+    for stay in @records.history(animal).stays {
       followed = stay.span.overlap(period) else continue
       visits.get_or_insert(stay.premises, []).push(Visit { stay, followed })
     }
@@ -138,12 +125,12 @@ fn Search.visits_by_premises(self, circle: Circle, records: Records) -> Map<Prem
   visits
 }
 
-fn gaps_of_members(circle: Circle, query: Query, records: Records) -> List<Gap> fails Canceled {
+fn Search.gaps_of_members(self, circle: Circle) -> List<Gap> fails Canceled {
   var gaps = List<Gap>()
   for animal, link in circle.links {
     let_others_run()
-    period = query.direction.rest(query.window, link.time) else continue
-    for gap in records.history(animal).gaps {
+    period = @query.direction.rest(@query.window, link.time) else continue
+    for gap in @records.history(animal).gaps {
       if gap.span().overlap(period) is not none { gaps.push(gap) }
     }
   }

@@ -1,4 +1,6 @@
 import random
+import ./chains { Subject }
+import ./minutes { Span }
 import ./model
 import ./records
 
@@ -22,9 +24,9 @@ test "each circle reaches the animals that the model does, as soon as it does" (
   world = model.random_world(edit rng)
   question = world.random_question(edit rng)
   loaded = records.load(world.csv())
-  var search = Search(query_for(question, loaded))
+  var search = Search(loaded, query_for(question, loaded))
   for expected in world.trace(question, 5) {
-    search.widen(loaded)
+    search.widen()
     expect Map.of_pairs(
       search.soonest.map((animal, time) => (number(loaded.animal_name(animal)), time))
     ) == expected
@@ -45,13 +47,13 @@ const shortcut = """
 
 test "an animal that a longer chain reaches sooner is followed again" {
   loaded = records.load(shortcut)
-  var search = Search(Query {
+  var search = Search(loaded, Query {
     direction: :forward,
     subject: :animal(AnimalId(0)),
     window: Span { first: 0, last: 59 },
   })
 
-  for _ in 0..=4 { search.widen(loaded) }
+  for _ in 0..=4 { search.widen() }
 
   chain = search.chain(3, AnimalId(3)).map(link => (loaded.animal_name(link.animal), link.time))
   expect chain == [("carrier", 0), ("c", 0), ("b", 10), ("d", 20)]

@@ -6,29 +6,27 @@ import ./trace { Trace }
 
 const max_open_traces = 256
 
-pub type Session { traces: Map<Text, Trace> = Map(), next_turn: Size = 0 }
+pub type Session { records: read Records, traces: Map<Text, Trace> = Map(), next_turn: Size = 0 }
 
-pub fn Session.new() -> Session { Session {} }
+pub fn Session.new(records: Records) -> Session { Session { records } }
 
 pub fn Session.has_traces(self) -> Bool { not @traces.is_empty() }
 
 pub fn Session.has_work(self) -> Bool { @traces.any((_, open) => not open.is_done()) }
 
 // Returns the reply, or none if the line isn't a command.
-pub fn Session.answer(edit self, line: [u8], records: Records) -> Text? {
-  @carry_out(try requests.parse(line, records), records) catch refusal {
-    "refused {refusal.word}\n"
-  }
+pub fn Session.answer(edit self, line: [u8]) -> Text? {
+  @carry_out(try requests.parse(line, @records)) catch refusal { "refused {refusal.word}\n" }
 }
 
-fn Session.carry_out(edit self, request: Request, records: Records) -> Text fails Refusal {
+fn Session.carry_out(edit self, request: Request) -> Text fails Refusal {
   match request {
-    :records => replies.summary(records)
-    :history(animal) => replies.history(animal, records)
+    :records => replies.summary(@records)
+    :history(animal) => replies.history(animal, @records)
     :trace(name, query, widest) => {
       if @traces.has(name) { fail Refusal.name_in_use }
       if @traces.size >= max_open_traces { fail Refusal.too_many_traces }
-      @traces[name] = Trace(query, widest)
+      @traces[name] = Trace(@records, query, widest)
       replies.started(name, query)
     }
     :widen(name, widest) => {
@@ -39,7 +37,7 @@ fn Session.carry_out(edit self, request: Request, records: Records) -> Text fail
     :stop(name, animal) => {
       edit open = @traces.get(name) else fail Refusal.unknown_trace
       open.stop_at(animal)
-      "stopped {name} {records.animal_name(animal)}\n"
+      "stopped {name} {@records.animal_name(animal)}\n"
     }
     :close(name) => {
       _ = @traces.swap_remove(name) else fail Refusal.unknown_trace
@@ -49,13 +47,13 @@ fn Session.carry_out(edit self, request: Request, records: Records) -> Text fail
 }
 
 // Gives a turn to the next trace that isn't done, and returns its lines.
-pub fn Session.take_turn(edit self, records: Records) -> Text {
+pub fn Session.take_turn(edit self) -> Text {
   for offset in 0..@traces.size {
     at = (@next_turn + offset) % @traces.size
     if @traces.value_at(at).is_done() { continue }
     @next_turn = at + 1
-    events = @traces.value_at(at).take_turn(records)
-    return replies.events(@traces.key_at(at), events, records)
+    events = @traces.value_at(at).take_turn()
+    return replies.events(@traces.key_at(at), events, @records)
   }
 
   ""

@@ -124,36 +124,37 @@ fn Desk.request(self, name: Str) -> Text {
   "trace {name} {direction} {subject} {window} {@widest}"
 }
 
-fn Session.read_turn(edit self, world: World, loaded: Records, edit desks: List<Desk>) {
-  for line in @take_turn(loaded).lines() { desks[number(line.words().list()[1])].read(world, line) }
+fn Session.read_turn(edit self, world: World, edit desks: List<Desk>) {
+  for line in @take_turn().lines() { desks[number(line.words().list()[1])].read(world, line) }
 }
 
 test "traces agree with the model, whenever the officer steps in" (seed: u64) {
-  var rng = random.new(seed), session = Session(), desks = List<Desk>()
+  var rng = random.new(seed), desks = List<Desk>()
   world = model.random_world(edit rng)
   loaded = records.load(world.csv())
+  var session = Session(loaded)
   for at in 0..2 {
     desks.push(Desk { question: world.random_question(edit rng), widest: rng.below(4) })
-    expect session.answer(desks[at].request("t{at}"), loaded)?.starts_with("started t{at} ") == true
+    expect session.answer(desks[at].request("t{at}"))?.starts_with("started t{at} ") == true
   }
 
   for _ in 0..rng.below(8) {
-    for _ in 0..rng.below(20) { session.read_turn(world, loaded, edit desks) }
+    for _ in 0..rng.below(20) { session.read_turn(world, edit desks) }
 
     at = rng.below(2)
     edit desk = desks[at]
     desk.is_done = false
     if rng.below(3) == 0 {
       desk.widest += rng.below(3)
-      expect session.answer("widen t{at} {desk.widest}", loaded) == "widened t{at} {desk.widest}\n"
+      expect session.answer("widen t{at} {desk.widest}") == "widened t{at} {desk.widest}\n"
     } else {
       animal = rng.below(model.animal_count)
       desk.question.stopped.add(animal)
-      expect session.answer("stop t{at} a{animal}", loaded) == "stopped t{at} a{animal}\n"
+      expect session.answer("stop t{at} a{animal}") == "stopped t{at} a{animal}\n"
     }
   }
 
-  while session.has_work() { session.read_turn(world, loaded, edit desks) }
+  while session.has_work() { session.read_turn(world, edit desks) }
 
   expect desks.all(desk => desk.is_done)
 }

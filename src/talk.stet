@@ -19,15 +19,13 @@ pub const options: listener.Options = listener.Options {
 }
 
 pub fn handle_connection(edit connection: listener.Connection, records: Records) {
-  var session = Session()
+  var session = Session(records)
   loop {
     connection.mark_idle()  // Only whole lines have been sent, so a shutdown may end it here.
     if session.has_work() and not has_line_arrived(edit connection) {
       if listener.is_draining() { fail listener.EndReason.draining }
       connection.flush()
-      connection.send(session.take_turn(records) catch Canceled(_) {
-        fail listener.EndReason.draining
-      })
+      connection.send(session.take_turn() catch Canceled(_) { fail listener.EndReason.draining })
 
       continue
     }
@@ -41,7 +39,7 @@ pub fn handle_connection(edit connection: listener.Connection, records: Records)
     line = connection.read_line(max_line_size)
 
     // Any other line closes the connection, since the client may be speaking some other protocol.
-    reply = session.answer(line, records) else return connection.send("bye not-a-command\n")
+    reply = session.answer(line) else return connection.send("bye not-a-command\n")
     connection.send(reply)
   }
 }

@@ -1,9 +1,10 @@
 // One officer's trace: it runs a search a turn at a time, and remembers what it has reported.
+import ./chains { Link, Query }
 import ./history { Gap }
 import ./minutes { Minute }
 import ./moves { AnimalId }
 import ./records { Records }
-import ./search { Link, Query, Search }
+import ./search { Search }
 
 pub const max_circles = 1_000
 const items_per_turn = 200
@@ -34,8 +35,8 @@ pub type Trace {
   reported_gaps: Set<(AnimalId, Minute)> = Set(),  // by the time of the move that ends each
 }
 
-pub fn Trace.new(query: Query, widest: CircleNumber) -> Trace {
-  Trace { search: Search(query), widest }
+pub fn Trace.new(records: Records, query: Query, widest: CircleNumber) -> Trace {
+  Trace { search: Search(records, query), widest }
 }
 
 // Returns false if that would be narrower than it is. Otherwise the trace runs until it's done
@@ -62,11 +63,11 @@ fn Trace.resume(edit self) {
 pub fn Trace.is_done(self) -> Bool { @stage is :done }
 
 // Finds one circle or reports part of one, so that commands and other traces get their turns too.
-pub fn Trace.take_turn(edit self, records: Records) -> List<Event> {
+pub fn Trace.take_turn(edit self) -> List<Event> {
   var events = List<Event>()
   match @stage {
     :links(circle, at) if circle < @search.circles.size => @report_links(circle, at, edit events)
-    :links(circle, _) if circle <= @widest and not @search.is_exhausted() => @search.widen(records)
+    :links(circle, _) if circle <= @widest and not @search.is_exhausted() => @search.widen()
     :links(_, _) => @stage = :drops(@reported.size)
     :gaps(circle, at) => @report_gaps(circle, at, edit events)
     :drops(unchecked) if unchecked > 0 => @report_drops(unchecked, edit events)
