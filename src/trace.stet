@@ -1,5 +1,5 @@
 // One officer's trace: it runs a search a turn at a time, and remembers what it has reported.
-import ./chains { Link, Query }
+import ./chains { Link, Query, is_chain }
 import ./history { Gap }
 import ./minutes { Minute }
 import ./moves { AnimalId }
@@ -62,8 +62,19 @@ fn Trace.resume(edit self) {
 
 pub fn Trace.is_done(self) -> Bool { @stage is :done }
 
+spec fn have_real_chains(search: Search, events: [Event]) -> Bool {
+  every event in events {
+    if event is :contact(chain) | :rerouted(chain) {
+      is_chain(search.records, search.query, search.stopped, chain)
+    }
+  }
+}
+
 // Finds one circle or reports part of one, so that commands and other traces get their turns too.
 pub fn Trace.take_turn(edit self) -> List<Event> {
+  // Every chain that's reported is real, and avoids all the stops so far.
+  claim if succeeds { have_real_chains(@search, result) }
+
   var events = List<Event>()
   match @stage {
     :links(circle, at) if circle < @search.circles.size => @report_links(circle, at, edit events)
