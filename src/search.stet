@@ -3,9 +3,11 @@
 //
 // An animal is in a later circle again if that reaches it sooner, since it may have met others in
 // the time that's gained.
+part proofs/search
+
 import tasks
 import ./chains { Evidence, Link, Query, begins, follows, is_chain }
-import ./history { Gap }
+import ./history { Gap, Stay }
 import ./minutes { Direction, Minute }
 import ./moves { AnimalId, PremisesId }
 import ./presence { Presence, Visit }
@@ -35,24 +37,17 @@ pub type Search {
     all_follow(@records, @query, @stopped, @circles[at - 1].links, @circles[at].links)
   }
 
-spec fn all_begin(records: Records, query: Query, links: Links) -> Bool {
-  every animal, link in links { link.animal == animal and begins(records, query, link) }
-}
+  // Whatever could begin a chain, or follow a link, is matched by a link that's at least as soon.
+  claim if @circles.first() is some(first) { has_all_beginnings(@records, @query, first.links) }
+  claim every at in 1..@circles.size { has_all_followers(@records, @query, @stopped, @circles, at) }
 
-spec fn all_follow(
-  records: Records,
-  query: Query,
-  stopped: Set<AnimalId>,
-  previous: Links,
-  links: Links,
-) -> Bool {
-  every animal, link in links {
-    link.animal == animal
-      and link.evidence is :met(_, source)
-      and previous.get(source.animal) is some(before)
-      and follows(records, query, stopped, before, link)
+  // `soonest` has the animals of the circles, and no time that they don't bear out.
+  claim every animal, time in @soonest {
+    reach_within(@query.direction, @circles, @circles.size, animal, time)
   }
-}
+  claim every circle in @circles {
+    every animal, _ in circle.links { @soonest.has(animal) }
+  }
 
 pub data Canceled {}
 
@@ -74,6 +69,19 @@ pub fn Search.widen(edit self) fails Canceled {
   circle.gaps.append(@gaps_of_members(circle))
   note_times(edit @soonest, circle)
   @circles.push(circle)
+  prove every at in 1..(old @circles).size {
+    has_all_followers(@records, @query, @stopped, @circles, at)
+  } by {
+    keeps_followers(old self, @stopped, @circles, at)
+  }
+
+  prove every animal, time in old @soonest {
+    reach_within(@query.direction, @circles, @circles.size, animal, time)
+  }
+
+  prove if @circles.size > 1 {
+    has_all_followers(@records, @query, @stopped, @circles, @circles.size - 1)
+  }
 }
 
 // The circles after the animal's first are thrown away, and not just what lay behind it. Those that
@@ -84,16 +92,38 @@ pub fn Search.stop_at(edit self, animal: AnimalId) {
   if first + 1 == @circles.size { return }
 
   @circles.truncate(first + 1)
+  prove every at in 1..@circles.size {
+    has_all_followers(@records, @query, @stopped, @circles, at)
+  } by {
+    keeps_followers(old self, @stopped, @circles, at)
+  }
+
   @soonest.clear()
-  for circle in @circles { note_times(edit @soonest, circle) }
+  for at, circle in @circles {
+    invariant every other, time in @soonest {
+      reach_within(@query.direction, @circles, @circles.size, other, time)
+    }
+
+    invariant every i in 0..at {
+      every other, _ in @circles[i].links { @soonest.has(other) }
+    }
+
+    note_times(edit @soonest, circle)
+  }
 }
 
 fn note_times(edit soonest: Map<AnimalId, Minute>, circle: Circle) {
+  claim every animal: AnimalId {
+    soonest.get(animal)
+      == if circle.links.get(animal) is some(link) { link.time } else { (old soonest).get(animal) }
+  }
+
   for animal, link in circle.links { soonest[animal] = link.time }
 }
 
 fn Search.first_circle(self) -> Circle {
   claim all_begin(@records, @query, result.links)
+  claim has_all_beginnings(@records, @query, result.links)
 
   var circle = Circle {}
   match @query.subject {
@@ -105,8 +135,14 @@ fn Search.first_circle(self) -> Circle {
       })
     }
     :herd(premises) => {
-      for stay in @records.stays_at(premises) {
+      stays = @records.stays_at(premises)
+      for at, stay in stays {
         invariant all_begin(@records, @query, circle.links)
+        invariant every i in 0..at {
+          if stays[i].span.overlap(@query.window) is some(shared) {
+            reach(@query.direction, circle.links, stays[i].animal, @query.direction.start(shared))
+          }
+        }
 
         time = @query.direction.start(stay.span.overlap(@query.window) else continue)
         offer(edit circle.links, @query.direction, Link {
@@ -132,30 +168,36 @@ fn Search.circle_after(self, previous: Links) -> Circle fails Canceled {
     all_follow(@records, @query, @stopped, previous, result.links)
   }
 
+  claim if succeeds {
+    every _, before in previous {
+      every link: Link {
+        if follows(@records, @query, @stopped, before, link) {
+          @is_covered(result.links, link.animal, link.time)
+        }
+      }
+    }
+  }
+
   var circle = Circle {}
-  for premises, visits in @visits_by_premises(previous) {
+  by_premises = @visits_by_premises(previous)
+  for premises, visits in by_premises {
     invariant all_follow(@records, @query, @stopped, previous, circle.links)
+    invariant every stay: Stay, minute: Minute {
+      if @records.has(stay)
+          and stay.span.has(minute)
+          and not _rest.has(stay.premises)
+          and is_visited(by_premises, stay.premises, minute) {
+        @is_covered(circle.links, stay.animal, minute)
+      }
+    }
 
     let_others_run()
     presence = Presence(@query.direction, visits)
-    for stay in @records.stays_at(premises) {
-      invariant all_follow(@records, @query, @stopped, previous, circle.links)
-
-      meeting = presence.first_meeting(stay.span) else continue
-      if @soonest.get(stay.animal) is some(known)
-          and not @query.direction.is_sooner(meeting.time, known) {
-        continue
-      }
-
-      prove @is_followed(previous, premises, meeting.visit)
-      evidence: Evidence = :met(stay, meeting.visit.stay)
-      offer(edit circle.links, @query.direction, Link {
-        animal: stay.animal,
-        time: meeting.time,
-        evidence,
-      })
+    prove every minute: Minute {
+      if is_visited(by_premises, premises, minute) { has_minute(presence.visits, minute) }
     }
 
+    @add_meetings(edit circle.links, previous, premises, presence)
     for gap in @records.gaps_at(premises) {
       if presence.first_meeting(gap.span()) is not none { circle.gaps.push(gap) }
     }
@@ -164,41 +206,105 @@ fn Search.circle_after(self, previous: Links) -> Circle fails Canceled {
   circle
 }
 
-// Whether the visit is a stay on the premises by an animal of `links`, while the trace follows it.
-spec fn Search.is_followed(self, links: Links, premises: PremisesId, visit: Visit) -> Bool {
-  link = links.get(visit.stay.animal) else return false
-  @records.has(visit.stay)
-    and visit.stay.premises == premises
-    and not @stopped.has(visit.stay.animal)
-    and @query.direction.rest(@query.window, link.time) is some(period)
-    and visit.stay.span.overlap(period) == visit.followed
+// Links each animal that met one of `previous` on the premises, unless it was reached as soon
+// before.
+fn Search.add_meetings(
+  self,
+  edit links: Links,
+  previous: Links,
+  premises: PremisesId,
+  presence: Presence,
+) {
+  proved require every animal, link in previous { link.animal == animal }
+  proved require presence.direction == @query.direction
+  proved require every visit in presence.visits { @is_followed(previous, premises, visit) }
+  proved require all_follow(@records, @query, @stopped, previous, links)
+  claim all_follow(@records, @query, @stopped, previous, links)
+  claim loses_nothing(@query.direction, old links, links)
+  claim every stay: Stay, minute: Minute {
+    if @records.has(stay)
+        and stay.premises == premises
+        and stay.span.has(minute)
+        and has_minute(presence.visits, minute) {
+      @is_covered(links, stay.animal, minute)
+    }
+  }
+
+  stays = @records.stays_at(premises)
+  for at, stay in stays {
+    invariant all_follow(@records, @query, @stopped, previous, links)
+    invariant loses_nothing(@query.direction, old links, links)
+    invariant every i in 0..at {
+      every minute: Minute {
+        if stays[i].span.has(minute) and has_minute(presence.visits, minute) {
+          @is_covered(links, stays[i].animal, minute)
+        }
+      }
+    }
+
+    meeting = presence.first_meeting(stay.span) else continue
+    if @was_reached_by(stay.animal, meeting.time) { continue }
+    evidence: Evidence = :met(stay, meeting.visit.stay)
+    offer(edit links, @query.direction, Link { animal: stay.animal, time: meeting.time, evidence })
+  }
 }
 
-spec fn Search.are_followed(self, links: Links, by_premises: Visits) -> Bool {
-  every premises, visits in by_premises {
-    every visit in visits { @is_followed(links, premises, visit) }
-  }
+fn Search.was_reached_by(self, animal: AnimalId, time: Minute) -> Bool {
+  @soonest.get(animal) is some(known) and not @query.direction.is_sooner(time, known)
 }
 
 fn Search.visits_by_premises(self, links: Links) -> Visits fails Canceled {
   claim if succeeds { @are_followed(links, result) }
+  claim if succeeds {
+    every stay: Stay, minute: Minute {
+      if @is_following(links, stay, minute) { is_visited(result, stay.premises, minute) }
+    }
+  }
 
   var visits = Visits()
   for animal, link in links {
     invariant @are_followed(links, visits)
+    invariant every stay: Stay, minute: Minute {
+      if @is_following(links, stay, minute) and not _rest.has(stay.animal) {
+        is_visited(visits, stay.premises, minute)
+      }
+    }
 
     let_others_run()
     if @stopped.has(animal) { continue }
     period = @query.direction.rest(@query.window, link.time) else continue
-    for stay in @records.history(animal).stays {
+    stays = @records.history(animal).stays
+    spec earlier = visits
+    for at, stay in stays {
       invariant @are_followed(links, visits)
+      invariant every premises: PremisesId, minute: Minute {
+        if is_visited(earlier, premises, minute) { is_visited(visits, premises, minute) }
+      }
+
+      invariant every i in 0..at {
+        every minute: Minute {
+          if stays[i].span.has(minute) and period.has(minute) {
+            is_visited(visits, stays[i].premises, minute)
+          }
+        }
+      }
 
       followed = stay.span.overlap(period) else continue
-      visits.get_or_insert(stay.premises, []).push(Visit { stay, followed })
+      add_visit(edit visits, Visit { stay, followed })
     }
   }
 
   visits
+}
+
+fn add_visit(edit by_premises: Visits, visit: Visit) {
+  claim every premises: PremisesId, minute: Minute {
+    is_visited(by_premises, premises, minute)
+      == (is_visited(old by_premises, premises, minute)
+        or (premises == visit.stay.premises and visit.followed.has(minute)))
+  }
+
+  by_premises.get_or_insert(visit.stay.premises, []).push(visit)
 }
 
 fn Search.gaps_of_members(self, circle: Circle) -> List<Gap> fails Canceled {
@@ -249,4 +355,14 @@ pub fn Search.chain(self, circle: Size, animal: AnimalId) -> List<Link> {
   }
 
   links
+}
+
+// **Nobody is missed.** Take any chain that avoids the stopped animals. Once the search has as many
+// circles as that has links, or has run out of animals, it has reached the chain's last animal.
+pub proof fn reaches_the_end_of_every_chain(search: Search, links: [Link]) {
+  require is_chain(search.records, search.query, search.stopped, links)
+  require links.size <= search.circles.size or search.is_exhausted()
+  claim search.has_reached(links[links.size - 1].animal)
+
+  reaches_link(search, links, links.size - 1)
 }

@@ -1,0 +1,156 @@
+// The terms that the search's own claims use, and their lemmas.
+part of search
+
+// Whether the links reach the animal by that time.
+spec fn reach(direction: Direction, links: Links, animal: AnimalId, time: Minute) -> Bool {
+  links.get(animal) is some(link) and not direction.is_sooner(time, link.time)
+}
+
+// Whether one of the first `count` circles does.
+spec fn reach_within(
+  direction: Direction,
+  circles: [Circle],
+  count: Int,
+  animal: AnimalId,
+  time: Minute,
+) -> Bool {
+  any at in 0..circles.size {
+    at < count and reach(direction, circles[at].links, animal, time)
+  }
+}
+
+spec fn has_all_beginnings(records: Records, query: Query, links: Links) -> Bool {
+  every link: Link {
+    if begins(records, query, link) { reach(query.direction, links, link.animal, link.time) }
+  }
+}
+
+spec fn has_all_followers(
+  records: Records,
+  query: Query,
+  stopped: Set<AnimalId>,
+  circles: [Circle],
+  at: Int,
+) -> Bool {
+  previous = circles.get(at - 1) else return false
+  every _, before in previous.links {
+    every link: Link {
+      if follows(records, query, stopped, before, link) {
+        reach_within(query.direction, circles, at + 1, link.animal, link.time)
+      }
+    }
+  }
+}
+
+spec fn all_begin(records: Records, query: Query, links: Links) -> Bool {
+  every animal, link in links { link.animal == animal and begins(records, query, link) }
+}
+
+spec fn all_follow(
+  records: Records,
+  query: Query,
+  stopped: Set<AnimalId>,
+  previous: Links,
+  links: Links,
+) -> Bool {
+  every animal, link in links {
+    link.animal == animal
+      and link.evidence is :met(_, source)
+      and previous.get(source.animal) is some(before)
+      and follows(records, query, stopped, before, link)
+  }
+}
+
+// Whether the animal is reached by that time, either already or by the new links.
+spec fn Search.is_covered(self, links: Links, animal: AnimalId, time: Minute) -> Bool {
+  @was_reached_by(animal, time) or reach(@query.direction, links, animal, time)
+}
+
+spec fn loses_nothing(direction: Direction, before: Links, after: Links) -> Bool {
+  every animal, link in before { reach(direction, after, animal, link.time) }
+}
+
+spec fn has_minute(visits: [Visit], minute: Minute) -> Bool {
+  any visit in visits { visit.followed.has(minute) }
+}
+
+spec fn is_visited(by_premises: Visits, premises: PremisesId, minute: Minute) -> Bool {
+  by_premises.get(premises) is some(visits) and has_minute(visits, minute)
+}
+
+// Whether the trace follows the link's animal in that minute of the stay.
+spec fn Search.is_following(self, links: Links, stay: Stay, minute: Minute) -> Bool {
+  link = links.get(stay.animal) else return false
+  @records.has(stay)
+    and not @stopped.has(stay.animal)
+    and stay.span.has(minute)
+    and @query.window.has(minute)
+    and not @query.direction.is_sooner(minute, link.time)
+}
+
+// Whether the visit is a stay on the premises by an animal of `links`, while the trace follows it.
+spec fn Search.is_followed(self, links: Links, premises: PremisesId, visit: Visit) -> Bool {
+  link = links.get(visit.stay.animal) else return false
+  @records.has(visit.stay)
+    and visit.stay.premises == premises
+    and not @stopped.has(visit.stay.animal)
+    and @query.direction.rest(@query.window, link.time) is some(period)
+    and visit.stay.span.overlap(period) == visit.followed
+}
+
+spec fn Search.are_followed(self, links: Links, by_premises: Visits) -> Bool {
+  every premises, visits in by_premises {
+    every visit in visits { @is_followed(links, premises, visit) }
+  }
+}
+
+proof fn reaches_link(search: Search, links: [Link], at: Int) {
+  require is_chain(search.records, search.query, search.stopped, links) and 0 <= at < links.size
+  require links.size <= search.circles.size or search.is_exhausted()
+  claim reach_within(
+    search.query.direction,
+    search.circles,
+    at + 1,
+    links[at].animal,
+    links[at].time,
+  )
+
+  if at == 0 { return }
+  reaches_link(search, links, at - 1)
+  prove every i in 0..search.circles.size {
+    if i < at
+        and reach(
+          search.query.direction,
+          search.circles[i].links,
+          links[at - 1].animal,
+          links[at - 1].time,
+        ) {
+      reach_within(search.query.direction, search.circles, at + 1, links[at].animal, links[at].time)
+    }
+  } by {
+    prove i + 1 < search.circles.size
+    prove follows(
+      search.records,
+      search.query,
+      search.stopped,
+      search.circles[i].links[links[at - 1].animal],
+      links[at],
+    )
+    prove has_all_followers(search.records, search.query, search.stopped, search.circles, i + 1)
+  }
+}
+
+// A circle stays complete when later ones are added or removed, or more animals are stopped.
+proof fn keeps_followers(search: Search, stopped: Set<AnimalId>, circles: [Circle], at: Int) {
+  require 1 <= at < search.circles.size and at < circles.size
+  require every i in 0..=at { identical(circles[i], search.circles[i]) }
+  require every animal in search.stopped { stopped.has(animal) }
+  claim has_all_followers(search.records, search.query, stopped, circles, at)
+
+  prove has_all_followers(search.records, search.query, search.stopped, search.circles, at)
+  prove every animal: AnimalId, time: Minute {
+    if reach_within(search.query.direction, search.circles, at + 1, animal, time) {
+      reach_within(search.query.direction, circles, at + 1, animal, time)
+    }
+  }
+}
