@@ -53,13 +53,20 @@ pub data Canceled {}
 
 pub fn Search.new(records: Records, query: Query) -> Search { Search { records, query } }
 
-pub fn Search.has_reached(self, animal: AnimalId) -> Bool { @soonest.has(animal) }
+pub fn Search.has_reached(self, animal: AnimalId) -> Bool {
+  claim result == any circle in @circles { circle.links.has(animal) }
+
+  @soonest.has(animal)
+}
 
 // Whether wider circles would all be empty.
 pub fn Search.is_exhausted(self) -> Bool { @circles.last() is some(last) and last.links.is_empty() }
 
 // Adds the next circle. Other tasks get to run meanwhile.
 pub fn Search.widen(edit self) fails Canceled {
+  claim @circles.size == old @circles.size + if succeeds { 1 } else { 0 }
+  claim every at in 0..old @circles.size { identical(@circles[at], (old @circles)[at]) }
+
   var circle = if @circles.last() is some(last) {
     @circle_after(last.links)
   } else {
@@ -87,6 +94,13 @@ pub fn Search.widen(edit self) fails Canceled {
 // The circles after the animal's first are thrown away, and not just what lay behind it. Those that
 // it reached may have other chains that were passed over, and widening again finds them.
 pub fn Search.stop_at(edit self, animal: AnimalId) {
+  claim every other: AnimalId {
+    @stopped.has(other) == (other == animal or (old @stopped).has(other))
+  }
+
+  claim @circles.size <= old @circles.size
+  claim every at in 0..@circles.size { identical(@circles[at], (old @circles)[at]) }
+
   if not @stopped.add(animal) { return }
   first = @circles.find_where(circle => circle.links.has(animal)) else return
   if first + 1 == @circles.size { return }
