@@ -82,23 +82,10 @@ pub fn rebuild(animal: AnimalId, moves: [Move], end: Minute) -> History {
 
   var history = History {}
   for i, move in moves {
-    invariant are_shown(history.stays, moves, end)
-    invariant cover_what_is_shown(history.stays, moves, i, end)
-    invariant if 0 < i < moves.size and joins(moves[i - 1], moves[i]) {
-      any stay in history.stays {
-        stay.premises == moves[i].from and stay.span.has(moves[i].time - 1)
-      }
-    }
-
-    invariant if i == 0 { history.stays.is_empty() }
     invariant if 0 < i < moves.size {
       every stay in history.stays {
         stay.span.last < moves[i].time - if joins(moves[i - 1], moves[i]) { 0 } else { 1 }
       }
-    }
-
-    invariant every b in 0..history.stays.size {
-      every a in 0..b { history.stays[a].span.last < history.stays[b].span.first }
     }
 
     earlier = moves.get(i - 1)

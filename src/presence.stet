@@ -37,7 +37,6 @@ pub fn Presence.new(direction: Direction, visits: [Visit]) -> Presence {
   // A visit that lies within another adds no minutes, so it's left out.
   var kept = List<Visit>()
   for at, visit in by_start {
-    invariant are_in_order(direction, kept)
     invariant every each in kept { by_start[..at].has(each) }
     invariant every i in 0..at { covers(kept, by_start[i].followed) }
 

@@ -358,7 +358,6 @@ pub fn Search.chain(self, circle: Size, animal: AnimalId) -> List<Link> {
 
   var links = List.filled(circle + 1, @circles[circle].links[animal])
   for at in reverse 0..circle {
-    invariant links.size == circle + 1 and links[circle] == @circles[circle].links[animal]
     invariant @circles[at].links.get(links[at].animal) == links[at]
     invariant every i in at + 1..links.size {
       follows(@records, @query, @stopped, links[i - 1], links[i])

@@ -169,11 +169,6 @@ fn Trace.report_links(edit self, circle: Size, from: Size) -> List<Event> {
   count = @search.circles[circle].links.size
   to = min(from + items_per_turn, count)
   for at in from..to {
-    invariant every event in events {
-      event is :contact(chain) | :rerouted(chain)
-        and is_chain(@search.records, @search.query, @search.stopped, chain)
-    }
-
     invariant announce(events, old @reported, @reported)
     invariant every other, _ in old @reported { @reported.has(other) }
     invariant every i in from..at { @reported.has(@search.circles[circle].links.key_at(i)) }
@@ -216,15 +211,6 @@ fn Trace.report_drops(edit self, unchecked: Size) -> List<Event> {
   var events = List<Event>()
   left = max(unchecked - items_per_turn, 0)
   for at in reverse left..unchecked {
-    invariant every event in events {
-      event is :dropped(other) and not @search.has_reached(other) and not @reported.has(other)
-    }
-
-    invariant every other, _ in @reported { (old @reported).has(other) }
-    invariant every other, _ in old @reported {
-      @reported.has(other) or not @search.has_reached(other)
-    }
-
     animal = @reported.key_at(at)
     if @search.has_reached(animal) { continue }
     @reported.swap_remove(animal)

@@ -128,7 +128,6 @@ proof fn reaches_link(search: Search, links: [Link], at: Int) {
       reach_within(search.query.direction, search.circles, at + 1, links[at].animal, links[at].time)
     }
   } by {
-    prove i + 1 < search.circles.size
     prove follows(
       search.records,
       search.query,
@@ -136,7 +135,6 @@ proof fn reaches_link(search: Search, links: [Link], at: Int) {
       search.circles[i].links[links[at - 1].animal],
       links[at],
     )
-    prove has_all_followers(search.records, search.query, search.stopped, search.circles, i + 1)
   }
 }
 
