@@ -204,6 +204,14 @@ test "a line that isn't a command closes the connection" with scenarios {
   })
 }
 
+test "a typing mistake doesn't cost an officer their open traces" with scenarios {
+  with_server(sample, () => {
+    _ = ask("a", "trace t {hill_farm} 0")
+    expect ask("a", "stpo t bella\n\nclose t")
+      == ["refused not-a-command", "refused not-a-command", "closed t"]
+  })
+}
+
 test "the server doesn't start on bad records" with scenarios {
   (moves, message) = each(
     ("animal,time,from,to\n", "there are no moves"),

@@ -16,6 +16,7 @@ pub type Request =
 
 // Why a command wasn't carried out. The connection stays open.
 pub table Refusal  | word: Str {
+  not_a_command    | "not-a-command"
   bad_arguments    | "bad-arguments"
   bad_name         | "bad-name"
   bad_dates        | "bad-dates"

@@ -14,9 +14,19 @@ pub fn Session.has_traces(self) -> Bool { not @traces.is_empty() }
 
 pub fn Session.has_work(self) -> Bool { @traces.any((_, open) => not open.is_done()) }
 
-// Returns the reply, or none if the line isn't a command.
+// Returns the reply, or none if the client may be speaking some other protocol. One with a trace
+// open isn't, and shouldn't lose its work to a typing mistake.
 pub fn Session.answer(edit self, line: [u8]) -> Text? {
-  @carry_out(try requests.parse(line, @records)) catch refusal { "refused {refusal.word}\n" }
+  {
+    request = requests.parse(line, @records) else {
+      if @has_traces() { fail Refusal.not_a_command }
+      return none
+    }
+
+    @carry_out(request)
+  } catch refusal {
+    "refused {refusal.word}\n"
+  }
 }
 
 fn Session.carry_out(edit self, request: Request) -> Text fails Refusal {

@@ -37,8 +37,6 @@ pub fn handle_connection(edit connection: listener.Connection, records: Records)
     }
 
     line = connection.read_line(max_line_size)
-
-    // Any other line closes the connection, since the client may be speaking some other protocol.
     reply = session.answer(line) else return connection.send("bye not-a-command\n")
     connection.send(reply)
   }
