@@ -34,10 +34,20 @@ def write_moves(path):
                         out.write(f"cow{animal},{day}T{hour:02}:{rng.randrange(60):02},{here},{to}\n")
                     here = to
 
+        # A relay, in which each calf meets only the one before it and the one after it.
+        for calf in range(1002):
+            moved = datetime.datetime(2026, 1, 1) + datetime.timedelta(hours=calf)
+            out.write(f"calf{calf},2025-06-01T06:00,,pen{calf}\n")
+            out.write(f"calf{calf},{moved:%Y-%m-%dT%H:%M},pen{calf},pen{calf + 1}\n")
+
 
 class Officer:
     def __init__(self):
-        self.socket = socket.create_connection(("127.0.0.1", PORT), timeout=300)
+        self.socket = socket.socket()
+        # With a small buffer, the server can't finish a large trace long before we've read it.
+        self.socket.setsockopt(socket.SOL_SOCKET, socket.SO_RCVBUF, 128 << 10)
+        self.socket.settimeout(300)
+        self.socket.connect(("127.0.0.1", PORT))
         self.lines = self.socket.makefile("r")
 
     def send(self, *requests):
@@ -96,6 +106,15 @@ def a_small_trace_is_not_held_up_by_a_large_one():
     assert officer.lines.readline().startswith("records ")
 
 
+def the_longest_chain_is_followed_to_the_limit():
+    officer = Officer()
+    officer.send(f"trace t forward animal calf0 {YEAR} 1000")
+    for line in officer.read_until("contact t calf1000 circle 1000 "):
+        pass
+    assert line.count("|") == 1001
+    assert officer.lines.readline() == "done t 1001 animals 0 gaps at-limit\n"
+
+
 def many_officers_are_served_while_one_does_not_read():
     stalled = Officer()
     stalled.send(f"trace t forward herd feedlot {YEAR} 1000")
@@ -142,6 +161,7 @@ try:
         the_server_starts,
         a_stop_in_midstream_ends_as_if_it_had_come_first,
         a_small_trace_is_not_held_up_by_a_large_one,
+        the_longest_chain_is_followed_to_the_limit,
         many_officers_are_served_while_one_does_not_read,
         a_shutdown_ends_a_running_trace,
     ]:
