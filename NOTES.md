@@ -13,3 +13,15 @@
 4. Once my stop is confirmed, I'm sent no chain that goes on through that animal.
 5. No animal is placed anywhere by guessing. Where its moves don't join up, I'm told of the gap.
 6. What I do to one trace doesn't change another, whether it's mine or another officer's.
+
+## Other rules
+- An animal is reported once, by a shortest chain. A longer chain may reach it sooner. The trace follows it from that sooner time, but shows that chain only as part of other animals' chains.
+- An animal that leaves in the minute that another arrives hasn't met it. Time on the road isn't recorded, so a move takes no time.
+- An animal isn't followed during a gap, but is followed again after it.
+- A trace reports a gap if it falls in the time for which its animal is traced. It also reports one that began or ended on a premises where, during the gap, a followed animal stood or the herd under investigation was kept. An animal isn't followed if it's stopped, or from the widest circle.
+- A gap is reported once in each trace, and a stop doesn't take it back.
+- A stop can't be undone, and a trace can't be narrowed. An animal that was dropped is a new `contact` if widening reaches it again.
+- A trace's dates are cut off where the records end, as its `started` line shows. One that begins after that is refused.
+- A move that's listed twice counts once. Two different moves of one animal in the same minute are a contradiction, and so are two that are a minute apart and don't join up.
+- A move after a death, or a second birth, is a gap and not an error.
+- A line that isn't a command closes the connection, unless it has a trace open.

@@ -1,6 +1,74 @@
 # Cattle contact tracing
 
-A TCP server that traces which cattle shared premises, forward or backward in time.
+A TCP server that traces which cattle shared premises, forward or backward in time. It rebuilds each animal's stays from a file of moves, and streams contacts in widening circles, each with its chain of evidence. An officer can run many traces on one connection, and stop one branch while the rest carries on.
 
     stet build
     tmp/main --listen 127.0.0.1:7070 --records examples/moves.csv
+
+Connect with any line client, such as `nc 127.0.0.1 7070`. Here `>` marks what the officer types, and `…` a chain that's left out.
+
+    > trace t forward animal bella 2026-03-01 2026-03-31 1
+    started t 2026-03-01T00:00/2026-03-31T23:59
+    contact t bella circle 0 | bella 2026-03-01T00:00
+    contact t daisy circle 1 | …
+    contact t clover circle 1 | bella 2026-03-01T00:00 | clover 2026-03-02T10:00 at town-market 2026-03-02T10:00/2026-03-02T15:59 with bella 2026-03-02T09:00/2026-03-02T14:59
+    contact t hazel circle 1 | …
+    done t 4 animals 0 gaps at-limit
+    > widen t 5
+    widened t 5
+    contact t fern circle 2 | …
+    gap t ivy after brook-farm 2026-01-10T06:00 before moor-farm 2026-04-10T08:00
+    done t 5 animals 1 gaps exhausted
+    > stop t clover
+    stopped t clover
+    rerouted t fern circle 2 | …
+    done t 5 animals 1 gaps exhausted
+    > stop t daisy
+    stopped t daisy
+    dropped t fern
+    done t 4 animals 1 gaps exhausted
+
+## The records
+The file is CSV with the columns `animal`, `time`, `from` and `to`, and its lines may be in any order. A birth has a blank `from`, and a death a blank `to`. A time is written as `2026-03-02T09:00`, with no time zone. A name is 1 to 64 letters, digits or any of `-_./`. The file is read once, at startup, and the server won't start if a line is bad or an animal's moves put it in two places at once.
+
+A move's time is the animal's first minute at `to`, and the minute before is its last at `from`. A stay runs from an arrival until the next move, if that leaves the same premises. If it leaves from somewhere else, the time between is a **gap**, and so is all the time before a first move that isn't a birth. Beside a gap, the animal is placed only for the minute in which it arrived or left. After its last move, it stays until the records end, which is the time of their latest move.
+
+## The protocol
+Each command is a line, and gets its reply in order. The lines of running traces come in between, and each has its trace's name as its second word. A span is written `FIRST/LAST`, and includes both.
+
+| Command | Reply | What it does |
+|-|-|-|
+| `trace NAME forward\|backward herd\|animal SUBJECT FROM TO CIRCLES` | `started NAME SPAN` | Traces an animal, or every animal that was on a premises between FROM and TO, out to CIRCLES contacts away. FROM and TO are dates or times, with the earlier first in either direction. |
+| `stop NAME ANIMAL` | `stopped NAME ANIMAL` | Follows no chain on from that animal, whether or not it has been reported yet. |
+| `widen NAME CIRCLES` | `widened NAME CIRCLES` | Carries on to a wider circle. |
+| `close NAME` | `closed NAME` | Ends the trace, and frees its name. |
+| `history ANIMAL` | `history ANIMAL N stays M gaps` | Lists them, in N `history-stay` lines and M `history-gap` lines. |
+| `records` | `records N animals M premises until TIME` | Says what was loaded. |
+
+| A trace's line | What it means |
+|-|-|
+| `contact NAME ANIMAL circle N \| LINK \| LINK …` | The animal is N contacts from the subject. A link is `ANIMAL TIME at PREMISES STAY with OTHER STAY`, where TIME is in both stays. The first link has no `with`, and for a named animal no `at`. |
+| `rerouted NAME ANIMAL circle N \| LINK …` | A stop cut the animal's chain, and this one replaces it. |
+| `dropped NAME ANIMAL` | A stop cut the animal's chain, and it has no other within the circles. |
+| `gap NAME ANIMAL after PREMISES TIME before PREMISES TIME` | The animal's whereabouts between those two moves are unknown. Either it's in the trace, or it may have met an animal that is. With no earlier move it says `after ? ?`, and a premises may be `(birth)` or `(death)`. |
+| `done NAME N animals M gaps exhausted\|at-limit` | There's no more, until a `stop` or a `widen`, whose reply is followed by another `done`. `exhausted` says that wider circles would add no animal. |
+
+A command that can't be carried out gets `refused` and a word, such as `unknown-animal` or `bad-dates` (src/requests.stet lists them). Before the server closes a connection it sends `bye` and a word, unless it has to reset it. A client that closes its sending side still gets the rest of its traces.
+
+A line may have 512 bytes, and a trace 1,000 circles. A connection may have 256 open traces, and is reset if they take more than 4 GB. It may be silent for a minute, or for an hour while it has a trace open, and it's reset if it leaves output waiting unread for a minute.
+
+## What's proved
+- Given an animal's moves in order, its stays cover exactly the minutes that the moves show, it's never in two places at once, and every break in the moves is recorded as a gap.
+- Every chain that a trace gives out is real. It starts at the subject, both animals of each link have stays on the same premises at the link's time, and those times stay within the dates and never turn round. It doesn't go on from any animal that has been stopped.
+- When a trace is done, it has given out every animal that such a chain reaches within its circles, whichever branches were stopped and whenever. It drops an animal only if there's no such chain.
+
+Those are about calls that return, and end at a trace's events, before they're put into words.
+
+## What's only tested
+- Reading the file and the commands, handing each animal's moves and stays on to the trace, and the wording of the lines.
+- That a chain is a shortest one, that every animal behind a stop is rerouted or dropped, which gaps a trace reports, and that traces don't affect each other. Random sessions are checked line by line against a plain model (src/model.tests).
+- That a trace finishes, and behavior on real sockets: a stop in midstream, slow readers, many officers and shutdown (test/load.py).
+
+That an animal's moves are in order before its stays are rebuilt is checked at startup.
+
+With a million animals and four million moves, the server starts in 3 s and holds 500 MB. A trace that reaches them all takes about 15 s and another 500 MB. A connection's commands wait while one circle is being found, which there takes up to 4 s, and a stop finds the circles beyond its animal again.
