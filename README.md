@@ -66,7 +66,7 @@ Those are about calls that return, and end at a trace's events, before they're p
 
 ## What's only tested
 - Reading the file and the commands, handing each animal's moves and stays on to the trace, and the wording of the lines.
-- That a chain is a shortest one, that every animal behind a stop is rerouted or dropped, which gaps a trace reports, and that traces don't affect each other. Random sessions are checked line by line against a plain model (src/model.tests).
+- That a chain is a shortest one, that every animal behind a stop is rerouted or dropped, which gaps a trace reports, the counts and last word of `done`, and that traces don't affect each other. Random sessions are checked line by line against a plain model (src/model.tests).
 - That a trace finishes, and behavior on real sockets: a stop in midstream, slow readers, many officers and shutdown (test/load.py).
 
 That an animal's moves are in order before its stays are rebuilt is checked at startup.

@@ -90,6 +90,7 @@ pub fn Trace.new(records: Records, query: Query, widest: CircleNumber) -> Trace 
 // again.
 pub fn Trace.widen_to(edit self, widest: CircleNumber) -> Bool {
   claim @widest == max(widest, old @widest)
+  claim identical(self, Trace { ..old self, widest: @widest, stage: @stage })
 
   if widest < @widest { return false }
   @widest = widest
@@ -102,6 +103,8 @@ pub fn Trace.stop_at(edit self, animal: AnimalId) {
   claim every other: AnimalId {
     @search.stopped.has(other) == (other == animal or (old @search.stopped).has(other))
   }
+
+  claim @search.query == old @search.query and @widest == old @widest and @reported == old @reported
 
   @search.stop_at(animal)
   @stage = @stage.resumed(@search.circles.size)
@@ -122,7 +125,8 @@ pub fn Trace.take_turn(edit self) -> List<Event> {
   }
 
   claim if succeeds { announce(result, old @reported, @reported) }
-  claim @search.stopped == old @search.stopped and @search.query == old @search.query
+  claim @search.stopped == old @search.stopped
+  claim @search.query == old @search.query and @widest == old @widest
 
   match @stage {
     :links(circle, at) if circle < @search.circles.size => return @report_links(circle, at)
