@@ -34,7 +34,7 @@ The file is CSV with the columns `animal`, `time`, `from` and `to`, and its line
 A move's time is the animal's first minute at `to`, and the minute before is its last at `from`. A stay runs from an arrival until the next move, if that leaves the same premises. If it leaves from somewhere else, the time between is a **gap**, and so is all the time before a first move that isn't a birth. Beside a gap, the animal is placed only for the minute in which it arrived or left. After its last move, it stays until the records end, which is the time of their latest move.
 
 ## The protocol
-Each command is a line, and gets its reply in order. The lines of running traces come in between, and each has its trace's name as its second word. A span is written `FIRST/LAST`, and includes both.
+Each command is a line that ends with a newline, and gets its reply in order. The lines of running traces come in between, and each has its trace's name as its second word. A span is written `FIRST/LAST`, and includes both.
 
 | Command | Reply | What it does |
 |-|-|-|
@@ -53,7 +53,15 @@ Each command is a line, and gets its reply in order. The lines of running traces
 | `gap NAME ANIMAL after PREMISES TIME before PREMISES TIME` | The animal's whereabouts between those two moves are unknown. Either it's in the trace, or it may have met an animal that is. With no earlier move it says `after ? ?`, and a premises may be `(birth)` or `(death)`. |
 | `done NAME N animals M gaps exhausted\|at-limit` | There's no more, until a `stop` or a `widen`, whose reply is followed by another `done`. `exhausted` says that wider circles would add no animal. |
 
-A command that can't be carried out gets `refused` and a word, such as `unknown-animal` or `bad-dates` (src/requests.stet lists them). Before the server closes a connection it sends `bye` and a word, unless it has to reset it. A client that closes its sending side still gets the rest of its traces.
+A command that can't be carried out gets `refused` and a word, such as `unknown-animal` or `bad-dates` (src/requests.stet lists them). A client that closes its sending side still gets the rest of its traces. Before the server closes a connection it sends `bye` and a word, unless it has to reset it.
+
+| `bye` | Why |
+|-|-|
+| `closed` | The client closed its sending side, or began as a browser does, with HTTP or TLS. |
+| `unfinished-line` | The client closed its sending side partway through a line. That line isn't carried out, since it may have been cut short. |
+| `not-a-command` | A line wasn't a command, and no trace was open. |
+| `line-too-long`, `idle` | The client passed one of the limits below. |
+| `full`, `shutting-down` | The server has no room for the connection, or is stopping. |
 
 A line may have 512 bytes, and a trace 1,000 circles. A connection may have 256 open traces, and is reset if they take more than 4 GB. It may be silent for a minute, or for an hour while it has a trace open, and it's reset if it leaves output waiting unread for a minute.
 

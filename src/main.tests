@@ -204,6 +204,13 @@ test "a line that isn't a command closes the connection" with scenarios {
   })
 }
 
+test "a browser is told goodbye, and none of its lines is carried out" with scenarios {
+  with_server(sample, () => {
+    reply = write_bytes("a", "{each("GET", "history")} / HTTP/1.1\r\n\r\nrecords\n", 1s)
+    expect reply.bytes() == "bye closed\n" and reply.is_closed()
+  })
+}
+
 test "a typing mistake doesn't cost an officer their open traces" with scenarios {
   with_server(sample, () => {
     _ = ask("a", "trace t {hill_farm} 0")
@@ -243,5 +250,6 @@ test "a shutdown doesn't wait for an idle officer" with scenarios {
     send_sigterm()
     expect since.exit_codes() == [0]
     expect checkpoint().at - since.at < 1000
+    expect write_bytes("a", "", 1s).bytes() == "bye shutting-down\n"
   })
 }

@@ -36,7 +36,12 @@ pub fn handle_connection(edit connection: listener.Connection, records: Records)
       options.idle_timeout
     }
 
-    line = connection.read_line(max_line_size)
+    line = connection.read_line(max_line_size) catch :closed {
+      // What's left isn't carried out, since `stop t cow1` may be the start of `stop t cow12`.
+      word = if connection.buffered_size() > 0 { "unfinished-line" } else { "closed" }
+      return connection.send("bye {word}\n")
+    }
+
     reply = session.answer(line) else return connection.send("bye not-a-command\n")
     connection.send(reply)
   }
@@ -56,8 +61,9 @@ pub fn send_goodbye(socket: net.Conn, reason: listener.EndReason) {
     :draining => _ = Net.write(socket, "bye shutting-down\n")
     :idle => _ = Net.write(socket, "bye idle\n")
     :too_long => _ = Net.write(socket, "bye line-too-long\n")
+    :closed => _ = Net.write(socket, "bye closed\n")
 
     // These may come partway through a line, so nothing more is sent.
-    :stopped(_) | :closed | :aborted => {}
+    :stopped(_) | :aborted => {}
   }
 }

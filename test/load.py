@@ -93,7 +93,8 @@ def a_stop_in_midstream_ends_as_if_it_had_come_first():
     fresh = Officer()
     fresh.send(f"trace t forward herd farm0 {YEAR} 0", f"stop t {branch}", "widen t 1000")
     fresh.socket.shutdown(socket.SHUT_WR)  # The trace has to finish even so.
-    assert follow(fresh.lines, {}, []) == circles
+    *lines, goodbye = fresh.lines
+    assert follow(lines, {}, []) == circles and goodbye == "bye closed\n"
     assert len(circles) > ANIMALS * 0.9
 
 
@@ -136,6 +137,22 @@ def many_officers_are_served_while_one_does_not_read():
     stalled.socket.close()
 
 
+def an_officer_who_stops_sending_is_told_goodbye():
+    trace = f"trace t forward animal calf0 {YEAR} 2\n"
+    finished = "done t 3 animals 0 gaps at-limit\n"
+    for sent, ending in [
+        ("", ["bye closed\n"]),
+        (trace, [finished, "bye closed\n"]),
+        ("records", ["bye unfinished-line\n"]),
+        (trace + "stop t calf1", [finished, "bye unfinished-line\n"]),
+    ]:
+        officer = Officer()
+        officer.socket.sendall(sent.encode())
+        officer.socket.shutdown(socket.SHUT_WR)
+        lines = list(officer.lines)
+        assert lines[-2:] == ending, (sent, lines)
+
+
 def a_shutdown_ends_a_running_trace():
     officer = Officer()
     officer.send(f"trace t forward herd farm0 {YEAR} 1000")
@@ -163,6 +180,7 @@ try:
         a_small_trace_is_not_held_up_by_a_large_one,
         the_longest_chain_is_followed_to_the_limit,
         many_officers_are_served_while_one_does_not_read,
+        an_officer_who_stops_sending_is_told_goodbye,
         a_shutdown_ends_a_running_trace,
     ]:
         start = time.monotonic()
