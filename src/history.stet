@@ -1,6 +1,9 @@
 // Rebuilds where one animal was from its moves.
+part proofs/history
+
 import ./minutes { Minute, Span }
 import ./moves { AnimalId, Move, PremisesId }
+import ./whereabouts { contradict, is_break, is_placed, is_previous, vouches }
 
 pub data Stay { animal: AnimalId, premises: PremisesId, span: Span }
 
@@ -13,11 +16,80 @@ pub fn Gap.span(self) -> Span {
 
 pub data History { stays: List<Stay> = [], gaps: List<Gap> = [] }
 
+pub spec fn cover(stays: [Stay], premises: PremisesId, minute: Minute) -> Bool {
+  any stay in stays { stay.premises == premises and stay.span.has(minute) }
+}
+
+// Whether the stays cover just the minutes that the moves show, and the gaps are just their breaks.
+pub spec fn History.is_true_to(self, animal: AnimalId, listed: [Move], end: Minute) -> Bool {
+  (every premises: PremisesId, minute: Minute {
+    cover(@stays, premises, minute) == is_placed(listed, end, premises, minute)
+  })
+    and every gap: Gap {
+      @gaps.has(gap) == (gap.animal == animal and is_break(listed, gap.earlier, gap.later))
+    }
+}
+
+pub data Contradiction { time: Minute }
+
+// The moves may be in any order. `end` is when the records end.
+pub fn History.of(animal: AnimalId, listed: [Move], end: Minute) -> History fails Contradiction {
+  require every move in listed { move.time <= end }
+  claim fails == contradict(listed)
+  claim if succeeds { result.is_true_to(animal, listed, end) }
+  claim if succeeds {
+    every stay in result.stays { stay.animal == animal }
+  }
+
+  moves = put_in_order(listed)
+  history = rebuild(animal, moves, end)
+  prove every premises: PremisesId, minute: Minute {
+    cover(history.stays, premises, minute) == is_placed(listed, end, premises, minute)
+  } by {
+    stays_are_true(history.stays, listed, moves, end, premises, minute)
+  }
+
+  prove every gap: Gap {
+    history.gaps.has(gap) == (gap.animal == animal and is_break(listed, gap.earlier, gap.later))
+  } by {
+    gaps_are_true(history.gaps, animal, listed, moves, gap)
+  }
+
+  history
+}
+
+fn put_in_order(listed: [Move]) -> List<Move> fails Contradiction {
+  claim fails == contradict(listed)
+  claim if succeeds { are_in_order(result) and have_same_moves(listed, result) }
+  claim if succeeds {
+    every i in 1..result.size { can_follow(result[i - 1], result[i]) }
+  }
+
+  var moves = listed.sorted_by(move => move.time)
+  moves.dedup()  // The keepers at both ends may each report a move.
+  prove have_same_moves(listed, moves)
+  prove every j in 0..moves.size {
+    every i in 0..j { moves[i].time <= moves[j].time }
+  }
+
+  prove every i in 1..moves.size { moves[i - 1] != moves[i] }
+  for i in 1..moves.size {
+    if not can_follow(moves[i - 1], moves[i]) { fail Contradiction { time: moves[i].time } }
+  }
+
+  prove are_in_order(moves)
+  prove every j in 0..moves.size {
+    every i in 0..j { can_follow(moves[i], moves[j]) }
+  }
+
+  moves
+}
+
 // Whether `later` leaves the premises where `earlier` arrived.
 fn joins(earlier: Move, later: Move) -> Bool { earlier.to is not none and earlier.to == later.from }
 
 // Whether an animal could make both moves, in this order, without being in two places at once.
-pub fn can_follow(earlier: Move, later: Move) -> Bool {
+fn can_follow(earlier: Move, later: Move) -> Bool {
   earlier.time < later.time and (joins(earlier, later) or earlier.time + 1 < later.time)
 }
 
@@ -57,9 +129,17 @@ spec fn is_unexplained(moves: [Move], i: Int) -> Bool {
   move.from is none or move.from != earlier.to
 }
 
+spec fn are_breaks(gaps: [Gap], animal: AnimalId, moves: [Move]) -> Bool {
+  every gap in gaps {
+    any i in 0..moves.size {
+      is_unexplained(moves, i) and gap == Gap { animal, earlier: moves.get(i - 1), later: moves[i] }
+    }
+  }
+}
+
 // On each side of a gap, the animal is only placed for the one minute that its move vouches for.
 // `end` is when the records end.
-pub fn rebuild(animal: AnimalId, moves: [Move], end: Minute) -> History {
+fn rebuild(animal: AnimalId, moves: [Move], end: Minute) -> History {
   require every i in 1..moves.size { can_follow(moves[i - 1], moves[i]) }
   require every move in moves { move.time <= end }
 
@@ -73,7 +153,8 @@ pub fn rebuild(animal: AnimalId, moves: [Move], end: Minute) -> History {
     every i in 0..j { result.stays[i].span.last < result.stays[j].span.first }
   }
 
-  // Every break in the moves is a gap.
+  // Every break in the moves is a gap, and nothing else is.
+  claim are_breaks(result.gaps, animal, moves)
   claim every i in 0..moves.size {
     if is_unexplained(moves, i) {
       result.gaps.has(Gap { animal, earlier: moves.get(i - 1), later: moves[i] })

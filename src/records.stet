@@ -1,5 +1,5 @@
 // The records that all traces read. They're loaded at startup, and never change.
-import ./history { Gap, History, Stay }
+import ./history { Contradiction, Gap, History, Stay }
 import ./minutes { Minute }
 import ./moves { AnimalId, Move, PremisesId }
 import ./names { Names }
@@ -61,15 +61,10 @@ pub fn load(text: Str) -> Records {
 fn Records.add_animal(edit self, animal: AnimalId, listed: [Move]) {
   require not @histories.has(animal)
 
-  var in_order = listed.sorted_by(move => move.time)
-  in_order.dedup()  // The keepers at both ends may each report a move.
-  for i in 1..in_order.size {
-    if not history.can_follow(in_order[i - 1], in_order[i]) {
-      fail Unusable.two_places(@animal_name(animal), in_order[i].time)
-    }
+  rebuilt = History.of(animal, listed, @end) catch Contradiction { time } {
+    fail Unusable.two_places(@animal_name(animal), time)
   }
 
-  rebuilt = history.rebuild(animal, in_order, @end)
   list_stays(edit @stays_by_premises, rebuilt.stays)
   for gap in rebuilt.gaps {
     for side in [gap.earlier?.to, gap.later.from] {

@@ -1,0 +1,54 @@
+// What one animal's moves say about where it was. They're taken as the file lists them, in any
+// order and with repeats. Only claims use these terms, and they call none of the server's code.
+import ./minutes { Minute }
+import ./moves { Move, PremisesId }
+
+// Whether `earlier` is the latest move before `later`, or is none and there's no such move.
+pub spec fn is_previous(moves: [Move], earlier: Move?, later: Move) -> Bool {
+  move = earlier else return every other in moves { other.time >= later.time }
+  moves.has(move)
+    and move.time < later.time
+    and every other in moves { other.time <= move.time or other.time >= later.time }
+}
+
+// Whether the move shows that the animal was on the premises in that minute: it was just leaving or
+// arriving, or it had arrived and has either left from there next or not moved since.
+pub spec fn vouches(
+  moves: [Move],
+  move: Move,
+  end: Minute,
+  premises: PremisesId,
+  minute: Minute,
+) -> Bool {
+  if minute < move.time { return move.from == premises and minute == move.time - 1 }
+  move.to == premises
+    and minute <= end
+    and (minute == move.time or every next in moves {
+      if is_previous(moves, move, next) { next.from == premises and minute < next.time }
+    })
+}
+
+// `end` is when the records end.
+pub spec fn is_placed(moves: [Move], end: Minute, premises: PremisesId, minute: Minute) -> Bool {
+  any move in moves { vouches(moves, move, end, premises, minute) }
+}
+
+// Whether the moves don't say how the animal came to be where `later` starts.
+pub spec fn is_break(moves: [Move], earlier: Move?, later: Move) -> Bool {
+  moves.has(later)
+    and is_previous(moves, earlier, later)
+    and if earlier is some(move) {
+      later.from is none or later.from != move.to
+    } else {
+      later.from is not none
+    }
+}
+
+// Whether two different moves are in one minute, or are a minute apart and don't join up.
+pub spec fn contradict(moves: [Move]) -> Bool {
+  any a in moves {
+    any b in moves {
+      (a.time == b.time and a != b) or (a.time + 1 == b.time and (a.to is none or a.to != b.from))
+    }
+  }
+}
