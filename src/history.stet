@@ -14,6 +14,12 @@ pub fn Gap.span(self) -> Span {
   Span { first: @earlier?.time else Int.min_value(), last: @later.time - 1 }
 }
 
+// Whether the gap began or ended there, so that the animal may have been there for some of the
+// time.
+pub spec fn Gap.touches(self, premises: PremisesId) -> Bool {
+  @earlier?.to == premises or @later.from == premises
+}
+
 pub data History { stays: List<Stay> = [], gaps: List<Gap> = [] }
 
 pub spec fn cover(stays: [Stay], premises: PremisesId, minute: Minute) -> Bool {
@@ -30,6 +36,13 @@ pub spec fn History.is_true_to(self, animal: AnimalId, listed: [Move], end: Minu
     }
 }
 
+// Whether each gap is the animal's, and can be told from its others by the time at which it ends.
+pub spec fn are_gaps_of(gaps: [Gap], animal: AnimalId) -> Bool {
+  every a in gaps {
+    a.animal == animal and every b in gaps { a == b or a.later.time != b.later.time }
+  }
+}
+
 pub data Contradiction { time: Minute }
 
 // The moves may be in any order. `end` is when the records end.
@@ -40,6 +53,8 @@ pub fn History.of(animal: AnimalId, listed: [Move], end: Minute) -> History fail
   claim if succeeds {
     every stay in result.stays { stay.animal == animal }
   }
+
+  claim if succeeds { are_gaps_of(result.gaps, animal) }
 
   moves = put_in_order(listed)
   history = rebuild(animal, moves, end)

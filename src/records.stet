@@ -1,8 +1,9 @@
 // The records that all traces read. They're loaded at startup, and never change.
-import ./history { Contradiction, Gap, History, Stay }
+import ./history { Contradiction, Gap, History, Stay, are_gaps_of }
 import ./minutes { Minute }
-import ./moves { AnimalId, Move, PremisesId }
+import ./moves { AnimalId, Move, MoveFile, PremisesId }
 import ./names { Names }
+import ./whereabouts { contradict }
 
 pub type Records {
   pub readonly animals: Names,
@@ -21,6 +22,12 @@ pub type Records {
   }
   claim is_filed_right(@stays_by_premises)
 
+  // A gap is found under its own animal and the premises on each side of it, and nowhere else.
+  claim every premises: PremisesId, gap: Gap {
+    is_gap_listed(@gaps_by_premises, premises, gap) == (@has_gap(gap) and gap.touches(premises))
+  }
+  claim every animal, rebuilt in @histories { are_gaps_of(rebuilt.gaps, animal) }
+
 spec fn is_filed_right(by_premises: Map<PremisesId, List<Stay>>) -> Bool {
   every premises, stays in by_premises {
     every stay in stays { stay.premises == premises }
@@ -31,11 +38,33 @@ spec fn is_listed(by_premises: Map<PremisesId, List<Stay>>, stay: Stay) -> Bool 
   by_premises.get(stay.premises) is some(stays) and stays.has(stay)
 }
 
+spec fn is_gap_listed(
+  by_premises: Map<PremisesId, List<Gap>>,
+  premises: PremisesId,
+  gap: Gap,
+) -> Bool {
+  by_premises.get(premises) is some(gaps) and gaps.has(gap)
+}
+
 spec fn is_in_history(histories: Map<AnimalId, History>, stay: Stay) -> Bool {
   histories.get(stay.animal) is some(rebuilt) and rebuilt.stays.has(stay)
 }
 
 pub spec fn Records.has(self, stay: Stay) -> Bool { is_in_history(@histories, stay) }
+
+pub spec fn Records.has_gap(self, gap: Gap) -> Bool {
+  @histories.get(gap.animal) is some(rebuilt) and rebuilt.gaps.has(gap)
+}
+
+// Whether the records have each of the file's animals and no other, with a history that's true to
+// its moves.
+pub spec fn Records.are_true_to(self, file: MoveFile) -> Bool {
+  file.end == @end
+    and (every animal, _ in @histories { file.moves.has(animal) })
+    and every animal, listed in file.moves {
+      @histories.get(animal) is some(rebuilt) and rebuilt.is_true_to(animal, listed, @end)
+    }
+}
 
 pub type Unusable = no_moves | two_places(animal: Text, time: Minute)
 
@@ -50,7 +79,22 @@ pub Unusable is Shown {
 }
 
 pub fn load(text: Str) -> Records {
-  file = moves.parse(text)
+  // **The records are the file's.** No move is lost, and no stay or gap is made up.
+  claim if succeeds {
+    any moves.parse(read) returned file { read == text and result.are_true_to(file) }
+  }
+
+  Records.of(moves.parse(text))
+}
+
+fn Records.of(take file: MoveFile) -> Records fails Unusable {
+  claim if succeeds { result.are_true_to(old file) }
+  claim if succeeds {
+    identical(result.animals, old file.animals) and identical(result.premises, old file.premises)
+  }
+
+  claim fails == (old file.end is none or any _, listed in old file.moves { contradict(listed) })
+
   end = file.end else fail Unusable.no_moves
   var records = Records { animals: take file.animals, premises: take file.premises, end }
   for animal, listed in file.moves { records.add_animal(animal, listed) }
@@ -58,20 +102,23 @@ pub fn load(text: Str) -> Records {
   records
 }
 
-fn Records.add_animal(edit self, animal: AnimalId, listed: [Move]) {
+fn Records.add_animal(edit self, animal: AnimalId, listed: [Move]) fails Unusable {
   require not @histories.has(animal)
+  claim fails == contradict(listed)
+  claim if succeeds {
+    @histories.get(animal) is some(rebuilt) and rebuilt.is_true_to(animal, listed, @end)
+  }
+
+  claim every other: AnimalId {
+    other == animal or @histories.get(other) == (old @histories).get(other)
+  }
 
   rebuilt = History.of(animal, listed, @end) catch Contradiction { time } {
     fail Unusable.two_places(@animal_name(animal), time)
   }
 
   list_stays(edit @stays_by_premises, rebuilt.stays)
-  for gap in rebuilt.gaps {
-    for side in [gap.earlier?.to, gap.later.from] {
-      if side is some(premises) { @gaps_by_premises.get_or_insert(premises, []).push(gap) }
-    }
-  }
-
+  list_gaps(edit @gaps_by_premises, rebuilt.gaps)
   @histories[animal] = rebuilt
 }
 
@@ -92,7 +139,39 @@ fn list_stays(edit by_premises: Map<PremisesId, List<Stay>>, stays: [Stay]) {
   }
 }
 
+fn list_gaps(edit by_premises: Map<PremisesId, List<Gap>>, gaps: [Gap]) {
+  claim every premises: PremisesId, gap: Gap {
+    is_gap_listed(by_premises, premises, gap)
+      == ((gaps.has(gap) and gap.touches(premises))
+        or is_gap_listed(old by_premises, premises, gap))
+  }
+
+  for at, gap in gaps {
+    invariant every premises: PremisesId, other: Gap {
+      is_gap_listed(by_premises, premises, other)
+        == ((gaps[..at].has(other) and other.touches(premises))
+          or is_gap_listed(old by_premises, premises, other))
+    }
+
+    if gap.earlier?.to is some(premises) { list_gap(edit by_premises, premises, gap) }
+    if gap.later.from is some(premises) { list_gap(edit by_premises, premises, gap) }
+  }
+}
+
+fn list_gap(edit by_premises: Map<PremisesId, List<Gap>>, side: PremisesId, gap: Gap) {
+  claim every premises: PremisesId, other: Gap {
+    is_gap_listed(by_premises, premises, other)
+      == ((other == gap and premises == side) or is_gap_listed(old by_premises, premises, other))
+  }
+
+  by_premises.get_or_insert(side, []).push(gap)
+}
+
 pub fn Records.history(self, animal: AnimalId) -> read History {
+  claim every gap: Gap {
+    result.gaps.has(gap) == (@has_gap(gap) and gap.animal == animal)
+  }
+
   claim every stay: Stay {
     result.stays.has(stay) == (@has(stay) and stay.animal == animal)
   }
@@ -108,8 +187,9 @@ pub fn Records.stays_at(self, premises: PremisesId) -> [Stay] {
   @stays_by_premises[premises]
 }
 
-// The gaps that began or ended there, so that the animal may have been there for some of the time.
 pub fn Records.gaps_at(self, premises: PremisesId) -> [Gap] {
+  claim every gap: Gap { result.has(gap) == (@has_gap(gap) and gap.touches(premises)) }
+
   @gaps_by_premises.get(premises) else []
 }
 
