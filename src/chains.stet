@@ -2,8 +2,9 @@
 // terms.
 import ./history { Stay }
 import ./minutes { Direction, Minute, Span }
-import ./moves { AnimalId, PremisesId }
-import ./records { Records }
+import ./moves { AnimalId, MoveFile, PremisesId }
+import ./records { Records, stays_are_what_the_moves_show }
+import ./whereabouts { was_at }
 
 pub type Subject = herd(PremisesId) | animal(AnimalId)
 
@@ -60,4 +61,78 @@ pub spec fn is_chain(
   links.size > 0
     and begins(records, query, links[0])
     and every i in 1..links.size { follows(records, query, stopped, links[i - 1], links[i]) }
+}
+
+// **A chain is borne out by the file.** Its moves put the first animal in the herd, and both
+// animals of each later link on the premises that the link names, at the link's time.
+pub proof fn the_moves_show_every_link(
+  records: Records,
+  file: MoveFile,
+  query: Query,
+  stopped: Set<AnimalId>,
+  links: [Link],
+  at: Int,
+) {
+  require records.are_true_to(file)
+    and is_chain(records, query, stopped, links)
+    and 0 <= at < links.size
+  claim if at == 0 and query.subject is :herd(premises) {
+    was_at(file, links[0].animal, premises, links[0].time)
+  }
+
+  claim if at > 0 {
+    links[at].evidence is :met(own, _)
+      and was_at(file, links[at].animal, own.premises, links[at].time)
+      and was_at(file, links[at - 1].animal, own.premises, links[at].time)
+  }
+
+  link = links[at]
+  if link.evidence is :in_herd(own) | :met(own, _) {
+    stays_are_what_the_moves_show(records, file, link.animal, own.premises, link.time)
+    if at > 0 {
+      stays_are_what_the_moves_show(records, file, links[at - 1].animal, own.premises, link.time)
+    }
+  }
+}
+
+// Any animal that the moves put in the herd, within the dates, begins a chain.
+pub proof fn every_herd_member_begins_a_chain(
+  records: Records,
+  file: MoveFile,
+  query: Query,
+  animal: AnimalId,
+  time: Minute,
+) {
+  require records.are_true_to(file) and query.window.has(time)
+  require query.subject is :herd(premises) and was_at(file, animal, premises, time)
+  claim any stay: Stay {
+    begins(records, query, Link { animal, time, evidence: :in_herd(stay) })
+  }
+
+  if query.subject is :herd(premises) {
+    stays_are_what_the_moves_show(records, file, animal, premises, time)
+  }
+}
+
+// Any meeting that the moves show carries a chain on, if it's within the dates and isn't sooner
+// than the link before.
+pub proof fn every_meeting_is_a_link(
+  records: Records,
+  file: MoveFile,
+  query: Query,
+  stopped: Set<AnimalId>,
+  previous: Link,
+  animal: AnimalId,
+  premises: PremisesId,
+  time: Minute,
+) {
+  require records.are_true_to(file) and not stopped.has(previous.animal)
+  require query.window.has(time) and not query.direction.is_sooner(time, previous.time)
+  require was_at(file, previous.animal, premises, time) and was_at(file, animal, premises, time)
+  claim any own: Stay, source: Stay {
+    follows(records, query, stopped, previous, Link { animal, time, evidence: :met(own, source) })
+  }
+
+  stays_are_what_the_moves_show(records, file, animal, premises, time)
+  stays_are_what_the_moves_show(records, file, previous.animal, premises, time)
 }

@@ -1,9 +1,9 @@
 // The records that all traces read. They're loaded at startup, and never change.
-import ./history { Contradiction, Gap, History, Stay, are_gaps_of }
+import ./history { Contradiction, Gap, History, Stay, are_gaps_of, cover }
 import ./minutes { Minute }
 import ./moves { AnimalId, Move, MoveFile, PremisesId }
 import ./names { Names }
-import ./whereabouts { contradict }
+import ./whereabouts { contradict, is_break, was_at }
 
 pub type Records {
   pub readonly animals: Names,
@@ -64,6 +64,35 @@ pub spec fn Records.are_true_to(self, file: MoveFile) -> Bool {
     and every animal, listed in file.moves {
       @histories.get(animal) is some(rebuilt) and rebuilt.is_true_to(animal, listed, @end)
     }
+}
+
+// **No guessing.** An animal has a stay somewhere in just the minutes that its moves show it there.
+pub proof fn stays_are_what_the_moves_show(
+  records: Records,
+  file: MoveFile,
+  animal: AnimalId,
+  premises: PremisesId,
+  minute: Minute,
+) {
+  require records.are_true_to(file)
+  claim was_at(file, animal, premises, minute) == any stay: Stay {
+    records.has(stay)
+      and stay.animal == animal
+      and stay.premises == premises
+      and stay.span.has(minute)
+  }
+
+  if records.histories.get(animal) is some(rebuilt) {
+    prove cover(rebuilt.stays, premises, minute) == was_at(file, animal, premises, minute)
+    prove every stay in rebuilt.stays { records.has(stay) and stay.animal == animal }
+  }
+}
+
+// Every break in an animal's moves is a gap, and nothing else is.
+pub proof fn gaps_are_the_breaks_in_the_moves(records: Records, file: MoveFile, gap: Gap) {
+  require records.are_true_to(file)
+  claim records.has_gap(gap)
+    == (file.moves.get(gap.animal) is some(listed) and is_break(listed, gap.earlier, gap.later))
 }
 
 pub type Unusable = no_moves | two_places(animal: Text, time: Minute)

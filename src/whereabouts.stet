@@ -1,7 +1,7 @@
-// What one animal's moves say about where it was. They're taken as the file lists them, in any
+// What an animal's moves say about where it was. They're taken as the file lists them, in any
 // order and with repeats. Only claims use these terms, and they call none of the server's code.
 import ./minutes { Minute }
-import ./moves { Move, PremisesId }
+import ./moves { AnimalId, Move, MoveFile, PremisesId }
 
 // Whether `earlier` is the latest move before `later`, or is none and there's no such move.
 pub spec fn is_previous(moves: [Move], earlier: Move?, later: Move) -> Bool {
@@ -31,6 +31,12 @@ pub spec fn vouches(
 // `end` is when the records end.
 pub spec fn is_placed(moves: [Move], end: Minute, premises: PremisesId, minute: Minute) -> Bool {
   any move in moves { vouches(moves, move, end, premises, minute) }
+}
+
+pub spec fn was_at(file: MoveFile, animal: AnimalId, premises: PremisesId, minute: Minute) -> Bool {
+  file.moves.get(animal) is some(moves)
+    and file.end is some(end)
+    and is_placed(moves, end, premises, minute)
 }
 
 // Whether the moves don't say how the animal came to be where `later` starts.
