@@ -32,16 +32,72 @@ pub BadLine is Shown {
 }
 
 // One bad line fails the whole file, since a trace without it could miss an animal and not say so.
-pub fn parse(text: Str) -> MoveFile {
-  var file = MoveFile {}, rows = csv.named_reader(text, ',')
+pub fn parse(text: Str) -> MoveFile { read_rows(csv.named_reader(text, ',')) }
+
+fn read_rows(take rows: csv.Reader) -> MoveFile {
+  claim if succeeds { result.ends_at_latest_move() }
+
+  // It reads to the end, and adds each row.
+  claim if succeeds {
+    last csv.Reader.next returned false and MoveFile.add_row never failed
+  }
+
+  claim if succeeds {
+    MoveFile.add_row.calls.size == csv.Reader.next.calls.size - 1
+  }
+
+  var file = MoveFile {}
   while rows.next() {
+    invariant file.ends_at_latest_move()
+
     file.add_row(rows) catch Fault(fault) { fail BadLine { line: rows.row_number, fault } }
   }
 
   file
 }
 
+spec fn MoveFile.ends_at_latest_move(self) -> Bool {
+  end = @end else return @moves.is_empty()
+  (every _, moves in @moves {
+    every move in moves { move.time <= end }
+  })
+    and any _, moves in @moves {
+      any move in moves { move.time == end }
+    }
+}
+
+// Whether the row says that the animal made the move.
+spec fn MoveFile.reads(self, row: csv.Reader, animal: AnimalId, move: Move) -> Bool {
+  row.get("animal") is some(name)
+    and @animals.find(name) == u32(animal)
+    and row.get("time") is some(time)
+    and minutes.parse(time) == move.time
+    and row.get("from") is some(from)
+    and @is_called(move.from, from)
+    and row.get("to") is some(to)
+    and @is_called(move.to, to)
+}
+
+spec fn MoveFile.is_called(self, place: PremisesId?, name: Str) -> Bool {
+  if place is some(premises) { @premises.find(name) == u32(premises) } else { name.is_empty() }
+}
+
 fn MoveFile.add_row(edit self, row: csv.Reader) {
+  // The row's move is added to its animal's, and all that was read before stays as it was.
+  claim if succeeds {
+    any animal: AnimalId, move: Move {
+      @reads(row, animal, move)
+        and @moves.get(animal) is some(moves)
+        and moves == ((old @moves).get(animal) else []) + [move]
+        and every other: AnimalId {
+          other == animal or @moves.get(other) == (old @moves).get(other)
+        }
+    }
+  }
+
+  claim @animals.keeps(old @animals) and @premises.keeps(old @premises)
+  claim if succeeds and (old self).ends_at_latest_move() { @ends_at_latest_move() }
+
   animal = AnimalId(@animals.find_or_add(checked_name(cell(row, "animal"))))
   time = minutes.parse(cell(row, "time")) else fail Fault.bad_time
   from = @premises_id(cell(row, "from"))
@@ -50,6 +106,7 @@ fn MoveFile.add_row(edit self, row: csv.Reader) {
 
   @moves.get_or_insert(animal, []).push(Move { time, from, to })
   @end = max(@end else time, time)
+  prove @reads(row, animal, Move { time, from, to })
 }
 
 fn MoveFile.premises_id(edit self, name: Str) -> PremisesId? {
