@@ -63,6 +63,11 @@ pub spec fn is_chain(
     and every i in 1..links.size { follows(records, query, stopped, links[i - 1], links[i]) }
 }
 
+// Whether the chain goes on from none of the stopped animals. It may end at one.
+pub spec fn avoids(links: [Link], stopped: Set<AnimalId>) -> Bool {
+  every i in 0..links.size - 1 { not stopped.has(links[i].animal) }
+}
+
 // **A chain is borne out by the file.** Its moves put the first animal in the herd, and both
 // animals of each later link on the premises that the link names, at the link's time.
 pub proof fn the_moves_show_every_link(

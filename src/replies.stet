@@ -1,10 +1,10 @@
 // Words the lines that the server sends.
 import ./chains { Link, Query }
 import ./history { Gap, Stay }
+import ./ledger { Event }
 import ./minutes { Span }
 import ./moves { AnimalId, PremisesId }
 import ./records { Records }
-import ./trace { Event }
 
 pub fn summary(records: Records) -> Text {
   counts = "{records.animals.count()} animals {records.premises.count()} premises"

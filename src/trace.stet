@@ -1,7 +1,6 @@
 // One officer's trace: it runs a search a turn at a time, and remembers what it has reported.
 import ./chains { Link, Query, is_chain }
-import ./history { Gap }
-import ./minutes { Minute }
+import ./ledger { Event, Ledger, held }
 import ./moves { AnimalId }
 import ./records { Records }
 import ./search { Search, reaches_the_end_of_every_chain }
@@ -11,13 +10,6 @@ const items_per_turn = 200
 
 pub type CircleNumber = Int where 0 <= it <= max_circles
 
-pub type Event =
-  | contact(chain: List<Link>)
-  | rerouted(chain: List<Link>)  // A stop cut the animal's chain, and this one replaces it.
-  | dropped(AnimalId)            // A stop cut the animal's chain, and it has no other.
-  | gap(Gap)
-  | done(animals: Size, gaps: Size, is_exhausted: Bool)
-
 // What the next turn reports. Drops come last, since the widest circle may still find a way round.
 type Stage =
   | links(circle: Size, at: Size)
@@ -25,20 +17,18 @@ type Stage =
   | drops(unchecked: Size)
   | done
 
-// For each animal that was reported, the animals that its chain went through.
-type Routes = Map<AnimalId, List<AnimalId>>
-
 pub type Trace {
   search: Search,
   widest: CircleNumber,
   stage: Stage = :links(0, 0),
-  reported: Routes = Map(),
-  reported_gaps: Set<(AnimalId, Minute)> = Set(),  // by the time of the move that ends each
+  ledger: Ledger = Ledger(),
 }
   // Every link that the stage has gone past is of an animal that was reported.
   claim every circle in 0..@search.circles.size {
     every at in 0..@search.circles[circle].links.size {
-      if is_past(@stage, circle, at) { @reported.has(@search.circles[circle].links.key_at(at)) }
+      if is_past(@stage, circle, at) {
+        held(@ledger.told, @search.circles[circle].links.key_at(at)) is not none
+      }
     }
   }
   claim match @stage {
@@ -66,7 +56,7 @@ spec fn Trace.leads_to(self, links: [Link], animal: AnimalId) -> Bool {
 // **Nobody is lost.** When a trace is done, every such animal has been reported, and not dropped.
 pub proof fn a_done_trace_has_every_animal(trace: Trace, links: [Link], animal: AnimalId) {
   require trace.is_done() and trace.leads_to(links, animal)
-  claim trace.reported.has(animal)
+  claim held(trace.ledger.told, animal) is not none
 
   reaches_the_end_of_every_chain(trace.search, links)
 }
@@ -80,7 +70,7 @@ pub proof fn a_dropped_animal_has_no_chain(trace: Trace, links: [Link], animal: 
 }
 
 pub fn Trace.new(records: Records, query: Query, widest: CircleNumber) -> Trace {
-  claim result.reported.is_empty() and result.search.stopped.is_empty()
+  claim result.ledger.told.is_empty() and result.search.stopped.is_empty()
   claim result.search.query == query and result.widest == widest
 
   Trace { search: Search(records, query), widest }
@@ -104,7 +94,8 @@ pub fn Trace.stop_at(edit self, animal: AnimalId) {
     @search.stopped.has(other) == (other == animal or (old @search.stopped).has(other))
   }
 
-  claim @search.query == old @search.query and @widest == old @widest and @reported == old @reported
+  claim @search.query == old @search.query and @widest == old @widest
+  claim identical(@ledger, old @ledger)
 
   @search.stop_at(animal)
   @stage = @stage.resumed(@search.circles.size)
@@ -124,19 +115,25 @@ pub fn Trace.take_turn(edit self) -> List<Event> {
     every event in result { @is_true(event) }
   }
 
-  claim if succeeds { announce(result, old @reported, @reported) }
+  // The ledger has just the events that were given out.
+  claim if succeeds {
+    @ledger.told == old @ledger.told + result
+  } else {
+    @ledger.told == old @ledger.told
+  }
+
   claim @search.stopped == old @search.stopped
   claim @search.query == old @search.query and @widest == old @widest
 
   match @stage {
     :links(circle, at) if circle < @search.circles.size => return @report_links(circle, at)
     :links(circle, _) if circle <= @widest and not @search.is_exhausted() => @search.widen()
-    :links(_, _) => @stage = :drops(@reported.size)
+    :links(_, _) => @stage = :drops(@ledger.routes.size)
     :gaps(circle, at) => return @report_gaps(circle, at)
     :drops(unchecked) if unchecked > 0 => return @report_drops(unchecked)
     :drops(_) => {
       @stage = :done
-      return [:done(@reported.size, @reported_gaps.size, @search.is_exhausted())]
+      return [@ledger.tell_done(@search.is_exhausted())]
     }
     :done => {}
   }
@@ -150,41 +147,33 @@ spec fn Trace.is_true(self, event: Event) -> Bool {
     :contact(chain) | :rerouted(chain) =>
       is_chain(@search.records, @search.query, @search.stopped, chain)
     :dropped(animal) =>
-      @stage is :drops(_) and not @search.has_reached(animal) and not @reported.has(animal)
+      @stage is :drops(_) and not @search.has_reached(animal) and not @ledger.routes.has(animal)
     :done(_, _, _) => @is_done()
     :gap(_) => true
-  }
-}
-
-// Whether the events tell the officer of each animal that was added to `reported`.
-spec fn announce(events: [Event], before: Routes, after: Routes) -> Bool {
-  every animal, _ in after {
-    before.has(animal)
-      or any event in events { event is :contact(chain) and chain.last()?.animal == animal }
   }
 }
 
 fn Trace.report_links(edit self, circle: Size, from: Size) -> List<Event> {
   proved require @stage == :links(circle, from) and circle < @search.circles.size
   claim every event in result { @is_true(event) }
-  claim announce(result, old @reported, @reported)
+  claim @ledger.told == old @ledger.told + result
 
   var events = List<Event>()
   count = @search.circles[circle].links.size
   to = min(from + items_per_turn, count)
   for at in from..to {
-    invariant announce(events, old @reported, @reported)
-    invariant every other, _ in old @reported { @reported.has(other) }
-    invariant every i in from..at { @reported.has(@search.circles[circle].links.key_at(i)) }
-
-    animal = @search.circles[circle].links.key_at(at)
-    if @reported.get(animal) is some(route) and not route.any(each => @search.stopped.has(each)) {
-      continue
+    invariant @ledger.told == old @ledger.told + events
+    invariant every other: AnimalId {
+      if held(old @ledger.told, other) is not none { held(@ledger.told, other) is not none }
     }
 
-    chain = @search.chain(circle, animal)
-    is_new = @reported.put(animal, chain[..circle].map(link => link.animal)) is none
-    events.push(if is_new { :contact(chain) } else { :rerouted(chain) })
+    invariant every i in from..at {
+      held(@ledger.told, @search.circles[circle].links.key_at(i)) is not none
+    }
+
+    animal = @search.circles[circle].links.key_at(at)
+    if @ledger.has_uncut_chain(animal, @search.stopped) { continue }
+    events.push(@ledger.tell_chain(@search.chain(circle, animal)))
   }
 
   @stage = if to < count { :links(circle, to) } else { :gaps(circle, 0) }
@@ -194,12 +183,18 @@ fn Trace.report_links(edit self, circle: Size, from: Size) -> List<Event> {
 fn Trace.report_gaps(edit self, circle: Size, from: Size) -> List<Event> {
   proved require @stage == :gaps(circle, from)
   claim every event in result { event is :gap(_) }
+  claim @ledger.told == old @ledger.told + result
 
   var events = List<Event>()
   count = @search.circles[circle].gaps.size
   to = min(from + items_per_turn, count)
   for gap in @search.circles[circle].gaps[from..to] {
-    if @reported_gaps.add((gap.animal, gap.later.time)) { events.push(:gap(gap)) }
+    invariant @ledger.told == old @ledger.told + events
+    invariant every animal: AnimalId {
+      held(@ledger.told, animal) == held(old @ledger.told, animal)
+    }
+
+    if @ledger.tell_gap(gap) is some(event) { events.push(event) }
   }
 
   @stage = if to < count { :gaps(circle, to) } else { :links(circle + 1, 0) }
@@ -210,15 +205,18 @@ fn Trace.report_gaps(edit self, circle: Size, from: Size) -> List<Event> {
 fn Trace.report_drops(edit self, unchecked: Size) -> List<Event> {
   proved require @stage == :drops(unchecked)
   claim every event in result { @is_true(event) }
-  claim every animal, _ in @reported { (old @reported).has(animal) }
+  claim @ledger.told == old @ledger.told + result
 
   var events = List<Event>()
   left = max(unchecked - items_per_turn, 0)
   for at in reverse left..unchecked {
-    animal = @reported.key_at(at)
-    if @search.has_reached(animal) { continue }
-    @reported.swap_remove(animal)
-    events.push(:dropped(animal))
+    invariant @ledger.told == old @ledger.told + events
+    invariant every other: AnimalId {
+      if @search.has_reached(other) { held(@ledger.told, other) == held(old @ledger.told, other) }
+    }
+
+    animal = @ledger.routes.key_at(at)
+    if not @search.has_reached(animal) { events.push(@ledger.tell_dropped(animal)) }
   }
 
   @stage = :drops(left)

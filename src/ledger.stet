@@ -1,0 +1,135 @@
+// What a trace has told its officer. Every event is made here, so the two can't disagree.
+import ./chains { Link, avoids }
+import ./history { Gap }
+import ./minutes { Minute }
+import ./moves { AnimalId }
+
+pub type Event =
+  | contact(chain: List<Link>)
+  | rerouted(chain: List<Link>)  // A stop cut the animal's chain, and this one replaces it.
+  | dropped(AnimalId)            // A stop cut the animal's chain, and it has no other.
+  | gap(Gap)
+  | done(animals: Size, gaps: Size, is_exhausted: Bool)
+
+// The chain that an officer holds for the animal after reading the events: the latest that led to
+// it, unless a `dropped` came since.
+pub spec fn held(events: [Event], animal: AnimalId) -> List<Link>? {
+  event = events.last() else return none
+  match event {
+    :contact(chain) | :rerouted(chain) if chain.last()?.animal == animal => chain
+    :dropped(gone) if gone == animal => none
+    else => held(events[..events.size - 1], animal)
+  }
+}
+
+// Whether each event fits those before it. No animal is a new contact while it's held, only one
+// that's held is rerouted or dropped, and no gap comes twice.
+spec fn are_consistent(events: [Event]) -> Bool {
+  event = events.last() else return true
+  earlier = events[..events.size - 1]
+  are_consistent(earlier) and match event {
+    :contact(chain) => chain.last() is some(link) and held(earlier, link.animal) is none
+    :rerouted(chain) => chain.last() is some(link) and held(earlier, link.animal) is not none
+    :dropped(animal) => held(earlier, animal) is not none
+    :gap(_) => not earlier.has(event)
+    :done(_, gaps, _) => gaps == earlier.count(each => each is :gap(_))
+  }
+}
+
+pub type Ledger {
+  // For each animal that the officer holds, the animals that its chain went through.
+  pub readonly routes: Map<AnimalId, List<AnimalId>> = Map(),
+  gaps: Set<(AnimalId, Minute)> = Set(),  // by the time of the move that ends each
+  pub readonly told: ProofOnly<List<Event>> = proof_only([]),
+}
+  claim are_consistent(@told)
+
+  // An animal is in `routes` from its `contact` until its `dropped`, with its latest chain.
+  claim every animal: AnimalId { is_route_of(@routes.get(animal), held(@told, animal)) }
+  claim every animal: AnimalId, time: Minute {
+    @gaps.has((animal, time)) == has_gap_until(@told, animal, time)
+  }
+  claim @gaps.size == @told.count(event => event is :gap(_))
+
+spec fn is_route_of(route: List<AnimalId>?, links: List<Link>?) -> Bool {
+  chain = links else return route is none
+  route is some(animals)
+    and animals.size == chain.size - 1
+    and every i in 0..animals.size { animals[i] == chain[i].animal }
+}
+
+pub spec fn has_gap_until(events: [Event], animal: AnimalId, time: Minute) -> Bool {
+  any event in events {
+    event is :gap(gap) and gap.animal == animal and gap.later.time == time
+  }
+}
+
+pub fn Ledger.new() -> Ledger {
+  claim result.told.is_empty()
+
+  Ledger {}
+}
+
+pub fn Ledger.has_uncut_chain(self, animal: AnimalId, stopped: Set<AnimalId>) -> Bool {
+  claim result == (held(@told, animal) is some(chain) and avoids(chain, stopped))
+
+  @routes.get(animal) is some(route) and not route.any(each => stopped.has(each))
+}
+
+pub fn Ledger.tell_chain(edit self, take chain: List<Link>) -> Event {
+  require chain.size > 0
+  claim result == :contact(old chain) or result == :rerouted(old chain)
+  claim @told == old @told + [result]
+  claim every animal: AnimalId {
+    held(@told, animal)
+      == if (old chain).last()?.animal == animal {
+        some(old chain)
+      } else {
+        held(old @told, animal)
+      }
+  }
+
+  last = chain.size - 1
+  is_new = @routes.put(chain[last].animal, chain[..last].map(link => link.animal)) is none
+  event: Event = if is_new { :contact(chain) } else { :rerouted(chain) }
+  @told = proof_only(@told + [event])
+  event
+}
+
+pub fn Ledger.tell_dropped(edit self, animal: AnimalId) -> Event {
+  proved require @routes.has(animal)
+  claim result == :dropped(animal) and @told == old @told + [result]
+  claim every other: AnimalId {
+    held(@told, other) == if other == animal { none } else { held(old @told, other) }
+  }
+
+  @routes.swap_remove(animal)
+  @told = proof_only(@told + [Event.dropped(animal)])
+  :dropped(animal)
+}
+
+// Returns none if the officer has been told of it before.
+pub fn Ledger.tell_gap(edit self, gap: Gap) -> Event? {
+  claim if result is some(event) {
+    event == :gap(gap) and @told == old @told + [event]
+  } else {
+    @told == old @told
+  }
+
+  claim has_gap_until(@told, gap.animal, gap.later.time)
+  claim every animal: AnimalId { held(@told, animal) == held(old @told, animal) }
+
+  if not @gaps.add((gap.animal, gap.later.time)) { return none }
+  @told = proof_only(@told + [Event.gap(gap)])
+  :gap(gap)
+}
+
+pub fn Ledger.tell_done(edit self, is_exhausted: Bool) -> Event {
+  claim result is :done(animals, _, ending) and animals == @routes.size and ending == is_exhausted
+  claim @told == old @told + [result]
+  claim every animal: AnimalId { held(@told, animal) == held(old @told, animal) }
+
+  event: Event = :done(@routes.size, @gaps.size, is_exhausted)
+  @told = proof_only(@told + [event])
+  event
+}
