@@ -63,9 +63,82 @@ pub spec fn is_chain(
     and every i in 1..links.size { follows(records, query, stopped, links[i - 1], links[i]) }
 }
 
+// Whether some chain of at most `count` links reaches the animal by that time.
+pub spec fn can_reach(
+  records: Records,
+  query: Query,
+  stopped: Set<AnimalId>,
+  count: Int,
+  animal: AnimalId,
+  time: Minute,
+) -> Bool {
+  opaque
+  any links: List<Link> {
+    is_chain(records, query, stopped, links)
+      and links.size <= count
+      and links[links.size - 1].animal == animal
+      and not query.direction.is_sooner(time, links[links.size - 1].time)
+  }
+}
+
+// A chain reaches each of its animals, and so at least by the end of the dates.
+pub proof fn a_chain_reaches_its_links(
+  records: Records,
+  query: Query,
+  stopped: Set<AnimalId>,
+  links: [Link],
+  at: Int,
+  count: Int,
+  time: Minute,
+) {
+  require is_chain(records, query, stopped, links) and 0 <= at < links.size and at < count
+  require links.size <= 1 << 48
+  require time == query.direction.end(query.window)
+    or not query.direction.is_sooner(time, links[at].time)
+  claim can_reach(records, query, stopped, count, links[at].animal, time)
+
+  prove is_chain(records, query, stopped, links[..at + 1])
+  prove query.window.has(links[at].time)
+}
+
 // Whether the chain goes on from none of the stopped animals. It may end at one.
 pub spec fn avoids(links: [Link], stopped: Set<AnimalId>) -> Bool {
   every i in 0..links.size - 1 { not stopped.has(links[i].animal) }
+}
+
+// Whether the chain was real when it was given out: it's a chain unless a stop has cut it since,
+// and no chain to its animal is shorter.
+pub spec fn stands(records: Records, query: Query, stopped: Set<AnimalId>, links: [Link]) -> Bool {
+  opaque
+  links.size > 0
+    and (not avoids(links, stopped) or is_chain(records, query, stopped, links))
+    and not can_reach(
+      records,
+      query,
+      stopped,
+      links.size - 1,
+      links[links.size - 1].animal,
+      query.direction.end(query.window),
+    )
+}
+
+pub proof fn stands_after_more_stops(
+  records: Records,
+  query: Query,
+  stopped: Set<AnimalId>,
+  more: Set<AnimalId>,
+  links: [Link],
+) {
+  require stands(records, query, stopped, links) and every animal in stopped { more.has(animal) }
+  claim stands(records, query, more, links)
+
+  prove every other: List<Link> {
+    if is_chain(records, query, more, other) { is_chain(records, query, stopped, other) }
+  }
+
+  prove if avoids(links, more) {
+    avoids(links, stopped) and is_chain(records, query, more, links)
+  }
 }
 
 // **A chain is borne out by the file.** Its moves put the first animal in the herd, and both

@@ -14,6 +14,8 @@ pub type Event =
 // The chain that an officer holds for the animal after reading the events: the latest that led to
 // it, unless a `dropped` came since.
 pub spec fn held(events: [Event], animal: AnimalId) -> List<Link>? {
+  claim if result is some(chain) { chain.last()?.animal == animal }
+
   event = events.last() else return none
   match event {
     :contact(chain) | :rerouted(chain) if chain.last()?.animal == animal => chain
@@ -102,6 +104,8 @@ pub fn Ledger.tell_dropped(edit self, animal: AnimalId) -> Event {
   claim every other: AnimalId {
     held(@told, other) == if other == animal { none } else { held(old @told, other) }
   }
+
+  claim identical(@routes.entry_list(), map_without_key((old @routes).entry_list(), animal))
 
   @routes.swap_remove(animal)
   @told = proof_only(@told + [Event.dropped(animal)])

@@ -6,7 +6,9 @@
 part proofs/search
 
 import tasks
-import ./chains { Evidence, Link, Query, begins, follows, is_chain }
+import ./chains {
+  Evidence, Link, Query, a_chain_reaches_its_links, begins, can_reach, follows, is_chain,
+}
 import ./history { Gap, Stay }
 import ./minutes { Direction, Minute }
 import ./moves { AnimalId, PremisesId }
@@ -99,6 +101,10 @@ pub fn Search.stop_at(edit self, animal: AnimalId) {
   }
 
   claim @circles.size <= old @circles.size
+  claim if not (old @stopped).has(animal) {
+    every at in 0..@circles.size - 1 { not @circles[at].links.has(animal) }
+  }
+
   claim every at in 0..@circles.size { identical(@circles[at], (old @circles)[at]) }
 
   if not @stopped.add(animal) { return }
@@ -378,4 +384,47 @@ pub proof fn reaches_the_end_of_every_chain(search: Search, links: [Link]) {
   claim search.has_reached(links[links.size - 1].animal)
 
   reaches_link(search, links, links.size - 1)
+}
+
+// The first `count` circles reach an animal by some time just if a chain of that many links does.
+pub proof fn circles_match_chains(search: Search, count: Int, animal: AnimalId, time: Minute) {
+  require count <= search.circles.size or search.is_exhausted()
+  claim can_reach(search.records, search.query, search.stopped, count, animal, time)
+    == reach_within(search.query.direction, search.circles, count, animal, time)
+
+  finds_what_can_be_reached(search, count, animal, time)
+  prove every at in 0..search.circles.size {
+    if at < count and reach(search.query.direction, search.circles[at].links, animal, time) {
+      can_reach(search.records, search.query, search.stopped, count, animal, time)
+    }
+  } by {
+    has_a_chain(search, at, animal)
+    a_chain_reaches_its_links(
+      search.records,
+      search.query,
+      search.stopped,
+      chain_to(search.circles, at, animal),
+      at,
+      count,
+      time,
+    )
+  }
+}
+
+// An animal is in one of the first `count` circles just if a chain of that many links leads to it.
+pub proof fn members_match_chains(search: Search, count: Int, animal: AnimalId) {
+  require count <= search.circles.size or search.is_exhausted()
+  claim can_reach(
+    search.records,
+    search.query,
+    search.stopped,
+    count,
+    animal,
+    search.query.direction.end(search.query.window),
+  ) == any at in 0..search.circles.size { at < count and search.circles[at].links.has(animal) }
+
+  circles_match_chains(search, count, animal, search.query.direction.end(search.query.window))
+  prove every at in 0..search.circles.size {
+    if search.circles[at].links.get(animal) is some(link) { search.query.window.has(link.time) }
+  }
 }

@@ -1,9 +1,14 @@
 // One officer's trace: it runs a search a turn at a time, and remembers what it has reported.
-import ./chains { Link, Query, is_chain }
+part proofs/trace
+
+import ./chains {
+  Link, Query, a_chain_reaches_its_links, avoids, can_reach, follows, is_chain, stands,
+  stands_after_more_stops,
+}
 import ./ledger { Event, Ledger, held }
 import ./moves { AnimalId }
 import ./records { Records }
-import ./search { Search, reaches_the_end_of_every_chain }
+import ./search { Search, members_match_chains, reaches_the_end_of_every_chain }
 
 pub const max_circles = 1_000
 const items_per_turn = 200
@@ -23,13 +28,23 @@ pub type Trace {
   stage: Stage = :links(0, 0),
   ledger: Ledger = Ledger(),
 }
-  // Every link that the stage has gone past is of an animal that was reported.
+  claim @search.circles.size <= @widest + 1
+  claim all_stand(@search, @widest, @ledger.told)
+
+  // The officer holds an uncut chain for every link that the stage has gone past.
   claim every circle in 0..@search.circles.size {
     every at in 0..@search.circles[circle].links.size {
       if is_past(@stage, circle, at) {
-        held(@ledger.told, @search.circles[circle].links.key_at(at)) is not none
+        holds_uncut(@ledger.told, @search.stopped, @search.circles[circle].links.key_at(at))
       }
     }
+  }
+
+  // The search has reached every animal that was checked and not dropped.
+  claim match @stage {
+    :drops(unchecked) => are_reached_from(@search, @ledger, unchecked)
+    :done => are_reached_from(@search, @ledger, 0)
+    else => true
   }
   claim match @stage {
     :links(circle, at) =>
@@ -57,6 +72,48 @@ spec fn Trace.leads_to(self, links: [Link], animal: AnimalId) -> Bool {
 pub proof fn a_done_trace_has_every_animal(trace: Trace, links: [Link], animal: AnimalId) {
   require trace.is_done() and trace.leads_to(links, animal)
   claim held(trace.ledger.told, animal) is not none
+
+  reaches_the_end_of_every_chain(trace.search, links)
+}
+
+// **No chain is left cut.** When a trace is done, each chain that the officer holds is real, leads
+// to its animal, goes on from no stopped animal, and is as short as any that does the same.
+pub proof fn a_done_trace_holds_shortest_chains(trace: Trace, animal: AnimalId, other: List<Link>) {
+  require trace.is_done()
+  claim if held(trace.ledger.told, animal) is some(chain) {
+    trace.leads_to(chain, animal)
+      and (not trace.leads_to(other, animal) or chain.size <= other.size)
+  }
+
+  if held(trace.ledger.told, animal) is some(chain) {
+    prove trace.search.has_reached(animal)
+    prove holds_uncut(trace.ledger.told, trace.search.stopped, animal)
+    prove stands(trace.search.records, trace.search.query, trace.search.stopped, chain)
+    if trace.leads_to(other, animal) and other.size < chain.size {
+      a_chain_reaches_its_links(
+        trace.search.records,
+        trace.search.query,
+        trace.search.stopped,
+        other,
+        other.size - 1,
+        chain.size - 1,
+        trace.search.query.direction.end(trace.search.query.window),
+      )
+    }
+  }
+}
+
+// **Exhausted.** Once `done` has said so, the officer holds every animal that a chain of any length
+// leads to, so widening would add nobody.
+pub proof fn an_exhausted_trace_has_every_animal(
+  trace: Trace,
+  animals: Size,
+  gaps: Size,
+  links: [Link],
+) {
+  require trace.is_true(:done(animals, gaps, true))
+  require is_chain(trace.search.records, trace.search.query, trace.search.stopped, links)
+  claim held(trace.ledger.told, links[links.size - 1].animal) is not none
 
   reaches_the_end_of_every_chain(trace.search, links)
 }
@@ -99,6 +156,28 @@ pub fn Trace.stop_at(edit self, animal: AnimalId) {
 
   @search.stop_at(animal)
   @stage = @stage.resumed(@search.circles.size)
+  prove all_stand(@search, @widest, @ledger.told) by {
+    all_stand_after_more_stops(old @search, @search, @widest, @ledger.told)
+  }
+
+  prove every circle in 0..@search.circles.size {
+    every at in 0..@search.circles[circle].links.size {
+      if is_past(@stage, circle, at) {
+        holds_uncut(@ledger.told, @search.stopped, @search.circles[circle].links.key_at(at))
+      }
+    }
+  } by {
+    prove is_past(old @stage, circle, at)
+    prove identical(@search.circles[circle], (old @search.circles)[circle])
+    stays_uncut(
+      old @search,
+      @widest,
+      @ledger.told,
+      @search.stopped,
+      circle,
+      @search.circles[circle].links.key_at(at),
+    )
+  }
 }
 
 // Carries on from the first circle that's missing, unless it's still reporting an earlier one.
@@ -148,7 +227,8 @@ spec fn Trace.is_true(self, event: Event) -> Bool {
       is_chain(@search.records, @search.query, @search.stopped, chain)
     :dropped(animal) =>
       @stage is :drops(_) and not @search.has_reached(animal) and not @ledger.routes.has(animal)
-    :done(_, _, _) => @is_done()
+    :done(animals, _, is_exhausted) =>
+      @is_done() and animals == @ledger.routes.size and is_exhausted == @search.is_exhausted()
     :gap(_) => true
   }
 }
@@ -163,17 +243,23 @@ fn Trace.report_links(edit self, circle: Size, from: Size) -> List<Event> {
   to = min(from + items_per_turn, count)
   for at in from..to {
     invariant @ledger.told == old @ledger.told + events
+    invariant all_stand(@search, @widest, @ledger.told)
     invariant every other: AnimalId {
-      if held(old @ledger.told, other) is not none { held(@ledger.told, other) is not none }
+      if holds_uncut(old @ledger.told, @search.stopped, other) {
+        holds_uncut(@ledger.told, @search.stopped, other)
+      }
     }
 
     invariant every i in from..at {
-      held(@ledger.told, @search.circles[circle].links.key_at(i)) is not none
+      holds_uncut(@ledger.told, @search.stopped, @search.circles[circle].links.key_at(i))
     }
 
     animal = @search.circles[circle].links.key_at(at)
     if @ledger.has_uncut_chain(animal, @search.stopped) { continue }
-    events.push(@ledger.tell_chain(@search.chain(circle, animal)))
+    chain = @search.chain(circle, animal)
+    proof holds_earlier_circles(old self, circle, animal)
+    proof a_first_chain_stands(@search, chain, animal)
+    events.push(@ledger.tell_chain(chain))
   }
 
   @stage = if to < count { :links(circle, to) } else { :gaps(circle, 0) }
@@ -214,6 +300,9 @@ fn Trace.report_drops(edit self, unchecked: Size) -> List<Event> {
     invariant every other: AnimalId {
       if @search.has_reached(other) { held(@ledger.told, other) == held(old @ledger.told, other) }
     }
+
+    invariant all_stand(@search, @widest, @ledger.told)
+    invariant are_reached_from(@search, @ledger, at)
 
     animal = @ledger.routes.key_at(at)
     if not @search.has_reached(animal) { events.push(@ledger.tell_dropped(animal)) }

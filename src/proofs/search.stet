@@ -2,12 +2,12 @@
 part of search
 
 // Whether the links reach the animal by that time.
-spec fn reach(direction: Direction, links: Links, animal: AnimalId, time: Minute) -> Bool {
+pub spec fn reach(direction: Direction, links: Links, animal: AnimalId, time: Minute) -> Bool {
   links.get(animal) is some(link) and not direction.is_sooner(time, link.time)
 }
 
 // Whether one of the first `count` circles does.
-spec fn reach_within(
+pub spec fn reach_within(
   direction: Direction,
   circles: [Circle],
   count: Int,
@@ -150,5 +150,46 @@ proof fn keeps_followers(search: Search, stopped: Set<AnimalId>, circles: [Circl
     if reach_within(search.query.direction, search.circles, at + 1, animal, time) {
       reach_within(search.query.direction, circles, at + 1, animal, time)
     }
+  }
+}
+
+proof fn finds_what_can_be_reached(search: Search, count: Int, animal: AnimalId, time: Minute) {
+  require count <= search.circles.size or search.is_exhausted()
+  claim if can_reach(search.records, search.query, search.stopped, count, animal, time) {
+    reach_within(search.query.direction, search.circles, count, animal, time)
+  }
+
+  prove every links: List<Link> {
+    if is_chain(search.records, search.query, search.stopped, links)
+        and links.size <= count
+        and links[links.size - 1].animal == animal
+        and not search.query.direction.is_sooner(time, links[links.size - 1].time) {
+      reach_within(search.query.direction, search.circles, count, animal, time)
+    }
+  } by {
+    reaches_link(search, links, links.size - 1)
+  }
+}
+
+spec fn chain_to(circles: [Circle], at: Int, animal: AnimalId) -> [Link] {
+  link = circles.get(at)?.links.get(animal) else return []
+  if at > 0 and link.evidence is :met(_, source) {
+    chain_to(circles, at - 1, source.animal) + [link]
+  } else {
+    [link]
+  }
+}
+
+proof fn has_a_chain(search: Search, at: Int, animal: AnimalId) {
+  require 0 <= at < search.circles.size and search.circles[at].links.has(animal)
+
+  spec links = chain_to(search.circles, at, animal)
+  claim is_chain(search.records, search.query, search.stopped, links)
+  claim links.size == at + 1
+    and links[at] == search.circles[at].links[animal]
+    and links[at].animal == animal
+
+  if at > 0 and search.circles[at].links[animal].evidence is :met(_, source) {
+    has_a_chain(search, at - 1, source.animal)
   }
 }

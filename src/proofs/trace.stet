@@ -1,0 +1,94 @@
+// The terms that the trace's own claims use, and their lemmas.
+part of trace
+
+spec fn holds_uncut(told: [Event], stopped: Set<AnimalId>, animal: AnimalId) -> Bool {
+  held(told, animal) is some(chain) and avoids(chain, stopped)
+}
+
+spec fn all_stand(search: Search, widest: Int, told: [Event]) -> Bool {
+  every animal: AnimalId {
+    if held(told, animal) is some(chain) {
+      chain.size <= widest + 1 and stands(search.records, search.query, search.stopped, chain)
+    }
+  }
+}
+
+spec fn are_reached_from(search: Search, ledger: Ledger, from: Int) -> Bool {
+  from <= ledger.routes.size and every at, entry in ledger.routes.entry_list() {
+    at < from or any circle in search.circles { circle.links.has(entry.key) }
+  }
+}
+
+proof fn all_stand_after_more_stops(before: Search, after: Search, widest: Int, told: [Event]) {
+  require all_stand(before, widest, told)
+  require identical(before.records, after.records) and before.query == after.query
+  require every animal in before.stopped { after.stopped.has(animal) }
+  claim all_stand(after, widest, told)
+
+  prove every animal: AnimalId {
+    if held(told, animal) is some(chain) {
+      stands(after.records, after.query, after.stopped, chain)
+    }
+  } by {
+    if held(told, animal) is some(chain) {
+      stands_after_more_stops(before.records, before.query, before.stopped, after.stopped, chain)
+    }
+  }
+}
+
+// A held chain is a shortest one, so all that it goes through is in circles before its animal's. If
+// none of those is newly stopped, it's still uncut.
+proof fn stays_uncut(
+  search: Search,
+  widest: CircleNumber,
+  told: [Event],
+  stopped: Set<AnimalId>,
+  circle: Int,
+  animal: AnimalId,
+) {
+  require all_stand(search, widest, told) and holds_uncut(told, search.stopped, animal)
+  require 0 <= circle < search.circles.size and search.circles[circle].links.has(animal)
+  require every other in stopped {
+    search.stopped.has(other) or every at in 0..circle { not search.circles[at].links.has(other) }
+  }
+
+  claim holds_uncut(told, stopped, animal)
+
+  chain = held(told, animal) else return
+  end = search.query.direction.end(search.query.window)
+  prove stands(search.records, search.query, search.stopped, chain)
+  prove is_chain(search.records, search.query, search.stopped, chain)
+  prove not can_reach(search.records, search.query, search.stopped, chain.size - 1, animal, end)
+  prove chain.size <= circle + 1 by {
+    members_match_chains(search, circle + 1, animal)
+    prove can_reach(search.records, search.query, search.stopped, circle + 1, animal, end)
+  }
+
+  prove every i in 0..chain.size - 1 { not stopped.has(chain[i].animal) } by {
+    a_chain_reaches_its_links(search.records, search.query, search.stopped, chain, i, circle, end)
+    members_match_chains(search, circle, chain[i].animal)
+  }
+}
+
+proof fn holds_earlier_circles(trace: Trace, circle: Int, animal: AnimalId) {
+  require circle <= trace.search.circles.size and trace.stage is :links(next, _) and next == circle
+  claim every at in 0..circle {
+    if trace.search.circles[at].links.has(animal) {
+      holds_uncut(trace.ledger.told, trace.search.stopped, animal)
+    }
+  }
+}
+
+// The chain from the first circle that an animal is in is a shortest one.
+proof fn a_first_chain_stands(search: Search, chain: [Link], animal: AnimalId) {
+  require is_chain(search.records, search.query, search.stopped, chain)
+  require chain.size <= search.circles.size and chain[chain.size - 1].animal == animal
+  require every at in 0..chain.size - 1 { not search.circles[at].links.has(animal) }
+  claim stands(search.records, search.query, search.stopped, chain)
+    and avoids(chain, search.stopped)
+
+  members_match_chains(search, chain.size - 1, animal)
+  prove every i in 0..chain.size - 1 { not search.stopped.has(chain[i].animal) } by {
+    prove follows(search.records, search.query, search.stopped, chain[i], chain[i + 1])
+  }
+}
