@@ -1,6 +1,6 @@
 // What a trace asks, and what counts as a chain of evidence. The search's claims are in these
 // terms.
-import ./history { Stay }
+import ./history { Gap, Stay }
 import ./minutes { Direction, Minute, Span }
 import ./moves { AnimalId, MoveFile, PremisesId }
 import ./records { Records, stays_are_what_the_moves_show }
@@ -79,6 +79,42 @@ pub spec fn can_reach(
       and links[links.size - 1].animal == animal
       and not query.direction.is_sooner(time, links[links.size - 1].time)
   }
+}
+
+// Whether a trace out to circle `widest` has to report the gap. In some minute of it that's within
+// the dates, its animal is in the trace, or may have been in the herd or with a followed animal.
+pub spec fn bears_on(
+  records: Records,
+  query: Query,
+  stopped: Set<AnimalId>,
+  widest: Int,
+  gap: Gap,
+) -> Bool {
+  opaque
+  records.has_gap(gap) and any minute: Minute {
+    gap.has(minute)
+      and query.window.has(minute)
+      and (can_reach(records, query, stopped, widest + 1, gap.animal, minute)
+        or (query.subject is :herd(premises) and gap.touches(premises))
+        or any stay: Stay {
+          stands_beside(records, stopped, stay, gap, minute)
+            and can_reach(records, query, stopped, widest, stay.animal, minute)
+        })
+  }
+}
+
+// Whether the stay has an animal that wasn't stopped, in that minute, where the gap began or ended.
+pub spec fn stands_beside(
+  records: Records,
+  stopped: Set<AnimalId>,
+  stay: Stay,
+  gap: Gap,
+  minute: Minute,
+) -> Bool {
+  records.has(stay)
+    and stay.span.has(minute)
+    and gap.touches(stay.premises)
+    and not stopped.has(stay.animal)
 }
 
 // A chain reaches each of its animals, and so at least by the end of the dates.

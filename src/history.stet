@@ -10,6 +10,10 @@ pub data Stay { animal: AnimalId, premises: PremisesId, span: Span }
 // The time between two moves that don't join up, or before a first move that isn't a birth.
 pub data Gap { animal: AnimalId, earlier: Move?, later: Move }
 
+pub spec fn Gap.has(self, minute: Minute) -> Bool {
+  minute < @later.time and if @earlier is some(move) { move.time <= minute } else { true }
+}
+
 pub fn Gap.span(self) -> Span {
   Span { first: @earlier?.time else Int.min_value(), last: @later.time - 1 }
 }

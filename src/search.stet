@@ -3,14 +3,15 @@
 //
 // An animal is in a later circle again if that reaches it sooner, since it may have met others in
 // the time that's gained.
-part proofs/search
+part proofs/search, proofs/gaps
 
 import tasks
 import ./chains {
-  Evidence, Link, Query, a_chain_reaches_its_links, begins, can_reach, follows, is_chain,
+  Evidence, Link, Query, a_chain_reaches_its_links, bears_on, begins, stands_beside, can_reach,
+  follows, is_chain,
 }
 import ./history { Gap, Stay }
-import ./minutes { Direction, Minute }
+import ./minutes { Direction, Minute, Span }
 import ./moves { AnimalId, PremisesId }
 import ./presence { Presence, Visit }
 import ./records { Records }
@@ -42,6 +43,12 @@ pub type Search {
   // Whatever could begin a chain, or follow a link, is matched by a link that's at least as soon.
   claim if @circles.first() is some(first) { has_all_beginnings(@records, @query, first.links) }
   claim every at in 1..@circles.size { has_all_followers(@records, @query, @stopped, @circles, at) }
+
+  // Each circle has the gaps of its members, and those beside the herd or the circle before.
+  claim if @circles.first() is some(first) { has_first_gaps(@records, @query, first) }
+  claim every at in 1..@circles.size {
+    has_later_gaps(@records, @query, @stopped, @circles[at - 1].links, @circles[at])
+  }
 
   // `soonest` has the animals of the circles, and no time that they don't bear out.
   claim every animal, time in @soonest {
@@ -76,6 +83,12 @@ pub fn Search.widen(edit self) fails Canceled {
   }
 
   circle.gaps.append(@gaps_of_members(circle))
+  prove if @circles.last() is some(last) {
+    has_later_gaps(@records, @query, @stopped, last.links, circle)
+  } else {
+    has_first_gaps(@records, @query, circle)
+  }
+
   note_times(edit @soonest, circle)
   @circles.push(circle)
   prove every at in 1..(old @circles).size {
@@ -108,6 +121,14 @@ pub fn Search.stop_at(edit self, animal: AnimalId) {
   claim every at in 0..@circles.size { identical(@circles[at], (old @circles)[at]) }
 
   if not @stopped.add(animal) { return }
+  prove every at in 1..@circles.size {
+    if not @circles[at - 1].links.has(animal) {
+      has_later_gaps(@records, @query, @stopped, @circles[at - 1].links, @circles[at])
+    }
+  } by {
+    keeps_gaps(old self, @stopped, at)
+  }
+
   first = @circles.find_where(circle => circle.links.has(animal)) else return
   if first + 1 == @circles.size { return }
 
@@ -144,6 +165,7 @@ fn note_times(edit soonest: Map<AnimalId, Minute>, circle: Circle) {
 fn Search.first_circle(self) -> Circle {
   claim all_begin(@records, @query, result.links)
   claim has_all_beginnings(@records, @query, result.links)
+  claim every gap: Gap { result.gaps.has(gap) == is_herds_gap(@records, @query, gap) }
 
   var circle = Circle {}
   match @query.subject {
@@ -172,8 +194,7 @@ fn Search.first_circle(self) -> Circle {
         })
       }
 
-      circle.gaps =
-        @records.gaps_at(premises).filter(gap => gap.span().overlap(@query.window) is not none)
+      add_gaps_during(edit circle.gaps, @records.gaps_at(premises), @query.window)
     }
   }
 
@@ -198,6 +219,12 @@ fn Search.circle_after(self, previous: Links) -> Circle fails Canceled {
     }
   }
 
+  claim if succeeds {
+    every gap: Gap {
+      result.gaps.has(gap) == is_nearby_gap(@records, @query, @stopped, previous, gap)
+    }
+  }
+
   var circle = Circle {}
   by_premises = @visits_by_premises(previous)
   for premises, visits in by_premises {
@@ -211,6 +238,17 @@ fn Search.circle_after(self, previous: Links) -> Circle fails Canceled {
       }
     }
 
+    invariant every gap in circle.gaps { is_nearby_gap(@records, @query, @stopped, previous, gap) }
+    invariant every gap: Gap, side: PremisesId, minute: Minute {
+      if @records.has_gap(gap)
+          and gap.touches(side)
+          and gap.has(minute)
+          and not _rest.has(side)
+          and is_visited(by_premises, side, minute) {
+        circle.gaps.has(gap)
+      }
+    }
+
     let_others_run()
     presence = Presence(@query.direction, visits)
     prove every minute: Minute {
@@ -218,9 +256,7 @@ fn Search.circle_after(self, previous: Links) -> Circle fails Canceled {
     }
 
     @add_meetings(edit circle.links, previous, premises, presence)
-    for gap in @records.gaps_at(premises) {
-      if presence.first_meeting(gap.span()) is not none { circle.gaps.push(gap) }
-    }
+    @add_nearby_gaps(edit circle.gaps, proof_only(previous), premises, presence)
   }
 
   circle
@@ -266,6 +302,48 @@ fn Search.add_meetings(
     if @was_reached_by(stay.animal, meeting.time) { continue }
     evidence: Evidence = :met(stay, meeting.visit.stay)
     offer(edit links, @query.direction, Link { animal: stay.animal, time: meeting.time, evidence })
+  }
+}
+
+// Adds the gaps that began or ended on the premises, if one of `previous` was there meanwhile.
+fn Search.add_nearby_gaps(
+  self,
+  edit gaps: List<Gap>,
+  previous: ProofOnly<Links>,
+  premises: PremisesId,
+  presence: Presence,
+) {
+  proved require every visit in presence.visits { @is_followed(previous, premises, visit) }
+  claim every gap in gaps {
+    (old gaps).has(gap) or is_nearby_gap(@records, @query, @stopped, previous, gap)
+  }
+
+  claim every gap in old gaps { gaps.has(gap) }
+  claim every gap: Gap, minute: Minute {
+    if @records.has_gap(gap)
+        and gap.touches(premises)
+        and gap.has(minute)
+        and has_minute(presence.visits, minute) {
+      gaps.has(gap)
+    }
+  }
+
+  beside = @records.gaps_at(premises)
+  for at, gap in beside {
+    invariant every each in gaps {
+      (old gaps).has(each) or is_nearby_gap(@records, @query, @stopped, previous, each)
+    }
+
+    invariant every each in old gaps { gaps.has(each) }
+    invariant every i in 0..at {
+      every minute: Minute {
+        if beside[i].has(minute) and has_minute(presence.visits, minute) { gaps.has(beside[i]) }
+      }
+    }
+
+    meeting = presence.first_meeting(gap.span()) else continue
+    prove stands_beside(@records, @stopped, meeting.visit.stay, gap, meeting.time)
+    gaps.push(gap)
   }
 }
 
@@ -328,16 +406,46 @@ fn add_visit(edit by_premises: Visits, visit: Visit) {
 }
 
 fn Search.gaps_of_members(self, circle: Circle) -> List<Gap> fails Canceled {
-  var gaps = List<Gap>()
-  for animal, link in circle.links {
-    let_others_run()
-    period = @query.direction.rest(@query.window, link.time) else continue
-    for gap in @records.history(animal).gaps {
-      if gap.span().overlap(period) is not none { gaps.push(gap) }
+  claim if succeeds {
+    every gap: Gap {
+      result.has(gap) == is_members_gap(@records, @query, circle.links, gap)
     }
   }
 
+  var gaps = List<Gap>()
+  for animal, link in circle.links {
+    invariant every gap: Gap {
+      gaps.has(gap)
+        == (is_members_gap(@records, @query, circle.links, gap) and not _rest.has(gap.animal))
+    }
+
+    let_others_run()
+    period = @query.direction.rest(@query.window, link.time) else continue
+    add_gaps_during(edit gaps, @records.history(animal).gaps, period)
+  }
+
   gaps
+}
+
+fn add_gaps_during(edit gaps: List<Gap>, candidates: [Gap], period: Span) {
+  claim every gap: Gap {
+    gaps.has(gap)
+      == ((old gaps).has(gap)
+        or (candidates.has(gap) and any minute: Minute { gap.has(minute) and period.has(minute) }))
+  }
+
+  for at, gap in candidates {
+    invariant every each: Gap {
+      gaps.has(each)
+        == ((old gaps).has(each)
+          or (candidates[..at].has(each)
+            and any minute: Minute { each.has(minute) and period.has(minute) }))
+    }
+
+    shared = gap.span().overlap(period) else continue
+    prove gap.has(shared.first) and period.has(shared.first)
+    gaps.push(gap)
+  }
 }
 
 // Keeps the link, unless the circle reaches its animal as soon already.
@@ -386,31 +494,6 @@ pub proof fn reaches_the_end_of_every_chain(search: Search, links: [Link]) {
   reaches_link(search, links, links.size - 1)
 }
 
-// The first `count` circles reach an animal by some time just if a chain of that many links does.
-pub proof fn circles_match_chains(search: Search, count: Int, animal: AnimalId, time: Minute) {
-  require count <= search.circles.size or search.is_exhausted()
-  claim can_reach(search.records, search.query, search.stopped, count, animal, time)
-    == reach_within(search.query.direction, search.circles, count, animal, time)
-
-  finds_what_can_be_reached(search, count, animal, time)
-  prove every at in 0..search.circles.size {
-    if at < count and reach(search.query.direction, search.circles[at].links, animal, time) {
-      can_reach(search.records, search.query, search.stopped, count, animal, time)
-    }
-  } by {
-    has_a_chain(search, at, animal)
-    a_chain_reaches_its_links(
-      search.records,
-      search.query,
-      search.stopped,
-      chain_to(search.circles, at, animal),
-      at,
-      count,
-      time,
-    )
-  }
-}
-
 // An animal is in one of the first `count` circles just if a chain of that many links leads to it.
 pub proof fn members_match_chains(search: Search, count: Int, animal: AnimalId) {
   require count <= search.circles.size or search.is_exhausted()
@@ -423,8 +506,72 @@ pub proof fn members_match_chains(search: Search, count: Int, animal: AnimalId) 
     search.query.direction.end(search.query.window),
   ) == any at in 0..search.circles.size { at < count and search.circles[at].links.has(animal) }
 
-  circles_match_chains(search, count, animal, search.query.direction.end(search.query.window))
+  end = search.query.direction.end(search.query.window)
+  finds_what_can_be_reached(search, count, animal, end)
+  finds_only_what_can_be_reached(search, count, animal, end)
   prove every at in 0..search.circles.size {
     if search.circles[at].links.get(animal) is some(link) { search.query.window.has(link.time) }
+  }
+}
+
+// Each of a circle's gaps bears on any trace that's as wide.
+pub proof fn a_found_gap_bears_on_the_trace(search: Search, widest: Int, at: Int, gap: Gap) {
+  require 0 <= at < search.circles.size and at <= widest and search.circles[at].gaps.has(gap)
+  claim bears_on(search.records, search.query, search.stopped, widest, gap)
+    and search.records.has_gap(gap)
+
+  says_why_a_circle_has_a_gap(search, at, gap)
+  prove every minute: Minute {
+    if reach(search.query.direction, search.circles[at].links, gap.animal, minute) {
+      can_reach(search.records, search.query, search.stopped, widest + 1, gap.animal, minute)
+    }
+  } by {
+    finds_only_what_can_be_reached(search, widest + 1, gap.animal, minute)
+  }
+
+  if at == 0 { return }
+  prove every animal: AnimalId, minute: Minute {
+    if reach(search.query.direction, search.circles[at - 1].links, animal, minute) {
+      can_reach(search.records, search.query, search.stopped, widest, animal, minute)
+    }
+  } by {
+    finds_only_what_can_be_reached(search, widest, animal, minute)
+  }
+}
+
+// A search that's complete out to `widest` has every gap that bears on it.
+pub proof fn finds_every_gap(search: Search, widest: Size, gap: Gap) {
+  require search.circles.size > widest or search.is_exhausted()
+  require bears_on(search.records, search.query, search.stopped, widest, gap)
+  claim search.records.has_gap(gap) and any circle in search.circles { circle.gaps.has(gap) }
+
+  says_why_a_circle_has_a_gap(search, 0, gap)
+  spec is_found = any circle in search.circles { circle.gaps.has(gap) }
+  prove every minute: Minute {
+    if gap.has(minute)
+        and search.query.window.has(minute)
+        and can_reach(
+          search.records,
+          search.query,
+          search.stopped,
+          widest + 1,
+          gap.animal,
+          minute,
+        ) {
+      is_found
+    }
+  } by {
+    finds_a_members_gap(search, widest, gap, minute)
+  }
+
+  prove every stay: Stay, minute: Minute {
+    if gap.has(minute)
+        and search.query.window.has(minute)
+        and stands_beside(search.records, search.stopped, stay, gap, minute)
+        and can_reach(search.records, search.query, search.stopped, widest, stay.animal, minute) {
+      is_found
+    }
+  } by {
+    finds_a_nearby_gap(search, widest, gap, stay, minute)
   }
 }

@@ -2,12 +2,12 @@
 part of search
 
 // Whether the links reach the animal by that time.
-pub spec fn reach(direction: Direction, links: Links, animal: AnimalId, time: Minute) -> Bool {
+spec fn reach(direction: Direction, links: Links, animal: AnimalId, time: Minute) -> Bool {
   links.get(animal) is some(link) and not direction.is_sooner(time, link.time)
 }
 
 // Whether one of the first `count` circles does.
-pub spec fn reach_within(
+spec fn reach_within(
   direction: Direction,
   circles: [Circle],
   count: Int,
@@ -191,5 +191,34 @@ proof fn has_a_chain(search: Search, at: Int, animal: AnimalId) {
 
   if at > 0 and search.circles[at].links[animal].evidence is :met(_, source) {
     has_a_chain(search, at - 1, source.animal)
+  }
+}
+
+// Whatever the first `count` circles reach by some time, a chain of that many links does.
+proof fn finds_only_what_can_be_reached(
+  search: Search,
+  count: Int,
+  animal: AnimalId,
+  time: Minute,
+) {
+  claim if reach_within(search.query.direction, search.circles, count, animal, time) {
+    can_reach(search.records, search.query, search.stopped, count, animal, time)
+  }
+
+  prove every at in 0..search.circles.size {
+    if at < count and reach(search.query.direction, search.circles[at].links, animal, time) {
+      can_reach(search.records, search.query, search.stopped, count, animal, time)
+    }
+  } by {
+    has_a_chain(search, at, animal)
+    a_chain_reaches_its_links(
+      search.records,
+      search.query,
+      search.stopped,
+      chain_to(search.circles, at, animal),
+      at,
+      count,
+      time,
+    )
   }
 }

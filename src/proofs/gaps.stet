@@ -1,0 +1,142 @@
+// Which gaps each circle has, and why together they're the ones that bear on the trace.
+part of search
+
+spec fn is_herds_gap(records: Records, query: Query, gap: Gap) -> Bool {
+  records.has_gap(gap)
+    and query.subject is :herd(premises)
+    and gap.touches(premises)
+    and any minute: Minute { gap.has(minute) and query.window.has(minute) }
+}
+
+spec fn is_members_gap(records: Records, query: Query, links: Links, gap: Gap) -> Bool {
+  records.has_gap(gap) and any minute: Minute {
+    gap.has(minute)
+      and query.window.has(minute)
+      and reach(query.direction, links, gap.animal, minute)
+  }
+}
+
+// Whether the gap's animal may have met one that's followed from `links`.
+spec fn is_nearby_gap(
+  records: Records,
+  query: Query,
+  stopped: Set<AnimalId>,
+  links: Links,
+  gap: Gap,
+) -> Bool {
+  records.has_gap(gap) and any stay: Stay, minute: Minute {
+    gap.has(minute)
+      and query.window.has(minute)
+      and stands_beside(records, stopped, stay, gap, minute)
+      and reach(query.direction, links, stay.animal, minute)
+  }
+}
+
+spec fn has_first_gaps(records: Records, query: Query, circle: Circle) -> Bool {
+  opaque
+  every gap: Gap {
+    circle.gaps.has(gap)
+      == (is_herds_gap(records, query, gap) or is_members_gap(records, query, circle.links, gap))
+  }
+}
+
+spec fn has_later_gaps(
+  records: Records,
+  query: Query,
+  stopped: Set<AnimalId>,
+  previous: Links,
+  circle: Circle,
+) -> Bool {
+  opaque
+  every gap: Gap {
+    circle.gaps.has(gap)
+      == (is_nearby_gap(records, query, stopped, previous, gap)
+        or is_members_gap(records, query, circle.links, gap))
+  }
+}
+
+// Stopping animals that aren't in the circle before leaves a circle's gaps right.
+proof fn keeps_gaps(search: Search, stopped: Set<AnimalId>, at: Int) {
+  require 1 <= at < search.circles.size
+  require every animal, _ in search.circles[at - 1].links {
+    stopped.has(animal) == search.stopped.has(animal)
+  }
+
+  claim has_later_gaps(
+    search.records,
+    search.query,
+    stopped,
+    search.circles[at - 1].links,
+    search.circles[at],
+  )
+
+  previous = search.circles[at - 1].links
+  prove has_later_gaps(search.records, search.query, search.stopped, previous, search.circles[at])
+  prove every gap: Gap {
+    is_nearby_gap(search.records, search.query, stopped, previous, gap)
+      == is_nearby_gap(search.records, search.query, search.stopped, previous, gap)
+  }
+}
+
+proof fn says_why_a_circle_has_a_gap(search: Search, at: Int, gap: Gap) {
+  require 0 <= at < search.circles.size
+  claim search.circles[at].gaps.has(gap)
+    == (is_members_gap(search.records, search.query, search.circles[at].links, gap)
+      or if at == 0 {
+        is_herds_gap(search.records, search.query, gap)
+      } else {
+        is_nearby_gap(
+          search.records,
+          search.query,
+          search.stopped,
+          search.circles[at - 1].links,
+          gap,
+        )
+      })
+
+  if at == 0 {
+    prove has_first_gaps(search.records, search.query, search.circles[0])
+  } else {
+    prove has_later_gaps(
+      search.records,
+      search.query,
+      search.stopped,
+      search.circles[at - 1].links,
+      search.circles[at],
+    )
+  }
+}
+
+proof fn finds_a_members_gap(search: Search, widest: Int, gap: Gap, minute: Minute) {
+  require search.circles.size > widest or search.is_exhausted()
+  require search.records.has_gap(gap) and gap.has(minute) and search.query.window.has(minute)
+  require can_reach(search.records, search.query, search.stopped, widest + 1, gap.animal, minute)
+  claim any circle in search.circles { circle.gaps.has(gap) }
+
+  finds_what_can_be_reached(search, widest + 1, gap.animal, minute)
+  prove every at in 0..search.circles.size {
+    if reach(search.query.direction, search.circles[at].links, gap.animal, minute) {
+      search.circles[at].gaps.has(gap)
+    }
+  } by {
+    says_why_a_circle_has_a_gap(search, at, gap)
+  }
+}
+
+proof fn finds_a_nearby_gap(search: Search, widest: Int, gap: Gap, stay: Stay, minute: Minute) {
+  require search.circles.size > widest or search.is_exhausted()
+  require search.records.has_gap(gap) and gap.has(minute) and search.query.window.has(minute)
+  require stands_beside(search.records, search.stopped, stay, gap, minute)
+  require can_reach(search.records, search.query, search.stopped, widest, stay.animal, minute)
+  claim any circle in search.circles { circle.gaps.has(gap) }
+
+  finds_what_can_be_reached(search, widest, stay.animal, minute)
+  prove every at in 0..search.circles.size {
+    if at < widest
+        and reach(search.query.direction, search.circles[at].links, stay.animal, minute) {
+      at + 1 < search.circles.size and search.circles[at + 1].gaps.has(gap)
+    }
+  } by {
+    says_why_a_circle_has_a_gap(search, at + 1, gap)
+  }
+}
