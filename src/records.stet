@@ -95,6 +95,11 @@ pub proof fn gaps_are_the_breaks_in_the_moves(records: Records, file: MoveFile, 
     == (file.moves.get(gap.animal) is some(listed) and is_break(listed, gap.earlier, gap.later))
 }
 
+pub proof fn a_gap_is_known_by_its_end(records: Records, a: Gap, b: Gap) {
+  require records.has_gap(a) and records.has_gap(b)
+  claim a == b or a.animal != b.animal or a.later.time != b.later.time
+}
+
 pub type Unusable = no_moves | two_places(animal: Text, time: Minute)
 
 pub Unusable is Shown {

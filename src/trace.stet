@@ -2,13 +2,17 @@
 part proofs/trace
 
 import ./chains {
-  Link, Query, a_chain_reaches_its_links, avoids, can_reach, follows, is_chain, stands,
+  Link, Query, a_chain_reaches_its_links, avoids, bears_on, can_reach, follows, is_chain, stands,
   stands_after_more_stops,
 }
-import ./ledger { Event, Ledger, held }
+import ./history { Gap }
+import ./ledger { Event, Ledger, has_gap_until, held }
 import ./moves { AnimalId }
-import ./records { Records }
-import ./search { Search, members_match_chains, reaches_the_end_of_every_chain }
+import ./records { Records, a_gap_is_known_by_its_end }
+import ./search {
+  Search, a_found_gap_bears_on_the_trace, finds_every_gap, members_match_chains,
+  reaches_the_end_of_every_chain,
+}
 
 pub const max_circles = 1_000
 const items_per_turn = 200
@@ -40,6 +44,15 @@ pub type Trace {
     }
   }
 
+  // The officer has been told of every gap that the stage has gone past, and of none that's made
+  // up.
+  claim every circle in 0..@search.circles.size {
+    every at, gap in @search.circles[circle].gaps {
+      if is_past_gap(@stage, circle, at) { has_gap_until(@ledger.told, gap.animal, gap.later.time) }
+    }
+  }
+  claim has_only_real_gaps(@search.records, @ledger.told)
+
   // The search has reached every animal that was checked and not dropped.
   claim match @stage {
     :drops(unchecked) => are_reached_from(@search, @ledger, unchecked)
@@ -49,23 +62,19 @@ pub type Trace {
   claim match @stage {
     :links(circle, at) =>
       circle < @search.circles.size or (circle == @search.circles.size and at == 0)
-    :gaps(circle, _) => circle < @search.circles.size
+    :gaps(circle, at) => circle < @search.circles.size and at <= @search.circles[circle].gaps.size
     :drops(_) | :done => @search.circles.size > @widest or @search.is_exhausted()
   }
-
-spec fn is_past(stage: Stage, circle: Int, at: Int) -> Bool {
-  match stage {
-    :links(next_circle, next_at) => circle < next_circle or (circle == next_circle and at < next_at)
-    :gaps(next_circle, _) => circle <= next_circle
-    :drops(_) | :done => true
-  }
-}
 
 // Whether a chain that avoids the stops, and fits in the trace's circles, leads to the animal.
 spec fn Trace.leads_to(self, links: [Link], animal: AnimalId) -> Bool {
   is_chain(@search.records, @search.query, @search.stopped, links)
     and links.size <= @widest + 1
     and links[links.size - 1].animal == animal
+}
+
+spec fn Trace.has_to_report(self, gap: Gap) -> Bool {
+  bears_on(@search.records, @search.query, @search.stopped, @widest, gap)
 }
 
 // **Nobody is lost.** When a trace is done, every such animal has been reported, and not dropped.
@@ -116,6 +125,22 @@ pub proof fn an_exhausted_trace_has_every_animal(
   claim held(trace.ledger.told, links[links.size - 1].animal) is not none
 
   reaches_the_end_of_every_chain(trace.search, links)
+}
+
+// **No gap goes unmentioned.** When a trace is done, it has reported every gap that bears on it.
+pub proof fn a_done_trace_has_every_gap(trace: Trace, gap: Gap) {
+  require trace.is_done() and trace.has_to_report(gap)
+  claim trace.ledger.told.has(:gap(gap))
+
+  finds_every_gap(trace.search, trace.widest, gap)
+  prove has_gap_until(trace.ledger.told, gap.animal, gap.later.time)
+  prove every event in trace.ledger.told {
+    if event is :gap(other) and other.animal == gap.animal and other.later.time == gap.later.time {
+      other == gap
+    }
+  } by {
+    if event is :gap(other) { a_gap_is_known_by_its_end(trace.search.records, gap, other) }
+  }
 }
 
 // An animal is only dropped when there's no such chain.
@@ -220,7 +245,8 @@ pub fn Trace.take_turn(edit self) -> List<Event> {
   []
 }
 
-// A chain is real and avoids all the stops so far, and a drop comes only after a full search.
+// A chain is real and avoids all the stops so far, a gap bears on the trace, and a drop comes only
+// after a full search.
 spec fn Trace.is_true(self, event: Event) -> Bool {
   match event {
     :contact(chain) | :rerouted(chain) =>
@@ -229,7 +255,7 @@ spec fn Trace.is_true(self, event: Event) -> Bool {
       @stage is :drops(_) and not @search.has_reached(animal) and not @ledger.routes.has(animal)
     :done(animals, _, is_exhausted) =>
       @is_done() and animals == @ledger.routes.size and is_exhausted == @search.is_exhausted()
-    :gap(_) => true
+    :gap(gap) => @has_to_report(gap)
   }
 }
 
@@ -268,18 +294,34 @@ fn Trace.report_links(edit self, circle: Size, from: Size) -> List<Event> {
 
 fn Trace.report_gaps(edit self, circle: Size, from: Size) -> List<Event> {
   proved require @stage == :gaps(circle, from)
-  claim every event in result { event is :gap(_) }
+  claim every event in result { @is_true(event) }
   claim @ledger.told == old @ledger.told + result
 
   var events = List<Event>()
   count = @search.circles[circle].gaps.size
   to = min(from + items_per_turn, count)
-  for gap in @search.circles[circle].gaps[from..to] {
+  for at in from..to {
+    invariant every event in events {
+      event is :gap(gap)
+        and @search.records.has_gap(gap)
+        and bears_on(@search.records, @search.query, @search.stopped, @widest, gap)
+    }
+
+    invariant every i in 0..at {
+      has_gap_until(
+        @ledger.told,
+        @search.circles[circle].gaps[i].animal,
+        @search.circles[circle].gaps[i].later.time,
+      )
+    }
+
     invariant @ledger.told == old @ledger.told + events
     invariant every animal: AnimalId {
       held(@ledger.told, animal) == held(old @ledger.told, animal)
     }
 
+    gap = @search.circles[circle].gaps[at]
+    proof a_found_gap_bears_on_the_trace(@search, @widest, circle, gap)
     if @ledger.tell_gap(gap) is some(event) { events.push(event) }
   }
 

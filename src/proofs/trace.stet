@@ -1,6 +1,28 @@
 // The terms that the trace's own claims use, and their lemmas.
 part of trace
 
+spec fn is_past(stage: Stage, circle: Int, at: Int) -> Bool {
+  match stage {
+    :links(next_circle, next_at) => circle < next_circle or (circle == next_circle and at < next_at)
+    :gaps(next_circle, _) => circle <= next_circle
+    :drops(_) | :done => true
+  }
+}
+
+spec fn is_past_gap(stage: Stage, circle: Int, at: Int) -> Bool {
+  match stage {
+    :links(next_circle, _) => circle < next_circle
+    :gaps(next_circle, next_at) => circle < next_circle or (circle == next_circle and at < next_at)
+    :drops(_) | :done => true
+  }
+}
+
+spec fn has_only_real_gaps(records: Records, told: [Event]) -> Bool {
+  every event in told {
+    if event is :gap(gap) { records.has_gap(gap) }
+  }
+}
+
 spec fn holds_uncut(told: [Event], stopped: Set<AnimalId>, animal: AnimalId) -> Bool {
   held(told, animal) is some(chain) and avoids(chain, stopped)
 }
