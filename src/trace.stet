@@ -219,6 +219,10 @@ pub fn Trace.take_turn(edit self) -> List<Event> {
     every event in result { @is_true(event) }
   }
 
+  // Each turn brings it nearer to being done, and the one that gets there says so.
+  claim if succeeds and not (old self).is_done() { is_less(@work_left(), (old self).work_left()) }
+  claim if succeeds and not (old self).is_done() and @is_done() { result is [:done(_, _, _)] }
+
   // The ledger has just the events that were given out.
   claim if succeeds {
     @ledger.told == old @ledger.told + result
@@ -245,6 +249,22 @@ pub fn Trace.take_turn(edit self) -> List<Event> {
   []
 }
 
+// Counts the circles that are left, the stages left in this one, and the items left in this stage.
+spec fn Trace.work_left(self) -> (Int, Int, Int) {
+  match @stage {
+    :links(circle, _) if circle >= @search.circles.size => (@widest + 2 - circle, 3, 0)
+    :links(circle, at) => (@widest + 2 - circle, 2, max(@search.circles[circle].links.size - at, 0))
+    :gaps(circle, at) => (@widest + 2 - circle, 1, @search.circles[circle].gaps.size - at)
+    :drops(unchecked) => (0, 1, unchecked)
+    :done => (0, 0, 0)
+  }
+}
+
+// No count is negative, so this can't go on for ever.
+spec fn is_less(a: (Int, Int, Int), b: (Int, Int, Int)) -> Bool {
+  a.0 >= 0 and a.1 >= 0 and a.2 >= 0 and a < b
+}
+
 // A chain is real and avoids all the stops so far, a gap bears on the trace, and a drop comes only
 // after a full search.
 spec fn Trace.is_true(self, event: Event) -> Bool {
@@ -261,6 +281,7 @@ spec fn Trace.is_true(self, event: Event) -> Bool {
 
 fn Trace.report_links(edit self, circle: Size, from: Size) -> List<Event> {
   proved require @stage == :links(circle, from) and circle < @search.circles.size
+  claim is_less(@work_left(), (old self).work_left()) and not @is_done()
   claim every event in result { @is_true(event) }
   claim @ledger.told == old @ledger.told + result
 
@@ -294,6 +315,7 @@ fn Trace.report_links(edit self, circle: Size, from: Size) -> List<Event> {
 
 fn Trace.report_gaps(edit self, circle: Size, from: Size) -> List<Event> {
   proved require @stage == :gaps(circle, from)
+  claim is_less(@work_left(), (old self).work_left()) and not @is_done()
   claim every event in result { @is_true(event) }
   claim @ledger.told == old @ledger.told + result
 
@@ -331,7 +353,8 @@ fn Trace.report_gaps(edit self, circle: Size, from: Size) -> List<Event> {
 
 // Goes from the end, because a removal moves the last entry into the gap.
 fn Trace.report_drops(edit self, unchecked: Size) -> List<Event> {
-  proved require @stage == :drops(unchecked)
+  proved require @stage == :drops(unchecked) and unchecked > 0
+  claim is_less(@work_left(), (old self).work_left()) and not @is_done()
   claim every event in result { @is_true(event) }
   claim @ledger.told == old @ledger.told + result
 
