@@ -14,6 +14,11 @@ pub type Request =
   | stop(name: Text, animal: AnimalId)
   | close(name: Text)
 
+// Whether the request is about the trace with that name.
+pub spec fn Request.is_for(self, name: Text) -> Bool {
+  self is :trace(own, _, _) | :widen(own, _) | :stop(own, _) | :close(own) and own == name
+}
+
 // Why a command wasn't carried out. The connection stays open.
 pub table Refusal  | word: Str {
   not_a_command    | "not-a-command"

@@ -1,4 +1,5 @@
 // The traces that are open on one connection. They take turns, and share nothing but the records.
+import ./ledger { Event }
 import ./records { Records }
 import ./replies
 import ./requests { Refusal, Request }
@@ -7,6 +8,7 @@ import ./trace { Trace }
 const max_open_traces = 256
 
 pub type Session { records: read Records, traces: Map<Text, Trace> = Map(), next_turn: Size = 0 }
+  claim every _, open in @traces { identical(open.search.records, @records) }
 
 pub fn Session.new(records: Records) -> Session { Session { records } }
 
@@ -17,6 +19,14 @@ pub fn Session.has_work(self) -> Bool { @traces.any((_, open) => not open.is_don
 // Returns the reply, or none if the client may be speaking some other protocol. One with a trace
 // open isn't, and shouldn't lose its work to a typing mistake.
 pub fn Session.answer(edit self, line: [u8]) -> Text? {
+  // **Traces are apart.** A line changes no trace but the one that it names.
+  claim every name: Text {
+    identical(@traces.get(name), (old @traces).get(name))
+      or any requests.parse(asked, _) returned parsed {
+        asked == line and parsed is some(request) and request.is_for(name)
+      }
+  }
+
   {
     request = requests.parse(line, @records) else {
       if @has_traces() { fail Refusal.not_a_command }
@@ -30,6 +40,36 @@ pub fn Session.answer(edit self, line: [u8]) -> Text? {
 }
 
 fn Session.carry_out(edit self, request: Request) -> Text fails Refusal {
+  claim every name: Text {
+    (succeeds and request.is_for(name)) or identical(@traces.get(name), (old @traces).get(name))
+  }
+
+  // What's confirmed has been done, and a `stop` or a `widen` is followed by another `done`.
+  claim if succeeds {
+    match request {
+      :trace(name, query, widest) => not (old @traces).has(name)
+        and @traces.get(name) is some(open)
+        and open.search.query == query
+        and open.widest == widest
+        and not open.is_done()
+      :widen(name, widest) =>
+        @traces.get(name) is some(open) and open.widest == widest and not open.is_done()
+      :stop(name, animal) =>
+        @traces.get(name) is some(open) and open.search.stopped.has(animal) and not open.is_done()
+      :close(name) => not @traces.has(name)
+      :records | :history(_) => true
+    }
+  }
+
+  // No stop is undone, and a branch of an open trace can always be stopped.
+  claim every name, was in old @traces {
+    if @traces.get(name) is some(open) {
+      every animal in was.search.stopped { open.search.stopped.has(animal) }
+    }
+  }
+
+  claim if request is :stop(name, _) and (old @traces).has(name) { succeeds }
+
   match request {
     :records => replies.summary(@records)
     :history(animal) => replies.history(animal, @records)
@@ -58,13 +98,49 @@ fn Session.carry_out(edit self, request: Request) -> Text fails Refusal {
 
 // Gives a turn to the next trace that isn't done, and returns its lines.
 pub fn Session.take_turn(edit self) -> Text {
-  for offset in 0..@traces.size {
-    at = (@next_turn + offset) % @traces.size
-    if @traces.value_at(at).is_done() { continue }
-    @next_turn = at + 1
-    events = @traces.value_at(at).take_turn()
-    return replies.events(@traces.key_at(at), events, @records)
+  // The lines are one trace's new events, under its own name, and the other traces are left alone.
+  claim if succeeds and (old self).has_work() {
+    any replies.events(name, events, _) returned lines {
+      result == lines and @is_a_turn_after(old self, name, events)
+    }
   }
 
-  ""
+  at = @next_with_work() else return ""
+  @next_turn = at + 1
+  events = @traces.value_at(at).take_turn()
+  prove @is_a_turn_after(old self, @traces.key_at(at), events)
+  replies.events(@traces.key_at(at), events, @records)
+}
+
+spec fn Session.is_a_turn_after(self, before: Session, name: [u8], events: [Event]) -> Bool {
+  any own, was in before.traces {
+    own == name
+      and not was.is_done()
+      and @traces.get(own) is some(open)
+      and open.ledger.told == was.ledger.told + events
+      and open.search.stopped == was.search.stopped
+      and every other: Text {
+        other == own or identical(@traces.get(other), before.traces.get(other))
+      }
+  }
+}
+
+// Looks from `next_turn` to the end, and then from the start.
+fn Session.next_with_work(self) -> Size? {
+  claim if result is some(at) {
+    at < @traces.size and not @traces.entry_list()[at].value.is_done()
+  } else {
+    not @has_work()
+  }
+
+  start = min(@next_turn, @traces.size)
+  for at in start..@traces.size {
+    if not @traces.value_at(at).is_done() { return at }
+  }
+
+  for at in 0..start {
+    if not @traces.value_at(at).is_done() { return at }
+  }
+
+  none
 }

@@ -158,3 +158,25 @@ test "traces agree with the model, whenever the officer steps in" (seed: u64) {
 
   expect desks.all(desk => desk.is_done)
 }
+
+// Everyone is born at the farm, so the second circle has them all.
+fn crowd(count: Int) -> Text {
+  rows = List.filled_by(count, animal => "a{animal},1970-01-01T00:00,,farm\n")
+  "animal,time,from,to\n{rows.join("")}"
+}
+
+test "running traces take turns, also after one is closed" {
+  loaded = records.load(crowd(1000))
+  var session = Session(loaded)
+  for name in ["a", "b", "c"] {
+    _ = session.answer("trace {name} forward animal a0 1970-01-01 1970-01-01 1")
+  }
+
+  var speakers = ""
+  for turn in 0..21 {
+    if turn == 17 { expect session.answer("close b") == "closed b\n" }
+    if session.take_turn().words().get(1) is some(name) { speakers.add(name) }
+  }
+
+  expect speakers == "abcabcabacac"
+}

@@ -27,10 +27,10 @@ type Stage =
   | done
 
 pub type Trace {
-  search: Search,
-  widest: CircleNumber,
+  pub readonly search: Search,
+  pub readonly widest: CircleNumber,
   stage: Stage = :links(0, 0),
-  ledger: Ledger = Ledger(),
+  pub readonly ledger: Ledger = Ledger(),
 }
   claim @search.circles.size <= @widest + 1
   claim all_stand(@search, @widest, @ledger.told)
@@ -153,7 +153,8 @@ pub proof fn a_dropped_animal_has_no_chain(trace: Trace, links: [Link], animal: 
 
 pub fn Trace.new(records: Records, query: Query, widest: CircleNumber) -> Trace {
   claim result.ledger.told.is_empty() and result.search.stopped.is_empty()
-  claim result.search.query == query and result.widest == widest
+  claim result.search.query == query and result.widest == widest and not result.is_done()
+  claim identical(result.search.records, records)
 
   Trace { search: Search(records, query), widest }
 }
@@ -161,7 +162,8 @@ pub fn Trace.new(records: Records, query: Query, widest: CircleNumber) -> Trace 
 // Returns false if that would be narrower than it is. Otherwise the trace runs until it's done
 // again.
 pub fn Trace.widen_to(edit self, widest: CircleNumber) -> Bool {
-  claim @widest == max(widest, old @widest)
+  claim @widest == max(widest, old @widest) and result == (widest >= old @widest)
+  claim if result { not @is_done() } else { identical(self, old self) }
   claim identical(self, Trace { ..old self, widest: @widest, stage: @stage })
 
   if widest < @widest { return false }
@@ -177,7 +179,8 @@ pub fn Trace.stop_at(edit self, animal: AnimalId) {
   }
 
   claim @search.query == old @search.query and @widest == old @widest
-  claim identical(@ledger, old @ledger)
+  claim identical(@ledger, old @ledger) and identical(@search.records, old @search.records)
+  claim not @is_done()
 
   @search.stop_at(animal)
   @stage = @stage.resumed(@search.circles.size)
@@ -230,7 +233,7 @@ pub fn Trace.take_turn(edit self) -> List<Event> {
     @ledger.told == old @ledger.told
   }
 
-  claim @search.stopped == old @search.stopped
+  claim @search.stopped == old @search.stopped and identical(@search.records, old @search.records)
   claim @search.query == old @search.query and @widest == old @widest
 
   match @stage {
