@@ -174,6 +174,7 @@ test "a command that's refused says why, and leaves the connection open" with sc
       ("trace t forward animal hill-farm 2026-03-01 2026-03-10 1", "unknown-animal"),
       ("trace t backward herd hill-farm 2026-03-10 2026-03-01 1", "bad-dates"),
       ("trace t forward herd hill-farm 2026-02-30 2026-03-10 1", "bad-dates"),
+      ("trace t forward herd hill-farm 2026-03-01 soon 1", "bad-dates"),
       ("trace t forward herd hill-farm 2026-05-01 2026-05-10 1", "after-records"),
       ("trace t forward herd hill-farm 2026-03-01 2026-03-10 1001", "bad-circles"),
       ("trace t forward herd hill-farm 2026-03-01 2026-03-10 -1", "bad-circles"),
@@ -204,6 +205,14 @@ test "a line that isn't a command closes the connection" with scenarios {
   })
 }
 
+test "a line may have 512 bytes, and may end with CR LF" with scenarios {
+  with_server(sample, () => {
+    ending = each("", "\r")
+    expect ask("a", "close t".pad_end(512) + ending) == ["refused unknown-trace"]
+    expect ask("a", "close t".pad_end(513) + ending) == ["bye line-too-long"]
+  })
+}
+
 test "a browser is told goodbye, and none of its lines is carried out" with scenarios {
   with_server(sample, () => {
     reply = write_bytes("a", "{each("GET", "history")} / HTTP/1.1\r\n\r\nrecords\n", 1s)
@@ -223,6 +232,10 @@ test "the server doesn't start on bad records" with scenarios {
   (moves, message) = each(
     ("animal,time,from,to\n", "there are no moves"),
     ("animal,time,from,to\nbella,yesterday,,hill-farm\n", "line 2: a time is written as"),
+    (
+      "animal,time,from,to\nbella,2026-01-05T06:00,,a\nbella,2026-01-05T06:00,,b\n",
+      "contradict each other at",
+    ),
   )
   scenarios.run(main, autostart: false, files: [("moves.csv", moves)], () => {
     since = checkpoint()

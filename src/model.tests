@@ -20,7 +20,8 @@ pub data Question {
   stopped: Set<Int> = Set(),
 }
 
-// Stays are short and often begin or end together. Some moves are missing, and some animals die.
+// Stays are short and often begin or end together. Some moves are missing, some are listed twice,
+// and some animals die.
 pub fn random_world(edit rng: random.Rng) -> World {
   var rows = List<Row>()
   for animal in 0..animal_count {
@@ -37,7 +38,7 @@ pub fn random_world(edit rng: random.Rng) -> World {
         rng.below(premises_count)
       }
 
-      rows.push(Row { animal, minute, from, to })
+      rows.grow_by(if rng.below(10) == 0 { 2 } else { 1 }, Row { animal, minute, from, to })
       if to is none and rng.below(4) > 0 { break }
       place = to
       minute += 2 + rng.below(16)
@@ -65,8 +66,8 @@ pub fn World.csv(self) -> Text {
   "animal,time,from,to\n{lines.join("")}"
 }
 
-fn cell(place: Int?) -> Text {
-  if place is some(number) { "p{number}" } else { "" }
+fn cell(place: Int?, if_blank: Str = "") -> Text {
+  if place is some(number) { "p{number}" } else { if_blank }
 }
 
 // Where the records show the animal to have been.
@@ -122,17 +123,37 @@ pub fn World.trace(self, question: Question, widest: Int) -> List<Map<Int, Int>>
   circles
 }
 
-// The gaps that a trace has to report, each as its animal and the minute of the move that ends it.
-pub fn World.gaps(self, question: Question, widest: Int) -> Set<(Int, Int)> {
-  circles = @trace(question, widest)
-  var gaps = Set<(Int, Int)>()
+// Each move that doesn't start where its animal was last seen, after the move that it was seen in.
+pub fn World.breaks(self) -> List<(Row?, Row)> {
+  var breaks = List<(Row?, Row)>()
   for row in @rows {
     before = @rows
       .filter(other => other.animal == row.animal and other.minute < row.minute)
       .max_by(other => other.minute)
     is_first_birth = before is none and row.from is none
     if is_first_birth or (row.from is not none and row.from == before?.to) { continue }
+    breaks.push_unique((before, row))
+  }
 
+  breaks
+}
+
+// How README.md words a gap.
+pub fn gap_text(before: Row?, row: Row) -> Text {
+  last_seen = if before is some(seen) {
+    "{cell(seen.to, "(death)")} {time_text(seen.minute)}"
+  } else {
+    "? ?"
+  }
+
+  "a{row.animal} after {last_seen} before {cell(row.from, "(birth)")} {time_text(row.minute)}"
+}
+
+// The gaps that a trace has to report.
+pub fn World.gaps(self, question: Question, widest: Int) -> Set<Text> {
+  circles = @trace(question, widest)
+  var gaps = Set<Text>()
+  for (before, row) in @breaks() {
     sides = [before?.to, row.from].filter_map(side => side)
     for minute in max(question.first, before?.minute else 0)..min(question.last + 1, row.minute) {
       is_traced = question.is_reached_by(minute, circles[widest].get(row.animal))
@@ -144,7 +165,7 @@ pub fn World.gaps(self, question: Question, widest: Int) -> Set<(Int, Int)> {
           and sides.has(place)
       })
 
-      if is_traced or is_near_herd or is_near_traced { gaps.add((row.animal, row.minute)) }
+      if is_traced or is_near_herd or is_near_traced { gaps.add(gap_text(before, row)) }
     }
   }
 

@@ -9,7 +9,7 @@ type Desk {
   question: Question,
   widest: Int,
   chains: Map<Int, List<Int>> = Map(),  // the animals of each contact's chain
-  gaps: Set<(Int, Int)> = Set(),
+  gaps: Set<Text> = Set(),
   is_done: Bool = false,
 }
 
@@ -18,6 +18,7 @@ fn number(name: Str) -> Int {
 }
 
 fn minute(text: Str) -> Int {
+  if text == "1969-12-31T23:59" { return -1 }  // the last minute before a move at minute 0
   text.strip_prefix("1970-01-01T00:")?.to_int() else panic("the model's times are in one hour")
 }
 
@@ -79,6 +80,14 @@ fn Desk.check_complete(self, world: World, count: Str, ending: Str) {
     expect circles.find_where(reached => reached.has(animal)) == chain.size - 1
   }
 
+  // It's at its limit if the widest circle added anything, so that a wider one may too.
+  is_growing = if @widest == 0 {
+    not circles[0].is_empty()
+  } else {
+    circles[@widest] != circles[@widest - 1]
+  }
+
+  expect ending == if is_growing { "at-limit" } else { "exhausted" }
   if ending == "exhausted" { expect circles[@widest + 1] == circles[@widest] }
 }
 
@@ -99,9 +108,9 @@ fn Desk.read(edit self, world: World, line: Str) {
       expect @chains.swap_remove(number(animal)) is some(chain) and @is_cut(chain)
       expect not world.trace(@question, @widest)[@widest].has(number(animal))
     }
-    ["gap", _, animal, "after", _, _, "before", _, time] => {
-      expect @gaps.add((number(animal), minute(time)))
-      expect world.gaps(@question, @widest).has((number(animal), minute(time)))
+    ["gap", ..] => {
+      gap = line.words().list()[2..].join(" ")
+      expect @gaps.add(gap) and world.gaps(@question, @widest).has(gap)
     }
     ["done", _, count, "animals", gap_count, "gaps", ending] => {
       expect @gaps.has_all(world.gaps(@question, @widest)) and gap_count == "{@gaps.size}"
@@ -144,7 +153,12 @@ test "traces agree with the model, whenever the officer steps in" (seed: u64) {
     at = rng.below(2)
     edit desk = desks[at]
     desk.is_done = false
-    if rng.below(3) == 0 {
+    choice = rng.below(7)
+    if choice == 0 {
+      desk = Desk { question: world.random_question(edit rng), widest: rng.below(4) }
+      expect session.answer("close t{at}") == "closed t{at}\n"
+      expect session.answer(desk.request("t{at}"))?.starts_with("started t{at} ") == true
+    } else if choice <= 2 {
       desk.widest += rng.below(3)
       expect session.answer("widen t{at} {desk.widest}") == "widened t{at} {desk.widest}\n"
     } else {
@@ -157,6 +171,37 @@ test "traces agree with the model, whenever the officer steps in" (seed: u64) {
   while session.has_work() { session.read_turn(world, edit desks) }
 
   expect desks.all(desk => desk.is_done)
+}
+
+test "each animal's history has just the minutes and the breaks that the model finds" (seed: u64) {
+  var rng = random.new(seed)
+  world = model.random_world(edit rng)
+  loaded = records.load(world.csv())
+  var session = Session(loaded)
+  for animal in 0..model.animal_count {
+    reply = session.answer("history a{animal}") else panic("it's a command")
+    var places = Map<Int, Int>(), stay_count = 0, gaps = List<Text>()
+    for line in reply.lines()[1..] {
+      if line.strip_prefix("history-gap ") is some(gap) {
+        gaps.push(gap)
+        continue
+      }
+
+      ["history-stay", name, premises, span] = line.words().list() else panic("not a stay")
+      [first, last] = span.split('/').map(end => minute(end)) else panic("a span has two ends")
+      expect number(name) == animal
+      for during in first..=last { expect places.put(during, number(premises)) is none }
+      stay_count += 1
+    }
+
+    for during in -1..=model.last_minute {
+      expect places.get(during) == world.place(animal, during)
+    }
+
+    breaks = world.breaks().filter(((_, row)) => row.animal == animal)
+    expect gaps.sorted() == breaks.map(((before, row)) => model.gap_text(before, row)).sorted()
+    expect reply.starts_with("history a{animal} {stay_count} stays {gaps.size} gaps\n")
+  }
 }
 
 // Everyone is born at the farm, so the second circle has them all.
@@ -179,4 +224,24 @@ test "running traces take turns, also after one is closed" {
   }
 
   expect speakers == "abcabcabacac"
+}
+
+// The first word of each line that's still to come, and how many lines have it.
+fn Session.count_lines(edit self) -> Map<Text, Int> {
+  var counts = Map<Text, Int>()
+  while @has_work() {
+    for line in @take_turn().lines() { counts.increment(line.cut(' ').0) }
+  }
+
+  counts
+}
+
+test "contacts, gaps and drops that take several turns are each reported once" {
+  rows = List.filled_by(450, animal => "a{animal},1970-01-01T00:09,market,farm\n")
+  loaded = records.load("animal,time,from,to\n{rows.join("")}")
+  var session = Session(loaded)
+  _ = session.answer("trace t forward animal a0 1970-01-01 1970-01-01 1")
+  expect session.count_lines() == Map.of_pairs([("contact", 450), ("gap", 450), ("done", 1)])
+  _ = session.answer("stop t a0")
+  expect session.count_lines() == Map.of_pairs([("dropped", 449), ("done", 1)])
 }
