@@ -134,7 +134,6 @@ pub proof fn a_chain_reaches_its_links(
   claim can_reach(records, query, stopped, count, links[at].animal, time)
 
   prove is_chain(records, query, stopped, links[..at + 1])
-  prove query.window.has(links[at].time)
 }
 
 // Whether the chain goes on from none of the stopped animals. It may end at one.
@@ -171,10 +170,6 @@ pub proof fn stands_after_more_stops(
   prove every other: List<Link> {
     if is_chain(records, query, more, other) { is_chain(records, query, stopped, other) }
   }
-
-  prove if avoids(links, more) {
-    avoids(links, stopped) and is_chain(records, query, more, links)
-  }
 }
 
 // **A chain is borne out by the file.** Its moves put the first animal in the herd, and both
@@ -203,9 +198,6 @@ pub proof fn the_moves_show_every_link(
   link = links[at]
   if link.evidence is :in_herd(own) | :met(own, _) {
     stays_are_what_the_moves_show(records, file, link.animal, own.premises, link.time)
-    if at > 0 {
-      stays_are_what_the_moves_show(records, file, links[at - 1].animal, own.premises, link.time)
-    }
   }
 }
 

@@ -3,7 +3,7 @@ part proofs/history
 
 import ./minutes { Minute, Span }
 import ./moves { AnimalId, Move, PremisesId }
-import ./whereabouts { contradict, is_break, is_placed, is_previous, vouches }
+import ./whereabouts { contradict, is_break, is_placed, vouches }
 
 pub data Stay { animal: AnimalId, premises: PremisesId, span: Span }
 
@@ -68,12 +68,6 @@ pub fn History.of(animal: AnimalId, listed: [Move], end: Minute) -> History fail
     stays_are_true(history.stays, listed, moves, end, premises, minute)
   }
 
-  prove every gap: Gap {
-    history.gaps.has(gap) == (gap.animal == animal and is_break(listed, gap.earlier, gap.later))
-  } by {
-    gaps_are_true(history.gaps, animal, listed, moves, gap)
-  }
-
   history
 }
 
@@ -87,10 +81,6 @@ fn put_in_order(listed: [Move]) -> List<Move> fails Contradiction {
   var moves = listed.sorted_by(move => move.time)
   moves.dedup()  // The keepers at both ends may each report a move.
   prove have_same_moves(listed, moves)
-  prove every j in 0..moves.size {
-    every i in 0..j { moves[i].time <= moves[j].time }
-  }
-
   prove every i in 1..moves.size { moves[i - 1] != moves[i] }
   for i in 1..moves.size {
     if not can_follow(moves[i - 1], moves[i]) { fail Contradiction { time: moves[i].time } }

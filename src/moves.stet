@@ -48,8 +48,6 @@ fn read_rows(take rows: csv.Reader) -> MoveFile {
 
   var file = MoveFile {}
   while rows.next() {
-    invariant file.ends_at_latest_move()
-
     file.add_row(rows) catch Fault(fault) { fail BadLine { line: rows.row_number, fault } }
   }
 

@@ -84,7 +84,6 @@ pub proof fn stays_are_what_the_moves_show(
 
   if records.histories.get(animal) is some(rebuilt) {
     prove cover(rebuilt.stays, premises, minute) == was_at(file, animal, premises, minute)
-    prove every stay in rebuilt.stays { records.has(stay) and stay.animal == animal }
   }
 }
 
@@ -180,13 +179,7 @@ fn list_gaps(edit by_premises: Map<PremisesId, List<Gap>>, gaps: [Gap]) {
         or is_gap_listed(old by_premises, premises, gap))
   }
 
-  for at, gap in gaps {
-    invariant every premises: PremisesId, other: Gap {
-      is_gap_listed(by_premises, premises, other)
-        == ((gaps[..at].has(other) and other.touches(premises))
-          or is_gap_listed(old by_premises, premises, other))
-    }
-
+  for gap in gaps {
     if gap.earlier?.to is some(premises) { list_gap(edit by_premises, premises, gap) }
     if gap.later.from is some(premises) { list_gap(edit by_premises, premises, gap) }
   }

@@ -7,8 +7,7 @@ part proofs/search, proofs/gaps
 
 import tasks
 import ./chains {
-  Evidence, Link, Query, a_chain_reaches_its_links, bears_on, begins, stands_beside, can_reach,
-  follows, is_chain,
+  Evidence, Link, Query, bears_on, begins, stands_beside, can_reach, follows, is_chain,
 }
 import ./history { Gap, Stay }
 import ./minutes { Direction, Minute, Span }
@@ -330,11 +329,6 @@ fn Search.add_nearby_gaps(
 
   beside = @records.gaps_at(premises)
   for at, gap in beside {
-    invariant every each in gaps {
-      (old gaps).has(each) or is_nearby_gap(@records, @query, @stopped, previous, each)
-    }
-
-    invariant every each in old gaps { gaps.has(each) }
     invariant every i in 0..at {
       every minute: Minute {
         if beside[i].has(minute) and has_minute(presence.visits, minute) { gaps.has(beside[i]) }
@@ -434,14 +428,7 @@ fn add_gaps_during(edit gaps: List<Gap>, candidates: [Gap], period: Span) {
         or (candidates.has(gap) and any minute: Minute { gap.has(minute) and period.has(minute) }))
   }
 
-  for at, gap in candidates {
-    invariant every each: Gap {
-      gaps.has(each)
-        == ((old gaps).has(each)
-          or (candidates[..at].has(each)
-            and any minute: Minute { each.has(minute) and period.has(minute) }))
-    }
-
+  for gap in candidates {
     shared = gap.span().overlap(period) else continue
     prove gap.has(shared.first) and period.has(shared.first)
     gaps.push(gap)
@@ -534,8 +521,6 @@ pub proof fn a_found_gap_bears_on_the_trace(search: Search, widest: Int, at: Int
     if reach(search.query.direction, search.circles[at - 1].links, animal, minute) {
       can_reach(search.records, search.query, search.stopped, widest, animal, minute)
     }
-  } by {
-    finds_only_what_can_be_reached(search, widest, animal, minute)
   }
 }
 
@@ -545,7 +530,6 @@ pub proof fn finds_every_gap(search: Search, widest: Size, gap: Gap) {
   require bears_on(search.records, search.query, search.stopped, widest, gap)
   claim search.records.has_gap(gap) and any circle in search.circles { circle.gaps.has(gap) }
 
-  says_why_a_circle_has_a_gap(search, 0, gap)
   spec is_found = any circle in search.circles { circle.gaps.has(gap) }
   prove every minute: Minute {
     if gap.has(minute)

@@ -108,7 +108,6 @@ pub fn Session.take_turn(edit self) -> Text {
   at = @next_with_work() else return ""
   @next_turn = at + 1
   events = @traces.value_at(at).take_turn()
-  prove @is_a_turn_after(old self, @traces.key_at(at), events)
   replies.events(@traces.key_at(at), events, @records)
 }
 

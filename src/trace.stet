@@ -2,7 +2,7 @@
 part proofs/trace
 
 import ./chains {
-  Link, Query, a_chain_reaches_its_links, avoids, bears_on, can_reach, follows, is_chain, stands,
+  Link, Query, a_chain_reaches_its_links, avoids, bears_on, is_chain, stands,
   stands_after_more_stops,
 }
 import ./history { Gap }
@@ -44,8 +44,7 @@ pub type Trace {
     }
   }
 
-  // The officer has been told of every gap that the stage has gone past, and of none that's made
-  // up.
+  // The officer was told of every gap that the stage has gone past, and of none that's made up.
   claim every circle in 0..@search.circles.size {
     every at, gap in @search.circles[circle].gaps {
       if is_past_gap(@stage, circle, at) { has_gap_until(@ledger.told, gap.animal, gap.later.time) }
@@ -94,21 +93,10 @@ pub proof fn a_done_trace_holds_shortest_chains(trace: Trace, animal: AnimalId, 
       and (not trace.leads_to(other, animal) or chain.size <= other.size)
   }
 
-  if held(trace.ledger.told, animal) is some(chain) {
-    prove trace.search.has_reached(animal)
-    prove holds_uncut(trace.ledger.told, trace.search.stopped, animal)
-    prove stands(trace.search.records, trace.search.query, trace.search.stopped, chain)
-    if trace.leads_to(other, animal) and other.size < chain.size {
-      a_chain_reaches_its_links(
-        trace.search.records,
-        trace.search.query,
-        trace.search.stopped,
-        other,
-        other.size - 1,
-        chain.size - 1,
-        trace.search.query.direction.end(trace.search.query.window),
-      )
-    }
+  // Whatever wasn't dropped is in a circle, and a done trace has gone past them all.
+  prove if held(trace.ledger.told, animal) is not none {
+    trace.search.has_reached(animal)
+      and holds_uncut(trace.ledger.told, trace.search.stopped, animal)
   }
 }
 
@@ -133,7 +121,8 @@ pub proof fn a_done_trace_has_every_gap(trace: Trace, gap: Gap) {
   claim trace.ledger.told.has(:gap(gap))
 
   finds_every_gap(trace.search, trace.widest, gap)
-  prove has_gap_until(trace.ledger.told, gap.animal, gap.later.time)
+
+  // The ledger only remembers a gap's animal and its end, but no other gap has both.
   prove every event in trace.ledger.told {
     if event is :gap(other) and other.animal == gap.animal and other.later.time == gap.later.time {
       other == gap
@@ -195,8 +184,6 @@ pub fn Trace.stop_at(edit self, animal: AnimalId) {
       }
     }
   } by {
-    prove is_past(old @stage, circle, at)
-    prove identical(@search.circles[circle], (old @search.circles)[circle])
     stays_uncut(
       old @search,
       @widest,
@@ -292,14 +279,7 @@ fn Trace.report_links(edit self, circle: Size, from: Size) -> List<Event> {
   count = @search.circles[circle].links.size
   to = min(from + items_per_turn, count)
   for at in from..to {
-    invariant @ledger.told == old @ledger.told + events
     invariant all_stand(@search, @widest, @ledger.told)
-    invariant every other: AnimalId {
-      if holds_uncut(old @ledger.told, @search.stopped, other) {
-        holds_uncut(@ledger.told, @search.stopped, other)
-      }
-    }
-
     invariant every i in from..at {
       holds_uncut(@ledger.told, @search.stopped, @search.circles[circle].links.key_at(i))
     }
@@ -307,7 +287,6 @@ fn Trace.report_links(edit self, circle: Size, from: Size) -> List<Event> {
     animal = @search.circles[circle].links.key_at(at)
     if @ledger.has_uncut_chain(animal, @search.stopped) { continue }
     chain = @search.chain(circle, animal)
-    proof holds_earlier_circles(old self, circle, animal)
     proof a_first_chain_stands(@search, chain, animal)
     events.push(@ledger.tell_chain(chain))
   }
@@ -326,12 +305,6 @@ fn Trace.report_gaps(edit self, circle: Size, from: Size) -> List<Event> {
   count = @search.circles[circle].gaps.size
   to = min(from + items_per_turn, count)
   for at in from..to {
-    invariant every event in events {
-      event is :gap(gap)
-        and @search.records.has_gap(gap)
-        and bears_on(@search.records, @search.query, @search.stopped, @widest, gap)
-    }
-
     invariant every i in 0..at {
       has_gap_until(
         @ledger.told,
@@ -341,9 +314,6 @@ fn Trace.report_gaps(edit self, circle: Size, from: Size) -> List<Event> {
     }
 
     invariant @ledger.told == old @ledger.told + events
-    invariant every animal: AnimalId {
-      held(@ledger.told, animal) == held(old @ledger.told, animal)
-    }
 
     gap = @search.circles[circle].gaps[at]
     proof a_found_gap_bears_on_the_trace(@search, @widest, circle, gap)

@@ -71,7 +71,6 @@ proof fn keeps_gaps(search: Search, stopped: Set<AnimalId>, at: Int) {
   )
 
   previous = search.circles[at - 1].links
-  prove has_later_gaps(search.records, search.query, search.stopped, previous, search.circles[at])
   prove every gap: Gap {
     is_nearby_gap(search.records, search.query, stopped, previous, gap)
       == is_nearby_gap(search.records, search.query, search.stopped, previous, gap)
@@ -93,18 +92,6 @@ proof fn says_why_a_circle_has_a_gap(search: Search, at: Int, gap: Gap) {
           gap,
         )
       })
-
-  if at == 0 {
-    prove has_first_gaps(search.records, search.query, search.circles[0])
-  } else {
-    prove has_later_gaps(
-      search.records,
-      search.query,
-      search.stopped,
-      search.circles[at - 1].links,
-      search.circles[at],
-    )
-  }
 }
 
 proof fn finds_a_members_gap(search: Search, widest: Int, gap: Gap, minute: Minute) {
@@ -131,12 +118,4 @@ proof fn finds_a_nearby_gap(search: Search, widest: Int, gap: Gap, stay: Stay, m
   claim any circle in search.circles { circle.gaps.has(gap) }
 
   finds_what_can_be_reached(search, widest, stay.animal, minute)
-  prove every at in 0..search.circles.size {
-    if at < widest
-        and reach(search.query.direction, search.circles[at].links, stay.animal, minute) {
-      at + 1 < search.circles.size and search.circles[at + 1].gaps.has(gap)
-    }
-  } by {
-    says_why_a_circle_has_a_gap(search, at + 1, gap)
-  }
 }

@@ -211,14 +211,5 @@ proof fn finds_only_what_can_be_reached(
     }
   } by {
     has_a_chain(search, at, animal)
-    a_chain_reaches_its_links(
-      search.records,
-      search.query,
-      search.stopped,
-      chain_to(search.circles, at, animal),
-      at,
-      count,
-      time,
-    )
   }
 }

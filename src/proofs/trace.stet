@@ -78,26 +78,11 @@ proof fn stays_uncut(
 
   chain = held(told, animal) else return
   end = search.query.direction.end(search.query.window)
-  prove stands(search.records, search.query, search.stopped, chain)
-  prove is_chain(search.records, search.query, search.stopped, chain)
-  prove not can_reach(search.records, search.query, search.stopped, chain.size - 1, animal, end)
-  prove chain.size <= circle + 1 by {
-    members_match_chains(search, circle + 1, animal)
-    prove can_reach(search.records, search.query, search.stopped, circle + 1, animal, end)
-  }
+  prove chain.size <= circle + 1 by { members_match_chains(search, circle + 1, animal) }
 
   prove every i in 0..chain.size - 1 { not stopped.has(chain[i].animal) } by {
     a_chain_reaches_its_links(search.records, search.query, search.stopped, chain, i, circle, end)
     members_match_chains(search, circle, chain[i].animal)
-  }
-}
-
-proof fn holds_earlier_circles(trace: Trace, circle: Int, animal: AnimalId) {
-  require circle <= trace.search.circles.size and trace.stage is :links(next, _) and next == circle
-  claim every at in 0..circle {
-    if trace.search.circles[at].links.has(animal) {
-      holds_uncut(trace.ledger.told, trace.search.stopped, animal)
-    }
   }
 }
 
@@ -110,7 +95,4 @@ proof fn a_first_chain_stands(search: Search, chain: [Link], animal: AnimalId) {
     and avoids(chain, search.stopped)
 
   members_match_chains(search, chain.size - 1, animal)
-  prove every i in 0..chain.size - 1 { not search.stopped.has(chain[i].animal) } by {
-    prove follows(search.records, search.query, search.stopped, chain[i], chain[i + 1])
-  }
 }
