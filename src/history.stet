@@ -40,6 +40,12 @@ pub spec fn History.is_true_to(self, animal: AnimalId, listed: [Move], end: Minu
     }
 }
 
+pub spec fn never_overlap(stays: [Stay]) -> Bool {
+  every j in 0..stays.size {
+    every i in 0..j { stays[i].span.last < stays[j].span.first }
+  }
+}
+
 // Whether each gap is the animal's, and can be told from its others by the time at which it ends.
 pub spec fn are_gaps_of(gaps: [Gap], animal: AnimalId) -> Bool {
   every a in gaps {
@@ -58,7 +64,9 @@ pub fn History.of(animal: AnimalId, listed: [Move], end: Minute) -> History fail
     every stay in result.stays { stay.animal == animal }
   }
 
-  claim if succeeds { are_gaps_of(result.gaps, animal) }
+  claim if succeeds {
+    never_overlap(result.stays) and are_gaps_of(result.gaps, animal)
+  }
 
   moves = put_in_order(listed)
   history = rebuild(animal, moves, end)
@@ -158,9 +166,7 @@ fn rebuild(animal: AnimalId, moves: [Move], end: Minute) -> History {
 
   // The animal is never in two places at once.
   claim every stay in result.stays { stay.animal == animal }
-  claim every j in 0..result.stays.size {
-    every i in 0..j { result.stays[i].span.last < result.stays[j].span.first }
-  }
+  claim never_overlap(result.stays)
 
   // Every break in the moves is a gap, and nothing else is.
   claim are_breaks(result.gaps, animal, moves)

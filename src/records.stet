@@ -1,5 +1,5 @@
 // The records that all traces read. They're loaded at startup, and never change.
-import ./history { Contradiction, Gap, History, Stay, are_gaps_of, cover }
+import ./history { Contradiction, Gap, History, Stay, are_gaps_of, cover, never_overlap }
 import ./minutes { Minute }
 import ./moves { AnimalId, Move, MoveFile, PremisesId }
 import ./names { Names }
@@ -21,6 +21,9 @@ pub type Records {
     every stay in rebuilt.stays { stay.animal == animal }
   }
   claim is_filed_right(@stays_by_premises)
+
+  // No animal is in two places at once.
+  claim every _, rebuilt in @histories { never_overlap(rebuilt.stays) }
 
   // A gap is found under its own animal and the premises on each side of it, and nowhere else.
   claim every premises: PremisesId, gap: Gap {
