@@ -20,6 +20,7 @@
 - An animal isn't followed during a gap, but is followed again after it.
 - A trace reports a gap if it falls in the time for which its animal is traced. It also reports one that began or ended on a premises where, during the gap, a followed animal stood or the herd under investigation was kept. An animal isn't followed if it's stopped, or from the widest circle.
 - A gap is reported once in each trace, and a stop doesn't take it back.
+- `at-limit` says that the widest circle reached an animal for the first time, or sooner than before. Widening may still add nobody.
 - A stop can't be undone, and a trace can't be narrowed. An animal that was dropped is a new `contact` if widening reaches it again.
 - A trace's dates are cut off where the records end, as its `started` line shows. One that begins after that is refused.
 - A move that's listed twice counts once. Two different moves of one animal in the same minute are a contradiction, and so are two that are a minute apart and don't join up.

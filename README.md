@@ -66,17 +66,34 @@ A command that can't be carried out gets `refused` and a word, such as `unknown-
 A line may have 512 bytes, and a trace 1,000 circles. A connection may have 256 open traces, and is reset if they take more than 4 GB. It may be silent for a minute, or for an hour while it has a trace open, and it's reset if it leaves output waiting unread for a minute.
 
 ## What's proved
-- Given an animal's moves in order, its stays cover exactly the minutes that the moves show, it's never in two places at once, and every break in the moves is recorded as a gap.
-- Every chain that a trace gives out is real. It starts at the subject, both animals of each link have stays on the same premises at the link's time, and those times stay within the dates and never turn round. It doesn't go on from any animal that has been stopped.
-- When a trace is done, it has given out every animal that such a chain reaches within its circles, whichever branches were stopped and whenever. It drops an animal only if there's no such chain.
+**The records** (src/whereabouts.stet says what moves show)
+- Each row that's read adds one move to its animal's, and changes no other. No two animals, or two premises, are taken for one.
+- The loaded stays cover exactly the minutes that those moves show, in whatever order they're listed, and no animal is in two places at once. Every break in the moves is a gap, and nothing else is.
+- Moves that have been read are refused only if there are none, or two contradict each other.
 
-Those are about calls that return, and end at a trace's events, before they're put into words.
+**Chains** (src/chains.stet says what a chain is, and which gaps bear on a trace)
+- Every chain that a trace gives out is real. It starts at the subject, the file's moves put both animals of each link on the same premises at the link's time, and those times stay within the dates and never turn round. It doesn't go on from any animal that has been stopped.
+- Every meeting that the moves show counts as a link, if it's within the dates and in order of time.
+
+**What the officer holds,** which is each animal's latest `contact` or `rerouted`, unless a `dropped` came since
+- When a trace is done, the officer holds every animal that a chain reaches within its circles, and no other, whichever branches were stopped and whenever. Each held chain avoids all the stopped animals, and is a shortest one that does.
+- An animal is dropped only if there's no such chain, and is never a new `contact` while it's held.
+- When a trace is done, it has reported every gap that bears on it, as NOTES.md puts that. No gap is reported twice, or unless it bears on the trace at the time.
+- `done` counts the animals that are held and the gaps that were reported. If it says `exhausted`, no chain of any length reaches another animal.
+- Each turn brings a trace nearer to its `done`.
+
+**A connection's traces**
+- A command changes no trace but the one that it names, and a turn changes only the trace whose lines it gives out. A stop that's confirmed has been made, and no command or turn undoes it.
+
+Those are about calls that return, so they don't rule out a panic. They begin at the file's rows and at a parsed command, and end at a trace's events, before they're put into words.
 
 ## What's only tested
-- Reading the file and the commands, handing each animal's moves and stays on to the trace, and the wording of the lines.
-- That a chain is a shortest one, that every animal behind a stop is rerouted or dropped, which gaps a trace reports, the counts and last word of `done`, and that traces don't affect each other. Random sessions are checked line by line against a plain model (src/model.tests).
-- That a trace finishes, and behavior on real sockets: a stop in midstream, slow readers, many officers and shutdown (test/load.py).
+- Reading times, rows and commands from text, handing the loaded records to each connection, and the wording of the lines. Random histories and sessions are checked line by line against a plain model (src/model.tests).
+- That only a chain which a stop has cut is `rerouted`, and that `at-limit` comes only when the widest circle added something.
+- That traces get their turns in rotation, and that officers on different connections don't affect each other.
+- Behavior on a connection: the order of its lines, its limits and its `bye` (src/main.tests), and on real sockets a stop in midstream, slow readers, a closed sending side, many officers and shutdown (test/load.py).
 
-That an animal's moves are in order before its stays are rebuilt is checked at startup.
+No test reaches `bye full`, or the resets for too much memory and for unread output.
 
+## Speed
 With a million animals and four million moves, the server starts in 3 s and holds 500 MB. A trace that reaches them all takes about 15 s and another 500 MB. A connection's commands wait while one circle is being found, which there takes up to 4 s, and a stop finds the circles beyond its animal again.
