@@ -40,6 +40,16 @@ def write_moves(path):
             out.write(f"calf{calf},2025-06-01T06:00,,pen{calf}\n")
             out.write(f"calf{calf},{moved:%Y-%m-%dT%H:%M},pen{calf},pen{calf + 1}\n")
 
+        # A yard, where each steer overlaps with the next, so that every circle comes back to it.
+        # Each heifer is first seen leaving it, later on, and so may have met any of the steers.
+        for steer in range(1001):
+            arrived = datetime.datetime(2026, 1, 1) + datetime.timedelta(hours=steer)
+            left = arrived + datetime.timedelta(minutes=90)
+            out.write(f"steer{steer},{arrived:%Y-%m-%dT%H:%M},,yard\n")
+            out.write(f"steer{steer},{left:%Y-%m-%dT%H:%M},yard,\n")
+        for heifer in range(70_000):
+            out.write(f"heifer{heifer},2026-06-01T09:00,yard,\n")
+
 
 class Officer:
     def __init__(self):
@@ -116,6 +126,14 @@ def the_longest_chain_is_followed_to_the_limit():
     assert officer.lines.readline() == "done t 1001 animals 0 gaps at-limit\n"
 
 
+def a_trace_that_keeps_coming_back_to_many_gaps_finishes():
+    officer = Officer()
+    officer.send(f"trace t forward animal steer0 {YEAR} 1000")
+    for line in officer.read_until("done t"):
+        pass
+    assert line == "done t 1001 animals 70000 gaps at-limit\n"
+
+
 def many_officers_are_served_while_one_does_not_read():
     stalled = Officer()
     stalled.send(f"trace t forward herd feedlot {YEAR} 1000")
@@ -179,6 +197,7 @@ try:
         a_stop_in_midstream_ends_as_if_it_had_come_first,
         a_small_trace_is_not_held_up_by_a_large_one,
         the_longest_chain_is_followed_to_the_limit,
+        a_trace_that_keeps_coming_back_to_many_gaps_finishes,
         many_officers_are_served_while_one_does_not_read,
         an_officer_who_stops_sending_is_told_goodbye,
         a_shutdown_ends_a_running_trace,
