@@ -1,6 +1,8 @@
 // Plays an officer who runs two traces at once in a random world, and checks every line that comes
 // back against the model.
 import random
+import tasks
+import ./minutes
 import ./model { Question, World }
 import ./records
 
@@ -244,4 +246,48 @@ test "contacts, gaps and drops that take several turns are each reported once" {
   expect session.count_lines() == Map.of_pairs([("contact", 450), ("gap", 450), ("done", 1)])
   _ = session.answer("stop t a0")
   expect session.count_lines() == Map.of_pairs([("dropped", 449), ("done", 1)])
+}
+
+type Place = nowhere | yard | farm
+
+fn Place.cell(self) -> Str {
+  if self is :nowhere { "" } else { @name }
+}
+
+// Each steer overlaps with the next at the yard, so every circle comes back there. The crowd all
+// make one move before the steers come and one after, or none where the two ends are the same.
+fn yard(steers: Int, crowd: Int, before: (Place, Place), after: (Place, Place)) -> Text {
+  var csv = "animal,time,from,to\n"
+  for steer in 0..steers {
+    csv.add("steer{steer},{minutes.text(10 + 2 * steer)},,yard\n")
+    csv.add("steer{steer},{minutes.text(13 + 2 * steer)},yard,\n")
+  }
+
+  for (minute, (from, to)) in [(0, before), (20 + 2 * steers, after)] {
+    if from == to { continue }
+    for cow in 0..crowd {
+      csv.add("cow{cow},{minutes.text(minute)},{from.cell()},{to.cell()}\n")
+    }
+  }
+
+  csv
+}
+
+test "a trace's memory goes by the size of the records, however many circles cross them" (
+  is_forward: Bool,
+  before: (Place, Place),
+  after: (Place, Place),
+) {
+  steers = 100
+  crowd = 1000
+  loaded = records.load(yard(steers, crowd, before, after))
+  start = if is_forward { "forward animal steer0" } else { "backward animal steer{steers - 1}" }
+  window = "{minutes.text(10)} {minutes.text(10 + 2 * steers)}"
+  counts = tasks.isolated(limits: tasks.Limits { memory: (steers + crowd) << 10 }, () => {
+    var session = Session(loaded)
+    _ = session.answer("trace t {start} {window} {steers}")
+    session.count_lines()
+  })
+
+  expect counts["contact"] >= steers and counts["done"] == 1
 }
