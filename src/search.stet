@@ -20,11 +20,15 @@ pub type Links = Map<AnimalId, Link>
 type Visits = Map<PremisesId, List<Visit>>
 
 pub data Circle {
-  links: Links = Map(),
+  links: Links,
 
-  // Gaps that may hide a member of this circle, or hide whom a member met. Some may be repeats.
-  gaps: List<Gap> = [],
+  // Gaps that may hide a member of this circle, or hide whom a member met. They aren't kept, since
+  // every circle that comes to a premises may find all of its gaps again.
+  gaps: ProofOnly<List<Gap>>,
 }
+
+// A circle that's being found.
+data Draft { links: Links = Map(), gaps: List<Gap> = [] }
 
 pub type Search {
   pub readonly records: read Records,
@@ -70,18 +74,22 @@ pub fn Search.has_reached(self, animal: AnimalId) -> Bool {
 // Whether wider circles would all be empty.
 pub fn Search.is_exhausted(self) -> Bool { @circles.last() is some(last) and last.links.is_empty() }
 
-// Adds the next circle. Other tasks get to run meanwhile.
-pub fn Search.widen(edit self) fails Canceled {
+// Adds the next circle and returns its gaps, some of which may be repeats. Other tasks get to run
+// meanwhile.
+pub fn Search.widen(edit self) -> List<Gap> fails Canceled {
   claim @circles.size == old @circles.size + if succeeds { 1 } else { 0 }
   claim every at in 0..old @circles.size { identical(@circles[at], (old @circles)[at]) }
+  claim if succeeds { result == @circles[old @circles.size].gaps }
 
-  var circle = if @circles.last() is some(last) {
+  var draft = if @circles.last() is some(last) {
     @circle_after(last.links)
   } else {
     @first_circle()
   }
 
-  circle.gaps.append(@gaps_of_members(circle))
+  draft.gaps.append(@gaps_of_members(draft.links))
+  Draft { links, gaps } = take draft
+  circle = Circle { links, gaps: proof_only(gaps) }
   prove if @circles.last() is some(last) {
     has_later_gaps(@records, @query, @stopped, last.links, circle)
   } else {
@@ -103,6 +111,8 @@ pub fn Search.widen(edit self) fails Canceled {
   prove if @circles.size > 1 {
     has_all_followers(@records, @query, @stopped, @circles, @circles.size - 1)
   }
+
+  gaps
 }
 
 // The circles after the animal's first are thrown away, and not just what lay behind it. Those that
@@ -161,12 +171,12 @@ fn note_times(edit soonest: Map<AnimalId, Minute>, circle: Circle) {
   for animal, link in circle.links { soonest[animal] = link.time }
 }
 
-fn Search.first_circle(self) -> Circle {
+fn Search.first_circle(self) -> Draft {
   claim all_begin(@records, @query, result.links)
   claim has_all_beginnings(@records, @query, result.links)
   claim every gap: Gap { result.gaps.has(gap) == is_herds_gap(@records, @query, gap) }
 
-  var circle = Circle {}
+  var circle = Draft {}
   match @query.subject {
     :animal(animal) => {
       offer(edit circle.links, @query.direction, Link {
@@ -202,7 +212,7 @@ fn Search.first_circle(self) -> Circle {
 
 // Each premises is gone through once for a whole circle, so a large herd isn't compared pair by
 // pair.
-fn Search.circle_after(self, previous: Links) -> Circle fails Canceled {
+fn Search.circle_after(self, previous: Links) -> Draft fails Canceled {
   proved require every animal, link in previous { link.animal == animal }
   claim if succeeds {
     all_follow(@records, @query, @stopped, previous, result.links)
@@ -224,7 +234,7 @@ fn Search.circle_after(self, previous: Links) -> Circle fails Canceled {
     }
   }
 
-  var circle = Circle {}
+  var circle = Draft {}
   by_premises = @visits_by_premises(previous)
   for premises, visits in by_premises {
     invariant all_follow(@records, @query, @stopped, previous, circle.links)
@@ -399,18 +409,17 @@ fn add_visit(edit by_premises: Visits, visit: Visit) {
   by_premises.get_or_insert(visit.stay.premises, []).push(visit)
 }
 
-fn Search.gaps_of_members(self, circle: Circle) -> List<Gap> fails Canceled {
+fn Search.gaps_of_members(self, links: Links) -> List<Gap> fails Canceled {
   claim if succeeds {
     every gap: Gap {
-      result.has(gap) == is_members_gap(@records, @query, circle.links, gap)
+      result.has(gap) == is_members_gap(@records, @query, links, gap)
     }
   }
 
   var gaps = List<Gap>()
-  for animal, link in circle.links {
+  for animal, link in links {
     invariant every gap: Gap {
-      gaps.has(gap)
-        == (is_members_gap(@records, @query, circle.links, gap) and not _rest.has(gap.animal))
+      gaps.has(gap) == (is_members_gap(@records, @query, links, gap) and not _rest.has(gap.animal))
     }
 
     let_others_run()

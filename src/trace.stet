@@ -30,6 +30,7 @@ pub type Trace {
   pub readonly search: Search,
   pub readonly widest: CircleNumber,
   stage: Stage = :links(0, 0),
+  gaps: List<Gap> = [],  // those of the circle that's being reported
   pub readonly ledger: Ledger = Ledger(),
 }
   claim @search.circles.size <= @widest + 1
@@ -51,6 +52,11 @@ pub type Trace {
     }
   }
   claim has_only_real_gaps(@search.records, @ledger.told)
+
+  // Only the newest circle is ever being reported, so only its gaps are needed.
+  claim if @stage is :links(circle, _) | :gaps(circle, _) and circle < @search.circles.size {
+    circle + 1 == @search.circles.size and @gaps == @search.circles[circle].gaps
+  }
 
   // The search has reached every animal that was checked and not dropped.
   claim match @stage {
@@ -225,7 +231,7 @@ pub fn Trace.take_turn(edit self) -> List<Event> {
 
   match @stage {
     :links(circle, at) if circle < @search.circles.size => return @report_links(circle, at)
-    :links(circle, _) if circle <= @widest and not @search.is_exhausted() => @search.widen()
+    :links(circle, _) if circle <= @widest and not @search.is_exhausted() => @gaps = @search.widen()
     :links(_, _) => @stage = :drops(@ledger.routes.size)
     :gaps(circle, at) => return @report_gaps(circle, at)
     :drops(unchecked) if unchecked > 0 => return @report_drops(unchecked)
@@ -302,20 +308,16 @@ fn Trace.report_gaps(edit self, circle: Size, from: Size) -> List<Event> {
   claim @ledger.told == old @ledger.told + result
 
   var events = List<Event>()
-  count = @search.circles[circle].gaps.size
+  count = @gaps.size
   to = min(from + items_per_turn, count)
   for at in from..to {
     invariant every i in 0..at {
-      has_gap_until(
-        @ledger.told,
-        @search.circles[circle].gaps[i].animal,
-        @search.circles[circle].gaps[i].later.time,
-      )
+      has_gap_until(@ledger.told, @gaps[i].animal, @gaps[i].later.time)
     }
 
     invariant @ledger.told == old @ledger.told + events
 
-    gap = @search.circles[circle].gaps[at]
+    gap = @gaps[at]
     proof a_found_gap_bears_on_the_trace(@search, @widest, circle, gap)
     if @ledger.tell_gap(gap) is some(event) { events.push(event) }
   }
