@@ -26,6 +26,11 @@ test "a bad line is refused by its number" {
   panic("the file was accepted")
 }
 
+test "the lines of a quoted note count toward a bad line's number" {
+  noted = "animal,time,from,to,note\na,2026-01-01T00:00,,x,\"lame\nseen by vet\"\n"
+  expect parse("{noted}b,soon,,x,\n") fails BadLine { line: 4, fault: :bad_time }
+}
+
 expect parse("animal,time,from\na,2026-03-02T09:30,x\n") fails BadLine {
   fault: :missing_column,
   ..,
