@@ -48,7 +48,7 @@ fn read_rows(take rows: csv.Reader) -> MoveFile {
 
   var file = MoveFile {}
   while rows.next() {
-    file.add_row(rows) catch Fault(fault) { fail BadLine { line: rows.row_number, fault } }
+    file.add_row(rows) catch Fault(fault) { fail BadLine { line: rows.line, fault } }
   }
 
   file
