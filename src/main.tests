@@ -213,6 +213,14 @@ test "a line may have 512 bytes, and may end with CR LF" with scenarios {
   })
 }
 
+test "a trace carries on while the longest line waits for the LF of its CR LF" with scenarios {
+  with_server(sample, () => {
+    sent = "trace t {hill_farm} 0\n{"close t".pad_end(512)}\r"
+    expect write_bytes("a", sent, 1s).bytes().ends_with("done t 2 animals 0 gaps at-limit\n")
+    expect ask("a", "") == ["closed t"]
+  })
+}
+
 test "a browser is told goodbye, and none of its lines is carried out" with scenarios {
   with_server(sample, () => {
     reply = write_bytes("a", "{each("GET", "history")} / HTTP/1.1\r\n\r\nrecords\n", 1s)
