@@ -221,6 +221,16 @@ test "a trace carries on while the longest line waits for the LF of its CR LF" w
   })
 }
 
+test "wherever a line is split, traces carry on, and it's answered once it's whole" with scenarios {
+  with_server(sample, () => {
+    line = "close t".pad_end(each(7, 511, 512)) + each("\n", "\r\n")
+    split = each(1, line.size - 3, line.size - 2, line.size - 1)
+    first = write_bytes("a", "trace t {hill_farm} 0\n{line[..split]}", 1s)
+    expect first.bytes().ends_with("done t 2 animals 0 gaps at-limit\n")
+    expect write_bytes("a", line[split..], 1s).bytes() == "closed t\n"
+  })
+}
+
 test "a browser is told goodbye, and none of its lines is carried out" with scenarios {
   with_server(sample, () => {
     reply = write_bytes("a", "{each("GET", "history")} / HTTP/1.1\r\n\r\nrecords\n", 1s)
