@@ -51,7 +51,9 @@ pub fn handle_connection(edit connection: listener.Connection, records: Records)
 fn has_line_arrived(edit connection: listener.Connection) -> Bool {
   _ = tasks.yield_now()
   _ = connection.wait_for(never_woken, 0s, () => false)
-  connection.buffered().has('\n') or connection.buffered_size() > max_line_size
+
+  // A line that's too long counts, but the longest may still be waiting for the LF after its CR.
+  connection.buffered().has('\n') or connection.buffered_size() > max_line_size + "\r".size
 }
 
 // The listener calls this whenever a connection ends, unless handle_connection returned normally.
