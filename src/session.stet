@@ -70,6 +70,23 @@ fn Session.carry_out(edit self, request: Request) -> Text fails Refusal {
 
   claim if request is :stop(name, _) and (old @traces).has(name) { succeeds }
 
+  // **Nothing unasked.** Only its own `stop` stops an animal, and only a `widen` changes the
+  // circles. A trace keeps its question, and what it has told the officer.
+  claim every name: Text {
+    if @traces.get(name) is some(open) {
+      if (old @traces).get(name) is some(was) {
+        open.search.query == was.search.query
+          and open.ledger.told == was.ledger.told
+          and (open.widest == was.widest or request is :widen(_, _))
+          and every animal in open.search.stopped {
+            was.search.stopped.has(animal) or request == :stop(name, animal)
+          }
+      } else {
+        open.search.stopped.is_empty() and open.ledger.told.is_empty()
+      }
+    }
+  }
+
   match request {
     :records => replies.summary(@records)
     :history(animal) => replies.history(animal, @records)
