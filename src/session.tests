@@ -273,7 +273,7 @@ fn yard(steers: Int, crowd: Int, before: (Place, Place), after: (Place, Place)) 
   csv
 }
 
-test "a trace's memory goes by the size of the records, however many circles cross them" (
+test "a premises takes no more of a trace's memory for being in all of its circles" (
   is_forward: Bool,
   before: (Place, Place),
   after: (Place, Place),
