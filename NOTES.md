@@ -2,17 +2,20 @@
 
 ## Open questions about the spec
 - **What is a branch?** Taken as everything that's traced through one animal. The stopped animal is still a contact itself, and no chain goes on from it, however it was reached.
-- **Is an animal with no later move still where it last arrived?** Taken as yes, up to the time of the latest move in the records and no further. If an unrecorded move later comes to light, that stay becomes a gap.
+- **Is an animal with no later move still where it last arrived?** Taken as yes, up to the time of the latest move in the records and no further. If an unrecorded move later comes to light, that stay becomes a gap. This holds at a market too, so an animal whose sale wasn't recorded meets all who come there for months, with no gap to warn of it. One mistyped year stretches every such stay. The alternative is to report a gap after some time, which needs the records to say which premises are markets.
+- **Is an animal "reachable another way" if that way is longer than the trace's circles?** Taken as no: it's dropped, the trace ends `at-limit`, and widening finds it again. The alternative is for a stop to widen the trace by itself.
 - **Do records have a time of day?** Taken as yes, to the minute. With dates alone, the order of farm, market and farm on one day would be a guess.
+- **Is a file of moves whole if its last line has no newline?** Taken as yes, as CSV allows. So a file that was cut off after a last comma shows a death, and one cut off within the last name shows a new premises. The alternative is to refuse such a file.
+- **What should happen to a trace that there's no memory for?** Its connection is reset, which also ends that officer's other traces and their stops. The alternative is to refuse or end only that trace.
 - **Who may trace?** The records are made up, so there's no sign-in: anyone who can reach the port may read them all.
 
 ## What must always hold
 1. Every chain that I'm shown is real: it starts at my herd or animal, both animals of each link were on the same premises in the same minute, and time never turns round along it.
 2. I'm told of every animal that such a chain reaches, within my dates and circles.
-3. Stopping a branch never loses an animal that can be reached another way.
+3. Stopping a branch never loses an animal that can be reached another way within my circles.
 4. Once my stop is confirmed, I'm sent no chain that goes on through that animal.
 5. No animal is placed anywhere by guessing. Where its moves don't join up, I'm told of the gap.
-6. What I do to one trace doesn't change another, whether it's mine or another officer's.
+6. What I do to one trace doesn't change another, whether it's mine or another officer's, unless memory runs out.
 
 ## Other rules
 - An animal is reported once, by a shortest chain. A longer chain may reach it sooner. The trace follows it from that sooner time, but shows that chain only as part of other animals' chains.

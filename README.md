@@ -51,7 +51,7 @@ Each command is a line that ends with a newline, and gets its reply in order. Th
 | `rerouted NAME ANIMAL circle N \| LINK …` | A stop cut the animal's chain, and this one replaces it. |
 | `dropped NAME ANIMAL` | A stop cut the animal's chain, and it has no other within the circles. |
 | `gap NAME ANIMAL after PREMISES TIME before PREMISES TIME` | The animal's whereabouts between those two moves are unknown. Either it's in the trace, or it may have met an animal that is. With no earlier move it says `after ? ?`, and a premises may be `(birth)` or `(death)`. |
-| `done NAME N animals M gaps exhausted\|at-limit` | There's no more, until a `stop` or a `widen`, whose reply is followed by another `done`. `exhausted` says that wider circles would add no animal. |
+| `done NAME N animals M gaps exhausted\|at-limit` | There's no more, until a `stop` or a `widen`, whose reply is followed by another `done`. Several of those may share one. `exhausted` says that wider circles would add no animal. |
 
 A command that can't be carried out gets `refused` and a word, such as `unknown-animal` or `bad-dates` (src/requests.stet lists them). A client that closes its sending side still gets the rest of its traces. Before the server closes a connection it sends `bye` and a word, unless it has to reset it.
 
@@ -63,12 +63,12 @@ A command that can't be carried out gets `refused` and a word, such as `unknown-
 | `line-too-long`, `idle` | The client passed one of the limits below. |
 | `full`, `shutting-down` | The server has no room for the connection, or is stopping. |
 
-A line may have 512 bytes, and a trace 1,000 circles. A connection may have 256 open traces, and is reset if they take more than 4 GB. It may be silent for a minute, or for an hour while it has a trace open, and it's reset if it leaves output waiting unread for a minute.
+A line may have 512 bytes, and a trace 1,000 circles. A connection may have 256 open traces, and is reset if they take more than 4 GB, or if the server runs out of memory. It may be silent for a minute, or for an hour while it has a trace open, and it's reset if it leaves output waiting unread for a minute.
 
 ## What's proved
 **The records** (src/whereabouts.stet says what moves show)
 - Each row that's read adds one move to its animal's, and changes no other. No two animals, or two premises, are taken for one.
-- The loaded stays cover exactly the minutes that those moves show, in whatever order they're listed, and no animal is in two places at once. Every break in the moves is a gap, and nothing else is.
+- The loaded stays cover exactly the minutes that those moves show, in whatever order they're listed, and no animal is in two places at once. Every break in the moves is a gap, and nothing else is. A last move is taken to show that the animal stayed until the records end, so a chain may rest on that.
 - Moves that have been read are refused only if there are none, or two contradict each other.
 
 **Chains** (src/chains.stet says what a chain is, and which gaps bear on a trace)
@@ -84,6 +84,7 @@ A line may have 512 bytes, and a trace 1,000 circles. A connection may have 256 
 
 **A connection's traces**
 - A command changes no trace but the one that it names, and a turn changes only the trace whose lines it gives out. A stop that's confirmed has been made, and no command or turn undoes it.
+- No animal is stopped except by a `stop` that names it, and no command but `widen` changes a trace's circles.
 
 Those are about calls that return, so they don't rule out a panic. They begin at the file's rows and at a parsed command, and end at a trace's events, before they're put into words.
 
@@ -91,9 +92,12 @@ Those are about calls that return, so they don't rule out a panic. They begin at
 - Reading times, rows and commands from text, handing the loaded records to each connection, and the wording of the lines. Random histories and sessions are checked line by line against a plain model (src/model.tests).
 - That only a chain which a stop has cut is `rerouted`, and that `at-limit` comes only when the widest circle added something.
 - That traces get their turns in rotation, and that officers on different connections don't affect each other.
+- That circles which keep coming back to a premises don't add to a trace's memory, unless they reach its animals sooner.
 - Behavior on a connection: the order of its lines, its limits and its `bye` (src/main.tests), and on real sockets a stop in midstream, slow readers, a closed sending side, many officers and shutdown (test/load.py).
 
 No test reaches `bye full`, or the resets for too much memory and for unread output.
 
 ## Speed
-With a million animals and four million moves, the server starts in 3 s and holds 500 MB. A trace that reaches them all takes about 15 s and another 500 MB. A connection's commands wait while one circle is being found, which there takes up to 4 s, and a stop finds the circles beyond its animal again.
+With a million animals and four million moves, the server starts in 3 s and holds 500 MB. A trace that reaches them all takes about 15 s and another 500 MB. A connection's commands wait while one circle is being found, which there takes up to 4 s, and a stop finds the circles beyond its animal again. So send many stops together: 30 take about 9 s that way, and a minute if each waits for the reply to the last.
+
+A trace holds an animal again for each wider circle that reaches it sooner. Records in which 100 circles each reach a herd of 50,000 sooner take 500 MB.
