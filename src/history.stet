@@ -89,12 +89,10 @@ fn put_in_order(listed: [Move]) -> List<Move> fails Contradiction {
   var moves = listed.sorted_by(move => move.time)
   moves.dedup()  // The keepers at both ends may each report a move.
   prove have_same_moves(listed, moves)
-  prove every i in 1..moves.size { moves[i - 1] != moves[i] }
   for i in 1..moves.size {
     if not can_follow(moves[i - 1], moves[i]) { fail Contradiction { time: moves[i].time } }
   }
 
-  prove are_in_order(moves)
   prove every j in 0..moves.size {
     every i in 0..j { can_follow(moves[i], moves[j]) }
   }

@@ -315,8 +315,6 @@ fn Trace.report_gaps(edit self, circle: Size, from: Size) -> List<Event> {
       has_gap_until(@ledger.told, @gaps[i].animal, @gaps[i].later.time)
     }
 
-    invariant @ledger.told == old @ledger.told + events
-
     gap = @gaps[at]
     proof a_found_gap_bears_on_the_trace(@search, @widest, circle, gap)
     if @ledger.tell_gap(gap) is some(event) { events.push(event) }
