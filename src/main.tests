@@ -14,6 +14,15 @@ fn with_server(moves: [u8], scenario: fn()) {
   )
 }
 
+fn with_transit_list(moves: [u8], list: [u8], scenario: fn()) {
+  scenarios.run(
+    main,
+    settings: ["--listen", "127.0.0.1:8090", "--records", "moves.csv", "--transit", "transit.txt"],
+    files: [("moves.csv", moves), ("transit.txt", list)],
+    scenario,
+  )
+}
+
 // Sends a line on the named connection, which stays open, and returns the lines that come back.
 fn ask(connection: Str, request: Str) -> List<Text> {
   write_bytes(connection, "{request}\n", 1s).bytes().utf8_lossy().lines().map(line => copy line)
@@ -259,6 +268,28 @@ test "the server doesn't start on bad records" with scenarios {
     since = checkpoint()
     _ = scenarios.run_command("--listen 127.0.0.1:8090 --records moves.csv")
     expect since.exit_codes() == [1] and since.was_logged(message)
+  })
+}
+
+const untidy_list = "town-market\n\ntown-market\ntwon-mart\n"
+
+test "a listed name that no move has gets one warning, and the server starts" with scenarios {
+  with_transit_list(sample, untidy_list.repeat(each(1, 2)), () => {
+    [warning] = scenarios.server_log(0).filter(line => line.contains("transit list")) else {
+      panic("there has to be one warning")
+    }
+
+    expect warning.contains("twon-mart")
+    expect ask("a", "records") == ["records 6 animals 5 premises until 2026-04-30T12:00"]
+  })
+}
+
+test "the server doesn't start on a transit list that's bad or unreadable" with scenarios {
+  (list, message) = each(("bad.txt", "the transit list, line 2:"), ("missing.txt", "missing.txt"))
+  files: List<(Str, [u8])> = [("moves.csv", sample), ("bad.txt", "town-market\ntown market\n")]
+  scenarios.run(main, autostart: false, files: files, () => {
+    ended = scenarios.run_command("--listen 127.0.0.1:8090 --records moves.csv --transit {list}")
+    expect ended.exit_code == 1 and ended.stderr.contains(message)
   })
 }
 

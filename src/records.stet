@@ -9,6 +9,7 @@ pub type Records {
   pub readonly animals: Names,
   pub readonly premises: Names,
   pub readonly end: Minute,  // Nothing is known after this, the time of the latest move.
+  pub readonly transit: Set<PremisesId>,  // the premises where cattle aren't kept
   histories: Map<AnimalId, History> = Map(),
   stays_by_premises: Map<PremisesId, List<Stay>> = Map(),
   gaps_by_premises: Map<PremisesId, List<Gap>> = Map(),
@@ -64,9 +65,11 @@ pub spec fn Records.has_gap(self, gap: Gap) -> Bool {
 pub spec fn Records.are_true_to(self, file: MoveFile) -> Bool {
   file.end == @end
     and (every animal, _ in @histories { file.moves.has(animal) })
-    and every animal, listed in file.moves {
-      @histories.get(animal) is some(rebuilt) and rebuilt.is_true_to(animal, listed, @end)
-    }
+    and every animal, listed in file.moves { @has_true_history(animal, listed) }
+}
+
+spec fn Records.has_true_history(self, animal: AnimalId, listed: [Move]) -> Bool {
+  @histories.get(animal) is some(rebuilt) and rebuilt.is_true_to(animal, listed, @end)
 }
 
 // **No guessing.** An animal has a stay somewhere in just the minutes that its moves show it there.
@@ -114,17 +117,38 @@ pub Unusable is Shown {
   }
 }
 
-pub fn load(text: Str) -> Records {
+pub fn load(text: Str, transit_names: Set<Text> = Set()) -> Records {
   // **The records are the file's.** No move is lost, and no stay or gap is made up.
   claim if succeeds {
     any moves.parse(read) returned file { read == text and result.are_true_to(file) }
   }
 
-  Records.of(moves.parse(text))
+  claim if succeeds { are_named(result.transit, transit_names, result.premises) }
+
+  Records.of(moves.parse(text), transit_names)
 }
 
-fn Records.of(take file: MoveFile) -> Records fails Unusable {
+// Whether `chosen` has the premises with those names, and no other.
+spec fn are_named(chosen: Set<PremisesId>, names: Set<Text>, known: Names) -> Bool {
+  every premises: PremisesId {
+    chosen.has(premises) == any name in names { known.find(name) == u32(premises) }
+  }
+}
+
+fn premises_named(names: Set<Text>, known: Names) -> Set<PremisesId> {
+  claim are_named(result, names, known)
+
+  var chosen = Set<PremisesId>()
+  for name in names {
+    if known.find(name) is some(id) { chosen.add(PremisesId(id)) }
+  }
+
+  chosen
+}
+
+fn Records.of(take file: MoveFile, transit_names: Set<Text>) -> Records fails Unusable {
   claim if succeeds { result.are_true_to(old file) }
+  claim if succeeds { are_named(result.transit, transit_names, result.premises) }
   claim if succeeds {
     identical(result.animals, old file.animals) and identical(result.premises, old file.premises)
   }
@@ -132,8 +156,17 @@ fn Records.of(take file: MoveFile) -> Records fails Unusable {
   claim fails == (old file.end is none or any _, listed in old file.moves { contradict(listed) })
 
   end = file.end else fail Unusable.no_moves
-  var records = Records { animals: take file.animals, premises: take file.premises, end }
-  for animal, listed in file.moves { records.add_animal(animal, listed) }
+  transit = premises_named(transit_names, file.premises)
+  var records = Records { animals: take file.animals, premises: take file.premises, end, transit }
+  by_animal = take file.moves
+  for animal, listed in by_animal {
+    invariant every other, _ in records.histories { by_animal.has(other) }
+    invariant every other, own in by_animal {
+      _rest.has(other) or records.has_true_history(other, own)
+    }
+
+    records.add_animal(animal, listed)
+  }
 
   records
 }
@@ -141,10 +174,7 @@ fn Records.of(take file: MoveFile) -> Records fails Unusable {
 fn Records.add_animal(edit self, animal: AnimalId, listed: [Move]) fails Unusable {
   require not @histories.has(animal)
   claim fails == contradict(listed)
-  claim if succeeds {
-    @histories.get(animal) is some(rebuilt) and rebuilt.is_true_to(animal, listed, @end)
-  }
-
+  claim if succeeds { @has_true_history(animal, listed) }
   claim every other: AnimalId {
     other == animal or @histories.get(other) == (old @histories).get(other)
   }
