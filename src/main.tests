@@ -273,6 +273,79 @@ test "the server doesn't start on bad records" with scenarios {
 
 const untidy_list = "town-market\n\ntown-market\ntwon-mart\n"
 
+// Rose goes to market, and isn't heard of again.
+const with_rose = concat([
+  sample,
+  "rose,2026-01-11T06:00,,glen-farm\nrose,2026-02-02T09:00,glen-farm,town-market\n",
+])
+
+const rose_gap = "rose after town-market 2026-02-02T09:00 before ? ?"
+const trace_rose = "trace t forward animal rose 2026-02-01 2026-03-31 2"
+
+test "an animal that was left at a listed market has a gap, and meets nobody" with scenarios {
+  with_transit_list(with_rose, each("town-market", untidy_list), () => {
+    expect ask("a", trace_rose)[1..] == [
+      "contact t rose circle 0 | rose 2026-02-01T00:00",
+      "gap t {rose_gap}",
+      "done t 1 animals 1 gaps exhausted",
+    ]
+  })
+}
+
+test "with no transit list, a last stay at a market runs until the records end" with scenarios {
+  with_server(with_rose, () => {
+    expect ask("a", trace_rose).last() == "done t 6 animals 1 gaps at-limit"
+  })
+}
+
+test "a stay at a listed market is whole only if a move ends it" with scenarios {
+  with_transit_list(with_rose, "town-market\n", () => {
+    expect ask("a", "history bella") == [
+      "history bella 3 stays 0 gaps",
+      "history-stay bella hill-farm 2026-01-05T06:00/2026-03-02T08:59",
+      "history-stay bella town-market 2026-03-02T09:00/2026-03-02T14:59",
+      "history-stay bella vale-farm 2026-03-02T15:00/2026-04-30T12:00",
+    ]
+    expect ask("a", "history rose") == [
+      "history rose 2 stays 1 gaps",
+      "history-stay rose glen-farm 2026-01-11T06:00/2026-02-02T08:59",
+      "history-stay rose town-market 2026-02-02T09:00/2026-02-02T09:00",
+      "history-gap {rose_gap}",
+    ]
+  })
+}
+
+test "a later trace through that market reports the gap, and not a contact" with scenarios {
+  with_transit_list(with_rose, "town-market\n", () => {
+    expect brief(ask("a", "trace u forward animal bella 2026-03-01 2026-03-31 1"))[1..] == [
+      "contact u bella circle 0",
+      "contact u daisy circle 1",
+      "contact u clover circle 1",
+      "contact u hazel circle 1",
+      "gap u {rose_gap}",
+      "done u 4 animals 1 gaps at-limit",
+    ]
+    expect brief(ask("a", "trace v backward herd town-market 2026-03-01 2026-03-31 0"))[1..] == [
+      "contact v bella circle 0",
+      "contact v clover circle 0",
+      "gap v {rose_gap}",
+      "done v 2 animals 1 gaps at-limit",
+    ]
+  })
+}
+
+test "an arrival at a listed market has a gap even if the records end with it" with scenarios {
+  moves = concat([with_rose, "fern,2026-04-30T12:00,moor-farm,town-market\n"])
+  with_transit_list(moves, "town-market\n", () => {
+    expect ask("a", "history fern") == [
+      "history fern 2 stays 1 gaps",
+      "history-stay fern moor-farm 2026-01-08T06:00/2026-04-30T11:59",
+      "history-stay fern town-market 2026-04-30T12:00/2026-04-30T12:00",
+      "history-gap fern after town-market 2026-04-30T12:00 before ? ?",
+    ]
+  })
+}
+
 test "a listed name that no move has gets one warning, and the server starts" with scenarios {
   with_transit_list(sample, untidy_list.repeat(each(1, 2)), () => {
     [warning] = scenarios.server_log(0).filter(line => line.contains("transit list")) else {
