@@ -9,7 +9,7 @@ pub const last_minute = 59
 pub data Row { animal: Int, minute: Int, from: Int?, to: Int? }
 
 // The animals are called a0, a1 and so on, and the premises p0, p1 and so on.
-pub data World { rows: List<Row> }
+pub data World { rows: List<Row>, transit: List<Int> }
 
 pub data Question {
   is_forward: Bool,
@@ -21,7 +21,7 @@ pub data Question {
 }
 
 // Stays are short and often begin or end together. Some moves are missing, some are listed twice,
-// and some animals die.
+// and some animals die. Cattle aren't kept at up to three of the premises.
 pub fn random_world(edit rng: random.Rng) -> World {
   var rows = List<Row>()
   for animal in 0..animal_count {
@@ -46,7 +46,7 @@ pub fn random_world(edit rng: random.Rng) -> World {
   }
 
   rng.shuffle(edit rows)
-  World { rows }
+  World { rows, transit: List.filled_by(rng.below(4), _ => rng.below(premises_count)) }
 }
 
 pub fn World.random_question(self, edit rng: random.Rng) -> Question {
@@ -66,6 +66,8 @@ pub fn World.csv(self) -> Text {
   "animal,time,from,to\n{lines.join("")}"
 }
 
+pub fn World.transit_names(self) -> Set<Text> { Set.of(@transit.map(place => cell(place))) }
+
 fn cell(place: Int?, if_blank: Str = "") -> Text {
   if place is some(number) { "p{number}" } else { if_blank }
 }
@@ -81,12 +83,16 @@ pub fn World.place(self, animal: Int, minute: Int) -> Int? {
   }
 
   arrival = try latest
-  if arrival.minute == minute or next is none or next?.from == arrival.to {
-    arrival.to
+  has_stayed = if next is some(leaving) {
+    leaving.from == arrival.to
   } else {
-    none
+    not @is_transit(arrival.to)
   }
+
+  if arrival.minute == minute or has_stayed { arrival.to } else { none }
 }
+
+fn World.is_transit(self, place: Int?) -> Bool { place is some(number) and @transit.has(number) }
 
 // For each circle up to `widest`, the soonest minute at which it or a narrower one reaches each
 // animal.
@@ -123,40 +129,47 @@ pub fn World.trace(self, question: Question, widest: Int) -> List<Map<Int, Int>>
   circles
 }
 
+pub data Break { animal: Int, before: Row?, after: Row? }
+
 // Each move that doesn't start where its animal was last seen, after the move that it was seen in.
-pub fn World.breaks(self) -> List<(Row?, Row)> {
-  var breaks = List<(Row?, Row)>()
+// Also each last move to a transit premises, with no move after it.
+pub fn World.breaks(self) -> List<Break> {
+  var breaks = List<Break>()
   for row in @rows {
+    is_last = @rows.all(other => other.animal != row.animal or other.minute <= row.minute)
+    if is_last and @is_transit(row.to) {
+      breaks.push_unique(Break { animal: row.animal, before: row, after: none })
+    }
+
     before = @rows
       .filter(other => other.animal == row.animal and other.minute < row.minute)
       .max_by(other => other.minute)
     is_first_birth = before is none and row.from is none
     if is_first_birth or (row.from is not none and row.from == before?.to) { continue }
-    breaks.push_unique((before, row))
+    breaks.push_unique(Break { animal: row.animal, before, after: row })
   }
 
   breaks
 }
 
 // How README.md words a gap.
-pub fn gap_text(before: Row?, row: Row) -> Text {
-  last_seen = if before is some(seen) {
-    "{cell(seen.to, "(death)")} {time_text(seen.minute)}"
-  } else {
-    "? ?"
-  }
-
-  "a{row.animal} after {last_seen} before {cell(row.from, "(birth)")} {time_text(row.minute)}"
+pub fn Break.gap_text(self) -> Text {
+  last_seen = @before.map(row => "{cell(row.to, "(death)")} {time_text(row.minute)}") else "? ?"
+  next_seen = @after.map(row => "{cell(row.from, "(birth)")} {time_text(row.minute)}") else "? ?"
+  "a{@animal} after {last_seen} before {next_seen}"
 }
 
 // The gaps that a trace has to report.
 pub fn World.gaps(self, question: Question, widest: Int) -> Set<Text> {
   circles = @trace(question, widest)
+  records_end = @rows.map(row => row.minute).max() else panic("a world has moves")
+  last = min(question.last, records_end)
   var gaps = Set<Text>()
-  for (before, row) in @breaks() {
-    sides = [before?.to, row.from].filter_map(side => side)
-    for minute in max(question.first, before?.minute else 0)..min(question.last + 1, row.minute) {
-      is_traced = question.is_reached_by(minute, circles[widest].get(row.animal))
+  for gap in @breaks() {
+    sides = [gap.before?.to, gap.after?.from].filter_map(side => side)
+    for minute in max(question.first, gap.before?.minute else 0)..=last {
+      if gap.after is some(row) and minute >= row.minute { break }
+      is_traced = question.is_reached_by(minute, circles[widest].get(gap.animal))
       is_near_herd = question.is_herd and sides.has(question.subject)
       is_near_traced = widest > 0 and circles[widest - 1].any((other, since) => {
         question.is_reached_by(minute, since)
@@ -165,7 +178,7 @@ pub fn World.gaps(self, question: Question, widest: Int) -> Set<Text> {
           and sides.has(place)
       })
 
-      if is_traced or is_near_herd or is_near_traced { gaps.add(gap_text(before, row)) }
+      if is_traced or is_near_herd or is_near_traced { gaps.add(gap.gap_text()) }
     }
   }
 

@@ -100,6 +100,33 @@ pub proof fn gaps_are_the_breaks_in_the_moves(records: Records, file: MoveFile, 
     == (file.moves.get(gap.animal) is some(listed) and is_break(listed, gap.earlier, gap.later))
 }
 
+// **Nobody is kept at a market.** If an animal is placed on a transit premises, either its next
+// move leaves from there, or it arrived in that very minute and has a gap from then on.
+pub proof fn no_animal_is_kept_in_transit(
+  records: Records,
+  file: MoveFile,
+  stay: Stay,
+  minute: Minute,
+) {
+  require records.are_true_to(file) and records.transit.has(stay.premises)
+  require records.has(stay) and stay.span.has(minute)
+
+  spec listed = file.moves.get(stay.animal) else []
+  claim (any move in listed { is_next(listed, minute, move) and move.from == stay.premises })
+    or any gap: Gap {
+      records.has_gap(gap)
+        and gap.animal == stay.animal
+        and gap.earlier is some(arrival)
+        and arrival.to == stay.premises
+        and arrival.time == minute
+    }
+}
+
+// Whether it's the first of the moves after that minute.
+spec fn is_next(listed: [Move], minute: Minute, move: Move) -> Bool {
+  minute < move.time and every other in listed { other.time <= minute or other.time >= move.time }
+}
+
 pub proof fn a_gap_is_known_by_its_end(records: Records, a: Gap, b: Gap) {
   require records.has_gap(a) and records.has_gap(b)
   claim a == b or a.animal != b.animal or a.later.time != b.later.time

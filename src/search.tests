@@ -23,7 +23,7 @@ test "each circle reaches the animals that the model does, as soon as it does" (
   var rng = random.new(seed)
   world = model.random_world(edit rng)
   question = world.random_question(edit rng)
-  loaded = records.load(world.csv())
+  loaded = records.load(world.csv(), world.transit_names())
   var search = Search(loaded, query_for(question, loaded))
   for expected in world.trace(question, 5) {
     _ = search.widen()

@@ -142,7 +142,7 @@ fn Session.read_turn(edit self, world: World, edit desks: List<Desk>) {
 test "traces agree with the model, whenever the officer steps in" (seed: u64) {
   var rng = random.new(seed), desks = List<Desk>()
   world = model.random_world(edit rng)
-  loaded = records.load(world.csv())
+  loaded = records.load(world.csv(), world.transit_names())
   var session = Session(loaded)
   for at in 0..2 {
     desks.push(Desk { question: world.random_question(edit rng), widest: rng.below(4) })
@@ -178,7 +178,7 @@ test "traces agree with the model, whenever the officer steps in" (seed: u64) {
 test "each animal's history has just the minutes and the breaks that the model finds" (seed: u64) {
   var rng = random.new(seed)
   world = model.random_world(edit rng)
-  loaded = records.load(world.csv())
+  loaded = records.load(world.csv(), world.transit_names())
   var session = Session(loaded)
   for animal in 0..model.animal_count {
     reply = session.answer("history a{animal}") else panic("it's a command")
@@ -200,8 +200,8 @@ test "each animal's history has just the minutes and the breaks that the model f
       expect places.get(during) == world.place(animal, during)
     }
 
-    breaks = world.breaks().filter(((_, row)) => row.animal == animal)
-    expect gaps.sorted() == breaks.map(((before, row)) => model.gap_text(before, row)).sorted()
+    breaks = world.breaks().filter(each => each.animal == animal)
+    expect gaps.sorted() == breaks.map(each => each.gap_text()).sorted()
     expect reply.starts_with("history a{animal} {stay_count} stays {gaps.size} gaps\n")
   }
 }
