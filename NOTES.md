@@ -2,7 +2,6 @@
 
 ## Open questions about the spec
 - **What is a branch?** Taken as everything that's traced through one animal. The stopped animal is still a contact itself, and no chain goes on from it, however it was reached.
-- **Is an animal with no later move still where it last arrived?** Taken as yes, up to the time of the latest move in the records and no further. If an unrecorded move later comes to light, that stay becomes a gap. This holds at a market too, so an animal whose sale wasn't recorded meets all who come there for months, with no gap to warn of it. One mistyped year stretches every such stay. The alternative is to report a gap after some time, which needs the records to say which premises are markets.
 - **Is an animal "reachable another way" if that way is longer than the trace's circles?** Taken as no: it's dropped, the trace ends `at-limit`, and widening finds it again. The alternative is for a stop to widen the trace by itself.
 - **Do records have a time of day?** Taken as yes, to the minute. With dates alone, the order of farm, market and farm on one day would be a guess.
 - **Is a file of moves whole if its last line has no newline?** Taken as yes, as CSV allows. So a file that was cut off after a last comma shows a death, and one cut off within the last name shows a new premises. The alternative is to refuse such a file.
@@ -16,6 +15,7 @@
 4. Once my stop is confirmed, I'm sent no chain that goes on through that animal.
 5. No animal is placed anywhere by guessing. Where its moves don't join up, I'm told of the gap.
 6. What I do to one trace doesn't change another, whether it's mine or another officer's, unless memory runs out.
+7. No animal is kept at a listed premises by guessing. If no move shows it leaving, I'm told of the gap.
 
 ## Other rules
 - An animal is reported once, by a shortest chain. A longer chain may reach it sooner. The trace follows it from that sooner time, but shows that chain only as part of other animals' chains.
@@ -25,7 +25,9 @@
 - A gap is reported once in each trace, and a stop doesn't take it back.
 - `at-limit` says that the widest circle reached an animal for the first time, or sooner than before. Widening may still add nobody.
 - A stop can't be undone, and a trace can't be narrowed. An animal that was dropped is a new `contact` if widening reaches it again.
+- The records end at their latest move, even if its year was mistyped.
 - A trace's dates are cut off where the records end, as its `started` line shows. One that begins after that is refused.
 - A move that's listed twice counts once. Two different moves of one animal in the same minute are a contradiction, and so are two that are a minute apart and don't join up.
 - A move after a death, or a second birth, is a gap and not an error.
+- In the transit list, a line of spaces is blank, but a name with a space beside it isn't a name.
 - A line that isn't a command closes the connection, unless it has a trace open.

@@ -3,7 +3,7 @@
 A TCP server that traces which cattle shared premises, forward or backward in time. It rebuilds each animal's stays from a file of moves, and streams contacts in widening circles, each with its chain of evidence. An officer can run many traces on one connection, and stop one branch while the rest carries on.
 
     stet build
-    tmp/main --listen 127.0.0.1:7070 --records examples/moves.csv
+    tmp/main --listen 127.0.0.1:7070 --records examples/moves.csv --transit examples/transit.txt
 
 Connect with any line client, such as `nc 127.0.0.1 7070`. Here `>` marks what the officer types, and `…` a chain that's left out.
 
@@ -31,7 +31,11 @@ Connect with any line client, such as `nc 127.0.0.1 7070`. Here `>` marks what t
 ## The records
 The file is CSV with the columns `animal`, `time`, `from` and `to`, and its lines may be in any order. A birth has a blank `from`, and a death a blank `to`. A time is written as `2026-03-02T09:00`, with no time zone. A name is 1 to 64 letters, digits or any of `-_./`. The file is read once, at startup, and the server won't start if a line is bad or an animal's moves put it in two places at once.
 
-A move's time is the animal's first minute at `to`, and the minute before is its last at `from`. A stay runs from an arrival until the next move, if that leaves the same premises. If it leaves from somewhere else, the time between is a **gap**, and so is all the time before a first move that isn't a birth. Beside a gap, the animal is placed only for the minute in which it arrived or left. After its last move, it stays until the records end, which is the time of their latest move.
+A move's time is the animal's first minute at `to`, and the minute before is its last at `from`. A stay runs from an arrival until the next move, if that leaves the same premises. If it leaves from somewhere else, the time between is a **gap**, and so is all the time before a first move that isn't a birth. Beside a gap, the animal is placed only for the minute in which it arrived or left.
+
+`--transit FILE` lists the premises where cattle aren't kept, such as markets and abattoirs. An animal whose last move takes it to one is placed there only for the minute of its arrival, and has a gap from then on. **At any other premises, and without the option, a last stay runs until the records end,** which is the time of their latest move. So at a market that isn't listed, an animal whose sale wasn't recorded meets all who come later, with no gap to warn of it.
+
+The list has a name on each line. It may have blank lines, repeats and CRLF, and needs no final newline. A name that no move has is ignored, with a warning on standard error. The server won't start if the list can't be read, or has a line that isn't a name.
 
 ## The protocol
 Each command is a line that ends with a newline, and gets its reply in order. The lines of running traces come in between, and each has its trace's name as its second word. A span is written `FIRST/LAST`, and includes both.
@@ -50,7 +54,7 @@ Each command is a line that ends with a newline, and gets its reply in order. Th
 | `contact NAME ANIMAL circle N \| LINK \| LINK …` | The animal is N contacts from the subject. A link is `ANIMAL TIME at PREMISES STAY with OTHER STAY`, where TIME is in both stays. The first link has no `with`, and for a named animal no `at`. |
 | `rerouted NAME ANIMAL circle N \| LINK …` | A stop cut the animal's chain, and this one replaces it. |
 | `dropped NAME ANIMAL` | A stop cut the animal's chain, and it has no other within the circles. |
-| `gap NAME ANIMAL after PREMISES TIME before PREMISES TIME` | The animal's whereabouts between those two moves are unknown. Either it's in the trace, or it may have met an animal that is. With no earlier move it says `after ? ?`, and a premises may be `(birth)` or `(death)`. |
+| `gap NAME ANIMAL after PREMISES TIME before PREMISES TIME` | The animal's whereabouts between those two moves are unknown. Either it's in the trace, or it may have met an animal that is. With no earlier move it says `after ? ?`, and with no later one `before ? ?`. A premises may be `(birth)` or `(death)`. |
 | `done NAME N animals M gaps exhausted\|at-limit` | There's no more, until a `stop` or a `widen`, whose reply is followed by another `done`. Several of those may share one. `exhausted` says that wider circles would add no animal. |
 
 A command that can't be carried out gets `refused` and a word, such as `unknown-animal` or `bad-dates` (src/requests.stet lists them). A client that closes its sending side still gets the rest of its traces. Before the server closes a connection it sends `bye` and a word, unless it has to reset it.
@@ -68,7 +72,8 @@ A line may have 512 bytes, and a trace 1,000 circles. A connection may have 256 
 ## What's proved
 **The records** (src/whereabouts.stet says what moves show)
 - Each row that's read adds one move to its animal's, and changes no other. No two animals, or two premises, are taken for one.
-- The loaded stays cover exactly the minutes that those moves show, in whatever order they're listed, and no animal is in two places at once. Every break in the moves is a gap, and nothing else is. A last move is taken to show that the animal stayed until the records end, so a chain may rest on that.
+- The loaded stays cover exactly the minutes that those moves show, in whatever order they're listed, and no animal is in two places at once. Every break in the moves is a gap, and nothing else is. A last move to a premises that isn't on the transit list is taken to show that the animal stayed until the records end, so a chain may rest on that.
+- An animal is placed at a listed premises only if its next move leaves from there, or else for the minute of its arrival, with a gap from then on.
 - Moves that have been read are refused only if there are none, or two contradict each other.
 
 **Chains** (src/chains.stet says what a chain is, and which gaps bear on a trace)
@@ -86,10 +91,10 @@ A line may have 512 bytes, and a trace 1,000 circles. A connection may have 256 
 - A command changes no trace but the one that it names, and a turn changes only the trace whose lines it gives out. A stop that's confirmed has been made, and no command or turn undoes it.
 - No animal is stopped except by a `stop` that names it, and no command but `widen` changes a trace's circles.
 
-Those are about calls that return, so they don't rule out a panic. They begin at the file's rows and at a parsed command, and end at a trace's events, before they're put into words.
+Those are about calls that return, so they don't rule out a panic. They begin at the file's rows, the transit list's names and a parsed command, and end at a trace's events, before they're put into words.
 
 ## What's only tested
-- Reading times, rows and commands from text, handing the loaded records to each connection, and the wording of the lines. Random histories and sessions are checked line by line against a plain model (src/model.tests).
+- Reading times, rows, the transit list and commands from text, handing the loaded records to each connection, and the wording of the lines. Random histories and sessions are checked line by line against a plain model (src/model.tests).
 - That only a chain which a stop has cut is `rerouted`, and that `at-limit` comes only when the widest circle added something.
 - That traces get their turns in rotation, and that officers on different connections don't affect each other.
 - That circles which keep coming back to a premises don't add to a trace's memory, unless they reach its animals sooner.

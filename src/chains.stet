@@ -186,13 +186,13 @@ pub proof fn the_moves_show_every_link(
     and is_chain(records, query, stopped, links)
     and 0 <= at < links.size
   claim if at == 0 and query.subject is :herd(premises) {
-    was_at(file, links[0].animal, premises, links[0].time)
+    was_at(file, records.transit, links[0].animal, premises, links[0].time)
   }
 
   claim if at > 0 {
     links[at].evidence is :met(own, _)
-      and was_at(file, links[at].animal, own.premises, links[at].time)
-      and was_at(file, links[at - 1].animal, own.premises, links[at].time)
+      and was_at(file, records.transit, links[at].animal, own.premises, links[at].time)
+      and was_at(file, records.transit, links[at - 1].animal, own.premises, links[at].time)
   }
 
   link = links[at]
@@ -210,7 +210,7 @@ pub proof fn every_herd_member_begins_a_chain(
   time: Minute,
 ) {
   require records.are_true_to(file) and query.window.has(time)
-  require query.subject is :herd(premises) and was_at(file, animal, premises, time)
+  require query.subject is :herd(premises) and was_at(file, records.transit, animal, premises, time)
   claim any stay: Stay {
     begins(records, query, Link { animal, time, evidence: :in_herd(stay) })
   }
@@ -234,7 +234,8 @@ pub proof fn every_meeting_is_a_link(
 ) {
   require records.are_true_to(file) and not stopped.has(previous.animal)
   require query.window.has(time) and not query.direction.is_sooner(time, previous.time)
-  require was_at(file, previous.animal, premises, time) and was_at(file, animal, premises, time)
+  require was_at(file, records.transit, previous.animal, premises, time)
+    and was_at(file, records.transit, animal, premises, time)
   claim any own: Stay, source: Stay {
     follows(records, query, stopped, previous, Link { animal, time, evidence: :met(own, source) })
   }

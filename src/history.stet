@@ -7,21 +7,24 @@ import ./whereabouts { contradict, is_break, is_placed, vouches }
 
 pub data Stay { animal: AnimalId, premises: PremisesId, span: Span }
 
-// The time between two moves that don't join up, or before a first move that isn't a birth.
-pub data Gap { animal: AnimalId, earlier: Move?, later: Move }
+// The time between two moves that don't join up, before a first move that isn't a birth, or after
+// a last move to a transit premises.
+pub data Gap { animal: AnimalId, earlier: Move?, later: Move? }
 
 pub spec fn Gap.has(self, minute: Minute) -> Bool {
-  minute < @later.time and if @earlier is some(move) { move.time <= minute } else { true }
+  (if @earlier is some(move) { move.time <= minute } else { true })
+    and if @later is some(move) { minute < move.time } else { true }
 }
 
 pub fn Gap.span(self) -> Span {
-  Span { first: @earlier?.time else Int.min_value(), last: @later.time - 1 }
+  last = if @later is some(move) { move.time - 1 } else { Int.max_value() }
+  Span { first: @earlier?.time else Int.min_value(), last }
 }
 
 // Whether the gap began or ended there, so that the animal may have been there for some of the
 // time.
 pub spec fn Gap.touches(self, premises: PremisesId) -> Bool {
-  @earlier?.to == premises or @later.from == premises
+  @earlier?.to == premises or @later?.from == premises
 }
 
 pub data History { stays: List<Stay> = [], gaps: List<Gap> = [] }
@@ -31,12 +34,18 @@ pub spec fn cover(stays: [Stay], premises: PremisesId, minute: Minute) -> Bool {
 }
 
 // Whether the stays cover just the minutes that the moves show, and the gaps are just their breaks.
-pub spec fn History.is_true_to(self, animal: AnimalId, listed: [Move], end: Minute) -> Bool {
+pub spec fn History.is_true_to(
+  self,
+  animal: AnimalId,
+  listed: [Move],
+  end: Minute,
+  transit: Set<PremisesId>,
+) -> Bool {
   (every premises: PremisesId, minute: Minute {
-    cover(@stays, premises, minute) == is_placed(listed, end, premises, minute)
+    cover(@stays, premises, minute) == is_placed(listed, end, transit, premises, minute)
   })
     and every gap: Gap {
-      @gaps.has(gap) == (gap.animal == animal and is_break(listed, gap.earlier, gap.later))
+      @gaps.has(gap) == (gap.animal == animal and is_break(listed, transit, gap.earlier, gap.later))
     }
 }
 
@@ -49,17 +58,22 @@ pub spec fn never_overlap(stays: [Stay]) -> Bool {
 // Whether each gap is the animal's, and can be told from its others by the time at which it ends.
 pub spec fn are_gaps_of(gaps: [Gap], animal: AnimalId) -> Bool {
   every a in gaps {
-    a.animal == animal and every b in gaps { a == b or a.later.time != b.later.time }
+    a.animal == animal and every b in gaps { a == b or a.later?.time != b.later?.time }
   }
 }
 
 pub data Contradiction { time: Minute }
 
 // The moves may be in any order. `end` is when the records end.
-pub fn History.of(animal: AnimalId, listed: [Move], end: Minute) -> History fails Contradiction {
+pub fn History.of(
+  animal: AnimalId,
+  listed: [Move],
+  end: Minute,
+  transit: Set<PremisesId>,
+) -> History fails Contradiction {
   require every move in listed { move.time <= end }
   claim fails == contradict(listed)
-  claim if succeeds { result.is_true_to(animal, listed, end) }
+  claim if succeeds { result.is_true_to(animal, listed, end, transit) }
   claim if succeeds {
     every stay in result.stays { stay.animal == animal }
   }
@@ -69,11 +83,11 @@ pub fn History.of(animal: AnimalId, listed: [Move], end: Minute) -> History fail
   }
 
   moves = put_in_order(listed)
-  history = rebuild(animal, moves, end)
+  history = rebuild(animal, moves, end, transit)
   prove every premises: PremisesId, minute: Minute {
-    cover(history.stays, premises, minute) == is_placed(listed, end, premises, minute)
+    cover(history.stays, premises, minute) == is_placed(listed, end, transit, premises, minute)
   } by {
-    stays_are_true(history.stays, listed, moves, end, premises, minute)
+    stays_are_true(history.stays, listed, moves, end, transit, premises, minute)
   }
 
   history
@@ -109,68 +123,84 @@ fn can_follow(earlier: Move, later: Move) -> Bool {
 }
 
 // Whether the move at `i` shows that the animal was on the premises in that minute: it was just
-// leaving or arriving, or it had arrived and has either left from there next or not moved since.
-spec fn shows(moves: [Move], i: Int, end: Minute, premises: PremisesId, minute: Minute) -> Bool {
+// leaving or arriving, or it had arrived and has either left from there next or not moved since. At
+// a transit premises, not having moved since shows nothing.
+spec fn shows(
+  moves: [Move],
+  i: Int,
+  end: Minute,
+  transit: Set<PremisesId>,
+  premises: PremisesId,
+  minute: Minute,
+) -> Bool {
   move = moves.get(i) else return false
   if minute < move.time { return move.from == premises and minute == move.time - 1 }
   if move.to != premises { return false }
-  next = moves.get(i + 1) else return minute <= end
+  next = moves.get(i + 1) else return minute <= if transit.has(premises) { move.time } else { end }
   minute == move.time or (next.from == premises and minute < next.time)
 }
 
-spec fn are_shown(stays: [Stay], moves: [Move], end: Minute) -> Bool {
+spec fn are_shown(stays: [Stay], moves: [Move], end: Minute, transit: Set<PremisesId>) -> Bool {
   every stay in stays {
     any i in 0..moves.size {
       every minute in stay.span.first..=stay.span.last {
-        shows(moves, i, end, stay.premises, minute)
+        shows(moves, i, end, transit, stay.premises, minute)
       }
     }
   }
 }
 
 // Whether every minute that the first `count` moves show is in a stay.
-spec fn cover_what_is_shown(stays: [Stay], moves: [Move], count: Int, end: Minute) -> Bool {
+spec fn cover_what_is_shown(
+  stays: [Stay],
+  moves: [Move],
+  count: Int,
+  end: Minute,
+  transit: Set<PremisesId>,
+) -> Bool {
   every i: Int, premises: PremisesId, minute: Minute {
-    if i < count and shows(moves, i, end, premises, minute) {
+    if i < count and shows(moves, i, end, transit, premises, minute) {
       any stay in stays { stay.premises == premises and stay.span.has(minute) }
     }
   }
 }
 
-// Whether the records don't say how the animal came to be where the move at `i` starts.
-spec fn is_unexplained(moves: [Move], i: Int) -> Bool {
-  move = moves.get(i) else return false
+// Whether the records don't say how the animal came to be where the move at `i` starts, or just
+// past the last move, where it went from a transit premises.
+spec fn is_unexplained(moves: [Move], transit: Set<PremisesId>, i: Int) -> Bool {
+  move = moves.get(i) else return moves.get(i - 1)?.to is some(premises) and transit.has(premises)
   earlier = moves.get(i - 1) else return move.from is not none
   move.from is none or move.from != earlier.to
 }
 
-spec fn are_breaks(gaps: [Gap], animal: AnimalId, moves: [Move]) -> Bool {
+spec fn are_breaks(gaps: [Gap], animal: AnimalId, moves: [Move], transit: Set<PremisesId>) -> Bool {
   every gap in gaps {
-    any i in 0..moves.size {
-      is_unexplained(moves, i) and gap == Gap { animal, earlier: moves.get(i - 1), later: moves[i] }
+    any i in 0..=moves.size {
+      is_unexplained(moves, transit, i)
+        and gap == Gap { animal, earlier: moves.get(i - 1), later: moves.get(i) }
     }
   }
 }
 
 // On each side of a gap, the animal is only placed for the one minute that its move vouches for.
 // `end` is when the records end.
-fn rebuild(animal: AnimalId, moves: [Move], end: Minute) -> History {
+fn rebuild(animal: AnimalId, moves: [Move], end: Minute, transit: Set<PremisesId>) -> History {
   require every i in 1..moves.size { can_follow(moves[i - 1], moves[i]) }
   require every move in moves { move.time <= end }
 
   // **No guessing.** The stays cover exactly the minutes that the moves show.
-  claim are_shown(result.stays, moves, end)
-  claim cover_what_is_shown(result.stays, moves, moves.size, end)
+  claim are_shown(result.stays, moves, end, transit)
+  claim cover_what_is_shown(result.stays, moves, moves.size, end, transit)
 
   // The animal is never in two places at once.
   claim every stay in result.stays { stay.animal == animal }
   claim never_overlap(result.stays)
 
   // Every break in the moves is a gap, and nothing else is.
-  claim are_breaks(result.gaps, animal, moves)
-  claim every i in 0..moves.size {
-    if is_unexplained(moves, i) {
-      result.gaps.has(Gap { animal, earlier: moves.get(i - 1), later: moves[i] })
+  claim are_breaks(result.gaps, animal, moves, transit)
+  claim every i in 0..=moves.size {
+    if is_unexplained(moves, transit, i) {
+      result.gaps.has(Gap { animal, earlier: moves.get(i - 1), later: moves.get(i) })
     }
   }
 
@@ -193,16 +223,24 @@ fn rebuild(animal: AnimalId, moves: [Move], end: Minute) -> History {
     }
 
     if move.to is some(premises) {
-      span = Span { first: move.time, last: known_until(move, moves.get(i + 1), end) }
+      span = Span { first: move.time, last: known_until(move, moves.get(i + 1), end, transit) }
       history.stays.push(Stay { animal, premises, span })
     }
+  }
+
+  if moves.last() is some(last) and is_to_transit(last, transit) {
+    history.gaps.push(Gap { animal, earlier: last, later: none })
   }
 
   history
 }
 
+fn is_to_transit(move: Move, transit: Set<PremisesId>) -> Bool {
+  move.to is some(premises) and transit.has(premises)
+}
+
 // The last minute in which the animal is known to be where `arrival` took it.
-fn known_until(arrival: Move, next: Move?, end: Minute) -> Minute {
-  departure = next else return end
+fn known_until(arrival: Move, next: Move?, end: Minute, transit: Set<PremisesId>) -> Minute {
+  departure = next else return if is_to_transit(arrival, transit) { arrival.time } else { end }
   if joins(arrival, departure) { departure.time - 1 } else { arrival.time }
 }

@@ -12,6 +12,7 @@ test "moves that join up give whole stays, and the last lasts until the records 
     cow,
     [Move { time: 10, from: none, to: farm }, Move { time: 20, from: farm, to: market }],
     99,
+    Set(),
   )
   expect history == History { stays: [stay(farm, 10, 19), stay(market, 20, 99)] }
 }
@@ -21,6 +22,7 @@ test "a death ends the last stay, and isn't a gap" {
     cow,
     [Move { time: 10, from: none, to: farm }, Move { time: 11, from: farm, to: none }],
     99,
+    Set(),
   )
   expect history == History { stays: [stay(farm, 10, 10)] }
 }
@@ -28,14 +30,14 @@ test "a death ends the last stay, and isn't a gap" {
 test "a missing move is a gap, and neither stay is stretched across it" {
   birth = Move { time: 10, from: none, to: farm }
   sale = Move { time: 50, from: market, to: abattoir }
-  history = rebuild(cow, [birth, sale], 50)
+  history = rebuild(cow, [birth, sale], 50, Set())
   expect history.stays == [stay(farm, 10, 10), stay(market, 49, 49), stay(abattoir, 50, 50)]
   expect history.gaps == [Gap { animal: cow, earlier: birth, later: sale }]
 }
 
 test "with no birth, all the time before the first move is a gap" {
   sale = Move { time: 50, from: farm, to: market }
-  history = rebuild(cow, [sale], 60)
+  history = rebuild(cow, [sale], 60, Set())
   expect history.stays == [stay(farm, 49, 49), stay(market, 50, 60)]
   expect history.gaps == [Gap { animal: cow, earlier: none, later: sale }]
 }
@@ -44,6 +46,21 @@ test "a move after a death, or a second birth, is a gap" {
   birth = Move { time: 10, from: none, to: farm }
   death = Move { time: 20, from: farm, to: none }
   later = Move { time: 30, from: each(none, farm), to: market }
-  expect rebuild(cow, [birth, death, later], 40).gaps
+  expect rebuild(cow, [birth, death, later], 40, Set()).gaps
     == [Gap { animal: cow, earlier: death, later }]
+}
+
+test "a last move to a transit premises, even a birth, gives one minute there and then a gap" {
+  arrival = Move { time: 20, from: each(none, farm), to: market }
+  history = rebuild(cow, [arrival], each(20, 99), Set.of([market]))
+  expect history.stays.last() == stay(market, 20, 20)
+  expect history.gaps.last() == Gap { animal: cow, earlier: arrival, later: none }
+}
+
+test "a death at a transit premises ends a whole stay, and isn't a gap" {
+  birth = Move { time: 10, from: none, to: farm }
+  sale = Move { time: 20, from: farm, to: abattoir }
+  death = Move { time: 30, from: abattoir, to: none }
+  expect rebuild(cow, [birth, sale, death], 99, Set.of([abattoir]))
+    == History { stays: [stay(farm, 10, 19), stay(abattoir, 20, 29)] }
 }

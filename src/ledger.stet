@@ -41,14 +41,14 @@ spec fn are_consistent(events: [Event]) -> Bool {
 pub type Ledger {
   // For each animal that the officer holds, the animals that its chain went through.
   pub readonly routes: Map<AnimalId, List<AnimalId>> = Map(),
-  gaps: Set<(AnimalId, Minute)> = Set(),  // by the time of the move that ends each
+  gaps: Set<(AnimalId, Minute?)> = Set(),  // by the time of the move that ends each, if any
   pub readonly told: ProofOnly<List<Event>> = proof_only([]),
 }
   claim are_consistent(@told)
 
   // An animal is in `routes` from its `contact` until its `dropped`, with its latest chain.
   claim every animal: AnimalId { is_route_of(@routes.get(animal), held(@told, animal)) }
-  claim every animal: AnimalId, time: Minute {
+  claim every animal: AnimalId, time: Minute? {
     @gaps.has((animal, time)) == has_gap_until(@told, animal, time)
   }
   claim @gaps.size == @told.count(event => event is :gap(_))
@@ -60,9 +60,9 @@ spec fn is_route_of(route: List<AnimalId>?, links: List<Link>?) -> Bool {
     and every i in 0..animals.size { animals[i] == chain[i].animal }
 }
 
-pub spec fn has_gap_until(events: [Event], animal: AnimalId, time: Minute) -> Bool {
+pub spec fn has_gap_until(events: [Event], animal: AnimalId, time: Minute?) -> Bool {
   any event in events {
-    event is :gap(gap) and gap.animal == animal and gap.later.time == time
+    event is :gap(gap) and gap.animal == animal and gap.later?.time == time
   }
 }
 
@@ -120,10 +120,10 @@ pub fn Ledger.tell_gap(edit self, gap: Gap) -> Event? {
     @told == old @told
   }
 
-  claim has_gap_until(@told, gap.animal, gap.later.time)
+  claim has_gap_until(@told, gap.animal, gap.later?.time)
   claim every animal: AnimalId { held(@told, animal) == held(old @told, animal) }
 
-  if not @gaps.add((gap.animal, gap.later.time)) { return none }
+  if not @gaps.add((gap.animal, gap.later?.time)) { return none }
   @told = proof_only(@told + [Event.gap(gap)])
   :gap(gap)
 }

@@ -1,9 +1,11 @@
 // The records that all traces read. They're loaded at startup, and never change.
+part proofs/records
+
 import ./history { Contradiction, Gap, History, Stay, are_gaps_of, cover, never_overlap }
 import ./minutes { Minute }
 import ./moves { AnimalId, Move, MoveFile, PremisesId }
 import ./names { Names }
-import ./whereabouts { contradict, is_break, was_at }
+import ./whereabouts { contradict, is_break, is_placed, vouches, was_at }
 
 pub type Records {
   pub readonly animals: Names,
@@ -69,7 +71,7 @@ pub spec fn Records.are_true_to(self, file: MoveFile) -> Bool {
 }
 
 spec fn Records.has_true_history(self, animal: AnimalId, listed: [Move]) -> Bool {
-  @histories.get(animal) is some(rebuilt) and rebuilt.is_true_to(animal, listed, @end)
+  @histories.get(animal) is some(rebuilt) and rebuilt.is_true_to(animal, listed, @end, @transit)
 }
 
 // **No guessing.** An animal has a stay somewhere in just the minutes that its moves show it there.
@@ -81,7 +83,7 @@ pub proof fn stays_are_what_the_moves_show(
   minute: Minute,
 ) {
   require records.are_true_to(file)
-  claim was_at(file, animal, premises, minute) == any stay: Stay {
+  claim was_at(file, records.transit, animal, premises, minute) == any stay: Stay {
     records.has(stay)
       and stay.animal == animal
       and stay.premises == premises
@@ -89,7 +91,8 @@ pub proof fn stays_are_what_the_moves_show(
   }
 
   if records.histories.get(animal) is some(rebuilt) {
-    prove cover(rebuilt.stays, premises, minute) == was_at(file, animal, premises, minute)
+    prove cover(rebuilt.stays, premises, minute)
+      == was_at(file, records.transit, animal, premises, minute)
   }
 }
 
@@ -97,7 +100,8 @@ pub proof fn stays_are_what_the_moves_show(
 pub proof fn gaps_are_the_breaks_in_the_moves(records: Records, file: MoveFile, gap: Gap) {
   require records.are_true_to(file)
   claim records.has_gap(gap)
-    == (file.moves.get(gap.animal) is some(listed) and is_break(listed, gap.earlier, gap.later))
+    == (file.moves.get(gap.animal) is some(listed)
+      and is_break(listed, records.transit, gap.earlier, gap.later))
 }
 
 // **Nobody is kept at a market.** If an animal is placed on a transit premises, either its next
@@ -120,6 +124,21 @@ pub proof fn no_animal_is_kept_in_transit(
         and arrival.to == stay.premises
         and arrival.time == minute
     }
+
+  stays_are_what_the_moves_show(records, file, stay.animal, stay.premises, minute)
+  leaves_or_breaks_off(listed, records.end, records.transit, stay.premises, minute)
+  spec later = next_move(listed, minute)
+  prove every move in listed {
+    if is_break(listed, records.transit, move, later) {
+      records.has_gap(Gap { animal: stay.animal, earlier: move, later })
+    }
+  } by {
+    gaps_are_the_breaks_in_the_moves(records, file, Gap {
+      animal: stay.animal,
+      earlier: move,
+      later,
+    })
+  }
 }
 
 // Whether it's the first of the moves after that minute.
@@ -129,7 +148,7 @@ spec fn is_next(listed: [Move], minute: Minute, move: Move) -> Bool {
 
 pub proof fn a_gap_is_known_by_its_end(records: Records, a: Gap, b: Gap) {
   require records.has_gap(a) and records.has_gap(b)
-  claim a == b or a.animal != b.animal or a.later.time != b.later.time
+  claim a == b or a.animal != b.animal or a.later?.time != b.later?.time
 }
 
 pub type Unusable = no_moves | two_places(animal: Text, time: Minute)
@@ -206,7 +225,7 @@ fn Records.add_animal(edit self, animal: AnimalId, listed: [Move]) fails Unusabl
     other == animal or @histories.get(other) == (old @histories).get(other)
   }
 
-  rebuilt = History.of(animal, listed, @end) catch Contradiction { time } {
+  rebuilt = History.of(animal, listed, @end, @transit) catch Contradiction { time } {
     fail Unusable.two_places(@animal_name(animal), time)
   }
 
@@ -241,7 +260,7 @@ fn list_gaps(edit by_premises: Map<PremisesId, List<Gap>>, gaps: [Gap]) {
 
   for gap in gaps {
     if gap.earlier?.to is some(premises) { list_gap(edit by_premises, premises, gap) }
-    if gap.later.from is some(premises) { list_gap(edit by_premises, premises, gap) }
+    if gap.later?.from is some(premises) { list_gap(edit by_premises, premises, gap) }
   }
 }
 

@@ -74,7 +74,12 @@ fn gap_text(gap: Gap, records: Records) -> Text {
     "? ?"
   }
 
-  next_seen = "{place_text(gap.later.from, "(birth)", records)} {minutes.text(gap.later.time)}"
+  next_seen = if gap.later is some(move) {
+    "{place_text(move.from, "(birth)", records)} {minutes.text(move.time)}"
+  } else {
+    "? ?"
+  }
+
   "{records.animal_name(gap.animal)} after {last_seen} before {next_seen}"
 }
 

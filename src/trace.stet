@@ -48,7 +48,9 @@ pub type Trace {
   // The officer was told of every gap that the stage has gone past, and of none that's made up.
   claim every circle in 0..@search.circles.size {
     every at, gap in @search.circles[circle].gaps {
-      if is_past_gap(@stage, circle, at) { has_gap_until(@ledger.told, gap.animal, gap.later.time) }
+      if is_past_gap(@stage, circle, at) {
+        has_gap_until(@ledger.told, gap.animal, gap.later?.time)
+      }
     }
   }
   claim has_only_real_gaps(@search.records, @ledger.told)
@@ -130,7 +132,9 @@ pub proof fn a_done_trace_has_every_gap(trace: Trace, gap: Gap) {
 
   // The ledger only remembers a gap's animal and its end, but no other gap has both.
   prove every event in trace.ledger.told {
-    if event is :gap(other) and other.animal == gap.animal and other.later.time == gap.later.time {
+    if event is :gap(other)
+        and other.animal == gap.animal
+        and other.later?.time == gap.later?.time {
       other == gap
     }
   } by {
@@ -312,7 +316,7 @@ fn Trace.report_gaps(edit self, circle: Size, from: Size) -> List<Event> {
   to = min(from + items_per_turn, count)
   for at in from..to {
     invariant every i in 0..at {
-      has_gap_until(@ledger.told, @gaps[i].animal, @gaps[i].later.time)
+      has_gap_until(@ledger.told, @gaps[i].animal, @gaps[i].later?.time)
     }
 
     gap = @gaps[at]

@@ -11,36 +11,62 @@ pub spec fn is_previous(moves: [Move], earlier: Move?, later: Move) -> Bool {
     and every other in moves { other.time <= move.time or other.time >= later.time }
 }
 
+// Whether it's the animal's last move, and took it to a premises where cattle aren't kept.
+pub spec fn ends_in_transit(moves: [Move], transit: Set<PremisesId>, move: Move) -> Bool {
+  move.to is some(premises)
+    and transit.has(premises)
+    and every other in moves { other.time <= move.time }
+}
+
 // Whether the move shows that the animal was on the premises in that minute: it was just leaving or
-// arriving, or it had arrived and has either left from there next or not moved since.
+// arriving, or it had arrived and has either left from there next or not moved since. At
+// a transit premises, not having moved since shows nothing.
 pub spec fn vouches(
   moves: [Move],
   move: Move,
   end: Minute,
+  transit: Set<PremisesId>,
   premises: PremisesId,
   minute: Minute,
 ) -> Bool {
   if minute < move.time { return move.from == premises and minute == move.time - 1 }
   move.to == premises
     and minute <= end
-    and (minute == move.time or every next in moves {
-      if is_previous(moves, move, next) { next.from == premises and minute < next.time }
-    })
+    and (minute == move.time
+      or (not ends_in_transit(moves, transit, move) and every next in moves {
+        if is_previous(moves, move, next) { next.from == premises and minute < next.time }
+      }))
 }
 
 // `end` is when the records end.
-pub spec fn is_placed(moves: [Move], end: Minute, premises: PremisesId, minute: Minute) -> Bool {
-  any move in moves { vouches(moves, move, end, premises, minute) }
+pub spec fn is_placed(
+  moves: [Move],
+  end: Minute,
+  transit: Set<PremisesId>,
+  premises: PremisesId,
+  minute: Minute,
+) -> Bool {
+  any move in moves { vouches(moves, move, end, transit, premises, minute) }
 }
 
-pub spec fn was_at(file: MoveFile, animal: AnimalId, premises: PremisesId, minute: Minute) -> Bool {
+pub spec fn was_at(
+  file: MoveFile,
+  transit: Set<PremisesId>,
+  animal: AnimalId,
+  premises: PremisesId,
+  minute: Minute,
+) -> Bool {
   file.moves.get(animal) is some(moves)
     and file.end is some(end)
-    and is_placed(moves, end, premises, minute)
+    and is_placed(moves, end, transit, premises, minute)
 }
 
-// Whether the moves don't say how the animal came to be where `later` starts.
-pub spec fn is_break(moves: [Move], earlier: Move?, later: Move) -> Bool {
+// Whether the moves don't say how the animal came to be where `next` starts, or with no such
+// move, where it went from a transit premises.
+pub spec fn is_break(moves: [Move], transit: Set<PremisesId>, earlier: Move?, next: Move?) -> Bool {
+  later = next
+    else return earlier is some(move) and moves.has(move) and ends_in_transit(moves, transit, move)
+
   moves.has(later)
     and is_previous(moves, earlier, later)
     and if earlier is some(move) {

@@ -16,15 +16,18 @@ proof fn stays_are_true(
   listed: [Move],
   moves: [Move],
   end: Minute,
+  transit: Set<PremisesId>,
   premises: PremisesId,
   minute: Minute,
 ) {
   require are_in_order(moves) and have_same_moves(listed, moves)
   require every move in moves { move.time <= end }
-  require are_shown(stays, moves, end) and cover_what_is_shown(stays, moves, moves.size, end)
-  claim cover(stays, premises, minute) == is_placed(listed, end, premises, minute)
+  require are_shown(stays, moves, end, transit)
+    and cover_what_is_shown(stays, moves, moves.size, end, transit)
+  claim cover(stays, premises, minute) == is_placed(listed, end, transit, premises, minute)
 
   prove every i in 0..moves.size {
-    shows(moves, i, end, premises, minute) == vouches(listed, moves[i], end, premises, minute)
+    shows(moves, i, end, transit, premises, minute)
+      == vouches(listed, moves[i], end, transit, premises, minute)
   }
 }

@@ -1,0 +1,39 @@
+// Why no animal is kept at a transit premises.
+part of records
+
+// The first of the moves after that minute, if there are any.
+spec fn next_move(listed: [Move], minute: Minute) -> Move? {
+  claim if result is some(next) {
+    listed.has(next) and is_next(listed, minute, next)
+  } else {
+    every move in listed { move.time <= minute }
+  }
+
+  last = listed.last() else return none
+  other = next_move(listed[..listed.size - 1], minute)
+  if last.time <= minute or (other is some(move) and move.time <= last.time) { other } else { last }
+}
+
+proof fn leaves_or_breaks_off(
+  listed: [Move],
+  end: Minute,
+  transit: Set<PremisesId>,
+  premises: PremisesId,
+  minute: Minute,
+) {
+  require transit.has(premises) and is_placed(listed, end, transit, premises, minute)
+  claim (any move in listed { is_next(listed, minute, move) and move.from == premises })
+    or any move in listed {
+      move.to == premises
+        and move.time == minute
+        and is_break(listed, transit, move, next_move(listed, minute))
+    }
+
+  prove every move in listed {
+    if move.time < minute and vouches(listed, move, end, transit, premises, minute) {
+      next_move(listed, move.time) is some(next)
+        and is_next(listed, minute, next)
+        and next.from == premises
+    }
+  }
+}
