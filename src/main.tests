@@ -271,6 +271,16 @@ test "the server doesn't start on bad records" with scenarios {
   })
 }
 
+test "the server doesn't start on a file of moves that was cut short" with scenarios {
+  sale = "bella,2026-03-02T15:00,town-market,"
+  (moves, line) = each((concat([sample.cut_bytes(sale).0, sale]), 10), (copy sample.trim_end(), 14))
+  scenarios.run(main, autostart: false, files: [("moves.csv", moves)], () => {
+    ended = scenarios.run_command("--listen 127.0.0.1:8090 --records moves.csv")
+    message = "line {line}: the file may have been cut short, and has to end with a newline"
+    expect ended.exit_code == 1 and ended.stderr.contains(message)
+  })
+}
+
 const untidy_list = "town-market\n\ntown-market\ntwon-mart\n"
 
 // Rose goes to market, and isn't heard of again.
