@@ -281,6 +281,17 @@ test "the server doesn't start on a file of moves that was cut short" with scena
   })
 }
 
+test "wherever a line of moves is cut, the error has its number and says why" with scenarios {
+  lines = ["note,animal,time,from,to\n", "\r\n", "\"vu\n", "à pied\",a,2026-01-01T00:00,x,farm\r\n"]
+  at = each(0..lines.size)
+  moves = concat([lines[..at].join(""), lines[at].bytes[..each(1..lines[at].size)]])
+  scenarios.run(main, autostart: false, files: [("moves.csv", moves)], () => {
+    ended = scenarios.run_command("--listen 127.0.0.1:8090 --records moves.csv")
+    expect ended.exit_code == 1
+    expect ended.stderr.contains("line {at + 1}: the file may have been cut short")
+  })
+}
+
 const untidy_list = "town-market\n\ntown-market\ntwon-mart\n"
 
 // Rose goes to market, and isn't heard of again.

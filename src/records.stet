@@ -171,6 +171,9 @@ pub fn load(text: Str, transit_names: Set<Text> = Set()) -> Records {
 
   claim if succeeds { are_named(result.transit, transit_names, result.premises) }
 
+  // No line that's loaded was cut short.
+  claim if succeeds and text.bytes.last() is some(byte) { byte == '\n' }
+
   Records.of(moves.parse(text), transit_names)
 }
 
