@@ -4,7 +4,6 @@
 - **What is a branch?** Taken as everything that's traced through one animal. The stopped animal is still a contact itself, and no chain goes on from it, however it was reached.
 - **Is an animal "reachable another way" if that way is longer than the trace's circles?** Taken as no: it's dropped, the trace ends `at-limit`, and widening finds it again. The alternative is for a stop to widen the trace by itself.
 - **Do records have a time of day?** Taken as yes, to the minute. With dates alone, the order of farm, market and farm on one day would be a guess.
-- **Is a file of moves whole if its last line has no newline?** Taken as yes, as CSV allows. So a file that was cut off after a last comma shows a death, and one cut off within the last name shows a new premises. The alternative is to refuse such a file.
 - **What should happen to a trace that there's no memory for?** Its connection is reset, which also ends that officer's other traces and their stops. The alternative is to refuse or end only that trace.
 - **Who may trace?** The records are made up, so there's no sign-in: anyone who can reach the port may read them all.
 

@@ -29,7 +29,7 @@ Connect with any line client, such as `nc 127.0.0.1 7070`. Here `>` marks what t
     done t 4 animals 1 gaps exhausted
 
 ## The records
-The file is CSV with the columns `animal`, `time`, `from` and `to`, and its lines may be in any order. A birth has a blank `from`, and a death a blank `to`. A time is written as `2026-03-02T09:00`, with no time zone. A name is 1 to 64 letters, digits or any of `-_./`. The file is read once, at startup, and the server won't start if a line is bad or an animal's moves put it in two places at once.
+The file is CSV with the columns `animal`, `time`, `from` and `to`, and its lines may be in any order. A birth has a blank `from`, and a death a blank `to`. A time is written as `2026-03-02T09:00`, with no time zone. A name is 1 to 64 letters, digits or any of `-_./`. The file is read once, at startup, and the server won't start if a line is bad or an animal's moves put it in two places at once. The last line has to end with a newline, or the file is refused as one that may have been cut short. A cut between lines can't be noticed.
 
 A move's time is the animal's first minute at `to`, and the minute before is its last at `from`. A stay runs from an arrival until the next move, if that leaves the same premises. If it leaves from somewhere else, the time between is a **gap**, and so is all the time before a first move that isn't a birth. Beside a gap, the animal is placed only for the minute in which it arrived or left.
 

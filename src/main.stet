@@ -8,6 +8,7 @@ import io
 import net
 import tasks
 import server/listener
+import ./moves
 import ./records
 import ./talk
 import ./transit
@@ -27,7 +28,10 @@ fn main() {
     Set<Text>()
   }
 
-  loaded = records.load(io.read_text(file.path()), transit_names)
+  loaded = records.load(io.read(file.path()), transit_names) catch moves.NotText(_) {
+    fail io.Error { path: file.text(), reason: :not_utf8 }
+  }
+
   for name in transit_names {
     if loaded.find_premises(name) is none {
       Log.line("warning: the transit list has {name}, but no move is to or from there")

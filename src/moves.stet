@@ -17,8 +17,9 @@ pub data MoveFile {
   end: Minute? = none,                       // the time of the latest move
 }
 
-pub type Fault = missing_column | bad_name | bad_time | goes_nowhere
+pub type Fault = missing_column | bad_name | bad_time | goes_nowhere | cut_short
 pub data BadLine { line: Size, fault: Fault }
+pub data NotText {}
 
 pub BadLine is Shown {
   fn text(self) -> LogLine {
@@ -27,12 +28,22 @@ pub BadLine is Shown {
       :bad_name => "line {@line}: a name is 1 to {names.max_size} letters, digits or any of -_./"
       :bad_time => "line {@line}: a time is written as 2026-03-02T09:30"
       :goes_nowhere => "line {@line}: from and to have to differ"
+      :cut_short => "line {@line}: the file may have been cut short, and has to end with a newline"
     }
   }
 }
 
 // One bad line fails the whole file, since a trace without it could miss an animal and not say so.
-pub fn parse(text: Str) -> MoveFile { read_rows(csv.named_reader(text, ',')) }
+pub fn parse(bytes: [u8]) -> MoveFile {
+  claim if succeeds and bytes.last() is some(byte) { byte == '\n' }
+
+  // This comes first, since a cut may also leave half a row, or half a character.
+  if bytes.last() is some(byte) and byte != '\n' {
+    fail BadLine { line: bytes.count(each => each == '\n') + 1, fault: :cut_short }
+  }
+
+  read_rows(csv.named_reader(bytes.utf8() else fail NotText {}, ','))
+}
 
 fn read_rows(take rows: csv.Reader) -> MoveFile {
   claim if succeeds { result.ends_at_latest_move() }

@@ -163,18 +163,18 @@ pub Unusable is Shown {
   }
 }
 
-pub fn load(text: Str, transit_names: Set<Text> = Set()) -> Records {
+pub fn load(bytes: [u8], transit_names: Set<Text> = Set()) -> Records {
   // **The records are the file's.** No move is lost, and no stay or gap is made up.
   claim if succeeds {
-    any moves.parse(read) returned file { read == text and result.are_true_to(file) }
+    any moves.parse(read) returned file { read == bytes and result.are_true_to(file) }
   }
 
   claim if succeeds { are_named(result.transit, transit_names, result.premises) }
 
   // No line that's loaded was cut short.
-  claim if succeeds and text.bytes.last() is some(byte) { byte == '\n' }
+  claim if succeeds and bytes.last() is some(byte) { byte == '\n' }
 
-  Records.of(moves.parse(text), transit_names)
+  Records.of(moves.parse(bytes), transit_names)
 }
 
 // Whether `chosen` has the premises with those names, and no other.

@@ -46,7 +46,7 @@ const shortcut = """
   """
 
 test "an animal that a longer chain reaches sooner is followed again" {
-  loaded = records.load(shortcut)
+  loaded = records.load("{shortcut}\n")
   var search = Search(loaded, Query {
     direction: :forward,
     subject: :animal(AnimalId(0)),
