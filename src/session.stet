@@ -3,14 +3,22 @@ import ./ledger { Event }
 import ./records { Records }
 import ./replies
 import ./requests { Refusal, Request }
+import ./room
 import ./trace { Trace }
 
 const max_open_traces = 256
 
-pub type Session { records: read Records, traces: Map<Text, Trace> = Map(), next_turn: Size = 0 }
+pub type Session {
+  records: read Records,
+  total_room: Size,
+  traces: Map<Text, Trace> = Map(),
+  next_turn: Size = 0,
+}
   claim every _, open in @traces { identical(open.search.records, @records) }
 
-pub fn Session.new(records: Records) -> Session { Session { records } }
+pub fn Session.new(records: Records, total_room: Size = room.per_connection) -> Session {
+  Session { records, total_room }
+}
 
 pub fn Session.has_traces(self) -> Bool { not @traces.is_empty() }
 

@@ -13,6 +13,7 @@ type Desk {
   chains: Map<Int, List<Int>> = Map(),  // the animals of each contact's chain
   gaps: Set<Text> = Set(),
   is_done: Bool = false,
+  has_ended: Bool = false,
 }
 
 fn number(name: Str) -> Int {
@@ -94,7 +95,7 @@ fn Desk.check_complete(self, world: World, count: Str, ending: Str) {
 }
 
 fn Desk.read(edit self, world: World, line: Str) {
-  expect not @is_done
+  expect not @is_done and not @has_ended
   parts = line.split_text(" | ").list()
   match parts[0].words().list() {
     [kind, _, animal, "circle", circle] => {
@@ -119,6 +120,7 @@ fn Desk.read(edit self, world: World, line: Str) {
       @check_complete(world, count, ending)
       @is_done = true
     }
+    ["ended", _, "out-of-room"] => @has_ended = true
     else => panic("not a line of a trace")
   }
 }
@@ -173,6 +175,40 @@ test "traces agree with the model, whenever the officer steps in" (seed: u64) {
   while session.has_work() { session.read_turn(world, edit desks) }
 
   expect desks.all(desk => desk.is_done)
+}
+
+test "in a small room, each trace either agrees with the model or says that it ended" (seed: u64) {
+  var rng = random.new(seed), desks = List<Desk>()
+  world = model.random_world(edit rng)
+  loaded = records.load(world.csv(), world.transit_names())
+  var session = Session(loaded, rng.below(30_000))
+  for _ in 0..12 {
+    at = rng.below(desks.size + 1)
+    if at == desks.size {
+      desks.push(Desk { question: world.random_question(edit rng), widest: rng.below(4) })
+      expect session.answer(desks[at].request("t{at}"))?.starts_with("started t{at} ") == true
+    } else if desks[at].has_ended {
+      expect session.answer("widen t{at} 9") == "refused unknown-trace\n"
+    } else if rng.below(2) == 0 {
+      desks[at].is_done = false
+      desks[at].widest += 1
+      expect session.answer("widen t{at} {desks[at].widest}")
+        == "widened t{at} {desks[at].widest}\n"
+    } else {
+      animal = rng.below(model.animal_count)
+      desks[at].is_done = false
+      desks[at].question.stopped.add(animal)
+      reply = session.answer("stop t{at} a{animal}") else panic("it's a command")
+      expect reply.starts_with("stopped t{at} a{animal}\n")
+      for line in reply.lines()[1..] { desks[at].read(world, line) }
+    }
+
+    for _ in 0..rng.below(20) { session.read_turn(world, edit desks) }
+  }
+
+  while session.has_work() { session.read_turn(world, edit desks) }
+
+  expect desks.all(desk => desk.is_done or desk.has_ended)
 }
 
 test "each animal's history has just the minutes and the breaks that the model finds" (seed: u64) {
@@ -290,4 +326,59 @@ test "a premises takes no more of a trace's memory for being in all of its circl
   })
 
   expect counts["contact"] >= steers and counts["done"] == 1
+}
+
+// What most of a trace's memory goes on.
+type Growth = herd | herd_reached_sooner | long_chains | gaps | stays | dropped_herd | stops
+
+// Records in which a trace of steer0 grows in that way.
+fn Growth.csv(self, count: Int) -> Text {
+  match self {
+    :herd | :dropped_herd => yard(1, count, (:nowhere, :yard), (:yard, :yard))
+    :long_chains => yard(150, 0, (:yard, :yard), (:yard, :yard))
+    :gaps => yard(1, count, (:yard, :yard), (:yard, :nowhere))
+    :stops => yard(1, count, (:nowhere, :farm), (:farm, :farm))
+    :herd_reached_sooner => {
+      // Each steer turns up at the farm a minute sooner than the one before it.
+      rows = List.filled_by(100, steer => "steer{steer},{minutes.text(999 - steer)},,farm\n")
+      yard(100, count, (:nowhere, :farm), (:farm, :farm)) + rows.join("")
+    }
+    :stays => {
+      rows = List.filled_by(count, pen => "steer0,{minutes.text(pen)},pen{pen},pen{pen + 1}\n")
+      "animal,time,from,to\n{rows.join("")}"
+    }
+  }
+}
+
+// Opens traces until one of them ends, and returns whether one did.
+fn Session.fill(edit self, growth: Growth, count: Int) -> Bool {
+  for at in 0..40 {
+    _ = @answer("trace t{at} forward animal steer0 1970-01-01 1970-12-31 1000")
+    if @count_lines().has("ended") { return true }
+    if growth is :dropped_herd { _ = @answer("stop t{at} steer0") }
+    if growth is :stops {
+      for cow in 0..count {
+        if @answer("stop t{at} cow{cow}")?.contains("ended") == true { return true }
+      }
+    }
+
+    if @count_lines().has("ended") { return true }
+  }
+
+  false
+}
+
+// The limits are a 4,096th of the real ones. Each count is just past a power of two, where a map
+// has the most to spare, and the larger is too much for even one circle.
+test "however traces grow, a connection's room runs out before its memory does" {
+  growth = each(Growth.all)
+  count = each(1025, 16_385)
+  loaded = records.load(growth.csv(count))
+  has_ended = tasks.isolated(limits: tasks.Limits { memory: room.max_memory >> 12 }, () => {
+    var session = Session(loaded, room.per_connection >> 12)
+    session.fill(growth, count)
+  })
+
+  // Stays only take room while they're followed, and a dropped animal gives its room back.
+  expect has_ended == not (count == 1025 and growth is :stays | :dropped_herd)
 }

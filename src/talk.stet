@@ -4,18 +4,18 @@ import net
 import tasks
 import server/listener
 import ./records { Records }
+import ./room
 import ./search { Canceled }
 import ./session { Session }
 
 const max_line_size = 512
-const max_memory_per_connection = 4 << 30  // A trace of a million animals holds about 500 MB.
 const idle_timeout_with_traces = 1h  // An officer may study one circle before asking for more.
 const never_woken = tasks.Notify.new()
 
 pub const options: listener.Options = listener.Options {
   shutdown_timeout: 4s,
   files_per_connection: 0,
-  limits: tasks.Limits { cpu: :per_slice(10s), memory: max_memory_per_connection },
+  limits: tasks.Limits { cpu: :per_slice(10s), memory: room.max_memory },
 }
 
 pub fn handle_connection(edit connection: listener.Connection, records: Records) {
