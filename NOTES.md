@@ -4,7 +4,6 @@
 - **What is a branch?** Taken as everything that's traced through one animal. The stopped animal is still a contact itself, and no chain goes on from it, however it was reached.
 - **Is an animal "reachable another way" if that way is longer than the trace's circles?** Taken as no: it's dropped, the trace ends `at-limit`, and widening finds it again. The alternative is for a stop to widen the trace by itself.
 - **Do records have a time of day?** Taken as yes, to the minute. With dates alone, the order of farm, market and farm on one day would be a guess.
-- **What should happen to a trace that there's no memory for?** Its connection is reset, which also ends that officer's other traces and their stops. The alternative is to refuse or end only that trace.
 - **Who may trace?** The records are made up, so there's no sign-in: anyone who can reach the port may read them all.
 
 ## What must always hold
@@ -13,8 +12,9 @@
 3. Stopping a branch never loses an animal that can be reached another way within my circles.
 4. Once my stop is confirmed, I'm sent no chain that goes on through that animal.
 5. No animal is placed anywhere by guessing. Where its moves don't join up, I'm told of the gap.
-6. What I do to one trace doesn't change another, whether it's mine or another officer's, unless memory runs out.
+6. What I do to one trace doesn't change another, whether it's mine or another officer's.
 7. No animal is kept at a listed premises by guessing. If no move shows it leaving, I'm told of the gap.
+8. A trace that runs out of room says so and never says `done` for that work, and my other traces and their stops are unchanged.
 
 ## Other rules
 - An animal is reported once, by a shortest chain. A longer chain may reach it sooner. The trace follows it from that sooner time, but shows that chain only as part of other animals' chains.
@@ -24,6 +24,7 @@
 - A gap is reported once in each trace, and a stop doesn't take it back.
 - `at-limit` says that the widest circle reached an animal for the first time, or sooner than before. Widening may still add nobody.
 - A stop can't be undone, and a trace can't be narrowed. An animal that was dropped is a new `contact` if widening reaches it again.
+- A stop takes room too. If there's none for it, `stopped` is followed at once by `ended`.
 - The records end at their latest move, even if its year was mistyped.
 - A trace's dates are cut off where the records end, as its `started` line shows. One that begins after that is refused.
 - A move that's listed twice counts once. Two different moves of one animal in the same minute are a contradiction, and so are two that are a minute apart and don't join up.

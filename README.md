@@ -56,6 +56,7 @@ Each command is a line that ends with a newline, and gets its reply in order. Th
 | `dropped NAME ANIMAL` | A stop cut the animal's chain, and it has no other within the circles. |
 | `gap NAME ANIMAL after PREMISES TIME before PREMISES TIME` | The animal's whereabouts between those two moves are unknown. Either it's in the trace, or it may have met an animal that is. With no earlier move it says `after ? ?`, and with no later one `before ? ?`. A premises may be `(birth)` or `(death)`. |
 | `done NAME N animals M gaps exhausted\|at-limit` | There's no more, until a `stop` or a `widen`, whose reply is followed by another `done`. Several of those may share one. `exhausted` says that wider circles would add no animal. |
+| `ended NAME out-of-room` | The connection's room ran out while this trace was growing, from a `trace`, a `widen` or a `stop`. It comes in place of `done`, so the trace's lines are incomplete, and the trace is then as if closed. The other traces are unchanged. |
 
 A command that can't be carried out gets `refused` and a word, such as `unknown-animal` or `bad-dates` (src/requests.stet lists them). A client that closes its sending side still gets the rest of its traces. Before the server closes a connection it sends `bye` and a word, unless it has to reset it.
 
@@ -67,13 +68,27 @@ A command that can't be carried out gets `refused` and a word, such as `unknown-
 | `line-too-long`, `idle` | The client passed one of the limits below. |
 | `full`, `shutting-down` | The server has no room for the connection, or is stopping. |
 
-A line may have 512 bytes, and a trace 1,000 circles. A connection may have 256 open traces, and is reset if they take more than 4 GB, or if the server runs out of memory. It may be silent for a minute, or for an hour while it has a trace open, and it's reset if it leaves output waiting unread for a minute.
+A line may have 512 bytes, and a trace 1,000 circles. A connection may have 256 open traces. It may be silent for a minute, or for an hour while it has a trace open, and it's reset if it leaves output waiting unread for a minute. It may also be reset, with all its traces, if the whole server runs out of memory.
+
+## Room
+A connection's traces share 3.5 GiB of room, which runs out before the 4 GiB at which a connection is reset. Closing a trace gives its room back.
+
+| What a trace has | Bytes for each |
+|-|-|
+| An animal in a circle, and again in each wider circle that reaches it sooner | 256 |
+| A stay that's followed to find a circle, until the circle has been found | 256 |
+| A gap, each time that a circle finds it, until the circle has been reported | 256 |
+| An animal that has been reported and not dropped | 112, and 8 times its circle |
+| A gap that has been reported, or a stopped animal | 112 |
+
+That holds ten traces of a herd of a million at circle 0, or three of the deep million-animal traces under Speed. Each figure is the most that the thing can take, so traces often use about half of what they count for.
 
 ## What's proved
 **The records** (src/whereabouts.stet says what moves show)
 - Each row that's read adds one move to its animal's, and changes no other. No two animals, or two premises, are taken for one.
 - The loaded stays cover exactly the minutes that those moves show, in whatever order they're listed, and no animal is in two places at once. Every break in the moves is a gap, and nothing else is. A last move to a premises that isn't on the transit list is taken to show that the animal stayed until the records end, so a chain may rest on that.
 - An animal is placed at a listed premises only if its next move leaves from there, or else for the minute of its arrival, with a gap from then on.
+- A file is loaded only if it ends with a newline.
 - Moves that have been read are refused only if there are none, or two contradict each other.
 
 **Chains** (src/chains.stet says what a chain is, and which gaps bear on a trace)
@@ -88,7 +103,8 @@ A line may have 512 bytes, and a trace 1,000 circles. A connection may have 256 
 - Each turn brings a trace nearer to its `done`.
 
 **A connection's traces**
-- A command changes no trace but the one that it names, and a turn changes only the trace whose lines it gives out. A stop that's confirmed has been made, and no command or turn undoes it.
+- A command changes no trace but the one that it names, and a turn changes only the trace whose lines it gives out. A stop that's confirmed has been made, and no command or turn undoes it while its trace is open.
+- A trace goes only by its `close`, or with an `ended` line. A turn that ends a trace gives out that line alone, so no `done`, and leaves the other traces and their stops as they were.
 - No animal is stopped except by a `stop` that names it, and no command but `widen` changes a trace's circles.
 
 Those are about calls that return, so they don't rule out a panic. They begin at the file's rows, the transit list's names and a parsed command, and end at a trace's events, before they're put into words.
@@ -97,10 +113,11 @@ Those are about calls that return, so they don't rule out a panic. They begin at
 - Reading times, rows, the transit list and commands from text, handing the loaded records to each connection, and the wording of the lines. Random histories and sessions are checked line by line against a plain model (src/model.tests).
 - That only a chain which a stop has cut is `rerouted`, and that `at-limit` comes only when the widest circle added something.
 - That traces get their turns in rotation, and that officers on different connections don't affect each other.
+- That room runs out before memory does, that only a growing trace is ended, and that one which fits isn't. Each way of growing is tried in a small room (src/session.tests), and traces of a million animals in the real one (test/room.py).
 - That circles which keep coming back to a premises don't add to a trace's memory, unless they reach its animals sooner.
 - Behavior on a connection: the order of its lines, its limits and its `bye` (src/main.tests), and on real sockets a stop in midstream, slow readers, a closed sending side, many officers and shutdown (test/load.py).
 
-No test reaches `bye full`, or the resets for too much memory and for unread output.
+No test reaches `bye full`, or the resets for the server's memory and for unread output.
 
 ## Speed
 With a million animals and four million moves, the server starts in 3 s and holds 500 MB. A trace that reaches them all takes about 15 s and another 500 MB. A connection's commands wait while one circle is being found, which there takes up to 4 s, and a stop finds the circles beyond its animal again. So send many stops together: 30 take about 9 s that way, and a minute if each waits for the reply to the last.

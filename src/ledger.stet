@@ -3,6 +3,7 @@ import ./chains { Link, avoids }
 import ./history { Gap }
 import ./minutes { Minute }
 import ./moves { AnimalId }
+import ./room { per_contact, per_noted }
 
 pub type Event =
   | contact(chain: List<Link>)
@@ -41,10 +42,12 @@ spec fn are_consistent(events: [Event]) -> Bool {
 pub type Ledger {
   // For each animal that the officer holds, the animals that its chain went through.
   pub readonly routes: Map<AnimalId, List<AnimalId>> = Map(),
+  contact_count: Size = 0,
   gaps: Set<(AnimalId, Minute?)> = Set(),  // by the time of the move that ends each, if any
   pub readonly told: ProofOnly<List<Event>> = proof_only([]),
 }
   claim are_consistent(@told)
+  claim @contact_count == @routes.values().sum(route => route.size)
 
   // An animal is in `routes` from its `contact` until its `dropped`, with its latest chain.
   claim every animal: AnimalId { is_route_of(@routes.get(animal), held(@told, animal)) }
@@ -72,6 +75,10 @@ pub fn Ledger.new() -> Ledger {
   Ledger {}
 }
 
+pub fn Ledger.room_used(self) -> Int {
+  (@routes.size + @gaps.size) * per_noted + @contact_count * per_contact
+}
+
 pub fn Ledger.has_uncut_chain(self, animal: AnimalId, stopped: Set<AnimalId>) -> Bool {
   claim result == (held(@told, animal) is some(chain) and avoids(chain, stopped))
 
@@ -92,8 +99,9 @@ pub fn Ledger.tell_chain(edit self, take chain: List<Link>) -> Event {
   }
 
   last = chain.size - 1
-  is_new = @routes.put(chain[last].animal, chain[..last].map(link => link.animal)) is none
-  event: Event = if is_new { :contact(chain) } else { :rerouted(chain) }
+  replaced = @routes.put(chain[last].animal, chain[..last].map(link => link.animal))
+  @contact_count += last - (replaced?.size else 0)
+  event: Event = if replaced is none { :contact(chain) } else { :rerouted(chain) }
   @told = proof_only(@told + [event])
   event
 }
@@ -107,7 +115,11 @@ pub fn Ledger.tell_dropped(edit self, animal: AnimalId) -> Event {
 
   claim identical(@routes.entry_list(), map_without_key((old @routes).entry_list(), animal))
 
+  @contact_count -= @routes[animal].size
   @routes.swap_remove(animal)
+
+  // The room is given back, so the memory has to be too, each time that the map halves.
+  if @routes.size.is_power_of_two() { @routes.shrink_to_fit() }
   @told = proof_only(@told + [Event.dropped(animal)])
   :dropped(animal)
 }

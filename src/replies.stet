@@ -26,6 +26,8 @@ pub fn history(animal: AnimalId, records: Records) -> Text {
 
 pub fn started(name: Str, query: Query) -> Text { "started {name} {span_text(query.window)}\n" }
 
+pub fn out_of_room(name: Str) -> Text { "ended {name} out-of-room\n" }
+
 pub fn events(name: Str, batch: [Event], records: Records) -> Text {
   batch.map(event => event_line(name, event, records)).join("")
 }

@@ -14,6 +14,7 @@ import ./minutes { Direction, Minute, Span }
 import ./moves { AnimalId, PremisesId }
 import ./presence { Presence, Visit }
 import ./records { Records }
+import ./room { OutOfRoom, Room, per_found, per_noted }
 
 pub type Links = Map<AnimalId, Link>
 
@@ -36,7 +37,10 @@ pub type Search {
   pub readonly circles: List<Circle> = [],
   pub readonly stopped: Set<AnimalId> = Set(),  // No chain goes on from these.
   soonest: Map<AnimalId, Minute> = Map(),       // each animal's soonest time in any circle
+  link_count: Size = 0,
 }
+  claim @link_count == @circles.sum(circle => circle.links.size)
+
   // Every link begins a chain, or follows a link in the circle before.
   claim if @circles.first() is some(first) { all_begin(@records, @query, first.links) }
   claim every at in 1..@circles.size {
@@ -74,20 +78,23 @@ pub fn Search.has_reached(self, animal: AnimalId) -> Bool {
 // Whether wider circles would all be empty.
 pub fn Search.is_exhausted(self) -> Bool { @circles.last() is some(last) and last.links.is_empty() }
 
+pub fn Search.room_used(self) -> Int { @link_count * per_found + @stopped.size * per_noted }
+
 // Adds the next circle and returns its gaps, some of which may be repeats. Other tasks get to run
-// meanwhile.
-pub fn Search.widen(edit self) -> List<Gap> fails Canceled {
+// meanwhile. It takes room as it goes, since one circle may be too large for the connection.
+pub fn Search.widen(edit self, free_room: Int) -> List<Gap> fails Canceled | OutOfRoom {
   claim @circles.size == old @circles.size + if succeeds { 1 } else { 0 }
   claim every at in 0..old @circles.size { identical(@circles[at], (old @circles)[at]) }
   claim if succeeds { result == @circles[old @circles.size].gaps }
 
+  var left = Room { free: free_room }
   var draft = if @circles.last() is some(last) {
-    @circle_after(last.links)
+    @circle_after(last.links, edit left)
   } else {
-    @first_circle()
+    @first_circle(edit left)
   }
 
-  draft.gaps.append(@gaps_of_members(draft.links))
+  draft.gaps.append(@gaps_of_members(draft.links, edit left))
   Draft { links, gaps } = take draft
   circle = Circle { links, gaps: proof_only(gaps) }
   prove if @circles.last() is some(last) {
@@ -97,6 +104,7 @@ pub fn Search.widen(edit self) -> List<Gap> fails Canceled {
   }
 
   note_times(edit @soonest, circle)
+  @link_count += circle.links.size
   @circles.push(circle)
   prove every at in 1..(old @circles).size {
     has_all_followers(@records, @query, @stopped, @circles, at)
@@ -148,7 +156,8 @@ pub fn Search.stop_at(edit self, animal: AnimalId) {
     keeps_followers(old self, @stopped, @circles, at)
   }
 
-  @soonest.clear()
+  @link_count = @circles.sum(circle => circle.links.size)
+  @soonest = Map()  // `clear` would keep memory that's no longer counted.
   for at, circle in @circles {
     invariant every other, time in @soonest {
       reach_within(@query.direction, @circles, @circles.size, other, time)
@@ -171,15 +180,17 @@ fn note_times(edit soonest: Map<AnimalId, Minute>, circle: Circle) {
   for animal, link in circle.links { soonest[animal] = link.time }
 }
 
-fn Search.first_circle(self) -> Draft {
-  claim all_begin(@records, @query, result.links)
-  claim has_all_beginnings(@records, @query, result.links)
-  claim every gap: Gap { result.gaps.has(gap) == is_herds_gap(@records, @query, gap) }
+fn Search.first_circle(self, edit left: Room) -> Draft fails OutOfRoom {
+  claim if succeeds { all_begin(@records, @query, result.links) }
+  claim if succeeds { has_all_beginnings(@records, @query, result.links) }
+  claim if succeeds {
+    every gap: Gap { result.gaps.has(gap) == is_herds_gap(@records, @query, gap) }
+  }
 
   var circle = Draft {}
   match @query.subject {
     :animal(animal) => {
-      offer(edit circle.links, @query.direction, Link {
+      offer(edit circle.links, edit left, @query.direction, Link {
         animal,
         time: @query.direction.start(@query.window),
         evidence: :named,
@@ -196,14 +207,14 @@ fn Search.first_circle(self) -> Draft {
         }
 
         time = @query.direction.start(stay.span.overlap(@query.window) else continue)
-        offer(edit circle.links, @query.direction, Link {
+        offer(edit circle.links, edit left, @query.direction, Link {
           animal: stay.animal,
           time,
           evidence: :in_herd(stay),
         })
       }
 
-      add_gaps_during(edit circle.gaps, @records.gaps_at(premises), @query.window)
+      add_gaps_during(edit circle.gaps, edit left, @records.gaps_at(premises), @query.window)
     }
   }
 
@@ -212,7 +223,7 @@ fn Search.first_circle(self) -> Draft {
 
 // Each premises is gone through once for a whole circle, so a large herd isn't compared pair by
 // pair.
-fn Search.circle_after(self, previous: Links) -> Draft fails Canceled {
+fn Search.circle_after(self, previous: Links, edit left: Room) -> Draft fails Canceled | OutOfRoom {
   proved require every animal, link in previous { link.animal == animal }
   claim if succeeds {
     all_follow(@records, @query, @stopped, previous, result.links)
@@ -235,7 +246,7 @@ fn Search.circle_after(self, previous: Links) -> Draft fails Canceled {
   }
 
   var circle = Draft {}
-  by_premises = @visits_by_premises(previous)
+  by_premises = @visits_by_premises(previous, edit left)
   for premises, visits in by_premises {
     invariant all_follow(@records, @query, @stopped, previous, circle.links)
     invariant every stay: Stay, minute: Minute {
@@ -264,8 +275,8 @@ fn Search.circle_after(self, previous: Links) -> Draft fails Canceled {
       if is_visited(by_premises, premises, minute) { has_minute(presence.visits, minute) }
     }
 
-    @add_meetings(edit circle.links, previous, premises, presence)
-    @add_nearby_gaps(edit circle.gaps, proof_only(previous), premises, presence)
+    @add_meetings(edit circle.links, edit left, previous, premises, presence)
+    @add_nearby_gaps(edit circle.gaps, edit left, proof_only(previous), premises, presence)
   }
 
   circle
@@ -276,6 +287,7 @@ fn Search.circle_after(self, previous: Links) -> Draft fails Canceled {
 fn Search.add_meetings(
   self,
   edit links: Links,
+  edit left: Room,
   previous: Links,
   premises: PremisesId,
   presence: Presence,
@@ -287,7 +299,8 @@ fn Search.add_meetings(
   claim all_follow(@records, @query, @stopped, previous, links)
   claim loses_nothing(@query.direction, old links, links)
   claim every stay: Stay, minute: Minute {
-    if @records.has(stay)
+    if succeeds
+        and @records.has(stay)
         and stay.premises == premises
         and stay.span.has(minute)
         and has_minute(presence.visits, minute) {
@@ -310,7 +323,11 @@ fn Search.add_meetings(
     meeting = presence.first_meeting(stay.span) else continue
     if @was_reached_by(stay.animal, meeting.time) { continue }
     evidence: Evidence = :met(stay, meeting.visit.stay)
-    offer(edit links, @query.direction, Link { animal: stay.animal, time: meeting.time, evidence })
+    offer(edit links, edit left, @query.direction, Link {
+      animal: stay.animal,
+      time: meeting.time,
+      evidence,
+    })
   }
 }
 
@@ -318,6 +335,7 @@ fn Search.add_meetings(
 fn Search.add_nearby_gaps(
   self,
   edit gaps: List<Gap>,
+  edit left: Room,
   previous: ProofOnly<Links>,
   premises: PremisesId,
   presence: Presence,
@@ -329,7 +347,8 @@ fn Search.add_nearby_gaps(
 
   claim every gap in old gaps { gaps.has(gap) }
   claim every gap: Gap, minute: Minute {
-    if @records.has_gap(gap)
+    if succeeds
+        and @records.has_gap(gap)
         and gap.touches(premises)
         and gap.has(minute)
         and has_minute(presence.visits, minute) {
@@ -347,6 +366,7 @@ fn Search.add_nearby_gaps(
 
     meeting = presence.first_meeting(gap.span()) else continue
     prove stands_beside(@records, @stopped, meeting.visit.stay, gap, meeting.time)
+    left.take_one()
     gaps.push(gap)
   }
 }
@@ -355,7 +375,8 @@ fn Search.was_reached_by(self, animal: AnimalId, time: Minute) -> Bool {
   @soonest.get(animal) is some(known) and not @query.direction.is_sooner(time, known)
 }
 
-fn Search.visits_by_premises(self, links: Links) -> Visits fails Canceled {
+fn Search.visits_by_premises(self, links: Links, edit left: Room) -> Visits
+    fails Canceled | OutOfRoom {
   claim if succeeds { @are_followed(links, result) }
   claim if succeeds {
     every stay: Stay, minute: Minute {
@@ -392,6 +413,7 @@ fn Search.visits_by_premises(self, links: Links) -> Visits fails Canceled {
       }
 
       followed = stay.span.overlap(period) else continue
+      left.take_one()
       add_visit(edit visits, Visit { stay, followed })
     }
   }
@@ -409,7 +431,8 @@ fn add_visit(edit by_premises: Visits, visit: Visit) {
   by_premises.get_or_insert(visit.stay.premises, []).push(visit)
 }
 
-fn Search.gaps_of_members(self, links: Links) -> List<Gap> fails Canceled {
+fn Search.gaps_of_members(self, links: Links, edit left: Room) -> List<Gap>
+    fails Canceled | OutOfRoom {
   claim if succeeds {
     every gap: Gap {
       result.has(gap) == is_members_gap(@records, @query, links, gap)
@@ -424,30 +447,36 @@ fn Search.gaps_of_members(self, links: Links) -> List<Gap> fails Canceled {
 
     let_others_run()
     period = @query.direction.rest(@query.window, link.time) else continue
-    add_gaps_during(edit gaps, @records.history(animal).gaps, period)
+    add_gaps_during(edit gaps, edit left, @records.history(animal).gaps, period)
   }
 
   gaps
 }
 
-fn add_gaps_during(edit gaps: List<Gap>, candidates: [Gap], period: Span) {
-  claim every gap: Gap {
-    gaps.has(gap)
-      == ((old gaps).has(gap)
-        or (candidates.has(gap) and any minute: Minute { gap.has(minute) and period.has(minute) }))
+fn add_gaps_during(edit gaps: List<Gap>, edit left: Room, candidates: [Gap], period: Span) {
+  claim if succeeds {
+    every gap: Gap {
+      gaps.has(gap)
+        == ((old gaps).has(gap)
+          or (candidates.has(gap)
+            and any minute: Minute { gap.has(minute) and period.has(minute) }))
+    }
   }
 
   for gap in candidates {
     shared = gap.span().overlap(period) else continue
     prove gap.has(shared.first) and period.has(shared.first)
+    left.take_one()
     gaps.push(gap)
   }
 }
 
 // Keeps the link, unless the circle reaches its animal as soon already.
-fn offer(edit links: Links, direction: Direction, link: Link) {
-  if links.get(link.animal) is some(held) and not direction.is_sooner(link.time, held.time) {
-    return
+fn offer(edit links: Links, edit left: Room, direction: Direction, link: Link) {
+  if links.get(link.animal) is some(held) {
+    if not direction.is_sooner(link.time, held.time) { return }
+  } else {
+    left.take_one()
   }
 
   links[link.animal] = link

@@ -26,7 +26,7 @@ test "each circle reaches the animals that the model does, as soon as it does" (
   loaded = records.load(world.csv(), world.transit_names())
   var search = Search(loaded, query_for(question, loaded))
   for expected in world.trace(question, 5) {
-    _ = search.widen()
+    _ = search.widen(room.per_connection)
     expect Map.of_pairs(
       search.soonest.map((animal, time) => (number(loaded.animal_name(animal)), time))
     ) == expected
@@ -53,7 +53,7 @@ test "an animal that a longer chain reaches sooner is followed again" {
     window: Span { first: 0, last: 59 },
   })
 
-  for _ in 0..=4 { _ = search.widen() }
+  for _ in 0..=4 { _ = search.widen(room.per_connection) }
 
   chain = search.chain(3, AnimalId(3)).map(link => (loaded.animal_name(link.animal), link.time))
   expect chain == [("carrier", 0), ("c", 0), ("b", 10), ("d", 20)]

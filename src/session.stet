@@ -3,7 +3,7 @@ import ./ledger { Event }
 import ./records { Records }
 import ./replies
 import ./requests { Refusal, Request }
-import ./room
+import ./room { OutOfRoom }
 import ./trace { Trace }
 
 const max_open_traces = 256
@@ -35,13 +35,23 @@ pub fn Session.answer(edit self, line: [u8]) -> Text? {
       }
   }
 
+  // **No trace goes without a word.** Unless the officer closed it, the reply says that it ended.
+  claim every name, _ in old @traces {
+    @traces.has(name)
+      or (any requests.parse(_, _) returned parsed { parsed == some(Request.close(name)) })
+      or any replies.out_of_room(own) returned last_line {
+        own == name and result is some(lines) and lines.ends_with(last_line)
+      }
+  }
+
   {
     request = requests.parse(line, @records) else {
       if @has_traces() { fail Refusal.not_a_command }
       return none
     }
 
-    @carry_out(request)
+    reply = @carry_out(request)
+    if request is :stop(name, _) and @free_room() < 0 { reply + @end(name) } else { reply }
   } catch refusal {
     "refused {refusal.word}\n"
   }
@@ -123,17 +133,51 @@ fn Session.carry_out(edit self, request: Request) -> Text fails Refusal {
 
 // Gives a turn to the next trace that isn't done, and returns its lines.
 pub fn Session.take_turn(edit self) -> Text {
-  // The lines are one trace's new events, under its own name, and the other traces are left alone.
+  // The lines are one trace's new events, under its own name, or just say that it has ended. The
+  // other traces are left alone.
   claim if succeeds and (old self).has_work() {
-    any replies.events(name, events, _) returned lines {
+    (any replies.events(name, events, _) returned lines {
       result == lines and @is_a_turn_after(old self, name, events)
-    }
+    })
+      or any replies.out_of_room(name) returned line {
+        result == line and @is_an_end_after(old self, name)
+      }
   }
 
   at = @next_with_work() else return ""
   @next_turn = at + 1
-  events = @traces.value_at(at).take_turn()
+  free = @free_room()
+  events = @traces.value_at(at).take_turn(free) catch OutOfRoom(_) {
+    return @end(@traces.key_at(at))
+  }
+
+  if @free_room() < 0 { return @end(@traces.key_at(at)) }
   replies.events(@traces.key_at(at), events, @records)
+}
+
+fn Session.free_room(self) -> Int {
+  var free = Int(@total_room)
+  for _, open in @traces { free -= open.room_used() }
+
+  free
+}
+
+// Closes a trace that has run out of room, and returns its last line.
+fn Session.end(edit self, name: Str) -> Text {
+  @traces.swap_remove(name)
+  replies.out_of_room(name)
+}
+
+spec fn Session.is_an_end_after(self, before: Session, name: [u8]) -> Bool {
+  any own, was in before.traces {
+    own == name and not was.is_done() and not @traces.has(own) and @keeps_all_but(before, own)
+  }
+}
+
+spec fn Session.keeps_all_but(self, before: Session, own: Text) -> Bool {
+  every other: Text {
+    other == own or identical(@traces.get(other), before.traces.get(other))
+  }
 }
 
 spec fn Session.is_a_turn_after(self, before: Session, name: [u8], events: [Event]) -> Bool {
@@ -143,9 +187,7 @@ spec fn Session.is_a_turn_after(self, before: Session, name: [u8], events: [Even
       and @traces.get(own) is some(open)
       and open.ledger.told == was.ledger.told + events
       and open.search.stopped == was.search.stopped
-      and every other: Text {
-        other == own or identical(@traces.get(other), before.traces.get(other))
-      }
+      and @keeps_all_but(before, own)
   }
 }
 

@@ -138,6 +138,7 @@ fn Desk.request(self, name: Str) -> Text {
 }
 
 fn Session.read_turn(edit self, world: World, edit desks: List<Desk>) {
+  expect @free_room() >= 0  // Otherwise this turn's trace could end for another's growth.
   for line in @take_turn().lines() { desks[number(line.words().list()[1])].read(world, line) }
 }
 
@@ -326,6 +327,71 @@ test "a premises takes no more of a trace's memory for being in all of its circl
   })
 
   expect counts["contact"] >= steers and counts["done"] == 1
+}
+
+// Sends a line, and returns the last one that comes once every trace has finished.
+fn Session.last_line(edit self, request: Str) -> Text {
+  var lines = @answer(request) else panic("it's a command")
+  while @has_work() { lines.add(@take_turn()) }
+
+  lines.lines().last() else panic("a command has a reply")
+}
+
+const from_a0 = "forward animal a0 1970-01-01 1970-01-01"
+
+test "room is counted as README.md says, and a trace that just fits is done" {
+  loaded = records.load(crowd(10))
+  needed = 10 * (256 + 112) + 9 * 8
+  (total, last) =
+    each((needed, "done t 10 animals 0 gaps at-limit"), (needed - 1, "ended t out-of-room"))
+  var session = Session(loaded, total)
+  expect session.last_line("trace t {from_a0} 1") == last
+}
+
+test "a widen that runs out of room ends its own trace, and frees its name" {
+  loaded = records.load(crowd(each(30, 100)))  // too many to report, or even to find
+  var session = Session(loaded, 10_000)
+  for request in ["trace s {from_a0} 0", "stop s a0", "trace t {from_a0} 0"] {
+    _ = session.last_line(request)
+  }
+
+  expect session.last_line("widen t 1") == "ended t out-of-room"
+  expect session.last_line("close t") == "refused unknown-trace"
+  expect session.last_line("trace t {from_a0} 0") == "done t 1 animals 0 gaps at-limit"
+  expect session.last_line("widen s 1") == "done s 1 animals 0 gaps exhausted"
+}
+
+test "a stop that there's no room for ends its own trace, and not the next to have a turn" {
+  loaded = records.load(crowd(2))
+  var session = Session(loaded, 2 * (256 + 112))
+  for name in ["s", "t"] { _ = session.last_line("trace {name} {from_a0} 0") }
+
+  _ = session.answer("widen s 0")
+  expect session.answer("stop t a1") == "stopped t a1\nended t out-of-room\n"
+  expect session.count_lines() == Map.of_pairs([("done", 1)])
+}
+
+test "a stop that makes chains longer can run out of room" {
+  // The herd is one contact from the bull, and two from the ox.
+  loaded = records.load(
+    crowd(1000) + """
+      calf,1970-01-01T00:00,,pen
+      bull,1970-01-01T00:00,,pen
+      ox,1970-01-01T00:00,,pen
+      cow,1970-01-01T00:00,,shed
+      ox,1970-01-01T00:01,pen,shed
+      bull,1970-01-01T00:02,pen,farm
+      cow,1970-01-01T00:03,shed,farm
+
+      """
+  )
+  var session = Session(loaded, 1_000_000)
+  expect session.last_line("trace t forward animal calf 1970-01-01 1970-01-01 3")
+    == "done t 1004 animals 0 gaps exhausted"
+  session.total_room -= session.free_room() - 1000
+  expect session.answer("stop t bull") == "stopped t bull\n"
+  counts = session.count_lines()
+  expect counts.get("ended") == 1 and not counts.has("done") and not session.has_traces()
 }
 
 // What most of a trace's memory goes on.

@@ -9,6 +9,7 @@ import ./history { Gap }
 import ./ledger { Event, Ledger, has_gap_until, held }
 import ./moves { AnimalId }
 import ./records { Records, a_gap_is_known_by_its_end }
+import ./room { per_found }
 import ./search {
   Search, a_found_gap_bears_on_the_trace, finds_every_gap, members_match_chains,
   reaches_the_end_of_every_chain,
@@ -213,8 +214,12 @@ fn Stage.resumed(self, circle_count: Size) -> Stage {
 
 pub fn Trace.is_done(self) -> Bool { @stage is :done }
 
+pub fn Trace.room_used(self) -> Int {
+  @search.room_used() + @gaps.size * per_found + @ledger.room_used()
+}
+
 // Finds one circle or reports part of one, so that commands and other traces get their turns too.
-pub fn Trace.take_turn(edit self) -> List<Event> {
+pub fn Trace.take_turn(edit self, free_room: Int) -> List<Event> {
   claim if succeeds {
     every event in result { @is_true(event) }
   }
@@ -235,7 +240,8 @@ pub fn Trace.take_turn(edit self) -> List<Event> {
 
   match @stage {
     :links(circle, at) if circle < @search.circles.size => return @report_links(circle, at)
-    :links(circle, _) if circle <= @widest and not @search.is_exhausted() => @gaps = @search.widen()
+    :links(circle, _) if circle <= @widest and not @search.is_exhausted() =>
+      @gaps = @search.widen(free_room)
     :links(_, _) => @stage = :drops(@ledger.routes.size)
     :gaps(circle, at) => return @report_gaps(circle, at)
     :drops(unchecked) if unchecked > 0 => return @report_drops(unchecked)
@@ -325,6 +331,7 @@ fn Trace.report_gaps(edit self, circle: Size, from: Size) -> List<Event> {
   }
 
   @stage = if to < count { :gaps(circle, to) } else { :links(circle + 1, 0) }
+  if to == count { @gaps = [] }
   events
 }
 
