@@ -1,15 +1,9 @@
 # Notes
 
-## Open questions about the spec
-- **What is a branch?** Taken as everything that's traced through one animal. The stopped animal is still a contact itself, and no chain goes on from it, however it was reached.
-- **Is an animal "reachable another way" if that way is longer than the trace's circles?** Taken as no: it's dropped, the trace ends `at-limit`, and widening finds it again. The alternative is for a stop to widen the trace by itself.
-- **Do records have a time of day?** Taken as yes, to the minute. With dates alone, the order of farm, market and farm on one day would be a guess.
-- **Who may trace?** The records are made up, so there's no sign-in: anyone who can reach the port may read them all.
-
 ## What must always hold
 1. Every chain that I'm shown is real: it starts at my herd or animal, both animals of each link were on the same premises in the same minute, and time never turns round along it.
 2. I'm told of every animal that such a chain reaches, within my dates and circles.
-3. Stopping a branch never loses an animal that can be reached another way within my circles.
+3. Stopping a branch never loses an animal that can be reached another way within my circles. If its only other chain is longer, it's dropped. The trace then ends `at-limit`, and widening far enough finds the animal again.
 4. Once my stop is confirmed, I'm sent no chain that goes on through that animal.
 5. No animal is placed anywhere by guessing. Where its moves don't join up, I'm told of the gap.
 6. What I do to one trace doesn't change another, whether it's mine or another officer's.
@@ -17,13 +11,16 @@
 8. A trace that runs out of room says so and never says `done` for that work, and my other traces and their stops are unchanged.
 
 ## Other rules
+- A branch is all that's traced through one animal. The stopped animal is still a contact itself, and no chain goes on from it, however it was reached.
+- Times go to the minute.
+- There's no sign-in: anyone who can reach the port may read all the records.
 - An animal is reported once, by a shortest chain. A longer chain may reach it sooner. The trace follows it from that sooner time, but shows that chain only as part of other animals' chains.
 - An animal that leaves in the minute that another arrives hasn't met it. Time on the road isn't recorded, so a move takes no time.
 - An animal isn't followed during a gap, but is followed again after it.
 - A trace reports a gap if it falls in the time for which its animal is traced. It also reports one that began or ended on a premises where, during the gap, a followed animal stood or the herd under investigation was kept. An animal isn't followed if it's stopped, or from the widest circle.
 - A gap is reported once in each trace, and a stop doesn't take it back.
 - `at-limit` says that the widest circle reached an animal for the first time, or sooner than before. Widening may still add nobody.
-- A stop can't be undone, and a trace can't be narrowed. An animal that was dropped is a new `contact` if widening reaches it again.
+- A stop never widens a trace. It can't be undone, and a trace can't be narrowed. An animal that was dropped is a new `contact` if widening reaches it again.
 - A stop takes room too. If there's none for it, `stopped` is followed at once by `ended`.
 - The records end at their latest move, even if its year was mistyped.
 - A trace's dates are cut off where the records end, as its `started` line shows. One that begins after that is refused.

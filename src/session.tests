@@ -371,20 +371,28 @@ test "a stop that there's no room for ends its own trace, and not the next to ha
   expect session.count_lines() == Map.of_pairs([("done", 1)])
 }
 
-test "a stop that makes chains longer can run out of room" {
-  // The herd is one contact from the bull, and two from the ox.
-  loaded = records.load(
-    crowd(1000) + """
-      calf,1970-01-01T00:00,,pen
-      bull,1970-01-01T00:00,,pen
-      ox,1970-01-01T00:00,,pen
-      cow,1970-01-01T00:00,,shed
-      ox,1970-01-01T00:01,pen,shed
-      bull,1970-01-01T00:02,pen,farm
-      cow,1970-01-01T00:03,shed,farm
+// The farm is two contacts from the calf by way of the bull, and three by the ox and the cow.
+const two_ways = """
+  calf,1970-01-01T00:00,,pen
+  bull,1970-01-01T00:00,,pen
+  ox,1970-01-01T00:00,,pen
+  cow,1970-01-01T00:00,,shed
+  ox,1970-01-01T00:01,pen,shed
+  bull,1970-01-01T00:02,pen,farm
+  cow,1970-01-01T00:03,shed,farm
+  """
 
-      """
-  )
+test "an animal whose other chain is too long is dropped, until the trace is widened" {
+  loaded = records.load("{crowd(1)}{two_ways}\n")
+  var session = Session(loaded)
+  expect session.last_line("trace t forward animal calf 1970-01-01 1970-01-01 2")
+    == "done t 5 animals 0 gaps at-limit"
+  expect session.last_line("stop t bull") == "done t 4 animals 0 gaps at-limit"
+  expect session.last_line("widen t 3") == "done t 5 animals 0 gaps at-limit"
+}
+
+test "a stop that makes chains longer can run out of room" {
+  loaded = records.load("{crowd(1000)}{two_ways}\n")
   var session = Session(loaded, 1_000_000)
   expect session.last_line("trace t forward animal calf 1970-01-01 1970-01-01 3")
     == "done t 1004 animals 0 gaps exhausted"
