@@ -125,19 +125,12 @@ pub proof fn no_animal_is_kept_in_transit(
         and arrival.time == minute
     }
 
-  stays_are_what_the_moves_show(records, file, stay.animal, stay.premises, minute)
   leaves_or_breaks_off(listed, records.end, records.transit, stay.premises, minute)
   spec later = next_move(listed, minute)
   prove every move in listed {
     if is_break(listed, records.transit, move, later) {
       records.has_gap(Gap { animal: stay.animal, earlier: move, later })
     }
-  } by {
-    gaps_are_the_breaks_in_the_moves(records, file, Gap {
-      animal: stay.animal,
-      earlier: move,
-      later,
-    })
   }
 }
 
@@ -210,6 +203,8 @@ fn Records.of(take file: MoveFile, transit_names: Set<Text>) -> Records fails Un
   by_animal = take file.moves
   for animal, listed in by_animal {
     invariant every other, _ in records.histories { by_animal.has(other) }
+
+    // Each animal that has been added still has its true history.
     invariant every other, own in by_animal {
       _rest.has(other) or records.has_true_history(other, own)
     }

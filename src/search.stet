@@ -534,9 +534,6 @@ pub proof fn members_match_chains(search: Search, count: Int, animal: AnimalId) 
   end = search.query.direction.end(search.query.window)
   finds_what_can_be_reached(search, count, animal, end)
   finds_only_what_can_be_reached(search, count, animal, end)
-  prove every at in 0..search.circles.size {
-    if search.circles[at].links.get(animal) is some(link) { search.query.window.has(link.time) }
-  }
 }
 
 // Each of a circle's gaps bears on any trace that's as wide.

@@ -139,6 +139,7 @@ pub proof fn a_done_trace_has_every_gap(trace: Trace, gap: Gap) {
       other == gap
     }
   } by {
+    // Only the gap after an animal's last move has no end, so that one is told apart too.
     if event is :gap(other) { a_gap_is_known_by_its_end(trace.search.records, gap, other) }
   }
 }
