@@ -88,7 +88,7 @@ That holds ten traces of a herd of a million at circle 0, or three of the deep m
 - Each row that's read adds one move to its animal's, and changes no other. No two animals, or two premises, are taken for one.
 - The loaded stays cover exactly the minutes that those moves show, in whatever order they're listed, and no animal is in two places at once. Every break in the moves is a gap, and nothing else is. A last move to a premises that isn't on the transit list is taken to show that the animal stayed until the records end, so a chain may rest on that.
 - An animal is placed at a listed premises only if its next move leaves from there, or else for the minute of its arrival, with a gap from then on.
-- A file is loaded only if it ends with a newline.
+- A file whose last line has no newline is never loaded.
 - Moves that have been read are refused only if there are none, or two contradict each other.
 
 **Chains** (src/chains.stet says what a chain is, and which gaps bear on a trace)

@@ -42,7 +42,7 @@ spec fn are_consistent(events: [Event]) -> Bool {
 pub type Ledger {
   // For each animal that the officer holds, the animals that its chain went through.
   pub readonly routes: Map<AnimalId, List<AnimalId>> = Map(),
-  contact_count: Size = 0,
+  contact_count: Size = 0,                 // along all of those chains
   gaps: Set<(AnimalId, Minute?)> = Set(),  // by the time of the move that ends each, if any
   pub readonly told: ProofOnly<List<Event>> = proof_only([]),
 }
