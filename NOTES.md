@@ -9,6 +9,8 @@
 6. What I do to one trace doesn't change another, whether it's mine or another officer's.
 7. No animal is kept at a listed premises by guessing. If no move shows it leaving, I'm told of the gap.
 8. A trace that runs out of room says so and never says `done` for that work, and my other traces and their stops are unchanged.
+9. Once an exclusion is confirmed, I'm sent no chain with a meeting there, and I lose no animal that can be reached another way within my circles.
+10. Every animal that I hold is counted under exactly one premises, and no other animal is counted. One is `present` only where its moves show it to be.
 
 ## Other rules
 - A branch is all that's traced through one animal. The stopped animal is still a contact itself, and no chain goes on from it, however it was reached.
@@ -17,11 +19,14 @@
 - An animal is reported once, by a shortest chain. A longer chain may reach it sooner. The trace follows it from that sooner time, but shows that chain only as part of other animals' chains.
 - An animal that leaves in the minute that another arrives hasn't met it. Time on the road isn't recorded, so a move takes no time.
 - An animal isn't followed during a gap, but is followed again after it.
-- A trace reports a gap if it falls in the time for which its animal is traced. It also reports one that began or ended on a premises where, during the gap, a followed animal stood or the herd under investigation was kept. An animal isn't followed if it's stopped, or from the widest circle.
-- A gap is reported once in each trace, and a stop doesn't take it back.
+- A trace reports a gap if it falls in the time for which its animal is traced. It also reports one that began or ended on a premises where, during the gap, a followed animal stood or the herd under investigation was kept. An animal isn't followed if it's stopped, on an excluded premises, or from the widest circle.
+- A gap is reported once in each trace, and no stop or exclusion takes it back.
 - `at-limit` says that the widest circle reached an animal for the first time, or sooner than before. Widening may still add nobody.
-- A stop never widens a trace. It can't be undone, and a trace can't be narrowed. An animal that was dropped is a new `contact` if widening reaches it again.
-- A stop takes room too. If there's none for it, `stopped` is followed at once by `ended`.
+- A stop or an exclusion never widens a trace. It can't be undone, and a trace can't be narrowed. An animal that was dropped is a new `contact` if widening reaches it again.
+- A stop or an exclusion takes room too. If there's none for it, `stopped` or `excluded` is followed at once by `ended`.
+- Only a trace of a herd has an `own-herd`. A trace of an animal may exclude any premises, even the one where that animal stands.
+- `places` and `animals` go by the last move alone. A death on a transit premises is `dead`, and an animal that moved after its death isn't.
+- A `places` or an `animals` that's refused for its arguments or its premises doesn't wait for its trace.
 - The records end at their latest move, even if its year was mistyped.
 - A trace's dates are cut off where the records end, as its `started` line shows. One that begins after that is refused.
 - A move that's listed twice counts once. Two different moves of one animal in the same minute are a contradiction, and so are two that are a minute apart and don't join up.
