@@ -10,6 +10,10 @@ pub type Subject = herd(PremisesId) | animal(AnimalId)
 
 pub data Query { direction: Direction, subject: Subject, window: Span }
 
+// What an officer has ruled out of a trace.
+pub type Cut =
+  | stop(AnimalId)  // No chain goes on from the animal.
+
 // `source` is the stay of the animal that's one link closer to the subject.
 pub type Evidence = named | in_herd(Stay) | met(own: Stay, source: Stay)
 
@@ -35,12 +39,12 @@ pub spec fn begins(records: Records, query: Query, link: Link) -> Bool {
 pub spec fn follows(
   records: Records,
   query: Query,
-  stopped: Set<AnimalId>,
+  cuts: Set<Cut>,
   previous: Link,
   link: Link,
 ) -> Bool {
   :met(own, source) = link.evidence else return false
-  not stopped.has(previous.animal)
+  not cuts.has(:stop(previous.animal))
     and places(records, own, link.animal, link.time)
     and places(records, source, previous.animal, link.time)
     and own.premises == source.premises
@@ -52,29 +56,24 @@ pub spec fn follows(
     }
 }
 
-pub spec fn is_chain(
-  records: Records,
-  query: Query,
-  stopped: Set<AnimalId>,
-  links: [Link],
-) -> Bool {
+pub spec fn is_chain(records: Records, query: Query, cuts: Set<Cut>, links: [Link]) -> Bool {
   links.size > 0
     and begins(records, query, links[0])
-    and every i in 1..links.size { follows(records, query, stopped, links[i - 1], links[i]) }
+    and every i in 1..links.size { follows(records, query, cuts, links[i - 1], links[i]) }
 }
 
 // Whether some chain of at most `count` links reaches the animal by that time.
 pub spec fn can_reach(
   records: Records,
   query: Query,
-  stopped: Set<AnimalId>,
+  cuts: Set<Cut>,
   count: Int,
   animal: AnimalId,
   time: Minute,
 ) -> Bool {
   opaque
   any links: List<Link> {
-    is_chain(records, query, stopped, links)
+    is_chain(records, query, cuts, links)
       and links.size <= count
       and links[links.size - 1].animal == animal
       and not query.direction.is_sooner(time, links[links.size - 1].time)
@@ -86,7 +85,7 @@ pub spec fn can_reach(
 pub spec fn bears_on(
   records: Records,
   query: Query,
-  stopped: Set<AnimalId>,
+  cuts: Set<Cut>,
   widest: Int,
   gap: Gap,
 ) -> Bool {
@@ -94,11 +93,11 @@ pub spec fn bears_on(
   records.has_gap(gap) and any minute: Minute {
     gap.has(minute)
       and query.window.has(minute)
-      and (can_reach(records, query, stopped, widest + 1, gap.animal, minute)
+      and (can_reach(records, query, cuts, widest + 1, gap.animal, minute)
         or (query.subject is :herd(premises) and gap.touches(premises))
         or any stay: Stay {
-          stands_beside(records, stopped, stay, gap, minute)
-            and can_reach(records, query, stopped, widest, stay.animal, minute)
+          stands_beside(records, cuts, stay, gap, minute)
+            and can_reach(records, query, cuts, widest, stay.animal, minute)
         })
   }
 }
@@ -106,7 +105,7 @@ pub spec fn bears_on(
 // Whether the stay has an animal that wasn't stopped, in that minute, where the gap began or ended.
 pub spec fn stands_beside(
   records: Records,
-  stopped: Set<AnimalId>,
+  cuts: Set<Cut>,
   stay: Stay,
   gap: Gap,
   minute: Minute,
@@ -114,61 +113,61 @@ pub spec fn stands_beside(
   records.has(stay)
     and stay.span.has(minute)
     and gap.touches(stay.premises)
-    and not stopped.has(stay.animal)
+    and not cuts.has(:stop(stay.animal))
 }
 
 // A chain reaches each of its animals, and so at least by the end of the dates.
 pub proof fn a_chain_reaches_its_links(
   records: Records,
   query: Query,
-  stopped: Set<AnimalId>,
+  cuts: Set<Cut>,
   links: [Link],
   at: Int,
   count: Int,
   time: Minute,
 ) {
-  require is_chain(records, query, stopped, links) and 0 <= at < links.size and at < count
+  require is_chain(records, query, cuts, links) and 0 <= at < links.size and at < count
   require links.size <= 1 << 48
   require time == query.direction.end(query.window)
     or not query.direction.is_sooner(time, links[at].time)
-  claim can_reach(records, query, stopped, count, links[at].animal, time)
+  claim can_reach(records, query, cuts, count, links[at].animal, time)
 
-  prove is_chain(records, query, stopped, links[..at + 1])
+  prove is_chain(records, query, cuts, links[..at + 1])
 }
 
 // Whether the chain goes on from none of the stopped animals. It may end at one.
-pub spec fn avoids(links: [Link], stopped: Set<AnimalId>) -> Bool {
-  every i in 0..links.size - 1 { not stopped.has(links[i].animal) }
+pub spec fn avoids(links: [Link], cuts: Set<Cut>) -> Bool {
+  every i in 0..links.size - 1 { not cuts.has(:stop(links[i].animal)) }
 }
 
 // Whether the chain was real when it was given out: it's a chain unless a stop has cut it since,
 // and no chain to its animal is shorter.
-pub spec fn stands(records: Records, query: Query, stopped: Set<AnimalId>, links: [Link]) -> Bool {
+pub spec fn stands(records: Records, query: Query, cuts: Set<Cut>, links: [Link]) -> Bool {
   opaque
   links.size > 0
-    and (not avoids(links, stopped) or is_chain(records, query, stopped, links))
+    and (not avoids(links, cuts) or is_chain(records, query, cuts, links))
     and not can_reach(
       records,
       query,
-      stopped,
+      cuts,
       links.size - 1,
       links[links.size - 1].animal,
       query.direction.end(query.window),
     )
 }
 
-pub proof fn stands_after_more_stops(
+pub proof fn stands_after_more_cuts(
   records: Records,
   query: Query,
-  stopped: Set<AnimalId>,
-  more: Set<AnimalId>,
+  cuts: Set<Cut>,
+  more: Set<Cut>,
   links: [Link],
 ) {
-  require stands(records, query, stopped, links) and every animal in stopped { more.has(animal) }
+  require stands(records, query, cuts, links) and every cut in cuts { more.has(cut) }
   claim stands(records, query, more, links)
 
   prove every other: List<Link> {
-    if is_chain(records, query, more, other) { is_chain(records, query, stopped, other) }
+    if is_chain(records, query, more, other) { is_chain(records, query, cuts, other) }
   }
 }
 
@@ -178,12 +177,12 @@ pub proof fn the_moves_show_every_link(
   records: Records,
   file: MoveFile,
   query: Query,
-  stopped: Set<AnimalId>,
+  cuts: Set<Cut>,
   links: [Link],
   at: Int,
 ) {
   require records.are_true_to(file)
-    and is_chain(records, query, stopped, links)
+    and is_chain(records, query, cuts, links)
     and 0 <= at < links.size
   claim if at == 0 and query.subject is :herd(premises) {
     was_at(file, records.transit, links[0].animal, premises, links[0].time)
@@ -226,18 +225,18 @@ pub proof fn every_meeting_is_a_link(
   records: Records,
   file: MoveFile,
   query: Query,
-  stopped: Set<AnimalId>,
+  cuts: Set<Cut>,
   previous: Link,
   animal: AnimalId,
   premises: PremisesId,
   time: Minute,
 ) {
-  require records.are_true_to(file) and not stopped.has(previous.animal)
+  require records.are_true_to(file) and not cuts.has(:stop(previous.animal))
   require query.window.has(time) and not query.direction.is_sooner(time, previous.time)
   require was_at(file, records.transit, previous.animal, premises, time)
     and was_at(file, records.transit, animal, premises, time)
   claim any own: Stay, source: Stay {
-    follows(records, query, stopped, previous, Link { animal, time, evidence: :met(own, source) })
+    follows(records, query, cuts, previous, Link { animal, time, evidence: :met(own, source) })
   }
 
   stays_are_what_the_moves_show(records, file, animal, premises, time)

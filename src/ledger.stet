@@ -1,5 +1,5 @@
 // What a trace has told its officer. Every event is made here, so the two can't disagree.
-import ./chains { Link, avoids }
+import ./chains { Cut, Link, avoids }
 import ./history { Gap }
 import ./minutes { Minute }
 import ./moves { AnimalId }
@@ -79,10 +79,10 @@ pub fn Ledger.room_used(self) -> Int {
   (@routes.size + @gaps.size) * per_noted + @contact_count * per_contact
 }
 
-pub fn Ledger.has_uncut_chain(self, animal: AnimalId, stopped: Set<AnimalId>) -> Bool {
-  claim result == (held(@told, animal) is some(chain) and avoids(chain, stopped))
+pub fn Ledger.has_uncut_chain(self, animal: AnimalId, cuts: Set<Cut>) -> Bool {
+  claim result == (held(@told, animal) is some(chain) and avoids(chain, cuts))
 
-  @routes.get(animal) is some(route) and not route.any(each => stopped.has(each))
+  @routes.get(animal) is some(route) and not route.any(each => cuts.has(:stop(each)))
 }
 
 pub fn Ledger.tell_chain(edit self, take chain: List<Link>) -> Event {

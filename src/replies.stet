@@ -1,5 +1,5 @@
 // Words the lines that the server sends.
-import ./chains { Link, Query }
+import ./chains { Cut, Link, Query }
 import ./history { Gap, Stay }
 import ./ledger { Event }
 import ./minutes { Span }
@@ -25,6 +25,12 @@ pub fn history(animal: AnimalId, records: Records) -> Text {
 }
 
 pub fn started(name: Str, query: Query) -> Text { "started {name} {span_text(query.window)}\n" }
+
+pub fn cut(name: Str, made: Cut, records: Records) -> Text {
+  match made {
+    :stop(animal) => "stopped {name} {records.animal_name(animal)}\n"
+  }
+}
 
 pub fn out_of_room(name: Str) -> Text { "ended {name} out-of-room\n" }
 

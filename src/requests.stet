@@ -1,5 +1,5 @@
 // Parses the lines that officers send.
-import ./chains { Query, Subject }
+import ./chains { Cut, Query, Subject }
 import ./minutes { Direction, Span }
 import ./moves { AnimalId }
 import ./names
@@ -11,12 +11,12 @@ pub type Request =
   | history(AnimalId)
   | trace(name: Text, query: Query, widest: CircleNumber)
   | widen(name: Text, widest: CircleNumber)
-  | stop(name: Text, animal: AnimalId)
+  | cut(name: Text, cut: Cut)
   | close(name: Text)
 
 // Whether the request is about the trace with that name.
 pub spec fn Request.is_for(self, name: Text) -> Bool {
-  self is :trace(own, _, _) | :widen(own, _) | :stop(own, _) | :close(own) and own == name
+  self is :trace(own, _, _) | :widen(own, _) | :cut(own, _) | :close(own) and own == name
 }
 
 // Why a command wasn't carried out. The connection stays open.
@@ -50,7 +50,7 @@ pub fn parse(line: [u8], records: Records) -> Request? fails Refusal {
       :trace(name, query, parse_circles(circles))
     }
     ["widen", name, circles] => :widen(name, parse_circles(circles))
-    ["stop", name, animal] => :stop(name, find_animal(animal, records))
+    ["stop", name, animal] => :cut(name, :stop(find_animal(animal, records)))
     ["close", name] => :close(name)
     ["records" | "history" | "trace" | "widen" | "stop" | "close", ..] => fail Refusal.bad_arguments
     else => none

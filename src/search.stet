@@ -7,7 +7,7 @@ part proofs/search, proofs/gaps
 
 import tasks
 import ./chains {
-  Evidence, Link, Query, bears_on, begins, stands_beside, can_reach, follows, is_chain,
+  Cut, Evidence, Link, Query, bears_on, begins, stands_beside, can_reach, follows, is_chain,
 }
 import ./history { Gap, Stay }
 import ./minutes { Direction, Minute, Span }
@@ -35,8 +35,8 @@ pub type Search {
   pub readonly records: read Records,
   pub readonly query: Query,
   pub readonly circles: List<Circle> = [],
-  pub readonly stopped: Set<AnimalId> = Set(),  // No chain goes on from these.
-  soonest: Map<AnimalId, Minute> = Map(),       // each animal's soonest time in any circle
+  pub readonly cuts: Set<Cut> = Set(),
+  soonest: Map<AnimalId, Minute> = Map(),  // each animal's soonest time in any circle
   link_count: Size = 0,
 }
   claim @link_count == @circles.sum(circle => circle.links.size)
@@ -44,17 +44,17 @@ pub type Search {
   // Every link begins a chain, or follows a link in the circle before.
   claim if @circles.first() is some(first) { all_begin(@records, @query, first.links) }
   claim every at in 1..@circles.size {
-    all_follow(@records, @query, @stopped, @circles[at - 1].links, @circles[at].links)
+    all_follow(@records, @query, @cuts, @circles[at - 1].links, @circles[at].links)
   }
 
   // Whatever could begin a chain, or follow a link, is matched by a link that's at least as soon.
   claim if @circles.first() is some(first) { has_all_beginnings(@records, @query, first.links) }
-  claim every at in 1..@circles.size { has_all_followers(@records, @query, @stopped, @circles, at) }
+  claim every at in 1..@circles.size { has_all_followers(@records, @query, @cuts, @circles, at) }
 
   // Each circle has the gaps of its members, and those beside the herd or the circle before.
   claim if @circles.first() is some(first) { has_first_gaps(@records, @query, first) }
   claim every at in 1..@circles.size {
-    has_later_gaps(@records, @query, @stopped, @circles[at - 1].links, @circles[at])
+    has_later_gaps(@records, @query, @cuts, @circles[at - 1].links, @circles[at])
   }
 
   // `soonest` has the animals of the circles, and no time that they don't bear out.
@@ -78,7 +78,7 @@ pub fn Search.has_reached(self, animal: AnimalId) -> Bool {
 // Whether wider circles would all be empty.
 pub fn Search.is_exhausted(self) -> Bool { @circles.last() is some(last) and last.links.is_empty() }
 
-pub fn Search.room_used(self) -> Int { @link_count * per_found + @stopped.size * per_noted }
+pub fn Search.room_used(self) -> Int { @link_count * per_found + @cuts.size * per_noted }
 
 // Adds the next circle and returns its gaps, some of which may be repeats. Other tasks get to run
 // meanwhile. It takes room as it goes, since one circle may be too large for the connection.
@@ -98,7 +98,7 @@ pub fn Search.widen(edit self, free_room: Int) -> List<Gap> fails Canceled | Out
   Draft { links, gaps } = take draft
   circle = Circle { links, gaps: proof_only(gaps) }
   prove if @circles.last() is some(last) {
-    has_later_gaps(@records, @query, @stopped, last.links, circle)
+    has_later_gaps(@records, @query, @cuts, last.links, circle)
   } else {
     has_first_gaps(@records, @query, circle)
   }
@@ -107,9 +107,9 @@ pub fn Search.widen(edit self, free_room: Int) -> List<Gap> fails Canceled | Out
   @link_count += circle.links.size
   @circles.push(circle)
   prove every at in 1..(old @circles).size {
-    has_all_followers(@records, @query, @stopped, @circles, at)
+    has_all_followers(@records, @query, @cuts, @circles, at)
   } by {
-    keeps_followers(old self, @stopped, @circles, at)
+    keeps_followers(old self, @cuts, @circles, at)
   }
 
   prove every animal, time in old @soonest {
@@ -117,7 +117,7 @@ pub fn Search.widen(edit self, free_room: Int) -> List<Gap> fails Canceled | Out
   }
 
   prove if @circles.size > 1 {
-    has_all_followers(@records, @query, @stopped, @circles, @circles.size - 1)
+    has_all_followers(@records, @query, @cuts, @circles, @circles.size - 1)
   }
 
   gaps
@@ -125,25 +125,23 @@ pub fn Search.widen(edit self, free_room: Int) -> List<Gap> fails Canceled | Out
 
 // The circles after the animal's first are thrown away, and not just what lay behind it. Those that
 // it reached may have other chains that were passed over, and widening again finds them.
-pub fn Search.stop_at(edit self, animal: AnimalId) {
-  claim every other: AnimalId {
-    @stopped.has(other) == (other == animal or (old @stopped).has(other))
-  }
-
+pub fn Search.cut(edit self, cut: Cut) {
+  claim every other: Cut { @cuts.has(other) == (other == cut or (old @cuts).has(other)) }
   claim @circles.size <= old @circles.size
-  claim if not (old @stopped).has(animal) {
+  claim if not (old @cuts).has(cut) and cut is :stop(animal) {
     every at in 0..@circles.size - 1 { not @circles[at].links.has(animal) }
   }
 
   claim every at in 0..@circles.size { identical(@circles[at], (old @circles)[at]) }
 
-  if not @stopped.add(animal) { return }
+  if not @cuts.add(cut) { return }
+  :stop(animal) = cut
   prove every at in 1..@circles.size {
     if not @circles[at - 1].links.has(animal) {
-      has_later_gaps(@records, @query, @stopped, @circles[at - 1].links, @circles[at])
+      has_later_gaps(@records, @query, @cuts, @circles[at - 1].links, @circles[at])
     }
   } by {
-    keeps_gaps(old self, @stopped, at)
+    keeps_gaps(old self, @cuts, at)
   }
 
   first = @circles.find_where(circle => circle.links.has(animal)) else return
@@ -151,9 +149,9 @@ pub fn Search.stop_at(edit self, animal: AnimalId) {
 
   @circles.truncate(first + 1)
   prove every at in 1..@circles.size {
-    has_all_followers(@records, @query, @stopped, @circles, at)
+    has_all_followers(@records, @query, @cuts, @circles, at)
   } by {
-    keeps_followers(old self, @stopped, @circles, at)
+    keeps_followers(old self, @cuts, @circles, at)
   }
 
   @link_count = @circles.sum(circle => circle.links.size)
@@ -225,14 +223,12 @@ fn Search.first_circle(self, edit left: Room) -> Draft fails OutOfRoom {
 // pair.
 fn Search.circle_after(self, previous: Links, edit left: Room) -> Draft fails Canceled | OutOfRoom {
   proved require every animal, link in previous { link.animal == animal }
-  claim if succeeds {
-    all_follow(@records, @query, @stopped, previous, result.links)
-  }
+  claim if succeeds { all_follow(@records, @query, @cuts, previous, result.links) }
 
   claim if succeeds {
     every _, before in previous {
       every link: Link {
-        if follows(@records, @query, @stopped, before, link) {
+        if follows(@records, @query, @cuts, before, link) {
           @is_covered(result.links, link.animal, link.time)
         }
       }
@@ -241,14 +237,14 @@ fn Search.circle_after(self, previous: Links, edit left: Room) -> Draft fails Ca
 
   claim if succeeds {
     every gap: Gap {
-      result.gaps.has(gap) == is_nearby_gap(@records, @query, @stopped, previous, gap)
+      result.gaps.has(gap) == is_nearby_gap(@records, @query, @cuts, previous, gap)
     }
   }
 
   var circle = Draft {}
   by_premises = @visits_by_premises(previous, edit left)
   for premises, visits in by_premises {
-    invariant all_follow(@records, @query, @stopped, previous, circle.links)
+    invariant all_follow(@records, @query, @cuts, previous, circle.links)
     invariant every stay: Stay, minute: Minute {
       if @records.has(stay)
           and stay.span.has(minute)
@@ -258,7 +254,7 @@ fn Search.circle_after(self, previous: Links, edit left: Room) -> Draft fails Ca
       }
     }
 
-    invariant every gap in circle.gaps { is_nearby_gap(@records, @query, @stopped, previous, gap) }
+    invariant every gap in circle.gaps { is_nearby_gap(@records, @query, @cuts, previous, gap) }
     invariant every gap: Gap, side: PremisesId, minute: Minute {
       if @records.has_gap(gap)
           and gap.touches(side)
@@ -295,8 +291,8 @@ fn Search.add_meetings(
   proved require every animal, link in previous { link.animal == animal }
   proved require presence.direction == @query.direction
   proved require every visit in presence.visits { @is_followed(previous, premises, visit) }
-  proved require all_follow(@records, @query, @stopped, previous, links)
-  claim all_follow(@records, @query, @stopped, previous, links)
+  proved require all_follow(@records, @query, @cuts, previous, links)
+  claim all_follow(@records, @query, @cuts, previous, links)
   claim loses_nothing(@query.direction, old links, links)
   claim every stay: Stay, minute: Minute {
     if succeeds
@@ -310,7 +306,7 @@ fn Search.add_meetings(
 
   stays = @records.stays_at(premises)
   for at, stay in stays {
-    invariant all_follow(@records, @query, @stopped, previous, links)
+    invariant all_follow(@records, @query, @cuts, previous, links)
     invariant loses_nothing(@query.direction, old links, links)
     invariant every i in 0..at {
       every minute: Minute {
@@ -342,7 +338,7 @@ fn Search.add_nearby_gaps(
 ) {
   proved require every visit in presence.visits { @is_followed(previous, premises, visit) }
   claim every gap in gaps {
-    (old gaps).has(gap) or is_nearby_gap(@records, @query, @stopped, previous, gap)
+    (old gaps).has(gap) or is_nearby_gap(@records, @query, @cuts, previous, gap)
   }
 
   claim every gap in old gaps { gaps.has(gap) }
@@ -365,7 +361,7 @@ fn Search.add_nearby_gaps(
     }
 
     meeting = presence.first_meeting(gap.span()) else continue
-    prove stands_beside(@records, @stopped, meeting.visit.stay, gap, meeting.time)
+    prove stands_beside(@records, @cuts, meeting.visit.stay, gap, meeting.time)
     left.take_one()
     gaps.push(gap)
   }
@@ -394,7 +390,7 @@ fn Search.visits_by_premises(self, links: Links, edit left: Room) -> Visits
     }
 
     let_others_run()
-    if @stopped.has(animal) { continue }
+    if @cuts.has(:stop(animal)) { continue }
     period = @query.direction.rest(@query.window, link.time) else continue
     stays = @records.history(animal).stays
     spec earlier = visits
@@ -491,7 +487,7 @@ pub fn Search.chain(self, circle: Size, animal: AnimalId) -> List<Link> {
   require circle < @circles.size and @circles[circle].links.has(animal)
 
   // **Real chains.** It runs from the subject to the animal, and not through one that was stopped.
-  claim is_chain(@records, @query, @stopped, result)
+  claim is_chain(@records, @query, @cuts, result)
   claim result.size == circle + 1 and result[circle] == @circles[circle].links[animal]
   claim result[circle].animal == animal
 
@@ -499,7 +495,7 @@ pub fn Search.chain(self, circle: Size, animal: AnimalId) -> List<Link> {
   for at in reverse 0..circle {
     invariant @circles[at].links.get(links[at].animal) == links[at]
     invariant every i in at + 1..links.size {
-      follows(@records, @query, @stopped, links[i - 1], links[i])
+      follows(@records, @query, @cuts, links[i - 1], links[i])
     }
 
     :met(_, source) = links[at + 1].evidence else panic("only circle 0 has links without a source")
@@ -512,7 +508,7 @@ pub fn Search.chain(self, circle: Size, animal: AnimalId) -> List<Link> {
 // **Nobody is missed.** Take any chain that avoids the stopped animals. Once the search has as many
 // circles as that has links, or has run out of animals, it has reached the chain's last animal.
 pub proof fn reaches_the_end_of_every_chain(search: Search, links: [Link]) {
-  require is_chain(search.records, search.query, search.stopped, links)
+  require is_chain(search.records, search.query, search.cuts, links)
   require links.size <= search.circles.size or search.is_exhausted()
   claim search.has_reached(links[links.size - 1].animal)
 
@@ -525,7 +521,7 @@ pub proof fn members_match_chains(search: Search, count: Int, animal: AnimalId) 
   claim can_reach(
     search.records,
     search.query,
-    search.stopped,
+    search.cuts,
     count,
     animal,
     search.query.direction.end(search.query.window),
@@ -539,13 +535,13 @@ pub proof fn members_match_chains(search: Search, count: Int, animal: AnimalId) 
 // Each of a circle's gaps bears on any trace that's as wide.
 pub proof fn a_found_gap_bears_on_the_trace(search: Search, widest: Int, at: Int, gap: Gap) {
   require 0 <= at < search.circles.size and at <= widest and search.circles[at].gaps.has(gap)
-  claim bears_on(search.records, search.query, search.stopped, widest, gap)
+  claim bears_on(search.records, search.query, search.cuts, widest, gap)
     and search.records.has_gap(gap)
 
   says_why_a_circle_has_a_gap(search, at, gap)
   prove every minute: Minute {
     if reach(search.query.direction, search.circles[at].links, gap.animal, minute) {
-      can_reach(search.records, search.query, search.stopped, widest + 1, gap.animal, minute)
+      can_reach(search.records, search.query, search.cuts, widest + 1, gap.animal, minute)
     }
   } by {
     finds_only_what_can_be_reached(search, widest + 1, gap.animal, minute)
@@ -554,7 +550,7 @@ pub proof fn a_found_gap_bears_on_the_trace(search: Search, widest: Int, at: Int
   if at == 0 { return }
   prove every animal: AnimalId, minute: Minute {
     if reach(search.query.direction, search.circles[at - 1].links, animal, minute) {
-      can_reach(search.records, search.query, search.stopped, widest, animal, minute)
+      can_reach(search.records, search.query, search.cuts, widest, animal, minute)
     }
   }
 }
@@ -562,21 +558,14 @@ pub proof fn a_found_gap_bears_on_the_trace(search: Search, widest: Int, at: Int
 // A search that's complete out to `widest` has every gap that bears on it.
 pub proof fn finds_every_gap(search: Search, widest: Size, gap: Gap) {
   require search.circles.size > widest or search.is_exhausted()
-  require bears_on(search.records, search.query, search.stopped, widest, gap)
+  require bears_on(search.records, search.query, search.cuts, widest, gap)
   claim search.records.has_gap(gap) and any circle in search.circles { circle.gaps.has(gap) }
 
   spec is_found = any circle in search.circles { circle.gaps.has(gap) }
   prove every minute: Minute {
     if gap.has(minute)
         and search.query.window.has(minute)
-        and can_reach(
-          search.records,
-          search.query,
-          search.stopped,
-          widest + 1,
-          gap.animal,
-          minute,
-        ) {
+        and can_reach(search.records, search.query, search.cuts, widest + 1, gap.animal, minute) {
       is_found
     }
   } by {
@@ -586,8 +575,8 @@ pub proof fn finds_every_gap(search: Search, widest: Size, gap: Gap) {
   prove every stay: Stay, minute: Minute {
     if gap.has(minute)
         and search.query.window.has(minute)
-        and stands_beside(search.records, search.stopped, stay, gap, minute)
-        and can_reach(search.records, search.query, search.stopped, widest, stay.animal, minute) {
+        and stands_beside(search.records, search.cuts, stay, gap, minute)
+        and can_reach(search.records, search.query, search.cuts, widest, stay.animal, minute) {
       is_found
     }
   } by {

@@ -51,7 +51,7 @@ pub fn Session.answer(edit self, line: [u8]) -> Text? {
     }
 
     reply = @carry_out(request)
-    if request is :stop(name, _) and @free_room() < 0 { reply + @end(name) } else { reply }
+    if request is :cut(name, _) and @free_room() < 0 { reply + @end(name) } else { reply }
   } catch refusal {
     "refused {refusal.word}\n"
   }
@@ -72,8 +72,8 @@ fn Session.carry_out(edit self, request: Request) -> Text fails Refusal {
         and not open.is_done()
       :widen(name, widest) =>
         @traces.get(name) is some(open) and open.widest == widest and not open.is_done()
-      :stop(name, animal) =>
-        @traces.get(name) is some(open) and open.search.stopped.has(animal) and not open.is_done()
+      :cut(name, cut) =>
+        @traces.get(name) is some(open) and open.search.cuts.has(cut) and not open.is_done()
       :close(name) => not @traces.has(name)
       :records | :history(_) => true
     }
@@ -82,11 +82,11 @@ fn Session.carry_out(edit self, request: Request) -> Text fails Refusal {
   // No stop is undone, and a branch of an open trace can always be stopped.
   claim every name, was in old @traces {
     if @traces.get(name) is some(open) {
-      every animal in was.search.stopped { open.search.stopped.has(animal) }
+      every cut in was.search.cuts { open.search.cuts.has(cut) }
     }
   }
 
-  claim if request is :stop(name, _) and (old @traces).has(name) { succeeds }
+  claim if request is :cut(name, _) and (old @traces).has(name) { succeeds }
 
   // **Nothing unasked.** Only its own `stop` stops an animal, and only a `widen` changes the
   // circles. A trace keeps its question, and what it has told the officer.
@@ -96,11 +96,11 @@ fn Session.carry_out(edit self, request: Request) -> Text fails Refusal {
         open.search.query == was.search.query
           and open.ledger.told == was.ledger.told
           and (open.widest == was.widest or request is :widen(_, _))
-          and every animal in open.search.stopped {
-            was.search.stopped.has(animal) or request == :stop(name, animal)
+          and every cut in open.search.cuts {
+            was.search.cuts.has(cut) or request == :cut(name, cut)
           }
       } else {
-        open.search.stopped.is_empty() and open.ledger.told.is_empty()
+        open.search.cuts.is_empty() and open.ledger.told.is_empty()
       }
     }
   }
@@ -119,10 +119,10 @@ fn Session.carry_out(edit self, request: Request) -> Text fails Refusal {
       if not open.widen_to(widest) { fail Refusal.bad_circles }
       "widened {name} {widest}\n"
     }
-    :stop(name, animal) => {
+    :cut(name, cut) => {
       edit open = @traces.get(name) else fail Refusal.unknown_trace
-      open.stop_at(animal)
-      "stopped {name} {@records.animal_name(animal)}\n"
+      open.cut(cut)
+      replies.cut(name, cut, @records)
     }
     :close(name) => {
       _ = @traces.swap_remove(name) else fail Refusal.unknown_trace
@@ -186,7 +186,7 @@ spec fn Session.is_a_turn_after(self, before: Session, name: [u8], events: [Even
       and not was.is_done()
       and @traces.get(own) is some(open)
       and open.ledger.told == was.ledger.told + events
-      and open.search.stopped == was.search.stopped
+      and open.search.cuts == was.search.cuts
       and @keeps_all_but(before, own)
   }
 }

@@ -2,8 +2,8 @@
 part proofs/trace
 
 import ./chains {
-  Link, Query, a_chain_reaches_its_links, avoids, bears_on, is_chain, stands,
-  stands_after_more_stops,
+  Cut, Link, Query, a_chain_reaches_its_links, avoids, bears_on, is_chain, stands,
+  stands_after_more_cuts,
 }
 import ./history { Gap }
 import ./ledger { Event, Ledger, has_gap_until, held }
@@ -41,7 +41,7 @@ pub type Trace {
   claim every circle in 0..@search.circles.size {
     every at in 0..@search.circles[circle].links.size {
       if is_past(@stage, circle, at) {
-        holds_uncut(@ledger.told, @search.stopped, @search.circles[circle].links.key_at(at))
+        holds_uncut(@ledger.told, @search.cuts, @search.circles[circle].links.key_at(at))
       }
     }
   }
@@ -76,13 +76,13 @@ pub type Trace {
 
 // Whether a chain that avoids the stops, and fits in the trace's circles, leads to the animal.
 spec fn Trace.leads_to(self, links: [Link], animal: AnimalId) -> Bool {
-  is_chain(@search.records, @search.query, @search.stopped, links)
+  is_chain(@search.records, @search.query, @search.cuts, links)
     and links.size <= @widest + 1
     and links[links.size - 1].animal == animal
 }
 
 spec fn Trace.has_to_report(self, gap: Gap) -> Bool {
-  bears_on(@search.records, @search.query, @search.stopped, @widest, gap)
+  bears_on(@search.records, @search.query, @search.cuts, @widest, gap)
 }
 
 // **Nobody is lost.** When a trace is done, every such animal has been reported, and not dropped.
@@ -104,8 +104,7 @@ pub proof fn a_done_trace_holds_shortest_chains(trace: Trace, animal: AnimalId, 
 
   // Whatever wasn't dropped is in a circle, and a done trace has gone past them all.
   prove if held(trace.ledger.told, animal) is not none {
-    trace.search.has_reached(animal)
-      and holds_uncut(trace.ledger.told, trace.search.stopped, animal)
+    trace.search.has_reached(animal) and holds_uncut(trace.ledger.told, trace.search.cuts, animal)
   }
 }
 
@@ -118,7 +117,7 @@ pub proof fn an_exhausted_trace_has_every_animal(
   links: [Link],
 ) {
   require trace.is_true(:done(animals, gaps, true))
-  require is_chain(trace.search.records, trace.search.query, trace.search.stopped, links)
+  require is_chain(trace.search.records, trace.search.query, trace.search.cuts, links)
   claim held(trace.ledger.told, links[links.size - 1].animal) is not none
 
   reaches_the_end_of_every_chain(trace.search, links)
@@ -153,7 +152,7 @@ pub proof fn a_dropped_animal_has_no_chain(trace: Trace, links: [Link], animal: 
 }
 
 pub fn Trace.new(records: Records, query: Query, widest: CircleNumber) -> Trace {
-  claim result.ledger.told.is_empty() and result.search.stopped.is_empty()
+  claim result.ledger.told.is_empty() and result.search.cuts.is_empty()
   claim result.search.query == query and result.widest == widest and not result.is_done()
   claim identical(result.search.records, records)
 
@@ -173,26 +172,26 @@ pub fn Trace.widen_to(edit self, widest: CircleNumber) -> Bool {
   true
 }
 
-// Stops the branch that goes through the animal. The trace then runs until it's done again.
-pub fn Trace.stop_at(edit self, animal: AnimalId) {
-  claim every other: AnimalId {
-    @search.stopped.has(other) == (other == animal or (old @search.stopped).has(other))
+// The trace then runs until it's done again.
+pub fn Trace.cut(edit self, cut: Cut) {
+  claim every other: Cut {
+    @search.cuts.has(other) == (other == cut or (old @search.cuts).has(other))
   }
 
   claim @search.query == old @search.query and @widest == old @widest
   claim identical(@ledger, old @ledger) and identical(@search.records, old @search.records)
   claim not @is_done()
 
-  @search.stop_at(animal)
+  @search.cut(cut)
   @stage = @stage.resumed(@search.circles.size)
   prove all_stand(@search, @widest, @ledger.told) by {
-    all_stand_after_more_stops(old @search, @search, @widest, @ledger.told)
+    all_stand_after_more_cuts(old @search, @search, @widest, @ledger.told)
   }
 
   prove every circle in 0..@search.circles.size {
     every at in 0..@search.circles[circle].links.size {
       if is_past(@stage, circle, at) {
-        holds_uncut(@ledger.told, @search.stopped, @search.circles[circle].links.key_at(at))
+        holds_uncut(@ledger.told, @search.cuts, @search.circles[circle].links.key_at(at))
       }
     }
   } by {
@@ -200,7 +199,7 @@ pub fn Trace.stop_at(edit self, animal: AnimalId) {
       old @search,
       @widest,
       @ledger.told,
-      @search.stopped,
+      @search.cuts,
       circle,
       @search.circles[circle].links.key_at(at),
     )
@@ -236,7 +235,7 @@ pub fn Trace.take_turn(edit self, free_room: Int) -> List<Event> {
     @ledger.told == old @ledger.told
   }
 
-  claim @search.stopped == old @search.stopped and identical(@search.records, old @search.records)
+  claim @search.cuts == old @search.cuts and identical(@search.records, old @search.records)
   claim @search.query == old @search.query and @widest == old @widest
 
   match @stage {
@@ -277,7 +276,7 @@ spec fn is_less(a: (Int, Int, Int), b: (Int, Int, Int)) -> Bool {
 spec fn Trace.is_true(self, event: Event) -> Bool {
   match event {
     :contact(chain) | :rerouted(chain) =>
-      is_chain(@search.records, @search.query, @search.stopped, chain)
+      is_chain(@search.records, @search.query, @search.cuts, chain)
     :dropped(animal) =>
       @stage is :drops(_) and not @search.has_reached(animal) and not @ledger.routes.has(animal)
     :done(animals, _, is_exhausted) =>
@@ -298,11 +297,11 @@ fn Trace.report_links(edit self, circle: Size, from: Size) -> List<Event> {
   for at in from..to {
     invariant all_stand(@search, @widest, @ledger.told)
     invariant every i in from..at {
-      holds_uncut(@ledger.told, @search.stopped, @search.circles[circle].links.key_at(i))
+      holds_uncut(@ledger.told, @search.cuts, @search.circles[circle].links.key_at(i))
     }
 
     animal = @search.circles[circle].links.key_at(at)
-    if @ledger.has_uncut_chain(animal, @search.stopped) { continue }
+    if @ledger.has_uncut_chain(animal, @search.cuts) { continue }
     chain = @search.chain(circle, animal)
     proof a_first_chain_stands(@search, chain, animal)
     events.push(@ledger.tell_chain(chain))

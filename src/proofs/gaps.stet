@@ -20,14 +20,14 @@ spec fn is_members_gap(records: Records, query: Query, links: Links, gap: Gap) -
 spec fn is_nearby_gap(
   records: Records,
   query: Query,
-  stopped: Set<AnimalId>,
+  cuts: Set<Cut>,
   links: Links,
   gap: Gap,
 ) -> Bool {
   records.has_gap(gap) and any stay: Stay, minute: Minute {
     gap.has(minute)
       and query.window.has(minute)
-      and stands_beside(records, stopped, stay, gap, minute)
+      and stands_beside(records, cuts, stay, gap, minute)
       and reach(query.direction, links, stay.animal, minute)
   }
 }
@@ -43,37 +43,37 @@ spec fn has_first_gaps(records: Records, query: Query, circle: Circle) -> Bool {
 spec fn has_later_gaps(
   records: Records,
   query: Query,
-  stopped: Set<AnimalId>,
+  cuts: Set<Cut>,
   previous: Links,
   circle: Circle,
 ) -> Bool {
   opaque
   every gap: Gap {
     circle.gaps.has(gap)
-      == (is_nearby_gap(records, query, stopped, previous, gap)
+      == (is_nearby_gap(records, query, cuts, previous, gap)
         or is_members_gap(records, query, circle.links, gap))
   }
 }
 
 // Stopping animals that aren't in the circle before leaves a circle's gaps right.
-proof fn keeps_gaps(search: Search, stopped: Set<AnimalId>, at: Int) {
+proof fn keeps_gaps(search: Search, cuts: Set<Cut>, at: Int) {
   require 1 <= at < search.circles.size
   require every animal, _ in search.circles[at - 1].links {
-    stopped.has(animal) == search.stopped.has(animal)
+    cuts.has(:stop(animal)) == search.cuts.has(:stop(animal))
   }
 
   claim has_later_gaps(
     search.records,
     search.query,
-    stopped,
+    cuts,
     search.circles[at - 1].links,
     search.circles[at],
   )
 
   previous = search.circles[at - 1].links
   prove every gap: Gap {
-    is_nearby_gap(search.records, search.query, stopped, previous, gap)
-      == is_nearby_gap(search.records, search.query, search.stopped, previous, gap)
+    is_nearby_gap(search.records, search.query, cuts, previous, gap)
+      == is_nearby_gap(search.records, search.query, search.cuts, previous, gap)
   }
 }
 
@@ -84,20 +84,14 @@ proof fn says_why_a_circle_has_a_gap(search: Search, at: Int, gap: Gap) {
       or if at == 0 {
         is_herds_gap(search.records, search.query, gap)
       } else {
-        is_nearby_gap(
-          search.records,
-          search.query,
-          search.stopped,
-          search.circles[at - 1].links,
-          gap,
-        )
+        is_nearby_gap(search.records, search.query, search.cuts, search.circles[at - 1].links, gap)
       })
 }
 
 proof fn finds_a_members_gap(search: Search, widest: Int, gap: Gap, minute: Minute) {
   require search.circles.size > widest or search.is_exhausted()
   require search.records.has_gap(gap) and gap.has(minute) and search.query.window.has(minute)
-  require can_reach(search.records, search.query, search.stopped, widest + 1, gap.animal, minute)
+  require can_reach(search.records, search.query, search.cuts, widest + 1, gap.animal, minute)
   claim any circle in search.circles { circle.gaps.has(gap) }
 
   finds_what_can_be_reached(search, widest + 1, gap.animal, minute)
@@ -113,8 +107,8 @@ proof fn finds_a_members_gap(search: Search, widest: Int, gap: Gap, minute: Minu
 proof fn finds_a_nearby_gap(search: Search, widest: Int, gap: Gap, stay: Stay, minute: Minute) {
   require search.circles.size > widest or search.is_exhausted()
   require search.records.has_gap(gap) and gap.has(minute) and search.query.window.has(minute)
-  require stands_beside(search.records, search.stopped, stay, gap, minute)
-  require can_reach(search.records, search.query, search.stopped, widest, stay.animal, minute)
+  require stands_beside(search.records, search.cuts, stay, gap, minute)
+  require can_reach(search.records, search.query, search.cuts, widest, stay.animal, minute)
   claim any circle in search.circles { circle.gaps.has(gap) }
 
   finds_what_can_be_reached(search, widest, stay.animal, minute)

@@ -28,14 +28,14 @@ spec fn has_all_beginnings(records: Records, query: Query, links: Links) -> Bool
 spec fn has_all_followers(
   records: Records,
   query: Query,
-  stopped: Set<AnimalId>,
+  cuts: Set<Cut>,
   circles: [Circle],
   at: Int,
 ) -> Bool {
   previous = circles.get(at - 1) else return false
   every _, before in previous.links {
     every link: Link {
-      if follows(records, query, stopped, before, link) {
+      if follows(records, query, cuts, before, link) {
         reach_within(query.direction, circles, at + 1, link.animal, link.time)
       }
     }
@@ -49,7 +49,7 @@ spec fn all_begin(records: Records, query: Query, links: Links) -> Bool {
 spec fn all_follow(
   records: Records,
   query: Query,
-  stopped: Set<AnimalId>,
+  cuts: Set<Cut>,
   previous: Links,
   links: Links,
 ) -> Bool {
@@ -57,7 +57,7 @@ spec fn all_follow(
     link.animal == animal
       and link.evidence is :met(_, source)
       and previous.get(source.animal) is some(before)
-      and follows(records, query, stopped, before, link)
+      and follows(records, query, cuts, before, link)
   }
 }
 
@@ -82,7 +82,7 @@ spec fn is_visited(by_premises: Visits, premises: PremisesId, minute: Minute) ->
 spec fn Search.is_following(self, links: Links, stay: Stay, minute: Minute) -> Bool {
   link = links.get(stay.animal) else return false
   @records.has(stay)
-    and not @stopped.has(stay.animal)
+    and not @cuts.has(:stop(stay.animal))
     and stay.span.has(minute)
     and @query.window.has(minute)
     and not @query.direction.is_sooner(minute, link.time)
@@ -93,7 +93,7 @@ spec fn Search.is_followed(self, links: Links, premises: PremisesId, visit: Visi
   link = links.get(visit.stay.animal) else return false
   @records.has(visit.stay)
     and visit.stay.premises == premises
-    and not @stopped.has(visit.stay.animal)
+    and not @cuts.has(:stop(visit.stay.animal))
     and @query.direction.rest(@query.window, link.time) is some(period)
     and visit.stay.span.overlap(period) == visit.followed
 }
@@ -105,7 +105,7 @@ spec fn Search.are_followed(self, links: Links, by_premises: Visits) -> Bool {
 }
 
 proof fn reaches_link(search: Search, links: [Link], at: Int) {
-  require is_chain(search.records, search.query, search.stopped, links) and 0 <= at < links.size
+  require is_chain(search.records, search.query, search.cuts, links) and 0 <= at < links.size
   require links.size <= search.circles.size or search.is_exhausted()
   claim reach_within(
     search.query.direction,
@@ -131,7 +131,7 @@ proof fn reaches_link(search: Search, links: [Link], at: Int) {
     prove follows(
       search.records,
       search.query,
-      search.stopped,
+      search.cuts,
       search.circles[i].links[links[at - 1].animal],
       links[at],
     )
@@ -139,13 +139,13 @@ proof fn reaches_link(search: Search, links: [Link], at: Int) {
 }
 
 // A circle stays complete when later ones are added or removed, or more animals are stopped.
-proof fn keeps_followers(search: Search, stopped: Set<AnimalId>, circles: [Circle], at: Int) {
+proof fn keeps_followers(search: Search, cuts: Set<Cut>, circles: [Circle], at: Int) {
   require 1 <= at < search.circles.size and at < circles.size
   require every i in 0..=at { identical(circles[i], search.circles[i]) }
-  require every animal in search.stopped { stopped.has(animal) }
-  claim has_all_followers(search.records, search.query, stopped, circles, at)
+  require every cut in search.cuts { cuts.has(cut) }
+  claim has_all_followers(search.records, search.query, cuts, circles, at)
 
-  prove has_all_followers(search.records, search.query, search.stopped, search.circles, at)
+  prove has_all_followers(search.records, search.query, search.cuts, search.circles, at)
   prove every animal: AnimalId, time: Minute {
     if reach_within(search.query.direction, search.circles, at + 1, animal, time) {
       reach_within(search.query.direction, circles, at + 1, animal, time)
@@ -155,12 +155,12 @@ proof fn keeps_followers(search: Search, stopped: Set<AnimalId>, circles: [Circl
 
 proof fn finds_what_can_be_reached(search: Search, count: Int, animal: AnimalId, time: Minute) {
   require count <= search.circles.size or search.is_exhausted()
-  claim if can_reach(search.records, search.query, search.stopped, count, animal, time) {
+  claim if can_reach(search.records, search.query, search.cuts, count, animal, time) {
     reach_within(search.query.direction, search.circles, count, animal, time)
   }
 
   prove every links: List<Link> {
-    if is_chain(search.records, search.query, search.stopped, links)
+    if is_chain(search.records, search.query, search.cuts, links)
         and links.size <= count
         and links[links.size - 1].animal == animal
         and not search.query.direction.is_sooner(time, links[links.size - 1].time) {
@@ -184,7 +184,7 @@ proof fn has_a_chain(search: Search, at: Int, animal: AnimalId) {
   require 0 <= at < search.circles.size and search.circles[at].links.has(animal)
 
   spec links = chain_to(search.circles, at, animal)
-  claim is_chain(search.records, search.query, search.stopped, links)
+  claim is_chain(search.records, search.query, search.cuts, links)
   claim links.size == at + 1
     and links[at] == search.circles[at].links[animal]
     and links[at].animal == animal
@@ -202,12 +202,12 @@ proof fn finds_only_what_can_be_reached(
   time: Minute,
 ) {
   claim if reach_within(search.query.direction, search.circles, count, animal, time) {
-    can_reach(search.records, search.query, search.stopped, count, animal, time)
+    can_reach(search.records, search.query, search.cuts, count, animal, time)
   }
 
   prove every at in 0..search.circles.size {
     if at < count and reach(search.query.direction, search.circles[at].links, animal, time) {
-      can_reach(search.records, search.query, search.stopped, count, animal, time)
+      can_reach(search.records, search.query, search.cuts, count, animal, time)
     }
   } by {
     has_a_chain(search, at, animal)

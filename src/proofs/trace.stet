@@ -23,14 +23,14 @@ spec fn has_only_real_gaps(records: Records, told: [Event]) -> Bool {
   }
 }
 
-spec fn holds_uncut(told: [Event], stopped: Set<AnimalId>, animal: AnimalId) -> Bool {
-  held(told, animal) is some(chain) and avoids(chain, stopped)
+spec fn holds_uncut(told: [Event], cuts: Set<Cut>, animal: AnimalId) -> Bool {
+  held(told, animal) is some(chain) and avoids(chain, cuts)
 }
 
 spec fn all_stand(search: Search, widest: Int, told: [Event]) -> Bool {
   every animal: AnimalId {
     if held(told, animal) is some(chain) {
-      chain.size <= widest + 1 and stands(search.records, search.query, search.stopped, chain)
+      chain.size <= widest + 1 and stands(search.records, search.query, search.cuts, chain)
     }
   }
 }
@@ -41,19 +41,17 @@ spec fn are_reached_from(search: Search, ledger: Ledger, from: Int) -> Bool {
   }
 }
 
-proof fn all_stand_after_more_stops(before: Search, after: Search, widest: Int, told: [Event]) {
+proof fn all_stand_after_more_cuts(before: Search, after: Search, widest: Int, told: [Event]) {
   require all_stand(before, widest, told)
   require identical(before.records, after.records) and before.query == after.query
-  require every animal in before.stopped { after.stopped.has(animal) }
+  require every cut in before.cuts { after.cuts.has(cut) }
   claim all_stand(after, widest, told)
 
   prove every animal: AnimalId {
-    if held(told, animal) is some(chain) {
-      stands(after.records, after.query, after.stopped, chain)
-    }
+    if held(told, animal) is some(chain) { stands(after.records, after.query, after.cuts, chain) }
   } by {
     if held(told, animal) is some(chain) {
-      stands_after_more_stops(before.records, before.query, before.stopped, after.stopped, chain)
+      stands_after_more_cuts(before.records, before.query, before.cuts, after.cuts, chain)
     }
   }
 }
@@ -64,35 +62,35 @@ proof fn stays_uncut(
   search: Search,
   widest: CircleNumber,
   told: [Event],
-  stopped: Set<AnimalId>,
+  cuts: Set<Cut>,
   circle: Int,
   animal: AnimalId,
 ) {
-  require all_stand(search, widest, told) and holds_uncut(told, search.stopped, animal)
+  require all_stand(search, widest, told) and holds_uncut(told, search.cuts, animal)
   require 0 <= circle < search.circles.size and search.circles[circle].links.has(animal)
-  require every other in stopped {
-    search.stopped.has(other) or every at in 0..circle { not search.circles[at].links.has(other) }
+  require every cut in cuts {
+    search.cuts.has(cut)
+      or (cut is :stop(other) and every at in 0..circle { not search.circles[at].links.has(other) })
   }
 
-  claim holds_uncut(told, stopped, animal)
+  claim holds_uncut(told, cuts, animal)
 
   chain = held(told, animal) else return
   end = search.query.direction.end(search.query.window)
   prove chain.size <= circle + 1 by { members_match_chains(search, circle + 1, animal) }
 
-  prove every i in 0..chain.size - 1 { not stopped.has(chain[i].animal) } by {
-    a_chain_reaches_its_links(search.records, search.query, search.stopped, chain, i, circle, end)
+  prove every i in 0..chain.size - 1 { not cuts.has(:stop(chain[i].animal)) } by {
+    a_chain_reaches_its_links(search.records, search.query, search.cuts, chain, i, circle, end)
     members_match_chains(search, circle, chain[i].animal)
   }
 }
 
 // The chain from the first circle that an animal is in is a shortest one.
 proof fn a_first_chain_stands(search: Search, chain: [Link], animal: AnimalId) {
-  require is_chain(search.records, search.query, search.stopped, chain)
+  require is_chain(search.records, search.query, search.cuts, chain)
   require chain.size <= search.circles.size and chain[chain.size - 1].animal == animal
   require every at in 0..chain.size - 1 { not search.circles[at].links.has(animal) }
-  claim stands(search.records, search.query, search.stopped, chain)
-    and avoids(chain, search.stopped)
+  claim stands(search.records, search.query, search.cuts, chain) and avoids(chain, search.cuts)
 
   members_match_chains(search, chain.size - 1, animal)
 }
