@@ -12,7 +12,8 @@ pub data Query { direction: Direction, subject: Subject, window: Span }
 
 // What an officer has ruled out of a trace.
 pub type Cut =
-  | stop(AnimalId)  // No chain goes on from the animal.
+  | stop(AnimalId)         // No chain goes on from the animal.
+  | exclusion(PremisesId)  // No meeting on the premises is a link.
 
 // `source` is the stay of the animal that's one link closer to the subject.
 pub type Evidence = named | in_herd(Stay) | met(own: Stay, source: Stay)
@@ -35,7 +36,7 @@ pub spec fn begins(records: Records, query: Query, link: Link) -> Bool {
 }
 
 // Whether `link` may come after `previous`: its animal wasn't stopped, the two were on the same
-// premises in the same minute, and time hasn't turned round.
+// premises in the same minute, that premises wasn't excluded, and time hasn't turned round.
 pub spec fn follows(
   records: Records,
   query: Query,
@@ -48,6 +49,7 @@ pub spec fn follows(
     and places(records, own, link.animal, link.time)
     and places(records, source, previous.animal, link.time)
     and own.premises == source.premises
+    and not cuts.has(:exclusion(own.premises))
     and query.window.has(link.time)
     and if query.direction is :forward {
       previous.time <= link.time
@@ -103,6 +105,7 @@ pub spec fn bears_on(
 }
 
 // Whether the stay has an animal that wasn't stopped, in that minute, where the gap began or ended.
+// An excluded premises doesn't count.
 pub spec fn stands_beside(
   records: Records,
   cuts: Set<Cut>,
@@ -114,6 +117,7 @@ pub spec fn stands_beside(
     and stay.span.has(minute)
     and gap.touches(stay.premises)
     and not cuts.has(:stop(stay.animal))
+    and not cuts.has(:exclusion(stay.premises))
 }
 
 // A chain reaches each of its animals, and so at least by the end of the dates.
@@ -135,12 +139,16 @@ pub proof fn a_chain_reaches_its_links(
   prove is_chain(records, query, cuts, links[..at + 1])
 }
 
-// Whether the chain goes on from none of the stopped animals. It may end at one.
+// Whether the chain goes on from none of the stopped animals, though it may end at one, and has no
+// meeting on an excluded premises.
 pub spec fn avoids(links: [Link], cuts: Set<Cut>) -> Bool {
-  every i in 0..links.size - 1 { not cuts.has(:stop(links[i].animal)) }
+  every i in 0..links.size - 1 {
+    not cuts.has(:stop(links[i].animal))
+      and not (links[i + 1].evidence is :met(own, _) and cuts.has(:exclusion(own.premises)))
+  }
 }
 
-// Whether the chain was real when it was given out: it's a chain unless a stop has cut it since,
+// Whether the chain was real when it was given out: it's a chain unless it has been cut since,
 // and no chain to its animal is shorter.
 pub spec fn stands(records: Records, query: Query, cuts: Set<Cut>, links: [Link]) -> Bool {
   opaque
@@ -232,6 +240,7 @@ pub proof fn every_meeting_is_a_link(
   time: Minute,
 ) {
   require records.are_true_to(file) and not cuts.has(:stop(previous.animal))
+  require not cuts.has(:exclusion(premises))
   require query.window.has(time) and not query.direction.is_sooner(time, previous.time)
   require was_at(file, records.transit, previous.animal, premises, time)
     and was_at(file, records.transit, animal, premises, time)

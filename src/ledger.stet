@@ -2,13 +2,13 @@
 import ./chains { Cut, Link, avoids }
 import ./history { Gap }
 import ./minutes { Minute }
-import ./moves { AnimalId }
+import ./moves { AnimalId, PremisesId }
 import ./room { per_contact, per_noted }
 
 pub type Event =
   | contact(chain: List<Link>)
-  | rerouted(chain: List<Link>)  // A stop cut the animal's chain, and this one replaces it.
-  | dropped(AnimalId)            // A stop cut the animal's chain, and it has no other.
+  | rerouted(chain: List<Link>)  // The animal's chain was cut, and this one replaces it.
+  | dropped(AnimalId)            // The animal's chain was cut, and it has no other.
   | gap(Gap)
   | done(animals: Size, gaps: Size, is_exhausted: Bool)
 
@@ -39,9 +39,12 @@ spec fn are_consistent(events: [Event]) -> Bool {
   }
 }
 
+// All that can cut a chain at one of its meetings: whom it goes on from, and where they met.
+pub data Hop { source: AnimalId, premises: PremisesId }
+
 pub type Ledger {
-  // For each animal that the officer holds, the animals that its chain went through.
-  pub readonly routes: Map<AnimalId, List<AnimalId>> = Map(),
+  // For each animal that the officer holds, the meetings along its chain.
+  pub readonly routes: Map<AnimalId, List<Hop>> = Map(),
   contact_count: Size = 0,                 // along all of those chains
   gaps: Set<(AnimalId, Minute?)> = Set(),  // by the time of the move that ends each, if any
   pub readonly told: ProofOnly<List<Event>> = proof_only([]),
@@ -56,11 +59,22 @@ pub type Ledger {
   }
   claim @gaps.size == @told.count(event => event is :gap(_))
 
-spec fn is_route_of(route: List<AnimalId>?, links: List<Link>?) -> Bool {
+spec fn is_route_of(route: List<Hop>?, links: List<Link>?) -> Bool {
   chain = links else return route is none
-  route is some(animals)
-    and animals.size == chain.size - 1
-    and every i in 0..animals.size { animals[i] == chain[i].animal }
+  route is some(hops) and hops.size == chain.size - 1 and every i in 0..hops.size {
+    hops[i].source == chain[i].animal
+      and chain[i + 1].evidence is :met(own, _)
+      and hops[i].premises == own.premises
+  }
+}
+
+fn route_of(chain: [Link]) -> List<Hop> {
+  require chain.size > 0
+
+  List.filled_by(chain.size - 1, i => {
+    :met(own, _) = chain[i + 1].evidence else panic("only a chain's first link isn't a meeting")
+    Hop { source: chain[i].animal, premises: own.premises }
+  })
 }
 
 pub spec fn has_gap_until(events: [Event], animal: AnimalId, time: Minute?) -> Bool {
@@ -82,7 +96,8 @@ pub fn Ledger.room_used(self) -> Int {
 pub fn Ledger.has_uncut_chain(self, animal: AnimalId, cuts: Set<Cut>) -> Bool {
   claim result == (held(@told, animal) is some(chain) and avoids(chain, cuts))
 
-  @routes.get(animal) is some(route) and not route.any(each => cuts.has(:stop(each)))
+  @routes.get(animal) is some(route)
+    and not route.any(hop => cuts.has(:stop(hop.source)) or cuts.has(:exclusion(hop.premises)))
 }
 
 pub fn Ledger.tell_chain(edit self, take chain: List<Link>) -> Event {
@@ -99,7 +114,7 @@ pub fn Ledger.tell_chain(edit self, take chain: List<Link>) -> Event {
   }
 
   last = chain.size - 1
-  replaced = @routes.put(chain[last].animal, chain[..last].map(link => link.animal))
+  replaced = @routes.put(chain[last].animal, route_of(chain))
   @contact_count += last - (replaced?.size else 0)
   event: Event = if replaced is none { :contact(chain) } else { :rerouted(chain) }
   @told = proof_only(@told + [event])

@@ -387,6 +387,84 @@ test "the server doesn't start on a transit list that's bad or unreadable" with 
   })
 }
 
+// Moss meets clover at moor-farm, and has left before daisy comes.
+const with_moss = concat([
+  with_rose,
+  "moss,2026-01-12T06:00,,moor-farm\nmoss,2026-03-10T08:00,moor-farm,glen-farm\n",
+])
+
+const from_bella = "forward animal bella 2026-03-01 2026-03-31"
+const trace_market = "trace v backward herd town-market 2026-02-01 2026-03-31 0"
+
+test "an exclusion reroutes or drops just the chains with a meeting there" with scenarios {
+  with_transit_list(with_moss, "town-market\n", () => {
+    expect ask("a", "trace t {from_bella} 5").last() == "done t 6 animals 2 gaps exhausted"
+
+    lines = ask("a", "exclude t town-market")
+    expect brief(lines) == [
+      "excluded t town-market",
+      "rerouted t clover circle 2",
+      "rerouted t fern circle 2",
+      "dropped t moss",
+      "done t 5 animals 2 gaps exhausted",
+    ]
+    expect lines[1..3].all(
+      line => line.contains(" 2026-03-20T11:00 at moor-farm ") and line.contains(" with daisy ")
+    )
+
+    done = "done t 3 animals 2 gaps exhausted"
+    expect ask("a", "exclude t moor-farm")
+      == ["excluded t moor-farm", "dropped t fern", "dropped t clover", done]
+    expect ask("a", "exclude t moor-farm") == ["excluded t moor-farm", done]
+  })
+}
+
+test "widening finds no contact and no gap by way of an excluded premises" with scenarios {
+  with_transit_list(with_moss, "town-market\n", () => {
+    _ = ask("a", "trace u {from_bella} 0")
+    expect ask("a", "exclude u town-market")
+      == ["excluded u town-market", "done u 1 animals 0 gaps at-limit"]
+    expect brief(ask("a", "widen u 1"))[1..] == [
+      "contact u daisy circle 1",
+      "contact u hazel circle 1",
+      "done u 3 animals 0 gaps at-limit",
+    ]
+    expect brief(ask("a", "widen u 2"))[1..] == [
+      "contact u clover circle 2",
+      "contact u fern circle 2",
+      ivy_gap.replace("gap t", "gap u"),
+      "done u 5 animals 1 gaps at-limit",
+    ]
+  })
+}
+
+test "a traced animal's own gap is reported, though it began on an excluded premises"
+    with scenarios {
+  with_transit_list(with_moss, "town-market\n", () => {
+    expect brief(ask("a", "{trace_rose}\nexclude t town-market"))[1..] == [
+      "excluded t town-market",
+      "contact t rose circle 0",
+      "gap t {rose_gap}",
+      "done t 1 animals 1 gaps exhausted",
+    ]
+  })
+}
+
+test "a command about premises is refused for the first thing that's wrong with it" with scenarios {
+  with_transit_list(with_moss, "town-market\n", () => {
+    _ = ask("a", trace_market)
+    for (request, why) in [
+      ("exclude v town-market", "own-herd"),
+      ("exclude v nowhere", "unknown-premises"),
+      ("exclude nope nowhere", "unknown-premises"),
+      ("exclude nope vale-farm", "unknown-trace"),
+      ("exclude v", "bad-arguments"),
+    ] {
+      expect ask("a", request) == ["refused {why}"]
+    }
+  })
+}
+
 test "an officer may pause for up to an hour, but only with a trace open" with scenarios {
   with_server(sample, () => {
     _ = ask("tracing", "trace t {hill_farm} 0")

@@ -18,6 +18,7 @@ pub data Question {
   first: Int,
   last: Int,
   stopped: Set<Int> = Set(),
+  excluded: Set<Int> = Set(),
 }
 
 // Stays are short and often begin or end together. Some moves are missing, some are listed twice,
@@ -92,6 +93,10 @@ pub fn World.place(self, animal: Int, minute: Int) -> Int? {
   if arrival.minute == minute or has_stayed { arrival.to } else { none }
 }
 
+pub fn World.has_premises(self, place: Int) -> Bool {
+  @rows.any(row => row.from == place or row.to == place)
+}
+
 fn World.is_transit(self, place: Int?) -> Bool { place is some(number) and @transit.has(number) }
 
 // For each circle up to `widest`, the soonest minute at which it or a narrower one reaches each
@@ -118,7 +123,9 @@ pub fn World.trace(self, question: Question, widest: Int) -> List<Map<Int, Int>>
           animal == question.subject
         }
 
-        has_met = place is not none and followed.any(other => places[at][other] == place)
+        has_met = place is some(here)
+          and not question.excluded.has(here)
+          and followed.any(other => places[at][other] == place)
         if (is_subject or has_met) and not reached.has(animal) { reached[animal] = minute }
       }
     }
@@ -166,7 +173,9 @@ pub fn World.gaps(self, question: Question, widest: Int) -> Set<Text> {
   last = min(question.last, records_end)
   var gaps = Set<Text>()
   for gap in @breaks() {
-    sides = [gap.before?.to, gap.after?.from].filter_map(side => side)
+    sides = [gap.before?.to, gap.after?.from]
+      .filter_map(side => side)
+      .filter(side => not question.excluded.has(side))
     for minute in max(question.first, gap.before?.minute else 0)..=last {
       if gap.after is some(row) and minute >= row.minute { break }
       is_traced = question.is_reached_by(minute, circles[widest].get(gap.animal))

@@ -29,6 +29,7 @@ pub fn started(name: Str, query: Query) -> Text { "started {name} {span_text(que
 pub fn cut(name: Str, made: Cut, records: Records) -> Text {
   match made {
     :stop(animal) => "stopped {name} {records.animal_name(animal)}\n"
+    :exclusion(premises) => "excluded {name} {records.premises_name(premises)}\n"
   }
 }
 

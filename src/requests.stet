@@ -1,7 +1,7 @@
 // Parses the lines that officers send.
 import ./chains { Cut, Query, Subject }
 import ./minutes { Direction, Span }
-import ./moves { AnimalId }
+import ./moves { AnimalId, PremisesId }
 import ./names
 import ./records { Records }
 import ./trace { CircleNumber }
@@ -30,6 +30,7 @@ pub table Refusal  | word: Str {
   unknown_animal   | "unknown-animal"
   unknown_premises | "unknown-premises"
   unknown_trace    | "unknown-trace"
+  own_herd         | "own-herd"
   name_in_use      | "name-in-use"
   too_many_traces  | "too-many-traces"
 }
@@ -51,8 +52,10 @@ pub fn parse(line: [u8], records: Records) -> Request? fails Refusal {
     }
     ["widen", name, circles] => :widen(name, parse_circles(circles))
     ["stop", name, animal] => :cut(name, :stop(find_animal(animal, records)))
+    ["exclude", name, premises] => :cut(name, :exclusion(find_premises(premises, records)))
     ["close", name] => :close(name)
-    ["records" | "history" | "trace" | "widen" | "stop" | "close", ..] => fail Refusal.bad_arguments
+    ["records" | "history" | "trace" | "widen" | "stop" | "exclude" | "close", ..] =>
+      fail Refusal.bad_arguments
     else => none
   }
 }
@@ -61,9 +64,13 @@ fn find_animal(name: Str, records: Records) -> AnimalId {
   records.find_animal(name) else fail Refusal.unknown_animal
 }
 
+fn find_premises(name: Str, records: Records) -> PremisesId {
+  records.find_premises(name) else fail Refusal.unknown_premises
+}
+
 fn find_subject(kind: Str, name: Str, records: Records) -> Subject {
   match kind {
-    "herd" => :herd(records.find_premises(name) else fail Refusal.unknown_premises)
+    "herd" => :herd(find_premises(name, records))
     "animal" => :animal(find_animal(name, records))
     else => fail Refusal.bad_arguments
   }

@@ -123,28 +123,28 @@ pub fn Search.widen(edit self, free_room: Int) -> List<Gap> fails Canceled | Out
   gaps
 }
 
-// The circles after the animal's first are thrown away, and not just what lay behind it. Those that
-// it reached may have other chains that were passed over, and widening again finds them.
+// The circles after the first that the cut affects are thrown away, and not just what lay behind
+// it. Their animals may have other chains that were passed over, and widening again finds them.
 pub fn Search.cut(edit self, cut: Cut) {
   claim every other: Cut { @cuts.has(other) == (other == cut or (old @cuts).has(other)) }
   claim @circles.size <= old @circles.size
-  claim if not (old @cuts).has(cut) and cut is :stop(animal) {
-    every at in 0..@circles.size - 1 { not @circles[at].links.has(animal) }
+  claim if not (old @cuts).has(cut) {
+    every at in 0..@circles.size - 1 { not affects(@records, @query, cut, @circles[at].links) }
   }
 
   claim every at in 0..@circles.size { identical(@circles[at], (old @circles)[at]) }
 
   if not @cuts.add(cut) { return }
-  :stop(animal) = cut
   prove every at in 1..@circles.size {
-    if not @circles[at - 1].links.has(animal) {
+    if not affects(@records, @query, cut, @circles[at - 1].links) {
       has_later_gaps(@records, @query, @cuts, @circles[at - 1].links, @circles[at])
     }
   } by {
     keeps_gaps(old self, @cuts, at)
   }
 
-  first = @circles.find_where(circle => circle.links.has(animal)) else return
+  first =
+    @circles.find_where(circle => is_affected(@records, @query, cut, circle.links)) else return
   if first + 1 == @circles.size { return }
 
   @circles.truncate(first + 1)
@@ -167,6 +167,36 @@ pub fn Search.cut(edit self, cut: Cut) {
 
     note_times(edit @soonest, circle)
   }
+}
+
+fn is_affected(records: Records, query: Query, cut: Cut, links: Links) -> Bool {
+  claim result == affects(records, query, cut, links)
+
+  match cut {
+    :stop(animal) => links.has(animal)
+    :exclusion(premises) => {
+      _ = tasks.yield_now()  // A cut that's half made can't be given up, even in a shutdown.
+
+      // Either the circle or the premises may have millions, so this goes through the smaller.
+      stays = records.stays_at(premises)
+      if stays.size <= links.size {
+        return stays.any(stay => is_reached_during(query, links, stay))
+      }
+
+      links.any((animal, _) => {
+        records.history(animal).stays
+          .any(stay => stay.premises == premises and is_reached_during(query, links, stay))
+      })
+    }
+  }
+}
+
+fn is_reached_during(query: Query, links: Links, stay: Stay) -> Bool {
+  claim result == reach_during(query, links, stay)
+
+  link = links.get(stay.animal) else return false
+  period = query.direction.rest(query.window, link.time) else return false
+  stay.span.overlap(period) is not none
 }
 
 fn note_times(edit soonest: Map<AnimalId, Minute>, circle: Circle) {
@@ -409,6 +439,7 @@ fn Search.visits_by_premises(self, links: Links, edit left: Room) -> Visits
       }
 
       followed = stay.span.overlap(period) else continue
+      if @cuts.has(:exclusion(stay.premises)) { continue }
       left.take_one()
       add_visit(edit visits, Visit { stay, followed })
     }
@@ -505,7 +536,7 @@ pub fn Search.chain(self, circle: Size, animal: AnimalId) -> List<Link> {
   links
 }
 
-// **Nobody is missed.** Take any chain that avoids the stopped animals. Once the search has as many
+// **Nobody is missed.** Take any chain that avoids the cuts. Once the search has as many
 // circles as that has links, or has run out of animals, it has reached the chain's last animal.
 pub proof fn reaches_the_end_of_every_chain(search: Search, links: [Link]) {
   require is_chain(search.records, search.query, search.cuts, links)

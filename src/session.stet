@@ -62,7 +62,7 @@ fn Session.carry_out(edit self, request: Request) -> Text fails Refusal {
     (succeeds and request.is_for(name)) or identical(@traces.get(name), (old @traces).get(name))
   }
 
-  // What's confirmed has been done, and a `stop` or a `widen` is followed by another `done`.
+  // What's confirmed has been done, and a cut or a `widen` is followed by another `done`.
   claim if succeeds {
     match request {
       :trace(name, query, widest) => not (old @traces).has(name)
@@ -79,17 +79,19 @@ fn Session.carry_out(edit self, request: Request) -> Text fails Refusal {
     }
   }
 
-  // No stop is undone, and a branch of an open trace can always be stopped.
+  // No cut is undone, and an open trace takes any cut but the exclusion of its own herd.
   claim every name, was in old @traces {
     if @traces.get(name) is some(open) {
       every cut in was.search.cuts { open.search.cuts.has(cut) }
     }
   }
 
-  claim if request is :cut(name, _) and (old @traces).has(name) { succeeds }
+  claim if request is :cut(name, cut) and (old @traces).get(name) is some(was) {
+    fails == (cut is :exclusion(premises) and was.search.query.subject == :herd(premises))
+  }
 
-  // **Nothing unasked.** Only its own `stop` stops an animal, and only a `widen` changes the
-  // circles. A trace keeps its question, and what it has told the officer.
+  // **Nothing unasked.** Only its own `stop` or `exclude` makes a cut, and only a `widen` changes
+  // the circles. A trace keeps its question, and what it has told the officer.
   claim every name: Text {
     if @traces.get(name) is some(open) {
       if (old @traces).get(name) is some(was) {
@@ -121,6 +123,10 @@ fn Session.carry_out(edit self, request: Request) -> Text fails Refusal {
     }
     :cut(name, cut) => {
       edit open = @traces.get(name) else fail Refusal.unknown_trace
+      if cut is :exclusion(premises) and open.search.query.subject == :herd(premises) {
+        fail Refusal.own_herd
+      }
+
       open.cut(cut)
       replies.cut(name, cut, @records)
     }

@@ -6,11 +6,14 @@ import ./minutes
 import ./model { Question, World }
 import ./records
 
+// A chain's animals, and the premises of its meetings.
+type Chain { animals: List<Int>, meetings: List<Int> }
+
 // What the officer has asked of one trace, and has learned from its lines.
 type Desk {
   question: Question,
   widest: Int,
-  chains: Map<Int, List<Int>> = Map(),  // the animals of each contact's chain
+  chains: Map<Int, Chain> = Map(),
   gaps: Set<Text> = Set(),
   is_done: Bool = false,
   has_ended: Bool = false,
@@ -32,9 +35,8 @@ fn check_stay(world: World, animal: Int, premises: Str, span: Str, time: Int) {
   for during in first..=last { expect world.place(animal, during) == number(premises) }
 }
 
-// Returns the chain's animals.
-fn Desk.check_chain(self, world: World, links: [Str]) -> List<Int> {
-  var animals = List<Int>()
+fn Desk.check_chain(self, world: World, links: [Str]) -> Chain {
+  var animals = List<Int>(), meetings = List<Int>()
   var since = if @question.is_forward { @question.first } else { @question.last }
   for link in links {
     words = link.words().list()
@@ -56,6 +58,8 @@ fn Desk.check_chain(self, world: World, links: [Str]) -> List<Int> {
       }
       ["at", premises, span, "with", source, source_span] => {
         expect animals.last() == number(source) and not @question.stopped.has(number(source))
+        expect not @question.excluded.has(number(premises))
+        meetings.push(number(premises))
         check_stay(world, animal, premises, span, time)
         check_stay(world, number(source), premises, source_span, time)
       }
@@ -67,11 +71,12 @@ fn Desk.check_chain(self, world: World, links: [Str]) -> List<Int> {
     since = time
   }
 
-  animals
+  Chain { animals, meetings }
 }
 
-fn Desk.is_cut(self, chain: [Int]) -> Bool {
-  chain[..chain.size - 1].any(animal => @question.stopped.has(animal))
+fn Desk.is_cut(self, chain: Chain) -> Bool {
+  chain.animals[..chain.meetings.size].any(animal => @question.stopped.has(animal))
+    or chain.meetings.any(premises => @question.excluded.has(premises))
 }
 
 // The officer has just the animals that the model finds, each by a shortest chain.
@@ -80,7 +85,7 @@ fn Desk.check_complete(self, world: World, count: Str, ending: Str) {
   expect @chains.keys().sorted() == circles[@widest].keys().sorted() and count == "{@chains.size}"
   for animal, chain in @chains {
     expect not @is_cut(chain)
-    expect circles.find_where(reached => reached.has(animal)) == chain.size - 1
+    expect circles.find_where(reached => reached.has(animal)) == chain.meetings.size
   }
 
   // It's at its limit if the widest circle added anything, so that a wider one may too.
@@ -100,7 +105,7 @@ fn Desk.read(edit self, world: World, line: Str) {
   match parts[0].words().list() {
     [kind, _, animal, "circle", circle] => {
       chain = @check_chain(world, parts[1..])
-      expect chain.last() == number(animal) and circle == "{chain.size - 1}"
+      expect chain.animals.last() == number(animal) and circle == "{chain.meetings.size}"
       if @chains.put(number(animal), chain) is some(replaced) {
         expect kind == "rerouted" and @is_cut(replaced)
       } else {
@@ -142,6 +147,40 @@ fn Session.read_turn(edit self, world: World, edit desks: List<Desk>) {
   for line in @take_turn().lines() { desks[number(line.words().list()[1])].read(world, line) }
 }
 
+// Stops any animal or excludes any premises, and checks the reply.
+fn Session.cut_at_random(
+  edit self,
+  world: World,
+  name: Str,
+  edit desk: Desk,
+  edit rng: random.Rng,
+) {
+  var request = "", confirmation = ""
+  if rng.below(2) == 0 {
+    animal = rng.below(model.animal_count)
+    request = "stop {name} a{animal}"
+    confirmation = "stopped {name} a{animal}\n"
+    desk.question.stopped.add(animal)
+  } else {
+    premises = rng.below(model.premises_count)
+    request = "exclude {name} p{premises}"
+    confirmation = "excluded {name} p{premises}\n"
+    is_own_herd = desk.question.is_herd and desk.question.subject == premises
+    if is_own_herd or not world.has_premises(premises) {
+      why = if is_own_herd { "own-herd" } else { "unknown-premises" }
+      expect @answer(request) == "refused {why}\n"
+      return
+    }
+
+    desk.question.excluded.add(premises)
+  }
+
+  desk.is_done = false
+  reply = @answer(request) else panic("it's a command")
+  expect reply.starts_with(confirmation)
+  for line in reply.lines()[1..] { desk.read(world, line) }
+}
+
 test "traces agree with the model, whenever the officer steps in" (seed: u64) {
   var rng = random.new(seed), desks = List<Desk>()
   world = model.random_world(edit rng)
@@ -152,24 +191,23 @@ test "traces agree with the model, whenever the officer steps in" (seed: u64) {
     expect session.answer(desks[at].request("t{at}"))?.starts_with("started t{at} ") == true
   }
 
-  for _ in 0..rng.below(8) {
+  for _ in 0..rng.below(12) {
     for _ in 0..rng.below(20) { session.read_turn(world, edit desks) }
 
     at = rng.below(2)
     edit desk = desks[at]
-    desk.is_done = false
-    choice = rng.below(7)
+    choice = rng.below(9)
     if choice == 0 {
       desk = Desk { question: world.random_question(edit rng), widest: rng.below(4) }
       expect session.answer("close t{at}") == "closed t{at}\n"
       expect session.answer(desk.request("t{at}"))?.starts_with("started t{at} ") == true
     } else if choice <= 2 {
+      desk.is_done = false
       desk.widest += rng.below(3)
       expect session.answer("widen t{at} {desk.widest}") == "widened t{at} {desk.widest}\n"
     } else {
-      animal = rng.below(model.animal_count)
-      desk.question.stopped.add(animal)
-      expect session.answer("stop t{at} a{animal}") == "stopped t{at} a{animal}\n"
+      session.cut_at_random(world, "t{at}", edit desk, edit rng)
+      expect not desk.has_ended
     }
   }
 
@@ -196,12 +234,7 @@ test "in a small room, each trace either agrees with the model or says that it e
       expect session.answer("widen t{at} {desks[at].widest}")
         == "widened t{at} {desks[at].widest}\n"
     } else {
-      animal = rng.below(model.animal_count)
-      desks[at].is_done = false
-      desks[at].question.stopped.add(animal)
-      reply = session.answer("stop t{at} a{animal}") else panic("it's a command")
-      expect reply.starts_with("stopped t{at} a{animal}\n")
-      for line in reply.lines()[1..] { desks[at].read(world, line) }
+      session.cut_at_random(world, "t{at}", edit desks[at], edit rng)
     }
 
     for _ in 0..rng.below(20) { session.read_turn(world, edit desks) }
@@ -361,13 +394,14 @@ test "a widen that runs out of room ends its own trace, and frees its name" {
   expect session.last_line("widen s 1") == "done s 1 animals 0 gaps exhausted"
 }
 
-test "a stop that there's no room for ends its own trace, and not the next to have a turn" {
+test "a cut that there's no room for ends its own trace, and not the next to have a turn" {
   loaded = records.load(crowd(2))
   var session = Session(loaded, 2 * (256 + 112))
   for name in ["s", "t"] { _ = session.last_line("trace {name} {from_a0} 0") }
 
   _ = session.answer("widen s 0")
-  expect session.answer("stop t a1") == "stopped t a1\nended t out-of-room\n"
+  (request, reply) = each(("stop t a1", "stopped t a1"), ("exclude t farm", "excluded t farm"))
+  expect session.answer(request) == "{reply}\nended t out-of-room\n"
   expect session.count_lines() == Map.of_pairs([("done", 1)])
 }
 

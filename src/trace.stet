@@ -74,7 +74,7 @@ pub type Trace {
     :drops(_) | :done => @search.circles.size > @widest or @search.is_exhausted()
   }
 
-// Whether a chain that avoids the stops, and fits in the trace's circles, leads to the animal.
+// Whether a chain that avoids the cuts, and fits in the trace's circles, leads to the animal.
 spec fn Trace.leads_to(self, links: [Link], animal: AnimalId) -> Bool {
   is_chain(@search.records, @search.query, @search.cuts, links)
     and links.size <= @widest + 1
@@ -94,7 +94,7 @@ pub proof fn a_done_trace_has_every_animal(trace: Trace, links: [Link], animal: 
 }
 
 // **No chain is left cut.** When a trace is done, each chain that the officer holds is real, leads
-// to its animal, goes on from no stopped animal, and is as short as any that does the same.
+// to its animal, avoids all the cuts, and is as short as any that does the same.
 pub proof fn a_done_trace_holds_shortest_chains(trace: Trace, animal: AnimalId, other: List<Link>) {
   require trace.is_done()
   claim if held(trace.ledger.told, animal) is some(chain) {
@@ -271,7 +271,7 @@ spec fn is_less(a: (Int, Int, Int), b: (Int, Int, Int)) -> Bool {
   a.0 >= 0 and a.1 >= 0 and a.2 >= 0 and a < b
 }
 
-// A chain is real and avoids all the stops so far, a gap bears on the trace, and a drop comes only
+// A chain is real and avoids all the cuts so far, a gap bears on the trace, and a drop comes only
 // after a full search.
 spec fn Trace.is_true(self, event: Event) -> Bool {
   match event {

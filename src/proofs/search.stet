@@ -61,6 +61,25 @@ spec fn all_follow(
   }
 }
 
+// Whether the cut may change the circle that comes after `links`.
+pub spec fn affects(records: Records, query: Query, cut: Cut, links: Links) -> Bool {
+  match cut {
+    :stop(animal) => links.has(animal)
+    :exclusion(premises) => any stay: Stay {
+      records.has(stay) and stay.premises == premises and reach_during(query, links, stay)
+    }
+  }
+}
+
+// Whether the links reach the stay's animal by some minute of the stay that's within the dates.
+spec fn reach_during(query: Query, links: Links, stay: Stay) -> Bool {
+  any minute: Minute {
+    stay.span.has(minute)
+      and query.window.has(minute)
+      and reach(query.direction, links, stay.animal, minute)
+  }
+}
+
 // Whether the animal is reached by that time, either already or by the new links.
 spec fn Search.is_covered(self, links: Links, animal: AnimalId, time: Minute) -> Bool {
   @was_reached_by(animal, time) or reach(@query.direction, links, animal, time)
@@ -83,6 +102,7 @@ spec fn Search.is_following(self, links: Links, stay: Stay, minute: Minute) -> B
   link = links.get(stay.animal) else return false
   @records.has(stay)
     and not @cuts.has(:stop(stay.animal))
+    and not @cuts.has(:exclusion(stay.premises))
     and stay.span.has(minute)
     and @query.window.has(minute)
     and not @query.direction.is_sooner(minute, link.time)
@@ -94,6 +114,7 @@ spec fn Search.is_followed(self, links: Links, premises: PremisesId, visit: Visi
   @records.has(visit.stay)
     and visit.stay.premises == premises
     and not @cuts.has(:stop(visit.stay.animal))
+    and not @cuts.has(:exclusion(premises))
     and @query.direction.rest(@query.window, link.time) is some(period)
     and visit.stay.span.overlap(period) == visit.followed
 }
@@ -138,7 +159,7 @@ proof fn reaches_link(search: Search, links: [Link], at: Int) {
   }
 }
 
-// A circle stays complete when later ones are added or removed, or more animals are stopped.
+// A circle stays complete when later ones are added or removed, or more cuts are made.
 proof fn keeps_followers(search: Search, cuts: Set<Cut>, circles: [Circle], at: Int) {
   require 1 <= at < search.circles.size and at < circles.size
   require every i in 0..=at { identical(circles[i], search.circles[i]) }
