@@ -3,7 +3,7 @@ part proofs/history
 
 import ./minutes { Minute, Span }
 import ./moves { AnimalId, Move, PremisesId }
-import ./whereabouts { contradict, is_break, is_placed, vouches }
+import ./whereabouts { contradict, is_break, is_last, is_placed, vouches }
 
 pub data Stay { animal: AnimalId, premises: PremisesId, span: Span }
 
@@ -27,13 +27,14 @@ pub spec fn Gap.touches(self, premises: PremisesId) -> Bool {
   @earlier?.to == premises or @later?.from == premises
 }
 
-pub data History { stays: List<Stay> = [], gaps: List<Gap> = [] }
+pub data History { stays: List<Stay> = [], gaps: List<Gap> = [], last_move: Move? = none }
 
 pub spec fn cover(stays: [Stay], premises: PremisesId, minute: Minute) -> Bool {
   any stay in stays { stay.premises == premises and stay.span.has(minute) }
 }
 
-// Whether the stays cover just the minutes that the moves show, and the gaps are just their breaks.
+// Whether the stays cover just the minutes that the moves show, the gaps are just their breaks, and
+// the last move is their latest.
 pub spec fn History.is_true_to(
   self,
   animal: AnimalId,
@@ -47,6 +48,7 @@ pub spec fn History.is_true_to(
     and every gap: Gap {
       @gaps.has(gap) == (gap.animal == animal and is_break(listed, transit, gap.earlier, gap.later))
     }
+    and if @last_move is some(move) { is_last(listed, move) } else { listed.is_empty() }
 }
 
 pub spec fn never_overlap(stays: [Stay]) -> Bool {
@@ -204,7 +206,9 @@ fn rebuild(animal: AnimalId, moves: [Move], end: Minute, transit: Set<PremisesId
     }
   }
 
-  var history = History {}
+  claim result.last_move == moves.last()
+
+  var history = History { last_move: moves.last() }
   for i, move in moves {
     invariant if 0 < i < moves.size {
       every stay in history.stays {

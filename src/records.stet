@@ -5,7 +5,7 @@ import ./history { Contradiction, Gap, History, Stay, are_gaps_of, cover, never_
 import ./minutes { Minute }
 import ./moves { AnimalId, Move, MoveFile, PremisesId }
 import ./names { Names }
-import ./whereabouts { contradict, is_break, is_placed, vouches, was_at }
+import ./whereabouts { contradict, is_break, is_last, is_placed, vouches, was_at }
 
 pub type Records {
   pub readonly animals: Names,
@@ -281,6 +281,54 @@ pub fn Records.history(self, animal: AnimalId) -> read History {
   }
 
   @histories[animal]
+}
+
+pub type Status = present | dead | unknown
+
+// Where an animal's last move leaves it, and the time of that move.
+pub data LastSeen { premises: PremisesId, status: Status, since: Minute }
+
+// Every animal of a loaded file has one.
+pub fn Records.last_seen(self, animal: AnimalId) -> LastSeen? {
+  move = try @histories.get(animal)?.last_move
+  premises = move.to
+    else return LastSeen { premises: try move.from, status: :dead, since: move.time }
+  status: Status = if @transit.has(premises) { :unknown } else { :present }
+  LastSeen { premises, status, since: move.time }
+}
+
+// An animal's latest move decides where it's counted, and as what.
+pub proof fn an_animal_is_last_seen_by_its_last_move(
+  records: Records,
+  file: MoveFile,
+  animal: AnimalId,
+) {
+  require records.are_true_to(file)
+  claim if records.last_seen(animal) is some(seen) {
+    file.moves.get(animal) is some(listed) and any move in listed {
+      is_last(listed, move) and move.time == seen.since and match seen.status {
+        :dead => move.to is none and move.from == seen.premises
+        :unknown => move.to == seen.premises and records.transit.has(seen.premises)
+        :present => move.to == seen.premises and not records.transit.has(seen.premises)
+      }
+    }
+  }
+}
+
+// **Nobody is sent to the wrong farm.** An animal is `present` just where its moves show it to be
+// when the records end, unless cattle aren't kept there.
+pub proof fn an_animal_is_present_where_its_moves_show(
+  records: Records,
+  file: MoveFile,
+  animal: AnimalId,
+  premises: PremisesId,
+) {
+  require records.are_true_to(file)
+  claim (records.last_seen(animal) is some(seen)
+      and seen.status is :present
+      and seen.premises == premises)
+    == (was_at(file, records.transit, animal, premises, records.end)
+      and not records.transit.has(premises))
 }
 
 pub fn Records.stays_at(self, premises: PremisesId) -> [Stay] {

@@ -15,3 +15,16 @@ test "moves that would put an animal in two places at once are refused" {
   clash = each("00:20,farm,show", "00:20,market,show", "00:21,show,farm")
   expect load("{header}{birth}{sale}cow,1970-01-01T{clash}\n") fails :two_places("cow", _)
 }
+
+test "an animal is last seen where its latest move leaves it, whatever came before" {
+  (later, place, status, since) = each(
+    ("", "market", Status.unknown, 20),
+    ("cow,1970-01-01T00:30,market,farm\n", "farm", Status.present, 30),
+    ("cow,1970-01-01T00:30,market,\n", "market", Status.dead, 30),
+    ("cow,1970-01-01T00:30,show,\n", "show", Status.dead, 30),
+    ("cow,1970-01-01T00:40,,show\ncow,1970-01-01T00:30,market,\n", "show", Status.present, 40),
+  )
+  records = load(header + later + birth + sale, Set.of<Text>(["market"]))
+  premises = records.find_premises(place) else panic("it's in a move")
+  expect records.last_seen(AnimalId(0)) == LastSeen { premises, status, since }
+}

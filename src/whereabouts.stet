@@ -11,6 +11,10 @@ pub spec fn is_previous(moves: [Move], earlier: Move?, later: Move) -> Bool {
     and every other in moves { other.time <= move.time or other.time >= later.time }
 }
 
+pub spec fn is_last(moves: [Move], move: Move) -> Bool {
+  moves.has(move) and every other in moves { other.time <= move.time }
+}
+
 // Whether it's the animal's last move, and took it to a premises where cattle aren't kept.
 pub spec fn ends_in_transit(moves: [Move], transit: Set<PremisesId>, move: Move) -> Bool {
   move.to is some(premises)
