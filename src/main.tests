@@ -450,6 +450,59 @@ test "a traced animal's own gap is reported, though it began on an excluded prem
   })
 }
 
+test "a list of places waits for its trace, and so do later commands" with scenarios {
+  with_transit_list(with_moss, "town-market\n", () => {
+    expect ask("a", "trace t {from_bella} 5\nplaces t\nclose t").last_items(6) == [
+      "done t 6 animals 2 gaps exhausted",
+      "places t 3 premises 6 animals at 2026-04-30T12:00",
+      "place t vale-farm circle 0 1 present 1 dead 0 unknown",
+      "place t moor-farm circle 1 3 present 0 dead 0 unknown",
+      "place t glen-farm circle 2 1 present 0 dead 0 unknown",
+      "closed t",
+    ]
+  })
+}
+
+test "other traces carry on while a list waits, and it doesn't wait for them" with scenarios {
+  with_transit_list(with_moss, "town-market\n", () => {
+    traces = "trace long {from_bella} 5\ntrace t {from_bella} 1\ntrace short {from_bella} 0"
+    starts = ask("a", "{traces}\nplaces t\nrecords").map(line => line.words().list()[..2].join(" "))
+    expect starts.filter(start => start.cut(' ').0 is not "contact" | "gap" | "started")
+      == ["done short", "done t", "places t", "place t", "place t", "records 8", "done long"]
+  })
+}
+
+test "places has stopped animals and excluded premises, but no dropped animals" with scenarios {
+  with_transit_list(with_moss, "town-market\n", () => {
+    for request in [
+      "trace t {from_bella} 5",
+      "exclude t town-market",
+      "exclude t moor-farm",
+      "stop t daisy",
+    ] {
+      _ = ask("a", request)
+    }
+
+    expect ask("a", "places t") == [
+      "places t 2 premises 3 animals at 2026-04-30T12:00",
+      "place t vale-farm circle 0 1 present 1 dead 0 unknown",
+      "place t moor-farm circle 1 1 present 0 dead 0 unknown",
+    ]
+  })
+}
+
+test "an animal that was left at a listed market is counted there as unknown" with scenarios {
+  with_transit_list(with_moss, "town-market\n", () => {
+    _ = ask("a", trace_market)
+    expect ask("a", "places v") == [
+      "places v 3 premises 3 animals at 2026-04-30T12:00",
+      "place v moor-farm circle 0 1 present 0 dead 0 unknown",
+      "place v vale-farm circle 0 1 present 0 dead 0 unknown",
+      "place v town-market circle 0 0 present 0 dead 1 unknown",
+    ]
+  })
+}
+
 test "a command about premises is refused for the first thing that's wrong with it" with scenarios {
   with_transit_list(with_moss, "town-market\n", () => {
     _ = ask("a", trace_market)
@@ -459,6 +512,8 @@ test "a command about premises is refused for the first thing that's wrong with 
       ("exclude nope nowhere", "unknown-premises"),
       ("exclude nope vale-farm", "unknown-trace"),
       ("exclude v", "bad-arguments"),
+      ("places nope", "unknown-trace"),
+      ("places", "bad-arguments"),
     ] {
       expect ask("a", request) == ["refused {why}"]
     }

@@ -169,8 +169,7 @@ pub fn Break.gap_text(self) -> Text {
 // The gaps that a trace has to report.
 pub fn World.gaps(self, question: Question, widest: Int) -> Set<Text> {
   circles = @trace(question, widest)
-  records_end = @rows.map(row => row.minute).max() else panic("a world has moves")
-  last = min(question.last, records_end)
+  last = min(question.last, @end())
   var gaps = Set<Text>()
   for gap in @breaks() {
     sides = [gap.before?.to, gap.after?.from]
@@ -196,4 +195,42 @@ pub fn World.gaps(self, question: Question, widest: Int) -> Set<Text> {
 
 fn Question.is_reached_by(self, minute: Int, since: Int?) -> Bool {
   since is some(time) and if @is_forward { time <= minute } else { time >= minute }
+}
+
+// How `places` and `animals` count an animal.
+pub data Count { animal: Int, circle: Int, place: Int, status: Text, since: Int }
+
+pub fn World.count(self, animal: Int, circle: Int) -> Count {
+  last =
+    @rows.filter(row => row.animal == animal).max_by(row => row.minute) else panic("it has a move")
+  status = if last.to is none {
+    "dead"
+  } else if @is_transit(last.to) {
+    "unknown"
+  } else {
+    "present"
+  }
+
+  place = last.to else last.from else panic("a move has an end")
+  Count { animal, circle, place, status, since: last.minute }
+}
+
+fn World.end(self) -> Int {
+  @rows.map(row => row.minute).max() else panic("a world has moves")
+}
+
+pub fn World.places_reply(self, name: Str, counts: [Count]) -> Text {
+  var lines = List<(Int, Int, Text)>()
+  for place in 0..premises_count {
+    here = counts.filter(count => count.place == place)
+    circle = here.map(count => count.circle).min() else continue
+    totals = ["present", "dead", "unknown"].map(
+      status => "{here.count(count => count.status == status)} {status}"
+    )
+    line = "place {name} p{place} circle {circle} {totals.join(" ")}\n"
+    lines.push((circle, -here.count(count => count.status == "present"), line))
+  }
+
+  "places {name} {lines.size} premises {counts.size} animals at {time_text(@end())}\n"
+    + lines.sorted().map(line => line.2).join("")
 }

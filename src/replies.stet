@@ -1,10 +1,14 @@
 // Words the lines that the server sends.
+import ./census { Place }
 import ./chains { Cut, Link, Query }
 import ./history { Gap, Stay }
 import ./ledger { Event }
 import ./minutes { Span }
 import ./moves { AnimalId, PremisesId }
 import ./records { Records }
+import ./requests { Refusal }
+
+const lines_per_piece = 1_000  // A whole list may be too long to hold as text.
 
 pub fn summary(records: Records) -> Text {
   counts = "{records.animals.count()} animals {records.premises.count()} premises"
@@ -33,7 +37,22 @@ pub fn cut(name: Str, made: Cut, records: Records) -> Text {
   }
 }
 
+pub fn refused(refusal: Refusal) -> Text { "refused {refusal.word}\n" }
+
 pub fn out_of_room(name: Str) -> Text { "ended {name} out-of-room\n" }
+
+pub fn send_places<E>(name: Str, places: [Place], records: Records, send: fn(Text) fails E) {
+  animals = places.sum(place => Int(place.present) + place.dead + place.unknown)
+  send("places {name} {places.size} premises {animals} animals at {minutes.text(records.end)}\n")
+  for piece in places.chunks(lines_per_piece) {
+    send(piece.map(place => place_line(name, place, records)).join(""))
+  }
+}
+
+fn place_line(name: Str, place: Place, records: Records) -> Text {
+  counts = "{place.present} present {place.dead} dead {place.unknown} unknown"
+  "place {name} {records.premises_name(place.premises)} circle {place.circle} {counts}\n"
+}
 
 pub fn events(name: Str, batch: [Event], records: Records) -> Text {
   batch.map(event => event_line(name, event, records)).join("")

@@ -12,11 +12,13 @@ pub type Request =
   | trace(name: Text, query: Query, widest: CircleNumber)
   | widen(name: Text, widest: CircleNumber)
   | cut(name: Text, cut: Cut)
+  | places(name: Text)
   | close(name: Text)
 
 // Whether the request is about the trace with that name.
 pub spec fn Request.is_for(self, name: Text) -> Bool {
-  self is :trace(own, _, _) | :widen(own, _) | :cut(own, _) | :close(own) and own == name
+  self is :trace(own, _, _) | :widen(own, _) | :cut(own, _) | :places(own) | :close(own)
+    and own == name
 }
 
 // Why a command wasn't carried out. The connection stays open.
@@ -53,8 +55,9 @@ pub fn parse(line: [u8], records: Records) -> Request? fails Refusal {
     ["widen", name, circles] => :widen(name, parse_circles(circles))
     ["stop", name, animal] => :cut(name, :stop(find_animal(animal, records)))
     ["exclude", name, premises] => :cut(name, :exclusion(find_premises(premises, records)))
+    ["places", name] => :places(name)
     ["close", name] => :close(name)
-    ["records" | "history" | "trace" | "widen" | "stop" | "exclude" | "close", ..] =>
+    ["records" | "history" | "trace" | "widen" | "stop" | "exclude" | "places" | "close", ..] =>
       fail Refusal.bad_arguments
     else => none
   }

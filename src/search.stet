@@ -509,7 +509,7 @@ fn offer(edit links: Links, edit left: Room, direction: Direction, link: Link) {
   links[link.animal] = link
 }
 
-fn let_others_run() fails Canceled {
+pub fn let_others_run() fails Canceled {
   if not tasks.yield_now() { fail Canceled {} }
 }
 

@@ -1,4 +1,5 @@
 // The traces that are open on one connection. They take turns, and share nothing but the records.
+import ./census
 import ./ledger { Event }
 import ./records { Records }
 import ./replies
@@ -13,6 +14,7 @@ pub type Session {
   total_room: Size,
   traces: Map<Text, Trace> = Map(),
   next_turn: Size = 0,
+  awaited: Text? = none,  // the trace whose list has been asked for, and not yet sent
 }
   claim every _, open in @traces { identical(open.search.records, @records) }
 
@@ -24,9 +26,14 @@ pub fn Session.has_traces(self) -> Bool { not @traces.is_empty() }
 
 pub fn Session.has_work(self) -> Bool { @traces.any((_, open) => not open.is_done()) }
 
+// Whether the last command is still owed its reply, so that the next has to wait.
+pub fn Session.owes_list(self) -> Bool { @awaited is not none }
+
 // Returns the reply, or none if the client may be speaking some other protocol. One with a trace
-// open isn't, and shouldn't lose its work to a typing mistake.
+// open isn't, and shouldn't lose its work to a typing mistake. A list is left to `send_list`.
 pub fn Session.answer(edit self, line: [u8]) -> Text? {
+  require not @owes_list()
+
   // **Traces are apart.** A line changes no trace but the one that it names.
   claim every name: Text {
     identical(@traces.get(name), (old @traces).get(name))
@@ -53,7 +60,7 @@ pub fn Session.answer(edit self, line: [u8]) -> Text? {
     reply = @carry_out(request)
     if request is :cut(name, _) and @free_room() < 0 { reply + @end(name) } else { reply }
   } catch refusal {
-    "refused {refusal.word}\n"
+    replies.refused(refusal)
   }
 }
 
@@ -74,6 +81,7 @@ fn Session.carry_out(edit self, request: Request) -> Text fails Refusal {
         @traces.get(name) is some(open) and open.widest == widest and not open.is_done()
       :cut(name, cut) =>
         @traces.get(name) is some(open) and open.search.cuts.has(cut) and not open.is_done()
+      :places(name) => @awaited == name
       :close(name) => not @traces.has(name)
       :records | :history(_) => true
     }
@@ -130,11 +138,31 @@ fn Session.carry_out(edit self, request: Request) -> Text fails Refusal {
       open.cut(cut)
       replies.cut(name, cut, @records)
     }
+    :places(name) => {
+      @awaited = name
+      ""
+    }
     :close(name) => {
       _ = @traces.swap_remove(name) else fail Refusal.unknown_trace
       "closed {name}\n"
     }
   }
+}
+
+// Sends the whole of the list that's owed, if there is one, unless its trace is still running.
+pub fn Session.send_list<E>(edit self, send: fn(Text) fails E) {
+  // **A list changes no trace,** and ends none.
+  claim identical(@traces, old @traces)
+
+  name = @awaited else return
+  if @traces.get(name) is some(open) {
+    if not open.is_done() { return }
+    replies.send_places(name, census.places(open), @records, send)
+  } else {
+    send(replies.refused(:unknown_trace))
+  }
+
+  @awaited = none
 }
 
 // Gives a turn to the next trace that isn't done, and returns its lines.

@@ -181,6 +181,31 @@ fn Session.cut_at_random(
   for line in reply.lines()[1..] { desk.read(world, line) }
 }
 
+// What's sent now of the list that's owed.
+fn Session.list_text(edit self) -> Text {
+  var lines = ""
+  @send_list(piece => lines.add(piece))
+  lines
+}
+
+// Asks for a list, which has to wait for its trace, and then count just what the officer holds.
+fn Session.check_list(edit self, world: World, edit desks: List<Desk>, at: Int) {
+  expect @answer("places t{at}") == ""
+  while not desks[at].is_done and not desks[at].has_ended {
+    expect @list_text() == "" and @owes_list()
+    @read_turn(world, edit desks)
+  }
+
+  counts = desks[at].chains.map((animal, chain) => world.count(animal, chain.meetings.size))
+  expected: Text = if desks[at].has_ended {
+    "refused unknown-trace\n"
+  } else {
+    world.places_reply("t{at}", counts)
+  }
+
+  expect @list_text() == expected and not @owes_list()
+}
+
 test "traces agree with the model, whenever the officer steps in" (seed: u64) {
   var rng = random.new(seed), desks = List<Desk>()
   world = model.random_world(edit rng)
@@ -194,6 +219,7 @@ test "traces agree with the model, whenever the officer steps in" (seed: u64) {
   for _ in 0..rng.below(12) {
     for _ in 0..rng.below(20) { session.read_turn(world, edit desks) }
 
+    if rng.below(4) == 0 { session.check_list(world, edit desks, rng.below(2)) }
     at = rng.below(2)
     edit desk = desks[at]
     choice = rng.below(9)
@@ -237,6 +263,7 @@ test "in a small room, each trace either agrees with the model or says that it e
       session.cut_at_random(world, "t{at}", edit desks[at], edit rng)
     }
 
+    if rng.below(4) == 0 { session.check_list(world, edit desks, at) }
     for _ in 0..rng.below(20) { session.read_turn(world, edit desks) }
   }
 

@@ -22,7 +22,14 @@ pub fn handle_connection(edit connection: listener.Connection, records: Records)
   var session = Session(records)
   loop {
     connection.mark_idle()  // Only whole lines have been sent, so a shutdown may end it here.
-    if session.has_work() and not has_line_arrived(edit connection) {
+    session.send_list(lines => {
+      _ = tasks.yield_now()
+      connection.send(lines)
+    }) catch Canceled(_) {
+      fail listener.EndReason.draining
+    }
+
+    if session.has_work() and (not has_line_arrived(edit connection) or session.owes_list()) {
       if listener.is_draining() { fail listener.EndReason.draining }
       connection.flush()
       connection.send(session.take_turn() catch Canceled(_) { fail listener.EndReason.draining })
