@@ -49,6 +49,28 @@ fn count_by_premises(done: Trace) -> Map<PremisesId, Place> fails Canceled {
   counts
 }
 
-fn locate(records: Records, animal: AnimalId) -> LastSeen {
+pub data Member { animal: AnimalId, circle: u16 }
+
+pub fn animals(done: Trace, premises: PremisesId) -> List<Member> fails Canceled {
+  proved require done.is_done()
+
+  records = done.search.records
+  var listed = List<Member>()
+  for animal, route in done.ledger.routes {
+    let_others_run()
+    if locate(records, animal).premises == premises {
+      listed.push(Member { animal, circle: u16(route.size) })
+    }
+  }
+
+  listed.sort_with((a, b) => {
+    let_others_run()
+    (a.circle, records.animal_name(a.animal)) < (b.circle, records.animal_name(b.animal))
+  })
+
+  listed
+}
+
+pub fn locate(records: Records, animal: AnimalId) -> LastSeen {
   records.last_seen(animal) else panic("every animal has a move, to or from somewhere")
 }

@@ -491,6 +491,42 @@ test "places has stopped animals and excluded premises, but no dropped animals" 
   })
 }
 
+test "the animals under a premises are listed, each in the circle that's now held" with scenarios {
+  with_transit_list(with_moss, "town-market\n", () => {
+    _ = ask("a", "trace t {from_bella} 5")
+    expect ask("a", "animals t hill-farm") == ["animals t hill-farm 0 animals at 2026-04-30T12:00"]
+    expect ask("a", "animals t vale-farm") == [
+      "animals t vale-farm 2 animals at 2026-04-30T12:00",
+      "animal t bella circle 0 present since 2026-03-02T15:00",
+      "animal t hazel circle 1 dead since 2026-04-30T12:00",
+    ]
+    expect ask("a", "exclude t town-market\nanimals t moor-farm").last_items(5) == [
+      "done t 5 animals 2 gaps exhausted",
+      "animals t moor-farm 3 animals at 2026-04-30T12:00",
+      "animal t daisy circle 1 present since 2026-03-20T11:00",
+      "animal t clover circle 2 present since 2026-03-02T16:00",
+      "animal t fern circle 2 present since 2026-01-08T06:00",
+    ]
+  })
+}
+
+test "officers who trace at once, under one name, each count after their own exclusion"
+    with scenarios {
+  with_transit_list(with_moss, "town-market\n", () => {
+    lasts = simulate(only: [], () => {
+      tasks.map(["glen-farm", "town-market", "moor-farm"], premises => {
+        ask(premises, "trace t {from_bella} 5\nexclude t {premises}\nplaces t").last() else ""
+      })
+    })
+
+    expect lasts == [
+      "place t glen-farm circle 2 1 present 0 dead 0 unknown",
+      "place t moor-farm circle 1 3 present 0 dead 0 unknown",
+      "place t moor-farm circle 1 2 present 0 dead 0 unknown",
+    ]
+  })
+}
+
 test "an animal that was left at a listed market is counted there as unknown" with scenarios {
   with_transit_list(with_moss, "town-market\n", () => {
     _ = ask("a", trace_market)
@@ -499,6 +535,10 @@ test "an animal that was left at a listed market is counted there as unknown" wi
       "place v moor-farm circle 0 1 present 0 dead 0 unknown",
       "place v vale-farm circle 0 1 present 0 dead 0 unknown",
       "place v town-market circle 0 0 present 0 dead 1 unknown",
+    ]
+    expect ask("a", "animals v town-market") == [
+      "animals v town-market 1 animals at 2026-04-30T12:00",
+      "animal v rose circle 0 unknown since 2026-02-02T09:00",
     ]
   })
 }
@@ -514,6 +554,9 @@ test "a command about premises is refused for the first thing that's wrong with 
       ("exclude v", "bad-arguments"),
       ("places nope", "unknown-trace"),
       ("places", "bad-arguments"),
+      ("animals nope nowhere", "unknown-premises"),
+      ("animals nope vale-farm", "unknown-trace"),
+      ("animals v", "bad-arguments"),
     ] {
       expect ask("a", request) == ["refused {why}"]
     }

@@ -234,3 +234,14 @@ pub fn World.places_reply(self, name: Str, counts: [Count]) -> Text {
   "places {name} {lines.size} premises {counts.size} animals at {time_text(@end())}\n"
     + lines.sorted().map(line => line.2).join("")
 }
+
+pub fn World.animals_reply(self, name: Str, place: Int, counts: [Count]) -> Text {
+  here =
+    counts.filter(count => count.place == place).sorted_by(count => (count.circle, count.animal))
+  var lines = "animals {name} p{place} {here.size} animals at {time_text(@end())}\n"
+  for Count { animal, circle, status, since, .. } in here {
+    lines.add("animal {name} a{animal} circle {circle} {status} since {time_text(since)}\n")
+  }
+
+  lines
+}

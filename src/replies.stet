@@ -1,5 +1,5 @@
 // Words the lines that the server sends.
-import ./census { Place }
+import ./census { Member, Place }
 import ./chains { Cut, Link, Query }
 import ./history { Gap, Stay }
 import ./ledger { Event }
@@ -52,6 +52,26 @@ pub fn send_places<E>(name: Str, places: [Place], records: Records, send: fn(Tex
 fn place_line(name: Str, place: Place, records: Records) -> Text {
   counts = "{place.present} present {place.dead} dead {place.unknown} unknown"
   "place {name} {records.premises_name(place.premises)} circle {place.circle} {counts}\n"
+}
+
+pub fn send_animals<E>(
+  name: Str,
+  premises: PremisesId,
+  members: [Member],
+  records: Records,
+  send: fn(Text) fails E,
+) {
+  place = records.premises_name(premises)
+  send("animals {name} {place} {members.size} animals at {minutes.text(records.end)}\n")
+  for piece in members.chunks(lines_per_piece) {
+    send(piece.map(member => animal_line(name, member, records)).join(""))
+  }
+}
+
+fn animal_line(name: Str, member: Member, records: Records) -> Text {
+  seen = census.locate(records, member.animal)
+  status = "{seen.status.name} since {minutes.text(seen.since)}"
+  "animal {name} {records.animal_name(member.animal)} circle {member.circle} {status}\n"
 }
 
 pub fn events(name: Str, batch: [Event], records: Records) -> Text {

@@ -6,18 +6,20 @@ import ./names
 import ./records { Records }
 import ./trace { CircleNumber }
 
+pub type Listing = places | animals(PremisesId)
+
 pub type Request =
   | records
   | history(AnimalId)
   | trace(name: Text, query: Query, widest: CircleNumber)
   | widen(name: Text, widest: CircleNumber)
   | cut(name: Text, cut: Cut)
-  | places(name: Text)
+  | list(name: Text, listing: Listing)
   | close(name: Text)
 
 // Whether the request is about the trace with that name.
 pub spec fn Request.is_for(self, name: Text) -> Bool {
-  self is :trace(own, _, _) | :widen(own, _) | :cut(own, _) | :places(own) | :close(own)
+  self is :trace(own, _, _) | :widen(own, _) | :cut(own, _) | :list(own, _) | :close(own)
     and own == name
 }
 
@@ -55,10 +57,14 @@ pub fn parse(line: [u8], records: Records) -> Request? fails Refusal {
     ["widen", name, circles] => :widen(name, parse_circles(circles))
     ["stop", name, animal] => :cut(name, :stop(find_animal(animal, records)))
     ["exclude", name, premises] => :cut(name, :exclusion(find_premises(premises, records)))
-    ["places", name] => :places(name)
+    ["places", name] => :list(name, :places)
+    ["animals", name, premises] => :list(name, :animals(find_premises(premises, records)))
     ["close", name] => :close(name)
-    ["records" | "history" | "trace" | "widen" | "stop" | "exclude" | "places" | "close", ..] =>
-      fail Refusal.bad_arguments
+    [
+      "records" | "history" | "trace" | "widen" | "stop" | "exclude" | "places" | "animals"
+        | "close",
+      ..,
+    ] => fail Refusal.bad_arguments
     else => none
   }
 }

@@ -3,7 +3,7 @@ import ./census
 import ./ledger { Event }
 import ./records { Records }
 import ./replies
-import ./requests { Refusal, Request }
+import ./requests { Listing, Refusal, Request }
 import ./room { OutOfRoom }
 import ./trace { Trace }
 
@@ -14,7 +14,7 @@ pub type Session {
   total_room: Size,
   traces: Map<Text, Trace> = Map(),
   next_turn: Size = 0,
-  awaited: Text? = none,  // the trace whose list has been asked for, and not yet sent
+  awaited: (Text, Listing)? = none,  // a trace's list that has been asked for, and not yet sent
 }
   claim every _, open in @traces { identical(open.search.records, @records) }
 
@@ -81,7 +81,7 @@ fn Session.carry_out(edit self, request: Request) -> Text fails Refusal {
         @traces.get(name) is some(open) and open.widest == widest and not open.is_done()
       :cut(name, cut) =>
         @traces.get(name) is some(open) and open.search.cuts.has(cut) and not open.is_done()
-      :places(name) => @awaited == name
+      :list(name, listing) => @awaited == (name, listing)
       :close(name) => not @traces.has(name)
       :records | :history(_) => true
     }
@@ -138,8 +138,8 @@ fn Session.carry_out(edit self, request: Request) -> Text fails Refusal {
       open.cut(cut)
       replies.cut(name, cut, @records)
     }
-    :places(name) => {
-      @awaited = name
+    :list(name, listing) => {
+      @awaited = (name, listing)
       ""
     }
     :close(name) => {
@@ -154,10 +154,14 @@ pub fn Session.send_list<E>(edit self, send: fn(Text) fails E) {
   // **A list changes no trace,** and ends none.
   claim identical(@traces, old @traces)
 
-  name = @awaited else return
+  (name, listing) = @awaited else return
   if @traces.get(name) is some(open) {
     if not open.is_done() { return }
-    replies.send_places(name, census.places(open), @records, send)
+    match listing {
+      :places => replies.send_places(name, census.places(open), @records, send)
+      :animals(premises) =>
+        replies.send_animals(name, premises, census.animals(open, premises), @records, send)
+    }
   } else {
     send(replies.refused(:unknown_trace))
   }

@@ -189,8 +189,11 @@ fn Session.list_text(edit self) -> Text {
 }
 
 // Asks for a list, which has to wait for its trace, and then count just what the officer holds.
-fn Session.check_list(edit self, world: World, edit desks: List<Desk>, at: Int) {
-  expect @answer("places t{at}") == ""
+fn Session.check_list(edit self, world: World, edit desks: List<Desk>, edit rng: random.Rng) {
+  at = rng.below(desks.size)
+  place = rng.below(2 * model.premises_count)
+  is_for_place = world.has_premises(place)
+  expect @answer(if is_for_place { "animals t{at} p{place}" } else { "places t{at}" }) == ""
   while not desks[at].is_done and not desks[at].has_ended {
     expect @list_text() == "" and @owes_list()
     @read_turn(world, edit desks)
@@ -199,6 +202,8 @@ fn Session.check_list(edit self, world: World, edit desks: List<Desk>, at: Int) 
   counts = desks[at].chains.map((animal, chain) => world.count(animal, chain.meetings.size))
   expected: Text = if desks[at].has_ended {
     "refused unknown-trace\n"
+  } else if is_for_place {
+    world.animals_reply("t{at}", place, counts)
   } else {
     world.places_reply("t{at}", counts)
   }
@@ -219,7 +224,7 @@ test "traces agree with the model, whenever the officer steps in" (seed: u64) {
   for _ in 0..rng.below(12) {
     for _ in 0..rng.below(20) { session.read_turn(world, edit desks) }
 
-    if rng.below(4) == 0 { session.check_list(world, edit desks, rng.below(2)) }
+    if rng.below(4) == 0 { session.check_list(world, edit desks, edit rng) }
     at = rng.below(2)
     edit desk = desks[at]
     choice = rng.below(9)
@@ -263,7 +268,7 @@ test "in a small room, each trace either agrees with the model or says that it e
       session.cut_at_random(world, "t{at}", edit desks[at], edit rng)
     }
 
-    if rng.below(4) == 0 { session.check_list(world, edit desks, at) }
+    if rng.below(4) == 0 { session.check_list(world, edit desks, edit rng) }
     for _ in 0..rng.below(20) { session.read_turn(world, edit desks) }
   }
 
