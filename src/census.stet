@@ -1,9 +1,13 @@
-// Where a trace's animals are when the records end. A census may be taken when the room is full, so
-// it keeps as few bytes as it can for each animal.
+// Where a trace's animals are when the records end. A census may be taken when the room is full,
+// which leaves it about 45 bytes for each animal. So it uses no map, and it sorts in place.
+import sorted { sort_unstable }
 import ./moves { AnimalId, PremisesId }
-import ./records { LastSeen, Records }
+import ./records { LastSeen, Records, Status }
 import ./search { Canceled, let_others_run }
 import ./trace { Trace }
+
+// An animal that the officer holds, and how it's counted.
+pub data Member { animal: AnimalId, premises: PremisesId, circle: u16, status: Status }
 
 // The animals that are counted under one premises. `circle` is the least of theirs.
 pub data Place {
@@ -18,8 +22,22 @@ pub fn places(done: Trace) -> List<Place> fails Canceled {
   proved require done.is_done()
 
   records = done.search.records
-  var listed = count_by_premises(done).values()
-  listed.sort_with((a, b) => {
+  var listed = tally(members(done))
+  sort_unstable(edit listed, (a, b) => {
+    let_others_run()
+    a.rank(records) < b.rank(records)
+  })
+
+  listed
+}
+
+pub fn animals(done: Trace, premises: PremisesId) -> List<Member> fails Canceled {
+  proved require done.is_done()
+
+  records = done.search.records
+  var listed = members(done)
+  listed.retain(member => member.premises == premises)
+  sort_unstable(edit listed, (a, b) => {
     let_others_run()
     a.rank(records) < b.rank(records)
   })
@@ -31,46 +49,44 @@ fn Place.rank(self, records: Records) -> (u16, Int, Str) {
   (@circle, -Int(@present), records.premises_name(@premises))
 }
 
-fn count_by_premises(done: Trace) -> Map<PremisesId, Place> fails Canceled {
-  var counts = Map<PremisesId, Place>()
-  for animal, route in done.ledger.routes {
-    let_others_run()
-    seen = locate(done.search.records, animal)
-    circle = u16(route.size)
-    edit place = counts.get_or_insert(seen.premises, Place { premises: seen.premises, circle })
-    place.circle = min(place.circle, circle)
-    match seen.status {
-      :present => place.present += 1
-      :dead => place.dead += 1
-      :unknown => place.unknown += 1
-    }
-  }
+fn Member.rank(self, records: Records) -> (u16, Str) { (@circle, records.animal_name(@animal)) }
 
-  counts
+pub fn locate(records: Records, animal: AnimalId) -> LastSeen {
+  records.last_seen(animal) else panic("every animal has a move, to or from somewhere")
 }
 
-pub data Member { animal: AnimalId, circle: u16 }
-
-pub fn animals(done: Trace, premises: PremisesId) -> List<Member> fails Canceled {
-  proved require done.is_done()
-
-  records = done.search.records
-  var listed = List<Member>()
+fn members(done: Trace) -> List<Member> fails Canceled {
+  var all = List<Member>()
+  all.reserve(done.ledger.routes.size)
   for animal, route in done.ledger.routes {
     let_others_run()
-    if locate(records, animal).premises == premises {
-      listed.push(Member { animal, circle: u16(route.size) })
-    }
+    LastSeen { premises, status, .. } = locate(done.search.records, animal)
+    all.push(Member { animal, premises, circle: u16(route.size), status })
   }
 
-  listed.sort_with((a, b) => {
-    let_others_run()
-    (a.circle, records.animal_name(a.animal)) < (b.circle, records.animal_name(b.animal))
-  })
+  all
+}
+
+fn tally(take all: List<Member>) -> List<Place> {
+  sort_unstable(edit all, (a, b) => u32(a.premises) < u32(b.premises))
+  var listed = List<Place>()
+  listed.reserve(all.size)
+  for member in all {
+    if listed.last()?.premises != member.premises {
+      listed.push(Place { premises: member.premises, circle: member.circle })
+    }
+
+    listed[listed.size - 1].add(member)
+  }
 
   listed
 }
 
-pub fn locate(records: Records, animal: AnimalId) -> LastSeen {
-  records.last_seen(animal) else panic("every animal has a move, to or from somewhere")
+fn Place.add(edit self, member: Member) {
+  @circle = min(@circle, member.circle)
+  match member.status {
+    :present => @present += 1
+    :dead => @dead += 1
+    :unknown => @unknown += 1
+  }
 }

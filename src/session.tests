@@ -522,3 +522,35 @@ test "however traces grow, a connection's room runs out before its memory does" 
   // Stays only take room while they're followed, and a dropped animal gives its room back.
   expect has_ended == not (count == 1025 and growth is :stays | :dropped_herd)
 }
+
+// The herd meets only the last of the steers, and then each cow goes to a pen of her own.
+fn scattered_herd(steers: Int, count: Int) -> Text {
+  rows = List.filled_by(count, cow => {
+    "cow{cow},{minutes.text(10 + 2 * steers)},,yard\ncow{cow},{minutes.text(999)},yard,pen{cow}\n"
+  })
+
+  yard(steers, 0, (:yard, :yard), (:yard, :yard)) + rows.join("")
+}
+
+// Unlike a session, this doesn't word the chains, which would be most of the memory.
+fn run_to_done(loaded: Records, widest: Int) -> Trace {
+  request = requests.parse("trace t forward animal steer0 1970-01-01 1970-12-31 {widest}", loaded)
+  some(:trace(_, query, circles)) = request else panic("it's a trace")
+  var open = Trace(loaded, query, circles)
+  while not open.is_done() { _ = open.take_turn(room.per_connection) }
+
+  open
+}
+
+// Chains of 33 and 81 contacts are those whose memory is rounded up the most.
+test "a trace that fills its room leaves the memory to list a premises for each animal" {
+  steers = each(1, 33, 81)
+  count = 32_769
+  loaded = records.load(scattered_herd(steers, count))
+  memory = run_to_done(loaded, steers).room_used() * room.max_memory / room.per_connection
+  listed = tasks.isolated(
+    limits: tasks.Limits { memory },
+    () => census.places(run_to_done(loaded, steers)).size,
+  )
+  expect listed == count + 1
+}
