@@ -108,6 +108,34 @@ def a_stop_in_midstream_ends_as_if_it_had_come_first():
     assert len(circles) > ANIMALS * 0.9
 
 
+def an_exclusion_in_midstream_ends_as_if_it_had_come_first():
+    officer = Officer()
+    officer.send(f"trace t forward herd farm0 {YEAR} 1000")
+    circles = {}
+    for line in officer.read_until("done t"):
+        follow([line], circles, [])
+        if " circle 2 |" in line:
+            break
+    officer.send("exclude t market0", "places t")
+    officer.socket.shutdown(socket.SHUT_WR)  # The list has to come even so.
+    before = list(officer.read_until("excluded t"))
+    assert not any(line.startswith("done") for line in before), "the exclusion waited for the trace"
+    after = list(officer.read_until("done t"))
+    assert any(line.startswith("rerouted") for line in after)
+    assert not any(" at market0 " in line for line in after)
+    follow(before + after, circles, [])
+    heading, *places, goodbye = officer.lines
+    assert heading.startswith(f"places t {len(places)} premises {len(circles)} animals at ")
+    assert goodbye == "bye closed\n"
+
+    fresh = Officer()
+    fresh.send(f"trace t forward herd farm0 {YEAR} 0", "exclude t market0", "widen t 1000")
+    fresh.send(*(f"animals t {place.split()[2]}" for place in places))
+    fresh.socket.shutdown(socket.SHUT_WR)
+    listed = [line.split() for line in fresh.lines if line.startswith("animal ")]
+    assert sorted((words[2], int(words[4])) for words in listed) == sorted(circles.items())
+
+
 def a_small_trace_is_not_held_up_by_a_large_one():
     officer = Officer()
     officer.send(f"trace large backward herd feedlot {YEAR} 1000", f"trace small forward animal cow0 {YEAR} 1")
@@ -195,6 +223,7 @@ try:
     for check in [
         the_server_starts,
         a_stop_in_midstream_ends_as_if_it_had_come_first,
+        an_exclusion_in_midstream_ends_as_if_it_had_come_first,
         a_small_trace_is_not_held_up_by_a_large_one,
         the_longest_chain_is_followed_to_the_limit,
         a_trace_that_keeps_coming_back_to_many_gaps_finishes,

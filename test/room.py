@@ -10,23 +10,35 @@ import subprocess
 PORT = int(os.environ["PORT"])
 
 
-def ask(request):
-    """Returns the last line of the answer. The others are too many to look at."""
+def last_lines(request, last_words):
+    """Returns the last few lines of the answer. The others are too many to look at."""
     officer.sendall(f"{request}\n".encode())
     tail = b""
     while chunk := officer.recv(1 << 20):
-        tail = (tail + chunk)[-200:]
-        last = tail.decode().splitlines()[-1]
-        if tail.endswith(b"\n") and last.split()[0] in ("done", "ended", "closed", "refused"):
-            return last
+        tail = (tail + chunk)[-400:]
+        lines = tail.decode().splitlines()
+        if tail.endswith(b"\n") and lines[-1].split()[0] in last_words:
+            return lines
     raise AssertionError(f"the connection ended during {request!r}")
 
 
+def ask(request):
+    return last_lines(request, ("done", "ended", "closed", "refused"))[-1]
+
+
+def places_reply(name):
+    return [
+        f"places {name} 1 premises 1000000 animals at 2026-01-01T00:00",
+        f"place {name} big-farm circle 0 1000000 present 0 dead 0 unknown",
+    ]
+
+
 def the_herd_fits(name):
-    last = ask(f"trace {name} forward herd big-farm 2026-01-01 2026-01-01 0")
-    if last == f"ended {name} out-of-room":
+    trace = f"trace {name} forward herd big-farm 2026-01-01 2026-01-01 0"
+    lines = last_lines(f"{trace}\nplaces {name}", ("place", "refused"))
+    if lines[-2:] == [f"ended {name} out-of-room", "refused unknown-trace"]:
         return False
-    assert last == f"done {name} 1000000 animals 0 gaps at-limit", last
+    assert lines[-3:] == [f"done {name} 1000000 animals 0 gaps at-limit", *places_reply(name)], lines
     return True
 
 
@@ -47,6 +59,16 @@ try:
     names = [f"t{n}" for n in range(1, 41)]
     held = [name for name in names if the_herd_fits(name)]
     assert 10 <= len(held) < 40 and held == names[: len(held)], held
+
+    # With the room full, a list is still whole, and no line of a running trace comes among its own.
+    officer.sendall(b"widen s 0\nanimals t1 big-farm\n")
+    with officer.makefile("r") as lines:
+        assert lines.readline() == "widened s 0\n"
+        assert lines.readline() == "animals t1 big-farm 1000000 animals at 2026-01-01T00:00\n"
+        for animal in sorted(f"a{animal}" for animal in range(1_000_000)):
+            assert lines.readline() == f"animal t1 {animal} circle 0 present since 2026-01-01T00:00\n"
+        assert lines.readline() == "done s 1 animals 0 gaps at-limit\n"
+    assert last_lines("places t1", ("place", "refused")) == places_reply("t1")
 
     # A trace that ended is as if closed, and closing others makes room for it.
     ended = names[len(held)]
