@@ -9,6 +9,10 @@ import ./trace { Trace }
 // An animal that the officer holds, and how it's counted.
 pub data Member { animal: AnimalId, premises: PremisesId, circle: u16, status: Status }
 
+fn Member.new(animal: AnimalId, circle: Size, seen: LastSeen) -> Member {
+  Member { animal, premises: seen.premises, circle: u16(circle), status: seen.status }
+}
+
 // The animals that are counted under one premises. `circle` is the least of theirs.
 pub data Place {
   premises: PremisesId,
@@ -31,12 +35,24 @@ pub fn places(done: Trace) -> List<Place> fails Canceled {
   listed
 }
 
+// This goes through the premises' stays and not the whole trace, since an officer may ask for each
+// of thousands of premises.
 pub fn animals(done: Trace, premises: PremisesId) -> List<Member> fails Canceled {
   proved require done.is_done()
 
   records = done.search.records
-  var listed = members(done)
-  listed.retain(member => member.premises == premises)
+  stays = records.stays_at(premises)
+  var listed = List<Member>()
+  listed.reserve(min(stays.size, done.ledger.routes.size))
+  for stay in stays {
+    let_others_run()
+    route = done.ledger.routes.get(stay.animal) else continue
+    seen = locate(records, stay.animal)
+    if stay.span.first <= seen.minute() <= stay.span.last {
+      listed.push(Member(stay.animal, route.size, seen))
+    }
+  }
+
   sort_unstable(edit listed, (a, b) => {
     let_others_run()
     a.rank(records) < b.rank(records)
@@ -60,8 +76,7 @@ fn members(done: Trace) -> List<Member> fails Canceled {
   all.reserve(done.ledger.routes.size)
   for animal, route in done.ledger.routes {
     let_others_run()
-    LastSeen { premises, status, .. } = locate(done.search.records, animal)
-    all.push(Member { animal, premises, circle: u16(route.size), status })
+    all.push(Member(animal, route.size, locate(done.search.records, animal)))
   }
 
   all

@@ -288,6 +288,11 @@ pub type Status = present | dead | unknown
 // Where an animal's last move leaves it, and the time of that move.
 pub data LastSeen { premises: PremisesId, status: Status, since: Minute }
 
+// The minute in which that move puts the animal on the premises.
+pub fn LastSeen.minute(self) -> Minute {
+  if @status is :dead { @since - 1 } else { @since }
+}
+
 // Every animal of a loaded file has one.
 pub fn Records.last_seen(self, animal: AnimalId) -> LastSeen? {
   move = try @histories.get(animal)?.last_move
