@@ -48,7 +48,11 @@ pub spec fn History.is_true_to(
     and every gap: Gap {
       @gaps.has(gap) == (gap.animal == animal and is_break(listed, transit, gap.earlier, gap.later))
     }
-    and if @last_move is some(move) { is_last(listed, move) } else { listed.is_empty() }
+    and if @last_move is some(move) {
+      is_last(listed, move) and move.time <= end
+    } else {
+      listed.is_empty()
+    }
 }
 
 pub spec fn never_overlap(stays: [Stay]) -> Bool {
@@ -90,6 +94,13 @@ pub fn History.of(
     cover(history.stays, premises, minute) == is_placed(listed, end, transit, premises, minute)
   } by {
     stays_are_true(history.stays, listed, moves, end, transit, premises, minute)
+  }
+
+  prove every gap: Gap {
+    history.gaps.has(gap)
+      == (gap.animal == animal and is_break(listed, transit, gap.earlier, gap.later))
+  } by {
+    breaks_are_unexplained(listed, moves, transit, gap.earlier, gap.later)
   }
 
   history

@@ -334,6 +334,13 @@ pub proof fn an_animal_is_present_where_its_moves_show(
       and seen.premises == premises)
     == (was_at(file, records.transit, animal, premises, records.end)
       and not records.transit.has(premises))
+
+  spec listed = file.moves.get(animal) else []
+  prove every move in listed {
+    if vouches(listed, move, records.end, records.transit, premises, records.end) {
+      next_move(listed, move.time) is none
+    }
+  }
 }
 
 pub fn Records.stays_at(self, premises: PremisesId) -> [Stay] {

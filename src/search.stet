@@ -138,9 +138,11 @@ pub fn Search.cut(edit self, cut: Cut) {
   prove every at in 1..@circles.size {
     if not affects(@records, @query, cut, @circles[at - 1].links) {
       has_later_gaps(@records, @query, @cuts, @circles[at - 1].links, @circles[at])
+        and all_follow(@records, @query, @cuts, @circles[at - 1].links, @circles[at].links)
     }
   } by {
     keeps_gaps(old self, @cuts, at)
+    keeps_links(old self, @cuts, at)
   }
 
   first =
@@ -196,7 +198,9 @@ fn is_reached_during(query: Query, links: Links, stay: Stay) -> Bool {
 
   link = links.get(stay.animal) else return false
   period = query.direction.rest(query.window, link.time) else return false
-  stay.span.overlap(period) is not none
+  shared = stay.span.overlap(period) else return false
+  prove stay.span.has(shared.first) and reach(query.direction, links, stay.animal, shared.first)
+  true
 }
 
 fn note_times(edit soonest: Map<AnimalId, Minute>, circle: Circle) {
@@ -432,7 +436,9 @@ fn Search.visits_by_premises(self, links: Links, edit left: Room) -> Visits
 
       invariant every i in 0..at {
         every minute: Minute {
-          if stays[i].span.has(minute) and period.has(minute) {
+          if stays[i].span.has(minute)
+              and period.has(minute)
+              and not @cuts.has(:exclusion(stays[i].premises)) {
             is_visited(visits, stays[i].premises, minute)
           }
         }
@@ -561,6 +567,31 @@ pub proof fn members_match_chains(search: Search, count: Int, animal: AnimalId) 
   end = search.query.direction.end(search.query.window)
   finds_what_can_be_reached(search, count, animal, end)
   finds_only_what_can_be_reached(search, count, animal, end)
+}
+
+// A cut through a chain affects one of the circles before the chain's last link.
+pub proof fn a_cut_link_affects_a_circle(search: Search, links: [Link], at: Int, cut: Cut) {
+  require is_chain(search.records, search.query, search.cuts, links) and links.size <= 1 << 48
+  require 1 <= at < links.size and at <= search.circles.size
+  claim if cut == :stop(links[at - 1].animal)
+      or (links[at].evidence is :met(own, _) and cut == :exclusion(own.premises)) {
+    any i in 0..at {
+      affects(search.records, search.query, cut, search.circles[i].links)
+    }
+  }
+
+  time = links[at].time
+  prove follows(search.records, search.query, search.cuts, links[at - 1], links[at])
+  chains.a_chain_reaches_its_links(
+    search.records,
+    search.query,
+    search.cuts,
+    links,
+    at - 1,
+    at,
+    time,
+  )
+  finds_what_can_be_reached(search, at, links[at - 1].animal, time)
 }
 
 // Each of a circle's gaps bears on any trace that's as wide.

@@ -1,18 +1,15 @@
 // One officer's trace: it runs a search a turn at a time, and remembers what it has reported.
 part proofs/trace
 
-import ./chains {
-  Cut, Link, Query, a_chain_reaches_its_links, avoids, bears_on, is_chain, stands,
-  stands_after_more_cuts,
-}
+import ./chains { Cut, Link, Query, avoids, bears_on, is_chain, stands, stands_after_more_cuts }
 import ./history { Gap }
 import ./ledger { Event, Ledger, has_gap_until, held }
 import ./moves { AnimalId }
 import ./records { Records, a_gap_is_known_by_its_end }
 import ./room { per_found }
 import ./search {
-  Search, a_found_gap_bears_on_the_trace, finds_every_gap, members_match_chains,
-  reaches_the_end_of_every_chain,
+  Search, a_cut_link_affects_a_circle, affects, a_found_gap_bears_on_the_trace, finds_every_gap,
+  members_match_chains, reaches_the_end_of_every_chain,
 }
 
 pub const max_circles = 1_000
@@ -106,6 +103,27 @@ pub proof fn a_done_trace_holds_shortest_chains(trace: Trace, animal: AnimalId, 
   prove if held(trace.ledger.told, animal) is not none {
     trace.search.has_reached(animal) and holds_uncut(trace.ledger.told, trace.search.cuts, animal)
   }
+}
+
+// **Order doesn't matter.** Done traces of one question, with the same circles and cuts, hold the
+// same animals in the same circles, however they came to be done.
+pub proof fn the_order_of_cuts_does_not_matter(a: Trace, b: Trace, animal: AnimalId) {
+  require a.is_done() and b.is_done() and identical(a.search.records, b.search.records)
+  require a.search.query == b.search.query
+    and a.widest == b.widest
+    and a.search.cuts == b.search.cuts
+  claim if held(a.ledger.told, animal) is some(chain) {
+    held(b.ledger.told, animal) is some(other) and other.size == chain.size
+  }
+
+  chain = held(a.ledger.told, animal) else return
+  a_done_trace_holds_shortest_chains(a, animal, chain)
+  prove b.leads_to(chain, animal)
+  a_done_trace_has_every_animal(b, chain, animal)
+  other = held(b.ledger.told, animal) else return
+  a_done_trace_holds_shortest_chains(b, animal, chain)
+  prove a.leads_to(other, animal)
+  a_done_trace_holds_shortest_chains(a, animal, other)
 }
 
 // **Exhausted.** Once `done` has said so, the officer holds every animal that a chain of any length

@@ -12,7 +12,7 @@ pub spec fn is_previous(moves: [Move], earlier: Move?, later: Move) -> Bool {
 }
 
 pub spec fn is_last(moves: [Move], move: Move) -> Bool {
-  moves.has(move) and every other in moves { other.time <= move.time }
+  moves.has(move) and every other in moves { other == move or other.time < move.time }
 }
 
 // Whether it's the animal's last move, and took it to a premises where cattle aren't kept.

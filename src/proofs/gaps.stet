@@ -55,13 +55,9 @@ spec fn has_later_gaps(
   }
 }
 
-// Stopping animals that aren't in the circle before leaves a circle's gaps right.
+// Cuts that don't affect the circle before leave a circle's gaps right.
 proof fn keeps_gaps(search: Search, cuts: Set<Cut>, at: Int) {
-  require 1 <= at < search.circles.size
-  require every animal, _ in search.circles[at - 1].links {
-    cuts.has(:stop(animal)) == search.cuts.has(:stop(animal))
-  }
-
+  require 1 <= at < search.circles.size and search.is_spared(cuts, search.circles[at - 1].links)
   claim has_later_gaps(
     search.records,
     search.query,

@@ -31,3 +31,16 @@ proof fn stays_are_true(
       == vouches(listed, moves[i], end, transit, premises, minute)
   }
 }
+
+proof fn breaks_are_unexplained(
+  listed: [Move],
+  moves: [Move],
+  transit: Set<PremisesId>,
+  earlier: Move?,
+  later: Move?,
+) {
+  require are_in_order(moves) and have_same_moves(listed, moves)
+  claim is_break(listed, transit, earlier, later) == any i in 0..=moves.size {
+    is_unexplained(moves, transit, i) and earlier == moves.get(i - 1) and later == moves.get(i)
+  }
+}

@@ -71,6 +71,12 @@ pub spec fn affects(records: Records, query: Query, cut: Cut, links: Links) -> B
   }
 }
 
+// Whether `cuts` has all of the search's, and no other that affects the links.
+spec fn Search.is_spared(self, cuts: Set<Cut>, links: Links) -> Bool {
+  (every cut in @cuts { cuts.has(cut) })
+    and every cut in cuts { @cuts.has(cut) or not affects(@records, @query, cut, links) }
+}
+
 // Whether the links reach the stay's animal by some minute of the stay that's within the dates.
 spec fn reach_during(query: Query, links: Links, stay: Stay) -> Bool {
   any minute: Minute {
@@ -172,6 +178,18 @@ proof fn keeps_followers(search: Search, cuts: Set<Cut>, circles: [Circle], at: 
       reach_within(search.query.direction, circles, at + 1, animal, time)
     }
   }
+}
+
+// Cuts that don't affect the circle before leave a circle's links real.
+proof fn keeps_links(search: Search, cuts: Set<Cut>, at: Int) {
+  require 1 <= at < search.circles.size and search.is_spared(cuts, search.circles[at - 1].links)
+  claim all_follow(
+    search.records,
+    search.query,
+    cuts,
+    search.circles[at - 1].links,
+    search.circles[at].links,
+  )
 }
 
 proof fn finds_what_can_be_reached(search: Search, count: Int, animal: AnimalId, time: Minute) {

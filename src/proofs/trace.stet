@@ -57,7 +57,7 @@ proof fn all_stand_after_more_cuts(before: Search, after: Search, widest: Int, t
 }
 
 // A held chain is a shortest one, so all that it goes through is in circles before its animal's. If
-// none of those is newly stopped, it's still uncut.
+// no new cut affects those, it's still uncut.
 proof fn stays_uncut(
   search: Search,
   widest: CircleNumber,
@@ -69,19 +69,25 @@ proof fn stays_uncut(
   require all_stand(search, widest, told) and holds_uncut(told, search.cuts, animal)
   require 0 <= circle < search.circles.size and search.circles[circle].links.has(animal)
   require every cut in cuts {
-    search.cuts.has(cut)
-      or (cut is :stop(other) and every at in 0..circle { not search.circles[at].links.has(other) })
+    search.cuts.has(cut) or every at in 0..circle {
+      not affects(search.records, search.query, cut, search.circles[at].links)
+    }
   }
 
   claim holds_uncut(told, cuts, animal)
 
   chain = held(told, animal) else return
-  end = search.query.direction.end(search.query.window)
   prove chain.size <= circle + 1 by { members_match_chains(search, circle + 1, animal) }
 
-  prove every i in 0..chain.size - 1 { not cuts.has(:stop(chain[i].animal)) } by {
-    a_chain_reaches_its_links(search.records, search.query, search.cuts, chain, i, circle, end)
-    members_match_chains(search, circle, chain[i].animal)
+  prove is_chain(search.records, search.query, search.cuts, chain)
+  prove every i in 0..chain.size - 1 {
+    not cuts.has(:stop(chain[i].animal))
+      and not (chain[i + 1].evidence is :met(own, _) and cuts.has(:exclusion(own.premises)))
+  } by {
+    a_cut_link_affects_a_circle(search, chain, i + 1, :stop(chain[i].animal))
+    if chain[i + 1].evidence is :met(own, _) {
+      a_cut_link_affects_a_circle(search, chain, i + 1, :exclusion(own.premises))
+    }
   }
 }
 
