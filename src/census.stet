@@ -1,8 +1,11 @@
 // Where a trace's animals are when the records end. A census may be taken when the room is full,
-// which leaves it about 45 bytes for each animal. So it uses no map, and it sorts in place.
+// which leaves it about 45 bytes for each animal. So it uses no map, and sorts places in place.
+part proofs/census
+
 import sorted { sort_unstable }
+import ./ledger { held }
 import ./moves { AnimalId, PremisesId }
-import ./records { LastSeen, Records, Status }
+import ./records { LastSeen, Records, Status, an_animal_is_last_seen_in_its_last_stay }
 import ./search { Canceled, let_others_run }
 import ./trace { Trace }
 
@@ -22,8 +25,57 @@ pub data Place {
   unknown: u32 = 0,
 }
 
+// Whether the officer holds the animal in that circle, and it's counted as it was last seen.
+spec fn is_member(done: Trace, member: Member) -> Bool {
+  held(done.ledger.told, member.animal) is some(chain)
+    and member.circle == chain.size - 1
+    and done.search.records.last_seen(member.animal) is some(seen)
+    and member.premises == seen.premises
+    and member.status == seen.status
+}
+
+spec fn are_distinct(all: [Member]) -> Bool {
+  every j in 0..all.size {
+    every i in 0..j { all[i].animal != all[j].animal }
+  }
+}
+
+// Whether it has each animal that the officer holds, once, and no other.
+spec fn is_roll(done: Trace, all: [Member]) -> Bool {
+  are_distinct(all)
+    and (every member in all { is_member(done, member) })
+    and every animal: AnimalId {
+      held(done.ledger.told, animal) is none or any member in all { member.animal == animal }
+    }
+}
+
+// Whether the place has the totals and the least circle of its members, of which there are some.
+spec fn Place.sums_up(self, all: [Member]) -> Bool {
+  @present == count(all, @premises, :present)
+    and @dead == count(all, @premises, :dead)
+    and @unknown == count(all, @premises, :unknown)
+    and (any member in all { member.premises == @premises and member.circle == @circle })
+    and every member in all { member.premises != @premises or member.circle >= @circle }
+}
+
+spec fn count(all: [Member], premises: PremisesId, status: Status) -> Int {
+  all.count(member => member.premises == premises and member.status == status)
+}
+
+// Whether each member's premises is listed once, with the right figures.
+spec fn is_tally(listed: [Place], all: [Member]) -> Bool {
+  (every place in listed { place.sums_up(all) }) and every member in all {
+    listed.count(place => place.premises == member.premises) == 1
+  }
+}
+
 pub fn places(done: Trace) -> List<Place> fails Canceled {
   proved require done.is_done()
+
+  // **Each held animal is counted under exactly one premises,** and no other animal is counted.
+  claim if succeeds {
+    any all: List<Member> { is_roll(done, all) and is_tally(result, all) }
+  }
 
   records = done.search.records
   var listed = tally(members(done))
@@ -40,16 +92,39 @@ pub fn places(done: Trace) -> List<Place> fails Canceled {
 pub fn animals(done: Trace, premises: PremisesId) -> List<Member> fails Canceled {
   proved require done.is_done()
 
+  // It lists just the animals that `places` counts there, each once.
+  claim if succeeds { are_distinct(result) }
+  claim if succeeds {
+    every member: Member {
+      result.has(member) == (is_member(done, member) and member.premises == premises)
+    }
+  }
+
   records = done.search.records
   stays = records.stays_at(premises)
+  prove every member: Member {
+    if is_member(done, member) and member.premises == premises {
+      any stay in stays { stay.animal == member.animal and records.is_last_stay(stay) }
+    }
+  } by {
+    an_animal_is_last_seen_in_its_last_stay(records, member.animal)
+  }
+
   var listed = List<Member>()
   listed.reserve(min(stays.size, done.ledger.routes.size))
-  for stay in stays {
+  for at, stay in stays {
+    invariant are_distinct(listed)
+    invariant every member: Member {
+      listed.has(member)
+        == (is_member(done, member) and any i in 0..at {
+          stays[i].animal == member.animal and records.is_last_stay(stays[i])
+        })
+    }
+
     let_others_run()
     route = done.ledger.routes.get(stay.animal) else continue
-    seen = locate(records, stay.animal)
-    if stay.span.first <= seen.minute() <= stay.span.last {
-      listed.push(Member(stay.animal, route.size, seen))
+    if records.is_last_stay(stay) {
+      listed.push(Member(stay.animal, route.size, locate(records, stay.animal)))
     }
   }
 
@@ -72,6 +147,8 @@ pub fn locate(records: Records, animal: AnimalId) -> LastSeen {
 }
 
 fn members(done: Trace) -> List<Member> fails Canceled {
+  claim if succeeds { is_roll(done, result) and are_by_premises(result) }
+
   var all = List<Member>()
   all.reserve(done.ledger.routes.size)
   for animal, route in done.ledger.routes {
@@ -79,14 +156,24 @@ fn members(done: Trace) -> List<Member> fails Canceled {
     all.push(Member(animal, route.size, locate(done.search.records, animal)))
   }
 
+  all.sort_with((a, b) => u32(a.premises) < u32(b.premises))
   all
 }
 
-fn tally(take all: List<Member>) -> List<Place> {
-  sort_unstable(edit all, (a, b) => u32(a.premises) < u32(b.premises))
+fn tally(all: [Member]) -> List<Place> {
+  proved require are_by_premises(all)
+  claim is_tally(result, all)
+
   var listed = List<Place>()
   listed.reserve(all.size)
-  for member in all {
+  for at, member in all {
+    invariant listed.last()?.premises == all[..at].last()?.premises
+    invariant are_ascending(listed)
+    invariant every place in listed { place.sums_up(all[..at]) }
+    invariant every i in 0..at {
+      any place in listed { place.premises == all[i].premises }
+    }
+
     if listed.last()?.premises != member.premises {
       listed.push(Place { premises: member.premises, circle: member.circle })
     }

@@ -55,6 +55,12 @@ pub spec fn History.is_true_to(
     }
 }
 
+// Whether the last stay is where the last move took the animal, or else where it died.
+pub spec fn History.ends_where_last_moved(self) -> Bool {
+  premises = (@last_move?.to else @last_move?.from) else return true
+  @stays.last()?.premises == premises
+}
+
 pub spec fn never_overlap(stays: [Stay]) -> Bool {
   every j in 0..stays.size {
     every i in 0..j { stays[i].span.last < stays[j].span.first }
@@ -85,7 +91,9 @@ pub fn History.of(
   }
 
   claim if succeeds {
-    never_overlap(result.stays) and are_gaps_of(result.gaps, animal)
+    never_overlap(result.stays)
+      and are_gaps_of(result.gaps, animal)
+      and result.ends_where_last_moved()
   }
 
   moves = put_in_order(listed)
@@ -217,7 +225,7 @@ fn rebuild(animal: AnimalId, moves: [Move], end: Minute, transit: Set<PremisesId
     }
   }
 
-  claim result.last_move == moves.last()
+  claim result.last_move == moves.last() and result.ends_where_last_moved()
 
   var history = History { last_move: moves.last() }
   for i, move in moves {
@@ -225,6 +233,10 @@ fn rebuild(animal: AnimalId, moves: [Move], end: Minute, transit: Set<PremisesId
       every stay in history.stays {
         stay.span.last < moves[i].time - if joins(moves[i - 1], moves[i]) { 0 } else { 1 }
       }
+    }
+
+    invariant if i > 0 and (moves[i - 1].to else moves[i - 1].from) is some(premises) {
+      history.stays.last()?.premises == premises
     }
 
     earlier = moves.get(i - 1)

@@ -24,6 +24,7 @@ pub type Records {
     every stay in rebuilt.stays { stay.animal == animal }
   }
   claim is_filed_right(@stays_by_premises)
+  claim every _, rebuilt in @histories { rebuilt.ends_where_last_moved() }
 
   // No animal is in two places at once.
   claim every _, rebuilt in @histories { never_overlap(rebuilt.stays) }
@@ -36,7 +37,13 @@ pub type Records {
 
 spec fn is_filed_right(by_premises: Map<PremisesId, List<Stay>>) -> Bool {
   every premises, stays in by_premises {
-    every stay in stays { stay.premises == premises }
+    has_no_repeats(stays) and every stay in stays { stay.premises == premises }
+  }
+}
+
+pub spec fn has_no_repeats(stays: [Stay]) -> Bool {
+  every j in 0..stays.size {
+    every i in 0..j { stays[i] != stays[j] }
   }
 }
 
@@ -233,7 +240,8 @@ fn Records.add_animal(edit self, animal: AnimalId, listed: [Move]) fails Unusabl
 }
 
 fn list_stays(edit by_premises: Map<PremisesId, List<Stay>>, stays: [Stay]) {
-  proved require is_filed_right(by_premises)
+  proved require is_filed_right(by_premises) and has_no_repeats(stays)
+  proved require every stay in stays { not is_listed(by_premises, stay) }
   claim is_filed_right(by_premises)
   claim every stay: Stay {
     is_listed(by_premises, stay) == (stays.has(stay) or is_listed(old by_premises, stay))
@@ -288,11 +296,6 @@ pub type Status = present | dead | unknown
 // Where an animal's last move leaves it, and the time of that move.
 pub data LastSeen { premises: PremisesId, status: Status, since: Minute }
 
-// The minute in which that move puts the animal on the premises.
-pub fn LastSeen.minute(self) -> Minute {
-  if @status is :dead { @since - 1 } else { @since }
-}
-
 // Every animal of a loaded file has one.
 pub fn Records.last_seen(self, animal: AnimalId) -> LastSeen? {
   move = try @histories.get(animal)?.last_move
@@ -300,6 +303,25 @@ pub fn Records.last_seen(self, animal: AnimalId) -> LastSeen? {
     else return LastSeen { premises: try move.from, status: :dead, since: move.time }
   status: Status = if @transit.has(premises) { :unknown } else { :present }
   LastSeen { premises, status, since: move.time }
+}
+
+pub fn Records.is_last_stay(self, stay: Stay) -> Bool {
+  @histories.get(stay.animal) is some(rebuilt) and rebuilt.stays.last() == stay
+}
+
+pub proof fn an_animal_is_last_seen_in_its_last_stay(records: Records, animal: AnimalId) {
+  claim if records.last_seen(animal) is some(seen) {
+    any stay: Stay {
+      records.has(stay)
+        and records.is_last_stay(stay)
+        and stay.animal == animal
+        and stay.premises == seen.premises
+    }
+  }
+
+  rebuilt = records.histories.get(animal) else return
+  last = rebuilt.stays.last() else return
+  prove last.animal == animal and records.has(last) and records.is_last_stay(last)
 }
 
 // An animal's latest move decides where it's counted, and as what.
@@ -347,6 +369,8 @@ pub fn Records.stays_at(self, premises: PremisesId) -> [Stay] {
   claim every stay: Stay {
     result.has(stay) == (@has(stay) and stay.premises == premises)
   }
+
+  claim has_no_repeats(result)
 
   @stays_by_premises[premises]
 }

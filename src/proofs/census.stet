@@ -1,0 +1,14 @@
+// The terms that the census's own claims use.
+part of census
+
+spec fn are_by_premises(all: [Member]) -> Bool {
+  every j in 0..all.size {
+    every i in 0..j { u32(all[i].premises) <= u32(all[j].premises) }
+  }
+}
+
+spec fn are_ascending(listed: [Place]) -> Bool {
+  every j in 0..listed.size {
+    every i in 0..j { u32(listed[i].premises) < u32(listed[j].premises) }
+  }
+}
