@@ -1,6 +1,6 @@
 # Cattle contact tracing
 
-A TCP server that traces which cattle shared premises, forward or backward in time. It rebuilds each animal's stays from a file of moves, and streams contacts in widening circles, each with its chain of evidence. An officer can run many traces on one connection, and stop one branch while the rest carries on.
+A TCP server that traces which cattle shared premises, forward or backward in time. It rebuilds each animal's stays from a file of moves, and streams contacts in widening circles, each with its chain of evidence. An officer can run many traces on one connection, stop one branch or rule out a premises while the rest carries on, and list the premises where a trace's animals are now.
 
     stet build
     tmp/main --listen 127.0.0.1:7070 --records examples/moves.csv --transit examples/transit.txt
@@ -19,14 +19,27 @@ Connect with any line client, such as `nc 127.0.0.1 7070`. Here `>` marks what t
     contact t fern circle 2 | …
     gap t ivy after brook-farm 2026-01-10T06:00 before moor-farm 2026-04-10T08:00
     done t 5 animals 1 gaps exhausted
+    > places t
+    places t 2 premises 5 animals at 2026-04-30T12:00
+    place t vale-farm circle 0 1 present 1 dead 0 unknown
+    place t moor-farm circle 1 3 present 0 dead 0 unknown
+    > animals t vale-farm
+    animals t vale-farm 2 animals at 2026-04-30T12:00
+    animal t bella circle 0 present since 2026-03-02T15:00
+    animal t hazel circle 1 dead since 2026-04-30T12:00
     > stop t clover
     stopped t clover
     rerouted t fern circle 2 | …
     done t 5 animals 1 gaps exhausted
+    > exclude t town-market
+    excluded t town-market
+    rerouted t clover circle 2 | …
+    done t 5 animals 1 gaps exhausted
     > stop t daisy
     stopped t daisy
     dropped t fern
-    done t 4 animals 1 gaps exhausted
+    dropped t clover
+    done t 3 animals 1 gaps exhausted
 
 ## The records
 The file is CSV with the columns `animal`, `time`, `from` and `to`, and its lines may be in any order. A birth has a blank `from`, and a death a blank `to`. A time is written as `2026-03-02T09:00`, with no time zone. A name is 1 to 64 letters, digits or any of `-_./`. The file is read once, at startup, and the server won't start if a line is bad or an animal's moves put it in two places at once. The last line has to end with a newline, or the file is refused as one that may have been cut short. A cut between lines can't be noticed.
@@ -44,19 +57,24 @@ Each command is a line that ends with a newline, and gets its reply in order. Th
 |-|-|-|
 | `trace NAME forward\|backward herd\|animal SUBJECT FROM TO CIRCLES` | `started NAME SPAN` | Traces an animal, or every animal that was on a premises between FROM and TO, out to CIRCLES contacts away. FROM and TO are dates or times, with the earlier first in either direction. |
 | `stop NAME ANIMAL` | `stopped NAME ANIMAL` | Follows no chain on from that animal, whether or not it has been reported yet. |
+| `exclude NAME PREMISES` | `excluded NAME PREMISES` | Takes no meeting on that premises as a link, whether or not it has been reported yet. An animal that passed through is still followed elsewhere. A gap is no longer reported just for having begun or ended there. Excluding the herd that's being traced gets `refused own-herd`. |
 | `widen NAME CIRCLES` | `widened NAME CIRCLES` | Carries on to a wider circle. |
+| `places NAME` | `places NAME P premises N animals at END` | Says where the trace's animals are when the records end, in P lines of `place NAME PREMISES circle C X present Y dead Z unknown`. C is the least circle there. The lowest C comes first, then the most present, and then names in byte order. |
+| `animals NAME PREMISES` | `animals NAME PREMISES N animals at END` | Lists those that are counted there, in N lines of `animal NAME ANIMAL circle C present\|dead\|unknown since TIME`. TIME is that of the last move. The lowest circle comes first, and then names in byte order. |
 | `close NAME` | `closed NAME` | Ends the trace, and frees its name. |
 | `history ANIMAL` | `history ANIMAL N stays M gaps` | Lists them, in N `history-stay` lines and M `history-gap` lines. |
 | `records` | `records N animals M premises until TIME` | Says what was loaded. |
 
+`places` and `animals` cover each animal that has been reported and not dropped, in the circle of its latest chain. It's counted under one premises, even an excluded one, by its last move. It's `dead` where it died, `unknown` at a premises on the transit list, and otherwise `present`. If the trace is running, the reply waits until after its `done`, and so do later commands, while other traces carry on. If it's `ended` instead, the reply is `refused unknown-trace`. No other line comes among a list's lines.
+
 | A trace's line | What it means |
 |-|-|
 | `contact NAME ANIMAL circle N \| LINK \| LINK …` | The animal is N contacts from the subject. A link is `ANIMAL TIME at PREMISES STAY with OTHER STAY`, where TIME is in both stays. The first link has no `with`, and for a named animal no `at`. |
-| `rerouted NAME ANIMAL circle N \| LINK …` | A stop cut the animal's chain, and this one replaces it. |
-| `dropped NAME ANIMAL` | A stop cut the animal's chain, and it has no other within the circles. |
+| `rerouted NAME ANIMAL circle N \| LINK …` | A stop or an exclusion cut the animal's chain, and this one replaces it. |
+| `dropped NAME ANIMAL` | A stop or an exclusion cut the animal's chain, and it has no other within the circles. |
 | `gap NAME ANIMAL after PREMISES TIME before PREMISES TIME` | The animal's whereabouts between those two moves are unknown. Either it's in the trace, or it may have met an animal that is. With no earlier move it says `after ? ?`, and with no later one `before ? ?`. A premises may be `(birth)` or `(death)`. |
-| `done NAME N animals M gaps exhausted\|at-limit` | There's no more, until a `stop` or a `widen`, whose reply is followed by another `done`. Several of those may share one. `exhausted` says that wider circles would add no animal. |
-| `ended NAME out-of-room` | The connection's room ran out while this trace was growing, from a `trace`, a `widen` or a `stop`. It comes in place of `done`, so the trace's lines are incomplete, and the trace is then as if closed. The other traces are unchanged. |
+| `done NAME N animals M gaps exhausted\|at-limit` | There's no more, until a `stop`, an `exclude` or a `widen`, whose reply is followed by another `done`. Several of those may share one. `exhausted` says that wider circles would add no animal. |
+| `ended NAME out-of-room` | The connection's room ran out while this trace was growing, from a `trace`, a `widen`, a `stop` or an `exclude`. It comes in place of `done`, so the trace's lines are incomplete, and the trace is then as if closed. The other traces are unchanged. |
 
 A command that can't be carried out gets `refused` and a word, such as `unknown-animal` or `bad-dates` (src/requests.stet lists them). A client that closes its sending side still gets the rest of its traces. Before the server closes a connection it sends `bye` and a word, unless it has to reset it.
 
@@ -71,7 +89,7 @@ A command that can't be carried out gets `refused` and a word, such as `unknown-
 A line may have 512 bytes, and a trace 1,000 circles. A connection may have 256 open traces. It may be silent for a minute, or for an hour while it has a trace open, and it's reset if it leaves output waiting unread for a minute. It may also be reset, with all its traces, if the whole server runs out of memory.
 
 ## Room
-A connection's traces share 3.5 GiB of room, which runs out before the 4 GiB at which a connection is reset. Closing a trace gives its room back.
+A connection's traces share 3.5 GiB of room, which runs out before the 4 GiB at which a connection is reset. Closing a trace gives its room back. `places` and `animals` take none, so they work when it's full.
 
 | What a trace has | Bytes for each |
 |-|-|
@@ -79,9 +97,9 @@ A connection's traces share 3.5 GiB of room, which runs out before the 4 GiB at 
 | A stay that's followed to find a circle, until the circle has been found | 256 |
 | A gap, each time that a circle finds it, until the circle has been reported | 256 |
 | An animal that has been reported and not dropped | 112, and 8 times its circle |
-| A gap that has been reported, or a stopped animal | 112 |
+| A gap that has been reported, a stopped animal or an excluded premises | 112 |
 
-That holds ten traces of a herd of a million at circle 0, or three of the deep million-animal traces under Speed. Each figure is the most that the thing can take, so traces often use about half of what they count for.
+That holds ten traces of a herd of a million at circle 0, or three of the deep million-animal traces under Speed. Each figure is about the most that the thing can take, so traces often use half of what they count for.
 
 ## What's proved
 **The records** (src/whereabouts.stet says what moves show)
@@ -92,34 +110,42 @@ That holds ten traces of a herd of a million at circle 0, or three of the deep m
 - Moves that have been read are refused only if there are none, or two contradict each other.
 
 **Chains** (src/chains.stet says what a chain is, and which gaps bear on a trace)
-- Every chain that a trace gives out is real. It starts at the subject, the file's moves put both animals of each link on the same premises at the link's time, and those times stay within the dates and never turn round. It doesn't go on from any animal that has been stopped.
-- Every meeting that the moves show counts as a link, if it's within the dates and in order of time.
+- Every chain that a trace gives out is real. It starts at the subject, the file's moves put both animals of each link on the same premises at the link's time, and those times stay within the dates and never turn round. It doesn't go on from any animal that has been stopped, and has no meeting on a premises that has been excluded.
+- Every meeting that the moves show counts as a link, if it's within the dates, in order of time and not on an excluded premises.
 
 **What the officer holds,** which is each animal's latest `contact` or `rerouted`, unless a `dropped` came since
-- When a trace is done, the officer holds every animal that a chain reaches within its circles, and no other, whichever branches were stopped and whenever. Each held chain avoids all the stopped animals, and is a shortest one that does.
+- When a trace is done, the officer holds every animal that a chain reaches within its circles, and no other, whatever was stopped or excluded and whenever. Each held chain avoids all the stops and exclusions, and is a shortest one that does. In any order, they leave the same animals in the same circles.
 - An animal is dropped only if there's no such chain, and is never a new `contact` while it's held.
 - When a trace is done, it has reported every gap that bears on it, as NOTES.md puts that. No gap is reported twice, or unless it bears on the trace at the time.
 - `done` counts the animals that are held and the gaps that were reported. If it says `exhausted`, no chain of any length reaches another animal.
 - Each turn brings a trace nearer to its `done`.
 
-**A connection's traces**
-- A command changes no trace but the one that it names, and a turn changes only the trace whose lines it gives out. A stop that's confirmed has been made, and no command or turn undoes it while its trace is open.
-- A trace goes only by its `close`, or with an `ended` line. A turn that ends a trace gives out that line alone, so no `done`, and leaves the other traces and their stops as they were.
-- No animal is stopped except by a `stop` that names it, and no command but `widen` changes a trace's circles.
+**Lists by premises** (src/census.stet)
+- A list is only made from a trace that's done, and it changes and ends no trace.
+- `places` counts each held animal under exactly one premises, and counts no other. Each premises that it lists has an animal, the right three totals and the least of their circles. `animals` lists just the animals that are counted there, once each.
+- An animal's last move decides where it's counted, and as what. It's `present` just where its moves show it to be when the records end, unless that's on the transit list.
 
-Those are about calls that return, so they don't rule out a panic. They begin at the file's rows, the transit list's names and a parsed command, and end at a trace's events, before they're put into words.
+**A connection's traces**
+- A command changes no trace but the one that it names, and a turn changes only the trace whose lines it gives out. A stop or an exclusion that's confirmed has been made, and no command or turn undoes it while its trace is open.
+- A trace goes only by its `close`, or with an `ended` line. A turn that ends a trace gives out that line alone, so no `done`, and leaves the other traces and their stops and exclusions as they were.
+- Nothing is stopped or excluded except by a command that names it, and no command but `widen` changes a trace's circles.
+
+Those are about calls that return, so they don't rule out a panic. They begin at the file's rows, the transit list's names and a parsed command, and end at a trace's events and lists, before they're put into words.
 
 ## What's only tested
 - Reading times, rows, the transit list and commands from text, handing the loaded records to each connection, and the wording of the lines. Random histories and sessions are checked line by line against a plain model (src/model.tests).
-- That only a chain which a stop has cut is `rerouted`, and that `at-limit` comes only when the widest circle added something.
+- That only a chain which a stop or an exclusion has cut is `rerouted`, and that `at-limit` comes only when the widest circle added something.
+- The order of a list, the totals in its first line, that it's the list which was asked for, and that later commands wait for it.
 - That traces get their turns in rotation, and that officers on different connections don't affect each other.
-- That room runs out before memory does, that only a growing trace is ended, and that one which fits isn't. Each way of growing is tried in a small room (src/session.tests), and traces of a million animals in the real one (test/room.py).
+- That room runs out before memory does, that only a growing trace is ended, that one which fits isn't, and that a list can be made when the room is full. Each way of growing is tried in a small room (src/session.tests), and traces of a million animals in the real one (test/room.py).
 - That circles which keep coming back to a premises don't add to a trace's memory, unless they reach its animals sooner.
-- Behavior on a connection: the order of its lines, its limits and its `bye` (src/main.tests), and on real sockets a stop in midstream, slow readers, a closed sending side, many officers and shutdown (test/load.py).
+- Behavior on a connection: the order of its lines, its limits and its `bye` (src/main.tests), and on real sockets a stop or an exclusion in midstream, slow readers, a closed sending side, many officers and shutdown (test/load.py).
 
-No test reaches `bye full`, or the resets for the server's memory and for unread output.
+No test reaches `bye full`, a shutdown partway through a list, or the resets for the server's memory and for unread output.
 
 ## Speed
-With a million animals and four million moves, the server starts in 3 s and holds 500 MB. A trace that reaches them all takes about 15 s and another 500 MB. A connection's commands wait while one circle is being found, which there takes up to 4 s, and a stop finds the circles beyond its animal again. So send many stops together: 30 take about 9 s that way, and a minute if each waits for the reply to the last.
+With a million animals and four million moves, the server starts in 3 s and holds 500 MB. A trace that reaches them all takes about 15 s and another 500 MB. A connection's commands wait while one circle is being found, which there takes up to 4 s, and a stop finds the circles beyond its animal again. So send many stops together: 30 take about 9 s that way, and a minute if each waits for the reply to the last. An exclusion costs the same, from the first circle that comes to its premises.
+
+In that trace `places` takes half a second, and `animals` under a millisecond for a farm of 200. The longest list that the room allows, of about nine million lines, takes a minute.
 
 A trace holds an animal again for each wider circle that reaches it sooner. Records in which 100 circles each reach a herd of 50,000 sooner take 500 MB.

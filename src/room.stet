@@ -3,7 +3,7 @@
 
 pub const max_memory = 4 << 30  // A connection that takes more than this is reset.
 
-// The rest is for the lines that are being sent.
+// The rest is for a census, the lines that are being sent, and the rounding up of a chain's memory.
 pub const per_connection = max_memory / 8 * 7
 
 pub const per_found = 256  // an animal in a circle, or a stay or a gap that's found for one
