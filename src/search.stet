@@ -581,7 +581,6 @@ pub proof fn a_cut_link_affects_a_circle(search: Search, links: [Link], at: Int,
   }
 
   time = links[at].time
-  prove follows(search.records, search.query, search.cuts, links[at - 1], links[at])
   chains.a_chain_reaches_its_links(
     search.records,
     search.query,

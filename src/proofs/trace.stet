@@ -79,7 +79,6 @@ proof fn stays_uncut(
   chain = held(told, animal) else return
   prove chain.size <= circle + 1 by { members_match_chains(search, circle + 1, animal) }
 
-  prove is_chain(search.records, search.query, search.cuts, chain)
   prove every i in 0..chain.size - 1 {
     not cuts.has(:stop(chain[i].animal))
       and not (chain[i + 1].evidence is :met(own, _) and cuts.has(:exclusion(own.premises)))
