@@ -17,10 +17,9 @@ pub type Request =
   | list(name: Text, listing: Listing)
   | close(name: Text)
 
-// Whether the request is about the trace with that name.
+// Whether the request may change the trace with that name. Asking for a list doesn't.
 pub spec fn Request.is_for(self, name: Text) -> Bool {
-  self is :trace(own, _, _) | :widen(own, _) | :cut(own, _) | :list(own, _) | :close(own)
-    and own == name
+  self is :trace(own, _, _) | :widen(own, _) | :cut(own, _) | :close(own) and own == name
 }
 
 // Why a command wasn't carried out. The connection stays open.
