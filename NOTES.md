@@ -1,5 +1,9 @@
 # Notes
 
+## Open questions
+- How should a list count an animal with no recorded birth, at a time before its first move? It has no move to go by, and isn't known to have been born later. To keep rule 10, it's counted under the premises that its first move leaves, as `unknown since ?`. In the minute before that move, it's `present since ?`.
+- Should an animal be `present` at a farm during a gap? Its latest move alone would say so, but rules 5 and 10 forbid it. So after the minute of its arrival, it's `unknown` there.
+
 ## What must always hold
 1. Every chain that I'm shown is real: it starts at my herd or animal, both animals of each link were on the same premises in the same minute, and time never turns round along it.
 2. I'm told of every animal that such a chain reaches, within my dates and circles.
@@ -10,7 +14,9 @@
 7. No animal is kept at a listed premises by guessing. If no move shows it leaving, I'm told of the gap.
 8. A trace that runs out of room says so and never says `done` for that work, and my other traces and their stops are unchanged.
 9. Once an exclusion is confirmed, I'm sent no chain with a meeting there, and I lose no animal that can be reached another way within my circles.
-10. Every animal that I hold is counted under exactly one premises, and no other animal is counted. One is `present` only where its moves show it to be.
+10. Every animal that I hold is counted under exactly one premises, unless it was born after the list's minute, and no other animal is counted. One is `present` only where its moves show it to be in that minute.
+11. A list with no time has the same lines as one for the minute at which the records end.
+12. Asking about an earlier time changes no trace, and no later list.
 
 ## Other rules
 - A branch is all that's traced through one animal. The stopped animal is still a contact itself, and no chain goes on from it, however it was reached.
@@ -25,8 +31,10 @@
 - A stop or an exclusion never widens a trace. It can't be undone, and a trace can't be narrowed. An animal that was dropped is a new `contact` if widening reaches it again.
 - A stop or an exclusion takes room too. If there's none for it, `stopped` or `excluded` is followed at once by `ended`.
 - Only a trace of a herd has an `own-herd`. A trace of an animal may exclude any premises, even the one where that animal stands.
-- `places` and `animals` go by the last move alone. A death on a transit premises is `dead`, and an animal that moved after its death isn't.
-- A `places` or an `animals` that's refused for its arguments or its premises doesn't wait for its trace.
+- In a list, a death on a transit premises is `dead`. An animal that moved after its death, or was born again, is `dead` only until then.
+- An animal has passed through a transit premises only if its next move leaves from there. Otherwise it's `unknown` there, even in the minute of its arrival.
+- An animal is counted where its gap began until the move that ends the gap, though `history` places it where that move starts a minute sooner.
+- A `places` or an `animals` that's refused for its arguments, its premises or its time doesn't wait for its trace.
 - The records end at their latest move, even if its year was mistyped.
 - A trace's dates are cut off where the records end, as its `started` line shows. One that begins after that is refused.
 - A move that's listed twice counts once. Two different moves of one animal in the same minute are a contradiction, and so are two that are a minute apart and don't join up.
