@@ -3,9 +3,10 @@
 part proofs/census
 
 import sorted { sort_unstable }
+import ./history { Stay }
 import ./ledger { held }
 import ./moves { AnimalId, PremisesId }
-import ./records { LastSeen, Records, Status, an_animal_is_last_seen_in_its_last_stay }
+import ./records { LastSeen, Records, Status, an_animal_is_last_seen_in_a_stay }
 import ./search { Canceled, let_others_run }
 import ./trace { Trace }
 
@@ -104,10 +105,12 @@ pub fn animals(done: Trace, premises: PremisesId) -> List<Member> fails Canceled
   stays = records.stays_at(premises)
   prove every member: Member {
     if is_member(done, member) and member.premises == premises {
-      any stay in stays { stay.animal == member.animal and records.is_last_stay(stay) }
+      any stay in stays {
+        stay.animal == member.animal and is_counted_in(records, stay)
+      }
     }
   } by {
-    an_animal_is_last_seen_in_its_last_stay(records, member.animal)
+    an_animal_is_last_seen_in_a_stay(records, member.animal)
   }
 
   var listed = List<Member>()
@@ -117,15 +120,14 @@ pub fn animals(done: Trace, premises: PremisesId) -> List<Member> fails Canceled
     invariant every member: Member {
       listed.has(member)
         == (is_member(done, member) and any i in 0..at {
-          stays[i].animal == member.animal and records.is_last_stay(stays[i])
+          stays[i].animal == member.animal and is_counted_in(records, stays[i])
         })
     }
 
     let_others_run()
     route = done.ledger.routes.get(stay.animal) else continue
-    if records.is_last_stay(stay) {
-      listed.push(Member(stay.animal, route.size, locate(records, stay.animal)))
-    }
+    seen = locate(records, stay.animal)
+    if stay.span.has(seen.seen_at) { listed.push(Member(stay.animal, route.size, seen)) }
   }
 
   sort_unstable(edit listed, (a, b) => {

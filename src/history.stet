@@ -3,7 +3,7 @@ part proofs/history
 
 import ./minutes { Minute, Span }
 import ./moves { AnimalId, Move, PremisesId }
-import ./whereabouts { contradict, is_break, is_last, is_placed, vouches }
+import ./whereabouts { contradict, is_break, is_placed, vouches }
 
 pub data Stay { animal: AnimalId, premises: PremisesId, span: Span }
 
@@ -27,14 +27,15 @@ pub spec fn Gap.touches(self, premises: PremisesId) -> Bool {
   @earlier?.to == premises or @later?.from == premises
 }
 
-pub data History { stays: List<Stay> = [], gaps: List<Gap> = [], last_move: Move? = none }
+// Each list is in order of time.
+pub data History { stays: List<Stay> = [], gaps: List<Gap> = [], moves: List<Move> }
 
 pub spec fn cover(stays: [Stay], premises: PremisesId, minute: Minute) -> Bool {
   any stay in stays { stay.premises == premises and stay.span.has(minute) }
 }
 
 // Whether the stays cover just the minutes that the moves show, the gaps are just their breaks, and
-// the last move is their latest.
+// the moves are just those that were listed.
 pub spec fn History.is_true_to(
   self,
   animal: AnimalId,
@@ -48,17 +49,16 @@ pub spec fn History.is_true_to(
     and every gap: Gap {
       @gaps.has(gap) == (gap.animal == animal and is_break(listed, transit, gap.earlier, gap.later))
     }
-    and if @last_move is some(move) {
-      is_last(listed, move) and move.time <= end
-    } else {
-      listed.is_empty()
-    }
+    and have_same_moves(listed, @moves)
+    and every move in listed { move.time <= end }
 }
 
-// Whether the last stay is where the last move took the animal, or else where it died.
-pub spec fn History.ends_where_last_moved(self) -> Bool {
-  premises = (@last_move?.to else @last_move?.from) else return true
-  @stays.last()?.premises == premises
+// Whether each move has a stay where it starts, and one where it ends.
+pub spec fn History.has_stays_beside_moves(self) -> Bool {
+  every move in @moves {
+    (if move.from is some(premises) { cover(@stays, premises, move.time - 1) })
+      and if move.to is some(premises) { cover(@stays, premises, move.time) }
+  }
 }
 
 pub spec fn never_overlap(stays: [Stay]) -> Bool {
@@ -93,7 +93,8 @@ pub fn History.of(
   claim if succeeds {
     never_overlap(result.stays)
       and are_gaps_of(result.gaps, animal)
-      and result.ends_where_last_moved()
+      and are_in_order(result.moves)
+      and result.has_stays_beside_moves()
   }
 
   moves = put_in_order(listed)
@@ -225,18 +226,14 @@ fn rebuild(animal: AnimalId, moves: [Move], end: Minute, transit: Set<PremisesId
     }
   }
 
-  claim result.last_move == moves.last() and result.ends_where_last_moved()
+  claim result.moves == moves
 
-  var history = History { last_move: moves.last() }
+  var history = History { moves }
   for i, move in moves {
     invariant if 0 < i < moves.size {
       every stay in history.stays {
         stay.span.last < moves[i].time - if joins(moves[i - 1], moves[i]) { 0 } else { 1 }
       }
-    }
-
-    invariant if i > 0 and (moves[i - 1].to else moves[i - 1].from) is some(premises) {
-      history.stays.last()?.premises == premises
     }
 
     earlier = moves.get(i - 1)

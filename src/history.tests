@@ -8,15 +8,18 @@ fn stay(premises: PremisesId, first: Minute, last: Minute) -> Stay {
 }
 
 test "moves that join up give whole stays, and the last lasts until the records end" {
+  birth = Move { time: 10, from: none, to: farm }
   sale = Move { time: 20, from: farm, to: market }
-  history = rebuild(cow, [Move { time: 10, from: none, to: farm }, sale], 99, Set())
-  expect history == History { stays: [stay(farm, 10, 19), stay(market, 20, 99)], last_move: sale }
+  history = rebuild(cow, [birth, sale], 99, Set())
+  expect history
+    == History { stays: [stay(farm, 10, 19), stay(market, 20, 99)], moves: [birth, sale] }
 }
 
 test "a death ends the last stay, and isn't a gap" {
+  birth = Move { time: 10, from: none, to: farm }
   death = Move { time: 11, from: farm, to: none }
-  history = rebuild(cow, [Move { time: 10, from: none, to: farm }, death], 99, Set())
-  expect history == History { stays: [stay(farm, 10, 10)], last_move: death }
+  history = rebuild(cow, [birth, death], 99, Set())
+  expect history == History { stays: [stay(farm, 10, 10)], moves: [birth, death] }
 }
 
 test "a missing move is a gap, and neither stay is stretched across it" {
@@ -54,5 +57,5 @@ test "a death at a transit premises ends a whole stay, and isn't a gap" {
   sale = Move { time: 20, from: farm, to: abattoir }
   death = Move { time: 30, from: abattoir, to: none }
   expect rebuild(cow, [birth, sale, death], 99, Set.of([abattoir]))
-    == History { stays: [stay(farm, 10, 19), stay(abattoir, 20, 29)], last_move: death }
+    == History { stays: [stay(farm, 10, 19), stay(abattoir, 20, 29)], moves: [birth, sale, death] }
 }

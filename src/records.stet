@@ -1,7 +1,9 @@
 // The records that all traces read. They're loaded at startup, and never change.
 part proofs/records
 
-import ./history { Contradiction, Gap, History, Stay, are_gaps_of, cover, never_overlap }
+import ./history {
+  Contradiction, Gap, History, Stay, are_gaps_of, are_in_order, cover, never_overlap,
+}
 import ./minutes { Minute }
 import ./moves { AnimalId, Move, MoveFile, PremisesId }
 import ./names { Names }
@@ -24,7 +26,9 @@ pub type Records {
     every stay in rebuilt.stays { stay.animal == animal }
   }
   claim is_filed_right(@stays_by_premises)
-  claim every _, rebuilt in @histories { rebuilt.ends_where_last_moved() }
+  claim every _, rebuilt in @histories {
+    are_in_order(rebuilt.moves) and rebuilt.has_stays_beside_moves()
+  }
 
   // No animal is in two places at once.
   claim every _, rebuilt in @histories { never_overlap(rebuilt.stays) }
@@ -293,35 +297,37 @@ pub fn Records.history(self, animal: AnimalId) -> read History {
 
 pub type Status = present | dead | unknown
 
-// Where an animal's last move leaves it, and the time of that move.
-pub data LastSeen { premises: PremisesId, status: Status, since: Minute }
+// Where an animal's last move leaves it.
+pub data LastSeen {
+  premises: PremisesId,
+  status: Status,
+  since: Minute,    // the time of that move
+  seen_at: Minute,  // a minute in which it was on the premises, which picks out one of its stays
+}
 
 // Every animal of a loaded file has one.
 pub fn Records.last_seen(self, animal: AnimalId) -> LastSeen? {
-  move = try @histories.get(animal)?.last_move
-  premises = move.to
-    else return LastSeen { premises: try move.from, status: :dead, since: move.time }
+  move = try @histories.get(animal)?.moves.last()
+  premises = move.to else return LastSeen {
+    premises: try move.from,
+    status: :dead,
+    since: move.time,
+    seen_at: move.time - 1,
+  }
+
   status: Status = if @transit.has(premises) { :unknown } else { :present }
-  LastSeen { premises, status, since: move.time }
+  LastSeen { premises, status, since: move.time, seen_at: move.time }
 }
 
-pub fn Records.is_last_stay(self, stay: Stay) -> Bool {
-  @histories.get(stay.animal) is some(rebuilt) and rebuilt.stays.last() == stay
-}
-
-pub proof fn an_animal_is_last_seen_in_its_last_stay(records: Records, animal: AnimalId) {
+pub proof fn an_animal_is_last_seen_in_a_stay(records: Records, animal: AnimalId) {
   claim if records.last_seen(animal) is some(seen) {
     any stay: Stay {
       records.has(stay)
-        and records.is_last_stay(stay)
         and stay.animal == animal
         and stay.premises == seen.premises
+        and stay.span.has(seen.seen_at)
     }
   }
-
-  rebuilt = records.histories.get(animal) else return
-  last = rebuilt.stays.last() else return
-  prove last.animal == animal and records.has(last) and records.is_last_stay(last)
 }
 
 // An animal's latest move decides where it's counted, and as what.

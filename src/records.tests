@@ -26,5 +26,6 @@ test "an animal is last seen where its latest move leaves it, whatever came befo
   )
   records = load(header + later + birth + sale, Set.of<Text>(["market"]))
   premises = records.find_premises(place) else panic("it's in a move")
-  expect records.last_seen(AnimalId(0)) == LastSeen { premises, status, since }
+  seen = records.last_seen(AnimalId(0)) else panic("it has been born")
+  expect (seen.premises, seen.status, seen.since) == (premises, status, since)
 }

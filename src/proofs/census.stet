@@ -12,3 +12,8 @@ spec fn are_ascending(listed: [Place]) -> Bool {
     every i in 0..j { u32(listed[i].premises) < u32(listed[j].premises) }
   }
 }
+
+// Whether it's the stay in which its animal was last seen.
+spec fn is_counted_in(records: Records, stay: Stay) -> Bool {
+  records.last_seen(stay.animal) is some(seen) and stay.span.has(seen.seen_at)
+}

@@ -1,7 +1,7 @@
 // Why a history that's rebuilt from moves in order is true to the moves as they were listed.
 part of history
 
-spec fn are_in_order(moves: [Move]) -> Bool {
+pub spec fn are_in_order(moves: [Move]) -> Bool {
   every j in 0..moves.size {
     every i in 0..j { moves[i].time < moves[j].time }
   }
