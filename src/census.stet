@@ -30,7 +30,7 @@ pub data Place {
 spec fn is_member(done: Trace, member: Member) -> Bool {
   held(done.ledger.told, member.animal) is some(chain)
     and member.circle == chain.size - 1
-    and done.search.records.last_seen(member.animal) is some(seen)
+    and done.search.records.last_seen(member.animal, done.search.records.end) is some(seen)
     and member.premises == seen.premises
     and member.status == seen.status
 }
@@ -110,7 +110,7 @@ pub fn animals(done: Trace, premises: PremisesId) -> List<Member> fails Canceled
       }
     }
   } by {
-    an_animal_is_last_seen_in_a_stay(records, member.animal)
+    an_animal_is_last_seen_in_a_stay(records, member.animal, records.end)
   }
 
   var listed = List<Member>()
@@ -145,7 +145,7 @@ fn Place.rank(self, records: Records) -> (u16, Int, Str) {
 fn Member.rank(self, records: Records) -> (u16, Str) { (@circle, records.animal_name(@animal)) }
 
 pub fn locate(records: Records, animal: AnimalId) -> LastSeen {
-  records.last_seen(animal) else panic("every animal has a move, to or from somewhere")
+  records.last_seen(animal, records.end) else panic("every animal has a move, to or from somewhere")
 }
 
 fn members(done: Trace) -> List<Member> fails Canceled {

@@ -297,30 +297,39 @@ pub fn Records.history(self, animal: AnimalId) -> read History {
 
 pub type Status = present | dead | unknown
 
-// Where an animal's last move leaves it.
+// Where an animal's moves leave it in some minute.
 pub data LastSeen {
   premises: PremisesId,
   status: Status,
-  since: Minute,    // the time of that move
+  since: Minute?,   // the time of its latest move by then, if it had made one
   seen_at: Minute,  // a minute in which it was on the premises, which picks out one of its stays
 }
 
-// Every animal of a loaded file has one.
-pub fn Records.last_seen(self, animal: AnimalId) -> LastSeen? {
-  move = try @histories.get(animal)?.moves.last()
-  premises = move.to else return LastSeen {
-    premises: try move.from,
-    status: :dead,
-    since: move.time,
-    seen_at: move.time - 1,
-  }
+// Returns none if the animal was born after that minute.
+pub fn Records.last_seen(self, animal: AnimalId, minute: Minute) -> LastSeen? {
+  rebuilt = try @histories.get(animal)
+  made = rebuilt.moves.partition_point(move => move.time <= minute)
+  next = rebuilt.moves.get(made)
+  latest = rebuilt.moves.get(made - 1) else return seen_before(try next, minute)
+  since = latest.time
+  premises = latest.to
+    else return LastSeen { premises: try latest.from, status: :dead, since, seen_at: since - 1 }
 
-  status: Status = if @transit.has(premises) { :unknown } else { :present }
-  LastSeen { premises, status, since: move.time, seen_at: move.time }
+  // If its next move starts somewhere else, it's in a gap once the minute of its arrival is over.
+  is_present =
+    next?.from == premises or (not @transit.has(premises) and (next is none or minute == since))
+  LastSeen { premises, status: if is_present { :present } else { :unknown }, since, seen_at: since }
 }
 
-pub proof fn an_animal_is_last_seen_in_a_stay(records: Records, animal: AnimalId) {
-  claim if records.last_seen(animal) is some(seen) {
+// Until its first move, an animal with no recorded birth is counted where that move starts.
+fn seen_before(first: Move, minute: Minute) -> LastSeen? {
+  seen_at = first.time - 1
+  status: Status = if minute == seen_at { :present } else { :unknown }
+  LastSeen { premises: try first.from, status, since: none, seen_at }
+}
+
+pub proof fn an_animal_is_last_seen_in_a_stay(records: Records, animal: AnimalId, minute: Minute) {
+  claim if records.last_seen(animal, minute) is some(seen) {
     any stay: Stay {
       records.has(stay)
         and stay.animal == animal
@@ -337,7 +346,7 @@ pub proof fn an_animal_is_last_seen_by_its_last_move(
   animal: AnimalId,
 ) {
   require records.are_true_to(file)
-  claim if records.last_seen(animal) is some(seen) {
+  claim if records.last_seen(animal, records.end) is some(seen) {
     file.moves.get(animal) is some(listed) and any move in listed {
       is_last(listed, move) and move.time == seen.since and match seen.status {
         :dead => move.to is none and move.from == seen.premises
@@ -357,7 +366,7 @@ pub proof fn an_animal_is_present_where_its_moves_show(
   premises: PremisesId,
 ) {
   require records.are_true_to(file)
-  claim (records.last_seen(animal) is some(seen)
+  claim (records.last_seen(animal, records.end) is some(seen)
       and seen.status is :present
       and seen.premises == premises)
     == (was_at(file, records.transit, animal, premises, records.end)

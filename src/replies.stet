@@ -70,7 +70,8 @@ pub fn send_animals<E>(
 
 fn animal_line(name: Str, member: Member, records: Records) -> Text {
   seen = census.locate(records, member.animal)
-  status = "{seen.status.name} since {minutes.text(seen.since)}"
+  since = seen.since.map(time => minutes.text(time)) else "?"
+  status = "{seen.status.name} since {since}"
   "animal {name} {records.animal_name(member.animal)} circle {member.circle} {status}\n"
 }
 

@@ -15,5 +15,5 @@ spec fn are_ascending(listed: [Place]) -> Bool {
 
 // Whether it's the stay in which its animal was last seen.
 spec fn is_counted_in(records: Records, stay: Stay) -> Bool {
-  records.last_seen(stay.animal) is some(seen) and stay.span.has(seen.seen_at)
+  records.last_seen(stay.animal, records.end) is some(seen) and stay.span.has(seen.seen_at)
 }
