@@ -1,10 +1,11 @@
-// Where a trace's animals are when the records end. A census may be taken when the room is full,
+// Where a trace's animals were in a given minute. A census may be taken when the room is full,
 // which leaves it about 45 bytes for each animal. So it uses no map, and sorts places in place.
 part proofs/census
 
 import sorted { sort_unstable }
 import ./history { Stay }
 import ./ledger { held }
+import ./minutes { Minute }
 import ./moves { AnimalId, PremisesId }
 import ./records { LastSeen, Records, Status, an_animal_is_last_seen_in_a_stay }
 import ./search { Canceled, let_others_run }
@@ -27,10 +28,10 @@ pub data Place {
 }
 
 // Whether the officer holds the animal in that circle, and it's counted as it was last seen.
-spec fn is_member(done: Trace, member: Member) -> Bool {
+spec fn is_member(done: Trace, minute: Minute, member: Member) -> Bool {
   held(done.ledger.told, member.animal) is some(chain)
     and member.circle == chain.size - 1
-    and done.search.records.last_seen(member.animal, done.search.records.end) is some(seen)
+    and done.search.records.last_seen(member.animal, minute) is some(seen)
     and member.premises == seen.premises
     and member.status == seen.status
 }
@@ -41,12 +42,14 @@ spec fn are_distinct(all: [Member]) -> Bool {
   }
 }
 
-// Whether it has each animal that the officer holds, once, and no other.
-spec fn is_roll(done: Trace, all: [Member]) -> Bool {
+// Whether it has each animal that the officer holds, once, unless it was born later, and no other.
+spec fn is_roll(done: Trace, minute: Minute, all: [Member]) -> Bool {
   are_distinct(all)
-    and (every member in all { is_member(done, member) })
+    and (every member in all { is_member(done, minute, member) })
     and every animal: AnimalId {
-      held(done.ledger.told, animal) is none or any member in all { member.animal == animal }
+      held(done.ledger.told, animal) is none
+        or done.search.records.last_seen(animal, minute) is none
+        or any member in all { member.animal == animal }
     }
 }
 
@@ -70,16 +73,16 @@ spec fn is_tally(listed: [Place], all: [Member]) -> Bool {
   }
 }
 
-pub fn places(done: Trace) -> List<Place> fails Canceled {
+pub fn places(done: Trace, minute: Minute) -> List<Place> fails Canceled {
   proved require done.is_done()
 
   // **Each held animal is counted under exactly one premises,** and no other animal is counted.
   claim if succeeds {
-    any all: List<Member> { is_roll(done, all) and is_tally(result, all) }
+    any all: List<Member> { is_roll(done, minute, all) and is_tally(result, all) }
   }
 
   records = done.search.records
-  var listed = tally(members(done))
+  var listed = tally(members(done, minute))
   sort_unstable(edit listed, (a, b) => {
     let_others_run()
     a.rank(records) < b.rank(records)
@@ -90,27 +93,27 @@ pub fn places(done: Trace) -> List<Place> fails Canceled {
 
 // This goes through the premises' stays and not the whole trace, since an officer may ask for each
 // of thousands of premises.
-pub fn animals(done: Trace, premises: PremisesId) -> List<Member> fails Canceled {
+pub fn animals(done: Trace, premises: PremisesId, minute: Minute) -> List<Member> fails Canceled {
   proved require done.is_done()
 
   // It lists just the animals that `places` counts there, each once.
   claim if succeeds { are_distinct(result) }
   claim if succeeds {
     every member: Member {
-      result.has(member) == (is_member(done, member) and member.premises == premises)
+      result.has(member) == (is_member(done, minute, member) and member.premises == premises)
     }
   }
 
   records = done.search.records
   stays = records.stays_at(premises)
   prove every member: Member {
-    if is_member(done, member) and member.premises == premises {
+    if is_member(done, minute, member) and member.premises == premises {
       any stay in stays {
-        stay.animal == member.animal and is_counted_in(records, stay)
+        stay.animal == member.animal and is_counted_in(records, minute, stay)
       }
     }
   } by {
-    an_animal_is_last_seen_in_a_stay(records, member.animal, records.end)
+    an_animal_is_last_seen_in_a_stay(records, member.animal, minute)
   }
 
   var listed = List<Member>()
@@ -119,14 +122,14 @@ pub fn animals(done: Trace, premises: PremisesId) -> List<Member> fails Canceled
     invariant are_distinct(listed)
     invariant every member: Member {
       listed.has(member)
-        == (is_member(done, member) and any i in 0..at {
-          stays[i].animal == member.animal and is_counted_in(records, stays[i])
+        == (is_member(done, minute, member) and any i in 0..at {
+          stays[i].animal == member.animal and is_counted_in(records, minute, stays[i])
         })
     }
 
     let_others_run()
     route = done.ledger.routes.get(stay.animal) else continue
-    seen = locate(records, stay.animal)
+    seen = records.last_seen(stay.animal, minute) else continue
     if stay.span.has(seen.seen_at) { listed.push(Member(stay.animal, route.size, seen)) }
   }
 
@@ -144,18 +147,15 @@ fn Place.rank(self, records: Records) -> (u16, Int, Str) {
 
 fn Member.rank(self, records: Records) -> (u16, Str) { (@circle, records.animal_name(@animal)) }
 
-pub fn locate(records: Records, animal: AnimalId) -> LastSeen {
-  records.last_seen(animal, records.end) else panic("every animal has a move, to or from somewhere")
-}
-
-fn members(done: Trace) -> List<Member> fails Canceled {
-  claim if succeeds { is_roll(done, result) and are_by_premises(result) }
+fn members(done: Trace, minute: Minute) -> List<Member> fails Canceled {
+  claim if succeeds { is_roll(done, minute, result) and are_by_premises(result) }
 
   var all = List<Member>()
   all.reserve(done.ledger.routes.size)
   for animal, route in done.ledger.routes {
     let_others_run()
-    all.push(Member(animal, route.size, locate(done.search.records, animal)))
+    seen = done.search.records.last_seen(animal, minute) else continue
+    all.push(Member(animal, route.size, seen))
   }
 
   all.sort_with((a, b) => u32(a.premises) < u32(b.premises))

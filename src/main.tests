@@ -563,6 +563,124 @@ test "a command about premises is refused for the first thing that's wrong with 
   })
 }
 
+fn with_bella_traced(scenario: fn()) {
+  with_transit_list(with_moss, "town-market\n", () => {
+    _ = ask("a", "trace t {from_bella} 5")
+    scenario()
+  })
+}
+
+test "a list for a date is for its last minute, and has animals that were met later"
+    with scenarios {
+  with_bella_traced(() => {
+    expect ask("a", "places t 2026-03-01") == [
+      "places t 4 premises 6 animals at 2026-03-01T23:59",
+      "place t hill-farm circle 0 2 present 0 dead 0 unknown",
+      "place t brook-farm circle 1 1 present 0 dead 0 unknown",
+      "place t vale-farm circle 1 1 present 0 dead 0 unknown",
+      "place t moor-farm circle 2 2 present 0 dead 0 unknown",
+    ]
+  })
+}
+
+test "an animal that passed through a listed market is present until it left" with scenarios {
+  with_bella_traced(() => {
+    clover = "animal t clover circle 1 present since 2026-03-02T10:00"
+    expect ask("a", "animals t town-market 2026-03-02T14:59") == [
+      "animals t town-market 2 animals at 2026-03-02T14:59",
+      "animal t bella circle 0 present since 2026-03-02T09:00",
+      clover,
+    ]
+    expect ask("a", "animals t town-market 2026-03-02T15:00")
+      == ["animals t town-market 1 animals at 2026-03-02T15:00", clover]
+    expect ask("a", "animals t town-market 2026-03-02")
+      == ["animals t town-market 0 animals at 2026-03-02T23:59"]
+  })
+}
+
+test "an animal isn't counted before its birth" with scenarios {
+  with_bella_traced(() => {
+    for day in ["0001-01-01", "2026-01-04"] {
+      expect ask("a", "places t {day}") == ["places t 0 premises 0 animals at {day}T23:59"]
+    }
+
+    expect ask("a", "places t 2026-01-06T06:00") == [
+      "places t 1 premises 2 animals at 2026-01-06T06:00",
+      "place t hill-farm circle 0 2 present 0 dead 0 unknown",
+    ]
+  })
+}
+
+test "a list for the records' last day or minute is the same as one with no time" with scenarios {
+  with_bella_traced(() => {
+    request = each("places t", "animals t vale-farm")
+    untimed = ask("a", request)
+    expect ask("a", "animals t vale-farm 2026-04-30T11:59") == [
+      "animals t vale-farm 2 animals at 2026-04-30T11:59",
+      "animal t bella circle 0 present since 2026-03-02T15:00",
+      "animal t hazel circle 1 present since 2026-01-09T06:00",
+    ]
+    for time in [" 2026-04-30", " 2026-04-30T12:00", ""] {
+      expect ask("a", request + time) == untimed
+    }
+  })
+}
+
+test "an animal in a gap is counted as unknown where the gap began" with scenarios {
+  with_server(sample, () => {
+    _ = ask("a", "trace t forward animal ivy 2026-04-01 2026-04-30 0")
+    expect ask("a", "places t 2026-04-10T07:59\nanimals t brook-farm 2026-03-01") == [
+      "places t 1 premises 1 animals at 2026-04-10T07:59",
+      "place t brook-farm circle 0 0 present 0 dead 1 unknown",
+      "animals t brook-farm 1 animals at 2026-03-01T23:59",
+      "animal t ivy circle 0 unknown since 2026-01-10T06:00",
+    ]
+    expect ask("a", "animals t moor-farm 2026-04-10T07:59")
+      == ["animals t moor-farm 0 animals at 2026-04-10T07:59"]
+  })
+}
+
+test "an animal with no recorded birth is listed before its first move, with no time"
+    with scenarios {
+  with_server("animal,time,from,to\ncow,2026-02-01T09:00,farm,show\n", () => {
+    _ = ask("a", "trace t forward animal cow 2026-02-01 2026-02-01 0")
+    expect ask("a", "animals t farm 2026-01-01")
+      == ["animals t farm 1 animals at 2026-01-01T23:59", "animal t cow circle 0 unknown since ?"]
+  })
+}
+
+test "a list's time is checked after its premises, and before its trace" with scenarios {
+  with_bella_traced(() => {
+    for (request, why) in [
+      ("places t 2026-02-30", "bad-dates"),
+      ("places nope soon", "bad-dates"),
+      ("places t 2026-05-01", "after-records"),
+      ("animals nope vale-farm 2026-04-30T12:01", "after-records"),
+      ("animals t nowhere soon", "unknown-premises"),
+      ("places nope 2026-03-01", "unknown-trace"),
+      ("places t 2026-03-01 2026-03-02", "bad-arguments"),
+      ("animals t vale-farm 2026-03-01 2026-03-02", "bad-arguments"),
+    ] {
+      expect ask("a", request) == ["refused {why}"]
+    }
+  })
+}
+
+test "a list with a time waits for its trace, unless the time is refused" with scenarios {
+  with_bella_traced(() => {
+    refused = "places t soon\nanimals t vale-farm 2026-05-01"
+    lines = ask("a", "exclude t town-market\n{refused}\nplaces t 2026-03-15")
+    expect lines[..3] == ["excluded t town-market", "refused bad-dates", "refused after-records"]
+    expect lines.last_items(5) == [
+      "done t 5 animals 2 gaps exhausted",
+      "places t 3 premises 5 animals at 2026-03-15T23:59",
+      "place t vale-farm circle 0 2 present 0 dead 0 unknown",
+      "place t hill-farm circle 1 1 present 0 dead 0 unknown",
+      "place t moor-farm circle 2 2 present 0 dead 0 unknown",
+    ]
+  })
+}
+
 test "an officer may pause for up to an hour, but only with a trace open" with scenarios {
   with_server(sample, () => {
     _ = ask("tracing", "trace t {hill_farm} 0")

@@ -198,28 +198,31 @@ fn Question.is_reached_by(self, minute: Int, since: Int?) -> Bool {
 }
 
 // How `places` and `animals` count an animal.
-pub data Count { animal: Int, circle: Int, place: Int, status: Text, since: Int }
+pub data Count { animal: Int, circle: Int, place: Int, status: Text, since: Int? }
 
-pub fn World.count(self, animal: Int, circle: Int) -> Count {
-  last =
-    @rows.filter(row => row.animal == animal).max_by(row => row.minute) else panic("it has a move")
-  status = if last.to is none {
+// An animal that was born after that minute isn't counted.
+pub fn World.count(self, animal: Int, circle: Int, minute: Int) -> Count? {
+  own = @rows.filter(row => row.animal == animal)
+  latest = own.filter(row => row.minute <= minute).max_by(row => row.minute)
+  next = own.filter(row => row.minute > minute).min_by(row => row.minute)
+  place = try (latest?.to else latest?.from else next?.from)
+  is_left_in_transit = @is_transit(place) and next?.from != place
+  status = if latest is some(row) and row.to is none {
     "dead"
-  } else if @is_transit(last.to) {
-    "unknown"
-  } else {
+  } else if @place(animal, minute) == place and not is_left_in_transit {
     "present"
+  } else {
+    "unknown"
   }
 
-  place = last.to else last.from else panic("a move has an end")
-  Count { animal, circle, place, status, since: last.minute }
+  Count { animal, circle, place, status, since: latest?.minute }
 }
 
-fn World.end(self) -> Int {
+pub fn World.end(self) -> Int {
   @rows.map(row => row.minute).max() else panic("a world has moves")
 }
 
-pub fn World.places_reply(self, name: Str, counts: [Count]) -> Text {
+pub fn World.places_reply(self, name: Str, minute: Int, counts: [Count]) -> Text {
   var lines = List<(Int, Int, Text)>()
   for place in 0..premises_count {
     here = counts.filter(count => count.place == place)
@@ -231,16 +234,17 @@ pub fn World.places_reply(self, name: Str, counts: [Count]) -> Text {
     lines.push((circle, -here.count(count => count.status == "present"), line))
   }
 
-  "places {name} {lines.size} premises {counts.size} animals at {time_text(@end())}\n"
+  "places {name} {lines.size} premises {counts.size} animals at {time_text(minute)}\n"
     + lines.sorted().map(line => line.2).join("")
 }
 
-pub fn World.animals_reply(self, name: Str, place: Int, counts: [Count]) -> Text {
+pub fn World.animals_reply(self, name: Str, place: Int, minute: Int, counts: [Count]) -> Text {
   here =
     counts.filter(count => count.place == place).sorted_by(count => (count.circle, count.animal))
-  var lines = "animals {name} p{place} {here.size} animals at {time_text(@end())}\n"
+  var lines = "animals {name} p{place} {here.size} animals at {time_text(minute)}\n"
   for Count { animal, circle, status, since, .. } in here {
-    lines.add("animal {name} a{animal} circle {circle} {status} since {time_text(since)}\n")
+    time = since.map(moved => time_text(moved)) else "?"
+    lines.add("animal {name} a{animal} circle {circle} {status} since {time}\n")
   }
 
   lines

@@ -3,7 +3,7 @@ import ./census { Member, Place }
 import ./chains { Cut, Link, Query }
 import ./history { Gap, Stay }
 import ./ledger { Event }
-import ./minutes { Span }
+import ./minutes { Minute, Span }
 import ./moves { AnimalId, PremisesId }
 import ./records { Records }
 import ./requests { Refusal }
@@ -41,9 +41,15 @@ pub fn refused(refusal: Refusal) -> Text { "refused {refusal.word}\n" }
 
 pub fn out_of_room(name: Str) -> Text { "ended {name} out-of-room\n" }
 
-pub fn send_places<E>(name: Str, places: [Place], records: Records, send: fn(Text) fails E) {
+pub fn send_places<E>(
+  name: Str,
+  minute: Minute,
+  places: [Place],
+  records: Records,
+  send: fn(Text) fails E,
+) {
   animals = places.sum(place => Int(place.present) + place.dead + place.unknown)
-  send("places {name} {places.size} premises {animals} animals at {minutes.text(records.end)}\n")
+  send("places {name} {places.size} premises {animals} animals at {minutes.text(minute)}\n")
   for piece in places.chunks(lines_per_piece) {
     send(piece.map(place => place_line(name, place, records)).join(""))
   }
@@ -57,19 +63,20 @@ fn place_line(name: Str, place: Place, records: Records) -> Text {
 pub fn send_animals<E>(
   name: Str,
   premises: PremisesId,
+  minute: Minute,
   members: [Member],
   records: Records,
   send: fn(Text) fails E,
 ) {
   place = records.premises_name(premises)
-  send("animals {name} {place} {members.size} animals at {minutes.text(records.end)}\n")
+  send("animals {name} {place} {members.size} animals at {minutes.text(minute)}\n")
   for piece in members.chunks(lines_per_piece) {
-    send(piece.map(member => animal_line(name, member, records)).join(""))
+    send(piece.map(member => animal_line(name, member, minute, records)).join(""))
   }
 }
 
-fn animal_line(name: Str, member: Member, records: Records) -> Text {
-  seen = census.locate(records, member.animal)
+fn animal_line(name: Str, member: Member, minute: Minute, records: Records) -> Text {
+  seen = records.last_seen(member.animal, minute) else panic("a listed animal has been born")
   since = seen.since.map(time => minutes.text(time)) else "?"
   status = "{seen.status.name} since {since}"
   "animal {name} {records.animal_name(member.animal)} circle {member.circle} {status}\n"

@@ -1,12 +1,12 @@
 // Parses the lines that officers send.
 import ./chains { Cut, Query, Subject }
-import ./minutes { Direction, Span }
+import ./minutes { Direction, Minute, Span }
 import ./moves { AnimalId, PremisesId }
 import ./names
 import ./records { Records }
 import ./trace { CircleNumber }
 
-pub type Listing = places | animals(PremisesId)
+pub type Listing = places(Minute) | animals(PremisesId, Minute)
 
 pub type Request =
   | records
@@ -56,8 +56,12 @@ pub fn parse(line: [u8], records: Records) -> Request? fails Refusal {
     ["widen", name, circles] => :widen(name, parse_circles(circles))
     ["stop", name, animal] => :cut(name, :stop(find_animal(animal, records)))
     ["exclude", name, premises] => :cut(name, :exclusion(find_premises(premises, records)))
-    ["places", name] => :list(name, :places)
-    ["animals", name, premises] => :list(name, :animals(find_premises(premises, records)))
+    ["places", name] => :list(name, :places(records.end))
+    ["places", name, time] => :list(name, :places(parse_time(time, records)))
+    ["animals", name, premises] =>
+      :list(name, :animals(find_premises(premises, records), records.end))
+    ["animals", name, premises, time] =>
+      :list(name, :animals(find_premises(premises, records), parse_time(time, records)))
     ["close", name] => :close(name)
     [
       "records" | "history" | "trace" | "widen" | "stop" | "exclude" | "places" | "animals"
@@ -92,6 +96,9 @@ fn parse_window(first_text: Str, last_text: Str, records: Records) -> Span {
   if first > records.end { fail Refusal.after_records }
   Span { first, last: min(last, records.end) }
 }
+
+// A date stands for the last of its minutes that the records cover.
+fn parse_time(text: Str, records: Records) -> Minute { parse_window(text, text, records).last }
 
 fn parse_circles(text: Str) -> CircleNumber {
   count = text.parse_digits(10) else fail Refusal.bad_circles

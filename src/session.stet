@@ -158,9 +158,12 @@ pub fn Session.send_list<E>(edit self, send: fn(Text) fails E) {
   if @traces.get(name) is some(open) {
     if not open.is_done() { return }
     match listing {
-      :places => replies.send_places(name, census.places(open), @records, send)
-      :animals(premises) =>
-        replies.send_animals(name, premises, census.animals(open, premises), @records, send)
+      :places(minute) =>
+        replies.send_places(name, minute, census.places(open, minute), @records, send)
+      :animals(premises, minute) => {
+        members = census.animals(open, premises, minute)
+        replies.send_animals(name, premises, minute, members, @records, send)
+      }
     }
   } else {
     send(replies.refused(:unknown_trace))

@@ -189,26 +189,43 @@ fn Session.list_text(edit self) -> Text {
 }
 
 // Asks for a list, which has to wait for its trace, and then count just what the officer holds.
-fn Session.check_list(edit self, world: World, edit desks: List<Desk>, edit rng: random.Rng) {
+fn Session.check_list(
+  edit self,
+  world: World,
+  asked: Int?,
+  edit desks: List<Desk>,
+  edit rng: random.Rng,
+) {
   at = rng.below(desks.size)
   place = rng.below(2 * model.premises_count)
   is_for_place = world.has_premises(place)
-  expect @answer(if is_for_place { "animals t{at} p{place}" } else { "places t{at}" }) == ""
+  var request: Text = if is_for_place { "animals t{at} p{place}" } else { "places t{at}" }
+  time = asked else world.end()
+  if asked is not none { request.add(" {model.time_text(time)}") }
+  expect @answer(request) == ""
   while not desks[at].is_done and not desks[at].has_ended {
     expect @list_text() == "" and @owes_list()
     @read_turn(world, edit desks)
   }
 
-  counts = desks[at].chains.map((animal, chain) => world.count(animal, chain.meetings.size))
+  counts =
+    desks[at].chains.filter_map((animal, chain) => world.count(animal, chain.meetings.size, time))
   expected: Text = if desks[at].has_ended {
     "refused unknown-trace\n"
   } else if is_for_place {
-    world.animals_reply("t{at}", place, counts)
+    world.animals_reply("t{at}", place, time, counts)
   } else {
-    world.places_reply("t{at}", counts)
+    world.places_reply("t{at}", time, counts)
   }
 
   expect @list_text() == expected and not @owes_list()
+}
+
+// Asks for a list with a time and one without, in either order.
+fn Session.check_lists(edit self, world: World, edit desks: List<Desk>, edit rng: random.Rng) {
+  var times: List<Int?> = [rng.below(world.end() + 1), none]
+  rng.shuffle(edit times)
+  for asked in times { @check_list(world, asked, edit desks, edit rng) }
 }
 
 test "traces agree with the model, whenever the officer steps in" (seed: u64) {
@@ -224,7 +241,7 @@ test "traces agree with the model, whenever the officer steps in" (seed: u64) {
   for _ in 0..rng.below(12) {
     for _ in 0..rng.below(20) { session.read_turn(world, edit desks) }
 
-    if rng.below(4) == 0 { session.check_list(world, edit desks, edit rng) }
+    if rng.below(4) == 0 { session.check_lists(world, edit desks, edit rng) }
     at = rng.below(2)
     edit desk = desks[at]
     choice = rng.below(9)
@@ -268,7 +285,7 @@ test "in a small room, each trace either agrees with the model or says that it e
       session.cut_at_random(world, "t{at}", edit desks[at], edit rng)
     }
 
-    if rng.below(4) == 0 { session.check_list(world, edit desks, edit rng) }
+    if rng.below(4) == 0 { session.check_lists(world, edit desks, edit rng) }
     for _ in 0..rng.below(20) { session.read_turn(world, edit desks) }
   }
 
@@ -550,7 +567,7 @@ test "a trace that fills its room leaves the memory to list a premises for each 
   memory = run_to_done(loaded, steers).room_used() * room.max_memory / room.per_connection
   listed = tasks.isolated(
     limits: tasks.Limits { memory },
-    () => census.places(run_to_done(loaded, steers)).size,
+    () => census.places(run_to_done(loaded, steers), loaded.end).size,
   )
   expect listed == count + 1
 }

@@ -13,7 +13,7 @@ spec fn are_ascending(listed: [Place]) -> Bool {
   }
 }
 
-// Whether it's the stay in which its animal was last seen.
-spec fn is_counted_in(records: Records, stay: Stay) -> Bool {
-  records.last_seen(stay.animal, records.end) is some(seen) and stay.span.has(seen.seen_at)
+// Whether it's the stay in which its animal was last seen, as of that minute.
+spec fn is_counted_in(records: Records, minute: Minute, stay: Stay) -> Bool {
+  records.last_seen(stay.animal, minute) is some(seen) and stay.span.has(seen.seen_at)
 }
