@@ -136,6 +136,36 @@ def an_exclusion_in_midstream_ends_as_if_it_had_come_first():
     assert sorted((words[2], int(words[4])) for words in listed) == sorted(circles.items())
 
 
+def an_earlier_list_has_each_animal_where_its_moves_put_it():
+    noon = "2026-07-01T12:00"  # Some animals are at market.
+    officer = Officer()
+    officer.send(f"trace t forward herd farm0 {YEAR} 1000", f"places t {noon}")
+    circles = follow(officer.read_until("done t"), {}, [])
+    heading = officer.lines.readline()
+    assert heading.endswith(f" premises {len(circles)} animals at {noon}\n")
+    listed = []
+    for place in [officer.lines.readline().split()[2] for _ in range(int(heading.split()[2]))]:
+        officer.send(f"animals t {place} {noon}")
+        count = int(officer.lines.readline().split()[3])
+        listed += [(place, officer.lines.readline()) for _ in range(count)]
+
+    latest, next_start = {}, {}
+    with open("moves.csv") as rows:  # Each animal's moves are in order.
+        next(rows)
+        for row in rows:
+            animal, minute, start, to = row.rstrip().split(",")
+            if minute <= noon:
+                latest[animal] = (to, minute)
+            else:
+                next_start.setdefault(animal, start)
+    expected = []
+    for animal, circle in circles.items():
+        place, since = latest[animal]
+        status = "present" if next_start.get(animal, place) == place else "unknown"
+        expected.append((place, f"animal t {animal} circle {circle} {status} since {since}\n"))
+    assert sorted(listed) == sorted(expected)
+
+
 def a_small_trace_is_not_held_up_by_a_large_one():
     officer = Officer()
     officer.send(f"trace large backward herd feedlot {YEAR} 1000", f"trace small forward animal cow0 {YEAR} 1")
@@ -224,6 +254,7 @@ try:
         the_server_starts,
         a_stop_in_midstream_ends_as_if_it_had_come_first,
         an_exclusion_in_midstream_ends_as_if_it_had_come_first,
+        an_earlier_list_has_each_animal_where_its_moves_put_it,
         a_small_trace_is_not_held_up_by_a_large_one,
         the_longest_chain_is_followed_to_the_limit,
         a_trace_that_keeps_coming_back_to_many_gaps_finishes,

@@ -68,7 +68,11 @@ try:
         for animal in sorted(f"a{animal}" for animal in range(1_000_000)):
             assert lines.readline() == f"animal t1 {animal} circle 0 present since 2026-01-01T00:00\n"
         assert lines.readline() == "done s 1 animals 0 gaps at-limit\n"
-    assert last_lines("places t1", ("place", "refused")) == places_reply("t1")
+    assert last_lines("places t1 2025-12-31", ("places", "refused")) == [
+        "places t1 0 premises 0 animals at 2025-12-31T23:59"
+    ]
+    for request in ["places t1", "places t1 2026-01-01"]:
+        assert last_lines(request, ("place", "refused")) == places_reply("t1")
 
     # A trace that ended is as if closed, and closing others makes room for it.
     ended = names[len(held)]
