@@ -130,7 +130,9 @@ pub fn animals(done: Trace, premises: PremisesId, minute: Minute) -> List<Member
     let_others_run()
     route = done.ledger.routes.get(stay.animal) else continue
     seen = records.last_seen(stay.animal, minute) else continue
-    if stay.span.has(seen.seen_at) { listed.push(Member(stay.animal, route.size, seen)) }
+    if stay.span.first <= seen.seen_at <= stay.span.last {
+      listed.push(Member(stay.animal, route.size, seen))
+    }
   }
 
   sort_unstable(edit listed, (a, b) => {
@@ -153,6 +155,17 @@ fn members(done: Trace, minute: Minute) -> List<Member> fails Canceled {
   var all = List<Member>()
   all.reserve(done.ledger.routes.size)
   for animal, route in done.ledger.routes {
+    invariant are_distinct(all)
+    invariant every member in all {
+      is_member(done, minute, member) and not _rest.has(member.animal)
+    }
+
+    invariant every other, _ in done.ledger.routes {
+      _rest.has(other)
+        or done.search.records.last_seen(other, minute) is none
+        or any member in all { member.animal == other }
+    }
+
     let_others_run()
     seen = done.search.records.last_seen(animal, minute) else continue
     all.push(Member(animal, route.size, seen))

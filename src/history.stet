@@ -53,12 +53,14 @@ pub spec fn History.is_true_to(
     and every move in listed { move.time <= end }
 }
 
-// Whether each move has a stay where it starts, and one where it ends.
 pub spec fn History.has_stays_beside_moves(self) -> Bool {
-  every move in @moves {
-    (if move.from is some(premises) { cover(@stays, premises, move.time - 1) })
-      and if move.to is some(premises) { cover(@stays, premises, move.time) }
-  }
+  every move in @moves { cover_both_ends(@stays, move) }
+}
+
+// Whether there's a stay where the move starts, and one where it ends.
+spec fn cover_both_ends(stays: [Stay], move: Move) -> Bool {
+  (if move.from is some(premises) { cover(stays, premises, move.time - 1) })
+    and if move.to is some(premises) { cover(stays, premises, move.time) }
 }
 
 pub spec fn never_overlap(stays: [Stay]) -> Bool {
@@ -226,7 +228,7 @@ fn rebuild(animal: AnimalId, moves: [Move], end: Minute, transit: Set<PremisesId
     }
   }
 
-  claim result.moves == moves
+  claim result.moves == moves and result.has_stays_beside_moves()
 
   var history = History { moves }
   for i, move in moves {
@@ -234,6 +236,11 @@ fn rebuild(animal: AnimalId, moves: [Move], end: Minute, transit: Set<PremisesId
       every stay in history.stays {
         stay.span.last < moves[i].time - if joins(moves[i - 1], moves[i]) { 0 } else { 1 }
       }
+    }
+
+    invariant every j in 0..i { cover_both_ends(history.stays, moves[j]) }
+    invariant if 0 < i < moves.size and joins(moves[i - 1], moves[i]) {
+      moves[i].from is some(premises) and cover(history.stays, premises, moves[i].time - 1)
     }
 
     earlier = moves.get(i - 1)

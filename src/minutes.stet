@@ -9,7 +9,7 @@ pub type Minute = Int
 // A run of minutes, which includes both of its ends.
 pub data Span { first: Minute, last: Minute } where first <= last
 
-pub fn Span.has(self, minute: Minute) -> Bool { @first <= minute <= @last }
+pub spec fn Span.has(self, minute: Minute) -> Bool { @first <= minute <= @last }
 
 pub fn Span.overlap(self, other: Span) -> Span? {
   first = max(@first, other.first)

@@ -47,6 +47,7 @@ pub fn parse(bytes: [u8]) -> MoveFile {
 
 fn read_rows(take rows: csv.Reader) -> MoveFile {
   claim if succeeds { result.ends_at_latest_move() }
+  claim if succeeds { result.moves_every_animal() }
 
   // It reads to the end, and adds each row.
   claim if succeeds {
@@ -73,6 +74,13 @@ spec fn MoveFile.ends_at_latest_move(self) -> Bool {
     and any _, moves in @moves {
       any move in moves { move.time == end }
     }
+}
+
+// Whether each animal has a move, and each move is to or from somewhere.
+pub spec fn MoveFile.moves_every_animal(self) -> Bool {
+  every _, moves in @moves {
+    not moves.is_empty() and every move in moves { move.from != move.to }
+  }
 }
 
 // Whether the row says that the animal made the move.
@@ -106,6 +114,7 @@ fn MoveFile.add_row(edit self, row: csv.Reader) {
 
   claim @animals.keeps(old @animals) and @premises.keeps(old @premises)
   claim if succeeds and (old self).ends_at_latest_move() { @ends_at_latest_move() }
+  claim if succeeds and (old self).moves_every_animal() { @moves_every_animal() }
 
   animal = AnimalId(@animals.find_or_add(checked_name(cell(row, "animal"))))
   time = minutes.parse(cell(row, "time")) else fail Fault.bad_time

@@ -7,7 +7,7 @@ import ./history {
 import ./minutes { Minute }
 import ./moves { AnimalId, Move, MoveFile, PremisesId }
 import ./names { Names }
-import ./whereabouts { contradict, is_break, is_last, is_placed, vouches, was_at }
+import ./whereabouts { contradict, is_born_after, is_break, is_last_by, is_placed, vouches, was_at }
 
 pub type Records {
   pub readonly animals: Names,
@@ -337,28 +337,90 @@ pub proof fn an_animal_is_last_seen_in_a_stay(records: Records, animal: AnimalId
         and stay.span.has(seen.seen_at)
     }
   }
+
+  rebuilt = records.histories.get(animal) else return
+  found = records.last_seen(animal, minute) else return
+  prove cover(rebuilt.stays, found.premises, found.seen_at)
+  prove every stay in rebuilt.stays { stay.animal == animal and records.has(stay) }
 }
 
-// An animal's latest move decides where it's counted, and as what.
+// An animal's latest move by that minute decides where it's counted, and whether it's dead. With no
+// such move, it's counted where its first move starts.
 pub proof fn an_animal_is_last_seen_by_its_last_move(
   records: Records,
   file: MoveFile,
   animal: AnimalId,
+  minute: Minute,
 ) {
   require records.are_true_to(file)
-  claim if records.last_seen(animal, records.end) is some(seen) {
-    file.moves.get(animal) is some(listed) and any move in listed {
-      is_last(listed, move) and move.time == seen.since and match seen.status {
+
+  spec listed = file.moves.get(animal) else []
+  claim if records.last_seen(animal, minute) is some(seen) and seen.since is some(since) {
+    any move in listed {
+      is_last_by(listed, minute, move) and move.time == since and match seen.status {
         :dead => move.to is none and move.from == seen.premises
-        :unknown => move.to == seen.premises and records.transit.has(seen.premises)
-        :present => move.to == seen.premises and not records.transit.has(seen.premises)
+        :unknown =>
+          move.to == seen.premises and not records.keeps(listed, move, seen.premises, minute)
+        :present => move.to == seen.premises and records.keeps(listed, move, seen.premises, minute)
       }
+    }
+  }
+
+  claim if records.last_seen(animal, minute) is some(seen) and seen.since is none {
+    (every move in listed { minute < move.time }) and any first in listed {
+      is_next(listed, minute, first)
+        and first.from == seen.premises
+        and seen.status == if minute == first.time - 1 { :present } else { :unknown }
     }
   }
 }
 
-// **Nobody is sent to the wrong farm.** An animal is `present` just where its moves show it to be
-// when the records end, unless cattle aren't kept there.
+// Whether an animal that came by `arrival` counts as still there. At a transit premises it has to
+// have passed through, and elsewhere it mustn't have gone into a gap.
+spec fn Records.keeps(
+  self,
+  listed: [Move],
+  arrival: Move,
+  premises: PremisesId,
+  minute: Minute,
+) -> Bool {
+  if @transit.has(premises) {
+    any next in listed { is_next(listed, minute, next) and next.from == premises }
+  } else {
+    minute == arrival.time or every next in listed {
+      if is_next(listed, minute, next) { next.from == premises }
+    }
+  }
+}
+
+// **Nobody is left off a list,** unless it was born later.
+pub proof fn only_the_unborn_are_not_seen(
+  records: Records,
+  file: MoveFile,
+  animal: AnimalId,
+  minute: Minute,
+) {
+  require records.are_true_to(file) and file.moves_every_animal()
+  claim if file.moves.get(animal) is some(listed) {
+    (records.last_seen(animal, minute) is none) == is_born_after(listed, minute)
+  }
+}
+
+// **Nobody is sent to the wrong farm.** An animal is `present` only where its moves show it to be.
+pub proof fn no_animal_is_present_by_guessing(
+  records: Records,
+  file: MoveFile,
+  animal: AnimalId,
+  minute: Minute,
+) {
+  require records.are_true_to(file) and minute <= records.end
+  claim if records.last_seen(animal, minute) is some(seen) and seen.status is :present {
+    was_at(file, records.transit, animal, seen.premises, minute)
+  }
+}
+
+// When the records end, an animal is `present` just where its moves show it to be, unless cattle
+// aren't kept there.
 pub proof fn an_animal_is_present_where_its_moves_show(
   records: Records,
   file: MoveFile,

@@ -11,8 +11,18 @@ pub spec fn is_previous(moves: [Move], earlier: Move?, later: Move) -> Bool {
     and every other in moves { other.time <= move.time or other.time >= later.time }
 }
 
-pub spec fn is_last(moves: [Move], move: Move) -> Bool {
-  moves.has(move) and every other in moves { other == move or other.time < move.time }
+// Whether it's the latest move up to and including that minute.
+pub spec fn is_last_by(moves: [Move], minute: Minute, move: Move) -> Bool {
+  moves.has(move) and move.time <= minute and every other in moves {
+    other == move or other.time < move.time or other.time > minute
+  }
+}
+
+// Whether the first move is a birth, and comes after that minute.
+pub spec fn is_born_after(moves: [Move], minute: Minute) -> Bool {
+  any birth in moves {
+    birth.from is none and birth.time > minute and is_previous(moves, none, birth)
+  }
 }
 
 // Whether it's the animal's last move, and took it to a premises where cattle aren't kept.
