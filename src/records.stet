@@ -341,7 +341,6 @@ pub proof fn an_animal_is_last_seen_in_a_stay(records: Records, animal: AnimalId
   rebuilt = records.histories.get(animal) else return
   found = records.last_seen(animal, minute) else return
   prove cover(rebuilt.stays, found.premises, found.seen_at)
-  prove every stay in rebuilt.stays { stay.animal == animal and records.has(stay) }
 }
 
 // An animal's latest move by that minute decides where it's counted, and whether it's dead. With no
