@@ -1,6 +1,6 @@
 # Cattle contact tracing
 
-A TCP server that traces which cattle shared premises, forward or backward in time. It rebuilds each animal's stays from a file of moves, and streams contacts in widening circles, each with its chain of evidence. An officer can run many traces on one connection, stop one branch or rule out a premises while the rest carries on, and list the premises where a trace's animals are now.
+A TCP server that traces which cattle shared premises, forward or backward in time. It rebuilds each animal's stays from a file of moves, and streams contacts in widening circles, each with its chain of evidence. An officer can run many traces on one connection, stop one branch or rule out a premises while the rest carries on, and list the premises where a trace's animals are now, or were at an earlier time.
 
     stet build
     tmp/main --listen 127.0.0.1:7070 --records examples/moves.csv --transit examples/transit.txt
@@ -27,6 +27,10 @@ Connect with any line client, such as `nc 127.0.0.1 7070`. Here `>` marks what t
     animals t vale-farm 2 animals at 2026-04-30T12:00
     animal t bella circle 0 present since 2026-03-02T15:00
     animal t hazel circle 1 dead since 2026-04-30T12:00
+    > animals t town-market 2026-03-02T14:59
+    animals t town-market 2 animals at 2026-03-02T14:59
+    animal t bella circle 0 present since 2026-03-02T09:00
+    animal t clover circle 1 present since 2026-03-02T10:00
     > stop t clover
     stopped t clover
     rerouted t fern circle 2 | …
@@ -59,13 +63,17 @@ Each command is a line that ends with a newline, and gets its reply in order. Th
 | `stop NAME ANIMAL` | `stopped NAME ANIMAL` | Follows no chain on from that animal, whether or not it has been reported yet. |
 | `exclude NAME PREMISES` | `excluded NAME PREMISES` | Takes no meeting on that premises as a link, whether or not it has been reported yet. An animal that passed through is still followed elsewhere. A gap is no longer reported just for having begun or ended there. Excluding the herd that's being traced gets `refused own-herd`. |
 | `widen NAME CIRCLES` | `widened NAME CIRCLES` | Carries on to a wider circle. |
-| `places NAME` | `places NAME P premises N animals at END` | Says where the trace's animals are when the records end, in P lines of `place NAME PREMISES circle C X present Y dead Z unknown`. C is the least circle there. The lowest C comes first, then the most present, and then names in byte order. |
-| `animals NAME PREMISES` | `animals NAME PREMISES N animals at END` | Lists those that are counted there, in N lines of `animal NAME ANIMAL circle C present\|dead\|unknown since TIME`. TIME is that of the last move. The lowest circle comes first, and then names in byte order. |
+| `places NAME [TIME]` | `places NAME P premises N animals at MINUTE` | Says where the trace's animals were at TIME, or else when the records end, in P lines of `place NAME PREMISES circle C X present Y dead Z unknown`. C is the least circle there. The lowest C comes first, then the most present, and then names in byte order. |
+| `animals NAME PREMISES [TIME]` | `animals NAME PREMISES N animals at MINUTE` | Lists those that are counted there, in N lines of `animal NAME ANIMAL circle C present\|dead\|unknown since MOVED`. MOVED is the time of its latest move by then, or `?` if it had made none. The lowest circle comes first, and then names in byte order. |
 | `close NAME` | `closed NAME` | Ends the trace, and frees its name. |
 | `history ANIMAL` | `history ANIMAL N stays M gaps` | Lists them, in N `history-stay` lines and M `history-gap` lines. |
 | `records` | `records N animals M premises until TIME` | Says what was loaded. |
 
-`places` and `animals` cover each animal that has been reported and not dropped, in the circle of its latest chain. It's counted under one premises, even an excluded one, by its last move. It's `dead` where it died, `unknown` at a premises on the transit list, and otherwise `present`. If the trace is running, the reply waits until after its `done`, and so do later commands, while other traces carry on. If it's `ended` instead, the reply is `refused unknown-trace`. No other line comes among a list's lines.
+`places` and `animals` cover each animal that has been reported and not dropped, in the circle of its latest chain. It's counted under one premises, even an excluded one, by its latest move up to and including MINUTE, and isn't counted if it was born later. It's `dead` where it died. At a premises on the transit list, it's `present` if its next move leaves from there, and otherwise `unknown`. Anywhere else it's `present`, unless a gap follows, which makes it `unknown` after the minute of its arrival. Before a first move that isn't a birth, it's counted where that move starts, and is `unknown` until the minute before it.
+
+A list's TIME is a minute, or a date, which means that day's last minute and is cut off where the records end. It needn't be within the trace's dates. One that can't be read gets `refused bad-dates` at once, and one that begins after the records end gets `refused after-records`.
+
+If the trace is running, a list waits until after its `done`, and so do later commands, while other traces carry on. If it's `ended` instead, the reply is `refused unknown-trace`. No other line comes among a list's lines.
 
 | A trace's line | What it means |
 |-|-|
@@ -122,8 +130,8 @@ That holds ten traces of a herd of a million at circle 0, or three of the deep m
 
 **Lists by premises** (src/census.stet)
 - A list is only made from a trace that's done, and it changes and ends no trace.
-- `places` counts each held animal under exactly one premises, and counts no other. Each premises that it lists has an animal, the right three totals and the least of their circles. `animals` lists just the animals that are counted there, once each.
-- An animal's last move decides where it's counted, and as what. It's `present` just where its moves show it to be when the records end, unless that's on the transit list.
+- For any minute, `places` counts each held animal under exactly one premises, unless it was born later, and counts no other. Each premises that it lists has an animal, the right three totals and the least of their circles. `animals` lists just the animals that are counted there, once each.
+- An animal is counted where, and as what, "The protocol" says. It's `present` only where its moves show it to be in that minute. When the records end, it's `present` wherever they show it to be, unless that's on the transit list.
 
 **A connection's traces**
 - A command changes no trace but the one that it names, and a turn changes only the trace whose lines it gives out. A stop or an exclusion that's confirmed has been made, and no command or turn undoes it while its trace is open.
@@ -135,7 +143,7 @@ Those are about calls that return, so they don't rule out a panic. They begin at
 ## What's only tested
 - Reading times, rows, the transit list and commands from text, handing the loaded records to each connection, and the wording of the lines. Random histories and sessions are checked line by line against a plain model (src/model.tests).
 - That only a chain which a stop or an exclusion has cut is `rerouted`, and that `at-limit` comes only when the widest circle added something.
-- The order of a list, the totals in its first line, that it's the list which was asked for, and that later commands wait for it.
+- The order of a list, the totals in its first line, that it's the list and the minute which were asked for, and that later commands wait for it.
 - That traces get their turns in rotation, and that officers on different connections don't affect each other.
 - That room runs out before memory does, that only a growing trace is ended, that one which fits isn't, and that a list can be made when the room is full. Each way of growing is tried in a small room (src/session.tests), and traces of a million animals in the real one (test/room.py).
 - That circles which keep coming back to a premises don't add to a trace's memory, unless they reach its animals sooner.
@@ -144,8 +152,8 @@ Those are about calls that return, so they don't rule out a panic. They begin at
 No test reaches `bye full`, a shutdown partway through a list, or the resets for the server's memory and for unread output.
 
 ## Speed
-With a million animals and four million moves, the server starts in 3 s and holds 500 MB. A trace that reaches them all takes about 15 s and another 500 MB. A connection's commands wait while one circle is being found, which there takes up to 4 s, and a stop finds the circles beyond its animal again. So send many stops together: 30 take about 9 s that way, and a minute if each waits for the reply to the last. An exclusion costs the same, from the first circle that comes to its premises.
+With a million animals and four million moves, the server starts in 3 s and holds 700 MB. A trace that reaches them all takes about 15 s and another 500 MB. A connection's commands wait while one circle is being found, which there takes up to 4 s, and a stop finds the circles beyond its animal again. So send many stops together: 30 take about 9 s that way, and a minute if each waits for the reply to the last. An exclusion costs the same, from the first circle that comes to its premises.
 
-In that trace `places` takes half a second, and `animals` under a millisecond for a farm of 200. The longest list that the room allows, of about nine million lines, takes a minute.
+In that trace `places` takes under a second, and `animals` about a millisecond for a farm of 200, with or without a time. The longest list that the room allows, of about nine million lines, takes a minute.
 
 A trace holds an animal again for each wider circle that reaches it sooner. Records in which 100 circles each reach a herd of 50,000 sooner take 500 MB.
