@@ -110,23 +110,26 @@ A connection's traces share 3.5 GiB of room, which runs out before the 4 GiB at 
 That holds ten traces of a herd of a million at circle 0, or three of the deep million-animal traces under Speed. Each figure is about the most that the thing can take, so traces often use half of what they count for.
 
 ## What's proved
+These rules go by what the moves show. An animal is taken to have stayed where it arrived if its next move leaves from there, however much later, and even at a listed market. With no next move, it's taken to have stayed until the records end, unless the premises is on the transit list. So where moves weren't recorded, a chain or a `present` can be wrong with no gap to warn of it.
+
 **The records** (src/whereabouts.stet says what moves show)
 - Each row that's read adds one move to its animal's, and changes no other. No two animals, or two premises, are taken for one.
-- The loaded stays cover exactly the minutes that those moves show, in whatever order they're listed, and no animal is in two places at once. Every break in the moves is a gap, and nothing else is. A last move to a premises that isn't on the transit list is taken to show that the animal stayed until the records end, so a chain may rest on that.
-- An animal is placed at a listed premises only if its next move leaves from there, or else for the minute of its arrival, with a gap from then on.
+- The loaded stays cover exactly the minutes that those moves show, in whatever order they're listed, and no animal is in two places at once. Every break in the moves is a gap, and nothing else is.
+- An animal is placed at a premises on the transit list only if its next move leaves from there, or else for the minute of its arrival, with a gap from then on.
 - A file whose last line has no newline is never loaded.
 - Moves that have been read are refused only if there are none, or two contradict each other.
 
 **Chains** (src/chains.stet says what a chain is, and which gaps bear on a trace)
 - Every chain that a trace gives out is real. It starts at the subject, the file's moves put both animals of each link on the same premises at the link's time, and those times stay within the dates and never turn round. It doesn't go on from any animal that has been stopped, and has no meeting on a premises that has been excluded.
-- Every meeting that the moves show counts as a link, if it's within the dates, in order of time and not on an excluded premises.
+- Every meeting that the moves show counts as a link, if it's within the dates and in order of time, unless a stop or an exclusion rules it out.
 
 **What the officer holds,** which is each animal's latest `contact` or `rerouted`, unless a `dropped` came since
-- When a trace is done, the officer holds every animal that a chain reaches within its circles, and no other, whatever was stopped or excluded and whenever. Each held chain avoids all the stops and exclusions, and is a shortest one that does. In any order, they leave the same animals in the same circles.
+- When a trace is done, the officer holds just the animals that a chain reaches within its circles while avoiding all the stops and exclusions. Each held chain is a shortest such chain.
 - An animal is dropped only if there's no such chain, and is never a new `contact` while it's held.
+- The same stops and exclusions leave the same animals in the same circles, whenever and in whatever order they're made.
 - When a trace is done, it has reported every gap that bears on it, as NOTES.md puts that. No gap is reported twice, or unless it bears on the trace at the time.
 - `done` counts the animals that are held and the gaps that were reported. If it says `exhausted`, no chain of any length reaches another animal.
-- Each turn brings a trace nearer to its `done`.
+- A trace works in turns. Each brings it nearer to its `done`, unless it runs out of room.
 
 **Lists by premises** (src/census.stet)
 - A list is only made from a trace that's done, and it changes and ends no trace.
@@ -135,15 +138,17 @@ That holds ten traces of a herd of a million at circle 0, or three of the deep m
 
 **A connection's traces**
 - A command changes no trace but the one that it names, and a turn changes only the trace whose lines it gives out. A stop or an exclusion that's confirmed has been made, and no command or turn undoes it while its trace is open.
-- A trace goes only by its `close`, or with an `ended` line. A turn that ends a trace gives out that line alone, so no `done`, and leaves the other traces and their stops and exclusions as they were.
-- Nothing is stopped or excluded except by a command that names it, and no command but `widen` changes a trace's circles.
+- While its connection lasts, a trace goes only by its `close`, or with an `ended` line. A turn that ends a trace gives out that line alone, so no `done`, and leaves the other traces and their stops and exclusions as they were.
+- Nothing is stopped or excluded except by a command that names it, and no command but `widen` changes how many circles a trace may have.
 
-Those are about calls that return, so they don't rule out a panic. They begin at the file's rows, the transit list's names and a parsed command, and end at a trace's events and lists, before they're put into words.
+The proofs don't rule out a panic. They begin once the files and a command have been read from text, and end before the answer is put into words.
 
 ## What's only tested
 - Reading times, rows, the transit list and commands from text, handing the loaded records to each connection, and the wording of the lines. Random histories and sessions are checked line by line against a plain model (src/model.tests).
+- That a good `trace`, `widen`, `close` or request for a list isn't refused.
 - That only a chain which a stop or an exclusion has cut is `rerouted`, and that `at-limit` comes only when the widest circle added something.
-- The order of a list, the totals in its first line, that it's the list and the minute which were asked for, and that later commands wait for it.
+- The order of a list, the totals in its first line, that it's the list which was asked for, and that later commands wait for it.
+- That a list's minute is the one which was asked for, is never after the records end, and is their end if no time is given.
 - That traces get their turns in rotation, and that officers on different connections don't affect each other.
 - That room runs out before memory does, that only a growing trace is ended, that one which fits isn't, and that a list can be made when the room is full. Each way of growing is tried in a small room (src/session.tests), and traces of a million animals in the real one (test/room.py).
 - That circles which keep coming back to a premises don't add to a trace's memory, unless they reach its animals sooner.
