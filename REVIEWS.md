@@ -3,7 +3,7 @@
 ## 2027-01-08, at 2ace25d
 **No bug found.** All of this was tried on the built server:
 - About 115,000 random traces on 9,500 small files, against a separate minute-by-minute model. They had ties, gaps, deaths, second births and transit lists, in both directions, with stops, exclusions and widening. Chains, gaps, `done` lines and 3.5 million lists, with and without a time, all agreed.
-- Thirty odd files of moves, such as those with short and long rows, stray quotes, a repeated header, a BOM, and the years 1 and 9999. Also a link, and odd, unfinished and overlong commands.
+- 28 odd files of moves, such as those with short and long rows, stray quotes, a repeated header, a BOM, and the years 1 and 9999. Also a link, and odd, unfinished and overlong commands.
 - A million animals: a trace of them all, 20,000 stops together and 2,000 exclusions together each took under 13 s. Chains of 1,000 circles with 64-letter names took 3 s. Of 256 traces of the whole million on one connection, 4 were `done` and the rest `ended`, with no reset.
 - Eight large traces at once with newcomers, readers who were slow for 140 s, a long pause within a line, and a shutdown during a list of a million, which arrived whole.
 
