@@ -20,3 +20,22 @@ These follow the rules as written, but could hurt an officer. The worst is first
 6. **An arrival and a death in the same minute stop the server from starting.** Add `daisy,2026-03-25T00:00,moor-farm,ab` and `daisy,2026-03-25T00:00,ab,`, as an abattoir that records only the day might. They join up, but are refused as a contradiction.
 
 Three limits that the owner has accepted reach the lists too, with no warning. An animal that was left at an unlisted market is `present` there for months. One move mistyped as 2062 makes animals `present` in 2030. A file that's cut between lines gives lists from the moves that are left.
+
+## 2027-01-08, at a89c712
+**No bug found.** This review looked where the one above didn't, again on the built server:
+- **Limits.** With 200 file descriptors, 125 officers kept their traces and 135 more got `bye full`. `bye idle` came after a minute, or after a real hour with a trace open, and a command at 59 minutes kept the trace. A reader who paused for 55 s reached `done`, and one who paused for 80 s was reset.
+- **The server's memory.** With `STET_MEMORY` at 1.2 to 4 GB and up to 12 large traces at once, only their connections were reset. Officers with small traces kept them, and newcomers were served.
+- **A connection's room,** filled with gaps, with 14 million premises, and with chains of 65 to 769 circles. Each got `ended`, and none a reset, though long chains took the process to 4.4 GiB. Growing 80 traces to a million and cutting them back didn't use up memory.
+- **Callers.** Some vanished in midstream, queued 500,000 commands behind a list, or sent the server's replies back to it. 4,354 stops, each sent as its animal was reported, left the same 433,512 animals in the same circles as stops that were sent first. Restarts while busy gave the same answers.
+- **Files.** A slow pipe, a file replaced while in use, every move twice, one file inside another's note, lone CRs, UTF-16, and damaged transit lists.
+
+### For the owner to decide
+These too follow the rules as written, and the worst is first. The files and `t` are as above.
+
+7. **A premises that's spelled two ways loses contacts without a word.** Write `Town-Market` in clover's two moves. `trace t forward animal bella 2026-03-01 2026-03-15 5` ends `3 animals 0 gaps exhausted`, without clover or fern. Should names that differ only in case get a warning?
+8. **Dates before the records begin look like an all-clear.** With the year mistyped, `trace t backward herd hill-farm 2025-03-01 2025-03-31 5` ends `0 animals 0 gaps exhausted`. Dates after the records are refused. Should these be?
+9. **A gap at a listed premises never ends, so old ones bury those that matter.** Add `rose,2019-01-11T06:00,,glen-farm` and `rose,2019-02-02T09:00,glen-farm,town-market`, and `t` reports her gap seven years later. I made up five years of a million animals, with half the deaths at abattoirs and 2% of sales unrecorded. One circle for one month gave 1,868 animals and 296,048 gaps, two thirds of them over a year old. Deep traces slow down too: 1,000 circles through a market with a million gaps took 82 s. Should such a gap lapse, or be counted and not listed?
+10. **An empty transit list is accepted without a warning.** Add rose's first two moves from case 1, and cut the list to 0 bytes. `t` has her as a contact with no gap, and she's `present` at the market on 30 April. `records` doesn't say what's listed, so an officer can't tell. Should it?
+11. **A chain goes on through a death, to a calf with the same name.** Add `daisy,2026-03-25T00:00,moor-farm,`, `daisy,2026-04-20T00:00,,glen-farm` and `rose,2026-01-11T06:00,,glen-farm`. `t` reports the gap, but puts rose in circle 2 by way of both daisies. Should a second birth be another animal?
+12. **A stop can end a finished trace that it wouldn't make larger.** With a million animals born on one farm, trace the herd to circle 1, and then nine more times to circle 0. One `stop` in the first gets `ended`, since there's no room to find its circle again. Should the stop be refused and the trace kept?
+13. **A pager or a simple script can lose all of a connection's traces.** Reading one page of a large trace for 80 s does it, and so does sending a million `history` commands before reading any reply. Should an officer with a trace open have an hour here too?
