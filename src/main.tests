@@ -387,6 +387,49 @@ test "the server doesn't start on a transit list that's bad or unreadable" with 
   })
 }
 
+const sample_text = sample.utf8_lossy()
+
+// The server has to exit with 1, and its error has to have each of the phrases.
+fn expect_refusal(moves: [u8], phrases: [Str], list: [u8] = "town-market\n") {
+  scenarios.run(main, autostart: false, files: [("moves.csv", moves), ("list.txt", list)], () => {
+    ended = scenarios.run_command("--listen 127.0.0.1:8090 --records moves.csv --transit list.txt")
+    expect ended.exit_code == 1
+    for phrase in phrases { expect ended.stderr.contains(phrase) }
+  })
+}
+
+test "the server doesn't start if two premises differ only in case" with scenarios {
+  moves = sample_text
+    .replace("brook-farm,town-market", "brook-farm,Town-Market")
+    .replace("town-market,moor-farm", "Town-Market,moor-farm")
+  expect_refusal(moves, ["line 9:", "town-market", "Town-Market"])
+}
+
+test "the server doesn't start if two animals differ only in case" with scenarios {
+  expect_refusal(sample_text.replace("daisy,2026-03", "Daisy,2026-03"), [
+    "line 12:", "daisy", "Daisy",
+  ])
+}
+
+test "an animal isn't compared with a premises, and commands match names exactly" with scenarios {
+  with_transit_list(
+    concat([sample, "Hill-Farm,2026-01-11T06:00,,hill-farm\n"]),
+    "town-market\n",
+    () => {
+      expect ask("a", "records") == ["records 7 animals 5 premises until 2026-04-30T12:00"]
+      expect ask("a", "history Bella\nhistory hill-farm\nanimals t Hill-Farm")
+        == ["refused unknown-animal", "refused unknown-animal", "refused unknown-premises"]
+    },
+  )
+}
+
+test "the transit list matches names exactly" with scenarios {
+  with_transit_list(with_rose, "Town-Market\nTOWN-MARKET\n", () => {
+    expect scenarios.server_log(0).count(line => line.contains("transit list")) == 2
+    expect ask("a", "history rose")[0] == "history rose 2 stays 0 gaps"
+  })
+}
+
 // Moss meets clover at moor-farm, and has left before daisy comes.
 const with_moss = concat([
   with_rose,
