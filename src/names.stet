@@ -12,6 +12,11 @@ pub fn is_valid(name: Str) -> Bool {
 pub type Names { ids: Map<Text, u32> = Map() }
   claim every at, entry in @ids.entry_list() { entry.value == at }
 
+  // No two differ only in case, so a second spelling can't split an animal or a premises in two.
+  claim every a, _ in @ids {
+    every b, _ in @ids { a == b or a.lower_ascii() != b.lower_ascii() }
+  }
+
 pub fn Names.new() -> Names { Names {} }
 
 pub fn Names.count(self) -> Size { @ids.size }
