@@ -46,7 +46,9 @@ Connect with any line client, such as `nc 127.0.0.1 7070`. Here `>` marks what t
     done t 3 animals 1 gaps exhausted
 
 ## The records
-The file is CSV with the columns `animal`, `time`, `from` and `to`, and its lines may be in any order. A birth has a blank `from`, and a death a blank `to`. A time is written as `2026-03-02T09:00`, with no time zone. A name is 1 to 64 letters, digits or any of `-_./`. The file is read once, at startup, and the server won't start if a line is bad or an animal's moves put it in two places at once. The last line has to end with a newline, or the file is refused as one that may have been cut short. A cut between lines can't be noticed.
+The file is CSV with the columns `animal`, `time`, `from` and `to`, and its lines may be in any order. A birth has a blank `from`, and a death a blank `to`. A time is written as `2026-03-02T09:00`, with no time zone. The file is read once, at startup, and the server won't start if a line is bad or an animal's moves put it in two places at once. The last line has to end with a newline, or the file is refused as one that may have been cut short. A cut between lines can't be noticed.
+
+A name is 1 to 64 letters, digits or any of `-_./`. The file is refused if two premises, or two animals, differ only in case, and the error gives both spellings and the line on which the second first appears. **Other misspellings can't be noticed,** and count as another premises or animal. Commands and the transit list match names exactly.
 
 A move's time is the animal's first minute at `to`, and the minute before is its last at `from`. A stay runs from an arrival until the next move, if that leaves the same premises. If it leaves from somewhere else, the time between is a **gap**, and so is all the time before a first move that isn't a birth. Beside a gap, the animal is placed only for the minute in which it arrived or left.
 
@@ -113,7 +115,7 @@ That holds ten traces of a herd of a million at circle 0, or three of the deep m
 These rules go by what the moves show. An animal is taken to have stayed where it arrived if its next move leaves from there, however much later, and even at a listed market. With no next move, it's taken to have stayed until the records end, unless the premises is on the transit list. So where moves weren't recorded, a chain or a `present` can be wrong with no gap to warn of it.
 
 **The records** (src/whereabouts.stet says what moves show)
-- Each row that's read adds one move to its animal's, and changes no other. No two animals, or two premises, are taken for one.
+- Each row that's read adds one move to its animal's, and changes no other. No two animals, or two premises, are taken for one, and none differ only in case.
 - The loaded stays cover exactly the minutes that those moves show, in whatever order they're listed, and no animal is in two places at once. Every break in the moves is a gap, and nothing else is.
 - An animal is placed at a premises on the transit list only if its next move leaves from there, or else for the minute of its arrival, with a gap from then on.
 - A file whose last line has no newline is never loaded.

@@ -1,7 +1,7 @@
 // Reads the file of moves, which is CSV with the columns animal, time, from and to.
 import csv
 import ./minutes { Minute }
-import ./names { Names }
+import ./names { Names, TwoSpellings }
 
 pub type AnimalId = distinct u32
 pub type PremisesId = distinct u32
@@ -17,7 +17,14 @@ pub data MoveFile {
   end: Minute? = none,                       // the time of the latest move
 }
 
-pub type Fault = missing_column | bad_name | bad_time | goes_nowhere | cut_short
+pub type Fault =
+  | missing_column
+  | bad_name
+  | two_spellings(first: Text, second: Text)
+  | bad_time
+  | goes_nowhere
+  | cut_short
+
 pub data BadLine { line: Size, fault: Fault }
 pub data NotText {}
 
@@ -26,6 +33,7 @@ pub BadLine is Shown {
     match @fault {
       :missing_column => "the columns have to include animal, time, from and to"
       :bad_name => "line {@line}: a name is 1 to {names.max_size} letters, digits or any of -_./"
+      :two_spellings(first, second) => "line {@line}: {second} and {first} differ only in case"
       :bad_time => "line {@line}: a time is written as 2026-03-02T09:30"
       :goes_nowhere => "line {@line}: from and to have to differ"
       :cut_short => "line {@line}: the file may have been cut short, and has to end with a newline"
@@ -116,7 +124,7 @@ fn MoveFile.add_row(edit self, row: csv.Reader) {
   claim if succeeds and (old self).ends_at_latest_move() { @ends_at_latest_move() }
   claim if succeeds and (old self).moves_every_animal() { @moves_every_animal() }
 
-  animal = AnimalId(@animals.find_or_add(checked_name(cell(row, "animal"))))
+  animal = AnimalId(id_of(cell(row, "animal"), edit @animals))
   time = minutes.parse(cell(row, "time")) else fail Fault.bad_time
   from = @premises_id(cell(row, "from"))
   to = @premises_id(cell(row, "to"))
@@ -128,11 +136,14 @@ fn MoveFile.add_row(edit self, row: csv.Reader) {
 }
 
 fn MoveFile.premises_id(edit self, name: Str) -> PremisesId? {
-  if name.is_empty() { none } else { PremisesId(@premises.find_or_add(checked_name(name))) }
+  if name.is_empty() { none } else { PremisesId(id_of(name, edit @premises)) }
 }
 
 fn cell(row: csv.Reader, column: Str) -> Str { row.get(column) else fail Fault.missing_column }
 
-fn checked_name(name: Str) -> Str {
-  if names.is_valid(name) { name } else { fail Fault.bad_name }
+fn id_of(name: Str, edit known: Names) -> u32 fails Fault {
+  if not names.is_valid(name) { fail Fault.bad_name }
+  known.find_or_add(name) catch TwoSpellings { first, second } {
+    fail Fault.two_spellings(first, second)
+  }
 }

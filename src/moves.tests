@@ -14,6 +14,9 @@ test "a bad line is refused by its number" {
   (row, fault) = each(
     (",2026-03-02T09:30,x,y", Fault.bad_name),
     ("a,2026-03-02T09:30,x,hill farm", Fault.bad_name),
+    ("A,2026-03-02T09:30,x,y", Fault.two_spellings("a", "A")),
+    ("a,2026-03-02T09:30,X,y", Fault.two_spellings("x", "X")),
+    ("b,2026-03-02T09:30,Farm,fARM", Fault.two_spellings("Farm", "fARM")),
     ("a,2026-03-02,x,y", Fault.bad_time),
     ("a,2026-03-02T09:30,x,x", Fault.goes_nowhere),
     ("a,2026-03-02T09:30,,", Fault.goes_nowhere),

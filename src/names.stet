@@ -9,8 +9,14 @@ pub fn is_valid(name: Str) -> Bool {
 }
 
 // Numbers names from 0, in the order in which they're first seen.
-pub type Names { ids: Map<Text, u32> = Map() }
+pub type Names { ids: Map<Text, u32> = Map(), ids_by_lower_case: Map<Text, u32> = Map() }
   claim every at, entry in @ids.entry_list() { entry.value == at }
+
+  // Both maps have the same names, with the same numbers.
+  claim every name, id in @ids { @ids_by_lower_case.get(name.lower_ascii()) == id }
+  claim every lower, id in @ids_by_lower_case {
+    id < @ids.size and @ids.key_at(id).lower_ascii() == lower
+  }
 
   // No two differ only in case, so a second spelling can't split an animal or a premises in two.
   claim every a, _ in @ids {
@@ -23,11 +29,20 @@ pub fn Names.count(self) -> Size { @ids.size }
 
 pub fn Names.find(self, name: Str) -> u32? { @ids.get(name) }
 
-pub fn Names.find_or_add(edit self, name: Str) -> u32 {
-  claim @find(name) == result
+pub data TwoSpellings { first: Text, second: Text }
+
+pub fn Names.find_or_add(edit self, name: Str) -> u32 fails TwoSpellings {
+  claim if succeeds { @find(name) == result }
+  claim fails
+    == any known, _ in old @ids { known != name and known.lower_ascii() == name.lower_ascii() }
   claim @keeps(old self)
 
-  @ids.get_or_insert(name, u32(@ids.size))
+  if @find(name) is some(id) { return id }
+  new_id = u32(@ids.size)
+  id = @ids_by_lower_case.get_or_insert(name.lower_ascii(), new_id)
+  if id != new_id { fail TwoSpellings { first: @ids.key_at(id), second: name } }
+  @ids[name] = id
+  id
 }
 
 // Whether each of the earlier names still has its number.
