@@ -430,6 +430,27 @@ test "the transit list matches names exactly" with scenarios {
   })
 }
 
+// The sample with a column of notes, which is blank except on the given lines.
+fn with_note(note: Str, on_lines: [Int]) -> Text {
+  var moves = ""
+  for at, line in sample_text.lines() {
+    cell = if on_lines.has(at + 1) { note } else if at == 0 { "note" } else { "" }
+    moves.add("{line},{cell}\n")
+  }
+
+  moves
+}
+
+test "the server doesn't start if two ditto marks hide a move" with scenarios {
+  expect_refusal(with_note("\"", [11, 12]), ["line 11:"])
+}
+
+test "a note on one line may have commas and quotes" with scenarios {
+  with_transit_list(with_note(`"lot 4, ""sold"""`, [11]), "town-market\n", () => {
+    expect ask("a", "records") == ["records 6 animals 5 premises until 2026-04-30T12:00"]
+  })
+}
+
 // Moss meets clover at moor-farm, and has left before daisy comes.
 const with_moss = concat([
   with_rose,
