@@ -34,6 +34,27 @@ test "the lines of a quoted note count toward a bad line's number" {
   expect parse("{noted}b,soon,,x,\n") fails BadLine { line: 4, fault: :bad_time }
 }
 
+const whole_notes: [Str] = ["", `"lot 4, ""sold"""`]
+const stray_quotes: [Str] = [`"`, `"lot 4`, `5'6"`, `"""`]
+
+test "whatever its notes and line endings, a file that loads has a move for each line" {
+  starts = ["animal,time,from,to", "a,2026-01-01T00:00,,x", "b,2026-01-01T00:00,,x"]
+  var text = "", is_well_formed = true
+  for at, start in starts {
+    ending = if at == 0 { "" } else { each("\n", "\r\n", "\r") }
+    note = each(whole_notes + stray_quotes)
+    text.add("{ending}{start},{note}")
+    is_well_formed = is_well_formed and whole_notes.has(note) and ending != "\r"
+  }
+
+  file = parse("{text}\n") catch _ {
+    expect not is_well_formed
+    return
+  }
+
+  expect file.moves.size == starts.size - 1
+}
+
 expect parse("animal,time,from\na,2026-03-02T09:30,x\n") fails BadLine {
   fault: :missing_column,
   ..,
