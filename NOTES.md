@@ -39,5 +39,6 @@
 - A trace's dates are cut off where the records end, as its `started` line shows. One that begins after that is refused.
 - A move that's listed twice counts once. Two different moves of one animal in the same minute are a contradiction, and so are two that are a minute apart and don't join up.
 - A move after a death, or a second birth, is a gap and not an error.
+- A lone CR in a quoted cell counts as a line break, since it could hide a move too.
 - In the transit list, a line of spaces is blank, but a name with a space beside it isn't a name.
 - A line that isn't a command closes the connection, unless it has a trace open.

@@ -46,7 +46,7 @@ Connect with any line client, such as `nc 127.0.0.1 7070`. Here `>` marks what t
     done t 3 animals 1 gaps exhausted
 
 ## The records
-The file is CSV with the columns `animal`, `time`, `from` and `to`, and its lines may be in any order. A birth has a blank `from`, and a death a blank `to`. A time is written as `2026-03-02T09:00`, with no time zone. The file is read once, at startup, and the server won't start if a line is bad or an animal's moves put it in two places at once. The last line has to end with a newline, or the file is refused as one that may have been cut short. A cut between lines can't be noticed.
+The file is CSV with the columns `animal`, `time`, `from` and `to`, and its lines may be in any order. A birth has a blank `from`, and a death a blank `to`. A time is written as `2026-03-02T09:00`, with no time zone. The file is read once, at startup, and the server won't start if a line is bad or an animal's moves put it in two places at once. The last line has to end with a newline, or the file is refused as one that may have been cut short. A cut between lines can't be noticed. No cell may run over more than one line, even in the header or a column of notes, since two stray quotes would hide the moves between them. The error gives the line on which its row begins.
 
 A name is 1 to 64 letters, digits or any of `-_./`. The file is refused if two premises, or two animals, differ only in case, and the error gives both spellings and the line on which the second first appears. **Other misspellings can't be noticed,** and count as another premises or animal. Commands and the transit list match names exactly.
 
@@ -147,6 +147,7 @@ The proofs don't rule out a panic. They begin once the files and a command have 
 
 ## What's only tested
 - Reading times, rows, the transit list and commands from text, handing the loaded records to each connection, and the wording of the lines. Random histories and sessions are checked line by line against a plain model (src/model.tests).
+- That no move is hidden in another's row.
 - That a good `trace`, `widen`, `close` or request for a list isn't refused.
 - That only a chain which a stop or an exclusion has cut is `rerouted`, and that `at-limit` comes only when the widest circle added something.
 - The order of a list, the totals in its first line, that it's the list which was asked for, and that later commands wait for it.

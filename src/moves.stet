@@ -23,6 +23,7 @@ pub type Fault =
   | two_spellings(first: Text, second: Text)
   | bad_time
   | goes_nowhere
+  | several_lines
   | cut_short
 
 pub data BadLine { line: Size, fault: Fault }
@@ -36,6 +37,7 @@ pub BadLine is Shown {
       :two_spellings(first, second) => "line {@line}: {second} and {first} differ only in case"
       :bad_time => "line {@line}: a time is written as 2026-03-02T09:30"
       :goes_nowhere => "line {@line}: from and to have to differ"
+      :several_lines => "line {@line}: a quoted cell runs over more than one line"
       :cut_short => "line {@line}: the file may have been cut short, and has to end with a newline"
     }
   }
@@ -50,7 +52,26 @@ pub fn parse(bytes: [u8]) -> MoveFile {
     fail BadLine { line: bytes.count(each => each == '\n') + 1, fault: :cut_short }
   }
 
-  read_rows(csv.named_reader(bytes.utf8() else fail NotText {}, ','))
+  text = bytes.utf8() else fail NotText {}
+
+  // A named reader goes past the header by itself, so a plain one checks that first.
+  var header = csv.reader(text, ',')
+  _ = next_row(edit header)
+  read_rows(csv.named_reader(text, ','))
+}
+
+// CSV lets a quoted cell have line breaks, but then two stray quotes hide the moves between them.
+fn next_row(edit rows: csv.Reader) -> Bool {
+  has_row = rows.next() catch error {
+    if error.line > rows.line { fail BadLine { line: rows.line, fault: :several_lines } }
+    fail error
+  }
+
+  if rows.row.any(text => text.has('\n') or text.has('\r')) {
+    fail BadLine { line: rows.line, fault: :several_lines }
+  }
+
+  has_row
 }
 
 fn read_rows(take rows: csv.Reader) -> MoveFile {
@@ -67,7 +88,7 @@ fn read_rows(take rows: csv.Reader) -> MoveFile {
   }
 
   var file = MoveFile {}
-  while rows.next() {
+  while next_row(edit rows) {
     file.add_row(rows) catch Fault(fault) { fail BadLine { line: rows.line, fault } }
   }
 

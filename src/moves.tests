@@ -29,9 +29,20 @@ test "a bad line is refused by its number" {
   panic("the file was accepted")
 }
 
-test "the lines of a quoted note count toward a bad line's number" {
-  noted = "animal,time,from,to,note\na,2026-01-01T00:00,,x,\"lame\nseen by vet\"\n"
-  expect parse("{noted}b,soon,,x,\n") fails BadLine { line: 4, fault: :bad_time }
+// In the last, a ditto mark runs into the quote that opens a later note.
+const long_cells: [Str] = ["\"lame\nseen by vet\"", "\"\r\n\"", "\"\r\"", "\"\n\n\"lot 4\""]
+
+test "a cell of several lines is refused by the line on which its row begins" {
+  var cells: List<Text> = ["b", "2026-01-01T00:00", "", "x", ""]
+  cells[each(0..cells.size)] = each(long_cells)
+  text = "animal,time,from,to,note\na,2026-01-01T00:00,,x,\n\n{cells.join(",")}\nc,soon,,x,\n"
+  expect parse(text) fails BadLine { line: 4, fault: :several_lines }
+}
+
+test "a cell of several lines is refused in the header, even with no row after it" {
+  text = "animal,time,from,to,{each(long_cells)}\n{each("", "a,2026-01-01T00:00,,x,\n")}"
+  expect parse(text) fails BadLine { line: 1, fault: :several_lines }
+  expect parse("\u{feff}\n\r\n{text}") fails BadLine { line: 3, fault: :several_lines }
 }
 
 const whole_notes: [Str] = ["", `"lot 4, ""sold"""`]
