@@ -4,7 +4,34 @@ import random
 
 pub const animal_count = 10
 pub const premises_count = 7
-pub const last_minute = 59
+const day = 24 * 60
+const week = 7 * day
+
+// Moves are made only in the first few minutes of each week, so that two are often in the same
+// minute, or within a minute of seven days apart.
+const week_count = 5
+const busy_minutes = 12
+const move_times = in_each_week(0, busy_minutes - 1)
+
+// The minutes to look at. One that's left out is the same as the latest before it that isn't.
+pub const times = in_each_week(-1, busy_minutes)
+
+fn in_each_week(first: Int, last: Int) -> List<Int> {
+  var all = List<Int>()
+  for weeks in 0..week_count {
+    for minute in first..=last { all.push(weeks * week + minute) }
+  }
+
+  all
+}
+
+pub fn times_between(first: Int, last: Int) -> List<Int> {
+  times.filter(minute => first <= minute <= last)
+}
+
+pub fn random_time(first: Int, last: Int, edit rng: random.Rng) -> Int {
+  rng.choice(times_between(first, last)) else panic("the span has one of the times")
+}
 
 pub data Row { animal: Int, minute: Int, from: Int?, to: Int? }
 
@@ -21,13 +48,13 @@ pub data Question {
   excluded: Set<Int> = Set(),
 }
 
-// Stays are short and often begin or end together. Some moves are missing, some are listed twice,
+// Stays often begin or end together. Some moves are missing, some are listed twice,
 // and some animals die. Cattle aren't kept at up to three of the premises.
 pub fn random_world(edit rng: random.Rng) -> World {
   var rows = List<Row>()
   for animal in 0..animal_count {
-    var minute = rng.below(20), place: Int? = none
-    while minute <= last_minute {
+    var at = rng.below(20), place: Int? = none
+    while move_times.get(at) is some(minute) {
       from: Int? = if rng.below(8) == 0 { rng.below(premises_count) } else { place }
       to: Int? = if from is some(here) {
         if rng.below(12) == 0 {
@@ -42,7 +69,7 @@ pub fn random_world(edit rng: random.Rng) -> World {
       rows.grow_by(if rng.below(10) == 0 { 2 } else { 1 }, Row { animal, minute, from, to })
       if to is none and rng.below(4) > 0 { break }
       place = to
-      minute += 2 + rng.below(16)
+      at += 2 + rng.below(16)
     }
   }
 
@@ -54,12 +81,16 @@ pub fn World.random_question(self, edit rng: random.Rng) -> Question {
   row = @rows[rng.below(@rows.size)]
   is_herd = rng.below(2) == 0
   subject = if is_herd { row.to else row.from else panic("a move has an end") } else { row.animal }
-  first = rng.below(row.minute + 1)
-  last = row.minute + rng.below(last_minute + 1 - row.minute)
+  first = random_time(times[0], row.minute, edit rng)
+  last = random_time(row.minute, times[times.size - 1], edit rng)
   Question { is_forward: rng.below(2) == 0, is_herd, subject, first, last }
 }
 
-pub fn time_text(minute: Int) -> Text { "1970-01-01T00:{minute.zero_pad(2)}" }
+pub fn time_text(minute: Int) -> Text {
+  if minute == -1 { return "1969-12-31T23:59" }
+  clock = "{(minute % day / 60).zero_pad(2)}:{(minute % 60).zero_pad(2)}"
+  "1970-01-{(1 + minute / day).zero_pad(2)}T{clock}"
+}
 
 pub fn World.csv(self) -> Text {
   lines =
@@ -102,14 +133,14 @@ fn World.is_transit(self, place: Int?) -> Bool { place is some(number) and @tran
 // For each circle up to `widest`, the soonest minute at which it or a narrower one reaches each
 // animal.
 pub fn World.trace(self, question: Question, widest: Int) -> List<Map<Int, Int>> {
-  var times = List.filled_by(question.last - question.first + 1, i => question.first + i)
-  if not question.is_forward { times.reverse() }
-  places = times.map(minute => List.filled_by(animal_count, animal => @place(animal, minute)))
+  var window = times_between(question.first, question.last)
+  if not question.is_forward { window.reverse() }
+  places = window.map(minute => List.filled_by(animal_count, animal => @place(animal, minute)))
 
   var circles = List<Map<Int, Int>>()
   for circle in 0..=widest {
     var reached = Map<Int, Int>(), followed = Set<Int>()
-    for at, minute in times {
+    for at, minute in window {
       if circle > 0 {
         for animal, since in circles[circle - 1] {
           if since == minute and not question.stopped.has(animal) { followed.add(animal) }
@@ -175,7 +206,8 @@ pub fn World.gaps(self, question: Question, widest: Int) -> Set<Text> {
     sides = [gap.before?.to, gap.after?.from]
       .filter_map(side => side)
       .filter(side => not question.excluded.has(side))
-    for minute in max(question.first, gap.before?.minute else 0)..=last {
+    for minute in times_between(question.first, last) {
+      if gap.before is some(row) and minute < row.minute { continue }
       if gap.after is some(row) and minute >= row.minute { break }
       is_traced = question.is_reached_by(minute, circles[widest].get(gap.animal))
       is_near_herd = question.is_herd and sides.has(question.subject)

@@ -23,16 +23,19 @@ fn number(name: Str) -> Int {
   name[1..].to_int() else panic("the model's names are numbered")
 }
 
+const times_by_text = Map.of(model.times, time => (model.time_text(time), time))
+
 fn minute(text: Str) -> Int {
-  if text == "1969-12-31T23:59" { return -1 }  // the last minute before a move at minute 0
-  text.strip_prefix("1970-01-01T00:")?.to_int() else panic("the model's times are in one hour")
+  times_by_text.get(text) else panic("nothing happens at that time")
 }
 
 // The span has to hold `time`, and the records have to show the animal there for all of it.
 fn check_stay(world: World, animal: Int, premises: Str, span: Str, time: Int) {
   [first, last] = span.split('/').map(end => minute(end)) else panic("a span has two ends")
   expect first <= time <= last
-  for during in first..=last { expect world.place(animal, during) == number(premises) }
+  for during in model.times_between(first, last) {
+    expect world.place(animal, during) == number(premises)
+  }
 }
 
 fn Desk.check_chain(self, world: World, links: [Str]) -> Chain {
@@ -223,7 +226,7 @@ fn Session.check_list(
 
 // Asks for a list with a time and one without, in either order.
 fn Session.check_lists(edit self, world: World, edit desks: List<Desk>, edit rng: random.Rng) {
-  var times: List<Int?> = [rng.below(world.end() + 1), none]
+  var times: List<Int?> = [model.random_time(model.times[0], world.end(), edit rng), none]
   rng.shuffle(edit times)
   for asked in times { @check_list(world, asked, edit desks, edit rng) }
 }
@@ -311,13 +314,14 @@ test "each animal's history has just the minutes and the breaks that the model f
       ["history-stay", name, premises, span] = line.words().list() else panic("not a stay")
       [first, last] = span.split('/').map(end => minute(end)) else panic("a span has two ends")
       expect number(name) == animal
-      for during in first..=last { expect places.put(during, number(premises)) is none }
+      for during in model.times_between(first, last) {
+        expect places.put(during, number(premises)) is none
+      }
+
       stay_count += 1
     }
 
-    for during in -1..=model.last_minute {
-      expect places.get(during) == world.place(animal, during)
-    }
+    for during in model.times { expect places.get(during) == world.place(animal, during) }
 
     breaks = world.breaks().filter(each => each.animal == animal)
     expect gaps.sorted() == breaks.map(each => each.gap_text()).sorted()
