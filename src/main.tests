@@ -451,6 +451,61 @@ test "a note on one line may have commas and quotes" with scenarios {
   })
 }
 
+// Rose is born at glen-farm, and then makes these moves. The market is on the transit list.
+fn with_rose_moving(moves: [Str], scenario: fn()) {
+  rows = moves.map(move => "rose,{move}\n").join("")
+  with_transit_list(
+    "{sample_text}rose,2026-01-11T06:00,,glen-farm\n{rows}",
+    "town-market\n",
+    scenario,
+  )
+}
+
+const trace_bella = "trace t forward animal bella 2026-03-01 2026-04-30 5"
+
+// A trace's lines about rose, without their chains, and its `done`.
+fn news_of_rose(request: Str) -> List<Text> {
+  brief(ask("a", request)).filter(line => line.contains(" rose ") or line.starts_with("done "))
+}
+
+test "an animal that next leaves a listed market months later has a gap, and meets nobody"
+    with scenarios {
+  with_rose_moving(
+    ["2026-02-02T09:00,glen-farm,town-market", "2026-04-20T15:00,town-market,glen-farm"],
+    () => {
+      gap = "rose after town-market 2026-02-02T09:00 before town-market 2026-04-20T15:00"
+      expect news_of_rose(trace_bella) == ["gap t {gap}", "done t 6 animals 2 gaps exhausted"]
+
+      _ = ask("a", "trace r forward animal rose 2026-03-01 2026-04-30 5")
+      for time in ["2026-02-02T09:00", "2026-03-15", "2026-04-20T14:59"] {
+        expect ask("a", "animals r town-market {time}")[1..]
+          == ["animal r rose circle 0 unknown since 2026-02-02T09:00"]
+      }
+
+      expect ask("a", "history rose") == [
+        "history rose 4 stays 1 gaps",
+        "history-stay rose glen-farm 2026-01-11T06:00/2026-02-02T08:59",
+        "history-stay rose town-market 2026-02-02T09:00/2026-02-02T09:00",
+        "history-stay rose town-market 2026-04-20T14:59/2026-04-20T14:59",
+        "history-stay rose glen-farm 2026-04-20T15:00/2026-04-30T12:00",
+        "history-gap {gap}",
+      ]
+    },
+  )
+}
+
+test "a stay at a listed market may last seven days, and not a minute more" with scenarios {
+  arrival = "2026-02-24T09:00,glen-farm,town-market"
+  gap = "gap t rose after town-market 2026-02-24T09:00 before town-market 2026-03-03T09:01"
+  (left, line, totals) = each(
+    ("09:00", "contact t rose circle 1", "7 animals 1 gaps"),
+    ("09:01", gap, "6 animals 2 gaps"),
+  )
+  with_rose_moving([arrival, "2026-03-03T{left},town-market,glen-farm"], () => {
+    expect news_of_rose(trace_bella) == [line, "done t {totals} exhausted"]
+  })
+}
+
 // Moss meets clover at moor-farm, and has left before daisy comes.
 const with_moss = concat([
   with_rose,
