@@ -3,7 +3,7 @@ part proofs/history
 
 import ./minutes { Minute, Span }
 import ./moves { AnimalId, Move, PremisesId }
-import ./whereabouts { contradict, is_break, is_placed, vouches }
+import ./whereabouts { contradict, is_break, is_placed, make_one_stay, seven_days, vouches }
 
 pub data Stay { animal: AnimalId, premises: PremisesId, span: Span }
 
@@ -69,6 +69,12 @@ pub spec fn never_overlap(stays: [Stay]) -> Bool {
   }
 }
 
+pub spec fn are_short_in_transit(stays: [Stay], transit: Set<PremisesId>) -> Bool {
+  every stay in stays {
+    if transit.has(stay.premises) { stay.span.last < stay.span.first + seven_days }
+  }
+}
+
 // Whether each gap is the animal's, and can be told from its others by the time at which it ends.
 pub spec fn are_gaps_of(gaps: [Gap], animal: AnimalId) -> Bool {
   every a in gaps {
@@ -94,6 +100,7 @@ pub fn History.of(
 
   claim if succeeds {
     never_overlap(result.stays)
+      and are_short_in_transit(result.stays, transit)
       and are_gaps_of(result.gaps, animal)
       and are_in_order(result.moves)
       and result.has_stays_beside_moves()
@@ -147,8 +154,8 @@ fn can_follow(earlier: Move, later: Move) -> Bool {
 }
 
 // Whether the move at `i` shows that the animal was on the premises in that minute: it was just
-// leaving or arriving, or it had arrived and has either left from there next or not moved since. At
-// a transit premises, not having moved since shows nothing.
+// leaving or arriving, or it had arrived and has either stayed until its next move or not moved
+// since. At a transit premises, not having moved since shows nothing.
 spec fn shows(
   moves: [Move],
   i: Int,
@@ -161,7 +168,7 @@ spec fn shows(
   if minute < move.time { return move.from == premises and minute == move.time - 1 }
   if move.to != premises { return false }
   next = moves.get(i + 1) else return minute <= if transit.has(premises) { move.time } else { end }
-  minute == move.time or (next.from == premises and minute < next.time)
+  minute == move.time or (make_one_stay(transit, move, next) and minute < next.time)
 }
 
 spec fn are_shown(stays: [Stay], moves: [Move], end: Minute, transit: Set<PremisesId>) -> Bool {
@@ -194,7 +201,7 @@ spec fn cover_what_is_shown(
 spec fn is_unexplained(moves: [Move], transit: Set<PremisesId>, i: Int) -> Bool {
   move = moves.get(i) else return moves.get(i - 1)?.to is some(premises) and transit.has(premises)
   earlier = moves.get(i - 1) else return move.from is not none
-  move.from is none or move.from != earlier.to
+  not make_one_stay(transit, earlier, move)
 }
 
 spec fn are_breaks(gaps: [Gap], animal: AnimalId, moves: [Move], transit: Set<PremisesId>) -> Bool {
@@ -215,6 +222,7 @@ fn rebuild(animal: AnimalId, moves: [Move], end: Minute, transit: Set<PremisesId
   // **No guessing.** The stays cover exactly the minutes that the moves show.
   claim are_shown(result.stays, moves, end, transit)
   claim cover_what_is_shown(result.stays, moves, moves.size, end, transit)
+  claim are_short_in_transit(result.stays, transit)
 
   // The animal is never in two places at once.
   claim every stay in result.stays { stay.animal == animal }

@@ -116,7 +116,7 @@ pub fn World.place(self, animal: Int, minute: Int) -> Int? {
 
   arrival = try latest
   has_stayed = if next is some(leaving) {
-    leaving.from == arrival.to
+    leaving.from == arrival.to and not @is_overdue(arrival, leaving)
   } else {
     not @is_transit(arrival.to)
   }
@@ -129,6 +129,14 @@ pub fn World.has_premises(self, place: Int) -> Bool {
 }
 
 fn World.is_transit(self, place: Int?) -> Bool { place is some(number) and @transit.has(number) }
+
+// Whether the animal came to a transit premises, and didn't move again for over seven days.
+fn World.is_overdue(self, arrival: Row?, next: Row?) -> Bool {
+  arrival is some(came)
+    and next is some(went)
+    and @is_transit(came.to)
+    and went.minute - came.minute > week
+}
 
 // For each circle up to `widest`, the soonest minute at which it or a narrower one reaches each
 // animal.
@@ -169,8 +177,8 @@ pub fn World.trace(self, question: Question, widest: Int) -> List<Map<Int, Int>>
 
 pub data Break { animal: Int, before: Row?, after: Row? }
 
-// Each move that doesn't start where its animal was last seen, after the move that it was seen in.
-// Also each last move to a transit premises, with no move after it.
+// Each move that's overdue or doesn't start where its animal was last seen, after the move that it
+// was seen in. Also each last move to a transit premises, with no move after it.
 pub fn World.breaks(self) -> List<Break> {
   var breaks = List<Break>()
   for row in @rows {
@@ -183,7 +191,8 @@ pub fn World.breaks(self) -> List<Break> {
       .filter(other => other.animal == row.animal and other.minute < row.minute)
       .max_by(other => other.minute)
     is_first_birth = before is none and row.from is none
-    if is_first_birth or (row.from is not none and row.from == before?.to) { continue }
+    joins_up = row.from is not none and row.from == before?.to
+    if is_first_birth or (joins_up and not @is_overdue(before, row)) { continue }
     breaks.push_unique(Break { animal: row.animal, before, after: row })
   }
 
@@ -238,7 +247,7 @@ pub fn World.count(self, animal: Int, circle: Int, minute: Int) -> Count? {
   latest = own.filter(row => row.minute <= minute).max_by(row => row.minute)
   next = own.filter(row => row.minute > minute).min_by(row => row.minute)
   place = try (latest?.to else latest?.from else next?.from)
-  is_left_in_transit = @is_transit(place) and next?.from != place
+  is_left_in_transit = @is_transit(place) and (next?.from != place or @is_overdue(latest, next))
   status = if latest is some(row) and row.to is none {
     "dead"
   } else if @place(animal, minute) == place and not is_left_in_transit {

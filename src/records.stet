@@ -2,12 +2,15 @@
 part proofs/records
 
 import ./history {
-  Contradiction, Gap, History, Stay, are_gaps_of, are_in_order, cover, never_overlap,
+  Contradiction, Gap, History, Stay, are_gaps_of, are_in_order, are_short_in_transit, cover,
+  never_overlap,
 }
 import ./minutes { Minute }
 import ./moves { AnimalId, Move, MoveFile, PremisesId }
 import ./names { Names }
-import ./whereabouts { contradict, is_born_after, is_break, is_last_by, is_placed, vouches, was_at }
+import ./whereabouts {
+  contradict, is_born_after, is_break, is_last_by, is_placed, seven_days, vouches, was_at,
+}
 
 pub type Records {
   pub readonly animals: Names,
@@ -32,6 +35,9 @@ pub type Records {
 
   // No animal is in two places at once.
   claim every _, rebuilt in @histories { never_overlap(rebuilt.stays) }
+
+  // No stay on a transit premises is longer than seven days.
+  claim every _, rebuilt in @histories { are_short_in_transit(rebuilt.stays, @transit) }
 
   // A gap is found under its own animal and the premises on each side of it, and nowhere else.
   claim every premises: PremisesId, gap: Gap {
@@ -116,7 +122,8 @@ pub proof fn gaps_are_the_breaks_in_the_moves(records: Records, file: MoveFile, 
 }
 
 // **Nobody is kept at a market.** If an animal is placed on a transit premises, either its next
-// move leaves from there, or it arrived in that very minute and has a gap from then on.
+// move leaves from there within seven days, or it arrived in that very minute and has a gap from
+// then on.
 pub proof fn no_animal_is_kept_in_transit(
   records: Records,
   file: MoveFile,
@@ -127,7 +134,11 @@ pub proof fn no_animal_is_kept_in_transit(
   require records.has(stay) and stay.span.has(minute)
 
   spec listed = file.moves.get(stay.animal) else []
-  claim (any move in listed { is_next(listed, minute, move) and move.from == stay.premises })
+  claim (any move in listed {
+    is_next(listed, minute, move)
+      and move.from == stay.premises
+      and move.time <= minute + seven_days
+  })
     or any gap: Gap {
       records.has_gap(gap)
         and gap.animal == stay.animal
@@ -375,7 +386,7 @@ pub proof fn an_animal_is_last_seen_by_its_last_move(
 }
 
 // Whether an animal that came by `arrival` counts as still there. At a transit premises it has to
-// have passed through, and elsewhere it mustn't have gone into a gap.
+// have passed through within seven days, and elsewhere it mustn't have gone into a gap.
 spec fn Records.keeps(
   self,
   listed: [Move],
@@ -384,7 +395,11 @@ spec fn Records.keeps(
   minute: Minute,
 ) -> Bool {
   if @transit.has(premises) {
-    any next in listed { is_next(listed, minute, next) and next.from == premises }
+    any next in listed {
+      is_next(listed, minute, next)
+        and next.from == premises
+        and next.time <= arrival.time + seven_days
+    }
   } else {
     minute == arrival.time or every next in listed {
       if is_next(listed, minute, next) { next.from == premises }

@@ -3,6 +3,8 @@
 import ./minutes { Minute }
 import ./moves { AnimalId, Move, MoveFile, PremisesId }
 
+pub const seven_days = 10_080  // in minutes
+
 // Whether `earlier` is the latest move before `later`, or is none and there's no such move.
 pub spec fn is_previous(moves: [Move], earlier: Move?, later: Move) -> Bool {
   move = earlier else return every other in moves { other.time >= later.time }
@@ -32,8 +34,16 @@ pub spec fn ends_in_transit(moves: [Move], transit: Set<PremisesId>, move: Move)
     and every other in moves { other.time <= move.time }
 }
 
+// Whether `next` leaves from where `arrival` took the animal, and at a transit premises, does so
+// within seven days.
+pub spec fn make_one_stay(transit: Set<PremisesId>, arrival: Move, next: Move) -> Bool {
+  arrival.to is some(premises)
+    and next.from == premises
+    and if transit.has(premises) { next.time <= arrival.time + seven_days }
+}
+
 // Whether the move shows that the animal was on the premises in that minute: it was just leaving or
-// arriving, or it had arrived and has either left from there next or not moved since. At
+// arriving, or it had arrived and has either stayed until its next move or not moved since. At
 // a transit premises, not having moved since shows nothing.
 pub spec fn vouches(
   moves: [Move],
@@ -48,7 +58,9 @@ pub spec fn vouches(
     and minute <= end
     and (minute == move.time
       or (not ends_in_transit(moves, transit, move) and every next in moves {
-        if is_previous(moves, move, next) { next.from == premises and minute < next.time }
+        if is_previous(moves, move, next) {
+          make_one_stay(transit, move, next) and minute < next.time
+        }
       }))
 }
 
@@ -84,7 +96,7 @@ pub spec fn is_break(moves: [Move], transit: Set<PremisesId>, earlier: Move?, ne
   moves.has(later)
     and is_previous(moves, earlier, later)
     and if earlier is some(move) {
-      later.from is none or later.from != move.to
+      not make_one_stay(transit, move, later)
     } else {
       later.from is not none
     }

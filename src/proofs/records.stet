@@ -22,7 +22,9 @@ proof fn leaves_or_breaks_off(
   minute: Minute,
 ) {
   require transit.has(premises) and is_placed(listed, end, transit, premises, minute)
-  claim (any move in listed { is_next(listed, minute, move) and move.from == premises })
+  claim (any move in listed {
+    is_next(listed, minute, move) and move.from == premises and move.time <= minute + seven_days
+  })
     or any move in listed {
       move.to == premises
         and move.time == minute
@@ -34,6 +36,7 @@ proof fn leaves_or_breaks_off(
       next_move(listed, move.time) is some(next)
         and is_next(listed, minute, next)
         and next.from == premises
+        and next.time <= minute + seven_days
     }
   }
 }
