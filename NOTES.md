@@ -11,12 +11,13 @@
 4. Once my stop is confirmed, I'm sent no chain that goes on through that animal.
 5. No animal is placed anywhere by guessing. Where its moves don't join up, I'm told of the gap.
 6. What I do to one trace doesn't change another, whether it's mine or another officer's.
-7. No animal is kept at a listed premises by guessing. If no move shows it leaving, I'm told of the gap.
+7. No animal is kept at a listed premises by guessing, or for more than seven days in one stay. If no move shows it leaving by then, it has a gap.
 8. A trace that runs out of room says so and never says `done` for that work, and my other traces and their stops are unchanged.
 9. Once an exclusion is confirmed, I'm sent no chain with a meeting there, and I lose no animal that can be reached another way within my circles.
 10. Every animal that I hold is counted under exactly one premises, unless it was born after the list's minute, and no other animal is counted. One is `present` only where its moves show it to be in that minute.
 11. A list with no time has the same lines as one for the minute at which the records end.
 12. Asking about an earlier time changes no trace, and no later list.
+13. A file that loads has no move hidden in another's row, and no two animals or two premises that differ only in case.
 
 ## Other rules
 - A branch is all that's traced through one animal. The stopped animal is still a contact itself, and no chain goes on from it, however it was reached.
@@ -31,8 +32,9 @@
 - A stop or an exclusion never widens a trace. It can't be undone, and a trace can't be narrowed. An animal that was dropped is a new `contact` if widening reaches it again.
 - A stop or an exclusion takes room too. If there's none for it, `stopped` or `excluded` is followed at once by `ended`.
 - Only a trace of a herd has an `own-herd`. A trace of an animal may exclude any premises, even the one where that animal stands.
+- A birth at a transit premises is an arrival, and a death there is a move that leaves, so the seven days apply to them too.
 - In a list, a death on a transit premises is `dead`. An animal that moved after its death, or was born again, is `dead` only until then.
-- An animal has passed through a transit premises only if its next move leaves from there. Otherwise it's `unknown` there, even in the minute of its arrival.
+- An animal has passed through a transit premises only if its next move leaves from there within seven days. Otherwise it's `unknown` there, even in the minute of its arrival.
 - An animal is counted where its gap began until the move that ends the gap, though `history` places it where that move starts a minute sooner.
 - A `places` or an `animals` that's refused for its arguments, its premises or its time doesn't wait for its trace.
 - The records end at their latest move, even if its year was mistyped.

@@ -52,7 +52,7 @@ A name is 1 to 64 letters, digits or any of `-_./`. The file is refused if two p
 
 A move's time is the animal's first minute at `to`, and the minute before is its last at `from`. A stay runs from an arrival until the next move, if that leaves the same premises. If it leaves from somewhere else, the time between is a **gap**, and so is all the time before a first move that isn't a birth. Beside a gap, the animal is placed only for the minute in which it arrived or left.
 
-`--transit FILE` lists the premises where cattle aren't kept, such as markets and abattoirs. An animal whose last move takes it to one is placed there only for the minute of its arrival, and has a gap from then on. **At any other premises, and without the option, a last stay runs until the records end,** which is the time of their latest move. So at a market that isn't listed, an animal whose sale wasn't recorded meets all who come later, with no gap to warn of it.
+`--transit FILE` lists the premises where cattle aren't kept, such as markets and abattoirs. An animal whose last move takes it to one is placed there only for the minute of its arrival, and has a gap from then on. A stay there lasts seven days at most: if the next move leaves from there more than 10,080 minutes after the arrival, the time between is a gap like any other. The seven days are fixed, so don't list a premises where cattle really stay longer. **At any other premises, and without the option, a last stay runs until the records end,** which is the time of their latest move. So at a market that isn't listed, an animal whose sale wasn't recorded meets all who come later, with no gap to warn of it.
 
 The list has a name on each line. It may have blank lines, repeats and CRLF, and needs no final newline. A name that no move has is ignored, with a warning on standard error. The server won't start if the list can't be read, or has a line that isn't a name.
 
@@ -71,7 +71,7 @@ Each command is a line that ends with a newline, and gets its reply in order. Th
 | `history ANIMAL` | `history ANIMAL N stays M gaps` | Lists them, in N `history-stay` lines and M `history-gap` lines. |
 | `records` | `records N animals M premises until TIME` | Says what was loaded. |
 
-`places` and `animals` cover each animal that has been reported and not dropped, in the circle of its latest chain. It's counted under one premises, even an excluded one, by its latest move up to and including MINUTE, and isn't counted if it was born later. It's `dead` where it died. At a premises on the transit list, it's `present` if its next move leaves from there, and otherwise `unknown`. Anywhere else it's `present`, unless a gap follows, which makes it `unknown` after the minute of its arrival. Before a first move that isn't a birth, it's counted where that move starts, and is `unknown` until the minute before it.
+`places` and `animals` cover each animal that has been reported and not dropped, in the circle of its latest chain. It's counted under one premises, even an excluded one, by its latest move up to and including MINUTE, and isn't counted if it was born later. It's `dead` where it died. At a premises on the transit list, it's `present` if its next move leaves from there within seven days of its arrival, and otherwise `unknown`. Anywhere else it's `present`, unless a gap follows, which makes it `unknown` after the minute of its arrival. Before a first move that isn't a birth, it's counted where that move starts, and is `unknown` until the minute before it.
 
 A list's TIME is a minute, or a date, which means that day's last minute and is cut off where the records end. It needn't be within the trace's dates. One that can't be read gets `refused bad-dates` at once, and one that begins after the records end gets `refused after-records`.
 
@@ -112,12 +112,12 @@ A connection's traces share 3.5 GiB of room, which runs out before the 4 GiB at 
 That holds ten traces of a herd of a million at circle 0, or three of the deep million-animal traces under Speed. Each figure is about the most that the thing can take, so traces often use half of what they count for.
 
 ## What's proved
-These rules go by what the moves show. An animal is taken to have stayed where it arrived if its next move leaves from there, however much later, and even at a listed market. With no next move, it's taken to have stayed until the records end, unless the premises is on the transit list. So where moves weren't recorded, a chain or a `present` can be wrong with no gap to warn of it.
+These rules go by what the moves show. An animal is taken to have stayed where it arrived if its next move leaves from there, however much later, or at a listed premises within seven days. With no next move, it's taken to have stayed until the records end, unless the premises is on the transit list. So where moves weren't recorded, a chain or a `present` can be wrong with no gap to warn of it.
 
 **The records** (src/whereabouts.stet says what moves show)
 - Each row that's read adds one move to its animal's, and changes no other. No two animals, or two premises, are taken for one, and none differ only in case.
 - The loaded stays cover exactly the minutes that those moves show, in whatever order they're listed, and no animal is in two places at once. Every break in the moves is a gap, and nothing else is.
-- An animal is placed at a premises on the transit list only if its next move leaves from there, or else for the minute of its arrival, with a gap from then on.
+- No stay at a premises on the transit list is longer than seven days. An animal is placed there only if its next move leaves from there within that time, or else for the minute of its arrival, with a gap from then on.
 - A file whose last line has no newline is never loaded.
 - Moves that have been read are refused only if there are none, or two contradict each other.
 

@@ -5,10 +5,12 @@ import ./minutes { Minute, Span }
 import ./moves { AnimalId, Move, PremisesId }
 import ./whereabouts { contradict, is_break, is_placed, make_one_stay, seven_days, vouches }
 
+const max_transit_stay = 7 * 24 * 60  // in minutes
+
 pub data Stay { animal: AnimalId, premises: PremisesId, span: Span }
 
-// The time between two moves that don't join up, before a first move that isn't a birth, or after
-// a last move to a transit premises.
+// The time between two moves that don't make a stay, before a first move that isn't a birth, or
+// after a last move to a transit premises.
 pub data Gap { animal: AnimalId, earlier: Move?, later: Move? }
 
 pub spec fn Gap.has(self, minute: Minute) -> Bool {
@@ -148,6 +150,12 @@ fn put_in_order(listed: [Move]) -> List<Move> fails Contradiction {
 // Whether `later` leaves the premises where `earlier` arrived.
 fn joins(earlier: Move, later: Move) -> Bool { earlier.to is not none and earlier.to == later.from }
 
+// Whether the animal is taken to have stayed where `arrival` took it until its next move.
+pub fn stays_until(arrival: Move, next: Move, transit: Set<PremisesId>) -> Bool {
+  joins(arrival, next)
+    and (next.time - arrival.time <= max_transit_stay or not is_to_transit(arrival, transit))
+}
+
 // Whether an animal could make both moves, in this order, without being in two places at once.
 fn can_follow(earlier: Move, later: Move) -> Bool {
   earlier.time < later.time and (joins(earlier, later) or earlier.time + 1 < later.time)
@@ -242,17 +250,23 @@ fn rebuild(animal: AnimalId, moves: [Move], end: Minute, transit: Set<PremisesId
   for i, move in moves {
     invariant if 0 < i < moves.size {
       every stay in history.stays {
-        stay.span.last < moves[i].time - if joins(moves[i - 1], moves[i]) { 0 } else { 1 }
+        stay.span.last
+          < moves[i].time - if make_one_stay(transit, moves[i - 1], moves[i]) { 0 } else { 1 }
       }
     }
 
     invariant every j in 0..i { cover_both_ends(history.stays, moves[j]) }
-    invariant if 0 < i < moves.size and joins(moves[i - 1], moves[i]) {
+    invariant if 0 < i < moves.size and make_one_stay(transit, moves[i - 1], moves[i]) {
       moves[i].from is some(premises) and cover(history.stays, premises, moves[i].time - 1)
     }
 
     earlier = moves.get(i - 1)
-    is_explained = if earlier is some(before) { joins(before, move) } else { move.from is none }
+    is_explained = if earlier is some(before) {
+      stays_until(before, move, transit)
+    } else {
+      move.from is none
+    }
+
     if not is_explained {
       history.gaps.push(Gap { animal, earlier, later: move })
       if move.from is some(premises) {
@@ -281,5 +295,5 @@ fn is_to_transit(move: Move, transit: Set<PremisesId>) -> Bool {
 // The last minute in which the animal is known to be where `arrival` took it.
 fn known_until(arrival: Move, next: Move?, end: Minute, transit: Set<PremisesId>) -> Minute {
   departure = next else return if is_to_transit(arrival, transit) { arrival.time } else { end }
-  if joins(arrival, departure) { departure.time - 1 } else { arrival.time }
+  if stays_until(arrival, departure, transit) { departure.time - 1 } else { arrival.time }
 }

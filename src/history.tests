@@ -59,3 +59,13 @@ test "a death at a transit premises ends a whole stay, and isn't a gap" {
   expect rebuild(cow, [birth, sale, death], 99, Set.of([abattoir]))
     == History { stays: [stay(farm, 10, 19), stay(abattoir, 20, 29)], moves: [birth, sale, death] }
 }
+
+test "over seven days at a transit premises is a gap, even from a birth or until a death" {
+  arrival = Move { time: 20, from: each(none, farm), to: market }
+  departure = Move { time: 10_101, from: market, to: each(none, farm) }
+  history = rebuild(cow, [arrival, departure], 10_101, Set.of([market]))
+  expect history.stays.filter(own => own.premises == market)
+    == [stay(market, 20, 20), stay(market, 10_100, 10_100)]
+  expect history.gaps.last() == Gap { animal: cow, earlier: arrival, later: departure }
+  expect rebuild(cow, [arrival, departure], 10_101, Set()).stays.has(stay(market, 20, 10_100))
+}

@@ -3,7 +3,7 @@ part proofs/records
 
 import ./history {
   Contradiction, Gap, History, Stay, are_gaps_of, are_in_order, are_short_in_transit, cover,
-  never_overlap,
+  never_overlap, stays_until,
 }
 import ./minutes { Minute }
 import ./moves { AnimalId, Move, MoveFile, PremisesId }
@@ -281,7 +281,9 @@ fn list_gaps(edit by_premises: Map<PremisesId, List<Gap>>, gaps: [Gap]) {
 
   for gap in gaps {
     if gap.earlier?.to is some(premises) { list_gap(edit by_premises, premises, gap) }
-    if gap.later?.from is some(premises) { list_gap(edit by_premises, premises, gap) }
+    if gap.later?.from is some(premises) and gap.earlier?.to != premises {
+      list_gap(edit by_premises, premises, gap)
+    }
   }
 }
 
@@ -326,9 +328,9 @@ pub fn Records.last_seen(self, animal: AnimalId, minute: Minute) -> LastSeen? {
   premises = latest.to
     else return LastSeen { premises: try latest.from, status: :dead, since, seen_at: since - 1 }
 
-  // If its next move starts somewhere else, it's in a gap once the minute of its arrival is over.
-  is_present =
-    next?.from == premises or (not @transit.has(premises) and (next is none or minute == since))
+  // Unless it stayed until its next move, it's in a gap once the minute of its arrival is over.
+  has_stayed = next is some(departure) and stays_until(latest, departure, @transit)
+  is_present = has_stayed or (not @transit.has(premises) and (next is none or minute == since))
   LastSeen { premises, status: if is_present { :present } else { :unknown }, since, seen_at: since }
 }
 

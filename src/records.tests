@@ -54,6 +54,11 @@ test "an animal is never present at a market that its next move doesn't leave" {
   for minute in 20..30 { expect records.cow_at(minute) == ("market", :unknown, 20) }
 }
 
+test "a gap that begins and ends at one market is found there once, so it takes room once" {
+  records = load_with_market("{birth}{sale}cow,1970-02-01T00:00,market,farm\n")
+  expect records.gaps_at(PremisesId(1)).size == 1
+}
+
 test "an animal that moves after its death is dead until then" {
   records = load_with_market("{birth}cow,1970-01-01T00:15,farm,\n{sale}")
   for minute in 15..20 { expect records.cow_at(minute) == ("farm", :dead, 15) }
