@@ -506,6 +506,40 @@ test "a stay at a listed market may last seven days, and not a minute more" with
   })
 }
 
+// Bella's trace has to report this gap of rose's, or else say nothing of her.
+fn expect_gap_of_rose(gap: Str, is_reported: Bool) {
+  news = news_of_rose(trace_bella)
+  if is_reported {
+    expect news == ["gap t rose {gap}", "done t 6 animals 2 gaps exhausted"]
+  } else {
+    expect news == ["done t 6 animals 1 gaps exhausted"]
+  }
+}
+
+test "a listed market where a gap began counts for seven days from the arrival" with scenarios {
+  (arrived, is_reported) = each(("2026-02-23T09:01", true), ("2026-02-23T09:00", false))
+  with_rose_moving(["{arrived},glen-farm,town-market"], () => {
+    expect_gap_of_rose("after town-market {arrived} before ? ?", is_reported)
+  })
+}
+
+test "a listed market where a gap ended counts for the seven days before that move" with scenarios {
+  (left, is_reported) = each(("2026-03-09T14:59", true), ("2026-03-09T15:00", false))
+  with_rose_moving(["{left},town-market,glen-farm"], () => {
+    expect_gap_of_rose("after glen-farm 2026-01-11T06:00 before town-market {left}", is_reported)
+  })
+}
+
+test "an old gap at a listed market is reported only if its own animal is traced" with scenarios {
+  with_transit_list(with_rose, "town-market\n", () => {
+    expect news_of_rose(trace_bella) == ["done t 6 animals 1 gaps exhausted"]
+    expect news_of_rose("trace m forward herd town-market 2026-03-01 2026-04-30 5")
+      == ["done m 6 animals 1 gaps exhausted"]
+    expect news_of_rose("trace r forward animal rose 2026-03-01 2026-04-30 5")
+      == ["contact r rose circle 0", "gap r {rose_gap}", "done r 1 animals 1 gaps exhausted"]
+  })
+}
+
 // Moss meets clover at moor-farm, and has left before daisy comes.
 const with_moss = concat([
   with_rose,
