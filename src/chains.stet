@@ -96,7 +96,7 @@ pub spec fn bears_on(
     gap.has(minute)
       and query.window.has(minute)
       and (can_reach(records, query, cuts, widest + 1, gap.animal, minute)
-        or (query.subject is :herd(premises) and gap.touches(premises))
+        or (query.subject is :herd(premises) and gap.may_be_at(records.transit, premises, minute))
         or any stay: Stay {
           stands_beside(records, cuts, stay, gap, minute)
             and can_reach(records, query, cuts, widest, stay.animal, minute)
@@ -104,8 +104,8 @@ pub spec fn bears_on(
   }
 }
 
-// Whether the stay has an animal that wasn't stopped, in that minute, where the gap began or ended.
-// An excluded premises doesn't count.
+// Whether the stay has an animal that wasn't stopped, in that minute, where the gap's animal may
+// have been. An excluded premises doesn't count.
 pub spec fn stands_beside(
   records: Records,
   cuts: Set<Cut>,
@@ -115,7 +115,7 @@ pub spec fn stands_beside(
 ) -> Bool {
   records.has(stay)
     and stay.span.has(minute)
-    and gap.touches(stay.premises)
+    and gap.may_be_at(records.transit, stay.premises, minute)
     and not cuts.has(:stop(stay.animal))
     and not cuts.has(:exclusion(stay.premises))
 }

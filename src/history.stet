@@ -29,6 +29,21 @@ pub spec fn Gap.touches(self, premises: PremisesId) -> Bool {
   @earlier?.to == premises or @later?.from == premises
 }
 
+// Whether a trace takes it that the gap's animal may have been there in that minute. A transit
+// premises counts only for the seven days beside its move, unless the animal may never have left.
+pub spec fn Gap.may_be_at(
+  self,
+  transit: Set<PremisesId>,
+  premises: PremisesId,
+  minute: Minute,
+) -> Bool {
+  is_unlimited = not transit.has(premises) or @earlier?.to == @later?.from
+  has_just_come = @earlier is some(move) and move.to == premises and minute < move.time + seven_days
+  is_about_to_leave =
+    @later is some(move) and move.from == premises and minute >= move.time - seven_days
+  @has(minute) and @touches(premises) and (is_unlimited or has_just_come or is_about_to_leave)
+}
+
 // Each list is in order of time.
 pub data History { stays: List<Stay> = [], gaps: List<Gap> = [], moves: List<Move> }
 

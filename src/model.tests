@@ -206,18 +206,31 @@ pub fn Break.gap_text(self) -> Text {
   "a{@animal} after {last_seen} before {next_seen}"
 }
 
+// Where the gap began and ended, as far as each counts in that minute of it.
+fn World.sides(self, gap: Break, minute: Int) -> List<Int> {
+  var sides = List<Int>()
+  is_one_place = gap.before?.to == gap.after?.from
+  if gap.before is some(row) and row.to is some(place) {
+    if is_one_place or not @is_transit(place) or minute - row.minute < week { sides.push(place) }
+  }
+
+  if gap.after is some(row) and row.from is some(place) {
+    if not @is_transit(place) or row.minute - minute <= week { sides.push(place) }
+  }
+
+  sides
+}
+
 // The gaps that a trace has to report.
 pub fn World.gaps(self, question: Question, widest: Int) -> Set<Text> {
   circles = @trace(question, widest)
   last = min(question.last, @end())
   var gaps = Set<Text>()
   for gap in @breaks() {
-    sides = [gap.before?.to, gap.after?.from]
-      .filter_map(side => side)
-      .filter(side => not question.excluded.has(side))
     for minute in times_between(question.first, last) {
       if gap.before is some(row) and minute < row.minute { continue }
       if gap.after is some(row) and minute >= row.minute { break }
+      sides = @sides(gap, minute).filter(side => not question.excluded.has(side))
       is_traced = question.is_reached_by(minute, circles[widest].get(gap.animal))
       is_near_herd = question.is_herd and sides.has(question.subject)
       is_near_traced = widest > 0 and circles[widest - 1].any((other, since) => {

@@ -4,6 +4,7 @@ part proofs/trace
 import ./chains { Cut, Link, Query, avoids, bears_on, is_chain, stands, stands_after_more_cuts }
 import ./history { Gap }
 import ./ledger { Event, Ledger, has_gap_until, held }
+import ./minutes { Minute }
 import ./moves { AnimalId }
 import ./records { Records, a_gap_is_known_by_its_end }
 import ./room { per_found }
@@ -159,6 +160,24 @@ pub proof fn a_done_trace_has_every_gap(trace: Trace, gap: Gap) {
     // Only the gap after an animal's last move has no end, so that one is told apart too.
     if event is :gap(other) { a_gap_is_known_by_its_end(trace.search.records, gap, other) }
   }
+}
+
+// **A held animal's own gap never lapses.** It's reported if any of it is within the dates, once a
+// chain has reached the animal, wherever and however long ago it began.
+pub proof fn a_done_trace_has_its_animals_gaps(
+  trace: Trace,
+  links: List<Link>,
+  gap: Gap,
+  minute: Minute,
+) {
+  require trace.is_done() and trace.leads_to(links, gap.animal)
+  require trace.search.records.has_gap(gap)
+    and gap.has(minute)
+    and trace.search.query.window.has(minute)
+  require not trace.search.query.direction.is_sooner(minute, links[links.size - 1].time)
+  claim trace.ledger.told.has(:gap(gap))
+
+  a_done_trace_has_every_gap(trace, gap)
 }
 
 // An animal is only dropped when there's no such chain.

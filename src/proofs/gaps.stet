@@ -2,10 +2,9 @@
 part of search
 
 spec fn is_herds_gap(records: Records, query: Query, gap: Gap) -> Bool {
-  records.has_gap(gap)
-    and query.subject is :herd(premises)
-    and gap.touches(premises)
-    and any minute: Minute { gap.has(minute) and query.window.has(minute) }
+  records.has_gap(gap) and query.subject is :herd(premises) and any minute: Minute {
+    gap.may_be_at(records.transit, premises, minute) and query.window.has(minute)
+  }
 }
 
 spec fn is_members_gap(records: Records, query: Query, links: Links, gap: Gap) -> Bool {
