@@ -1,6 +1,7 @@
 # Notes
 
 ## Open questions
+- Is the end of the ticket's case 6 a slip? With rose leaving town-market at 15:00 on 9 March, it expects `1 gaps`, and the program says `2 gaps`. The market then counts from 15:00 on 2 March. Bella has left, but clover, whom `t` follows, is there until 15:59, so rose may have met her. The program keeps to the ticket's rule, and says `1 gaps` if rose leaves at 16:00, or if clover is stopped first.
 - How should a list count an animal with no recorded birth, at a time before its first move? It has no move to go by, and isn't known to have been born later. To keep rule 10, it's counted under the premises that its first move leaves, as `unknown since ?`. In the minute before that move, it's `present since ?`.
 - Should an animal be `present` at a farm during a gap? Its latest move alone would say so, but rules 5 and 10 forbid it. So after the minute of its arrival, it's `unknown` there.
 
@@ -18,6 +19,7 @@
 11. A list with no time has the same lines as one for the minute at which the records end.
 12. Asking about an earlier time changes no trace, and no later list.
 13. A file that loads has no move hidden in another's row, and no two animals or two premises that differ only in case.
+14. I'm told of every gap of an animal that I hold, in the time for which it's traced.
 
 ## Other rules
 - A branch is all that's traced through one animal. The stopped animal is still a contact itself, and no chain goes on from it, however it was reached.
@@ -26,7 +28,7 @@
 - An animal is reported once, by a shortest chain. A longer chain may reach it sooner. The trace follows it from that sooner time, but shows that chain only as part of other animals' chains.
 - An animal that leaves in the minute that another arrives hasn't met it. Time on the road isn't recorded, so a move takes no time.
 - An animal isn't followed during a gap, but is followed again after it.
-- A trace reports a gap if it falls in the time for which its animal is traced. It also reports one that began or ended on a premises where, during the gap, a followed animal stood or the herd under investigation was kept. An animal isn't followed if it's stopped, on an excluded premises, or from the widest circle.
+- A trace reports a gap if it falls in the time for which its animal is traced. It also reports one that began or ended on a premises where, during the gap, a followed animal stood or the herd under investigation was kept. At a listed premises, that has to be in the minutes for which README.md says that it counts. An animal isn't followed if it's stopped, on an excluded premises, or from the widest circle.
 - A gap is reported once in each trace, and no stop or exclusion takes it back.
 - `at-limit` says that the widest circle reached an animal for the first time, or sooner than before. Widening may still add nobody.
 - A stop or an exclusion never widens a trace. It can't be undone, and a trace can't be narrowed. An animal that was dropped is a new `contact` if widening reaches it again.

@@ -54,6 +54,8 @@ A move's time is the animal's first minute at `to`, and the minute before is its
 
 `--transit FILE` lists the premises where cattle aren't kept, such as markets and abattoirs. An animal whose last move takes it to one is placed there only for the minute of its arrival, and has a gap from then on. A stay there lasts seven days at most: if the next move leaves from there more than 10,080 minutes after the arrival, the time between is a gap like any other. The seven days are fixed, so don't list a premises where cattle really stay longer. **At any other premises, and without the option, a last stay runs until the records end,** which is the time of their latest move. So at a market that isn't listed, an animal whose sale wasn't recorded meets all who come later, with no gap to warn of it.
 
+A trace reports a gap whose animal may have met one that it follows, or been with its herd, where the gap began or ended. A listed premises where it began counts only for 10,080 minutes, of which the arrival's is the first, and one where it ended only for the 10,080 minutes before that move. If it began and ended at the same listed premises, that counts throughout, as any unlisted one does. A gap is always reported if it falls in the time for which its own animal is traced.
+
 The list has a name on each line. It may have blank lines, repeats and CRLF, and needs no final newline. A name that no move has is ignored, with a warning on standard error. The server won't start if the list can't be read, or has a line that isn't a name.
 
 ## The protocol
@@ -129,7 +131,7 @@ These rules go by what the moves show. An animal is taken to have stayed where i
 - When a trace is done, the officer holds just the animals that a chain reaches within its circles while avoiding all the stops and exclusions. Each held chain is a shortest such chain.
 - An animal is dropped only if there's no such chain, and is never a new `contact` while it's held.
 - The same stops and exclusions leave the same animals in the same circles, whenever and in whatever order they're made.
-- When a trace is done, it has reported every gap that bears on it, as NOTES.md puts that. No gap is reported twice, or unless it bears on the trace at the time.
+- When a trace is done, it has reported every gap that bears on it, as "The records" and NOTES.md put that. That includes every gap of a held animal, in the time for which it's traced. No gap is reported twice, or unless it bears on the trace at the time.
 - `done` counts the animals that are held and the gaps that were reported. If it says `exhausted`, no chain of any length reaches another animal.
 - A trace works in turns. Each brings it nearer to its `done`, unless it runs out of room.
 

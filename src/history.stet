@@ -44,6 +44,21 @@ pub spec fn Gap.may_be_at(
   @has(minute) and @touches(premises) and (is_unlimited or has_just_come or is_about_to_leave)
 }
 
+// The part of the gap for which one of the premises beside it counts.
+pub fn Gap.span_at(self, transit: Set<PremisesId>, premises: PremisesId) -> Span {
+  proved require @touches(premises)
+  claim every minute: Minute { result.has(minute) == @may_be_at(transit, premises, minute) }
+
+  whole = @span()
+  if not transit.has(premises) or @earlier?.to == @later?.from {
+    whole
+  } else if @earlier?.to == premises {
+    Span { ..whole, last: min(whole.last, whole.first + max_transit_stay - 1) }
+  } else {
+    Span { ..whole, first: max(whole.first, whole.last - max_transit_stay + 1) }
+  }
+}
+
 // Each list is in order of time.
 pub data History { stays: List<Stay> = [], gaps: List<Gap> = [], moves: List<Move> }
 

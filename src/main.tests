@@ -336,21 +336,19 @@ test "a stay at a listed market is whole only if a move ends it" with scenarios 
   })
 }
 
-test "a later trace through that market reports the gap, and not a contact" with scenarios {
+test "a trace through that market a month later has no contact or gap for her" with scenarios {
   with_transit_list(with_rose, "town-market\n", () => {
     expect brief(ask("a", "trace u forward animal bella 2026-03-01 2026-03-31 1"))[1..] == [
       "contact u bella circle 0",
       "contact u daisy circle 1",
       "contact u clover circle 1",
       "contact u hazel circle 1",
-      "gap u {rose_gap}",
-      "done u 4 animals 1 gaps at-limit",
+      "done u 4 animals 0 gaps at-limit",
     ]
     expect brief(ask("a", "trace v backward herd town-market 2026-03-01 2026-03-31 0"))[1..] == [
       "contact v bella circle 0",
       "contact v clover circle 0",
-      "gap v {rose_gap}",
-      "done v 2 animals 1 gaps at-limit",
+      "done v 2 animals 0 gaps at-limit",
     ]
   })
 }
@@ -507,8 +505,8 @@ test "a stay at a listed market may last seven days, and not a minute more" with
 }
 
 // Bella's trace has to report this gap of rose's, or else say nothing of her.
-fn expect_gap_of_rose(gap: Str, is_reported: Bool) {
-  news = news_of_rose(trace_bella)
+fn expect_gap_of_rose(request: Str, gap: Str, is_reported: Bool) {
+  news = news_of_rose(request)
   if is_reported {
     expect news == ["gap t rose {gap}", "done t 6 animals 2 gaps exhausted"]
   } else {
@@ -519,14 +517,42 @@ fn expect_gap_of_rose(gap: Str, is_reported: Bool) {
 test "a listed market where a gap began counts for seven days from the arrival" with scenarios {
   (arrived, is_reported) = each(("2026-02-23T09:01", true), ("2026-02-23T09:00", false))
   with_rose_moving(["{arrived},glen-farm,town-market"], () => {
-    expect_gap_of_rose("after town-market {arrived} before ? ?", is_reported)
+    expect_gap_of_rose(trace_bella, "after town-market {arrived} before ? ?", is_reported)
   })
 }
 
+// Bella's last minute at the market is 14:59 on 2 March, and clover's is 15:59.
 test "a listed market where a gap ended counts for the seven days before that move" with scenarios {
-  (left, is_reported) = each(("2026-03-09T14:59", true), ("2026-03-09T15:00", false))
+  stopping_clover = "{trace_bella}\nstop t clover"
+  (request, left, is_reported) = each(
+    (trace_bella, "2026-03-09T14:59", true),
+    (trace_bella, "2026-03-09T15:00", true),
+    (trace_bella, "2026-03-09T15:59", true),
+    (trace_bella, "2026-03-09T16:00", false),
+    (stopping_clover, "2026-03-09T14:59", true),
+    (stopping_clover, "2026-03-09T15:00", false),
+  )
   with_rose_moving(["{left},town-market,glen-farm"], () => {
-    expect_gap_of_rose("after glen-farm 2026-01-11T06:00 before town-market {left}", is_reported)
+    gap = "after glen-farm 2026-01-11T06:00 before town-market {left}"
+    expect_gap_of_rose(request, gap, is_reported)
+  })
+}
+
+test "a trace of a listed market has a gap for seven days from its start, and no contact"
+    with scenarios {
+  with_transit_list(with_rose, "town-market\n", () => {
+    market = "{each("forward", "backward")} herd town-market"
+    expect news_of_rose("trace u {market} 2026-02-09T08:59 2026-03-31 0")
+      == ["gap u {rose_gap}", "done u 2 animals 1 gaps at-limit"]
+    expect news_of_rose("trace v {market} 2026-02-09T09:00 2026-03-31 0")
+      == ["done v 2 animals 0 gaps at-limit"]
+  })
+}
+
+test "an excluded market doesn't count for a gap, even within the seven days" with scenarios {
+  with_rose_moving(["2026-03-01T09:00,glen-farm,town-market"], () => {
+    expect news_of_rose("{trace_bella}\nexclude t town-market")
+      == ["done t 6 animals 1 gaps exhausted"]
   })
 }
 
@@ -551,7 +577,7 @@ const trace_market = "trace v backward herd town-market 2026-02-01 2026-03-31 0"
 
 test "an exclusion reroutes or drops just the chains with a meeting there" with scenarios {
   with_transit_list(with_moss, "town-market\n", () => {
-    expect ask("a", "trace t {from_bella} 5").last() == "done t 6 animals 2 gaps exhausted"
+    expect ask("a", "trace t {from_bella} 5").last() == "done t 6 animals 1 gaps exhausted"
 
     lines = ask("a", "exclude t town-market")
     expect brief(lines) == [
@@ -559,13 +585,13 @@ test "an exclusion reroutes or drops just the chains with a meeting there" with 
       "rerouted t clover circle 2",
       "rerouted t fern circle 2",
       "dropped t moss",
-      "done t 5 animals 2 gaps exhausted",
+      "done t 5 animals 1 gaps exhausted",
     ]
     expect lines[1..3].all(
       line => line.contains(" 2026-03-20T11:00 at moor-farm ") and line.contains(" with daisy ")
     )
 
-    done = "done t 3 animals 2 gaps exhausted"
+    done = "done t 3 animals 1 gaps exhausted"
     expect ask("a", "exclude t moor-farm")
       == ["excluded t moor-farm", "dropped t fern", "dropped t clover", done]
     expect ask("a", "exclude t moor-farm") == ["excluded t moor-farm", done]
@@ -606,7 +632,7 @@ test "a traced animal's own gap is reported, though it began on an excluded prem
 test "a list of places waits for its trace, and so do later commands" with scenarios {
   with_transit_list(with_moss, "town-market\n", () => {
     expect ask("a", "trace t {from_bella} 5\nplaces t\nclose t").last_items(6) == [
-      "done t 6 animals 2 gaps exhausted",
+      "done t 6 animals 1 gaps exhausted",
       "places t 3 premises 6 animals at 2026-04-30T12:00",
       "place t vale-farm circle 0 1 present 1 dead 0 unknown",
       "place t moor-farm circle 1 3 present 0 dead 0 unknown",
@@ -654,7 +680,7 @@ test "the animals under a premises are listed, each in the circle that's now hel
       "animal t hazel circle 1 dead since 2026-04-30T12:00",
     ]
     expect ask("a", "exclude t town-market\nanimals t moor-farm").last_items(5) == [
-      "done t 5 animals 2 gaps exhausted",
+      "done t 5 animals 1 gaps exhausted",
       "animals t moor-farm 3 animals at 2026-04-30T12:00",
       "animal t daisy circle 1 present since 2026-03-20T11:00",
       "animal t clover circle 2 present since 2026-03-02T16:00",
@@ -825,7 +851,7 @@ test "a list with a time waits for its trace, unless the time is refused" with s
     lines = ask("a", "exclude t town-market\n{refused}\nplaces t 2026-03-15")
     expect lines[..3] == ["excluded t town-market", "refused bad-dates", "refused after-records"]
     expect lines.last_items(5) == [
-      "done t 5 animals 2 gaps exhausted",
+      "done t 5 animals 1 gaps exhausted",
       "places t 3 premises 5 animals at 2026-03-15T23:59",
       "place t vale-farm circle 0 2 present 0 dead 0 unknown",
       "place t hill-farm circle 1 1 present 0 dead 0 unknown",

@@ -246,11 +246,29 @@ fn Search.first_circle(self, edit left: Room) -> Draft fails OutOfRoom {
         })
       }
 
-      add_gaps_during(edit circle.gaps, edit left, @records.gaps_at(premises), @query.window)
+      circle.gaps = @gaps_of_herd(premises, edit left)
     }
   }
 
   circle
+}
+
+fn Search.gaps_of_herd(self, premises: PremisesId, edit left: Room) -> List<Gap> fails OutOfRoom {
+  proved require @query.subject == :herd(premises)
+  claim if succeeds {
+    every gap: Gap { result.has(gap) == is_herds_gap(@records, @query, gap) }
+  }
+
+  var gaps = List<Gap>()
+  for gap in @records.gaps_at(premises) {
+    shared = gap.span_at(@records.transit, premises).overlap(@query.window) else continue
+    prove gap.may_be_at(@records.transit, premises, shared.first)
+      and @query.window.has(shared.first)
+    left.take_one()
+    gaps.push(gap)
+  }
+
+  gaps
 }
 
 // Each premises is gone through once for a whole circle, so a large herd isn't compared pair by
@@ -291,8 +309,7 @@ fn Search.circle_after(self, previous: Links, edit left: Room) -> Draft fails Ca
     invariant every gap in circle.gaps { is_nearby_gap(@records, @query, @cuts, previous, gap) }
     invariant every gap: Gap, side: PremisesId, minute: Minute {
       if @records.has_gap(gap)
-          and gap.touches(side)
-          and gap.has(minute)
+          and gap.may_be_at(@records.transit, side, minute)
           and not _rest.has(side)
           and is_visited(by_premises, side, minute) {
         circle.gaps.has(gap)
@@ -361,7 +378,7 @@ fn Search.add_meetings(
   }
 }
 
-// Adds the gaps that began or ended on the premises, if one of `previous` was there meanwhile.
+// Adds the gaps whose animals may have been on the premises while one of `previous` was.
 fn Search.add_nearby_gaps(
   self,
   edit gaps: List<Gap>,
@@ -379,8 +396,7 @@ fn Search.add_nearby_gaps(
   claim every gap: Gap, minute: Minute {
     if succeeds
         and @records.has_gap(gap)
-        and gap.touches(premises)
-        and gap.has(minute)
+        and gap.may_be_at(@records.transit, premises, minute)
         and has_minute(presence.visits, minute) {
       gaps.has(gap)
     }
@@ -390,11 +406,14 @@ fn Search.add_nearby_gaps(
   for at, gap in beside {
     invariant every i in 0..at {
       every minute: Minute {
-        if beside[i].has(minute) and has_minute(presence.visits, minute) { gaps.has(beside[i]) }
+        if beside[i].may_be_at(@records.transit, premises, minute)
+            and has_minute(presence.visits, minute) {
+          gaps.has(beside[i])
+        }
       }
     }
 
-    meeting = presence.first_meeting(gap.span()) else continue
+    meeting = presence.first_meeting(gap.span_at(@records.transit, premises)) else continue
     prove stands_beside(@records, @cuts, meeting.visit.stay, gap, meeting.time)
     left.take_one()
     gaps.push(gap)
