@@ -566,6 +566,23 @@ test "an old gap at a listed market is reported only if its own animal is traced
   })
 }
 
+test "the server doesn't start if a dash is written for a blank" with scenarios {
+  dashed = sample_text.replace(",,", ",-,").replace(",\n", ",-\n")
+  expect_refusal("{dashed}kit,2026-04-30T18:00,-,glen-farm\n", ["line 2:"])
+}
+
+test "the server doesn't start if the transit list has a line of dashes" with scenarios {
+  expect_refusal(sample, ["the transit list, line 2:"], list: "town-market\n--\n")
+}
+
+test "a trace's name needs a letter or a digit" with scenarios {
+  with_transit_list(sample, "town-market\n", () => {
+    query = "forward animal bella 2026-03-01 2026-03-15 0"
+    expect ask("a", "trace - {query}") == ["refused bad-name"]
+    expect ask("a", "trace -1 {query}").last() == "done -1 1 animals 0 gaps at-limit"
+  })
+}
+
 // Moss meets clover at moor-farm, and has left before daisy comes.
 const with_moss = concat([
   with_rose,
