@@ -8,6 +8,10 @@ pub fn is_valid(name: Str) -> Bool {
     and name.bytes.all(byte => byte.is_letter() or byte.is_digit() or byte is '-' | '_' | '.' | '/')
 }
 
+spec fn has_letter_or_digit(name: Str) -> Bool {
+  any byte in name.bytes { byte is 'a'..='z' | 'A'..='Z' | '0'..='9' }
+}
+
 // Numbers names from 0, in the order in which they're first seen.
 pub type Names { ids: Map<Text, u32> = Map(), ids_by_lower_case: Map<Text, u32> = Map() }
   claim every at, entry in @ids.entry_list() { entry.value == at }
@@ -17,6 +21,9 @@ pub type Names { ids: Map<Text, u32> = Map(), ids_by_lower_case: Map<Text, u32> 
   claim every lower, id in @ids_by_lower_case {
     id < @ids.size and @ids.key_at(id).lower_ascii() == lower
   }
+
+  // A mark that stands for a blank, such as a dash, is never an animal or a premises.
+  claim every name, _ in @ids { has_letter_or_digit(name) }
 
   // No two differ only in case, so a second spelling can't split an animal or a premises in two.
   claim every a, _ in @ids {
@@ -32,6 +39,7 @@ pub fn Names.find(self, name: Str) -> u32? { @ids.get(name) }
 pub data TwoSpellings { first: Text, second: Text }
 
 pub fn Names.find_or_add(edit self, name: Str) -> u32 fails TwoSpellings {
+  proved require is_valid(name)
   claim if succeeds { @find(name) == result }
   claim fails
     == any known, _ in old @ids { known != name and known.lower_ascii() == name.lower_ascii() }
