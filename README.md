@@ -48,7 +48,7 @@ Connect with any line client, such as `nc 127.0.0.1 7070`. Here `>` marks what t
 ## The records
 The file is CSV with the columns `animal`, `time`, `from` and `to`, and its lines may be in any order. A birth has a blank `from`, and a death a blank `to`. A time is written as `2026-03-02T09:00`, with no time zone. The file is read once, at startup, and the server won't start if a line is bad or an animal's moves put it in two places at once. The last line has to end with a newline, or the file is refused as one that may have been cut short. A cut between lines can't be noticed. No cell may run over more than one line, even in the header or a column of notes, since two stray quotes would hide the moves between them. The error gives the line on which its row begins.
 
-A name is 1 to 64 letters, digits or any of `-_./`. The file is refused if two premises, or two animals, differ only in case, and the error gives both spellings and the line on which the second first appears. **Other misspellings can't be noticed,** and count as another premises or animal. Commands and the transit list match names exactly.
+A name is 1 to 64 letters, digits or any of `-_./`, and needs a letter or a digit, even if it's a trace's. So a `-` that's written for a blank is refused. The file is refused if two premises, or two animals, differ only in case, and the error gives both spellings and the line on which the second first appears. **Other misspellings, and a word such as `NA` for a blank, can't be noticed,** and count as another premises or animal. Commands and the transit list match names exactly.
 
 A move's time is the animal's first minute at `to`, and the minute before is its last at `from`. A stay runs from an arrival until the next move, if that leaves the same premises. If it leaves from somewhere else, the time between is a **gap**, and so is all the time before a first move that isn't a birth. Beside a gap, the animal is placed only for the minute in which it arrived or left.
 
@@ -117,7 +117,7 @@ That holds ten traces of a herd of a million at circle 0, or three of the deep m
 These rules go by what the moves show. An animal is taken to have stayed where it arrived if its next move leaves from there, however much later, or at a listed premises within seven days. With no next move, it's taken to have stayed until the records end, unless the premises is on the transit list. So where moves weren't recorded, a chain or a `present` can be wrong with no gap to warn of it.
 
 **The records** (src/whereabouts.stet says what moves show)
-- Each row that's read adds one move to its animal's, and changes no other. No two animals, or two premises, are taken for one, and none differ only in case.
+- Each row that's read adds one move to its animal's, and changes no other. No two animals, or two premises, are taken for one, and none differ only in case. Each has a letter or a digit in its name.
 - The loaded stays cover exactly the minutes that those moves show, in whatever order they're listed, and no animal is in two places at once. Every break in the moves is a gap, and nothing else is.
 - No stay at a premises on the transit list is longer than seven days. An animal is placed there only if its next move leaves from there within that time, or else for the minute of its arrival, with a gap from then on.
 - A file whose last line has no newline is never loaded.

@@ -1,10 +1,15 @@
 // The names of animals, premises and traces.
 
-pub const max_size = 64
+const max_size = 64
 
-// A name has to stand as one word in a reply, and can't be mistaken for its punctuation.
+pub const rule =
+  "a name is 1 to {max_size} letters, digits or any of -_./, and needs a letter or a digit"
+
+// A name has to stand as one word in a reply, and can't be mistaken for its punctuation or for a
+// mark that means a blank.
 pub fn is_valid(name: Str) -> Bool {
-  1 <= name.size <= max_size
+  name.size <= max_size
+    and name.bytes.any(byte => byte.is_letter() or byte.is_digit())
     and name.bytes.all(byte => byte.is_letter() or byte.is_digit() or byte is '-' | '_' | '.' | '/')
 }
 
@@ -67,3 +72,5 @@ pub proof fn a_number_leads_back_to_its_name(names: Names, name: Text) {
 
 expect is_valid("UK123456-700001") and is_valid("12/345/6789") and is_valid("a".repeat(64))
 expect not ["", "hill farm", "a|b", "?", "a\n", "é", "a".repeat(65)].any(name => is_valid(name))
+expect ["-1", "a.", "_Z_", "0"].all(name => is_valid(name))
+expect not ["-", "--", "_", ".", "/", "-_./"].any(name => is_valid(name))
