@@ -568,11 +568,14 @@ test "an old gap at a listed market is reported only if its own animal is traced
 
 test "the server doesn't start if a dash is written for a blank" with scenarios {
   dashed = sample_text.replace(",,", ",-,").replace(",\n", ",-\n")
-  expect_refusal("{dashed}kit,2026-04-30T18:00,-,glen-farm\n", ["line 2:"])
+  expect_refusal("{dashed}kit,2026-04-30T18:00,-,glen-farm\n", [
+    "line 2: a name is",
+    "needs a letter or a digit",
+  ])
 }
 
 test "the server doesn't start if the transit list has a line of dashes" with scenarios {
-  expect_refusal(sample, ["the transit list, line 2:"], list: "town-market\n--\n")
+  expect_refusal(sample, ["the transit list, line 2: a name is"], list: "town-market\n--\n")
 }
 
 test "a trace's name needs a letter or a digit" with scenarios {

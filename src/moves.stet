@@ -33,7 +33,7 @@ pub BadLine is Shown {
   fn text(self) -> LogLine {
     match @fault {
       :missing_column => "the columns have to include animal, time, from and to"
-      :bad_name => "line {@line}: {names.rule}"
+      :bad_name => "line {@line}: {names.rule()}"
       :two_spellings(first, second) => "line {@line}: {second} and {first} differ only in case"
       :bad_time => "line {@line}: a time is written as 2026-03-02T09:30"
       :goes_nowhere => "line {@line}: from and to have to differ"

@@ -2,8 +2,9 @@
 
 const max_size = 64
 
-pub const rule =
+pub fn rule() -> LogLine {
   "a name is 1 to {max_size} letters, digits or any of -_./, and needs a letter or a digit"
+}
 
 // A name has to stand as one word in a reply, and can't be mistaken for its punctuation or for a
 // mark that means a blank.

@@ -4,7 +4,7 @@ import ./names
 pub data NotAName { line: Size }
 
 pub NotAName is Shown {
-  fn text(self) -> LogLine { "the transit list, line {@line}: {names.rule}" }
+  fn text(self) -> LogLine { "the transit list, line {@line}: {names.rule()}" }
 }
 
 // It takes bytes, so that a line which isn't UTF-8 is refused by its number too.
