@@ -45,12 +45,16 @@ pub spec fn Gap.may_be_at(
 }
 
 // The part of the gap for which one of the premises beside it counts.
-pub fn Gap.span_at(self, transit: Set<PremisesId>, premises: PremisesId) -> Span {
+pub fn Gap.span_at(self, premises: PremisesId, is_transit: Bool) -> Span {
   proved require @touches(premises)
-  claim every minute: Minute { result.has(minute) == @may_be_at(transit, premises, minute) }
+  claim every transit: Set<PremisesId>, minute: Minute {
+    if transit.has(premises) == is_transit {
+      result.has(minute) == @may_be_at(transit, premises, minute)
+    }
+  }
 
   whole = @span()
-  if not transit.has(premises) or @earlier?.to == @later?.from {
+  if not is_transit or @earlier?.to == @later?.from {
     whole
   } else if @earlier?.to == premises {
     Span { ..whole, last: min(whole.last, whole.first + max_transit_stay - 1) }

@@ -259,9 +259,10 @@ fn Search.gaps_of_herd(self, premises: PremisesId, edit left: Room) -> List<Gap>
     every gap: Gap { result.has(gap) == is_herds_gap(@records, @query, gap) }
   }
 
+  is_transit = @records.transit.has(premises)
   var gaps = List<Gap>()
   for gap in @records.gaps_at(premises) {
-    shared = gap.span_at(@records.transit, premises).overlap(@query.window) else continue
+    shared = gap.span_at(premises, is_transit).overlap(@query.window) else continue
     prove gap.may_be_at(@records.transit, premises, shared.first)
       and @query.window.has(shared.first)
     left.take_one()
@@ -402,6 +403,7 @@ fn Search.add_nearby_gaps(
     }
   }
 
+  is_transit = @records.transit.has(premises)
   beside = @records.gaps_at(premises)
   for at, gap in beside {
     invariant every i in 0..at {
@@ -413,7 +415,7 @@ fn Search.add_nearby_gaps(
       }
     }
 
-    meeting = presence.first_meeting(gap.span_at(@records.transit, premises)) else continue
+    meeting = presence.first_meeting(gap.span_at(premises, is_transit)) else continue
     prove stands_beside(@records, @cuts, meeting.visit.stay, gap, meeting.time)
     left.take_one()
     gaps.push(gap)
