@@ -2,8 +2,6 @@
 
 ## Open questions
 - Is the end of the ticket's case 6 a slip? With rose leaving town-market at 15:00 on 9 March, it expects `1 gaps`, and the program says `2 gaps`. The market then counts from 15:00 on 2 March. Bella has left, but clover, whom `t` follows, is there until 15:59, so rose may have met her. The program keeps to the ticket's rule, and says `1 gaps` if rose leaves at 16:00, or if clover is stopped first.
-- How should a list count an animal with no recorded birth, at a time before its first move? It has no move to go by, and isn't known to have been born later. To keep rule 10, it's counted under the premises that its first move leaves, as `unknown since ?`. In the minute before that move, it's `present since ?`.
-- Should an animal be `present` at a farm during a gap? Its latest move alone would say so, but rules 5 and 10 forbid it. So after the minute of its arrival, it's `unknown` there.
 
 ## What must always hold
 1. Every chain that I'm shown is real: it starts at my herd or animal, both animals of each link were on the same premises in the same minute, and time never turns round along it.

@@ -162,7 +162,7 @@ The proofs don't rule out a panic. They begin once the files and a command have 
 No test reaches `bye full`, a shutdown partway through a list, or the resets for the server's memory and for unread output.
 
 ## Speed
-With a million animals and four million moves, the server starts in 3 s and holds 700 MB. A trace that reaches them all takes about 15 s and another 500 MB. A connection's commands wait while one circle is being found, which there takes up to 4 s, and a stop finds the circles beyond its animal again. So send many stops together: 30 take about 9 s that way, and a minute if each waits for the reply to the last. An exclusion costs the same, from the first circle that comes to its premises.
+With a million animals and four million moves, the server starts in 3 s and holds 770 MB. A trace that reaches them all takes about 15 s and another 500 MB. A connection's commands wait while one circle is being found, which there takes up to 4 s, and a stop finds the circles beyond its animal again. So send many stops together: 30 take about 9 s that way, and a minute if each waits for the reply to the last. An exclusion costs the same, from the first circle that comes to its premises.
 
 In that trace `places` takes under a second, and `animals` about a millisecond for a farm of 200, with or without a time. The longest list that the room allows, of about nine million lines, takes a minute.
 

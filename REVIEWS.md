@@ -1,4 +1,5 @@
 # Reviews
+The owner has decided cases 1 to 13. Cases 1, 2, 3, 7 and 9 are fixed, and README.md has their rules. The other eight stay as the program has them, and so do the two questions about lists that NOTES.md had open.
 
 ## 2027-01-08, at 2ace25d
 **No bug found.** All of this was tried on the built server:
