@@ -1,7 +1,7 @@
 # Notes
 
 ## Open questions
-- Is the end of the ticket's case 6 a slip? With rose leaving town-market at 15:00 on 9 March, it expects `1 gaps`, and the program says `2 gaps`. The market then counts from 15:00 on 2 March. Bella has left, but clover, whom `t` follows, is there until 15:59, so rose may have met her. The program keeps to the ticket's rule, and says `1 gaps` if rose leaves at 16:00, or if clover is stopped first.
+- Is the end of the ticket's case 6 a slip? With rose's gap ending at town-market at 15:00 on 9 March, it expects bella's trace to end with `1 gaps`, and the program says `2 gaps`. The market then counts from 15:00 on 2 March. Bella has left, but clover, whom the trace follows, is there until 15:59, so rose may have met her. The program keeps to the ticket's rule, and says `1 gaps` if rose leaves at 16:00, or if clover is stopped first.
 
 ## What must always hold
 1. Every chain that I'm shown is real: it starts at my herd or animal, both animals of each link were on the same premises in the same minute, and time never turns round along it.

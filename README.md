@@ -56,7 +56,7 @@ A move's time is the animal's first minute at `to`, and the minute before is its
 
 A trace reports a gap whose animal may have met one that it follows, or been with its herd, where the gap began or ended. A listed premises where it began counts only for 10,080 minutes, of which the arrival's is the first, and one where it ended only for the 10,080 minutes before that move. If it began and ended at the same listed premises, that counts throughout, as any unlisted one does. A gap is always reported if it falls in the time for which its own animal is traced.
 
-The list has a name on each line. It may have blank lines, repeats and CRLF, and needs no final newline. A name that no move has is ignored, with a warning on standard error. The server won't start if the list can't be read, or has a line that isn't a name.
+The transit list has a name on each line. It may have blank lines, repeats and CRLF, and needs no final newline. A name that no move has is ignored, with a warning on standard error. The server won't start if the list can't be read, or has a line that isn't a name.
 
 ## The protocol
 Each command is a line that ends with a newline, and gets its reply in order. The lines of running traces come in between, and each has its trace's name as its second word. A span is written `FIRST/LAST`, and includes both.
@@ -114,7 +114,7 @@ A connection's traces share 3.5 GiB of room, which runs out before the 4 GiB at 
 That holds ten traces of a herd of a million at circle 0, or three of the deep million-animal traces under Speed. Each figure is about the most that the thing can take, so traces often use half of what they count for.
 
 ## What's proved
-These rules go by what the moves show. An animal is taken to have stayed where it arrived if its next move leaves from there, however much later, or at a listed premises within seven days. With no next move, it's taken to have stayed until the records end, unless the premises is on the transit list. So where moves weren't recorded, a chain or a `present` can be wrong with no gap to warn of it.
+These rules go by what the moves show. An animal is taken to have stayed where it arrived if its next move leaves from there: within seven days at a listed premises, and however much later at any other. With no next move, it's taken to have stayed until the records end, unless the premises is on the transit list. So where moves weren't recorded, a chain or a `present` can be wrong with no gap to warn of it.
 
 **The records** (src/whereabouts.stet says what moves show)
 - Each row that's read adds one move to its animal's, and changes no other. No two animals, or two premises, are taken for one, and none differ only in case. Each has a letter or a digit in its name.
