@@ -1,23 +1,16 @@
 # Notes
 
-## Open questions
-- Is the end of the ticket's case 6 a slip? With rose's gap ending at town-market at 15:00 on 9 March, it expects bella's trace to end with `1 gaps`, and the program says `2 gaps`. The market then counts from 15:00 on 2 March. Bella has left, but clover, whom the trace follows, is there until 15:59, so rose may have met her. The program keeps to the ticket's rule, and says `1 gaps` if rose leaves at 16:00, or if clover is stopped first.
-
 ## What must always hold
 1. Every chain that I'm shown is real: it starts at my herd or animal, both animals of each link were on the same premises in the same minute, and time never turns round along it.
 2. I'm told of every animal that such a chain reaches, within my dates and circles.
-3. Stopping a branch never loses an animal that can be reached another way within my circles. If its only other chain is longer, it's dropped. The trace then ends `at-limit`, and widening far enough finds the animal again.
-4. Once my stop is confirmed, I'm sent no chain that goes on through that animal.
-5. No animal is placed anywhere by guessing. Where its moves don't join up, I'm told of the gap.
-6. What I do to one trace doesn't change another, whether it's mine or another officer's.
-7. No animal is kept at a listed premises by guessing, or for more than seven days in one stay. If no move shows it leaving by then, it has a gap.
-8. A trace that runs out of room says so and never says `done` for that work, and my other traces and their stops are unchanged.
-9. Once an exclusion is confirmed, I'm sent no chain with a meeting there, and I lose no animal that can be reached another way within my circles.
-10. Every animal that I hold is counted under exactly one premises, unless it was born after the list's minute, and no other animal is counted. One is `present` only where its moves show it to be in that minute.
-11. A list with no time has the same lines as one for the minute at which the records end.
-12. Asking about an earlier time changes no trace, and no later list.
-13. A file that loads has no move hidden in another's row, and no two animals or two premises that differ only in case.
-14. I'm told of every gap of an animal that I hold, in the time for which it's traced.
+3. Once my stop or exclusion is confirmed, I'm sent no chain that goes on through that animal or has a meeting on that premises, and I lose no animal that can be reached another way within my circles. If its only other chain is too long for them, it's dropped. The trace then ends `at-limit`, and widening far enough finds the animal again.
+4. No animal is placed anywhere by guessing, or kept at a listed premises for more than seven days in one stay. Where its moves don't join up, or none shows it leaving by then, it has a gap.
+5. I'm told of every gap of an animal that I hold, in the time for which it's traced, and of every gap whose animal may have been with my herd or with one that my trace follows. "Gaps" in README.md says where and when that may be.
+6. What I do to one trace doesn't change another, whether it's mine or another officer's. Asking for a list, even for an earlier time, changes no trace and no later list.
+7. A trace that runs out of room says so and never says `done` for that work, and my other traces and their stops are unchanged.
+8. Every animal that I hold is counted under exactly one premises, unless it was born after the list's minute, and no other animal is counted. One is `present` only where its moves show it to be in that minute.
+9. A list with no time has the same lines as one for the minute at which the records end.
+10. A file that loads has no move hidden in another's row, and no two animals or two premises that differ only in case.
 
 ## Other rules
 - A branch is all that's traced through one animal. The stopped animal is still a contact itself, and no chain goes on from it, however it was reached.
