@@ -3,6 +3,7 @@ import tasks
 import server/scenarios { checkpoint, send_sigterm, wait, write_bytes }
 
 const sample: [u8] = embed "../examples/moves.csv"
+const market_list: [u8] = embed "../examples/transit.txt"
 const ivy_gap = "gap t ivy after brook-farm 2026-01-10T06:00 before moor-farm 2026-04-10T08:00"
 
 fn with_server(moves: [u8], scenario: fn()) {
@@ -255,6 +256,20 @@ test "a typing mistake doesn't cost an officer their open traces" with scenarios
   })
 }
 
+// The server has to exit with 1, and its error has to have each of the phrases.
+fn expect_refusal(moves: [u8], list: [u8], options: Str, phrases: [Str]) {
+  files: List<(Str, [u8])> = [("moves.csv", moves), ("transit.txt", list)]
+  scenarios.run(main, autostart: false, files: files, () => {
+    ended = scenarios.run_command("--listen 127.0.0.1:8090 --records moves.csv {options}")
+    expect ended.exit_code == 1
+    for phrase in phrases { expect ended.stderr.contains(phrase) }
+  })
+}
+
+fn expect_moves_refused(moves: [u8], phrases: [Str]) {
+  expect_refusal(moves, market_list, each("", "--transit transit.txt"), phrases)
+}
+
 test "the server doesn't start on bad records" with scenarios {
   (moves, message) = each(
     ("animal,time,from,to\n", "there are no moves"),
@@ -264,32 +279,21 @@ test "the server doesn't start on bad records" with scenarios {
       "contradict each other at",
     ),
   )
-  scenarios.run(main, autostart: false, files: [("moves.csv", moves)], () => {
-    since = checkpoint()
-    _ = scenarios.run_command("--listen 127.0.0.1:8090 --records moves.csv")
-    expect since.exit_codes() == [1] and since.was_logged(message)
-  })
+  expect_moves_refused(moves, [message])
 }
 
 test "the server doesn't start on a file of moves that was cut short" with scenarios {
   sale = "bella,2026-03-02T15:00,town-market,"
   (moves, line) = each((concat([sample.cut_bytes(sale).0, sale]), 10), (copy sample.trim_end(), 14))
-  scenarios.run(main, autostart: false, files: [("moves.csv", moves)], () => {
-    ended = scenarios.run_command("--listen 127.0.0.1:8090 --records moves.csv")
-    message = "line {line}: the file may have been cut short, and has to end with a newline"
-    expect ended.exit_code == 1 and ended.stderr.contains(message)
-  })
+  message = "line {line}: the file may have been cut short, and has to end with a newline"
+  expect_moves_refused(moves, [message])
 }
 
 test "wherever a line of moves is cut, the error has its number and says why" with scenarios {
   lines = ["note,animal,time,from,to\n", "\r\n", "\"vu\n", "à pied\",a,2026-01-01T00:00,x,farm\r\n"]
   at = each(0..lines.size)
   moves = concat([lines[..at].join(""), lines[at].bytes[..each(1..lines[at].size)]])
-  scenarios.run(main, autostart: false, files: [("moves.csv", moves)], () => {
-    ended = scenarios.run_command("--listen 127.0.0.1:8090 --records moves.csv")
-    expect ended.exit_code == 1
-    expect ended.stderr.contains("line {at + 1}: the file may have been cut short")
-  })
+  expect_moves_refused(moves, ["line {at + 1}: the file may have been cut short"])
 }
 
 const untidy_list = "town-market\n\ntown-market\ntwon-mart\n"
@@ -377,34 +381,22 @@ test "a listed name that no move has gets one warning, and the server starts" wi
 }
 
 test "the server doesn't start on a transit list that's bad or unreadable" with scenarios {
-  (list, message) = each(("bad.txt", "the transit list, line 2:"), ("missing.txt", "missing.txt"))
-  files: List<(Str, [u8])> = [("moves.csv", sample), ("bad.txt", "town-market\ntown market\n")]
-  scenarios.run(main, autostart: false, files: files, () => {
-    ended = scenarios.run_command("--listen 127.0.0.1:8090 --records moves.csv --transit {list}")
-    expect ended.exit_code == 1 and ended.stderr.contains(message)
-  })
+  (file, message) =
+    each(("transit.txt", "the transit list, line 2:"), ("missing.txt", "missing.txt"))
+  expect_refusal(sample, "town-market\ntown market\n", "--transit {file}", [message])
 }
 
 const sample_text = sample.utf8_lossy()
-
-// The server has to exit with 1, and its error has to have each of the phrases.
-fn expect_refusal(moves: [u8], phrases: [Str], list: [u8] = "town-market\n") {
-  scenarios.run(main, autostart: false, files: [("moves.csv", moves), ("list.txt", list)], () => {
-    ended = scenarios.run_command("--listen 127.0.0.1:8090 --records moves.csv --transit list.txt")
-    expect ended.exit_code == 1
-    for phrase in phrases { expect ended.stderr.contains(phrase) }
-  })
-}
 
 test "the server doesn't start if two premises differ only in case" with scenarios {
   moves = sample_text
     .replace("brook-farm,town-market", "brook-farm,Town-Market")
     .replace("town-market,moor-farm", "Town-Market,moor-farm")
-  expect_refusal(moves, ["line 9:", "town-market", "Town-Market"])
+  expect_moves_refused(moves, ["line 9:", "town-market", "Town-Market"])
 }
 
 test "the server doesn't start if two animals differ only in case" with scenarios {
-  expect_refusal(sample_text.replace("daisy,2026-03", "Daisy,2026-03"), [
+  expect_moves_refused(sample_text.replace("daisy,2026-03", "Daisy,2026-03"), [
     "line 12:", "daisy", "Daisy",
   ])
 }
@@ -440,7 +432,7 @@ fn with_note(note: Str, on_lines: [Int]) -> Text {
 }
 
 test "the server doesn't start if two ditto marks hide a move" with scenarios {
-  expect_refusal(with_note("\"", [11, 12]), ["line 11:"])
+  expect_moves_refused(with_note("\"", [11, 12]), ["line 11:"])
 }
 
 test "a note on one line may have commas and quotes" with scenarios {
@@ -568,14 +560,15 @@ test "an old gap at a listed market is reported only if its own animal is traced
 
 test "the server doesn't start if a dash is written for a blank" with scenarios {
   dashed = sample_text.replace(",,", ",-,").replace(",\n", ",-\n")
-  expect_refusal("{dashed}kit,2026-04-30T18:00,-,glen-farm\n", [
+  expect_moves_refused("{dashed}kit,2026-04-30T18:00,-,glen-farm\n", [
     "line 2: a name is",
     "needs a letter or a digit",
   ])
 }
 
 test "the server doesn't start if the transit list has a line of dashes" with scenarios {
-  expect_refusal(sample, ["the transit list, line 2: a name is"], list: "town-market\n--\n")
+  message = "the transit list, line 2: a name is"
+  expect_refusal(sample, "town-market\n--\n", "--transit transit.txt", [message])
 }
 
 test "a trace's name needs a letter or a digit" with scenarios {
