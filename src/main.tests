@@ -2,7 +2,7 @@
 import tasks
 import server/scenarios { checkpoint, send_sigterm, wait, write_bytes }
 
-const sample: [u8] = embed "../examples/moves.csv"
+const sample: Str = embed "../examples/moves.csv"
 const market_list: [u8] = embed "../examples/transit.txt"
 const ivy_gap = "gap t ivy after brook-farm 2026-01-10T06:00 before moor-farm 2026-04-10T08:00"
 
@@ -22,6 +22,10 @@ fn with_transit_list(moves: [u8], list: [u8], scenario: fn()) {
     files: [("moves.csv", moves), ("transit.txt", list)],
     scenario,
   )
+}
+
+fn with_market_listed(moves: [u8], scenario: fn()) {
+  with_transit_list(moves, market_list, scenario)
 }
 
 // Sends a line on the named connection, which stays open, and returns the lines that come back.
@@ -50,15 +54,13 @@ test "an animal's history has its stays and its gaps" with scenarios {
 }
 
 test "a gap says when it has no start, or lies between a death and a birth" with scenarios {
-  with_server(
-    "animal,time,from,to\ncow,2026-01-01T09:00,farm,\ncow,2026-02-01T09:00,,farm\n",
-    () => {
-      expect ask("a", "history cow").last_items(2) == [
-        "history-gap cow after ? ? before farm 2026-01-01T09:00",
-        "history-gap cow after (death) 2026-01-01T09:00 before (birth) 2026-02-01T09:00",
-      ]
-    },
-  )
+  moves = "animal,time,from,to\ncow,2026-01-01T09:00,farm,\ncow,2026-02-01T09:00,,farm\n"
+  with_server(moves, () => {
+    expect ask("a", "history cow").last_items(2) == [
+      "history-gap cow after ? ? before farm 2026-01-01T09:00",
+      "history-gap cow after (death) 2026-01-01T09:00 before (birth) 2026-02-01T09:00",
+    ]
+  })
 }
 
 // Each contact's name and circle, without its chain.
@@ -112,7 +114,7 @@ test "a trace that's done can be widened, but not narrowed" with scenarios {
   })
 }
 
-const hill_farm = "forward herd hill-farm 2026-03-01 2026-03-31"
+const hill_farm_in_march = "forward herd hill-farm 2026-03-01 2026-03-31"
 
 test "a stop reroutes the animals that have another chain, and drops the others" with scenarios {
   with_server(sample, () => {
@@ -139,7 +141,7 @@ test "officers who trace at once, under one name, each see only their own stop" 
     counts = simulate(only: [], () => {
       tasks.map(
         stops,
-        animal => ask(animal, "trace t {hill_farm} 3\nstop t {animal}").last() else "",
+        animal => ask(animal, "trace t {hill_farm_in_march} 3\nstop t {animal}").last() else "",
       )
     })
 
@@ -225,7 +227,7 @@ test "a line may have 512 bytes, and may end with CR LF" with scenarios {
 
 test "a trace carries on while the longest line waits for the LF of its CR LF" with scenarios {
   with_server(sample, () => {
-    sent = "trace t {hill_farm} 0\n{"close t".pad_end(512)}\r"
+    sent = "trace t {hill_farm_in_march} 0\n{"close t".pad_end(512)}\r"
     expect write_bytes("a", sent, 1s).bytes().ends_with("done t 2 animals 0 gaps at-limit\n")
     expect ask("a", "") == ["closed t"]
   })
@@ -235,7 +237,7 @@ test "wherever a line is split, traces carry on, and it's answered once it's who
   with_server(sample, () => {
     line = "close t".pad_end(each(7, 511, 512)) + each("\n", "\r\n")
     split = each(1, line.size - 3, line.size - 2, line.size - 1)
-    first = write_bytes("a", "trace t {hill_farm} 0\n{line[..split]}", 1s)
+    first = write_bytes("a", "trace t {hill_farm_in_march} 0\n{line[..split]}", 1s)
     expect first.bytes().ends_with("done t 2 animals 0 gaps at-limit\n")
     expect write_bytes("a", line[split..], 1s).bytes() == "closed t\n"
   })
@@ -250,7 +252,7 @@ test "a browser is told goodbye, and none of its lines is carried out" with scen
 
 test "a typing mistake doesn't cost an officer their open traces" with scenarios {
   with_server(sample, () => {
-    _ = ask("a", "trace t {hill_farm} 0")
+    _ = ask("a", "trace t {hill_farm_in_march} 0")
     expect ask("a", "stpo t bella\n\nclose t")
       == ["refused not-a-command", "refused not-a-command", "closed t"]
   })
@@ -284,7 +286,7 @@ test "the server doesn't start on bad records" with scenarios {
 
 test "the server doesn't start on a file of moves that was cut short" with scenarios {
   sale = "bella,2026-03-02T15:00,town-market,"
-  (moves, line) = each((concat([sample.cut_bytes(sale).0, sale]), 10), (copy sample.trim_end(), 14))
+  (moves, line) = each((sample.cut_text(sale).0 + sale, 10), (copy sample.trim_end(), 14))
   message = "line {line}: the file may have been cut short, and has to end with a newline"
   expect_moves_refused(moves, [message])
 }
@@ -298,17 +300,20 @@ test "wherever a line of moves is cut, the error has its number and says why" wi
 
 const untidy_list = "town-market\n\ntown-market\ntwon-mart\n"
 
+// The sample, and rose, who is born at glen-farm and then makes these moves.
+fn sample_and_rose(moves: [Str]) -> Text {
+  rows = moves.map(move => "rose,{move}\n").join("")
+  "{sample}rose,2026-01-11T06:00,,glen-farm\n{rows}"
+}
+
 // Rose goes to market, and isn't heard of again.
-const with_rose = concat([
-  sample,
-  "rose,2026-01-11T06:00,,glen-farm\nrose,2026-02-02T09:00,glen-farm,town-market\n",
-])
+const rose_left_at_market = sample_and_rose(["2026-02-02T09:00,glen-farm,town-market"])
 
 const rose_gap = "rose after town-market 2026-02-02T09:00 before ? ?"
 const trace_rose = "trace t forward animal rose 2026-02-01 2026-03-31 2"
 
 test "an animal that was left at a listed market has a gap, and meets nobody" with scenarios {
-  with_transit_list(with_rose, each("town-market", untidy_list), () => {
+  with_transit_list(rose_left_at_market, each("town-market", untidy_list), () => {
     expect ask("a", trace_rose)[1..] == [
       "contact t rose circle 0 | rose 2026-02-01T00:00",
       "gap t {rose_gap}",
@@ -318,13 +323,13 @@ test "an animal that was left at a listed market has a gap, and meets nobody" wi
 }
 
 test "with no transit list, a last stay at a market runs until the records end" with scenarios {
-  with_server(with_rose, () => {
+  with_server(rose_left_at_market, () => {
     expect ask("a", trace_rose).last() == "done t 6 animals 1 gaps at-limit"
   })
 }
 
 test "a stay at a listed market is whole only if a move ends it" with scenarios {
-  with_transit_list(with_rose, "town-market\n", () => {
+  with_market_listed(rose_left_at_market, () => {
     expect ask("a", "history bella") == [
       "history bella 3 stays 0 gaps",
       "history-stay bella hill-farm 2026-01-05T06:00/2026-03-02T08:59",
@@ -340,8 +345,9 @@ test "a stay at a listed market is whole only if a move ends it" with scenarios 
   })
 }
 
-test "a trace through that market a month later has no contact or gap for her" with scenarios {
-  with_transit_list(with_rose, "town-market\n", () => {
+test "an animal that was left at a listed market is no contact or gap there a month later"
+    with scenarios {
+  with_market_listed(rose_left_at_market, () => {
     expect brief(ask("a", "trace u forward animal bella 2026-03-01 2026-03-31 1"))[1..] == [
       "contact u bella circle 0",
       "contact u daisy circle 1",
@@ -358,8 +364,8 @@ test "a trace through that market a month later has no contact or gap for her" w
 }
 
 test "an arrival at a listed market has a gap even if the records end with it" with scenarios {
-  moves = concat([with_rose, "fern,2026-04-30T12:00,moor-farm,town-market\n"])
-  with_transit_list(moves, "town-market\n", () => {
+  moves = concat([rose_left_at_market, "fern,2026-04-30T12:00,moor-farm,town-market\n"])
+  with_market_listed(moves, () => {
     expect ask("a", "history fern") == [
       "history fern 2 stays 1 gaps",
       "history-stay fern moor-farm 2026-01-08T06:00/2026-04-30T11:59",
@@ -386,44 +392,39 @@ test "the server doesn't start on a transit list that's bad or unreadable" with 
   expect_refusal(sample, "town-market\ntown market\n", "--transit {file}", [message])
 }
 
-const sample_text = sample.utf8_lossy()
-
 test "the server doesn't start if two premises differ only in case" with scenarios {
-  moves = sample_text
+  moves = sample
     .replace("brook-farm,town-market", "brook-farm,Town-Market")
     .replace("town-market,moor-farm", "Town-Market,moor-farm")
   expect_moves_refused(moves, ["line 9:", "town-market", "Town-Market"])
 }
 
 test "the server doesn't start if two animals differ only in case" with scenarios {
-  expect_moves_refused(sample_text.replace("daisy,2026-03", "Daisy,2026-03"), [
+  expect_moves_refused(sample.replace("daisy,2026-03", "Daisy,2026-03"), [
     "line 12:", "daisy", "Daisy",
   ])
 }
 
 test "an animal isn't compared with a premises, and commands match names exactly" with scenarios {
-  with_transit_list(
-    concat([sample, "Hill-Farm,2026-01-11T06:00,,hill-farm\n"]),
-    "town-market\n",
-    () => {
-      expect ask("a", "records") == ["records 7 animals 5 premises until 2026-04-30T12:00"]
-      expect ask("a", "history Bella\nhistory hill-farm\nanimals t Hill-Farm")
-        == ["refused unknown-animal", "refused unknown-animal", "refused unknown-premises"]
-    },
-  )
+  moves = concat([sample, "Hill-Farm,2026-01-11T06:00,,hill-farm\n"])
+  with_market_listed(moves, () => {
+    expect ask("a", "records") == ["records 7 animals 5 premises until 2026-04-30T12:00"]
+    expect ask("a", "history Bella\nhistory hill-farm\nanimals t Hill-Farm")
+      == ["refused unknown-animal", "refused unknown-animal", "refused unknown-premises"]
+  })
 }
 
 test "the transit list matches names exactly" with scenarios {
-  with_transit_list(with_rose, "Town-Market\nTOWN-MARKET\n", () => {
+  with_transit_list(rose_left_at_market, "Town-Market\nTOWN-MARKET\n", () => {
     expect scenarios.server_log(0).count(line => line.contains("transit list")) == 2
     expect ask("a", "history rose")[0] == "history rose 2 stays 0 gaps"
   })
 }
 
 // The sample with a column of notes, which is blank except on the given lines.
-fn with_note(note: Str, on_lines: [Int]) -> Text {
+fn sample_and_notes(note: Str, on_lines: [Int]) -> Text {
   var moves = ""
-  for at, line in sample_text.lines() {
+  for at, line in sample.lines() {
     cell = if on_lines.has(at + 1) { note } else if at == 0 { "note" } else { "" }
     moves.add("{line},{cell}\n")
   }
@@ -432,26 +433,16 @@ fn with_note(note: Str, on_lines: [Int]) -> Text {
 }
 
 test "the server doesn't start if two ditto marks hide a move" with scenarios {
-  expect_moves_refused(with_note("\"", [11, 12]), ["line 11:"])
+  expect_moves_refused(sample_and_notes("\"", [11, 12]), ["line 11:"])
 }
 
 test "a note on one line may have commas and quotes" with scenarios {
-  with_transit_list(with_note(`"lot 4, ""sold"""`, [11]), "town-market\n", () => {
+  with_market_listed(sample_and_notes(`"lot 4, ""sold"""`, [11]), () => {
     expect ask("a", "records") == ["records 6 animals 5 premises until 2026-04-30T12:00"]
   })
 }
 
-// Rose is born at glen-farm, and then makes these moves. The market is on the transit list.
-fn with_rose_moving(moves: [Str], scenario: fn()) {
-  rows = moves.map(move => "rose,{move}\n").join("")
-  with_transit_list(
-    "{sample_text}rose,2026-01-11T06:00,,glen-farm\n{rows}",
-    "town-market\n",
-    scenario,
-  )
-}
-
-const trace_bella = "trace t forward animal bella 2026-03-01 2026-04-30 5"
+const bella_in_march_and_april = "forward animal bella 2026-03-01 2026-04-30"
 
 // A trace's lines about rose, without their chains, and its `done`.
 fn news_of_rose(request: Str) -> List<Text> {
@@ -460,28 +451,29 @@ fn news_of_rose(request: Str) -> List<Text> {
 
 test "an animal that next leaves a listed market months later has a gap, and meets nobody"
     with scenarios {
-  with_rose_moving(
-    ["2026-02-02T09:00,glen-farm,town-market", "2026-04-20T15:00,town-market,glen-farm"],
-    () => {
-      gap = "rose after town-market 2026-02-02T09:00 before town-market 2026-04-20T15:00"
-      expect news_of_rose(trace_bella) == ["gap t {gap}", "done t 6 animals 2 gaps exhausted"]
+  moves = sample_and_rose([
+    "2026-02-02T09:00,glen-farm,town-market", "2026-04-20T15:00,town-market,glen-farm",
+  ])
+  with_market_listed(moves, () => {
+    gap = "rose after town-market 2026-02-02T09:00 before town-market 2026-04-20T15:00"
+    expect news_of_rose("trace t {bella_in_march_and_april} 5")
+      == ["gap t {gap}", "done t 6 animals 2 gaps exhausted"]
 
-      _ = ask("a", "trace r forward animal rose 2026-03-01 2026-04-30 5")
-      for time in ["2026-02-02T09:00", "2026-03-15", "2026-04-20T14:59"] {
-        expect ask("a", "animals r town-market {time}")[1..]
-          == ["animal r rose circle 0 unknown since 2026-02-02T09:00"]
-      }
+    _ = ask("a", "trace r forward animal rose 2026-03-01 2026-04-30 5")
+    for time in ["2026-02-02T09:00", "2026-03-15", "2026-04-20T14:59"] {
+      expect ask("a", "animals r town-market {time}")[1..]
+        == ["animal r rose circle 0 unknown since 2026-02-02T09:00"]
+    }
 
-      expect ask("a", "history rose") == [
-        "history rose 4 stays 1 gaps",
-        "history-stay rose glen-farm 2026-01-11T06:00/2026-02-02T08:59",
-        "history-stay rose town-market 2026-02-02T09:00/2026-02-02T09:00",
-        "history-stay rose town-market 2026-04-20T14:59/2026-04-20T14:59",
-        "history-stay rose glen-farm 2026-04-20T15:00/2026-04-30T12:00",
-        "history-gap {gap}",
-      ]
-    },
-  )
+    expect ask("a", "history rose") == [
+      "history rose 4 stays 1 gaps",
+      "history-stay rose glen-farm 2026-01-11T06:00/2026-02-02T08:59",
+      "history-stay rose town-market 2026-02-02T09:00/2026-02-02T09:00",
+      "history-stay rose town-market 2026-04-20T14:59/2026-04-20T14:59",
+      "history-stay rose glen-farm 2026-04-20T15:00/2026-04-30T12:00",
+      "history-gap {gap}",
+    ]
+  })
 }
 
 test "a stay at a listed market may last seven days, and not a minute more" with scenarios {
@@ -491,8 +483,9 @@ test "a stay at a listed market may last seven days, and not a minute more" with
     ("09:00", "contact t rose circle 1", "7 animals 1 gaps"),
     ("09:01", gap, "6 animals 2 gaps"),
   )
-  with_rose_moving([arrival, "2026-03-03T{left},town-market,glen-farm"], () => {
-    expect news_of_rose(trace_bella) == [line, "done t {totals} exhausted"]
+  with_market_listed(sample_and_rose([arrival, "2026-03-03T{left},town-market,glen-farm"]), () => {
+    expect news_of_rose("trace t {bella_in_march_and_april} 5")
+      == [line, "done t {totals} exhausted"]
   })
 }
 
@@ -508,23 +501,25 @@ fn expect_gap_of_rose(request: Str, gap: Str, is_reported: Bool) {
 
 test "a listed market where a gap began counts for seven days from the arrival" with scenarios {
   (arrived, is_reported) = each(("2026-02-23T09:01", true), ("2026-02-23T09:00", false))
-  with_rose_moving(["{arrived},glen-farm,town-market"], () => {
-    expect_gap_of_rose(trace_bella, "after town-market {arrived} before ? ?", is_reported)
+  with_market_listed(sample_and_rose(["{arrived},glen-farm,town-market"]), () => {
+    gap = "after town-market {arrived} before ? ?"
+    expect_gap_of_rose("trace t {bella_in_march_and_april} 5", gap, is_reported)
   })
 }
 
 // Bella's last minute at the market is 14:59 on 2 March, and clover's is 15:59.
 test "a listed market where a gap ended counts for the seven days before that move" with scenarios {
-  stopping_clover = "{trace_bella}\nstop t clover"
+  whole_trace = "trace t {bella_in_march_and_april} 5"
+  stopping_clover = "{whole_trace}\nstop t clover"
   (request, left, is_reported) = each(
-    (trace_bella, "2026-03-09T14:59", true),
-    (trace_bella, "2026-03-09T15:00", true),
-    (trace_bella, "2026-03-09T15:59", true),
-    (trace_bella, "2026-03-09T16:00", false),
+    (whole_trace, "2026-03-09T14:59", true),
+    (whole_trace, "2026-03-09T15:00", true),
+    (whole_trace, "2026-03-09T15:59", true),
+    (whole_trace, "2026-03-09T16:00", false),
     (stopping_clover, "2026-03-09T14:59", true),
     (stopping_clover, "2026-03-09T15:00", false),
   )
-  with_rose_moving(["{left},town-market,glen-farm"], () => {
+  with_market_listed(sample_and_rose(["{left},town-market,glen-farm"]), () => {
     gap = "after glen-farm 2026-01-11T06:00 before town-market {left}"
     expect_gap_of_rose(request, gap, is_reported)
   })
@@ -532,7 +527,7 @@ test "a listed market where a gap ended counts for the seven days before that mo
 
 test "a trace of a listed market has a gap for seven days from its start, and no contact"
     with scenarios {
-  with_transit_list(with_rose, "town-market\n", () => {
+  with_market_listed(rose_left_at_market, () => {
     market = "{each("forward", "backward")} herd town-market"
     expect news_of_rose("trace u {market} 2026-02-09T08:59 2026-03-31 0")
       == ["gap u {rose_gap}", "done u 2 animals 1 gaps at-limit"]
@@ -542,15 +537,16 @@ test "a trace of a listed market has a gap for seven days from its start, and no
 }
 
 test "an excluded market doesn't count for a gap, even within the seven days" with scenarios {
-  with_rose_moving(["2026-03-01T09:00,glen-farm,town-market"], () => {
-    expect news_of_rose("{trace_bella}\nexclude t town-market")
+  with_market_listed(sample_and_rose(["2026-03-01T09:00,glen-farm,town-market"]), () => {
+    expect news_of_rose("trace t {bella_in_march_and_april} 5\nexclude t town-market")
       == ["done t 6 animals 1 gaps exhausted"]
   })
 }
 
 test "an old gap at a listed market is reported only if its own animal is traced" with scenarios {
-  with_transit_list(with_rose, "town-market\n", () => {
-    expect news_of_rose(trace_bella) == ["done t 6 animals 1 gaps exhausted"]
+  with_market_listed(rose_left_at_market, () => {
+    expect news_of_rose("trace t {bella_in_march_and_april} 5")
+      == ["done t 6 animals 1 gaps exhausted"]
     expect news_of_rose("trace m forward herd town-market 2026-03-01 2026-04-30 5")
       == ["done m 6 animals 1 gaps exhausted"]
     expect news_of_rose("trace r forward animal rose 2026-03-01 2026-04-30 5")
@@ -559,7 +555,7 @@ test "an old gap at a listed market is reported only if its own animal is traced
 }
 
 test "the server doesn't start if a dash is written for a blank" with scenarios {
-  dashed = sample_text.replace(",,", ",-,").replace(",\n", ",-\n")
+  dashed = sample.replace(",,", ",-,").replace(",\n", ",-\n")
   expect_moves_refused("{dashed}kit,2026-04-30T18:00,-,glen-farm\n", [
     "line 2: a name is",
     "needs a letter or a digit",
@@ -572,7 +568,7 @@ test "the server doesn't start if the transit list has a line of dashes" with sc
 }
 
 test "a trace's name needs a letter or a digit" with scenarios {
-  with_transit_list(sample, "town-market\n", () => {
+  with_market_listed(sample, () => {
     query = "forward animal bella 2026-03-01 2026-03-15 0"
     expect ask("a", "trace - {query}") == ["refused bad-name"]
     expect ask("a", "trace -1 {query}").last() == "done -1 1 animals 0 gaps at-limit"
@@ -580,17 +576,15 @@ test "a trace's name needs a letter or a digit" with scenarios {
 }
 
 // Moss meets clover at moor-farm, and has left before daisy comes.
-const with_moss = concat([
-  with_rose,
-  "moss,2026-01-12T06:00,,moor-farm\nmoss,2026-03-10T08:00,moor-farm,glen-farm\n",
-])
+const rose_and_moss = rose_left_at_market
+  + "moss,2026-01-12T06:00,,moor-farm\nmoss,2026-03-10T08:00,moor-farm,glen-farm\n"
 
-const from_bella = "forward animal bella 2026-03-01 2026-03-31"
+const bella_in_march = "forward animal bella 2026-03-01 2026-03-31"
 const trace_market = "trace v backward herd town-market 2026-02-01 2026-03-31 0"
 
 test "an exclusion reroutes or drops just the chains with a meeting there" with scenarios {
-  with_transit_list(with_moss, "town-market\n", () => {
-    expect ask("a", "trace t {from_bella} 5").last() == "done t 6 animals 1 gaps exhausted"
+  with_market_listed(rose_and_moss, () => {
+    expect ask("a", "trace t {bella_in_march} 5").last() == "done t 6 animals 1 gaps exhausted"
 
     lines = ask("a", "exclude t town-market")
     expect brief(lines) == [
@@ -612,8 +606,8 @@ test "an exclusion reroutes or drops just the chains with a meeting there" with 
 }
 
 test "widening finds no contact and no gap by way of an excluded premises" with scenarios {
-  with_transit_list(with_moss, "town-market\n", () => {
-    _ = ask("a", "trace u {from_bella} 0")
+  with_market_listed(rose_and_moss, () => {
+    _ = ask("a", "trace u {bella_in_march} 0")
     expect ask("a", "exclude u town-market")
       == ["excluded u town-market", "done u 1 animals 0 gaps at-limit"]
     expect brief(ask("a", "widen u 1"))[1..] == [
@@ -632,7 +626,7 @@ test "widening finds no contact and no gap by way of an excluded premises" with 
 
 test "a traced animal's own gap is reported, though it began on an excluded premises"
     with scenarios {
-  with_transit_list(with_moss, "town-market\n", () => {
+  with_market_listed(rose_and_moss, () => {
     expect brief(ask("a", "{trace_rose}\nexclude t town-market"))[1..] == [
       "excluded t town-market",
       "contact t rose circle 0",
@@ -643,8 +637,8 @@ test "a traced animal's own gap is reported, though it began on an excluded prem
 }
 
 test "a list of places waits for its trace, and so do later commands" with scenarios {
-  with_transit_list(with_moss, "town-market\n", () => {
-    expect ask("a", "trace t {from_bella} 5\nplaces t\nclose t").last_items(6) == [
+  with_market_listed(rose_and_moss, () => {
+    expect ask("a", "trace t {bella_in_march} 5\nplaces t\nclose t").last_items(6) == [
       "done t 6 animals 1 gaps exhausted",
       "places t 3 premises 6 animals at 2026-04-30T12:00",
       "place t vale-farm circle 0 1 present 1 dead 0 unknown",
@@ -656,8 +650,9 @@ test "a list of places waits for its trace, and so do later commands" with scena
 }
 
 test "other traces carry on while a list waits, and it doesn't wait for them" with scenarios {
-  with_transit_list(with_moss, "town-market\n", () => {
-    traces = "trace long {from_bella} 5\ntrace t {from_bella} 1\ntrace short {from_bella} 0"
+  with_market_listed(rose_and_moss, () => {
+    traces =
+      "trace long {bella_in_march} 5\ntrace t {bella_in_march} 1\ntrace short {bella_in_march} 0"
     starts = ask("a", "{traces}\nplaces t\nrecords").map(line => line.words().list()[..2].join(" "))
     expect starts.filter(start => start.cut(' ').0 is not "contact" | "gap" | "started")
       == ["done short", "done t", "places t", "place t", "place t", "records 8", "done long"]
@@ -665,9 +660,9 @@ test "other traces carry on while a list waits, and it doesn't wait for them" wi
 }
 
 test "places has stopped animals and excluded premises, but no dropped animals" with scenarios {
-  with_transit_list(with_moss, "town-market\n", () => {
+  with_market_listed(rose_and_moss, () => {
     for request in [
-      "trace t {from_bella} 5",
+      "trace t {bella_in_march} 5",
       "exclude t town-market",
       "exclude t moor-farm",
       "stop t daisy",
@@ -684,8 +679,8 @@ test "places has stopped animals and excluded premises, but no dropped animals" 
 }
 
 test "the animals under a premises are listed, each in the circle that's now held" with scenarios {
-  with_transit_list(with_moss, "town-market\n", () => {
-    _ = ask("a", "trace t {from_bella} 5")
+  with_market_listed(rose_and_moss, () => {
+    _ = ask("a", "trace t {bella_in_march} 5")
     expect ask("a", "animals t hill-farm") == ["animals t hill-farm 0 animals at 2026-04-30T12:00"]
     expect ask("a", "animals t vale-farm") == [
       "animals t vale-farm 2 animals at 2026-04-30T12:00",
@@ -704,10 +699,10 @@ test "the animals under a premises are listed, each in the circle that's now hel
 
 test "officers who trace at once, under one name, each count after their own exclusion"
     with scenarios {
-  with_transit_list(with_moss, "town-market\n", () => {
+  with_market_listed(rose_and_moss, () => {
     lasts = simulate(only: [], () => {
       tasks.map(["glen-farm", "town-market", "moor-farm"], premises => {
-        ask(premises, "trace t {from_bella} 5\nexclude t {premises}\nplaces t").last() else ""
+        ask(premises, "trace t {bella_in_march} 5\nexclude t {premises}\nplaces t").last() else ""
       })
     })
 
@@ -720,7 +715,7 @@ test "officers who trace at once, under one name, each count after their own exc
 }
 
 test "an animal that was left at a listed market is counted there as unknown" with scenarios {
-  with_transit_list(with_moss, "town-market\n", () => {
+  with_market_listed(rose_and_moss, () => {
     _ = ask("a", trace_market)
     expect ask("a", "places v") == [
       "places v 3 premises 3 animals at 2026-04-30T12:00",
@@ -736,7 +731,7 @@ test "an animal that was left at a listed market is counted there as unknown" wi
 }
 
 test "a command about premises is refused for the first thing that's wrong with it" with scenarios {
-  with_transit_list(with_moss, "town-market\n", () => {
+  with_market_listed(rose_and_moss, () => {
     _ = ask("a", trace_market)
     for (request, why) in [
       ("exclude v town-market", "own-herd"),
@@ -756,8 +751,8 @@ test "a command about premises is refused for the first thing that's wrong with 
 }
 
 fn with_bella_traced(scenario: fn()) {
-  with_transit_list(with_moss, "town-market\n", () => {
-    _ = ask("a", "trace t {from_bella} 5")
+  with_market_listed(rose_and_moss, () => {
+    _ = ask("a", "trace t {bella_in_march} 5")
     scenario()
   })
 }
@@ -875,7 +870,7 @@ test "a list with a time waits for its trace, unless the time is refused" with s
 
 test "an officer may pause for up to an hour, but only with a trace open" with scenarios {
   with_server(sample, () => {
-    _ = ask("tracing", "trace t {hill_farm} 0")
+    _ = ask("tracing", "trace t {hill_farm_in_march} 0")
     _ = ask("browsing", "records")
     wait(59m)
     expect write_bytes("browsing", "", 1s).bytes() == "bye idle\n"
