@@ -1,12 +1,12 @@
 // These tests run the real main on a simulated network and clock.
 import tasks
 import server/scenarios { checkpoint, send_sigterm, wait, write_bytes }
+import ./scenes/samples {
+  bella_in_march, bella_in_march_and_april, hill_farm_in_march, ivy_gap, market_list, rose_and_moss,
+  rose_gap, rose_left_at_market, sample, sample_and_rose, trace_market, trace_rose, untidy_list,
+}
 
-const sample: Str = embed "../examples/moves.csv"
-const market_list: [u8] = embed "../examples/transit.txt"
-const ivy_gap = "gap t ivy after brook-farm 2026-01-10T06:00 before moor-farm 2026-04-10T08:00"
-
-fn with_server(moves: [u8], scenario: fn()) {
+pub fn with_server(moves: [u8], scenario: fn()) {
   scenarios.run(
     main,
     settings: ["--listen", "127.0.0.1:8090", "--records", "moves.csv"],
@@ -15,7 +15,7 @@ fn with_server(moves: [u8], scenario: fn()) {
   )
 }
 
-fn with_transit_list(moves: [u8], list: [u8], scenario: fn()) {
+pub fn with_transit_list(moves: [u8], list: [u8], scenario: fn()) {
   scenarios.run(
     main,
     settings: ["--listen", "127.0.0.1:8090", "--records", "moves.csv", "--transit", "transit.txt"],
@@ -24,18 +24,141 @@ fn with_transit_list(moves: [u8], list: [u8], scenario: fn()) {
   )
 }
 
-fn with_market_listed(moves: [u8], scenario: fn()) {
+pub fn with_market_listed(moves: [u8], scenario: fn()) {
   with_transit_list(moves, market_list, scenario)
 }
 
 // Sends a line on the named connection, which stays open, and returns the lines that come back.
-fn ask(connection: Str, request: Str) -> List<Text> {
+pub fn ask(connection: Str, request: Str) -> List<Text> {
   write_bytes(connection, "{request}\n", 1s).bytes().utf8_lossy().lines().map(line => copy line)
 }
+
+// Each contact's name and circle, without its chain.
+pub fn brief(lines: [Text]) -> List<Text> { lines.map(line => copy line.cut_text(" | ").0) }
 
 test "the server says what its records cover" with scenarios {
   with_server(sample, () => {
     expect ask("a", "records") == ["records 6 animals 5 premises until 2026-04-30T12:00"]
+  })
+}
+
+// The server has to exit with 1, and its error has to have each of the phrases.
+fn expect_refusal(moves: [u8], list: [u8], options: Str, phrases: [Str]) {
+  files: List<(Str, [u8])> = [("moves.csv", moves), ("transit.txt", list)]
+  scenarios.run(main, autostart: false, files: files, () => {
+    ended = scenarios.run_command("--listen 127.0.0.1:8090 --records moves.csv {options}")
+    expect ended.exit_code == 1
+    for phrase in phrases { expect ended.stderr.contains(phrase) }
+  })
+}
+
+fn expect_moves_refused(moves: [u8], phrases: [Str]) {
+  expect_refusal(moves, market_list, each("", "--transit transit.txt"), phrases)
+}
+
+test "the server doesn't start on bad records" with scenarios {
+  (moves, message) = each(
+    ("animal,time,from,to\n", "there are no moves"),
+    ("animal,time,from,to\nbella,yesterday,,hill-farm\n", "line 2: a time is written as"),
+    (
+      "animal,time,from,to\nbella,2026-01-05T06:00,,a\nbella,2026-01-05T06:00,,b\n",
+      "contradict each other at",
+    ),
+  )
+  expect_moves_refused(moves, [message])
+}
+
+test "the server doesn't start on a file of moves that was cut short" with scenarios {
+  sale = "bella,2026-03-02T15:00,town-market,"
+  (moves, line) = each((sample.cut_text(sale).0 + sale, 10), (copy sample.trim_end(), 14))
+  message = "line {line}: the file may have been cut short, and has to end with a newline"
+  expect_moves_refused(moves, [message])
+}
+
+test "wherever a line of moves is cut, the error has its number and says why" with scenarios {
+  lines = ["note,animal,time,from,to\n", "\r\n", "\"vu\n", "à pied\",a,2026-01-01T00:00,x,farm\r\n"]
+  at = each(0..lines.size)
+  moves = concat([lines[..at].join(""), lines[at].bytes[..each(1..lines[at].size)]])
+  expect_moves_refused(moves, ["line {at + 1}: the file may have been cut short"])
+}
+
+test "the server doesn't start if two premises differ only in case" with scenarios {
+  moves = sample
+    .replace("brook-farm,town-market", "brook-farm,Town-Market")
+    .replace("town-market,moor-farm", "Town-Market,moor-farm")
+  expect_moves_refused(moves, ["line 9:", "town-market", "Town-Market"])
+}
+
+test "the server doesn't start if two animals differ only in case" with scenarios {
+  expect_moves_refused(sample.replace("daisy,2026-03", "Daisy,2026-03"), [
+    "line 12:", "daisy", "Daisy",
+  ])
+}
+
+test "an animal isn't compared with a premises, and commands match names exactly" with scenarios {
+  moves = concat([sample, "Hill-Farm,2026-01-11T06:00,,hill-farm\n"])
+  with_market_listed(moves, () => {
+    expect ask("a", "records") == ["records 7 animals 5 premises until 2026-04-30T12:00"]
+    expect ask("a", "history Bella\nhistory hill-farm\nanimals t Hill-Farm")
+      == ["refused unknown-animal", "refused unknown-animal", "refused unknown-premises"]
+  })
+}
+
+test "the server doesn't start if a dash is written for a blank" with scenarios {
+  dashed = sample.replace(",,", ",-,").replace(",\n", ",-\n")
+  expect_moves_refused("{dashed}kit,2026-04-30T18:00,-,glen-farm\n", [
+    "line 2: a name is",
+    "needs a letter or a digit",
+  ])
+}
+
+// The sample with a column of notes, which is blank except on the given lines.
+fn sample_and_notes(note: Str, on_lines: [Int]) -> Text {
+  var moves = ""
+  for at, line in sample.lines() {
+    cell = if on_lines.has(at + 1) { note } else if at == 0 { "note" } else { "" }
+    moves.add("{line},{cell}\n")
+  }
+
+  moves
+}
+
+test "the server doesn't start if two ditto marks hide a move" with scenarios {
+  expect_moves_refused(sample_and_notes("\"", [11, 12]), ["line 11:"])
+}
+
+test "a note on one line may have commas and quotes" with scenarios {
+  with_market_listed(sample_and_notes(`"lot 4, ""sold"""`, [11]), () => {
+    expect ask("a", "records") == ["records 6 animals 5 premises until 2026-04-30T12:00"]
+  })
+}
+
+test "the server doesn't start on a transit list that's bad or unreadable" with scenarios {
+  (file, message) =
+    each(("transit.txt", "the transit list, line 2:"), ("missing.txt", "missing.txt"))
+  expect_refusal(sample, "town-market\ntown market\n", "--transit {file}", [message])
+}
+
+test "the server doesn't start if the transit list has a line of dashes" with scenarios {
+  message = "the transit list, line 2: a name is"
+  expect_refusal(sample, "town-market\n--\n", "--transit transit.txt", [message])
+}
+
+test "a listed name that no move has gets one warning, and the server starts" with scenarios {
+  with_transit_list(sample, untidy_list.repeat(each(1, 2)), () => {
+    [warning] = scenarios.server_log(0).filter(line => line.contains("transit list")) else {
+      panic("there has to be one warning")
+    }
+
+    expect warning.contains("twon-mart")
+    expect ask("a", "records") == ["records 6 animals 5 premises until 2026-04-30T12:00"]
+  })
+}
+
+test "the transit list matches names exactly" with scenarios {
+  with_transit_list(rose_left_at_market, "Town-Market\nTOWN-MARKET\n", () => {
+    expect scenarios.server_log(0).count(line => line.contains("transit list")) == 2
+    expect ask("a", "history rose")[0] == "history rose 2 stays 0 gaps"
   })
 }
 
@@ -62,9 +185,6 @@ test "a gap says when it has no start, or lies between a death and a birth" with
     ]
   })
 }
-
-// Each contact's name and circle, without its chain.
-fn brief(lines: [Text]) -> List<Text> { lines.map(line => copy line.cut_text(" | ").0) }
 
 test "a forward trace streams widening circles, each contact with its chain" with scenarios {
   with_server(sample, () => {
@@ -113,8 +233,6 @@ test "a trace that's done can be widened, but not narrowed" with scenarios {
       == ["widened t 2", "contact t fern circle 2", ivy_gap, "done t 4 animals 1 gaps at-limit"]
   })
 }
-
-const hill_farm_in_march = "forward herd hill-farm 2026-03-01 2026-03-31"
 
 test "a stop reroutes the animals that have another chain, and drops the others" with scenarios {
   with_server(sample, () => {
@@ -258,60 +376,6 @@ test "a typing mistake doesn't cost an officer their open traces" with scenarios
   })
 }
 
-// The server has to exit with 1, and its error has to have each of the phrases.
-fn expect_refusal(moves: [u8], list: [u8], options: Str, phrases: [Str]) {
-  files: List<(Str, [u8])> = [("moves.csv", moves), ("transit.txt", list)]
-  scenarios.run(main, autostart: false, files: files, () => {
-    ended = scenarios.run_command("--listen 127.0.0.1:8090 --records moves.csv {options}")
-    expect ended.exit_code == 1
-    for phrase in phrases { expect ended.stderr.contains(phrase) }
-  })
-}
-
-fn expect_moves_refused(moves: [u8], phrases: [Str]) {
-  expect_refusal(moves, market_list, each("", "--transit transit.txt"), phrases)
-}
-
-test "the server doesn't start on bad records" with scenarios {
-  (moves, message) = each(
-    ("animal,time,from,to\n", "there are no moves"),
-    ("animal,time,from,to\nbella,yesterday,,hill-farm\n", "line 2: a time is written as"),
-    (
-      "animal,time,from,to\nbella,2026-01-05T06:00,,a\nbella,2026-01-05T06:00,,b\n",
-      "contradict each other at",
-    ),
-  )
-  expect_moves_refused(moves, [message])
-}
-
-test "the server doesn't start on a file of moves that was cut short" with scenarios {
-  sale = "bella,2026-03-02T15:00,town-market,"
-  (moves, line) = each((sample.cut_text(sale).0 + sale, 10), (copy sample.trim_end(), 14))
-  message = "line {line}: the file may have been cut short, and has to end with a newline"
-  expect_moves_refused(moves, [message])
-}
-
-test "wherever a line of moves is cut, the error has its number and says why" with scenarios {
-  lines = ["note,animal,time,from,to\n", "\r\n", "\"vu\n", "à pied\",a,2026-01-01T00:00,x,farm\r\n"]
-  at = each(0..lines.size)
-  moves = concat([lines[..at].join(""), lines[at].bytes[..each(1..lines[at].size)]])
-  expect_moves_refused(moves, ["line {at + 1}: the file may have been cut short"])
-}
-
-const untidy_list = "town-market\n\ntown-market\ntwon-mart\n"
-
-// The sample, and rose, who is born at glen-farm and then makes these moves.
-fn sample_and_rose(moves: [Str]) -> Text {
-  rows = moves.map(move => "rose,{move}\n").join("")
-  "{sample}rose,2026-01-11T06:00,,glen-farm\n{rows}"
-}
-
-// Rose goes to market, and isn't heard of again.
-const rose_left_at_market = sample_and_rose(["2026-02-02T09:00,glen-farm,town-market"])
-
-const rose_gap = "rose after town-market 2026-02-02T09:00 before ? ?"
-const trace_rose = "trace t forward animal rose 2026-02-01 2026-03-31 2"
-
 test "an animal that was left at a listed market has a gap, and meets nobody" with scenarios {
   with_transit_list(rose_left_at_market, each("town-market", untidy_list), () => {
     expect ask("a", trace_rose)[1..] == [
@@ -374,75 +438,6 @@ test "an arrival at a listed market has a gap even if the records end with it" w
     ]
   })
 }
-
-test "a listed name that no move has gets one warning, and the server starts" with scenarios {
-  with_transit_list(sample, untidy_list.repeat(each(1, 2)), () => {
-    [warning] = scenarios.server_log(0).filter(line => line.contains("transit list")) else {
-      panic("there has to be one warning")
-    }
-
-    expect warning.contains("twon-mart")
-    expect ask("a", "records") == ["records 6 animals 5 premises until 2026-04-30T12:00"]
-  })
-}
-
-test "the server doesn't start on a transit list that's bad or unreadable" with scenarios {
-  (file, message) =
-    each(("transit.txt", "the transit list, line 2:"), ("missing.txt", "missing.txt"))
-  expect_refusal(sample, "town-market\ntown market\n", "--transit {file}", [message])
-}
-
-test "the server doesn't start if two premises differ only in case" with scenarios {
-  moves = sample
-    .replace("brook-farm,town-market", "brook-farm,Town-Market")
-    .replace("town-market,moor-farm", "Town-Market,moor-farm")
-  expect_moves_refused(moves, ["line 9:", "town-market", "Town-Market"])
-}
-
-test "the server doesn't start if two animals differ only in case" with scenarios {
-  expect_moves_refused(sample.replace("daisy,2026-03", "Daisy,2026-03"), [
-    "line 12:", "daisy", "Daisy",
-  ])
-}
-
-test "an animal isn't compared with a premises, and commands match names exactly" with scenarios {
-  moves = concat([sample, "Hill-Farm,2026-01-11T06:00,,hill-farm\n"])
-  with_market_listed(moves, () => {
-    expect ask("a", "records") == ["records 7 animals 5 premises until 2026-04-30T12:00"]
-    expect ask("a", "history Bella\nhistory hill-farm\nanimals t Hill-Farm")
-      == ["refused unknown-animal", "refused unknown-animal", "refused unknown-premises"]
-  })
-}
-
-test "the transit list matches names exactly" with scenarios {
-  with_transit_list(rose_left_at_market, "Town-Market\nTOWN-MARKET\n", () => {
-    expect scenarios.server_log(0).count(line => line.contains("transit list")) == 2
-    expect ask("a", "history rose")[0] == "history rose 2 stays 0 gaps"
-  })
-}
-
-// The sample with a column of notes, which is blank except on the given lines.
-fn sample_and_notes(note: Str, on_lines: [Int]) -> Text {
-  var moves = ""
-  for at, line in sample.lines() {
-    cell = if on_lines.has(at + 1) { note } else if at == 0 { "note" } else { "" }
-    moves.add("{line},{cell}\n")
-  }
-
-  moves
-}
-
-test "the server doesn't start if two ditto marks hide a move" with scenarios {
-  expect_moves_refused(sample_and_notes("\"", [11, 12]), ["line 11:"])
-}
-
-test "a note on one line may have commas and quotes" with scenarios {
-  with_market_listed(sample_and_notes(`"lot 4, ""sold"""`, [11]), () => {
-    expect ask("a", "records") == ["records 6 animals 5 premises until 2026-04-30T12:00"]
-  })
-}
-
-const bella_in_march_and_april = "forward animal bella 2026-03-01 2026-04-30"
 
 // A trace's lines about rose, without their chains, and its `done`.
 fn news_of_rose(request: Str) -> List<Text> {
@@ -554,19 +549,6 @@ test "an old gap at a listed market is reported only if its own animal is traced
   })
 }
 
-test "the server doesn't start if a dash is written for a blank" with scenarios {
-  dashed = sample.replace(",,", ",-,").replace(",\n", ",-\n")
-  expect_moves_refused("{dashed}kit,2026-04-30T18:00,-,glen-farm\n", [
-    "line 2: a name is",
-    "needs a letter or a digit",
-  ])
-}
-
-test "the server doesn't start if the transit list has a line of dashes" with scenarios {
-  message = "the transit list, line 2: a name is"
-  expect_refusal(sample, "town-market\n--\n", "--transit transit.txt", [message])
-}
-
 test "a trace's name needs a letter or a digit" with scenarios {
   with_market_listed(sample, () => {
     query = "forward animal bella 2026-03-01 2026-03-15 0"
@@ -574,13 +556,6 @@ test "a trace's name needs a letter or a digit" with scenarios {
     expect ask("a", "trace -1 {query}").last() == "done -1 1 animals 0 gaps at-limit"
   })
 }
-
-// Moss meets clover at moor-farm, and has left before daisy comes.
-const rose_and_moss = rose_left_at_market
-  + "moss,2026-01-12T06:00,,moor-farm\nmoss,2026-03-10T08:00,moor-farm,glen-farm\n"
-
-const bella_in_march = "forward animal bella 2026-03-01 2026-03-31"
-const trace_market = "trace v backward herd town-market 2026-02-01 2026-03-31 0"
 
 test "an exclusion reroutes or drops just the chains with a meeting there" with scenarios {
   with_market_listed(rose_and_moss, () => {
@@ -636,100 +611,6 @@ test "a traced animal's own gap is reported, though it began on an excluded prem
   })
 }
 
-test "a list of places waits for its trace, and so do later commands" with scenarios {
-  with_market_listed(rose_and_moss, () => {
-    expect ask("a", "trace t {bella_in_march} 5\nplaces t\nclose t").last_items(6) == [
-      "done t 6 animals 1 gaps exhausted",
-      "places t 3 premises 6 animals at 2026-04-30T12:00",
-      "place t vale-farm circle 0 1 present 1 dead 0 unknown",
-      "place t moor-farm circle 1 3 present 0 dead 0 unknown",
-      "place t glen-farm circle 2 1 present 0 dead 0 unknown",
-      "closed t",
-    ]
-  })
-}
-
-test "other traces carry on while a list waits, and it doesn't wait for them" with scenarios {
-  with_market_listed(rose_and_moss, () => {
-    traces =
-      "trace long {bella_in_march} 5\ntrace t {bella_in_march} 1\ntrace short {bella_in_march} 0"
-    starts = ask("a", "{traces}\nplaces t\nrecords").map(line => line.words().list()[..2].join(" "))
-    expect starts.filter(start => start.cut(' ').0 is not "contact" | "gap" | "started")
-      == ["done short", "done t", "places t", "place t", "place t", "records 8", "done long"]
-  })
-}
-
-test "places has stopped animals and excluded premises, but no dropped animals" with scenarios {
-  with_market_listed(rose_and_moss, () => {
-    for request in [
-      "trace t {bella_in_march} 5",
-      "exclude t town-market",
-      "exclude t moor-farm",
-      "stop t daisy",
-    ] {
-      _ = ask("a", request)
-    }
-
-    expect ask("a", "places t") == [
-      "places t 2 premises 3 animals at 2026-04-30T12:00",
-      "place t vale-farm circle 0 1 present 1 dead 0 unknown",
-      "place t moor-farm circle 1 1 present 0 dead 0 unknown",
-    ]
-  })
-}
-
-test "the animals under a premises are listed, each in the circle that's now held" with scenarios {
-  with_market_listed(rose_and_moss, () => {
-    _ = ask("a", "trace t {bella_in_march} 5")
-    expect ask("a", "animals t hill-farm") == ["animals t hill-farm 0 animals at 2026-04-30T12:00"]
-    expect ask("a", "animals t vale-farm") == [
-      "animals t vale-farm 2 animals at 2026-04-30T12:00",
-      "animal t bella circle 0 present since 2026-03-02T15:00",
-      "animal t hazel circle 1 dead since 2026-04-30T12:00",
-    ]
-    expect ask("a", "exclude t town-market\nanimals t moor-farm").last_items(5) == [
-      "done t 5 animals 1 gaps exhausted",
-      "animals t moor-farm 3 animals at 2026-04-30T12:00",
-      "animal t daisy circle 1 present since 2026-03-20T11:00",
-      "animal t clover circle 2 present since 2026-03-02T16:00",
-      "animal t fern circle 2 present since 2026-01-08T06:00",
-    ]
-  })
-}
-
-test "officers who trace at once, under one name, each count after their own exclusion"
-    with scenarios {
-  with_market_listed(rose_and_moss, () => {
-    lasts = simulate(only: [], () => {
-      tasks.map(["glen-farm", "town-market", "moor-farm"], premises => {
-        ask(premises, "trace t {bella_in_march} 5\nexclude t {premises}\nplaces t").last() else ""
-      })
-    })
-
-    expect lasts == [
-      "place t glen-farm circle 2 1 present 0 dead 0 unknown",
-      "place t moor-farm circle 1 3 present 0 dead 0 unknown",
-      "place t moor-farm circle 1 2 present 0 dead 0 unknown",
-    ]
-  })
-}
-
-test "an animal that was left at a listed market is counted there as unknown" with scenarios {
-  with_market_listed(rose_and_moss, () => {
-    _ = ask("a", trace_market)
-    expect ask("a", "places v") == [
-      "places v 3 premises 3 animals at 2026-04-30T12:00",
-      "place v moor-farm circle 0 1 present 0 dead 0 unknown",
-      "place v vale-farm circle 0 1 present 0 dead 0 unknown",
-      "place v town-market circle 0 0 present 0 dead 1 unknown",
-    ]
-    expect ask("a", "animals v town-market") == [
-      "animals v town-market 1 animals at 2026-04-30T12:00",
-      "animal v rose circle 0 unknown since 2026-02-02T09:00",
-    ]
-  })
-}
-
 test "a command about premises is refused for the first thing that's wrong with it" with scenarios {
   with_market_listed(rose_and_moss, () => {
     _ = ask("a", trace_market)
@@ -750,94 +631,9 @@ test "a command about premises is refused for the first thing that's wrong with 
   })
 }
 
-fn with_bella_traced(scenario: fn()) {
+test "a list's time is checked after its premises, and before its trace" with scenarios {
   with_market_listed(rose_and_moss, () => {
     _ = ask("a", "trace t {bella_in_march} 5")
-    scenario()
-  })
-}
-
-test "a list for a date is for its last minute, and has animals that were met later"
-    with scenarios {
-  with_bella_traced(() => {
-    expect ask("a", "places t 2026-03-01") == [
-      "places t 4 premises 6 animals at 2026-03-01T23:59",
-      "place t hill-farm circle 0 2 present 0 dead 0 unknown",
-      "place t brook-farm circle 1 1 present 0 dead 0 unknown",
-      "place t vale-farm circle 1 1 present 0 dead 0 unknown",
-      "place t moor-farm circle 2 2 present 0 dead 0 unknown",
-    ]
-  })
-}
-
-test "an animal that passed through a listed market is present until it left" with scenarios {
-  with_bella_traced(() => {
-    clover = "animal t clover circle 1 present since 2026-03-02T10:00"
-    expect ask("a", "animals t town-market 2026-03-02T14:59") == [
-      "animals t town-market 2 animals at 2026-03-02T14:59",
-      "animal t bella circle 0 present since 2026-03-02T09:00",
-      clover,
-    ]
-    expect ask("a", "animals t town-market 2026-03-02T15:00")
-      == ["animals t town-market 1 animals at 2026-03-02T15:00", clover]
-    expect ask("a", "animals t town-market 2026-03-02")
-      == ["animals t town-market 0 animals at 2026-03-02T23:59"]
-  })
-}
-
-test "an animal isn't counted before its birth" with scenarios {
-  with_bella_traced(() => {
-    for day in ["0001-01-01", "2026-01-04"] {
-      expect ask("a", "places t {day}") == ["places t 0 premises 0 animals at {day}T23:59"]
-    }
-
-    expect ask("a", "places t 2026-01-06T06:00") == [
-      "places t 1 premises 2 animals at 2026-01-06T06:00",
-      "place t hill-farm circle 0 2 present 0 dead 0 unknown",
-    ]
-  })
-}
-
-test "a list for the records' last day or minute is the same as one with no time" with scenarios {
-  with_bella_traced(() => {
-    request = each("places t", "animals t vale-farm")
-    untimed = ask("a", request)
-    expect ask("a", "animals t vale-farm 2026-04-30T11:59") == [
-      "animals t vale-farm 2 animals at 2026-04-30T11:59",
-      "animal t bella circle 0 present since 2026-03-02T15:00",
-      "animal t hazel circle 1 present since 2026-01-09T06:00",
-    ]
-    for time in [" 2026-04-30", " 2026-04-30T12:00", ""] {
-      expect ask("a", request + time) == untimed
-    }
-  })
-}
-
-test "an animal in a gap is counted as unknown where the gap began" with scenarios {
-  with_server(sample, () => {
-    _ = ask("a", "trace t forward animal ivy 2026-04-01 2026-04-30 0")
-    expect ask("a", "places t 2026-04-10T07:59\nanimals t brook-farm 2026-03-01") == [
-      "places t 1 premises 1 animals at 2026-04-10T07:59",
-      "place t brook-farm circle 0 0 present 0 dead 1 unknown",
-      "animals t brook-farm 1 animals at 2026-03-01T23:59",
-      "animal t ivy circle 0 unknown since 2026-01-10T06:00",
-    ]
-    expect ask("a", "animals t moor-farm 2026-04-10T07:59")
-      == ["animals t moor-farm 0 animals at 2026-04-10T07:59"]
-  })
-}
-
-test "an animal with no recorded birth is listed before its first move, with no time"
-    with scenarios {
-  with_server("animal,time,from,to\ncow,2026-02-01T09:00,farm,show\n", () => {
-    _ = ask("a", "trace t forward animal cow 2026-02-01 2026-02-01 0")
-    expect ask("a", "animals t farm 2026-01-01")
-      == ["animals t farm 1 animals at 2026-01-01T23:59", "animal t cow circle 0 unknown since ?"]
-  })
-}
-
-test "a list's time is checked after its premises, and before its trace" with scenarios {
-  with_bella_traced(() => {
     for (request, why) in [
       ("places t 2026-02-30", "bad-dates"),
       ("places nope soon", "bad-dates"),
@@ -850,21 +646,6 @@ test "a list's time is checked after its premises, and before its trace" with sc
     ] {
       expect ask("a", request) == ["refused {why}"]
     }
-  })
-}
-
-test "a list with a time waits for its trace, unless the time is refused" with scenarios {
-  with_bella_traced(() => {
-    refused = "places t soon\nanimals t vale-farm 2026-05-01"
-    lines = ask("a", "exclude t town-market\n{refused}\nplaces t 2026-03-15")
-    expect lines[..3] == ["excluded t town-market", "refused bad-dates", "refused after-records"]
-    expect lines.last_items(5) == [
-      "done t 5 animals 1 gaps exhausted",
-      "places t 3 premises 5 animals at 2026-03-15T23:59",
-      "place t vale-farm circle 0 2 present 0 dead 0 unknown",
-      "place t hill-farm circle 1 1 present 0 dead 0 unknown",
-      "place t moor-farm circle 2 2 present 0 dead 0 unknown",
-    ]
   })
 }
 
