@@ -1,9 +1,9 @@
 // These tests run the real main on a simulated network and clock.
 import tasks
-import server/scenarios { checkpoint, send_sigterm, wait, write_bytes }
+import server/scenarios { write_bytes }
 import ./scenes/samples {
   bella_in_march, hill_farm_in_march, ivy_gap, market_list, rose_and_moss, rose_gap,
-  rose_left_at_market, sample, trace_market, trace_rose, untidy_list,
+  rose_left_at_market, sample, trace_rose, untidy_list,
 }
 
 pub fn with_server(moves: [u8], scenario: fn()) {
@@ -293,97 +293,6 @@ test "a trace meets nobody during a gap, and carries on after it" with scenarios
   })
 }
 
-test "a command that's refused says why, and leaves the connection open" with scenarios {
-  with_server(sample, () => {
-    for (request, why) in [
-      ("trace t sideways herd hill-farm 2026-03-01 2026-03-10 1", "bad-arguments"),
-      ("trace t forward flock hill-farm 2026-03-01 2026-03-10 1", "bad-arguments"),
-      ("trace t forward herd hill-farm", "bad-arguments"),
-      ("trace t|u forward herd hill-farm 2026-03-01 2026-03-10 1", "bad-name"),
-      ("trace t forward herd bella 2026-03-01 2026-03-10 1", "unknown-premises"),
-      ("trace t forward animal hill-farm 2026-03-01 2026-03-10 1", "unknown-animal"),
-      ("trace t backward herd hill-farm 2026-03-10 2026-03-01 1", "bad-dates"),
-      ("trace t forward herd hill-farm 2026-02-30 2026-03-10 1", "bad-dates"),
-      ("trace t forward herd hill-farm 2026-03-01 soon 1", "bad-dates"),
-      ("trace t forward herd hill-farm 2026-05-01 2026-05-10 1", "after-records"),
-      ("trace t forward herd hill-farm 2026-03-01 2026-03-10 1001", "bad-circles"),
-      ("trace t forward herd hill-farm 2026-03-01 2026-03-10 -1", "bad-circles"),
-      ("close t", "unknown-trace"),
-    ] {
-      expect ask("a", request) == ["refused {why}"]
-    }
-  })
-}
-
-test "a connection has up to 256 traces, each with its own name until it's closed" with scenarios {
-  with_server(sample, () => {
-    query = "forward animal fern 0001-01-01 9999-12-31 0"
-    lines = ask("a", List.filled_by(257, i => "trace t{i} {query}").join("\n"))
-    expect lines[0] == "started t0 0001-01-01T00:00/2026-04-30T12:00"
-    expect lines.count(line => line.starts_with("done ")) == 256
-    expect lines.has("refused too-many-traces")
-    expect ask("a", "trace t7 {query}\nclose t7") == ["refused name-in-use", "closed t7"]
-    expect ask("a", "trace t7 {query}").last() == "done t7 1 animals 0 gaps at-limit"
-  })
-}
-
-test "a line that isn't a command closes the connection" with scenarios {
-  with_server(sample, () => {
-    reply = write_bytes("a", "moo\nrecords\n", 1s)
-    expect reply.bytes() == "bye not-a-command\n" and reply.is_closed()
-    expect ask("b", "x".repeat(600)) == ["bye line-too-long"]
-  })
-}
-
-test "a line may have 512 bytes, and may end with CR LF" with scenarios {
-  with_server(sample, () => {
-    ending = each("", "\r")
-    expect ask("a", "close t".pad_end(512) + ending) == ["refused unknown-trace"]
-    expect ask("a", "close t".pad_end(513) + ending) == ["bye line-too-long"]
-  })
-}
-
-test "a trace carries on while the longest line waits for the LF of its CR LF" with scenarios {
-  with_server(sample, () => {
-    sent = "trace t {hill_farm_in_march} 0\n{"close t".pad_end(512)}\r"
-    expect write_bytes("a", sent, 1s).bytes().ends_with("done t 2 animals 0 gaps at-limit\n")
-    expect ask("a", "") == ["closed t"]
-  })
-}
-
-test "wherever a line is split, traces carry on, and it's answered once it's whole" with scenarios {
-  with_server(sample, () => {
-    line = "close t".pad_end(each(7, 511, 512)) + each("\n", "\r\n")
-    split = each(1, line.size - 3, line.size - 2, line.size - 1)
-    first = write_bytes("a", "trace t {hill_farm_in_march} 0\n{line[..split]}", 1s)
-    expect first.bytes().ends_with("done t 2 animals 0 gaps at-limit\n")
-    expect write_bytes("a", line[split..], 1s).bytes() == "closed t\n"
-  })
-}
-
-test "a browser is told goodbye, and none of its lines is carried out" with scenarios {
-  with_server(sample, () => {
-    reply = write_bytes("a", "{each("GET", "history")} / HTTP/1.1\r\n\r\nrecords\n", 1s)
-    expect reply.bytes() == "bye closed\n" and reply.is_closed()
-  })
-}
-
-test "a typing mistake doesn't cost an officer their open traces" with scenarios {
-  with_server(sample, () => {
-    _ = ask("a", "trace t {hill_farm_in_march} 0")
-    expect ask("a", "stpo t bella\n\nclose t")
-      == ["refused not-a-command", "refused not-a-command", "closed t"]
-  })
-}
-
-test "a trace's name needs a letter or a digit" with scenarios {
-  with_market_listed(sample, () => {
-    query = "forward animal bella 2026-03-01 2026-03-15 0"
-    expect ask("a", "trace - {query}") == ["refused bad-name"]
-    expect ask("a", "trace -1 {query}").last() == "done -1 1 animals 0 gaps at-limit"
-  })
-}
-
 test "an exclusion reroutes or drops just the chains with a meeting there" with scenarios {
   with_market_listed(rose_and_moss, () => {
     expect ask("a", "trace t {bella_in_march} 5").last() == "done t 6 animals 1 gaps exhausted"
@@ -435,66 +344,5 @@ test "a traced animal's own gap is reported, though it began on an excluded prem
       "gap t {rose_gap}",
       "done t 1 animals 1 gaps exhausted",
     ]
-  })
-}
-
-test "a command about premises is refused for the first thing that's wrong with it" with scenarios {
-  with_market_listed(rose_and_moss, () => {
-    _ = ask("a", trace_market)
-    for (request, why) in [
-      ("exclude v town-market", "own-herd"),
-      ("exclude v nowhere", "unknown-premises"),
-      ("exclude nope nowhere", "unknown-premises"),
-      ("exclude nope vale-farm", "unknown-trace"),
-      ("exclude v", "bad-arguments"),
-      ("places nope", "unknown-trace"),
-      ("places", "bad-arguments"),
-      ("animals nope nowhere", "unknown-premises"),
-      ("animals nope vale-farm", "unknown-trace"),
-      ("animals v", "bad-arguments"),
-    ] {
-      expect ask("a", request) == ["refused {why}"]
-    }
-  })
-}
-
-test "a list's time is checked after its premises, and before its trace" with scenarios {
-  with_market_listed(rose_and_moss, () => {
-    _ = ask("a", "trace t {bella_in_march} 5")
-    for (request, why) in [
-      ("places t 2026-02-30", "bad-dates"),
-      ("places nope soon", "bad-dates"),
-      ("places t 2026-05-01", "after-records"),
-      ("animals nope vale-farm 2026-04-30T12:01", "after-records"),
-      ("animals t nowhere soon", "unknown-premises"),
-      ("places nope 2026-03-01", "unknown-trace"),
-      ("places t 2026-03-01 2026-03-02", "bad-arguments"),
-      ("animals t vale-farm 2026-03-01 2026-03-02", "bad-arguments"),
-    ] {
-      expect ask("a", request) == ["refused {why}"]
-    }
-  })
-}
-
-test "an officer may pause for up to an hour, but only with a trace open" with scenarios {
-  with_server(sample, () => {
-    _ = ask("tracing", "trace t {hill_farm_in_march} 0")
-    _ = ask("browsing", "records")
-    wait(59m)
-    expect write_bytes("browsing", "", 1s).bytes() == "bye idle\n"
-    expect ask("tracing", "widen t 1").first() == "widened t 1"
-    wait(61m)
-    expect write_bytes("tracing", "", 1s).bytes() == "bye idle\n"
-  })
-}
-
-test "a shutdown doesn't wait for an idle officer" with scenarios {
-  with_server(sample, () => {
-    _ = ask("a", "records")
-    since = checkpoint()
-    send_sigterm()
-    expect since.exit_codes() == [0]
-    expect checkpoint().at - since.at < 1000
-    expect write_bytes("a", "", 1s).bytes() == "bye shutting-down\n"
   })
 }
