@@ -157,7 +157,7 @@ The proofs don't rule out a panic. They begin once the files and a command have 
 - That traces get their turns in rotation, and that officers on different connections don't affect each other.
 - That room runs out before memory does, that only a growing trace is ended, that one which fits isn't, and that a list can be made when the room is full. Each way of growing is tried in a small room (src/session.tests), and traces of a million animals in the real one (test/room.py).
 - That circles which keep coming back to a premises don't add to a trace's memory, unless they reach its animals sooner.
-- Behavior on a connection: the order of its lines, its limits and its `bye` (src/main.tests), and on real sockets a stop or an exclusion in midstream, slow readers, a closed sending side, many officers and shutdown (test/load.py).
+- Behavior on a connection: the order of its lines, its limits and its `bye` (src/scenes), and on real sockets a stop or an exclusion in midstream, slow readers, a closed sending side, many officers and shutdown (test/load.py).
 
 No test reaches `bye full`, a shutdown partway through a list, or the resets for the server's memory and for unread output.
 
