@@ -33,8 +33,19 @@ pub fn ask(connection: Str, request: Str) -> List<Text> {
 // Each contact's name and circle, without its chain.
 pub fn brief(lines: [Text]) -> List<Text> { lines.map(line => copy line.cut_text(" | ").0) }
 
+// A trace's lines about rose, without their chains, and its `done`.
+pub fn news_of_rose(request: Str) -> List<Text> {
+  brief(ask("a", request)).filter(line => line.contains(" rose ") or line.starts_with("done "))
+}
+
 test "the server says what its records cover" with scenarios {
   with_server(sample, () => {
+    expect ask("a", "records") == ["records 6 animals 5 premises until 2026-04-30T12:00"]
+  })
+}
+
+test "the file of moves may begin with a byte order mark" with scenarios {
+  with_market_listed("\u{feff}{sample}", () => {
     expect ask("a", "records") == ["records 6 animals 5 premises until 2026-04-30T12:00"]
   })
 }
@@ -110,11 +121,11 @@ test "the server doesn't start if a dash is written for a blank" with scenarios 
 }
 
 // The sample with a column of notes, which is blank except on the given lines.
-fn sample_and_notes(note: Str, on_lines: [Int]) -> Text {
-  var moves = ""
+fn sample_and_notes(note: [u8], on_lines: [Int]) -> List<u8> {
+  var moves = List<u8>()
   for at, line in sample.lines() {
-    cell = if on_lines.has(at + 1) { note } else if at == 0 { "note" } else { "" }
-    moves.add("{line},{cell}\n")
+    cell: [u8] = if on_lines.has(at + 1) { note } else if at == 0 { "note" } else { "" }
+    moves.append(concat([line, ",", cell, "\n"]))
   }
 
   moves
@@ -122,6 +133,14 @@ fn sample_and_notes(note: Str, on_lines: [Int]) -> Text {
 
 test "the server doesn't start if two ditto marks hide a move" with scenarios {
   expect_moves_refused(sample_and_notes("\"", [11, 12]), ["line 11:"])
+}
+
+test "the server doesn't start if a quote isn't closed" with scenarios {
+  expect_moves_refused(sample_and_notes("\"", [11]), ["a quote isn't closed, on line 11"])
+}
+
+test "the server doesn't start if a note isn't UTF-8" with scenarios {
+  expect_moves_refused(sample_and_notes([0xe9], [11]), ["moves.csv", "isn't UTF-8 text"])
 }
 
 test "a note on one line may have commas and quotes" with scenarios {

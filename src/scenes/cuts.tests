@@ -3,7 +3,8 @@ import tasks
 import server/scenarios
 import ../main { ask, brief, with_market_listed, with_server }
 import ./samples {
-  bella_in_march, hill_farm_in_march, ivy_gap, rose_and_moss, rose_gap, sample, trace_rose,
+  bella_in_march, bella_in_march_and_april, hill_farm_in_march, ivy_gap, rose_and_moss, rose_gap,
+  sample, trace_rose,
 }
 
 test "a stop reroutes the animals that have another chain, and drops the others" with scenarios {
@@ -48,6 +49,25 @@ test "an exclusion reroutes or drops just the chains with a meeting there" with 
   })
 }
 
+test "a backward trace is rerouted too" with scenarios {
+  with_market_listed(sample, () => {
+    done = "done b 4 animals 1 gaps exhausted"
+    first = ask("a", "trace b backward animal fern 2026-03-01 2026-03-31 5")
+    expect first.first_where(line => line.starts_with("contact b bella circle 2 ")) is some(bella)
+      and bella.contains(" with clover ")
+    expect first.last() == done
+
+    lines = ask("a", "stop b clover")
+    expect brief(lines) == ["stopped b clover", "rerouted b bella circle 2", done]
+    link = "bella 2026-03-02T08:59 at hill-farm 2026-01-05T06:00/2026-03-02T08:59"
+      + " with daisy 2026-01-06T06:00/2026-03-20T10:59"
+    expect lines[1].ends_with(" | {link}")
+
+    expect ask("a", "exclude b hill-farm")
+      == ["excluded b hill-farm", "dropped b bella", "done b 3 animals 1 gaps exhausted"]
+  })
+}
+
 test "widening finds no contact and no gap by way of an excluded premises" with scenarios {
   with_market_listed(rose_and_moss, () => {
     _ = ask("a", "trace u {bella_in_march} 0")
@@ -76,6 +96,25 @@ test "a traced animal's own gap is reported, though it began on an excluded prem
       "gap t {rose_gap}",
       "done t 1 animals 1 gaps exhausted",
     ]
+  })
+}
+
+test "a stop spares a trace whose name differs only in case, and goes when its own is closed"
+    with scenarios {
+  with_market_listed(sample, () => {
+    for name in ["t", "T"] {
+      expect ask("a", "trace {name} {bella_in_march_and_april} 5").last()
+        == "done {name} 6 animals 1 gaps exhausted"
+    }
+
+    lines = ask("a", "stop t bella")
+    expect lines.count(line => line.starts_with("dropped t ")) == 5
+    expect lines.last() == "done t 1 animals 1 gaps exhausted"
+    expect ask("a", "places T")[0] == "places T 2 premises 6 animals at 2026-04-30T12:00"
+
+    expect ask("a", "close t") == ["closed t"]
+    expect ask("a", "trace t {bella_in_march_and_april} 5").last()
+      == "done t 6 animals 1 gaps exhausted"
   })
 }
 

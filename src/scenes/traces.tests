@@ -1,7 +1,7 @@
 // What `history`, `trace` and `widen` report.
 import server/scenarios
-import ../main { ask, brief, with_server }
-import ./samples { ivy_gap, sample }
+import ../main { ask, brief, news_of_rose, with_market_listed, with_server }
+import ./samples { bella_in_march_and_april, ivy_gap, sample, sample_and_rose }
 
 test "an animal's history has its stays and its gaps" with scenarios {
   with_server(sample, () => {
@@ -72,6 +72,19 @@ test "a trace that's done can be widened, but not narrowed" with scenarios {
     expect ask("a", "widen t 0\nwiden u 2") == ["refused bad-circles", "refused unknown-trace"]
     expect brief(ask("a", "widen t 2"))
       == ["widened t 2", "contact t fern circle 2", ivy_gap, "done t 4 animals 1 gaps at-limit"]
+  })
+}
+
+test "an animal that leaves as another arrives hasn't met it" with scenarios {
+  arrival = "2026-03-02T08:00,glen-farm,town-market"
+  (left, has_met) = each(("09:00", false), ("09:01", true))
+  with_market_listed(sample_and_rose([arrival, "2026-03-02T{left},town-market,glen-farm"]), () => {
+    news = news_of_rose("trace t {bella_in_march_and_april} 5")
+    if has_met {
+      expect news == ["contact t rose circle 1", "done t 7 animals 1 gaps exhausted"]
+    } else {
+      expect news == ["done t 6 animals 1 gaps exhausted"]
+    }
   })
 }
 

@@ -1,8 +1,9 @@
 // What the transit list does to stays at a market, and to the gaps that begin or end there.
 import server/scenarios
-import ../main { ask, brief, with_market_listed, with_server, with_transit_list }
+import ../main { ask, brief, news_of_rose, with_market_listed, with_server, with_transit_list }
 import ./samples {
-  bella_in_march_and_april, rose_gap, rose_left_at_market, sample_and_rose, trace_rose, untidy_list,
+  bella_in_march_and_april, market_list, rose_gap, rose_left_at_market, sample, sample_and_rose,
+  trace_rose, untidy_list,
 }
 
 test "with no transit list, a last stay at a market runs until the records end" with scenarios {
@@ -50,11 +51,6 @@ test "an arrival at a listed market has a gap even if the records end with it" w
   })
 }
 
-// A trace's lines about rose, without their chains, and its `done`.
-fn news_of_rose(request: Str) -> List<Text> {
-  brief(ask("a", request)).filter(line => line.contains(" rose ") or line.starts_with("done "))
-}
-
 test "an animal that next leaves a listed market months later has a gap, and meets nobody"
     with scenarios {
   moves = sample_and_rose([
@@ -92,6 +88,19 @@ test "a stay at a listed market may last seven days, and not a minute more" with
   with_market_listed(sample_and_rose([arrival, "2026-03-03T{left},town-market,glen-farm"]), () => {
     expect news_of_rose("trace t {bella_in_march_and_april} 5")
       == [line, "done t {totals} exhausted"]
+  })
+}
+
+test "a late death at a listed premises ends a gap" with scenarios {
+  moves = "{sample}fern,2026-04-01T09:00,moor-farm,abattoir\nfern,2026-04-10T09:00,abattoir,\n"
+  with_transit_list(moves, concat([market_list, "abattoir\n"]), () => {
+    lines = ask("a", "trace t {bella_in_march_and_april} 5")
+    expect lines.has("gap t fern after abattoir 2026-04-01T09:00 before abattoir 2026-04-10T09:00")
+    expect lines.last() == "done t 6 animals 2 gaps exhausted"
+    expect ask("a", "animals t abattoir 2026-04-10T08:59")[1..]
+      == ["animal t fern circle 2 unknown since 2026-04-01T09:00"]
+    expect ask("a", "animals t abattoir 2026-04-10T09:00")[1..]
+      == ["animal t fern circle 2 dead since 2026-04-10T09:00"]
   })
 }
 
@@ -139,6 +148,23 @@ test "a trace of a listed market has a gap for seven days from its start, and no
       == ["gap u {rose_gap}", "done u 2 animals 1 gaps at-limit"]
     expect news_of_rose("trace v {market} 2026-02-09T09:00 2026-03-31 0")
       == ["done v 2 animals 0 gaps at-limit"]
+  })
+}
+
+test "in a gap between two listed markets, each counts only for its own seven days" with scenarios {
+  moves = sample_and_rose([
+    "2026-02-02T09:00,glen-farm,town-market",
+    "2026-03-20T09:00,east-market,glen-farm",
+  ])
+  with_transit_list(moves, concat([market_list, "east-market\n"]), () => {
+    expect news_of_rose("trace a forward herd east-market 2026-02-01 2026-03-13T08:59 0")
+      == ["done a 0 animals 0 gaps exhausted"]
+    expect news_of_rose("trace b forward herd east-market 2026-02-01 2026-03-13T09:00 0") == [
+      "gap b rose after town-market 2026-02-02T09:00 before east-market 2026-03-20T09:00",
+      "done b 0 animals 1 gaps exhausted",
+    ]
+    expect news_of_rose("trace c forward herd town-market 2026-03-13 2026-03-20 0")
+      == ["done c 0 animals 0 gaps exhausted"]
   })
 }
 
