@@ -38,6 +38,10 @@ pub data Row { animal: Int, minute: Int, from: Int?, to: Int? }
 // The animals are called a0, a1 and so on, and the premises p0, p1 and so on.
 pub data World { rows: List<Row>, transit: List<Int> }
 
+pub fn number_in(name: Str) -> Int {
+  name[1..].to_int() else panic("the name is a letter and a number")
+}
+
 pub data Question {
   is_forward: Bool,
   is_herd: Bool,

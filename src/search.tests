@@ -1,12 +1,8 @@
 import random
 import ./chains { Subject }
 import ./minutes { Span }
-import ./model
+import ./model { number_in }
 import ./records
-
-fn number(name: Str) -> Int {
-  name[1..].to_int() else panic("the model's names are numbered")
-}
 
 fn query_for(question: model.Question, records: Records) -> Query {
   subject: Subject = if question.is_herd {
@@ -28,7 +24,7 @@ test "each circle reaches the animals that the model does, as soon as it does" (
   for expected in world.trace(question, 5) {
     _ = search.widen(room.per_connection)
     expect Map.of_pairs(
-      search.soonest.map((animal, time) => (number(loaded.animal_name(animal)), time))
+      search.soonest.map((animal, time) => (number_in(loaded.animal_name(animal)), time))
     ) == expected
   }
 }

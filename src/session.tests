@@ -3,7 +3,7 @@
 import random
 import tasks
 import ./minutes
-import ./model { Question, World }
+import ./model { Question, World, number_in }
 import ./records
 
 // A chain's animals, and the premises of its meetings.
@@ -19,10 +19,6 @@ type Desk {
   has_ended: Bool = false,
 }
 
-fn number(name: Str) -> Int {
-  name[1..].to_int() else panic("the model's names are numbered")
-}
-
 const times_by_text = Map.of(model.times, time => (model.time_text(time), time))
 
 fn minute(text: Str) -> Int {
@@ -34,7 +30,7 @@ fn check_stay(world: World, animal: Int, premises: Str, span: Str, time: Int) {
   [first, last] = span.split('/').map(end => minute(end)) else panic("a span has two ends")
   expect first <= time <= last
   for during in model.times_between(first, last) {
-    expect world.place(animal, during) == number(premises)
+    expect world.place(animal, during) == number_in(premises)
   }
 }
 
@@ -43,7 +39,7 @@ fn Desk.check_chain(self, world: World, links: [Str]) -> Chain {
   var since = if @question.is_forward { @question.first } else { @question.last }
   for link in links {
     words = link.words().list()
-    animal = number(words[0])
+    animal = number_in(words[0])
     time = minute(words[1])
     expect if @question.is_forward {
       since <= time <= @question.last
@@ -56,15 +52,15 @@ fn Desk.check_chain(self, world: World, links: [Str]) -> Chain {
         expect animals.is_empty() and not @question.is_herd and animal == @question.subject
       }
       ["at", premises, span] => {
-        expect animals.is_empty() and @question.is_herd and number(premises) == @question.subject
+        expect animals.is_empty() and @question.is_herd and number_in(premises) == @question.subject
         check_stay(world, animal, premises, span, time)
       }
       ["at", premises, span, "with", source, source_span] => {
-        expect animals.last() == number(source) and not @question.stopped.has(number(source))
-        expect not @question.excluded.has(number(premises))
-        meetings.push(number(premises))
+        expect animals.last() == number_in(source) and not @question.stopped.has(number_in(source))
+        expect not @question.excluded.has(number_in(premises))
+        meetings.push(number_in(premises))
         check_stay(world, animal, premises, span, time)
-        check_stay(world, number(source), premises, source_span, time)
+        check_stay(world, number_in(source), premises, source_span, time)
       }
       else => panic("not a link")
     }
@@ -108,16 +104,16 @@ fn Desk.read(edit self, world: World, line: Str) {
   match parts[0].words().list() {
     [kind, _, animal, "circle", circle] => {
       chain = @check_chain(world, parts[1..])
-      expect chain.animals.last() == number(animal) and circle == "{chain.meetings.size}"
-      if @chains.put(number(animal), chain) is some(replaced) {
+      expect chain.animals.last() == number_in(animal) and circle == "{chain.meetings.size}"
+      if @chains.put(number_in(animal), chain) is some(replaced) {
         expect kind == "rerouted" and @is_cut(replaced)
       } else {
         expect kind == "contact"
       }
     }
     ["dropped", _, animal] => {
-      expect @chains.swap_remove(number(animal)) is some(chain) and @is_cut(chain)
-      expect not world.trace(@question, @widest)[@widest].has(number(animal))
+      expect @chains.swap_remove(number_in(animal)) is some(chain) and @is_cut(chain)
+      expect not world.trace(@question, @widest)[@widest].has(number_in(animal))
     }
     ["gap", ..] => {
       gap = line.words().list()[2..].join(" ")
@@ -147,7 +143,21 @@ fn Desk.request(self, name: Str) -> Text {
 
 fn Session.read_turn(edit self, world: World, edit desks: List<Desk>) {
   expect @free_room() >= 0  // Otherwise this turn's trace could end for another's growth.
-  for line in @take_turn().lines() { desks[number(line.words().list()[1])].read(world, line) }
+  for line in @take_turn().lines() { desks[number_in(line.words().list()[1])].read(world, line) }
+}
+
+// Opens a trace of any question, and checks the reply.
+fn Session.open_at_random(edit self, world: World, name: Str, edit rng: random.Rng) -> Desk {
+  desk = Desk { question: world.random_question(edit rng), widest: rng.below(4) }
+  expect @answer(desk.request(name))?.starts_with("started {name} ") == true
+  desk
+}
+
+// Widens a trace by that many circles, and checks the reply.
+fn Session.widen_by(edit self, name: Str, edit desk: Desk, circles: Int) {
+  desk.is_done = false
+  desk.widest += circles
+  expect @answer("widen {name} {desk.widest}") == "widened {name} {desk.widest}\n"
 }
 
 // Stops any animal or excludes any premises, and checks the reply.
@@ -236,10 +246,7 @@ test "traces agree with the model, whenever the officer steps in" (seed: u64) {
   world = model.random_world(edit rng)
   loaded = records.load(world.csv(), world.transit_names())
   var session = Session(loaded)
-  for at in 0..2 {
-    desks.push(Desk { question: world.random_question(edit rng), widest: rng.below(4) })
-    expect session.answer(desks[at].request("t{at}"))?.starts_with("started t{at} ") == true
-  }
+  for at in 0..2 { desks.push(session.open_at_random(world, "t{at}", edit rng)) }
 
   for _ in 0..rng.below(12) {
     for _ in 0..rng.below(20) { session.read_turn(world, edit desks) }
@@ -249,13 +256,10 @@ test "traces agree with the model, whenever the officer steps in" (seed: u64) {
     edit desk = desks[at]
     choice = rng.below(9)
     if choice == 0 {
-      desk = Desk { question: world.random_question(edit rng), widest: rng.below(4) }
       expect session.answer("close t{at}") == "closed t{at}\n"
-      expect session.answer(desk.request("t{at}"))?.starts_with("started t{at} ") == true
+      desk = session.open_at_random(world, "t{at}", edit rng)
     } else if choice <= 2 {
-      desk.is_done = false
-      desk.widest += rng.below(3)
-      expect session.answer("widen t{at} {desk.widest}") == "widened t{at} {desk.widest}\n"
+      session.widen_by("t{at}", edit desk, rng.below(3))
     } else {
       session.cut_at_random(world, "t{at}", edit desk, edit rng)
       expect not desk.has_ended
@@ -275,15 +279,11 @@ test "in a small room, each trace either agrees with the model or says that it e
   for _ in 0..12 {
     at = rng.below(desks.size + 1)
     if at == desks.size {
-      desks.push(Desk { question: world.random_question(edit rng), widest: rng.below(4) })
-      expect session.answer(desks[at].request("t{at}"))?.starts_with("started t{at} ") == true
+      desks.push(session.open_at_random(world, "t{at}", edit rng))
     } else if desks[at].has_ended {
       expect session.answer("widen t{at} 9") == "refused unknown-trace\n"
     } else if rng.below(2) == 0 {
-      desks[at].is_done = false
-      desks[at].widest += 1
-      expect session.answer("widen t{at} {desks[at].widest}")
-        == "widened t{at} {desks[at].widest}\n"
+      session.widen_by("t{at}", edit desks[at], 1)
     } else {
       session.cut_at_random(world, "t{at}", edit desks[at], edit rng)
     }
@@ -313,9 +313,9 @@ test "each animal's history has just the minutes and the breaks that the model f
 
       ["history-stay", name, premises, span] = line.words().list() else panic("not a stay")
       [first, last] = span.split('/').map(end => minute(end)) else panic("a span has two ends")
-      expect number(name) == animal
+      expect number_in(name) == animal
       for during in model.times_between(first, last) {
-        expect places.put(during, number(premises)) is none
+        expect places.put(during, number_in(premises)) is none
       }
 
       stay_count += 1
@@ -371,15 +371,16 @@ test "contacts, gaps and drops that take several turns are each reported once" {
   expect session.count_lines() == Map.of_pairs([("dropped", 449), ("done", 1)])
 }
 
-type Place = nowhere | yard | farm
+// Where a move starts or ends. A birth is from nowhere, and a death is to nowhere.
+type MoveEnd = nowhere | yard | farm
 
-fn Place.cell(self) -> Str {
+fn MoveEnd.cell(self) -> Str {
   if self is :nowhere { "" } else { @name }
 }
 
 // Each steer overlaps with the next at the yard, so every circle comes back there. The crowd all
 // make one move before the steers come and one after, or none where the two ends are the same.
-fn yard(steers: Int, crowd: Int, before: (Place, Place), after: (Place, Place)) -> Text {
+fn yard(steers: Int, crowd: Int, before: (MoveEnd, MoveEnd), after: (MoveEnd, MoveEnd)) -> Text {
   var csv = "animal,time,from,to\n"
   for steer in 0..steers {
     csv.add("steer{steer},{minutes.text(10 + 2 * steer)},,yard\n")
@@ -398,8 +399,8 @@ fn yard(steers: Int, crowd: Int, before: (Place, Place), after: (Place, Place)) 
 
 test "a premises takes no more of a trace's memory for being in all of its circles" (
   is_forward: Bool,
-  before: (Place, Place),
-  after: (Place, Place),
+  before: (MoveEnd, MoveEnd),
+  after: (MoveEnd, MoveEnd),
 ) {
   steers = 100
   crowd = 1000
