@@ -71,59 +71,66 @@ class Officer:
         raise AssertionError(f"the connection ended before {start!r}")
 
 
-def follow(lines, circles, stopped):
-    """Keeps each animal's circle, and checks that no chain goes on from a confirmed stop."""
-    for line in lines:
-        kind, _, word, *_ = line.split(maxsplit=3)
-        if kind in ("contact", "rerouted"):
-            assert not any(f" with {animal} " in line for animal in stopped), line
-            circles[word] = line.count("|") - 1
-        elif kind == "dropped":
-            del circles[word]
-        elif kind == "stopped":
-            stopped.append(word)
-    return circles
+class Desk:
+    """What an officer has learned from one trace's lines."""
+
+    def __init__(self):
+        self.circles = {}
+        self.ruled_out = []  # what no chain may say, now that a stop or an exclusion is confirmed
+
+    def follow(self, lines):
+        """Checks that no chain goes through a confirmed cut, and returns each animal's circle."""
+        for line in lines:
+            kind, _, word, *_ = line.split(maxsplit=3)
+            if kind in ("contact", "rerouted"):
+                assert not any(words in line for words in self.ruled_out), line
+                self.circles[word] = line.count("|") - 1
+            elif kind == "dropped":
+                del self.circles[word]
+            elif kind == "stopped":
+                self.ruled_out.append(f" with {word} ")
+            elif kind == "excluded":
+                self.ruled_out.append(f" at {word} ")
+        return self.circles
+
+
+def trace_to_midstream(officer, desk):
+    """Starts a large trace, and reads as far as the first line of circle 2, which it returns."""
+    officer.send(f"trace t forward herd farm0 {YEAR} 1000")
+    for line in officer.read_until("done t"):
+        desk.follow([line])
+        if " circle 2 |" in line:
+            return line
+    raise AssertionError("the trace has no circle 2")
 
 
 def a_stop_in_midstream_ends_as_if_it_had_come_first():
-    officer = Officer()
-    officer.send(f"trace t forward herd farm0 {YEAR} 1000")
-    circles = {}
-    for line in officer.read_until("done t"):
-        follow([line], circles, [])
-        if " circle 2 |" in line:
-            break
-    branch = line.split(" | ")[2].split()[0]
+    officer, desk = Officer(), Desk()
+    branch = trace_to_midstream(officer, desk).split(" | ")[2].split()[0]
     officer.send(f"stop t {branch}")
-    before = list(officer.read_until("stopped t"))
+    before = list(officer.read_until(f"stopped t {branch}\n"))
     assert not any(line.startswith("done") for line in before), "the stop waited for the trace"
-    follow(before, circles, [])
-    follow(officer.read_until("done t"), circles, [branch])
+    desk.follow(before)
+    circles = desk.follow(officer.read_until("done t"))
 
     fresh = Officer()
     fresh.send(f"trace t forward herd farm0 {YEAR} 0", f"stop t {branch}", "widen t 1000")
     fresh.socket.shutdown(socket.SHUT_WR)  # The trace has to finish even so.
     *lines, goodbye = fresh.lines
-    assert follow(lines, {}, []) == circles and goodbye == "bye closed\n"
+    assert Desk().follow(lines) == circles and goodbye == "bye closed\n"
     assert len(circles) > ANIMALS * 0.9
 
 
 def an_exclusion_in_midstream_ends_as_if_it_had_come_first():
-    officer = Officer()
-    officer.send(f"trace t forward herd farm0 {YEAR} 1000")
-    circles = {}
-    for line in officer.read_until("done t"):
-        follow([line], circles, [])
-        if " circle 2 |" in line:
-            break
+    officer, desk = Officer(), Desk()
+    trace_to_midstream(officer, desk)
     officer.send("exclude t market0", "places t")
     officer.socket.shutdown(socket.SHUT_WR)  # The list has to come even so.
-    before = list(officer.read_until("excluded t"))
+    before = list(officer.read_until("excluded t market0\n"))
     assert not any(line.startswith("done") for line in before), "the exclusion waited for the trace"
     after = list(officer.read_until("done t"))
     assert any(line.startswith("rerouted") for line in after)
-    assert not any(" at market0 " in line for line in after)
-    follow(before + after, circles, [])
+    circles = desk.follow(before + after)
     heading, *places, goodbye = officer.lines
     assert heading.startswith(f"places t {len(places)} premises {len(circles)} animals at ")
     assert goodbye == "bye closed\n"
@@ -132,22 +139,22 @@ def an_exclusion_in_midstream_ends_as_if_it_had_come_first():
     fresh.send(f"trace t forward herd farm0 {YEAR} 0", "exclude t market0", "widen t 1000")
     fresh.send(*(f"animals t {place.split()[2]}" for place in places))
     fresh.socket.shutdown(socket.SHUT_WR)
-    listed = [line.split() for line in fresh.lines if line.startswith("animal ")]
-    assert sorted((words[2], int(words[4])) for words in listed) == sorted(circles.items())
+    counted = [line.split() for line in fresh.lines if line.startswith("animal ")]
+    assert sorted((words[2], int(words[4])) for words in counted) == sorted(circles.items())
 
 
 def an_earlier_list_has_each_animal_where_its_moves_put_it():
     noon = "2026-07-01T12:00"  # Some animals are at market.
     officer = Officer()
     officer.send(f"trace t forward herd farm0 {YEAR} 1000", f"places t {noon}")
-    circles = follow(officer.read_until("done t"), {}, [])
+    circles = Desk().follow(officer.read_until("done t"))
     heading = officer.lines.readline()
     assert heading.endswith(f" premises {len(circles)} animals at {noon}\n")
-    listed = []
+    counted = []
     for place in [officer.lines.readline().split()[2] for _ in range(int(heading.split()[2]))]:
         officer.send(f"animals t {place} {noon}")
         count = int(officer.lines.readline().split()[3])
-        listed += [(place, officer.lines.readline()) for _ in range(count)]
+        counted += [(place, officer.lines.readline()) for _ in range(count)]
 
     latest, next_start = {}, {}
     with open("moves.csv") as rows:  # Each animal's moves are in order.
@@ -163,7 +170,7 @@ def an_earlier_list_has_each_animal_where_its_moves_put_it():
         place, since = latest[animal]
         status = "present" if next_start.get(animal, place) == place else "unknown"
         expected.append((place, f"animal t {animal} circle {circle} {status} since {since}\n"))
-    assert sorted(listed) == sorted(expected)
+    assert sorted(counted) == sorted(expected)
 
 
 def a_small_trace_is_not_held_up_by_a_large_one():
