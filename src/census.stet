@@ -7,8 +7,9 @@ import ./history { Stay }
 import ./ledger { held }
 import ./minutes { Minute }
 import ./moves { AnimalId, PremisesId }
-import ./records { LastSeen, Records, Status, an_animal_is_last_seen_in_a_stay }
+import ./records { Records }
 import ./search { Canceled, let_others_run }
+import ./sightings { LastSeen, Status, an_animal_is_last_seen_in_a_stay, last_seen }
 import ./trace { Trace }
 
 // An animal that the officer holds, and how it's counted.
@@ -31,7 +32,7 @@ pub data Place {
 spec fn is_member(done: Trace, minute: Minute, member: Member) -> Bool {
   held(done.ledger.told, member.animal) is some(chain)
     and member.circle == chain.size - 1
-    and done.search.records.last_seen(member.animal, minute) is some(seen)
+    and last_seen(done.search.records, member.animal, minute) is some(seen)
     and member.premises == seen.premises
     and member.status == seen.status
 }
@@ -48,7 +49,7 @@ spec fn is_roll(done: Trace, minute: Minute, all: [Member]) -> Bool {
     and (every member in all { is_member(done, minute, member) })
     and every animal: AnimalId {
       held(done.ledger.told, animal) is none
-        or done.search.records.last_seen(animal, minute) is none
+        or last_seen(done.search.records, animal, minute) is none
         or any member in all { member.animal == animal }
     }
 }
@@ -129,7 +130,7 @@ pub fn animals(done: Trace, premises: PremisesId, minute: Minute) -> List<Member
 
     let_others_run()
     route = done.ledger.routes.get(stay.animal) else continue
-    seen = records.last_seen(stay.animal, minute) else continue
+    seen = last_seen(records, stay.animal, minute) else continue
     if stay.span.first <= seen.seen_at <= stay.span.last {
       listed.push(Member(stay.animal, route.size, seen))
     }
@@ -162,12 +163,12 @@ fn members(done: Trace, minute: Minute) -> List<Member> fails Canceled {
 
     invariant every other, _ in done.ledger.routes {
       _rest.has(other)
-        or done.search.records.last_seen(other, minute) is none
+        or last_seen(done.search.records, other, minute) is none
         or any member in all { member.animal == other }
     }
 
     let_others_run()
-    seen = done.search.records.last_seen(animal, minute) else continue
+    seen = last_seen(done.search.records, animal, minute) else continue
     all.push(Member(animal, route.size, seen))
   }
 

@@ -7,6 +7,7 @@ import ./minutes { Minute, Span }
 import ./moves { AnimalId, PremisesId }
 import ./records { Records }
 import ./requests { Refusal }
+import ./sightings { last_seen }
 
 const lines_per_piece = 1_000  // A whole list may be too long to hold as text.
 
@@ -76,7 +77,7 @@ pub fn send_animals<E>(
 }
 
 fn animal_line(name: Str, member: Member, minute: Minute, records: Records) -> Text {
-  seen = records.last_seen(member.animal, minute) else panic("a listed animal has been born")
+  seen = last_seen(records, member.animal, minute) else panic("a listed animal has been born")
   since = seen.since.map(time => minutes.text(time)) else "?"
   status = "{seen.status.name} since {since}"
   "animal {name} {records.animal_name(member.animal)} circle {member.circle} {status}\n"

@@ -20,6 +20,24 @@ pub spec fn is_last_by(moves: [Move], minute: Minute, move: Move) -> Bool {
   }
 }
 
+// Whether it's the first of the moves after that minute.
+pub spec fn is_next(moves: [Move], minute: Minute, move: Move) -> Bool {
+  minute < move.time and every other in moves { other.time <= minute or other.time >= move.time }
+}
+
+// The first of the moves after that minute, if there are any.
+pub spec fn next_move(moves: [Move], minute: Minute) -> Move? {
+  claim if result is some(next) {
+    moves.has(next) and is_next(moves, minute, next)
+  } else {
+    every move in moves { move.time <= minute }
+  }
+
+  last = moves.last() else return none
+  other = next_move(moves[..moves.size - 1], minute)
+  if last.time <= minute or (other is some(move) and move.time <= last.time) { other } else { last }
+}
+
 // Whether the first move is a birth, and comes after that minute.
 pub spec fn is_born_after(moves: [Move], minute: Minute) -> Bool {
   any birth in moves {

@@ -15,5 +15,5 @@ spec fn are_ascending(listed: [Place]) -> Bool {
 
 // Whether it's the stay in which its animal was last seen, as of that minute.
 spec fn is_counted_in(records: Records, minute: Minute, stay: Stay) -> Bool {
-  records.last_seen(stay.animal, minute) is some(seen) and stay.span.has(seen.seen_at)
+  last_seen(records, stay.animal, minute) is some(seen) and stay.span.has(seen.seen_at)
 }

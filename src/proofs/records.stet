@@ -1,19 +1,6 @@
 // Why no animal is kept at a transit premises.
 part of records
 
-// The first of the moves after that minute, if there are any.
-spec fn next_move(listed: [Move], minute: Minute) -> Move? {
-  claim if result is some(next) {
-    listed.has(next) and is_next(listed, minute, next)
-  } else {
-    every move in listed { move.time <= minute }
-  }
-
-  last = listed.last() else return none
-  other = next_move(listed[..listed.size - 1], minute)
-  if last.time <= minute or (other is some(move) and move.time <= last.time) { other } else { last }
-}
-
 proof fn leaves_or_breaks_off(
   listed: [Move],
   end: Minute,
