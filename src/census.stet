@@ -8,9 +8,9 @@ import ./ledger { held }
 import ./minutes { Minute }
 import ./moves { AnimalId, PremisesId }
 import ./records { Records }
-import ./search { Canceled, let_others_run }
 import ./sightings { LastSeen, Status, an_animal_is_last_seen_in_a_stay, last_seen }
 import ./trace { Trace }
+import ./yielding { Canceled, let_others_run }
 
 // An animal that the officer holds, and how it's counted.
 pub data Member { animal: AnimalId, premises: PremisesId, circle: u16, status: Status }

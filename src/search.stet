@@ -15,6 +15,7 @@ import ./moves { AnimalId, PremisesId }
 import ./presence { Presence, Visit }
 import ./records { Records }
 import ./room { OutOfRoom, Room, per_found, per_noted }
+import ./yielding { Canceled, let_others_run }
 
 pub type Links = Map<AnimalId, Link>
 
@@ -64,8 +65,6 @@ pub type Search {
   claim every circle in @circles {
     every animal, _ in circle.links { @soonest.has(animal) }
   }
-
-pub data Canceled {}
 
 pub fn Search.new(records: Records, query: Query) -> Search { Search { records, query } }
 
@@ -534,10 +533,6 @@ fn offer(edit links: Links, edit left: Room, direction: Direction, link: Link) {
   }
 
   links[link.animal] = link
-}
-
-pub fn let_others_run() fails Canceled {
-  if not tasks.yield_now() { fail Canceled {} }
 }
 
 // The links that lead from the subject to an animal in the given circle, one from each circle.

@@ -5,8 +5,8 @@ import tasks
 import server/listener
 import ./records { Records }
 import ./room
-import ./search { Canceled }
 import ./session { Session }
+import ./yielding { Canceled }
 
 const max_line_size = 512
 const idle_timeout_with_traces = 1h  // An officer may study one circle before asking for more.
