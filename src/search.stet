@@ -2,8 +2,8 @@
 // and each later one has the animals that met one in the circle before.
 //
 // An animal is in a later circle again if that reaches it sooner, since it may have met others in
-// the time that's gained.
-part proofs/search, proofs/gaps
+// the time that's gained. src/search_gaps.stet finds each circle's gaps.
+part search_gaps, proofs/search, proofs/gaps
 
 import tasks
 import ./chains {
@@ -252,25 +252,6 @@ fn Search.first_circle(self, edit left: Room) -> Draft fails OutOfRoom {
   circle
 }
 
-fn Search.gaps_of_herd(self, premises: PremisesId, edit left: Room) -> List<Gap> fails OutOfRoom {
-  proved require @query.subject == :herd(premises)
-  claim if succeeds {
-    every gap: Gap { result.has(gap) == is_herds_gap(@records, @query, gap) }
-  }
-
-  is_transit = @records.transit.has(premises)
-  var gaps = List<Gap>()
-  for gap in @records.gaps_at(premises) {
-    shared = gap.span_at(premises, is_transit).overlap(@query.window) else continue
-    prove gap.may_be_at(@records.transit, premises, shared.first)
-      and @query.window.has(shared.first)
-    left.take_one()
-    gaps.push(gap)
-  }
-
-  gaps
-}
-
 // Each premises is gone through once for a whole circle, so a large herd isn't compared pair by
 // pair.
 fn Search.circle_after(self, previous: Links, edit left: Room) -> Draft fails Canceled | OutOfRoom {
@@ -378,49 +359,6 @@ fn Search.add_meetings(
   }
 }
 
-// Adds the gaps whose animals may have been on the premises while one of `previous` was.
-fn Search.add_nearby_gaps(
-  self,
-  edit gaps: List<Gap>,
-  edit left: Room,
-  previous: ProofOnly<Links>,
-  premises: PremisesId,
-  presence: Presence,
-) {
-  proved require every visit in presence.visits { @is_followed(previous, premises, visit) }
-  claim every gap in gaps {
-    (old gaps).has(gap) or is_nearby_gap(@records, @query, @cuts, previous, gap)
-  }
-
-  claim every gap in old gaps { gaps.has(gap) }
-  claim every gap: Gap, minute: Minute {
-    if succeeds
-        and @records.has_gap(gap)
-        and gap.may_be_at(@records.transit, premises, minute)
-        and has_minute(presence.visits, minute) {
-      gaps.has(gap)
-    }
-  }
-
-  is_transit = @records.transit.has(premises)
-  beside = @records.gaps_at(premises)
-  for at, gap in beside {
-    invariant every i in 0..at {
-      every minute: Minute {
-        if beside[i].may_be_at(@records.transit, premises, minute)
-            and has_minute(presence.visits, minute) {
-          gaps.has(beside[i])
-        }
-      }
-    }
-
-    meeting = presence.first_meeting(gap.span_at(premises, is_transit)) else continue
-    prove stands_beside(@records, @cuts, meeting.visit.stay, gap, meeting.time)
-    left.take_one()
-    gaps.push(gap)
-  }
-}
-
 fn Search.was_reached_by(self, animal: AnimalId, time: Minute) -> Bool {
   @soonest.get(animal) is some(known) and not @query.direction.is_sooner(time, known)
 }
@@ -482,46 +420,6 @@ fn add_visit(edit by_premises: Visits, visit: Visit) {
   }
 
   by_premises.get_or_insert(visit.stay.premises, []).push(visit)
-}
-
-fn Search.gaps_of_members(self, links: Links, edit left: Room) -> List<Gap>
-    fails Canceled | OutOfRoom {
-  claim if succeeds {
-    every gap: Gap {
-      result.has(gap) == is_members_gap(@records, @query, links, gap)
-    }
-  }
-
-  var gaps = List<Gap>()
-  for animal, link in links {
-    invariant every gap: Gap {
-      gaps.has(gap) == (is_members_gap(@records, @query, links, gap) and not _rest.has(gap.animal))
-    }
-
-    let_others_run()
-    period = @query.direction.rest(@query.window, link.time) else continue
-    add_gaps_during(edit gaps, edit left, @records.history(animal).gaps, period)
-  }
-
-  gaps
-}
-
-fn add_gaps_during(edit gaps: List<Gap>, edit left: Room, candidates: [Gap], period: Span) {
-  claim if succeeds {
-    every gap: Gap {
-      gaps.has(gap)
-        == ((old gaps).has(gap)
-          or (candidates.has(gap)
-            and any minute: Minute { gap.has(minute) and period.has(minute) }))
-    }
-  }
-
-  for gap in candidates {
-    shared = gap.span().overlap(period) else continue
-    prove gap.has(shared.first) and period.has(shared.first)
-    left.take_one()
-    gaps.push(gap)
-  }
 }
 
 // Keeps the link, unless the circle reaches its animal as soon already.
@@ -607,56 +505,4 @@ pub proof fn a_cut_link_affects_a_circle(search: Search, links: [Link], at: Int,
     time,
   )
   finds_what_can_be_reached(search, at, links[at - 1].animal, time)
-}
-
-// Each of a circle's gaps bears on any trace that's as wide.
-pub proof fn a_found_gap_bears_on_the_trace(search: Search, widest: Int, at: Int, gap: Gap) {
-  require 0 <= at < search.circles.size and at <= widest and search.circles[at].gaps.has(gap)
-  claim bears_on(search.records, search.query, search.cuts, widest, gap)
-    and search.records.has_gap(gap)
-
-  says_why_a_circle_has_a_gap(search, at, gap)
-  prove every minute: Minute {
-    if reach(search.query.direction, search.circles[at].links, gap.animal, minute) {
-      can_reach(search.records, search.query, search.cuts, widest + 1, gap.animal, minute)
-    }
-  } by {
-    finds_only_what_can_be_reached(search, widest + 1, gap.animal, minute)
-  }
-
-  if at == 0 { return }
-  prove every animal: AnimalId, minute: Minute {
-    if reach(search.query.direction, search.circles[at - 1].links, animal, minute) {
-      can_reach(search.records, search.query, search.cuts, widest, animal, minute)
-    }
-  }
-}
-
-// A search that's complete out to `widest` has every gap that bears on it.
-pub proof fn finds_every_gap(search: Search, widest: Size, gap: Gap) {
-  require search.circles.size > widest or search.is_exhausted()
-  require bears_on(search.records, search.query, search.cuts, widest, gap)
-  claim search.records.has_gap(gap) and any circle in search.circles { circle.gaps.has(gap) }
-
-  spec is_found = any circle in search.circles { circle.gaps.has(gap) }
-  prove every minute: Minute {
-    if gap.has(minute)
-        and search.query.window.has(minute)
-        and can_reach(search.records, search.query, search.cuts, widest + 1, gap.animal, minute) {
-      is_found
-    }
-  } by {
-    finds_a_members_gap(search, widest, gap, minute)
-  }
-
-  prove every stay: Stay, minute: Minute {
-    if gap.has(minute)
-        and search.query.window.has(minute)
-        and stands_beside(search.records, search.cuts, stay, gap, minute)
-        and can_reach(search.records, search.query, search.cuts, widest, stay.animal, minute) {
-      is_found
-    }
-  } by {
-    finds_a_nearby_gap(search, widest, gap, stay, minute)
-  }
 }
