@@ -18,7 +18,9 @@ fn Search.gaps_of_members(self, links: Links, edit left: Room) -> List<Gap>
 
     let_others_run()
     period = @query.direction.rest(@query.window, link.time) else continue
-    add_gaps_during(edit gaps, edit left, @records.history(animal).gaps, period)
+    for gap in @records.history(animal).gaps {
+      add_gap_if_during(edit gaps, edit left, gap, gap.span(), period)
+    }
   }
 
   gaps
@@ -33,32 +35,26 @@ fn Search.gaps_of_herd(self, premises: PremisesId, edit left: Room) -> List<Gap>
   is_transit = @records.transit.has(premises)
   var gaps = List<Gap>()
   for gap in @records.gaps_at(premises) {
-    shared = gap.span_at(premises, is_transit).overlap(@query.window) else continue
-    prove gap.may_be_at(@records.transit, premises, shared.first)
-      and @query.window.has(shared.first)
-    left.take_one()
-    gaps.push(gap)
+    add_gap_if_during(edit gaps, edit left, gap, gap.span_at(premises, is_transit), @query.window)
   }
 
   gaps
 }
 
-fn add_gaps_during(edit gaps: List<Gap>, edit left: Room, candidates: [Gap], period: Span) {
+// Adds the gap if the part of it that counts has a minute in the period.
+fn add_gap_if_during(edit gaps: List<Gap>, edit left: Room, gap: Gap, counted: Span, period: Span) {
   claim if succeeds {
-    every gap: Gap {
-      gaps.has(gap)
-        == ((old gaps).has(gap)
-          or (candidates.has(gap)
-            and any minute: Minute { gap.has(minute) and period.has(minute) }))
+    every other: Gap {
+      gaps.has(other)
+        == ((old gaps).has(other)
+          or (other == gap and any minute: Minute { counted.has(minute) and period.has(minute) }))
     }
   }
 
-  for gap in candidates {
-    shared = gap.span().overlap(period) else continue
-    prove gap.has(shared.first) and period.has(shared.first)
-    left.take_one()
-    gaps.push(gap)
-  }
+  shared = counted.overlap(period) else return
+  prove counted.has(shared.first) and period.has(shared.first)
+  left.take_one()
+  gaps.push(gap)
 }
 
 // Adds the gaps whose animals may have been on the premises while one of `previous` was.
