@@ -67,11 +67,10 @@ spec fn count(all: [Member], premises: PremisesId, status: Status) -> Int {
   all.count(member => member.premises == premises and member.status == status)
 }
 
-// Whether each member's premises is listed once, with the right figures.
-spec fn is_tally(listed: [Place], all: [Member]) -> Bool {
-  (every place in listed { place.sums_up(all) }) and every member in all {
-    listed.count(place => place.premises == member.premises) == 1
-  }
+// Whether each member's premises has one row, with the right figures.
+spec fn is_tally(rows: [Place], all: [Member]) -> Bool {
+  (every place in rows { place.sums_up(all) })
+    and every member in all { rows.count(place => place.premises == member.premises) == 1 }
 }
 
 pub fn places(done: Trace, minute: Minute) -> List<Place> fails Canceled {
@@ -83,13 +82,13 @@ pub fn places(done: Trace, minute: Minute) -> List<Place> fails Canceled {
   }
 
   records = done.search.records
-  var listed = tally(members(done, minute))
-  sort_unstable(edit listed, (a, b) => {
+  var rows = tally(members(done, minute))
+  sort_unstable(edit rows, (a, b) => {
     let_others_run()
     a.rank(records) < b.rank(records)
   })
 
-  listed
+  rows
 }
 
 // This goes through the premises' stays and not the whole trace, since an officer may ask for each
@@ -117,12 +116,12 @@ pub fn animals(done: Trace, premises: PremisesId, minute: Minute) -> List<Member
     an_animal_is_last_seen_in_a_stay(records, member.animal, minute)
   }
 
-  var listed = List<Member>()
-  listed.reserve(min(stays.size, done.ledger.routes.size))
+  var rows = List<Member>()
+  rows.reserve(min(stays.size, done.ledger.routes.size))
   for at, stay in stays {
-    invariant are_distinct(listed)
+    invariant are_distinct(rows)
     invariant every member: Member {
-      listed.has(member)
+      rows.has(member)
         == (is_member(done, minute, member) and any i in 0..at {
           stays[i].animal == member.animal and is_counted_in(records, minute, stays[i])
         })
@@ -132,16 +131,16 @@ pub fn animals(done: Trace, premises: PremisesId, minute: Minute) -> List<Member
     route = done.ledger.routes.get(stay.animal) else continue
     seen = last_seen(records, stay.animal, minute) else continue
     if stay.span.first <= seen.seen_at <= stay.span.last {
-      listed.push(Member(stay.animal, route.size, seen))
+      rows.push(Member(stay.animal, route.size, seen))
     }
   }
 
-  sort_unstable(edit listed, (a, b) => {
+  sort_unstable(edit rows, (a, b) => {
     let_others_run()
     a.rank(records) < b.rank(records)
   })
 
-  listed
+  rows
 }
 
 fn Place.rank(self, records: Records) -> (u16, Int, Str) {
@@ -180,24 +179,24 @@ fn tally(all: [Member]) -> List<Place> {
   proved require are_by_premises(all)
   claim is_tally(result, all)
 
-  var listed = List<Place>()
-  listed.reserve(all.size)
+  var rows = List<Place>()
+  rows.reserve(all.size)
   for at, member in all {
-    invariant listed.last()?.premises == all[..at].last()?.premises
-    invariant are_ascending(listed)
-    invariant every place in listed { place.sums_up(all[..at]) }
+    invariant rows.last()?.premises == all[..at].last()?.premises
+    invariant are_ascending(rows)
+    invariant every place in rows { place.sums_up(all[..at]) }
     invariant every i in 0..at {
-      any place in listed { place.premises == all[i].premises }
+      any place in rows { place.premises == all[i].premises }
     }
 
-    if listed.last()?.premises != member.premises {
-      listed.push(Place { premises: member.premises, circle: member.circle })
+    if rows.last()?.premises != member.premises {
+      rows.push(Place { premises: member.premises, circle: member.circle })
     }
 
-    listed[listed.size - 1].add(member)
+    rows[rows.size - 1].add(member)
   }
 
-  listed
+  rows
 }
 
 fn Place.add(edit self, member: Member) {

@@ -71,22 +71,23 @@ pub spec fn cover(stays: [Stay], premises: PremisesId, minute: Minute) -> Bool {
 }
 
 // Whether the stays cover just the minutes that the moves show, the gaps are just their breaks, and
-// the moves are just those that were listed.
+// the moves are just those that were recorded.
 pub spec fn History.is_true_to(
   self,
   animal: AnimalId,
-  listed: [Move],
+  recorded: [Move],
   end: Minute,
   transit: Set<PremisesId>,
 ) -> Bool {
   (every premises: PremisesId, minute: Minute {
-    cover(@stays, premises, minute) == is_placed(listed, end, transit, premises, minute)
+    cover(@stays, premises, minute) == is_placed(recorded, end, transit, premises, minute)
   })
     and every gap: Gap {
-      @gaps.has(gap) == (gap.animal == animal and is_break(listed, transit, gap.earlier, gap.later))
+      @gaps.has(gap)
+        == (gap.animal == animal and is_break(recorded, transit, gap.earlier, gap.later))
     }
-    and have_same_moves(listed, @moves)
-    and every move in listed { move.time <= end }
+    and have_same_moves(recorded, @moves)
+    and every move in recorded { move.time <= end }
 }
 
 pub spec fn History.has_stays_beside_moves(self) -> Bool {
@@ -123,13 +124,13 @@ pub data Contradiction { time: Minute }
 // The moves may be in any order. `end` is when the records end.
 pub fn History.of(
   animal: AnimalId,
-  listed: [Move],
+  recorded: [Move],
   end: Minute,
   transit: Set<PremisesId>,
 ) -> History fails Contradiction {
-  require every move in listed { move.time <= end }
-  claim fails == contradict(listed)
-  claim if succeeds { result.is_true_to(animal, listed, end, transit) }
+  require every move in recorded { move.time <= end }
+  claim fails == contradict(recorded)
+  claim if succeeds { result.is_true_to(animal, recorded, end, transit) }
   claim if succeeds {
     every stay in result.stays { stay.animal == animal }
   }
@@ -142,34 +143,34 @@ pub fn History.of(
       and result.has_stays_beside_moves()
   }
 
-  moves = put_in_order(listed)
+  moves = put_in_order(recorded)
   history = rebuild(animal, moves, end, transit)
   prove every premises: PremisesId, minute: Minute {
-    cover(history.stays, premises, minute) == is_placed(listed, end, transit, premises, minute)
+    cover(history.stays, premises, minute) == is_placed(recorded, end, transit, premises, minute)
   } by {
-    stays_are_true(history.stays, listed, moves, end, transit, premises, minute)
+    stays_are_true(history.stays, recorded, moves, end, transit, premises, minute)
   }
 
   prove every gap: Gap {
     history.gaps.has(gap)
-      == (gap.animal == animal and is_break(listed, transit, gap.earlier, gap.later))
+      == (gap.animal == animal and is_break(recorded, transit, gap.earlier, gap.later))
   } by {
-    breaks_are_unexplained(listed, moves, transit, gap.earlier, gap.later)
+    breaks_are_unexplained(recorded, moves, transit, gap.earlier, gap.later)
   }
 
   history
 }
 
-fn put_in_order(listed: [Move]) -> List<Move> fails Contradiction {
-  claim fails == contradict(listed)
-  claim if succeeds { are_in_order(result) and have_same_moves(listed, result) }
+fn put_in_order(recorded: [Move]) -> List<Move> fails Contradiction {
+  claim fails == contradict(recorded)
+  claim if succeeds { are_in_order(result) and have_same_moves(recorded, result) }
   claim if succeeds {
     every i in 1..result.size { can_follow(result[i - 1], result[i]) }
   }
 
-  var moves = listed.sorted_by(move => move.time)
+  var moves = recorded.sorted_by(move => move.time)
   moves.dedup()  // The keepers at both ends may each report a move.
-  prove have_same_moves(listed, moves)
+  prove have_same_moves(recorded, moves)
   for i in 1..moves.size {
     if not can_follow(moves[i - 1], moves[i]) { fail Contradiction { time: moves[i].time } }
   }

@@ -52,7 +52,7 @@ pub data Question {
   excluded: Set<Int> = Set(),
 }
 
-// Stays often begin or end together. Some moves are missing, some are listed twice,
+// Stays often begin or end together. Some moves are missing, some are recorded twice,
 // and some animals die. Cattle aren't kept at up to three of the premises.
 pub fn random_world(edit rng: random.Rng) -> World {
   var rows = List<Row>()

@@ -23,12 +23,12 @@ pub type Records {
 }
   // A stay is found under its own animal and its own premises, or under neither.
   claim every stay: Stay {
-    is_listed(@stays_by_premises, stay) == is_in_history(@histories, stay)
+    is_indexed(@stays_by_premises, stay) == is_in_history(@histories, stay)
   }
   claim every animal, rebuilt in @histories {
     every stay in rebuilt.stays { stay.animal == animal }
   }
-  claim is_filed_right(@stays_by_premises)
+  claim is_indexed_right(@stays_by_premises)
   claim every _, rebuilt in @histories {
     are_in_order(rebuilt.moves) and rebuilt.has_stays_beside_moves()
   }
@@ -41,11 +41,11 @@ pub type Records {
 
   // A gap is found under its own animal and the premises on each side of it, and nowhere else.
   claim every premises: PremisesId, gap: Gap {
-    is_gap_listed(@gaps_by_premises, premises, gap) == (@has_gap(gap) and gap.touches(premises))
+    is_gap_indexed(@gaps_by_premises, premises, gap) == (@has_gap(gap) and gap.touches(premises))
   }
   claim every animal, rebuilt in @histories { are_gaps_of(rebuilt.gaps, animal) }
 
-spec fn is_filed_right(by_premises: Map<PremisesId, List<Stay>>) -> Bool {
+spec fn is_indexed_right(by_premises: Map<PremisesId, List<Stay>>) -> Bool {
   every premises, stays in by_premises {
     has_no_repeats(stays) and every stay in stays { stay.premises == premises }
   }
@@ -57,11 +57,11 @@ pub spec fn has_no_repeats(stays: [Stay]) -> Bool {
   }
 }
 
-spec fn is_listed(by_premises: Map<PremisesId, List<Stay>>, stay: Stay) -> Bool {
+spec fn is_indexed(by_premises: Map<PremisesId, List<Stay>>, stay: Stay) -> Bool {
   by_premises.get(stay.premises) is some(stays) and stays.has(stay)
 }
 
-spec fn is_gap_listed(
+spec fn is_gap_indexed(
   by_premises: Map<PremisesId, List<Gap>>,
   premises: PremisesId,
   gap: Gap,
@@ -84,11 +84,11 @@ pub spec fn Records.has_gap(self, gap: Gap) -> Bool {
 pub spec fn Records.are_true_to(self, file: MoveFile) -> Bool {
   file.end == @end
     and (every animal, _ in @histories { file.moves.has(animal) })
-    and every animal, listed in file.moves { @has_true_history(animal, listed) }
+    and every animal, recorded in file.moves { @has_true_history(animal, recorded) }
 }
 
-spec fn Records.has_true_history(self, animal: AnimalId, listed: [Move]) -> Bool {
-  @histories.get(animal) is some(rebuilt) and rebuilt.is_true_to(animal, listed, @end, @transit)
+spec fn Records.has_true_history(self, animal: AnimalId, recorded: [Move]) -> Bool {
+  @histories.get(animal) is some(rebuilt) and rebuilt.is_true_to(animal, recorded, @end, @transit)
 }
 
 // **No guessing.** An animal has a stay somewhere in just the minutes that its moves show it there.
@@ -117,8 +117,8 @@ pub proof fn stays_are_what_the_moves_show(
 pub proof fn gaps_are_the_breaks_in_the_moves(records: Records, file: MoveFile, gap: Gap) {
   require records.are_true_to(file)
   claim records.has_gap(gap)
-    == (file.moves.get(gap.animal) is some(listed)
-      and is_break(listed, records.transit, gap.earlier, gap.later))
+    == (file.moves.get(gap.animal) is some(recorded)
+      and is_break(recorded, records.transit, gap.earlier, gap.later))
 }
 
 // **Nobody is kept at a market.** If an animal is placed on a transit premises, either its next
@@ -133,9 +133,9 @@ pub proof fn no_animal_is_kept_in_transit(
   require records.are_true_to(file) and records.transit.has(stay.premises)
   require records.has(stay) and stay.span.has(minute)
 
-  spec listed = file.moves.get(stay.animal) else []
-  claim (any move in listed {
-    is_next(listed, minute, move)
+  spec recorded = file.moves.get(stay.animal) else []
+  claim (any move in recorded {
+    is_next(recorded, minute, move)
       and move.from == stay.premises
       and move.time <= minute + seven_days
   })
@@ -147,10 +147,10 @@ pub proof fn no_animal_is_kept_in_transit(
         and arrival.time == minute
     }
 
-  leaves_or_breaks_off(listed, records.end, records.transit, stay.premises, minute)
-  spec later = next_move(listed, minute)
-  prove every move in listed {
-    if is_break(listed, records.transit, move, later) {
+  leaves_or_breaks_off(recorded, records.end, records.transit, stay.premises, minute)
+  spec later = next_move(recorded, minute)
+  prove every move in recorded {
+    if is_break(recorded, records.transit, move, later) {
       records.has_gap(Gap { animal: stay.animal, earlier: move, later })
     }
   }
@@ -212,13 +212,14 @@ fn Records.of(take file: MoveFile, transit_names: Set<Text>) -> Records fails Un
     identical(result.animals, old file.animals) and identical(result.premises, old file.premises)
   }
 
-  claim fails == (old file.end is none or any _, listed in old file.moves { contradict(listed) })
+  claim fails
+    == (old file.end is none or any _, recorded in old file.moves { contradict(recorded) })
 
   end = file.end else fail Unusable.no_moves
   transit = premises_named(transit_names, file.premises)
   var records = Records { animals: take file.animals, premises: take file.premises, end, transit }
   by_animal = take file.moves
-  for animal, listed in by_animal {
+  for animal, recorded in by_animal {
     invariant every other, _ in records.histories { by_animal.has(other) }
 
     // Each animal that has been added still has its true history.
@@ -226,66 +227,67 @@ fn Records.of(take file: MoveFile, transit_names: Set<Text>) -> Records fails Un
       _rest.has(other) or records.has_true_history(other, own)
     }
 
-    records.add_animal(animal, listed)
+    records.add_animal(animal, recorded)
   }
 
   records
 }
 
-fn Records.add_animal(edit self, animal: AnimalId, listed: [Move]) fails Unusable {
+fn Records.add_animal(edit self, animal: AnimalId, recorded: [Move]) fails Unusable {
   require not @histories.has(animal)
-  claim fails == contradict(listed)
-  claim if succeeds { @has_true_history(animal, listed) }
+  claim fails == contradict(recorded)
+  claim if succeeds { @has_true_history(animal, recorded) }
   claim every other: AnimalId {
     other == animal or @histories.get(other) == (old @histories).get(other)
   }
 
-  rebuilt = History.of(animal, listed, @end, @transit) catch Contradiction { time } {
+  rebuilt = History.of(animal, recorded, @end, @transit) catch Contradiction { time } {
     fail Unusable.two_places(@animal_name(animal), time)
   }
 
-  list_stays(edit @stays_by_premises, rebuilt.stays)
-  list_gaps(edit @gaps_by_premises, rebuilt.gaps)
+  index_stays(edit @stays_by_premises, rebuilt.stays)
+  index_gaps(edit @gaps_by_premises, rebuilt.gaps)
   @histories[animal] = rebuilt
 }
 
-fn list_stays(edit by_premises: Map<PremisesId, List<Stay>>, stays: [Stay]) {
-  proved require is_filed_right(by_premises) and has_no_repeats(stays)
-  proved require every stay in stays { not is_listed(by_premises, stay) }
-  claim is_filed_right(by_premises)
+fn index_stays(edit by_premises: Map<PremisesId, List<Stay>>, stays: [Stay]) {
+  proved require is_indexed_right(by_premises) and has_no_repeats(stays)
+  proved require every stay in stays { not is_indexed(by_premises, stay) }
+  claim is_indexed_right(by_premises)
   claim every stay: Stay {
-    is_listed(by_premises, stay) == (stays.has(stay) or is_listed(old by_premises, stay))
+    is_indexed(by_premises, stay) == (stays.has(stay) or is_indexed(old by_premises, stay))
   }
 
   for at, stay in stays {
-    invariant is_filed_right(by_premises)
+    invariant is_indexed_right(by_premises)
     invariant every other: Stay {
-      is_listed(by_premises, other) == (stays[..at].has(other) or is_listed(old by_premises, other))
+      is_indexed(by_premises, other)
+        == (stays[..at].has(other) or is_indexed(old by_premises, other))
     }
 
     by_premises.get_or_insert(stay.premises, []).push(stay)
   }
 }
 
-fn list_gaps(edit by_premises: Map<PremisesId, List<Gap>>, gaps: [Gap]) {
+fn index_gaps(edit by_premises: Map<PremisesId, List<Gap>>, gaps: [Gap]) {
   claim every premises: PremisesId, gap: Gap {
-    is_gap_listed(by_premises, premises, gap)
+    is_gap_indexed(by_premises, premises, gap)
       == ((gaps.has(gap) and gap.touches(premises))
-        or is_gap_listed(old by_premises, premises, gap))
+        or is_gap_indexed(old by_premises, premises, gap))
   }
 
   for gap in gaps {
-    if gap.earlier?.to is some(premises) { list_gap(edit by_premises, premises, gap) }
+    if gap.earlier?.to is some(premises) { index_gap(edit by_premises, premises, gap) }
     if gap.later?.from is some(premises) and gap.earlier?.to != premises {
-      list_gap(edit by_premises, premises, gap)
+      index_gap(edit by_premises, premises, gap)
     }
   }
 }
 
-fn list_gap(edit by_premises: Map<PremisesId, List<Gap>>, side: PremisesId, gap: Gap) {
+fn index_gap(edit by_premises: Map<PremisesId, List<Gap>>, side: PremisesId, gap: Gap) {
   claim every premises: PremisesId, other: Gap {
-    is_gap_listed(by_premises, premises, other)
-      == ((other == gap and premises == side) or is_gap_listed(old by_premises, premises, other))
+    is_gap_indexed(by_premises, premises, other)
+      == ((other == gap and premises == side) or is_gap_indexed(old by_premises, premises, other))
   }
 
   by_premises.get_or_insert(side, []).push(gap)

@@ -2,7 +2,7 @@ const header = "animal,time,from,to\n"
 pub const birth = "cow,1970-01-01T00:10,,farm\n"
 pub const sale = "cow,1970-01-01T00:20,farm,market\n"
 
-test "the order of the lines doesn't matter, and a move that's listed twice counts once" {
+test "the order of the lines doesn't matter, and a move that's recorded twice counts once" {
   records = load(header + each(birth + sale, sale + birth, sale + birth + sale))
   rebuilt = records.history(AnimalId(0))
   stays = rebuilt.stays.map(

@@ -247,9 +247,9 @@ test "a trace that fills its room leaves the memory to list a premises for each 
   count = 32_769
   loaded = records.load(scattered_herd(steers, count))
   memory = run_to_done(loaded, steers).room_used() * room.max_memory / room.per_connection
-  listed = tasks.isolated(
+  row_count = tasks.isolated(
     limits: tasks.Limits { memory },
     () => census.places(run_to_done(loaded, steers), loaded.end).size,
   )
-  expect listed == count + 1
+  expect row_count == count + 1
 }

@@ -65,22 +65,22 @@ pub proof fn an_animal_is_last_seen_by_its_last_move(
 ) {
   require records.are_true_to(file)
 
-  spec listed = file.moves.get(animal) else []
+  spec recorded = file.moves.get(animal) else []
   claim if last_seen(records, animal, minute) is some(seen) and seen.since is some(since) {
-    any move in listed {
-      is_last_by(listed, minute, move) and move.time == since and match seen.status {
+    any move in recorded {
+      is_last_by(recorded, minute, move) and move.time == since and match seen.status {
         :dead => move.to is none and move.from == seen.premises
         :unknown => move.to == seen.premises
-          and not is_still_there(listed, records.transit, move, seen.premises, minute)
+          and not is_still_there(recorded, records.transit, move, seen.premises, minute)
         :present => move.to == seen.premises
-          and is_still_there(listed, records.transit, move, seen.premises, minute)
+          and is_still_there(recorded, records.transit, move, seen.premises, minute)
       }
     }
   }
 
   claim if last_seen(records, animal, minute) is some(seen) and seen.since is none {
-    (every move in listed { minute < move.time }) and any first in listed {
-      is_next(listed, minute, first)
+    (every move in recorded { minute < move.time }) and any first in recorded {
+      is_next(recorded, minute, first)
         and first.from == seen.premises
         and seen.status == if minute == first.time - 1 { :present } else { :unknown }
     }
@@ -90,21 +90,21 @@ pub proof fn an_animal_is_last_seen_by_its_last_move(
 // Whether an animal that came by `arrival` counts as still there. At a transit premises it has to
 // have passed through within seven days, and elsewhere it mustn't have gone into a gap.
 spec fn is_still_there(
-  listed: [Move],
+  recorded: [Move],
   transit: Set<PremisesId>,
   arrival: Move,
   premises: PremisesId,
   minute: Minute,
 ) -> Bool {
   if transit.has(premises) {
-    any next in listed {
-      is_next(listed, minute, next)
+    any next in recorded {
+      is_next(recorded, minute, next)
         and next.from == premises
         and next.time <= arrival.time + seven_days
     }
   } else {
-    minute == arrival.time or every next in listed {
-      if is_next(listed, minute, next) { next.from == premises }
+    minute == arrival.time or every next in recorded {
+      if is_next(recorded, minute, next) { next.from == premises }
     }
   }
 }
@@ -117,8 +117,8 @@ pub proof fn only_the_unborn_are_not_seen(
   minute: Minute,
 ) {
   require records.are_true_to(file) and file.moves_every_animal()
-  claim if file.moves.get(animal) is some(listed) {
-    (last_seen(records, animal, minute) is none) == is_born_after(listed, minute)
+  claim if file.moves.get(animal) is some(recorded) {
+    (last_seen(records, animal, minute) is none) == is_born_after(recorded, minute)
   }
 }
 
@@ -150,10 +150,10 @@ pub proof fn an_animal_is_present_where_its_moves_show(
     == (was_at(file, records.transit, animal, premises, records.end)
       and not records.transit.has(premises))
 
-  spec listed = file.moves.get(animal) else []
-  prove every move in listed {
-    if vouches(listed, move, records.end, records.transit, premises, records.end) {
-      next_move(listed, move.time) is none
+  spec recorded = file.moves.get(animal) else []
+  prove every move in recorded {
+    if vouches(recorded, move, records.end, records.transit, premises, records.end) {
+      next_move(recorded, move.time) is none
     }
   }
 }

@@ -9,14 +9,14 @@ pub NotAName is Shown {
 
 // It takes bytes, so that a line which isn't UTF-8 is refused by its number too.
 pub fn parse(bytes: [u8]) -> Set<Text> fails NotAName {
-  var listed = Set<Text>()
+  var transit_names = Set<Text>()
   for at, line in bytes.utf8_lossy().lines() {
     if line.is_blank() { continue }
     if not names.is_valid(line) { fail NotAName { line: at + 1 } }
-    listed.add(line)
+    transit_names.add(line)
   }
 
-  listed
+  transit_names
 }
 
 expect parse("").is_empty()

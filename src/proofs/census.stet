@@ -7,9 +7,9 @@ spec fn are_by_premises(all: [Member]) -> Bool {
   }
 }
 
-spec fn are_ascending(listed: [Place]) -> Bool {
-  every j in 0..listed.size {
-    every i in 0..j { u32(listed[i].premises) < u32(listed[j].premises) }
+spec fn are_ascending(rows: [Place]) -> Bool {
+  every j in 0..rows.size {
+    every i in 0..j { u32(rows[i].premises) < u32(rows[j].premises) }
   }
 }
 

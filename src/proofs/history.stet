@@ -1,4 +1,4 @@
-// Why a history that's rebuilt from moves in order is true to the moves as they were listed.
+// Why a history that's rebuilt from moves in order is true to the moves as they were recorded.
 part of history
 
 pub spec fn are_in_order(moves: [Move]) -> Bool {
@@ -13,34 +13,34 @@ spec fn have_same_moves(a: [Move], b: [Move]) -> Bool {
 
 proof fn stays_are_true(
   stays: [Stay],
-  listed: [Move],
+  recorded: [Move],
   moves: [Move],
   end: Minute,
   transit: Set<PremisesId>,
   premises: PremisesId,
   minute: Minute,
 ) {
-  require are_in_order(moves) and have_same_moves(listed, moves)
+  require are_in_order(moves) and have_same_moves(recorded, moves)
   require every move in moves { move.time <= end }
   require are_shown(stays, moves, end, transit)
     and cover_what_is_shown(stays, moves, moves.size, end, transit)
-  claim cover(stays, premises, minute) == is_placed(listed, end, transit, premises, minute)
+  claim cover(stays, premises, minute) == is_placed(recorded, end, transit, premises, minute)
 
   prove every i in 0..moves.size {
     shows(moves, i, end, transit, premises, minute)
-      == vouches(listed, moves[i], end, transit, premises, minute)
+      == vouches(recorded, moves[i], end, transit, premises, minute)
   }
 }
 
 proof fn breaks_are_unexplained(
-  listed: [Move],
+  recorded: [Move],
   moves: [Move],
   transit: Set<PremisesId>,
   earlier: Move?,
   later: Move?,
 ) {
-  require are_in_order(moves) and have_same_moves(listed, moves)
-  claim is_break(listed, transit, earlier, later) == any i in 0..=moves.size {
+  require are_in_order(moves) and have_same_moves(recorded, moves)
+  claim is_break(recorded, transit, earlier, later) == any i in 0..=moves.size {
     is_unexplained(moves, transit, i) and earlier == moves.get(i - 1) and later == moves.get(i)
   }
 }
