@@ -21,7 +21,8 @@ pub type Evidence = named | in_herd(Stay) | met(own: Stay, source: Stay)
 // How an animal came into a trace. It's followed from `time` on.
 pub data Link { animal: AnimalId, time: Minute, evidence: Evidence }
 
-spec fn places(records: Records, stay: Stay, animal: AnimalId, time: Minute) -> Bool {
+// Whether it's the stay that the records give the animal at that time.
+spec fn is_current_stay(records: Records, stay: Stay, animal: AnimalId, time: Minute) -> Bool {
   records.has(stay) and stay.animal == animal and stay.span.has(time)
 }
 
@@ -30,7 +31,7 @@ pub spec fn begins(records: Records, query: Query, link: Link) -> Bool {
   query.window.has(link.time) and match (query.subject, link.evidence) {
     (:animal(animal), :named) => link.animal == animal
     (:herd(premises), :in_herd(stay)) =>
-      stay.premises == premises and places(records, stay, link.animal, link.time)
+      stay.premises == premises and is_current_stay(records, stay, link.animal, link.time)
     else => false
   }
 }
@@ -46,8 +47,8 @@ pub spec fn follows(
 ) -> Bool {
   :met(own, source) = link.evidence else return false
   not cuts.has(:stop(previous.animal))
-    and places(records, own, link.animal, link.time)
-    and places(records, source, previous.animal, link.time)
+    and is_current_stay(records, own, link.animal, link.time)
+    and is_current_stay(records, source, previous.animal, link.time)
     and own.premises == source.premises
     and not cuts.has(:exclusion(own.premises))
     and query.window.has(link.time)
@@ -150,7 +151,12 @@ pub spec fn avoids(links: [Link], cuts: Set<Cut>) -> Bool {
 
 // Whether the chain was real when it was given out: it's a chain unless it has been cut since,
 // and no chain to its animal is shorter.
-pub spec fn stands(records: Records, query: Query, cuts: Set<Cut>, links: [Link]) -> Bool {
+pub spec fn is_shortest_unless_cut(
+  records: Records,
+  query: Query,
+  cuts: Set<Cut>,
+  links: [Link],
+) -> Bool {
   opaque
   links.size > 0
     and (not avoids(links, cuts) or is_chain(records, query, cuts, links))
@@ -164,15 +170,16 @@ pub spec fn stands(records: Records, query: Query, cuts: Set<Cut>, links: [Link]
     )
 }
 
-pub proof fn stands_after_more_cuts(
+pub proof fn cuts_open_no_shorter_chain(
   records: Records,
   query: Query,
   cuts: Set<Cut>,
   more: Set<Cut>,
   links: [Link],
 ) {
-  require stands(records, query, cuts, links) and every cut in cuts { more.has(cut) }
-  claim stands(records, query, more, links)
+  require is_shortest_unless_cut(records, query, cuts, links)
+    and every cut in cuts { more.has(cut) }
+  claim is_shortest_unless_cut(records, query, more, links)
 
   prove every other: List<Link> {
     if is_chain(records, query, more, other) { is_chain(records, query, cuts, other) }

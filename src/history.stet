@@ -66,7 +66,7 @@ pub fn Gap.span_at(self, premises: PremisesId, is_transit: Bool) -> Span {
 // Each list is in order of time.
 pub data History { stays: List<Stay> = [], gaps: List<Gap> = [], moves: List<Move> }
 
-pub spec fn cover(stays: [Stay], premises: PremisesId, minute: Minute) -> Bool {
+pub spec fn has_stay_at(stays: [Stay], premises: PremisesId, minute: Minute) -> Bool {
   any stay in stays { stay.premises == premises and stay.span.has(minute) }
 }
 
@@ -80,7 +80,7 @@ pub spec fn History.is_true_to(
   transit: Set<PremisesId>,
 ) -> Bool {
   (every premises: PremisesId, minute: Minute {
-    cover(@stays, premises, minute) == is_placed(recorded, end, transit, premises, minute)
+    has_stay_at(@stays, premises, minute) == is_placed(recorded, end, transit, premises, minute)
   })
     and every gap: Gap {
       @gaps.has(gap)
@@ -91,13 +91,13 @@ pub spec fn History.is_true_to(
 }
 
 pub spec fn History.has_stays_beside_moves(self) -> Bool {
-  every move in @moves { cover_both_ends(@stays, move) }
+  every move in @moves { has_stays_at_both_ends(@stays, move) }
 }
 
 // Whether there's a stay where the move starts, and one where it ends.
-spec fn cover_both_ends(stays: [Stay], move: Move) -> Bool {
-  (if move.from is some(premises) { cover(stays, premises, move.time - 1) })
-    and if move.to is some(premises) { cover(stays, premises, move.time) }
+spec fn has_stays_at_both_ends(stays: [Stay], move: Move) -> Bool {
+  (if move.from is some(premises) { has_stay_at(stays, premises, move.time - 1) })
+    and if move.to is some(premises) { has_stay_at(stays, premises, move.time) }
 }
 
 pub spec fn never_overlap(stays: [Stay]) -> Bool {
@@ -146,7 +146,8 @@ pub fn History.of(
   moves = put_in_order(recorded)
   history = rebuild(animal, moves, end, transit)
   prove every premises: PremisesId, minute: Minute {
-    cover(history.stays, premises, minute) == is_placed(recorded, end, transit, premises, minute)
+    has_stay_at(history.stays, premises, minute)
+      == is_placed(recorded, end, transit, premises, minute)
   } by {
     stays_are_true(history.stays, recorded, moves, end, transit, premises, minute)
   }
@@ -225,7 +226,7 @@ spec fn are_shown(stays: [Stay], moves: [Move], end: Minute, transit: Set<Premis
 }
 
 // Whether every minute that the first `count` moves show is in a stay.
-spec fn cover_what_is_shown(
+spec fn has_every_shown_minute(
   stays: [Stay],
   moves: [Move],
   count: Int,
@@ -264,7 +265,7 @@ fn rebuild(animal: AnimalId, moves: [Move], end: Minute, transit: Set<PremisesId
 
   // **No guessing.** The stays cover exactly the minutes that the moves show.
   claim are_shown(result.stays, moves, end, transit)
-  claim cover_what_is_shown(result.stays, moves, moves.size, end, transit)
+  claim has_every_shown_minute(result.stays, moves, moves.size, end, transit)
   claim are_short_in_transit(result.stays, transit)
 
   // The animal is never in two places at once.
@@ -290,9 +291,9 @@ fn rebuild(animal: AnimalId, moves: [Move], end: Minute, transit: Set<PremisesId
       }
     }
 
-    invariant every j in 0..i { cover_both_ends(history.stays, moves[j]) }
+    invariant every j in 0..i { has_stays_at_both_ends(history.stays, moves[j]) }
     invariant if 0 < i < moves.size and make_one_stay(transit, moves[i - 1], moves[i]) {
-      moves[i].from is some(premises) and cover(history.stays, premises, moves[i].time - 1)
+      moves[i].from is some(premises) and has_stay_at(history.stays, premises, moves[i].time - 1)
     }
 
     earlier = moves.get(i - 1)

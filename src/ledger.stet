@@ -3,7 +3,7 @@ import ./chains { Cut, Link, avoids }
 import ./history { Gap }
 import ./minutes { Minute }
 import ./moves { AnimalId, PremisesId }
-import ./room { per_contact, per_noted }
+import ./room { per_hop, per_noted }
 
 pub type Event =
   | contact(chain: List<Link>)
@@ -45,12 +45,12 @@ pub data Hop { source: AnimalId, premises: PremisesId }
 pub type Ledger {
   // For each animal that the officer holds, the meetings along its chain.
   pub readonly routes: Map<AnimalId, List<Hop>> = Map(),
-  contact_count: Size = 0,                 // along all of those chains
+  hop_count: Size = 0,                     // along all of those chains
   gaps: Set<(AnimalId, Minute?)> = Set(),  // by the time of the move that ends each, if any
   pub readonly told: ProofOnly<List<Event>> = proof_only([]),
 }
   claim are_consistent(@told)
-  claim @contact_count == @routes.values().sum(route => route.size)
+  claim @hop_count == @routes.values().sum(route => route.size)
 
   // An animal is in `routes` from its `contact` until its `dropped`, with its latest chain.
   claim every animal: AnimalId { is_route_of(@routes.get(animal), held(@told, animal)) }
@@ -90,7 +90,7 @@ pub fn Ledger.new() -> Ledger {
 }
 
 pub fn Ledger.room_used(self) -> Int {
-  (@routes.size + @gaps.size) * per_noted + @contact_count * per_contact
+  (@routes.size + @gaps.size) * per_noted + @hop_count * per_hop
 }
 
 pub fn Ledger.has_uncut_chain(self, animal: AnimalId, cuts: Set<Cut>) -> Bool {
@@ -115,7 +115,7 @@ pub fn Ledger.tell_chain(edit self, take chain: List<Link>) -> Event {
 
   last = chain.size - 1
   replaced = @routes.put(chain[last].animal, route_of(chain))
-  @contact_count += last - (replaced?.size else 0)
+  @hop_count += last - (replaced?.size else 0)
   event: Event = if replaced is none { :contact(chain) } else { :rerouted(chain) }
   @told = proof_only(@told + [event])
   event
@@ -130,7 +130,7 @@ pub fn Ledger.tell_dropped(edit self, animal: AnimalId) -> Event {
 
   claim identical(@routes.entry_list(), map_without_key((old @routes).entry_list(), animal))
 
-  @contact_count -= @routes[animal].size
+  @hop_count -= @routes[animal].size
   @routes.swap_remove(animal)
 
   // The room is given back, so the memory has to be too, each time that the map halves.

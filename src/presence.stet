@@ -20,7 +20,7 @@ spec fn are_in_order(direction: Direction, visits: [Visit]) -> Bool {
   }
 }
 
-pub spec fn covers(visits: [Visit], span: Span) -> Bool {
+pub spec fn has_visit_throughout(visits: [Visit], span: Span) -> Bool {
   any visit in visits {
     visit.followed.first <= span.first and span.last <= visit.followed.last
   }
@@ -29,7 +29,7 @@ pub spec fn covers(visits: [Visit], span: Span) -> Bool {
 pub fn Presence.new(direction: Direction, visits: [Visit]) -> Presence {
   claim result.direction == direction
   claim every visit in result.visits { visits.has(visit) }
-  claim every visit in visits { covers(result.visits, visit.followed) }
+  claim every visit in visits { has_visit_throughout(result.visits, visit.followed) }
 
   var by_start = copy visits
   by_start.sort_with((a, b) => starts_sooner(direction, a, b))
@@ -38,7 +38,7 @@ pub fn Presence.new(direction: Direction, visits: [Visit]) -> Presence {
   var kept = List<Visit>()
   for at, visit in by_start {
     invariant every each in kept { by_start[..at].has(each) }
-    invariant every i in 0..at { covers(kept, by_start[i].followed) }
+    invariant every i in 0..at { has_visit_throughout(kept, by_start[i].followed) }
 
     if kept.last() is some(last)
         and not ends_sooner(direction, last, direction.end(visit.followed)) {

@@ -2,7 +2,7 @@
 part proofs/records
 
 import ./history {
-  Contradiction, Gap, History, Stay, are_gaps_of, are_in_order, are_short_in_transit, cover,
+  Contradiction, Gap, History, Stay, are_gaps_of, are_in_order, are_short_in_transit, has_stay_at,
   never_overlap,
 }
 import ./minutes { Minute }
@@ -108,7 +108,7 @@ pub proof fn stays_are_what_the_moves_show(
   }
 
   if records.histories.get(animal) is some(rebuilt) {
-    prove cover(rebuilt.stays, premises, minute)
+    prove has_stay_at(rebuilt.stays, premises, minute)
       == was_at(file, records.transit, animal, premises, minute)
   }
 }

@@ -8,7 +8,7 @@ pub const per_connection = max_memory / 8 * 7
 
 pub const per_found = 256  // an animal in a circle, or a stay or a gap that's found for one
 pub const per_noted = 112  // an animal that the officer holds, a gap they were told of, or a cut
-pub const per_contact = 8  // each contact along a chain that the officer holds
+pub const per_hop = 8      // each hop along a chain that the officer holds
 
 pub data OutOfRoom {}
 

@@ -262,7 +262,7 @@ fn Search.circle_after(self, previous: Links, edit left: Room) -> Draft fails Ca
     every _, before in previous {
       every link: Link {
         if follows(@records, @query, @cuts, before, link) {
-          @is_covered(result.links, link.animal, link.time)
+          @will_reach_by(result.links, link.animal, link.time)
         }
       }
     }
@@ -283,7 +283,7 @@ fn Search.circle_after(self, previous: Links, edit left: Room) -> Draft fails Ca
           and stay.span.has(minute)
           and not _rest.has(stay.premises)
           and is_visited(by_premises, stay.premises, minute) {
-        @is_covered(circle.links, stay.animal, minute)
+        @will_reach_by(circle.links, stay.animal, minute)
       }
     }
 
@@ -322,7 +322,7 @@ fn Search.add_meetings(
 ) {
   proved require every animal, link in previous { link.animal == animal }
   proved require presence.direction == @query.direction
-  proved require every visit in presence.visits { @is_followed(previous, premises, visit) }
+  proved require every visit in presence.visits { @is_real_visit(previous, premises, visit) }
   proved require all_follow(@records, @query, @cuts, previous, links)
   claim all_follow(@records, @query, @cuts, previous, links)
   claim loses_nothing(@query.direction, old links, links)
@@ -332,7 +332,7 @@ fn Search.add_meetings(
         and stay.premises == premises
         and stay.span.has(minute)
         and has_minute(presence.visits, minute) {
-      @is_covered(links, stay.animal, minute)
+      @will_reach_by(links, stay.animal, minute)
     }
   }
 
@@ -343,7 +343,7 @@ fn Search.add_meetings(
     invariant every i in 0..at {
       every minute: Minute {
         if stays[i].span.has(minute) and has_minute(presence.visits, minute) {
-          @is_covered(links, stays[i].animal, minute)
+          @will_reach_by(links, stays[i].animal, minute)
         }
       }
     }
@@ -365,18 +365,18 @@ fn Search.was_reached_by(self, animal: AnimalId, time: Minute) -> Bool {
 
 fn Search.visits_by_premises(self, links: Links, edit left: Room) -> Visits
     fails Canceled | OutOfRoom {
-  claim if succeeds { @are_followed(links, result) }
+  claim if succeeds { @are_real_visits(links, result) }
   claim if succeeds {
     every stay: Stay, minute: Minute {
-      if @is_following(links, stay, minute) { is_visited(result, stay.premises, minute) }
+      if @has_to_follow(links, stay, minute) { is_visited(result, stay.premises, minute) }
     }
   }
 
   var visits = Visits()
   for animal, link in links {
-    invariant @are_followed(links, visits)
+    invariant @are_real_visits(links, visits)
     invariant every stay: Stay, minute: Minute {
-      if @is_following(links, stay, minute) and not _rest.has(stay.animal) {
+      if @has_to_follow(links, stay, minute) and not _rest.has(stay.animal) {
         is_visited(visits, stay.premises, minute)
       }
     }
@@ -387,7 +387,7 @@ fn Search.visits_by_premises(self, links: Links, edit left: Room) -> Visits
     stays = @records.history(animal).stays
     spec earlier = visits
     for at, stay in stays {
-      invariant @are_followed(links, visits)
+      invariant @are_real_visits(links, visits)
       invariant every premises: PremisesId, minute: Minute {
         if is_visited(earlier, premises, minute) { is_visited(visits, premises, minute) }
       }

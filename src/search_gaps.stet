@@ -66,7 +66,7 @@ fn Search.add_nearby_gaps(
   premises: PremisesId,
   presence: Presence,
 ) {
-  proved require every visit in presence.visits { @is_followed(previous, premises, visit) }
+  proved require every visit in presence.visits { @is_real_visit(previous, premises, visit) }
   claim every gap in gaps {
     (old gaps).has(gap) or is_nearby_gap(@records, @query, @cuts, previous, gap)
   }

@@ -1,6 +1,6 @@
 // Where a list counts one animal, and whether as present, dead or unknown. src/census.stet makes
 // the lists from that.
-import ./history { Stay, cover, stays_until }
+import ./history { Stay, has_stay_at, stays_until }
 import ./minutes { Minute }
 import ./moves { AnimalId, Move, MoveFile, PremisesId }
 import ./records { Records }
@@ -52,7 +52,7 @@ pub proof fn an_animal_is_last_seen_in_a_stay(records: Records, animal: AnimalId
 
   rebuilt = records.histories.get(animal) else return
   found = last_seen(records, animal, minute) else return
-  prove cover(rebuilt.stays, found.premises, found.seen_at)
+  prove has_stay_at(rebuilt.stays, found.premises, found.seen_at)
 }
 
 // An animal's latest move by that minute decides where it's counted, and whether it's dead. With no

@@ -1,7 +1,9 @@
 // One officer's trace: it runs a search a turn at a time, and remembers what it has reported.
 part proofs/trace
 
-import ./chains { Cut, Link, Query, avoids, bears_on, is_chain, stands, stands_after_more_cuts }
+import ./chains {
+  Cut, Link, Query, avoids, bears_on, is_chain, is_shortest_unless_cut, cuts_open_no_shorter_chain,
+}
 import ./history { Gap }
 import ./ledger { Event, Ledger, has_gap_until, held }
 import ./minutes { Minute }
@@ -33,7 +35,7 @@ pub type Trace {
   pub readonly ledger: Ledger = Ledger(),
 }
   claim @search.circles.size <= @widest + 1
-  claim all_stand(@search, @widest, @ledger.told)
+  claim are_shortest_unless_cut(@search, @widest, @ledger.told)
 
   // The officer holds an uncut chain for every link that the stage has gone past.
   claim every circle in 0..@search.circles.size {
@@ -221,8 +223,8 @@ pub fn Trace.cut(edit self, cut: Cut) {
 
   @search.cut(cut)
   @stage = @stage.resumed(@search.circles.size)
-  prove all_stand(@search, @widest, @ledger.told) by {
-    all_stand_after_more_cuts(old @search, @search, @widest, @ledger.told)
+  prove are_shortest_unless_cut(@search, @widest, @ledger.told) by {
+    cuts_open_no_shorter_chain_to_anyone(old @search, @search, @widest, @ledger.told)
   }
 
   prove every circle in 0..@search.circles.size {
@@ -332,7 +334,7 @@ fn Trace.report_links(edit self, circle: Size, from: Size) -> List<Event> {
   count = @search.circles[circle].links.size
   to = min(from + items_per_turn, count)
   for at in from..to {
-    invariant all_stand(@search, @widest, @ledger.told)
+    invariant are_shortest_unless_cut(@search, @widest, @ledger.told)
     invariant every i in from..at {
       holds_uncut(@ledger.told, @search.cuts, @search.circles[circle].links.key_at(i))
     }
@@ -340,7 +342,7 @@ fn Trace.report_links(edit self, circle: Size, from: Size) -> List<Event> {
     animal = @search.circles[circle].links.key_at(at)
     if @ledger.has_uncut_chain(animal, @search.cuts) { continue }
     chain = @search.chain(circle, animal)
-    proof a_first_chain_stands(@search, chain, animal)
+    proof a_first_chain_is_shortest(@search, chain, animal)
     events.push(@ledger.tell_chain(chain))
   }
 
@@ -387,7 +389,7 @@ fn Trace.report_drops(edit self, unchecked: Size) -> List<Event> {
       if @search.has_reached(other) { held(@ledger.told, other) == held(old @ledger.told, other) }
     }
 
-    invariant all_stand(@search, @widest, @ledger.told)
+    invariant are_shortest_unless_cut(@search, @widest, @ledger.told)
     invariant are_reached_from(@search, @ledger, at)
 
     animal = @ledger.routes.key_at(at)

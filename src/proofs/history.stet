@@ -23,8 +23,8 @@ proof fn stays_are_true(
   require are_in_order(moves) and have_same_moves(recorded, moves)
   require every move in moves { move.time <= end }
   require are_shown(stays, moves, end, transit)
-    and cover_what_is_shown(stays, moves, moves.size, end, transit)
-  claim cover(stays, premises, minute) == is_placed(recorded, end, transit, premises, minute)
+    and has_every_shown_minute(stays, moves, moves.size, end, transit)
+  claim has_stay_at(stays, premises, minute) == is_placed(recorded, end, transit, premises, minute)
 
   prove every i in 0..moves.size {
     shows(moves, i, end, transit, premises, minute)

@@ -87,7 +87,7 @@ spec fn reach_during(query: Query, links: Links, stay: Stay) -> Bool {
 }
 
 // Whether the animal is reached by that time, either already or by the new links.
-spec fn Search.is_covered(self, links: Links, animal: AnimalId, time: Minute) -> Bool {
+spec fn Search.will_reach_by(self, links: Links, animal: AnimalId, time: Minute) -> Bool {
   @was_reached_by(animal, time) or reach(@query.direction, links, animal, time)
 }
 
@@ -104,7 +104,7 @@ spec fn is_visited(by_premises: Visits, premises: PremisesId, minute: Minute) ->
 }
 
 // Whether the trace follows the link's animal in that minute of the stay.
-spec fn Search.is_following(self, links: Links, stay: Stay, minute: Minute) -> Bool {
+spec fn Search.has_to_follow(self, links: Links, stay: Stay, minute: Minute) -> Bool {
   link = links.get(stay.animal) else return false
   @records.has(stay)
     and not @cuts.has(:stop(stay.animal))
@@ -115,7 +115,7 @@ spec fn Search.is_following(self, links: Links, stay: Stay, minute: Minute) -> B
 }
 
 // Whether the visit is a stay on the premises by an animal of `links`, while the trace follows it.
-spec fn Search.is_followed(self, links: Links, premises: PremisesId, visit: Visit) -> Bool {
+spec fn Search.is_real_visit(self, links: Links, premises: PremisesId, visit: Visit) -> Bool {
   link = links.get(visit.stay.animal) else return false
   @records.has(visit.stay)
     and visit.stay.premises == premises
@@ -125,9 +125,9 @@ spec fn Search.is_followed(self, links: Links, premises: PremisesId, visit: Visi
     and visit.stay.span.overlap(period) == visit.followed
 }
 
-spec fn Search.are_followed(self, links: Links, by_premises: Visits) -> Bool {
+spec fn Search.are_real_visits(self, links: Links, by_premises: Visits) -> Bool {
   every premises, visits in by_premises {
-    every visit in visits { @is_followed(links, premises, visit) }
+    every visit in visits { @is_real_visit(links, premises, visit) }
   }
 }
 

@@ -27,10 +27,11 @@ spec fn holds_uncut(told: [Event], cuts: Set<Cut>, animal: AnimalId) -> Bool {
   held(told, animal) is some(chain) and avoids(chain, cuts)
 }
 
-spec fn all_stand(search: Search, widest: Int, told: [Event]) -> Bool {
+spec fn are_shortest_unless_cut(search: Search, widest: Int, told: [Event]) -> Bool {
   every animal: AnimalId {
     if held(told, animal) is some(chain) {
-      chain.size <= widest + 1 and stands(search.records, search.query, search.cuts, chain)
+      chain.size <= widest + 1
+        and is_shortest_unless_cut(search.records, search.query, search.cuts, chain)
     }
   }
 }
@@ -41,17 +42,24 @@ spec fn are_reached_from(search: Search, ledger: Ledger, from: Int) -> Bool {
   }
 }
 
-proof fn all_stand_after_more_cuts(before: Search, after: Search, widest: Int, told: [Event]) {
-  require all_stand(before, widest, told)
+proof fn cuts_open_no_shorter_chain_to_anyone(
+  before: Search,
+  after: Search,
+  widest: Int,
+  told: [Event],
+) {
+  require are_shortest_unless_cut(before, widest, told)
   require identical(before.records, after.records) and before.query == after.query
   require every cut in before.cuts { after.cuts.has(cut) }
-  claim all_stand(after, widest, told)
+  claim are_shortest_unless_cut(after, widest, told)
 
   prove every animal: AnimalId {
-    if held(told, animal) is some(chain) { stands(after.records, after.query, after.cuts, chain) }
+    if held(told, animal) is some(chain) {
+      is_shortest_unless_cut(after.records, after.query, after.cuts, chain)
+    }
   } by {
     if held(told, animal) is some(chain) {
-      stands_after_more_cuts(before.records, before.query, before.cuts, after.cuts, chain)
+      cuts_open_no_shorter_chain(before.records, before.query, before.cuts, after.cuts, chain)
     }
   }
 }
@@ -66,7 +74,7 @@ proof fn stays_uncut(
   circle: Int,
   animal: AnimalId,
 ) {
-  require all_stand(search, widest, told) and holds_uncut(told, search.cuts, animal)
+  require are_shortest_unless_cut(search, widest, told) and holds_uncut(told, search.cuts, animal)
   require 0 <= circle < search.circles.size and search.circles[circle].links.has(animal)
   require every cut in cuts {
     search.cuts.has(cut) or every at in 0..circle {
@@ -91,11 +99,12 @@ proof fn stays_uncut(
 }
 
 // The chain from the first circle that an animal is in is a shortest one.
-proof fn a_first_chain_stands(search: Search, chain: [Link], animal: AnimalId) {
+proof fn a_first_chain_is_shortest(search: Search, chain: [Link], animal: AnimalId) {
   require is_chain(search.records, search.query, search.cuts, chain)
   require chain.size <= search.circles.size and chain[chain.size - 1].animal == animal
   require every at in 0..chain.size - 1 { not search.circles[at].links.has(animal) }
-  claim stands(search.records, search.query, search.cuts, chain) and avoids(chain, search.cuts)
+  claim is_shortest_unless_cut(search.records, search.query, search.cuts, chain)
+    and avoids(chain, search.cuts)
 
   members_match_chains(search, chain.size - 1, animal)
 }
