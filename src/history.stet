@@ -13,6 +13,12 @@ pub data Stay { animal: AnimalId, premises: PremisesId, span: Span }
 // after a last move to a transit premises.
 pub data Gap { animal: AnimalId, earlier: Move?, later: Move? }
 
+// Enough to tell a gap from all the others, in less memory. `ends_at` is the time of the move that
+// ends it, and is none only for the gap after an animal's last move.
+pub data GapId { animal: AnimalId, ends_at: Minute? }
+
+pub fn Gap.id(self) -> GapId { GapId { animal: @animal, ends_at: @later?.time } }
+
 pub spec fn Gap.has(self, minute: Minute) -> Bool {
   (if @earlier is some(move) { move.time <= minute } else { true })
     and if @later is some(move) { minute < move.time } else { true }
@@ -112,10 +118,10 @@ pub spec fn are_short_in_transit(stays: [Stay], transit: Set<PremisesId>) -> Boo
   }
 }
 
-// Whether each gap is the animal's, and can be told from its others by the time at which it ends.
+// Whether each gap is the animal's, and has an id of its own.
 pub spec fn are_gaps_of(gaps: [Gap], animal: AnimalId) -> Bool {
   every a in gaps {
-    a.animal == animal and every b in gaps { a == b or a.later?.time != b.later?.time }
+    a.animal == animal and every b in gaps { a == b or a.id() != b.id() }
   }
 }
 

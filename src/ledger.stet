@@ -1,7 +1,6 @@
 // What a trace has told its officer. Every event is made here, so the two can't disagree.
 import ./chains { Cut, Link, avoids }
-import ./history { Gap }
-import ./minutes { Minute }
+import ./history { Gap, GapId }
 import ./moves { AnimalId, PremisesId }
 import ./room { per_hop, per_noted }
 
@@ -45,8 +44,8 @@ pub data Hop { source: AnimalId, premises: PremisesId }
 pub type Ledger {
   // For each animal that the officer holds, the meetings along its chain.
   pub readonly routes: Map<AnimalId, List<Hop>> = Map(),
-  hop_count: Size = 0,                     // along all of those chains
-  gaps: Set<(AnimalId, Minute?)> = Set(),  // by the time of the move that ends each, if any
+  hop_count: Size = 0,  // along all of those chains
+  gaps: Set<GapId> = Set(),
   pub readonly told: ProofOnly<List<Event>> = proof_only([]),
 }
   claim are_consistent(@told)
@@ -54,9 +53,7 @@ pub type Ledger {
 
   // An animal is in `routes` from its `contact` until its `dropped`, with its latest chain.
   claim every animal: AnimalId { is_route_of(@routes.get(animal), held(@told, animal)) }
-  claim every animal: AnimalId, time: Minute? {
-    @gaps.has((animal, time)) == has_gap_until(@told, animal, time)
-  }
+  claim every id: GapId { @gaps.has(id) == has_gap_with_id(@told, id) }
   claim @gaps.size == @told.count(event => event is :gap(_))
 
 spec fn is_route_of(route: List<Hop>?, links: List<Link>?) -> Bool {
@@ -77,10 +74,8 @@ fn route_of(chain: [Link]) -> List<Hop> {
   })
 }
 
-pub spec fn has_gap_until(events: [Event], animal: AnimalId, time: Minute?) -> Bool {
-  any event in events {
-    event is :gap(gap) and gap.animal == animal and gap.later?.time == time
-  }
+pub spec fn has_gap_with_id(events: [Event], id: GapId) -> Bool {
+  any event in events { event is :gap(gap) and gap.id() == id }
 }
 
 pub fn Ledger.new() -> Ledger {
@@ -147,10 +142,10 @@ pub fn Ledger.tell_gap(edit self, gap: Gap) -> Event? {
     @told == old @told
   }
 
-  claim has_gap_until(@told, gap.animal, gap.later?.time)
+  claim has_gap_with_id(@told, gap.id())
   claim every animal: AnimalId { held(@told, animal) == held(old @told, animal) }
 
-  if not @gaps.add((gap.animal, gap.later?.time)) { return none }
+  if not @gaps.add(gap.id()) { return none }
   @told = proof_only(@told + [Event.gap(gap)])
   :gap(gap)
 }

@@ -156,9 +156,9 @@ pub proof fn no_animal_is_kept_in_transit(
   }
 }
 
-pub proof fn a_gap_is_known_by_its_end(records: Records, a: Gap, b: Gap) {
+pub proof fn a_gap_is_known_by_its_id(records: Records, a: Gap, b: Gap) {
   require records.has_gap(a) and records.has_gap(b)
-  claim a == b or a.animal != b.animal or a.later?.time != b.later?.time
+  claim a == b or a.id() != b.id()
 }
 
 pub type Unusable = no_moves | two_places(animal: Text, time: Minute)

@@ -5,10 +5,10 @@ import ./chains {
   Cut, Link, Query, avoids, bears_on, is_chain, is_shortest_unless_cut, cuts_open_no_shorter_chain,
 }
 import ./history { Gap }
-import ./ledger { Event, Ledger, has_gap_until, held }
+import ./ledger { Event, Ledger, has_gap_with_id, held }
 import ./minutes { Minute }
 import ./moves { AnimalId }
-import ./records { Records, a_gap_is_known_by_its_end }
+import ./records { Records, a_gap_is_known_by_its_id }
 import ./room { per_found }
 import ./search {
   Search, a_cut_link_affects_a_circle, affects, a_found_gap_bears_on_the_trace, finds_every_gap,
@@ -49,9 +49,7 @@ pub type Trace {
   // The officer was told of every gap that the stage has gone past, and of none that's made up.
   claim every circle in 0..@search.circles.size {
     every at, gap in @search.circles[circle].gaps {
-      if is_past_gap(@stage, circle, at) {
-        has_gap_until(@ledger.told, gap.animal, gap.later?.time)
-      }
+      if is_past_gap(@stage, circle, at) { has_gap_with_id(@ledger.told, gap.id()) }
     }
   }
   claim has_only_real_gaps(@search.records, @ledger.told)
@@ -151,16 +149,11 @@ pub proof fn a_done_trace_has_every_gap(trace: Trace, gap: Gap) {
 
   finds_every_gap(trace.search, trace.widest, gap)
 
-  // The ledger only remembers a gap's animal and its end, but no other gap has both.
+  // The ledger only remembers a gap's id, but no other gap has the same one.
   prove every event in trace.ledger.told {
-    if event is :gap(other)
-        and other.animal == gap.animal
-        and other.later?.time == gap.later?.time {
-      other == gap
-    }
+    if event is :gap(other) and other.id() == gap.id() { other == gap }
   } by {
-    // Only the gap after an animal's last move has no end, so that one is told apart too.
-    if event is :gap(other) { a_gap_is_known_by_its_end(trace.search.records, gap, other) }
+    if event is :gap(other) { a_gap_is_known_by_its_id(trace.search.records, gap, other) }
   }
 }
 
@@ -360,9 +353,7 @@ fn Trace.report_gaps(edit self, circle: Size, from: Size) -> List<Event> {
   count = @gaps.size
   to = min(from + items_per_turn, count)
   for at in from..to {
-    invariant every i in 0..at {
-      has_gap_until(@ledger.told, @gaps[i].animal, @gaps[i].later?.time)
-    }
+    invariant every i in 0..at { has_gap_with_id(@ledger.told, @gaps[i].id()) }
 
     gap = @gaps[at]
     proof a_found_gap_bears_on_the_trace(@search, @widest, circle, gap)
