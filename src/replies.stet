@@ -77,9 +77,10 @@ pub fn send_animals<E>(
 }
 
 fn animal_line(name: Str, member: Member, minute: Minute, records: Records) -> Text {
-  seen = last_seen(records, member.animal, minute) else panic("a listed animal has been born")
+  // A member doesn't keep the time of its move, since a census has to fit beside a full room.
+  seen = last_seen(records, member.animal, minute) else panic("a counted animal has been born")
   since = seen.since.map(time => minutes.text(time)) else "?"
-  status = "{seen.status.name} since {since}"
+  status = "{member.status.name} since {since}"
   "animal {name} {records.animal_name(member.animal)} circle {member.circle} {status}\n"
 }
 
