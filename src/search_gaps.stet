@@ -141,8 +141,7 @@ pub proof fn finds_every_gap(search: Search, widest: Size, gap: Gap) {
   }
 
   prove every stay: Stay, minute: Minute {
-    if gap.has(minute)
-        and search.query.window.has(minute)
+    if search.query.window.has(minute)
         and stands_beside(search.records, search.cuts, stay, gap, minute)
         and can_reach(search.records, search.query, search.cuts, widest, stay.animal, minute) {
       is_found

@@ -24,8 +24,7 @@ spec fn is_nearby_gap(
   gap: Gap,
 ) -> Bool {
   records.has_gap(gap) and any stay: Stay, minute: Minute {
-    gap.has(minute)
-      and query.window.has(minute)
+    query.window.has(minute)
       and stands_beside(records, cuts, stay, gap, minute)
       and reach(query.direction, links, stay.animal, minute)
   }
@@ -101,7 +100,7 @@ proof fn finds_a_members_gap(search: Search, widest: Int, gap: Gap, minute: Minu
 
 proof fn finds_a_nearby_gap(search: Search, widest: Int, gap: Gap, stay: Stay, minute: Minute) {
   require search.circles.size > widest or search.is_exhausted()
-  require search.records.has_gap(gap) and gap.has(minute) and search.query.window.has(minute)
+  require search.records.has_gap(gap) and search.query.window.has(minute)
   require stands_beside(search.records, search.cuts, stay, gap, minute)
   require can_reach(search.records, search.query, search.cuts, widest, stay.animal, minute)
   claim any circle in search.circles { circle.gaps.has(gap) }
