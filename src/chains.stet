@@ -121,18 +121,18 @@ pub spec fn stands_beside(
     and not cuts.has(:exclusion(stay.premises))
 }
 
-// A chain reaches each of its animals, and so at least by the end of the dates.
+// A chain reaches each of its animals, and so at least by the end of the dates. It's a List, as in
+// `can_reach`, since a slice may be longer than any List.
 pub proof fn a_chain_reaches_its_links(
   records: Records,
   query: Query,
   cuts: Set<Cut>,
-  links: [Link],
+  links: List<Link>,
   at: Int,
   count: Int,
   time: Minute,
 ) {
   require is_chain(records, query, cuts, links) and 0 <= at < links.size and at < count
-  require links.size <= 1 << 48
   require time == query.direction.end(query.window)
     or not query.direction.is_sooner(time, links[at].time)
   claim can_reach(records, query, cuts, count, links[at].animal, time)

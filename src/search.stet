@@ -484,8 +484,8 @@ pub proof fn members_match_chains(search: Search, count: Int, animal: AnimalId) 
 }
 
 // A cut through a chain affects one of the circles before the chain's last link.
-pub proof fn a_cut_link_affects_a_circle(search: Search, links: [Link], at: Int, cut: Cut) {
-  require is_chain(search.records, search.query, search.cuts, links) and links.size <= 1 << 48
+pub proof fn a_cut_link_affects_a_circle(search: Search, links: List<Link>, at: Int, cut: Cut) {
+  require is_chain(search.records, search.query, search.cuts, links)
   require 1 <= at < links.size and at <= search.circles.size
   claim if cut == :stop(links[at - 1].animal)
       or (links[at].evidence is :met(own, _) and cut == :exclusion(own.premises)) {
