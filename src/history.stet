@@ -194,8 +194,9 @@ fn joins(earlier: Move, later: Move) -> Bool { earlier.to is not none and earlie
 
 // Whether the animal is taken to have stayed where `arrival` took it until its next move.
 pub fn stays_until(arrival: Move, next: Move, transit: Set<PremisesId>) -> Bool {
-  joins(arrival, next)
-    and (next.time - arrival.time <= max_transit_stay or not is_to_transit(arrival, transit))
+  // No two Minutes can overflow this, so the lists' claims needn't assume that it returns.
+  length = i128(next.time) - arrival.time
+  joins(arrival, next) and (length <= max_transit_stay or not is_to_transit(arrival, transit))
 }
 
 // Whether an animal could make both moves, in this order, without being in two places at once.

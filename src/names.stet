@@ -25,7 +25,7 @@ pub type Names { ids: Map<Text, u32> = Map(), ids_by_lower_case: Map<Text, u32> 
   // Both maps have the same names, with the same numbers.
   claim every name, id in @ids { @ids_by_lower_case.get(name.lower_ascii()) == id }
   claim every lower, id in @ids_by_lower_case {
-    id < @ids.size and @ids.key_at(id).lower_ascii() == lower
+    id < @ids.size and @ids.entry_list()[id].key.lower_ascii() == lower
   }
 
   // A mark that stands for a blank, such as a dash, is never an animal or a premises.

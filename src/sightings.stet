@@ -18,6 +18,9 @@ pub data LastSeen {
 
 // Returns none if the animal was born after that minute.
 pub fn last_seen(records: Records, animal: AnimalId, minute: Minute) -> LastSeen? {
+  // The claims about lists call this, and would say nothing of a call that panicked.
+  claim never panics
+
   rebuilt = try records.histories.get(animal)
   made = rebuilt.moves.partition_point(move => move.time <= minute)
   next = rebuilt.moves.get(made)

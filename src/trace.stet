@@ -41,7 +41,7 @@ pub type Trace {
   claim every circle in 0..@search.circles.size {
     every at in 0..@search.circles[circle].links.size {
       if is_past(@stage, circle, at) {
-        holds_uncut(@ledger.told, @search.cuts, @search.circles[circle].links.key_at(at))
+        holds_uncut(@ledger.told, @search.cuts, @search.circles[circle].links.entry_list()[at].key)
       }
     }
   }
