@@ -109,3 +109,21 @@ test "a trace meets nobody during a gap, and carries on after it" with scenarios
     expect later.count(line => line.contains(" 2026-04-10T07:59 at moor-farm ")) == 3
   })
 }
+
+const readme: Str = embed "../../README.md"
+
+test "the example in README.md runs as shown" with scenarios {
+  indented = readme.lines().filter_map(line => line.strip_prefix("    "))
+  start = indented.find_where(line => line.starts_with("> ")) else panic("there's an example")
+  shown = indented[start..].map(line => copy line)
+  with_market_listed(sample, () => {
+    var seen = List<Text>()
+    for line in shown {
+      request = line.strip_prefix("> ") else continue
+      seen.push(line)
+      seen.append(ask("a", request))
+    }
+
+    expect seen == shown
+  })
+}
