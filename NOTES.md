@@ -13,27 +13,26 @@
 10. A file that loads has no move hidden in another's row, and no two animals or two premises that differ only in case.
 
 ## Other rules
-- A branch is all that's traced through one animal. The stopped animal is still a contact itself, and no chain goes on from it, however it was reached.
-- Times go to the minute.
+These are the ones that neither SPEC.md nor README.md gives.
+
+### The records
 - There's no sign-in: anyone who can reach the port may read all the records.
-- An animal is reported once, by a shortest chain. A longer chain may reach it sooner. The trace follows it from that sooner time, but shows that chain only as part of other animals' chains.
-- An animal that leaves in the minute that another arrives hasn't met it. Time on the road isn't recorded, so a move takes no time.
-- An animal isn't followed during a gap, but is followed again after it.
-- A trace reports a gap if it falls in the time for which its animal is traced. It also reports one that began or ended on a premises where, during the gap, a followed animal stood or the herd under investigation was kept. At a listed premises, that has to be in the minutes for which README.md says that it counts. An animal isn't followed if it's stopped, on an excluded premises, or from the widest circle.
-- A gap is reported once in each trace, and no stop or exclusion takes it back.
-- `at-limit` says that the widest circle reached an animal for the first time, or sooner than before. Widening may still add nobody.
-- A stop or an exclusion never widens a trace. It can't be undone, and a trace can't be narrowed. An animal that was dropped is a new `contact` if widening reaches it again.
-- A stop or an exclusion takes room too. If there's none for it, `stopped` or `excluded` is followed at once by `ended`.
-- Only a trace of a herd has an `own-herd`. A trace of an animal may exclude any premises, even the one where that animal stands.
-- A birth at a transit premises is an arrival, and a death there is a move that leaves, so the seven days apply to them too.
-- In a list, a death on a transit premises is `dead`. An animal that moved after its death, or was born again, is `dead` only until then.
-- An animal has passed through a transit premises only if its next move leaves from there within seven days. Otherwise it's `unknown` there, even in the minute of its arrival.
-- An animal is counted where its gap began until the move that ends the gap, though `history` places it where that move starts a minute sooner.
-- A `places` or an `animals` that's refused for its arguments, its premises or its time doesn't wait for its trace.
-- The records end at their latest move, even if its year was mistyped.
-- A trace's dates are cut off where the records end, as its `started` line shows. One that begins after that is refused.
-- A move that's listed twice counts once. Two different moves of one animal in the same minute are a contradiction, and so are two that are a minute apart and don't join up.
-- A move after a death, or a second birth, is a gap and not an error.
+- A move that's recorded twice counts once. Two different moves of one animal in the same minute are a contradiction, even an arrival and a death that join up. So are two that are a minute apart and don't join up.
+- An animal that moves after its death, or is born again, is still one animal. So a chain can go on through a second birth.
+- A birth at a listed premises is an arrival, and a death there is a move that leaves, so the seven days apply to them too.
+- Either file may begin with a byte order mark.
 - A lone CR in a quoted cell counts as a line break, since it could hide a move too.
 - In the transit list, a line of spaces is blank, but a name with a space beside it isn't a name.
-- A line that isn't a command closes the connection, unless it has a trace open.
+
+### Traces
+- A trace's dates are cut off where the records end, as its `started` line shows.
+- An animal is reported once, by a shortest chain. A longer chain may reach it sooner. The trace follows it from that sooner time, but shows that chain only as part of other animals' chains.
+- `at-limit` says that the widest circle reached an animal for the first time, or sooner than before. Widening may still add nobody.
+- A stop or an exclusion never widens a trace, and can't be undone. An animal that was dropped is a new `contact` if widening reaches it again.
+- A stop or an exclusion needs room to find circles again, so it can end a finished trace that it wouldn't make larger. If there's no room even to note it, `stopped` or `excluded` is followed at once by `ended`.
+- A trace of an animal may exclude any premises, even the one where that animal stands.
+
+### Lists
+- A death is `dead` even at a listed premises. An animal that moved after its death, or was born again, is `dead` until then, though any other gap gives `unknown`.
+- An animal is counted where its gap began until the move that ends the gap, though `history` places it where that move starts a minute sooner.
+- A `places` or an `animals` that's refused for its arguments, its premises or its time doesn't wait for its trace.
