@@ -18,7 +18,15 @@ fn Search.gaps_of_members(self, links: Links, edit left: Room) -> List<Gap>
 
     let_others_run()
     period = @query.direction.rest(@query.window, link.time) else continue
-    for gap in @records.history(animal).gaps {
+    own = @records.history(animal).gaps
+    spec earlier = gaps
+    for at, gap in own {
+      invariant every other: Gap {
+        gaps.has(other)
+          == (earlier.has(other)
+            or (own[..at].has(other) and is_members_gap(@records, @query, links, other)))
+      }
+
       add_gap_if_during(edit gaps, edit left, gap, gap.span(), period)
     }
   }
