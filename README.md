@@ -8,7 +8,7 @@ Build the server, and start it on the example's six animals.
     stet build
     tmp/main --listen 127.0.0.1:7070 --records examples/moves.csv --transit examples/transit.txt
 
-In another terminal, connect with any line client, such as `nc 127.0.0.1 7070`. Below, type what comes after each `>`, and wait for the answer.
+In another terminal, connect with any line client, such as `nc 127.0.0.1 7070`. Below, type what comes after each `>`, and wait for the answer. Until you've started a trace, the server hangs up after a minute's silence.
 
 A trace spreads in **circles**. Circle 0 is the animal or the herd under investigation, circle 1 has the animals that met it, circle 2 has those that went on to meet one of them, and so on. Two animals have met if they were on the same premises in the same minute. This trace, which we name `t`, goes forward from bella through March, as far as circle 1.
 
@@ -76,7 +76,7 @@ You can also **exclude** a premises, so that no meeting there counts. An animal 
 ### Moves
 `--records FILE` gives the moves. The file is CSV in UTF-8, with the columns `animal`, `time`, `from` and `to`, and its lines may be in any order. A birth has a blank `from`, and a death has a blank `to`. A time goes to the minute, and is written as `2026-03-02T09:00`, with no time zone. A name is 1 to 64 letters, digits or any of `-_./`, and needs a letter or a digit, so a `-` can't stand for a blank. Commands and the transit list match names exactly.
 
-A move's time is the animal's first minute at `to`, and the minute before is its last at `from`. So a move takes no time, and an animal that leaves in the minute that another arrives hasn't met it. A stay runs from an arrival until the next move, if that leaves the same premises. An animal's last stay runs until the records end, which is the time of their latest move.
+A move's time is the animal's first minute at `to`, and the minute before is its last at `from`. So a move takes no time, and an animal that leaves in the minute that another arrives hasn't met it. A stay runs from an arrival until the next move, if that leaves the same premises. An animal's last stay runs until the records end, which is the time of their latest move. The transit list, below, limits both kinds of stay.
 
 The file is read once, at startup. The server won't start if:
 - A line is bad, there are no moves, or an animal's moves put it in two places at once.
